@@ -1,0 +1,123 @@
+// Sets of times, kept as sorted windows. A time is a whole number of microseconds.
+
+// The times from `first` to `last`, including both.
+pub data Window { first: Int, last: Int } where first <= last
+
+pub fn Window.at(time: Int) -> Window { Window { first: time, last: time } }
+
+// Returns none if `last` is before `first`.
+pub fn Window.between(first: Int, last: Int) -> Window? {
+  if first <= last { Window { first, last } } else { none }
+}
+
+pub spec fn Window.has(self, time: Int) -> Bool { @first <= time <= @last }
+
+pub fn Window.overlap(self, other: Window) -> Window? {
+  Window.between(max(@first, other.first), min(@last, other.last))
+}
+
+pub fn Window.middle(self) -> Int {
+  claim @has(result)
+
+  @first + (@last - @first) / 2
+}
+
+// Returns the same step, taken backward.
+pub fn Window.reversed(self) -> Window { Window { first: -@last, last: -@first } }
+
+pub type Times { pub readonly windows: List<Window> = [] }
+  // Windows never touch, so each one is a separate possibility.
+  claim every i in 0..@windows.size {
+    every j in 0..i { @windows[j].last + 1 < @windows[i].first }
+  }
+
+pub Times is Equal
+
+pub spec fn Times.has(self, time: Int) -> Bool {
+  any window in @windows { window.has(time) }
+}
+
+pub fn Times.empty() -> Times {
+  claim result.windows.is_empty()
+
+  Times {}
+}
+
+pub fn Times.of(window: Window) -> Times {
+  claim result.windows == [window]
+
+  Times { windows: [window] }
+}
+
+// The windows may overlap, and be in any order.
+pub fn Times.of_all(take windows: List<Window>) -> Times {
+  claim every time: Int {
+    result.has(time) == any window in old windows { window.has(time) }
+  }
+
+  windows.sort_by(window => window.first)
+  var times = Times {}
+  for window in windows { times.add(window) }
+  times
+}
+
+pub fn Times.is_empty(self) -> Bool { @windows.is_empty() }
+
+// Returns the window, if there's exactly one.
+pub fn Times.only(self) -> Window? {
+  if @windows.size == 1 { @windows[0] } else { none }
+}
+
+fn Times.add(edit self, window: Window) {
+  require if @windows.last() is some(latest) { latest.first <= window.first }
+  claim every time: Int { @has(time) == ((old self).has(time) or window.has(time)) }
+
+  if @windows.last() is some(latest) and window.first <= latest.last + 1 {
+    @windows[@windows.size - 1] = Window {
+      first: latest.first,
+      last: max(latest.last, window.last),
+    }
+  } else {
+    @windows.push(window)
+  }
+}
+
+pub fn Times.union(self, other: Times) -> Times {
+  claim every time: Int { result.has(time) == (@has(time) or other.has(time)) }
+
+  Times.of_all(@windows + other.windows)
+}
+
+pub fn Times.intersection(self, other: Times) -> Times {
+  claim every time: Int { result.has(time) == (@has(time) and other.has(time)) }
+
+  var shared_times = Times {}, mine = 0, theirs = 0
+  while mine < @windows.size and theirs < other.windows.size {
+    if @windows[mine].overlap(other.windows[theirs]) is some(window) { shared_times.add(window) }
+    if @windows[mine].last < other.windows[theirs].last { mine += 1 } else { theirs += 1 }
+  }
+
+  shared_times
+}
+
+// Returns the times that can be reached from these, by a step of any length in `step`.
+pub fn Times.after(self, step: Window) -> Times {
+  claim every start: Int, end: Int {
+    if @has(start) and step.has(end - start) { result.has(end) }
+  }
+
+  var reached = Times {}
+  for index, window in @windows {
+    invariant every done in 0..index {
+      every time: Int {
+        if @windows[done].first + step.first <= time <= @windows[done].last + step.last {
+          reached.has(time)
+        }
+      }
+    }
+
+    reached.add(Window { first: window.first + step.first, last: window.last + step.last })
+  }
+
+  reached
+}

@@ -1,0 +1,34 @@
+type Small = Int where -12 <= it <= 12
+
+fn window_of(ends: (Small, Small)) -> Window {
+  Window { first: min(ends.0, ends.1), last: max(ends.0, ends.1) }
+}
+
+fn times_of(ends: [(Small, Small)]) -> Times { Times.of_all(ends.map(pair => window_of(pair))) }
+
+fn holds(times: Times, time: Int) -> Bool {
+  times.windows.any(window => window.first <= time <= window.last)
+}
+
+test "windows that touch are one possibility, and others stay apart" {
+  expect times_of([(7, 9), (0, 2), (3, 5)]).windows == [window_of((0, 5)), window_of((7, 9))]
+  expect times_of([(0, 9), (2, 3)]).only() == window_of((0, 9))
+  expect times_of([(0, 0), (2, 2)]).only() is none
+}
+
+test "each operation agrees with trying every time" (
+  left: List<(Small, Small)>,
+  right: List<(Small, Small)>,
+  step: (Small, Small),
+) {
+  a = times_of(left)
+  b = times_of(right)
+  lengths = window_of(step)
+  for time in -25..=25 {
+    expect holds(a, time) == left.any(((x, y)) => min(x, y) <= time <= max(x, y))
+    expect holds(a.union(b), time) == (holds(a, time) or holds(b, time))
+    expect holds(a.intersection(b), time) == (holds(a, time) and holds(b, time))
+    expect holds(a.after(lengths), time)
+      == any length in lengths.first..=lengths.last { holds(a, time - length) }
+  }
+}

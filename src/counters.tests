@@ -1,0 +1,79 @@
+type Few = Int where 1 <= it <= 4
+type Small = Int where -30 <= it <= 30
+type Width = Int where 0 <= it <= 12
+
+// A counter that's small enough to try at every time and phase.
+data Toy { extra_size: Width, has_jitter: Bool, microsecond: Few, tick: Few }
+
+fn Toy.counter(self) -> Counter {
+  jitter = if @has_jitter { 1 } else { 0 }
+  Counter {
+    name: "toy",
+    size: 4 * jitter + 2 + @extra_size,
+    jitter,
+    microsecond: @microsecond,
+    tick: @tick,
+  }
+}
+
+fn may_show(counter: Counter, reading: Int, time: Int, phase: Int) -> Bool {
+  count = (time * counter.microsecond - phase).floor_div(counter.tick)
+  any error in -counter.jitter..=counter.jitter {
+    (count + error).floor_mod(counter.size) == reading
+  }
+}
+
+fn is_on(counter: Counter, arc: Arc, phase: Int) -> Bool {
+  (phase - arc.start).floor_mod(counter.period()) <= arc.width
+}
+
+fn holds(times: Times, time: Int) -> Bool {
+  times.windows.any(window => window.first <= time <= window.last)
+}
+
+test "three counters that wrap at 3, 5 and 7 solve Sunzi's problem" {
+  var times = Times.of(Window { first: 0, last: 209 })
+  for (size, reading) in [(3, 2), (5, 3), (7, 2)] {
+    counter = Counter { name: "c", size, jitter: 0, microsecond: 1, tick: 1 }
+    times = counter.times_showing(reading, Arc { start: 0, width: 0 }, times)
+  }
+
+  expect times.windows == [Window.at(23), Window.at(128)]
+}
+
+test "the times for a reading are those that some phase reproduces" (
+  toy: Toy,
+  count: u8,
+  start: Small,
+  width: Few,
+) {
+  counter = toy.counter()
+  reading = Int(count) % counter.size
+  searched = Times.of(Window { first: -40, last: 40 })
+  found = counter.times_showing(reading, Arc { start, width: width - 1 }, searched)
+  for time in -42..=42 {
+    is_possible = any phase in start..start + width { may_show(counter, reading, time, phase) }
+    expect holds(found, time) == (holds(searched, time) and is_possible)
+  }
+}
+
+test "the phases for a reading are those that reproduce it" (toy: Toy, count: u8, time: Small) {
+  counter = toy.counter()
+  reading = Int(count) % counter.size
+  phases = counter.phases_showing(reading, Window.at(time))
+  for phase in 0..Int(counter.period()) {
+    expect is_on(counter, phases, phase) == may_show(counter, reading, time, phase)
+  }
+}
+
+test "no phase that's on two arcs is lost" (toy: Toy, a: (Small, Width), b: (Small, Width)) {
+  counter = toy.counter()
+  first = Arc { start: a.0, width: a.1 }
+  second = Arc { start: b.0, width: b.1 }
+  common = counter.common_phases(first, second)
+  for phase in 0..Int(counter.period()) {
+    is_on_both = is_on(counter, first, phase) and is_on(counter, second, phase)
+    is_kept = common is some(arc) and is_on(counter, arc, phase)
+    if is_on_both or a.1 + b.1 < counter.period() { expect is_kept == is_on_both }
+  }
+}

@@ -1,0 +1,160 @@
+// Reads the recorder team's setup and the played-back frames, and checks every number's range.
+import csv
+import json { Json }
+import ./counters { Counter, CounterSize, Ticks }
+import ./times { Window }
+
+pub data BadInput { message: Text }
+
+pub data Frame {
+  id: Text,
+  recording: Text,
+  position: Position,
+  readings: List<Ticks>,  // one for each of the playback's counters
+  known_time: Int? = none,
+}
+
+pub type Position = Int where it >= 0
+
+pub data Playback {
+  search: Window,           // every frame was recorded within this
+  frame_step: Window,       // the time from one position in a recording to the next
+  counters: List<Counter>,  // longest period first, which is the quickest order to solve them in
+  frames: List<Frame>,
+}
+
+// Six places make a Decimal's units microseconds. The ranges keep all arithmetic from overflowing.
+pub type Seconds = Decimal(6)
+type Time = Seconds where -100_000_000_000 <= it <= 100_000_000_000
+type Length = Seconds where 0 <= it <= 100_000_000_000
+type Factor = Seconds where 0 < it <= 1_000_000
+type Name = Text where not it.is_blank(), "can't be blank"
+
+data Setup is Json {
+  search: Search,
+  frame_step: FrameStep,
+  counters: List<CounterSetup>,
+  known: List<KnownFrame>,
+}
+
+data Search { from: Time, to: Time } where from <= to, "from is after to"
+data FrameStep { min: Length, max: Length } where min <= max, "min is above max"
+data KnownFrame { frame: Name, time: Time }
+
+data CounterSetup {
+  name: Name,
+  size: CounterSize,
+  rate: Factor,
+  per_seconds: Factor = 1,
+  jitter: Ticks,
+}
+
+const fixed_columns: List<Text> = ["frame", "recording", "position"]
+
+fn refuse(message: Str) -> never { fail BadInput { message } }
+
+pub fn parse(setup_json: Str, frames_csv: Str) -> Playback {
+  setup = json.decode_strict<Setup>(setup_json) catch e { refuse("setup: {e}") }
+  search = Window { first: setup.search.from.units, last: setup.search.to.units }
+  frame_step = Window { first: setup.frame_step.min.units, last: setup.frame_step.max.units }
+  all_counters = read_counters(setup.counters)
+  var frames = read_frames(frames_csv, all_counters) catch csv.ParseError(e) {
+    refuse("frames: {e}")
+  }
+
+  mark_known(edit frames, setup.known, search)
+  Playback { search, frame_step, counters: all_counters, frames }
+}
+
+fn read_counters(entries: [CounterSetup]) -> List<Counter> {
+  if entries.is_empty() { refuse("setup: at least one counter is needed") }
+
+  var names = Set.of(fixed_columns), all_counters = List<Counter>()
+  for entry in entries {
+    if names.has(entry.name) { refuse("setup: two columns would be named {entry.name}") }
+    names.add(entry.name)
+    all_counters.push(read_counter(entry))
+  }
+
+  all_counters.sort_by(counter => -counter.period_in_microseconds())
+  all_counters
+}
+
+fn read_counter(entry: CounterSetup) -> Counter {
+  CounterSetup { name, size, rate, per_seconds, jitter } = entry
+
+  // With any more, two frames' readings would agree whatever time had passed between them.
+  most_jitter = (size - 2) / 4
+  if jitter > most_jitter {
+    refuse("setup: {name} wraps at {size}, so its jitter can be at most {most_jitter}")
+  }
+
+  microsecond = rate.units
+  tick = per_seconds.units * 1_000_000
+  if tick < microsecond { refuse("setup: {name} ticks more than once a microsecond") }
+
+  common = tick.gcd(microsecond)
+  Counter { name, size, jitter, microsecond: microsecond / common, tick: tick / common }
+}
+
+fn read_frames(text: Str, all_counters: [Counter]) -> List<Frame> {
+  var rows = csv.named_reader(text, ',')
+  rows.rename_columns(name => name.trim())
+  for name in fixed_columns + all_counters.map(counter => counter.name) {
+    if not rows.names.has(name) { refuse("frames: there's no column named {name}") }
+  }
+
+  var frames = List<Frame>(), lines = Map<Text, Int>()
+  while rows.next() {
+    frame = read_frame(rows, all_counters)
+    if lines.get(frame.id) is some(line) {
+      refuse("frames: line {rows.line}: frame {frame.id} is already on line {line}")
+    }
+
+    lines[frame.id] = rows.line
+    frames.push(frame)
+  }
+
+  frames
+}
+
+fn read_frame(row: csv.Reader, all_counters: [Counter]) -> Frame {
+  Frame {
+    id: name_in(row, "frame"),
+    recording: name_in(row, "recording"),
+    position: number_in(row, "position", Int.max_value()),
+    readings: all_counters.map(counter => Ticks(number_in(row, counter.name, counter.size - 1))),
+  }
+}
+
+fn cell_in(row: csv.Reader, column: Str) -> Text {
+  (row.get(column) else panic("the header was checked")).trim()
+}
+
+fn name_in(row: csv.Reader, column: Str) -> Text {
+  name = cell_in(row, column)
+  if name.is_empty() { refuse("frames: line {row.line}: {column} can't be blank") }
+  name
+}
+
+fn number_in(row: csv.Reader, column: Str, most: Int) -> Int {
+  if cell_in(row, column).to_int() is some(number) and 0 <= number <= most { return number }
+  refuse("frames: line {row.line}: {column} must be a whole number from 0 to {most}")
+}
+
+fn mark_known(edit frames: [Frame], known: [KnownFrame], search: Window) {
+  if known.is_empty() { refuse("setup: at least one known frame is needed") }
+
+  var indexes = Map<Text, Int>()
+  for index, frame in frames { indexes[frame.id] = index }
+  for entry in known {
+    id = entry.frame
+    index = indexes.get(id) else refuse("setup: known frame {id} isn't among the frames")
+    if frames[index].known_time is not none { refuse("setup: known frame {id} is listed twice") }
+    if not (search.first <= entry.time.units <= search.last) {
+      refuse("setup: known frame {id} is outside the search")
+    }
+
+    frames[index].known_time = entry.time.units
+  }
+}

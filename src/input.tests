@@ -1,0 +1,63 @@
+const setup = """
+  \{
+    "search": \{"from": -5, "to": 1000.5},
+    "frame_step": \{"min": 9, "max": 11},
+    "counters": [
+      \{"name": "fine", "size": 256, "rate": 64, "jitter": 1},
+      \{"name": "slow", "size": 10, "rate": 1, "per_seconds": 3, "jitter": 0}
+    ],
+    "known": [\{"frame": "b", "time": 12.000001}]
+  }
+  """
+
+const header = "frame,recording,position,fine,slow\n"
+const two_frames = header + "a,r,0,255,9\nb,r,1,0,0\n"
+
+fn refusal(setup_json: Str, frames_csv: Str) -> Text {
+  _ = parse(setup_json, frames_csv) catch e { return e.message }
+  "accepted"
+}
+
+test "reads exact rates and times, and finds columns by name" {
+  playback = parse(setup, "note, slow,fine,position,recording,frame\r\nhi, 9 ,255,7,r,b\r\n")
+  expect playback.search == Window { first: -5_000_000, last: 1_000_500_000 }
+  expect playback.counters == [
+    Counter { name: "slow", size: 10, jitter: 0, microsecond: 1, tick: 3_000_000 },
+    Counter { name: "fine", size: 256, jitter: 1, microsecond: 1, tick: 15_625 },
+  ]
+  expect playback.frames
+    == [Frame { id: "b", recording: "r", position: 7, readings: [9, 255], known_time: 12_000_001 }]
+}
+
+test "a mistake in the setup is named" {
+  for (right, wrong, message) in [
+    (`"from": -5`, `"from": 2000`, "from is after to"),
+    (`"min": 9`, `"min": 12`, "min is above max"),
+    (`"rate": 64`, `"rate": 0`, "counters[0].rate"),
+    (`"rate": 64`, `"rate": 64.0000001`, "counters[0].rate"),
+    (`"size": 256`, `"size": 1`, "counters[0].size"),
+    (`"jitter": 1`, `"jiter": 1`, "jiter"),
+    (`"jitter": 1`, `"jitter": 64`, "fine wraps at 256, so its jitter can be at most 63"),
+    (`"per_seconds": 3`, `"per_seconds": 0.0000001`, "counters[1].per_seconds"),
+    (`"rate": 64`, `"rate": 2, "per_seconds": 0.000001`, "fine ticks more than once a microsecond"),
+    (`"slow"`, `"fine"`, "two columns would be named fine"),
+    (`"slow"`, `"position"`, "two columns would be named position"),
+    (`"b"`, `"z"`, "known frame z isn't among the frames"),
+    ("12.000001", "1001", "known frame b is outside the search"),
+    ("12.000001}", `12}, {"frame": "b", "time": 12}`, "known frame b is listed twice"),
+    (`{"frame": "b", "time": 12.000001}`, "", "at least one known frame is needed"),
+  ] {
+    expect refusal(setup.replace(right, wrong), two_frames).contains(message)
+  }
+}
+
+test "a mistake in the frames is named, with its line" {
+  expect refusal(setup, two_frames) == "accepted"
+  expect refusal(setup, "frame,recording,position,fine\n") == "frames: there's no column named slow"
+  expect refusal(setup, two_frames + "a,r,2,0,0") == "frames: line 4: frame a is already on line 2"
+  expect refusal(setup, header + " ,r,0,0,0") == "frames: line 2: frame can't be blank"
+  expect refusal(setup, header + "b,r,0,{each("256", "-1", "1.5", "")},0")
+    == "frames: line 2: fine must be a whole number from 0 to 255"
+  expect refusal(setup, header + "b,r,0,0")
+    == "frames: a row has a different number of cells than the header, on line 2"
+}

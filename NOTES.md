@@ -10,6 +10,9 @@
 - **Are the known frames' counters exact?** We take their times as exact, and their counters as
   jittery like any other's. So they only fix a counter's phase within a range, and a time
   "reproduces" a reading if some phase in that range does.
+- **When does a counter tick?** We take it that all counters are divided down from one clock, so
+  their ticks are evenly spaced from time zero, even after a reset. A counter that ticks at other
+  instants needs one more tick of jitter.
 
 ## Rules that must always hold
 1. Every time that a frame is given reproduces all of its counters, within the permitted jitter.

@@ -17,14 +17,14 @@ fn Toy.counter(self) -> Counter {
 }
 
 fn may_show(counter: Counter, reading: Int, time: Int, phase: Int) -> Bool {
-  count = (time * counter.microsecond - phase).floor_div(counter.tick)
+  count = (time * counter.microsecond).floor_div(counter.tick) - phase
   any error in -counter.jitter..=counter.jitter {
     (count + error).floor_mod(counter.size) == reading
   }
 }
 
 fn is_on(counter: Counter, arc: Arc, phase: Int) -> Bool {
-  (phase - arc.start).floor_mod(counter.period()) <= arc.width
+  (phase - arc.start).floor_mod(counter.size) <= arc.width
 }
 
 fn holds(times: Times, time: Int) -> Bool {
@@ -32,13 +32,13 @@ fn holds(times: Times, time: Int) -> Bool {
 }
 
 test "three counters that wrap at 3, 5 and 7 solve Sunzi's problem" {
-  var times = Times.of(Window { first: 0, last: 209 })
+  var times = Times.of(Window { first: 0, last: 2099 })
   for (size, reading) in [(3, 2), (5, 3), (7, 2)] {
-    counter = Counter { name: "c", size, jitter: 0, microsecond: 1, tick: 1 }
-    times = counter.times_showing(reading, Arc { start: 0, width: 0 }, times)
+    counter = Counter { name: "c", size, jitter: 0, microsecond: 1, tick: 10 }
+    times = counter.times_showing(reading, counter.phases_showing(0, Window.at(0)), times)
   }
 
-  expect times.windows == [Window.at(23), Window.at(128)]
+  expect times.windows == [Window { first: 230, last: 239 }, Window { first: 1280, last: 1289 }]
 }
 
 test "the times for a reading are those that some phase reproduces" (
@@ -61,7 +61,7 @@ test "the phases for a reading are those that reproduce it" (toy: Toy, count: u8
   counter = toy.counter()
   reading = Int(count) % counter.size
   phases = counter.phases_showing(reading, Window.at(time))
-  for phase in 0..Int(counter.period()) {
+  for phase in 0..counter.size {
     expect is_on(counter, phases, phase) == may_show(counter, reading, time, phase)
   }
 }
@@ -71,9 +71,9 @@ test "no phase that's on two arcs is lost" (toy: Toy, a: (Small, Width), b: (Sma
   first = Arc { start: a.0, width: a.1 }
   second = Arc { start: b.0, width: b.1 }
   common = counter.common_phases(first, second)
-  for phase in 0..Int(counter.period()) {
+  for phase in 0..counter.size {
     is_on_both = is_on(counter, first, phase) and is_on(counter, second, phase)
     is_kept = common is some(arc) and is_on(counter, arc, phase)
-    if is_on_both or a.1 + b.1 < counter.period() { expect is_kept == is_on_both }
+    if is_on_both or a.1 + b.1 < counter.size { expect is_kept == is_on_both }
   }
 }

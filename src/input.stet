@@ -76,7 +76,7 @@ fn read_counters(entries: [CounterSetup]) -> List<Counter> {
     all_counters.push(read_counter(entry))
   }
 
-  all_counters.sort_by(counter => -counter.period_in_microseconds())
+  all_counters.sort_by(counter => -counter.period())
   all_counters
 }
 

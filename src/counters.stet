@@ -81,3 +81,9 @@ pub fn Counter.common_phases(self, a: Arc, b: Arc) -> Arc? {
     (false, false) => none
   }
 }
+
+// Returns the fewest ticks after a reset at which the counter can show `reading`.
+pub fn Counter.ticks_to_reach(self, reading: Ticks) -> Int {
+  may_be_zero = reading <= @jitter or reading + @jitter >= @size
+  if may_be_zero { 0 } else { reading - @jitter }
+}

@@ -1,0 +1,116 @@
+// Works out each counter's phase from frames whose times are known, and solves other frames by it.
+import ./counters { Arc, Counter, Ticks }
+import ./input { BadInput, Frame, Playback }
+import ./times { Times, Window }
+
+// A frame that was recorded at some time in this window.
+pub data Sighting { frame: Frame, time: Window }
+
+// The sightings from `first` to `last`, between which a counter may have run without a reset.
+pub data Run { first: Size, last: Size, phases: Arc }
+
+// What's known of a counter between two resets. The exact instant of a reset is unknown, so the
+// spans on either side of it overlap.
+pub data Setting { phases: Arc, span: Window }
+
+pub data Dial { counter: Counter, settings: List<Setting> }
+pub data Calibration { dials: List<Dial> }
+
+pub fn Sighting.phases(self, counter: Counter, index: Size) -> Arc {
+  counter.phases_showing(@frame.readings[index], @time)
+}
+
+// Returns the known frames in order of time.
+pub fn known_sightings(playback: Playback) -> List<Sighting> {
+  var known = List<Sighting>()
+  for frame in playback.frames {
+    if frame.known_time is some(time) { known.push(Sighting { frame, time: Window.at(time) }) }
+  }
+
+  known.sort_by(sighting => (sighting.time.first, sighting.frame.id[..]))
+  known
+}
+
+// Splits sightings that are in order of time wherever the counter at `index` changes its phase.
+pub fn steady_runs(counter: Counter, index: Size, sightings: [Sighting]) -> List<Run> {
+  var runs = List<Run>()
+  for at, sighting in sightings {
+    phases = sighting.phases(counter, index)
+    if runs.last() is some(run) and counter.common_phases(run.phases, phases) is some(common) {
+      runs[runs.size - 1] = Run { first: run.first, last: at, phases: common }
+    } else {
+      runs.push(Run { first: at, last: at, phases })
+    }
+  }
+
+  runs
+}
+
+// Returns the latest sighting that shares no phase with all those after it, so that the counter
+// must have reset since. The last of `sightings` has to be the first of a run, and not of the first
+// run.
+pub fn last_before_reset(counter: Counter, index: Size, sightings: [Sighting]) -> Size {
+  var phases = sightings[sightings.size - 1].phases(counter, index)
+  for at, sighting in reverse sightings {
+    phases = counter.common_phases(phases, sighting.phases(counter, index)) else return at
+  }
+
+  panic("a run only ends at a sighting that disagrees with it")
+}
+
+// Fails if known frames disagree in a way that no reset explains, as when a time was mistyped.
+pub fn check_known_frames(playback: Playback) {
+  known = known_sightings(playback)
+  for index, counter in playback.counters {
+    for run in steady_runs(counter, index, known)[1..] {
+      later = known[run.first]
+      earlier = known[last_before_reset(counter, index, known[..=run.first])]
+      ticks = counter.ticks_at(later.time.first) - counter.ticks_at(earlier.time.first)
+      if later.time == earlier.time or ticks < counter.ticks_to_reach(later.frame.readings[index]) {
+        pair = "known frames {earlier.frame.id} and {later.frame.id}"
+        fail BadInput { message: "{pair} disagree about {counter.name}, and no reset explains it" }
+      }
+    }
+  }
+}
+
+// The sightings have to be in order of time.
+pub fn Calibration.new(playback: Playback, sightings: [Sighting]) -> Calibration {
+  var dials = List<Dial>()
+  for index, counter in playback.counters {
+    runs = steady_runs(counter, index, sightings)
+    settings = runs.map(run => setting_of(run, sightings, playback.search))
+    dials.push(Dial { counter, settings })
+  }
+
+  Calibration { dials }
+}
+
+fn setting_of(run: Run, sightings: [Sighting], search: Window) -> Setting {
+  first = if run.first == 0 { search.first } else { sightings[run.first - 1].time.first }
+  last = if sightings.get(run.last + 1) is some(next) { next.time.last } else { search.last }
+  Setting { phases: run.phases, span: Window { first, last } }
+}
+
+pub fn Dial.times_showing(self, reading: Ticks, within_times: Times) -> Times {
+  var found = Times.empty()
+  for setting in @settings {
+    in_span = within_times.intersection(Times.of(setting.span))
+    found = found.union(@counter.times_showing(reading, setting.phases, in_span))
+  }
+
+  found
+}
+
+// Solves a frame's remainder equations: keeps the times that reproduce all of its readings.
+pub fn Calibration.solve(self, frame: Frame, take candidates: Times) -> Times {
+  if frame.known_time is some(time) {
+    candidates = candidates.intersection(Times.of(Window.at(time)))
+  }
+
+  for index, dial in @dials {
+    candidates = dial.times_showing(frame.readings[index], candidates)
+  }
+
+  candidates
+}

@@ -19,7 +19,7 @@ pub fn Window.overlap(self, other: Window) -> Window? {
 pub fn Window.middle(self) -> Int {
   claim @has(result)
 
-  @first + (@last - @first) / 2
+  @last - (@last - @first) / 2
 }
 
 // Returns the same step, taken backward.
@@ -82,8 +82,10 @@ fn Times.add(edit self, window: Window) {
   }
 }
 
-pub fn Times.union(self, other: Times) -> Times {
-  claim every time: Int { result.has(time) == (@has(time) or other.has(time)) }
+pub fn Times.union(take self, other: Times) -> Times {
+  claim every time: Int {
+    result.has(time) == ((old self).has(time) or other.has(time))
+  }
 
   Times.of_all(@windows + other.windows)
 }

@@ -28,21 +28,23 @@ fn with_tool(scene: fn()) {
 
 test "prints each frame once, under what became of it" with scenarios {
   stdout = """
-    4 frames: 1 known, 1 solved, 1 ambiguous, 1 unplaced. Times are in seconds.
+    4 frames: 1 known, 1 solved, 0 doubtful, 1 ambiguous, 1 unplaced. Times are in seconds.
 
     Timeline
          time       +/-  frame  recording  position  status
-     0.000000  0.000000  start  a          0         known
-    47.500000  0.500000  late   c          0         solved
+     0.000000  0.000000  start  a                 0  known
+    47.500000  0.500000  late   c                 0  solved
 
     Ambiguous
-    frame  recording  position       time       +/-
-    twice  b          0         13.500000  0.500000
-                      or        73.500000  0.500000
+            time       +/-  frame  recording  position  status
+       13.500000  0.500000  twice  b                 0  ambiguous
+    or 73.500000  0.500000
 
     Unplaced
-    frame  recording  position  why
-    odd    d          0         no time reproduces its counters
+    frame  recording  position  status
+    odd    d                 0  unplaced: no time reproduces its counters
+
+    Breaks: none
 
     """
   with_tool(() => {

@@ -1,20 +1,22 @@
 // Puts the solved frames in order.
-import ./calibration { Calibration }
+import ./calibration
 import ./input { Frame, Playback }
+import ./placing { Break, Concern }
 import ./times { Times, Window }
 
-pub type Status = known | solved | ambiguous | unplaced
+pub type Status = known | solved | doubtful | ambiguous | unplaced
 
 // A frame, with every time at which it may have been recorded.
-pub data Entry { frame: Frame, times: Times }
+pub data Entry { frame: Frame, times: Times, concern: Concern? }
 
 // The entries are in order of their earliest possibility, with those that have none at the start.
-pub data Report { entries: List<Entry> }
+pub data Report { entries: List<Entry>, breaks: List<Break> }
 
 pub fn Entry.status(self) -> Status {
   match @times.windows.size {
     0 => :unplaced
-    1 => if @frame.known_time is none { :solved } else { :known }
+    1 if @frame.known_time is not none => :known
+    1 => if @concern is none { :solved } else { :doubtful }
     else => :ambiguous
   }
 }
@@ -27,11 +29,13 @@ fn Entry.sort_key(self) -> (Int, Str, Int, Str) {
 
 pub fn unwrap(playback: Playback) -> Report {
   calibration.check_known_frames(playback)
-  dials = Calibration(playback, calibration.known_sightings(playback))
-  var entries = playback.frames.map(frame => {
-    Entry { frame, times: dials.solve(frame, Times.of(playback.search)) }
-  })
+  placed = placing.place(playback)
+  var entries = List<Entry>()
+  for index, frame in playback.frames {
+    placement = placed.placements[index]
+    entries.push(Entry { frame, times: placement.times, concern: placement.concern })
+  }
 
   entries.sort_by(entry => entry.sort_key())
-  Report { entries }
+  Report { entries, breaks: placed.breaks }
 }

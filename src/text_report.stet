@@ -4,30 +4,24 @@ import ./input { Seconds }
 import ./report { Entry, Report, Status }
 import ./times { Window }
 
+type Rows = List<List<Text>>
+
 pub fn render(report: Report) -> Text {
-  var timeline = List<List<Text>>(), ambiguous = List<List<Text>>(), unplaced = List<List<Text>>()
+  var timeline = Rows(), ambiguous = Rows(), unplaced = Rows()
   for entry in report.entries {
     match entry.status() {
-      :known | :solved => timeline.push(timeline_row(entry))
+      :known | :solved | :doubtful => timeline.push(timeline_row(entry))
       :ambiguous => ambiguous.extend(ambiguous_rows(entry))
-      :unplaced => unplaced.push(frame_cells(entry) + ["no time reproduces its counters"])
+      :unplaced => unplaced.push(frame_cells(entry) + [status_cell(entry)])
     }
   }
 
   [
     summary(report),
-    section("Timeline", ["time", "+/-", "frame", "recording", "position", "status"], timeline, [
-      :right,
-      :right,
-    ]),
-    section("Ambiguous", ["frame", "recording", "position", "time", "+/-"], ambiguous, [
-      :left,
-      :left,
-      :left,
-      :right,
-      :right,
-    ]),
-    section("Unplaced", ["frame", "recording", "position", "why"], unplaced, []),
+    section("Timeline", ">time >+/- frame recording >position status", timeline),
+    section("Ambiguous", ">time >+/- frame recording >position status", ambiguous),
+    section("Unplaced", "frame recording >position status", unplaced),
+    section("Breaks", "after before", report.breaks.map(cut => [cut.after, cut.before])),
   ].join("\n")
 }
 
@@ -39,10 +33,12 @@ fn summary(report: Report) -> Text {
   "{report.entries.size.with_noun("frame")}: {counts.join(", ")}. Times are in seconds.\n"
 }
 
-fn section(title: Str, header: [Str], take rows: List<List<Text>>, alignments: [Align]) -> Text {
+// `header` has a word for each column, which starts with > if the column is aligned right.
+fn section(title: Str, header: Str, take rows: Rows) -> Text {
   if rows.is_empty() { return "{title}: none\n" }
 
-  rows.insert(0, header.map(name => "{name}"))
+  rows.insert(0, header.words().map(word => "{word.trim_prefix(">")}"))
+  alignments = header.words().map(word => if word.starts_with(">") { Align.right } else { :left })
   "{title}\n{unicode.format_table(rows, alignments)}"
 }
 
@@ -56,16 +52,22 @@ fn frame_cells(entry: Entry) -> List<Text> {
   [entry.frame.id, entry.frame.recording, "{entry.frame.position}"]
 }
 
+fn status_cell(entry: Entry) -> Text {
+  name = entry.status().name
+  if entry.concern is some(concern) { "{name}: {concern.message}" } else { "{name}" }
+}
+
 fn timeline_row(entry: Entry) -> List<Text> {
-  time_cells(entry.times.windows[0]) + frame_cells(entry) + ["{entry.status().name}"]
+  time_cells(entry.times.windows[0]) + frame_cells(entry) + [status_cell(entry)]
 }
 
 // Each possible time has a row, and only the first names the frame.
-fn ambiguous_rows(entry: Entry) -> List<List<Text>> {
-  var rows = List<List<Text>>()
-  for window in entry.times.windows {
-    lead: List<Text> = if rows.is_empty() { frame_cells(entry) } else { ["", "", "or"] }
-    rows.push(lead + time_cells(window))
+fn ambiguous_rows(entry: Entry) -> Rows {
+  var rows = Rows()
+  rows.push(timeline_row(entry))
+  for window in entry.times.windows[1..] {
+    cells = time_cells(window)
+    rows.push(["or {cells[0]}", cells[1]])
   }
 
   rows

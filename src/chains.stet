@@ -1,0 +1,98 @@
+// Narrows each frame's times by those of its neighbors in the same recording.
+import ./calibration { Calibration }
+import ./input { Frame, Playback }
+import ./times { Times, Window }
+
+// One frame of a chain, once it has been narrowed.
+pub data Narrowed {
+  index: Size,  // in the playback's frames
+  times: Times,
+  // The chain is cut into parts wherever a frame has times, but none that follow from the frames
+  // before it. Parts are numbered from 0, and don't narrow each other.
+  part: Size,
+}
+
+// Returns the indexes of each recording's frames, in order of position.
+pub fn recordings(frames: [Frame]) -> List<List<Size>> {
+  var indexes = List.filled_by(frames.size, index => Size(index))
+  indexes.sort_by(
+    index => (frames[index].recording[..], frames[index].position, frames[index].id[..])
+  )
+  indexes.chunks_by(index => frames[index].recording[..]).map(chunk => copy chunk)
+}
+
+// Returns the time that may pass between two frames of a recording, or none if it's too long to
+// fit in the search.
+pub fn step_between(playback: Playback, earlier: Frame, later: Frame) -> Window? {
+  positions = i128(later.position - earlier.position)
+  longest = playback.search.last - playback.search.first
+  first = try Int.of(positions * playback.frame_step.first)
+  Window.between(first, Int(min(positions * playback.frame_step.last, longest)))
+}
+
+// Keeps exactly the times that belong to some timing of a frame's whole part, in which every step
+// is within bounds. In a chain, one pass each way is enough for that. A frame with no solution is
+// passed over.
+pub fn narrow(playback: Playback, dials: Calibration, chain: [Size]) -> List<Narrowed> {
+  var narrowed = narrow_forward(playback, dials, chain)
+  narrow_backward(playback, edit narrowed)
+  narrowed
+}
+
+fn narrow_forward(playback: Playback, dials: Calibration, chain: [Size]) -> List<Narrowed> {
+  known = chain.filter(index => playback.frames[index].known_time is not none)
+  var narrowed = List<Narrowed>(), latest: Size? = none, part = 0, known_passed = 0
+  for at, index in chain {
+    frame = playback.frames[index]
+    var found = Times.empty()
+    if latest is some(before) {
+      found = dials.solve(frame, reach_forward(playback, narrowed[before], frame))
+    }
+
+    if found.is_empty() {
+      found = solve_first(playback, dials, frame, known.get(known_passed))
+      if latest is not none and not found.is_empty() { part += 1 }
+    }
+
+    if not found.is_empty() { latest = at }
+    if frame.known_time is not none { known_passed += 1 }
+    narrowed.push(Narrowed { index, times: found, part })
+  }
+
+  narrowed
+}
+
+// Solves the first frame of a part. It looks within reach of the next known frame first, or else a
+// long search would carry every repeat of the counters along until that frame ruled them out.
+fn solve_first(playback: Playback, dials: Calibration, frame: Frame, next_known: Size?) -> Times {
+  if next_known is some(index) and playback.frames[index].known_time is some(time) {
+    ahead = Narrowed { index, times: Times.of(Window.at(time)), part: 0 }
+    found = dials.solve(frame, reach_back(playback, frame, ahead))
+    if not found.is_empty() { return found }
+  }
+
+  dials.solve(frame, Times.of(playback.search))
+}
+
+fn narrow_backward(playback: Playback, edit narrowed: [Narrowed]) {
+  var next: Size? = none
+  for at in reverse 0..narrowed.size {
+    if narrowed[at].times.is_empty() { continue }
+    if next is some(after) and narrowed[after].part == narrowed[at].part {
+      reach = reach_back(playback, playback.frames[narrowed[at].index], narrowed[after])
+      narrowed[at].times = narrowed[at].times.intersection(reach)
+    }
+
+    next = at
+  }
+}
+
+fn reach_forward(playback: Playback, earlier: Narrowed, later: Frame) -> Times {
+  step = step_between(playback, playback.frames[earlier.index], later) else return Times.empty()
+  earlier.times.after(step)
+}
+
+fn reach_back(playback: Playback, earlier: Frame, later: Narrowed) -> Times {
+  step = step_between(playback, earlier, playback.frames[later.index]) else return Times.empty()
+  later.times.after(step.reversed())
+}

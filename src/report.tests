@@ -1,0 +1,134 @@
+import random
+import ./counters { Counter, Ticks }
+
+// The search of a small world, whose every microsecond a model can try.
+const end_of_search = 150
+
+// Returns frames from a recorder that never resets, and their true times.
+fn small_world(edit rng: random.Rng) -> (Playback, List<Int>) {
+  var all_counters = List<Counter>(), phases = List<Int>()
+  for index in 0..rng.between(1, 3) {
+    jitter = rng.below(2)
+    size = 4 * jitter + rng.between(2, 9)
+    microsecond = rng.between(1, 2)
+    tick = rng.between(microsecond, 7)
+    all_counters.push(Counter { name: "c{index}", size, jitter, microsecond, tick })
+    phases.push(rng.below(size))
+  }
+
+  shortest = rng.below(4)
+  frame_step = Window { first: shortest, last: shortest + rng.below(4) }
+  var frames = List<Frame>(), truth = List<Int>()
+  for recording in 0..rng.between(1, 3) {
+    var time = rng.below(90), position = 0
+    for _ in 0..rng.between(1, 4) {
+      var readings = List<Ticks>()
+      for index, counter in all_counters {
+        error = rng.between(-counter.jitter, counter.jitter)
+        readings.push((true_count(counter, phases[index], time) + error).floor_mod(counter.size))
+      }
+
+      known_time = if frames.is_empty() or rng.chance(0.15) { some(time) } else { none }
+      frames.push(Frame {
+        id: "{frames.size}",
+        recording: "{recording}",
+        position,
+        readings,
+        known_time,
+      })
+
+      truth.push(time)
+      for _ in 0..rng.between(1, 2) {
+        position += 1
+        time += rng.between(frame_step.first, frame_step.last)
+      }
+    }
+  }
+
+  search = Window { first: 0, last: end_of_search }
+  (Playback { search, frame_step, counters: all_counters, frames }, truth)
+}
+
+fn true_count(counter: Counter, phase: Int, time: Int) -> Int {
+  time * counter.microsecond / counter.tick - phase
+}
+
+fn may_show(counter: Counter, phase: Int, time: Int, reading: Int) -> Bool {
+  distance = (true_count(counter, phase, time) - reading).floor_mod(counter.size)
+  min(distance, counter.size - distance) <= counter.jitter
+}
+
+// Tries every time with every phase that all of the known frames allow.
+fn model_solutions(playback: Playback, frame: Frame) -> List<Int> {
+  var found = List.filled_by(end_of_search + 1, time => Int(time))
+  if frame.known_time is some(time) { return [time] }
+  for index, counter in playback.counters {
+    phases = List.filled_by(counter.size, phase => phase).filter(phase => {
+      playback.frames.all(other => {
+        other.known_time is not some(time) or may_show(counter, phase, time, other.readings[index])
+      })
+    })
+
+    found.retain(time => phases.any(phase => may_show(counter, phase, time, frame.readings[index])))
+  }
+
+  found
+}
+
+// Drops times that a neighbor has no match for, until none can be dropped.
+fn model_times(playback: Playback) -> List<List<Int>> {
+  var found = playback.frames.map(frame => model_solutions(playback, frame))
+  loop {
+    before = copy found
+    for later in 1..found.size {
+      (a, b) = (playback.frames[later - 1], playback.frames[later])
+      if a.recording != b.recording { continue }
+      least = (b.position - a.position) * playback.frame_step.first
+      most = (b.position - a.position) * playback.frame_step.last
+      found[later].retain(end => before[later - 1].any(start => least <= end - start <= most))
+      found[later - 1].retain(start => before[later].any(end => least <= end - start <= most))
+    }
+
+    if found == before { return found }
+  }
+}
+
+fn every_time(times: Times) -> List<Int> {
+  var listed = List<Int>()
+  for window in times.windows {
+    for time in window.first..=window.last { listed.push(time) }
+  }
+
+  listed
+}
+
+test "each frame has just the times that trying them all leaves, the true one included" (
+  seed: u64,
+) {
+  var rng = random.new(seed)
+  (playback, truth) = small_world(edit rng)
+  expected = model_times(playback)
+  found = unwrap(playback)
+  expect found.breaks.is_empty() and found.entries.size == playback.frames.size
+  for index, frame in playback.frames {
+    entry = found.entries.first_where(entry => entry.frame == frame) else panic("a frame was lost")
+    expect every_time(entry.times) == expected[index]
+    expect expected[index].has(truth[index]) and entry.concern is none
+    expect (entry.status() == :ambiguous)
+      == any at in 1..expected[index].size { expected[index][at] > expected[index][at - 1] + 1 }
+  }
+}
+
+test "the order of playback makes no difference, even with damaged readings" (seed: u64) {
+  var rng = random.new(seed)
+  var playback = small_world(edit rng).0
+  for edit frame in playback.frames {
+    if frame.known_time is none and rng.chance(0.2) {
+      frame.readings[0] = rng.below(playback.counters[0].size)
+    }
+  }
+
+  in_order = unwrap(playback)
+  rng.shuffle(edit playback.frames)
+  expect unwrap(playback) == in_order
+}

@@ -44,6 +44,12 @@ test "prints each frame once, under what became of it" with scenarios {
     frame  recording  position  status
     odd    d                 0  unplaced: no time reproduces its counters
 
+    Gaps
+        from         to     length  after  before
+    0.000000  47.000000  47.000000  start  late    may hold 1 ambiguous frame
+
+    Missing positions: none
+
     Breaks: none
 
     """

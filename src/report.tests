@@ -1,5 +1,7 @@
 import random
 import ./counters { Counter, Ticks }
+import ./input { Frame }
+import ./times { Times, Window }
 
 // The search of a small world, whose every microsecond a model can try.
 const end_of_search = 150

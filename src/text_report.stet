@@ -1,7 +1,9 @@
 // Lays a report out for a person to read.
 import unicode { Align }
+import ./entries { Entry, Status }
+import ./gaps { Gap, Missing }
 import ./input { Seconds }
-import ./report { Entry, Report, Status }
+import ./report { Report }
 import ./times { Window }
 
 type Rows = List<List<Text>>
@@ -21,6 +23,12 @@ pub fn render(report: Report) -> Text {
     section("Timeline", ">time >+/- frame recording >position status", timeline),
     section("Ambiguous", ">time >+/- frame recording >position status", ambiguous),
     section("Unplaced", "frame recording >position status", unplaced),
+    section("Gaps", ">from >to >length after before", report.gaps.map(gap => gap_row(gap))),
+    section(
+      "Missing positions",
+      "recording >first >last after before",
+      report.missing.map(run => missing_row(run)),
+    ),
     section("Breaks", "after before", report.breaks.map(cut => [cut.after, cut.before])),
   ].join("\n")
 }
@@ -71,4 +79,23 @@ fn ambiguous_rows(entry: Entry) -> Rows {
   }
 
   rows
+}
+
+fn gap_row(gap: Gap) -> List<Text> {
+  var row: List<Text> = [
+    seconds(gap.from),
+    seconds(gap.to),
+    seconds(gap.to - gap.from),
+    gap.after,
+    gap.before,
+  ]
+  if gap.ambiguous_frames > 0 {
+    row.push("may hold {gap.ambiguous_frames.with_noun("ambiguous frame")}")
+  }
+
+  row
+}
+
+fn missing_row(run: Missing) -> List<Text> {
+  [run.recording, "{run.first_position}", "{run.last_position}", run.after, run.before]
 }

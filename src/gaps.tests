@@ -1,0 +1,36 @@
+import ./times { Times, Window }
+import ./toy { frame }
+
+fn entry(id: Str, ends: [(Int, Int)]) -> Entry {
+  times = Times.of_all(ends.map(((first, last)) => Window { first, last }))
+  Entry { frame: frame(id, 0), times, concern: none }
+}
+
+test "there's a gap only where two frames are surely more than a step apart" {
+  ordered = [
+    entry("z0", []),
+    entry("a0", [(0, 2)]),
+    entry("a1", [(12, 14)]),
+    entry("b0", [(25, 26)]),
+  ]
+  expect in_timeline(ordered, 10) == [Gap { after: "a1", before: "b0", from: 14, to: 25 }]
+  expect in_timeline([], 10).is_empty()
+}
+
+test "an ambiguous frame doesn't close a gap, but each gap that it may be in says so" {
+  ordered = [
+    entry("a0", [(0, 0)]),
+    entry("x0", [(5, 6), (8, 9), (45, 46)]),
+    entry("y0", [(7, 7), (20, 20)]),
+    entry("b0", [(20, 20)]),
+    entry("c0", [(40, 40)]),
+    entry("d0", [(60, 60)]),
+  ]
+  expect in_timeline(ordered, 10).map(gap => gap.ambiguous_frames) == [2, 0, 1]
+}
+
+test "positions are missing only within a recording" {
+  frames = ["a7", "b9", "a3", "a4", "a4"].map(id => frame(id, 0))
+  expect in_recordings(frames)
+    == [Missing { recording: "a", first_position: 5, last_position: 6, after: "a4", before: "a7" }]
+}

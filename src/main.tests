@@ -50,6 +50,8 @@ test "prints each frame once, under what became of it" with scenarios {
 
     Missing positions: none
 
+    Resets: none
+
     Breaks: none
 
     """

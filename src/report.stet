@@ -4,11 +4,13 @@ import ./entries { Entry }
 import ./gaps { Gap, Missing }
 import ./input { Playback }
 import ./placing { Break }
+import ./resets { Reset }
 
 pub data Report {
   entries: List<Entry>,  // by their earliest possibility, after those that have none
   gaps: List<Gap>,
   missing: List<Missing>,
+  resets: List<Reset>,
   breaks: List<Break>,
 }
 
@@ -25,6 +27,7 @@ pub fn unwrap(playback: Playback) -> Report {
   Report {
     gaps: gaps.in_timeline(ordered, playback.frame_step.last),
     missing: gaps.in_recordings(playback.frames),
+    resets: resets.find(playback, ordered),
     breaks: placed.breaks,
     entries: ordered,
   }

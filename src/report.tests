@@ -111,7 +111,8 @@ test "each frame has just the times that trying them all leaves, the true one in
   (playback, truth) = small_world(edit rng)
   expected = model_times(playback)
   found = unwrap(playback)
-  expect found.breaks.is_empty() and found.entries.size == playback.frames.size
+  expect found.breaks.is_empty() and found.resets.is_empty()
+  expect found.entries.size == playback.frames.size
   for index, frame in playback.frames {
     entry = found.entries.first_where(entry => entry.frame == frame) else panic("a frame was lost")
     expect every_time(entry.times) == expected[index]

@@ -4,6 +4,7 @@ import ./entries { Entry, Status }
 import ./gaps { Gap, Missing }
 import ./input { Seconds }
 import ./report { Report }
+import ./resets { Reset }
 import ./times { Window }
 
 type Rows = List<List<Text>>
@@ -28,6 +29,11 @@ pub fn render(report: Report) -> Text {
       "Missing positions",
       "recording >first >last after before",
       report.missing.map(run => missing_row(run)),
+    ),
+    section(
+      "Resets",
+      ">from >to counter after before",
+      report.resets.map(reset => reset_row(reset)),
     ),
     section("Breaks", "after before", report.breaks.map(cut => [cut.after, cut.before])),
   ].join("\n")
@@ -98,4 +104,8 @@ fn gap_row(gap: Gap) -> List<Text> {
 
 fn missing_row(run: Missing) -> List<Text> {
   [run.recording, "{run.first_position}", "{run.last_position}", run.after, run.before]
+}
+
+fn reset_row(reset: Reset) -> List<Text> {
+  [seconds(reset.time.first), seconds(reset.time.last), reset.counter, reset.after, reset.before]
 }

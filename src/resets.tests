@@ -1,0 +1,37 @@
+import ./input { Frame }
+import ./report
+import ./toy { Zeroed, frame, known, second }
+
+fn resets_of(until: Int, take frames: List<Frame>) -> List<Text> {
+  report.unwrap(toy.playback(until, frames)).resets
+    .map(reset => { "{reset.counter} {reset.after} {reset.before}" })
+}
+
+test "a wrap isn't a reset" {
+  expect resets_of(99, [known("a0", 8), frame("a1", 11), frame("a2", 14), known("b0", 95)]) == []
+}
+
+test "known frames that disagree show a reset, which the frames between them narrow down" {
+  reset = Zeroed { nine: 40 }
+  ends: List<Frame> = [known("a0", 5), known("d0", 70, reset)]
+  expect resets_of(70, ends) == ["nine a0 d0"]
+
+  between: List<Frame> = [frame("c0", 50, reset), frame("b0", 30), frame("b1", 33)]
+  expect resets_of(70, ends + between) == ["nine b1 c0"]
+  expect report.unwrap(toy.playback(70, ends + between)).resets[0].time
+    == Window { first: 33 * second, last: 51 * second - 1 }
+}
+
+test "each counter's resets are found, in order of time" {
+  frames: List<Frame> = [
+    known("a0", 5),
+    known("b0", 30, Zeroed { seven: 20 }),
+    known("c0", 60, Zeroed { seven: 50, eleven: 50 }),
+  ]
+  expect resets_of(70, frames) == ["seven a0 b0", "eleven b0 c0", "seven b0 c0"]
+}
+
+test "an ambiguous frame is no evidence of where a reset was" {
+  frames: List<Frame> = [known("a0", 10), frame("b0", 100), known("c0", 680, Zeroed { nine: 300 })]
+  expect resets_of(690, frames) == ["nine a0 c0"]
+}

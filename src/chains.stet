@@ -1,6 +1,7 @@
 // Narrows each frame's times by those of its neighbors in the same recording.
 import ./calibration { Calibration }
 import ./input { Frame, Playback }
+import ./links { step_between }
 import ./times { Times, Window }
 
 // One frame of a chain, once it has been narrowed.
@@ -19,15 +20,6 @@ pub fn recordings(frames: [Frame]) -> List<List<Size>> {
     index => (frames[index].recording[..], frames[index].position, frames[index].id[..])
   )
   indexes.chunks_by(index => frames[index].recording[..]).map(chunk => copy chunk)
-}
-
-// Returns the time that may pass between two frames of a recording, or none if it's too long to
-// fit in the search.
-pub fn step_between(playback: Playback, earlier: Frame, later: Frame) -> Window? {
-  positions = i128(later.position - earlier.position)
-  longest = playback.search.last - playback.search.first
-  first = try Int.of(positions * playback.frame_step.first)
-  Window.between(first, Int(min(positions * playback.frame_step.last, longest)))
 }
 
 // Keeps exactly the times that belong to some timing of a frame's whole part, in which every step

@@ -87,3 +87,21 @@ pub fn Counter.ticks_to_reach(self, reading: Ticks) -> Int {
   may_be_zero = reading <= @jitter or reading + @jitter >= @size
   if may_be_zero { 0 } else { reading - @jitter }
 }
+
+// Keeps the steps of time over which the counter may go from one reading to the other with no
+// reset. This needs no phase. Depending on where a step starts, its ticks round down or up.
+pub fn Counter.steady_steps(self, from: Ticks, to: Ticks, steps: Times) -> Times {
+  rounded_down = @sieve(steps, Arc { start: to - from - 2 * @jitter, width: 4 * @jitter })
+  backward = @sieve(steps.reversed(), Arc { start: from - to - 2 * @jitter, width: 4 * @jitter })
+  rounded_down.union(backward.reversed())
+}
+
+// Keeps the steps of time that are long enough for the counter to reset, and then show `reading`.
+pub fn Counter.steps_with_reset(self, reading: Ticks, steps: Times) -> Times {
+  longest = (steps.windows.last() else return Times.empty()).last
+  ticks = @ticks_to_reach(reading)
+  if longest == 0 or ticks > -@ticks_at(-longest) { return Times.empty() }
+
+  shortest = if ticks == 0 { 1 } else { 1 - @time_of(1 - ticks) }
+  steps.intersection(Times.of(Window { first: shortest, last: longest }))
+}

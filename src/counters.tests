@@ -77,3 +77,28 @@ test "no phase that's on two arcs is lost" (toy: Toy, a: (Small, Width), b: (Sma
     if is_on_both or a.1 + b.1 < counter.size { expect is_kept == is_on_both }
   }
 }
+
+test "a step is steady, or allows a reset, just when some start shows it" (toy: Toy, a: u8, b: u8) {
+  counter = toy.counter()
+  (from, to) = (Int(a) % counter.size, Int(b) % counter.size)
+  steps = Times.of(Window { first: 0, last: 20 })
+  steady = counter.steady_steps(from, to, steps)
+  with_reset = counter.steps_with_reset(to, steps)
+  for step in 0..=20 {
+    var is_steady = false, allows_reset = false
+    for start in 0..counter.tick {
+      for phase in 0..counter.size {
+        if may_show(counter, from, start, phase) and may_show(counter, to, start + step, phase) {
+          is_steady = true
+        }
+      }
+
+      first_tick = start * counter.microsecond / counter.tick
+      for zeroed_at in first_tick..=(start + step) * counter.microsecond / counter.tick {
+        if step > 0 and may_show(counter, to, start + step, zeroed_at) { allows_reset = true }
+      }
+    }
+
+    expect holds(steady, step) == is_steady and holds(with_reset, step) == allows_reset
+  }
+}

@@ -123,3 +123,17 @@ pub fn Times.after(self, step: Window) -> Times {
 
   reached
 }
+
+pub fn Times.reversed(self) -> Times { Times.of_all(@windows.map(window => window.reversed())) }
+
+pub fn Times.without(self, other: Times) -> Times {
+  lowest = @windows.first() else return Times {}
+  var outside = Times {}, first = lowest.first
+  for window in other.windows {
+    if Window.between(first, window.first - 1) is some(hole) { outside.add(hole) }
+    first = max(first, window.last + 1)
+  }
+
+  if Window.between(first, @windows[@windows.size - 1].last) is some(rest) { outside.add(rest) }
+  @intersection(outside)
+}

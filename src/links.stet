@@ -1,0 +1,62 @@
+// Compares two neighbors' readings with each other. This needs no calibration, so it finds resets
+// and damaged stamps that no known frame is near.
+import ./input { Frame, Playback }
+import ./times { Times, Window }
+
+// One way to get from a frame's readings to the next frame's.
+pub data Explanation {
+  reset: List<Size>,  // the counters that would have to reset, by index
+  steps: Times,       // the time that may pass
+}
+
+pub type Link =
+  | steady
+  | reset(List<Explanation>)  // all of those that need the fewest counters to reset
+  | unexplained
+
+// Returns the time that may pass between two frames of a recording, or none if it's too long to
+// fit in the search.
+pub fn step_between(playback: Playback, earlier: Frame, later: Frame) -> Window? {
+  positions = i128(later.position - earlier.position)
+  longest = playback.search.last - playback.search.first
+  first = try Int.of(positions * playback.frame_step.first)
+  Window.between(first, Int(min(positions * playback.frame_step.last, longest)))
+}
+
+pub fn is_steady(playback: Playback, earlier: Frame, later: Frame) -> Bool {
+  var steps = Times.of(step_between(playback, earlier, later) else return false)
+  for index, counter in playback.counters {
+    steps = counter.steady_steps(earlier.readings[index], later.readings[index], steps)
+  }
+
+  not steps.is_empty()
+}
+
+pub fn between(playback: Playback, earlier: Frame, later: Frame) -> Link {
+  if is_steady(playback, earlier, later) { return :steady }
+
+  explanations = explain(playback, earlier, later)
+  fewest = explanations.map(each => each.reset.size).min() else return :unexplained
+  :reset(explanations.filter(each => each.reset.size == fewest))
+}
+
+// Splits the possible steps by which counters would have to reset over them. No step is in two
+// explanations, so there isn't one for every subset of the counters.
+fn explain(playback: Playback, earlier: Frame, later: Frame) -> List<Explanation> {
+  step = step_between(playback, earlier, later) else return []
+  var explanations: List<Explanation> = [Explanation { reset: [], steps: Times.of(step) }]
+  for index, counter in playback.counters {
+    var refined = List<Explanation>()
+    for each in explanations {
+      steady = counter.steady_steps(earlier.readings[index], later.readings[index], each.steps)
+      unsteady = counter.steps_with_reset(later.readings[index], each.steps.without(steady))
+      refined.push(Explanation { reset: each.reset, steps: steady })
+      refined.push(Explanation { reset: each.reset + [index], steps: unsteady })
+    }
+
+    refined.retain(each => not each.steps.is_empty())
+    explanations = refined
+  }
+
+  explanations
+}

@@ -1,8 +1,18 @@
 // Narrows each frame's times by those of its neighbors in the same recording.
 import ./calibration { Calibration }
 import ./input { Frame, Playback }
-import ./links { step_between }
+import ./links { Explanation, step_between }
 import ./times { Times, Window }
+
+// A recording's frames in order of position. Frames are given by their indexes in the playback.
+pub data Chain {
+  members: List<Size> = [],
+  jumps: List<Jump> = [],
+  strays: List<Size> = [],  // left out of `members`, because their stamps seem to be damaged
+}
+
+// A place where a counter must have reset, just before the member at `at`.
+pub data Jump { at: Size, explanations: List<Explanation> }
 
 // One frame of a chain, once it has been narrowed.
 pub data Narrowed {
@@ -20,6 +30,56 @@ pub fn recordings(frames: [Frame]) -> List<List<Size>> {
     index => (frames[index].recording[..], frames[index].position, frames[index].id[..])
   )
   indexes.chunks_by(index => frames[index].recording[..]).map(chunk => copy chunk)
+}
+
+pub fn link_all(playback: Playback) -> List<Chain> {
+  recordings(playback.frames).map(recording => Chain(playback, recording))
+}
+
+fn Chain.new(playback: Playback, recording: [Size]) -> Chain {
+  var chain = Chain {}
+  for at, index in recording {
+    if is_stray(playback, chain.members, index, recording[at + 1..]) {
+      chain.strays.push(index)
+      continue
+    }
+
+    if chain.members.last() is some(previous)
+        and links.between(playback, playback.frames[previous], playback.frames[index])
+          is :reset(explanations) {
+      chain.jumps.push(Jump { at: chain.members.size, explanations })
+    }
+
+    chain.members.push(index)
+  }
+
+  chain
+}
+
+// A reset moves every later frame, but damage moves just one. So a frame is a stray if it agrees
+// with neither neighbor, and they agree with each other. At either end of a recording the two can't
+// be told apart, so there it's a stray only if no reset would explain it.
+fn is_stray(playback: Playback, before: [Size], index: Size, after: [Size]) -> Bool {
+  if playback.frames[index].known_time is not none { return false }
+
+  match (before, after) {
+    ([.., previous], [next, ..]) => not is_steady(playback, previous, index)
+      and not is_steady(playback, index, next)
+      and is_steady(playback, previous, next)
+    ([], [next, beyond, ..]) =>
+      is_unexplained(playback, index, next) and is_steady(playback, next, beyond)
+    ([.., beyond, previous], []) =>
+      is_unexplained(playback, previous, index) and is_steady(playback, beyond, previous)
+    else => false
+  }
+}
+
+fn is_steady(playback: Playback, earlier: Size, later: Size) -> Bool {
+  links.is_steady(playback, playback.frames[earlier], playback.frames[later])
+}
+
+fn is_unexplained(playback: Playback, earlier: Size, later: Size) -> Bool {
+  links.between(playback, playback.frames[earlier], playback.frames[later]) is :unexplained
 }
 
 // Keeps exactly the times that belong to some timing of a frame's whole part, in which every step

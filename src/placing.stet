@@ -1,11 +1,12 @@
 // Gives every frame its times, and says where they can't be trusted.
 import ./calibration { Calibration }
-import ./chains { Narrowed }
+import ./chains { Chain, Narrowed }
 import ./input { Playback }
 import ./times { Times }
 
 pub table Concern | message: Str {
   no_solution     | "no time reproduces its counters"
+  stray           | "its stamp disagrees with its neighbors, which agree with each other"
   conflict        | "its recording's frames don't all fit together"
 }
 
@@ -19,12 +20,13 @@ pub data Placed {
   breaks: List<Break> = [],
 }
 
-pub fn place(playback: Playback) -> Placed {
+pub fn place(playback: Playback, all_chains: [Chain]) -> Placed {
   dials = Calibration(playback, calibration.known_sightings(playback))
   unplaced = Placement { times: Times.empty(), concern: :no_solution }
   var placed = Placed { placements: List.filled(playback.frames.size, unplaced) }
-  for recording in chains.recordings(playback.frames) {
-    placed.add_chain(playback, chains.narrow(playback, dials, recording))
+  for chain in all_chains {
+    for index in chain.strays { placed.placements[index].concern = :stray }
+    placed.add_chain(playback, chains.narrow(playback, dials, chain.members))
   }
 
   placed

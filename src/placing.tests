@@ -1,7 +1,10 @@
 import ./input { Frame }
 import ./toy { Zeroed, frame, known }
 
-fn place_toy(until: Int, take frames: List<Frame>) -> Placed { place(toy.playback(until, frames)) }
+fn place_toy(until: Int, take frames: List<Frame>) -> Placed {
+  playback = toy.playback(until, frames)
+  place(playback, chains.link_all(playback))
+}
 
 fn Placed.seconds(self) -> List<List<Int>> {
   @placements.map(placement => toy.seconds(placement.times))
@@ -54,4 +57,24 @@ test "a frame with no solution casts doubt on the rest of its recording" {
   placed = place_toy(100, [known("a0", 0), frame("b0", 99), frame("b1", 102)])
   expect placed.seconds() == [[0], [99], []]
   expect placed.concerns() == "- conflict no_solution"
+}
+
+test "a damaged stamp is set aside, and its neighbors still narrow each other" {
+  damaged = each(0..4)
+  var frames = List.filled_by(4, at => frame("a{at}", 804 + 3 * at))
+  frames[damaged] = frame("a{damaged}", 804 + 3 * damaged, Zeroed { eleven: 5, nine: 4 })
+  frames.push(known("a4", 816))
+  placed = place_toy(1400, frames)
+  for at, placement in placed.placements {
+    if at == damaged {
+      expect placement == Placement { times: Times.empty(), concern: :stray }
+    } else {
+      expect toy.seconds(placement.times) == [804 + 3 * at] and placement.concern is none
+    }
+  }
+}
+
+test "a damaged stamp at the end of a recording is set aside too" {
+  frames: List<Frame> = [known("a0", 0), frame("a1", 3), frame("a2", 6, Zeroed { eleven: 8 })]
+  expect place_toy(600, frames).concerns() == "- - stray"
 }

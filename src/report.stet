@@ -1,5 +1,6 @@
 // Puts the solved frames in order, and adds what can be read from that order.
 import ./calibration
+import ./chains
 import ./entries { Entry }
 import ./gaps { Gap, Missing }
 import ./input { Playback }
@@ -16,7 +17,8 @@ pub data Report {
 
 pub fn unwrap(playback: Playback) -> Report {
   calibration.check_known_frames(playback)
-  placed = placing.place(playback)
+  all_chains = chains.link_all(playback)
+  placed = placing.place(playback, all_chains)
   var ordered = List<Entry>()
   for index, frame in playback.frames {
     placement = placed.placements[index]
@@ -27,7 +29,7 @@ pub fn unwrap(playback: Playback) -> Report {
   Report {
     gaps: gaps.in_timeline(ordered, playback.frame_step.last),
     missing: gaps.in_recordings(playback.frames),
-    resets: resets.find(playback, ordered),
+    resets: resets.find(playback, all_chains, placed.placements, ordered),
     breaks: placed.breaks,
     entries: ordered,
   }

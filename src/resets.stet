@@ -1,20 +1,65 @@
 // Lists the places where a counter must have reset.
 import ./calibration { Sighting }
+import ./chains { Chain }
 import ./entries { Entry }
 import ./input { Playback }
+import ./placing { Placement }
 import ./times { Window }
 
 pub data Reset {
-  counter: Text,
+  // Each list is the counters that reset together. If there are several, any one could be right.
+  counters: List<List<Text>>,
   after: Text,
   before: Text,
-  time: Window,  // from the earliest that `after` can be, to the latest that `before` can be
+  // From the earliest that `after` can be, to the latest that `before` can be. This is none unless
+  // each of them has one time.
+  time: Window?,
 }
 
-pub fn find(playback: Playback, all_entries: [Entry]) -> List<Reset> {
-  var found = in_timeline(playback, all_entries)
-  found.sort_by(reset => reset.time.first)
+pub fn find(
+  playback: Playback,
+  all_chains: [Chain],
+  placements: [Placement],
+  ordered: [Entry],
+) -> List<Reset> {
+  between_neighbors = in_chains(playback, all_chains, placements)
+  others = in_timeline(playback, ordered).filter(broad => {
+    not between_neighbors.any(exact => exact.accounts_for(broad))
+  })
+
+  var found = between_neighbors + others
+  found.sort_by(reset => reset.time?.first else Int.max_value())
   found
+}
+
+// The timeline shows the resets between neighbors again, often less exactly.
+fn Reset.accounts_for(self, broad: Reset) -> Bool {
+  (some(inner), some(outer)) = (@time, broad.time) else return false
+  outer.first <= inner.middle() <= outer.last
+    and @counters.any(names => names.has(broad.counters[0][0]))
+}
+
+fn in_chains(playback: Playback, all_chains: [Chain], placements: [Placement]) -> List<Reset> {
+  var found = List<Reset>()
+  for chain in all_chains {
+    for jump in chain.jumps {
+      (earlier, later) = (chain.members[jump.at - 1], chain.members[jump.at])
+      found.push(Reset {
+        counters: jump.explanations.map(
+          each => each.reset.map(index => playback.counters[index].name)
+        ),
+        after: playback.frames[earlier].id,
+        before: playback.frames[later].id,
+        time: time_between(placements[earlier], placements[later]),
+      })
+    }
+  }
+
+  found
+}
+
+fn time_between(earlier: Placement, later: Placement) -> Window? {
+  Window.between((try earlier.times.only()).first, (try later.times.only()).last)
 }
 
 // Follows each counter along the timeline, and finds where no one phase fits the frames.
@@ -26,7 +71,7 @@ fn in_timeline(playback: Playback, all_entries: [Entry]) -> List<Reset> {
       later = sightings[run.first]
       earlier = sightings[calibration.last_before_reset(counter, index, sightings[..=run.first])]
       found.push(Reset {
-        counter: counter.name,
+        counters: [[counter.name]],
         after: earlier.frame.id,
         before: later.frame.id,
         time: Window { first: earlier.time.first, last: later.time.last },

@@ -3,8 +3,9 @@ import ./report
 import ./toy { Zeroed, frame, known, second }
 
 fn resets_of(until: Int, take frames: List<Frame>) -> List<Text> {
-  report.unwrap(toy.playback(until, frames)).resets
-    .map(reset => { "{reset.counter} {reset.after} {reset.before}" })
+  report.unwrap(toy.playback(until, frames)).resets.map(reset => {
+    "{reset.counters.map(names => names.join("+")).join("/")} {reset.after} {reset.before}"
+  })
 }
 
 test "a wrap isn't a reset" {
@@ -34,4 +35,20 @@ test "each counter's resets are found, in order of time" {
 test "an ambiguous frame is no evidence of where a reset was" {
   frames: List<Frame> = [known("a0", 10), frame("b0", 100), known("c0", 680, Zeroed { nine: 300 })]
   expect resets_of(690, frames) == ["nine a0 c0"]
+}
+
+test "neighbors show a reset with no known frame after it" {
+  frames: List<Frame> = [known("a0", 100), frame("a1", 103), frame("a2", 106, Zeroed { nine: 105 })]
+  expect resets_of(120, frames) == ["nine a1 a2"]
+}
+
+test "a reset that neighbors and known frames both show is reported once" {
+  reset = Zeroed { nine: 105 }
+  frames: List<Frame> = [known("a0", 100), frame("a1", 103), frame("a2", 106, reset)]
+  expect resets_of(120, frames + [known("b0", 119, reset)]) == ["nine a1 a2"]
+}
+
+test "one damaged stamp isn't taken for two resets" {
+  frames: List<Frame> = [known("a0", 94), frame("a1", 97, Zeroed { nine: 96 }), frame("a2", 100)]
+  expect resets_of(120, frames) == []
 }

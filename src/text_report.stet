@@ -107,5 +107,12 @@ fn missing_row(run: Missing) -> List<Text> {
 }
 
 fn reset_row(reset: Reset) -> List<Text> {
-  [seconds(reset.time.first), seconds(reset.time.last), reset.counter, reset.after, reset.before]
+  names = reset.counters.map(together => together.join(" and ")).join(", or ")
+  ends: List<Text> = if reset.time is some(time) {
+    [seconds(time.first), seconds(time.last)]
+  } else {
+    ["?", "?"]
+  }
+
+  ends + [names, reset.after, reset.before]
 }

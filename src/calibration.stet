@@ -4,14 +4,21 @@ import ./input { BadInput, Frame, Playback }
 import ./times { Times, Window }
 
 // A frame that was recorded at some time in this window.
-pub data Sighting { frame: Frame, time: Window }
+pub data Sighting {
+  frame: Frame,
+  time: Window,
+  just_reset: List<Size> = [],  // the counters that reset since the frame before it, by index
+}
 
 // The sightings from `first` to `last`, between which a counter may have run without a reset.
 pub data Run { first: Size, last: Size, phases: Arc }
 
 // What's known of a counter between two resets. The exact instant of a reset is unknown, so the
 // spans on either side of it overlap.
-pub data Setting { phases: Arc, span: Window }
+pub data Setting { phases: Arc, span: Window, first_seen: Window, last_seen: Window }
+
+// How much of a setting's span to use.
+pub type Extent = whole | before_first_seen | after_last_seen
 
 pub data Dial { counter: Counter, settings: List<Setting> }
 pub data Calibration { dials: List<Dial> }
@@ -31,12 +38,28 @@ pub fn known_sightings(playback: Playback) -> List<Sighting> {
   known
 }
 
+// Keeps the sightings in order of time, with one for each frame.
+pub fn add_sighting(edit sightings: List<Sighting>, take sighting: Sighting) {
+  if sightings.find_where(other => other.frame.id == sighting.frame.id) is some(at) {
+    previous = sightings.remove(at)
+    sighting.time = sighting.time.overlap(previous.time) else previous.time
+    sighting.just_reset.extend(previous.just_reset)
+  }
+
+  sightings.insert(
+    sightings.partition_point(other => other.time.first <= sighting.time.first),
+    sighting,
+  )
+}
+
 // Splits sightings that are in order of time wherever the counter at `index` changes its phase.
 pub fn steady_runs(counter: Counter, index: Size, sightings: [Sighting]) -> List<Run> {
   var runs = List<Run>()
   for at, sighting in sightings {
     phases = sighting.phases(counter, index)
-    if runs.last() is some(run) and counter.common_phases(run.phases, phases) is some(common) {
+    if runs.last() is some(run)
+        and not sighting.just_reset.has(index)
+        and counter.common_phases(run.phases, phases) is some(common) {
       runs[runs.size - 1] = Run { first: run.first, last: at, phases: common }
     } else {
       runs.push(Run { first: at, last: at, phases })
@@ -89,13 +112,47 @@ pub fn Calibration.new(playback: Playback, sightings: [Sighting]) -> Calibration
 fn setting_of(run: Run, sightings: [Sighting], search: Window) -> Setting {
   first = if run.first == 0 { search.first } else { sightings[run.first - 1].time.first }
   last = if sightings.get(run.last + 1) is some(next) { next.time.last } else { search.last }
-  Setting { phases: run.phases, span: Window { first, last } }
+  Setting {
+    phases: run.phases,
+    span: Window { first, last },
+    first_seen: sightings[run.first].time,
+    last_seen: sightings[run.last].time,
+  }
 }
 
-pub fn Dial.times_showing(self, reading: Ticks, within_times: Times) -> Times {
+// Allows the counter at `index` one more setting during `span`, without ruling out any other.
+pub fn Calibration.allow(edit self, index: Size, seen: Sighting, span: Window) {
+  edit dial = @dials[index]
+  var phases = seen.phases(dial.counter, index)
+  phases.start = phases.start.floor_mod(dial.counter.size)
+
+  // Each repeat of the counters suggests the same phases again.
+  for edit setting in dial.settings {
+    if setting.phases == phases and setting.span.overlap(span) is not none {
+      setting.span = Window {
+        first: min(setting.span.first, span.first),
+        last: max(setting.span.last, span.last),
+      }
+
+      return
+    }
+  }
+
+  dial.settings.push(Setting { phases, span, first_seen: seen.time, last_seen: seen.time })
+}
+
+fn Setting.window(self, extent: Extent) -> Window {
+  match extent {
+    :whole => @span
+    :before_first_seen => Window { first: @span.first, last: @first_seen.last }
+    :after_last_seen => Window { first: @last_seen.first, last: @span.last }
+  }
+}
+
+fn Dial.times_showing(self, reading: Ticks, extent: Extent, candidates: Times) -> Times {
   var found = Times.empty()
   for setting in @settings {
-    in_span = within_times.intersection(Times.of(setting.span))
+    in_span = candidates.intersection(Times.of(setting.window(extent)))
     found = found.union(@counter.times_showing(reading, setting.phases, in_span))
   }
 
@@ -108,8 +165,35 @@ pub fn Calibration.solve(self, frame: Frame, take candidates: Times) -> Times {
     candidates = candidates.intersection(Times.of(Window.at(time)))
   }
 
+  @solve_others(frame, [], candidates)
+}
+
+// Keeps the times that reproduce the readings of every counter that isn't in `ignored`.
+pub fn Calibration.solve_others(
+  self,
+  frame: Frame,
+  ignored: [Size],
+  take candidates: Times,
+) -> Times {
   for index, dial in @dials {
-    candidates = dial.times_showing(frame.readings[index], candidates)
+    if not ignored.has(index) {
+      candidates = dial.times_showing(frame.readings[index], :whole, candidates)
+    }
+  }
+
+  candidates
+}
+
+// Keeps the times that reproduce these counters' readings, in that part of a setting's span.
+pub fn Calibration.solve_counters(
+  self,
+  frame: Frame,
+  indexes: [Size],
+  extent: Extent,
+  take candidates: Times,
+) -> Times {
+  for index in indexes {
+    candidates = @dials[index].times_showing(frame.readings[index], extent, candidates)
   }
 
   candidates

@@ -21,6 +21,7 @@ pub data Narrowed {
   // The chain is cut into parts wherever a frame has times, but none that follow from the frames
   // before it. Parts are numbered from 0, and don't narrow each other.
   part: Size,
+  is_trusted: Bool = false,
 }
 
 // Returns the indexes of each recording's frames, in order of position.
@@ -88,7 +89,22 @@ fn is_unexplained(playback: Playback, earlier: Size, later: Size) -> Bool {
 pub fn narrow(playback: Playback, dials: Calibration, chain: [Size]) -> List<Narrowed> {
   var narrowed = narrow_forward(playback, dials, chain)
   narrow_backward(playback, edit narrowed)
+  mark_trusted(playback, edit narrowed)
   narrowed
+}
+
+// If a chain is cut, or has a frame with no solution, then something that was assumed of it is
+// wrong. Its other frames may fit by chance, so only a part that has a known frame is trusted.
+fn mark_trusted(playback: Playback, edit narrowed: [Narrowed]) {
+  is_whole = narrowed.all(member => member.part == 0 and not member.times.is_empty())
+  var anchored_parts = Set<Size>()
+  for member in narrowed {
+    if playback.frames[member.index].known_time is not none { anchored_parts.add(member.part) }
+  }
+
+  for edit member in narrowed {
+    member.is_trusted = is_whole or anchored_parts.has(member.part)
+  }
 }
 
 fn narrow_forward(playback: Playback, dials: Calibration, chain: [Size]) -> List<Narrowed> {
@@ -98,7 +114,11 @@ fn narrow_forward(playback: Playback, dials: Calibration, chain: [Size]) -> List
     frame = playback.frames[index]
     var found = Times.empty()
     if latest is some(before) {
-      found = dials.solve(frame, reach_forward(playback, narrowed[before], frame))
+      earlier = narrowed[before]
+      found = dials.solve(
+        frame,
+        reach_forward(playback, playback.frames[earlier.index], earlier.times, frame),
+      )
     }
 
     if found.is_empty() {
@@ -118,8 +138,8 @@ fn narrow_forward(playback: Playback, dials: Calibration, chain: [Size]) -> List
 // long search would carry every repeat of the counters along until that frame ruled them out.
 fn solve_first(playback: Playback, dials: Calibration, frame: Frame, next_known: Size?) -> Times {
   if next_known is some(index) and playback.frames[index].known_time is some(time) {
-    ahead = Narrowed { index, times: Times.of(Window.at(time)), part: 0 }
-    found = dials.solve(frame, reach_back(playback, frame, ahead))
+    reach = reach_back(playback, frame, playback.frames[index], Times.of(Window.at(time)))
+    found = dials.solve(frame, reach)
     if not found.is_empty() { return found }
   }
 
@@ -131,7 +151,13 @@ fn narrow_backward(playback: Playback, edit narrowed: [Narrowed]) {
   for at in reverse 0..narrowed.size {
     if narrowed[at].times.is_empty() { continue }
     if next is some(after) and narrowed[after].part == narrowed[at].part {
-      reach = reach_back(playback, playback.frames[narrowed[at].index], narrowed[after])
+      (earlier, later) = (narrowed[at].index, narrowed[after].index)
+      reach = reach_back(
+        playback,
+        playback.frames[earlier],
+        playback.frames[later],
+        narrowed[after].times,
+      )
       narrowed[at].times = narrowed[at].times.intersection(reach)
     }
 
@@ -139,12 +165,14 @@ fn narrow_backward(playback: Playback, edit narrowed: [Narrowed]) {
   }
 }
 
-fn reach_forward(playback: Playback, earlier: Narrowed, later: Frame) -> Times {
-  step = step_between(playback, playback.frames[earlier.index], later) else return Times.empty()
-  earlier.times.after(step)
+// Returns when `later` can be, if `earlier` is at one of these times.
+pub fn reach_forward(playback: Playback, earlier: Frame, times: Times, later: Frame) -> Times {
+  step = step_between(playback, earlier, later) else return Times.empty()
+  times.after(step)
 }
 
-fn reach_back(playback: Playback, earlier: Frame, later: Narrowed) -> Times {
-  step = step_between(playback, earlier, playback.frames[later.index]) else return Times.empty()
-  later.times.after(step.reversed())
+// Returns when `earlier` can be, if `later` is at one of these times.
+pub fn reach_back(playback: Playback, earlier: Frame, later: Frame, times: Times) -> Times {
+  step = step_between(playback, earlier, later) else return Times.empty()
+  times.after(step.reversed())
 }

@@ -137,3 +137,8 @@ pub fn Times.without(self, other: Times) -> Times {
   if Window.between(first, @windows[@windows.size - 1].last) is some(rest) { outside.add(rest) }
   @intersection(outside)
 }
+
+// Like `after`, for steps of any length in `steps`.
+pub fn Times.after_any(self, steps: Times) -> Times {
+  Times.of_all(steps.windows.flat_map(step => @after(step).windows))
+}

@@ -1,0 +1,207 @@
+// Finds when the resets between neighbors happened, to learn the phases that no known frame gives.
+//
+// The frames on one side of a reset are solved with the phases that we have. The counters that
+// didn't reset then carry the time across. If that gives one answer, the two frames beside the
+// reset are used like known frames from then on, which may place further resets.
+import ./calibration { Calibration, Sighting }
+import ./chains { Chain }
+import ./input { Frame, Playback }
+import ./links { Explanation }
+import ./times { Times, Window }
+
+// Which of the two frames beside a reset fit the phases that we have.
+type Footing = earlier | later | both
+
+// A time at which a reset may have happened.
+data Spot { earlier: Sighting, later: Sighting, footing: Footing }
+
+// A jump that isn't settled yet, by its chain's index and its own.
+data Pending { chain: Size, jump: Size, spots: List<Spot> = [], is_anchored: Bool = false }
+
+pub data Settled {
+  dials: Calibration,
+  shaky_chains: List<Size>,  // those whose resets may have been put in the wrong place
+}
+
+pub fn settle(playback: Playback, all_chains: [Chain]) -> Settled {
+  var sightings = calibration.known_sightings(playback), pending = List<Pending>()
+  for chain, each in all_chains {
+    for jump in 0..each.jumps.size { pending.push(Pending { chain, jump }) }
+  }
+
+  loop {
+    dials = Calibration(playback, sightings)
+    pinned = Map.of(sightings, sighting => (sighting.frame.id, sighting.time))
+    pending = pending.map(each => survey(playback, dials, pinned, all_chains, pending, each))
+    ready = ready_to_settle(pending, sightings)
+    if ready.is_empty() { return leave_unsettled(playback, dials, sightings, pending) }
+
+    for at in reverse ready {
+      spot = pending.remove(at).spots[0]
+      calibration.add_sighting(edit sightings, spot.earlier)
+      calibration.add_sighting(edit sightings, spot.later)
+    }
+  }
+}
+
+// Returns the positions in `pending` of jumps that can only be at one spot. A spot that rests on
+// one side alone may be a chance fit to a phase that had already ended, so those wait for the sure
+// ones, go one at a time, and don't go at all if another jump claims to end the same phase.
+fn ready_to_settle(pending: [Pending], sightings: [Sighting]) -> List<Size> {
+  var sure = List<Size>(), unrivaled: Size? = none
+  for at, each in pending {
+    [spot] = each.spots else continue
+    if spot.footing is :both or each.is_anchored {
+      sure.push(at)
+    } else if unrivaled is none
+        and pending.count(other => other.spots.any(rival => spot.rivals(rival, sightings))) == 1 {
+      unrivaled = at
+    }
+  }
+
+  if sure.is_empty() and unrivaled is some(at) { [at] } else { sure }
+}
+
+fn Spot.rivals(self, other: Spot, sightings: [Sighting]) -> Bool {
+  @footing == other.footing and @sightings_before(sightings) == other.sightings_before(sightings)
+}
+
+fn Spot.sightings_before(self, sightings: [Sighting]) -> Size {
+  sightings.partition_point(sighting => sighting.time.first < @later.time.first)
+}
+
+// Keeps every spot as a possibility, so that the frames that depend on one come out ambiguous. If
+// several jumps are left, one's true spot may be hidden behind another, so none is trusted.
+fn leave_unsettled(
+  playback: Playback,
+  take dials: Calibration,
+  sightings: [Sighting],
+  pending: [Pending],
+) -> Settled {
+  loose = pending.filter(each => each.spots.any(spot => spot.footing is not :both))
+  for each in loose {
+    for spot in each.spots {
+      before = spot.sightings_before(sightings)
+      (seen, span) = if spot.footing is :earlier {
+        end = sightings.get(before)?.time.last else playback.search.last
+        (spot.later, Window { first: spot.later.time.first, last: end })
+      } else {
+        start = sightings.get(before - 1)?.time.first else playback.search.first
+        (
+          spot.earlier,
+          Window { first: min(start, spot.earlier.time.first), last: spot.earlier.time.last },
+        )
+      }
+
+      for index in spot.later.just_reset { dials.allow(index, seen, span) }
+    }
+  }
+
+  Settled { dials, shaky_chains: if loose.size > 1 { loose.map(each => each.chain) } else { [] } }
+}
+
+// One of the two frames beside a jump.
+data Side {
+  frame: Frame,
+  solved: Times,     // by its own stretch of the chain, with the phases that we have
+  reachable: Times,  // from the pinned frames of its recording, whatever the phases are
+}
+
+// Works out the spots of one jump.
+fn survey(
+  playback: Playback,
+  dials: Calibration,
+  pinned: Map<Text, Window>,
+  all_chains: [Chain],
+  pending: [Pending],
+  subject: Pending,
+) -> Pending {
+  chain = all_chains[subject.chain]
+  jump = chain.jumps[subject.jump]
+  cuts = pending.filter(each => each.chain == subject.chain).map(each => chain.jumps[each.jump].at)
+  start = cuts.filter(at => at < jump.at).max() else 0
+  end = cuts.filter(at => at > jump.at).min() else chain.members.size
+  earlier = side_of(playback, dials, pinned, chain.members, start, end: jump.at, at: jump.at - 1)
+  later = side_of(playback, dials, pinned, chain.members, start: jump.at, end: end, at: jump.at)
+  var spots = jump.explanations.flat_map(each => spots_of(dials, earlier, later, each))
+
+  // Don't suppose a new phase where the ones that we have explain both sides.
+  if spots.any(spot => spot.footing is :both) { spots.retain(spot => spot.footing is :both) }
+  is_anchored = chain.members[start..end].any(index => pinned.has(playback.frames[index].id))
+  Pending { ..subject, spots, is_anchored }
+}
+
+// Describes the member at `at`, whose stretch of the chain is from `start` up to `end`.
+fn side_of(
+  playback: Playback,
+  dials: Calibration,
+  pinned: Map<Text, Window>,
+  members: [Size],
+  start: Size,
+  end: Size,
+  at: Size,
+) -> Side {
+  frame = playback.frames[members[at]]
+  var reachable = Times.of(playback.search)
+  if members[..=at].last_where(index => pinned.has(playback.frames[index].id)) is some(index) {
+    other = playback.frames[index]
+    reachable = reachable.intersection(
+      chains.reach_forward(playback, other, Times.of(pinned[other.id]), frame)
+    )
+  }
+
+  if members[at..].first_where(index => pinned.has(playback.frames[index].id)) is some(index) {
+    other = playback.frames[index]
+    reachable =
+      reachable.intersection(chains.reach_back(playback, frame, other, Times.of(pinned[other.id])))
+  }
+
+  var solved = dials.solve(frame, reachable)
+  if not solved.is_empty() {
+    member = chains.narrow(playback, dials, members[start..end])[at - start]
+    solved = if member.is_trusted { solved.intersection(member.times) } else { Times.empty() }
+  }
+
+  Side { frame, solved, reachable }
+}
+
+fn spots_of(
+  dials: Calibration,
+  earlier: Side,
+  later: Side,
+  explanation: Explanation,
+) -> List<Spot> {
+  reset = explanation.reset
+  forward = explanation.steps
+  backward = forward.reversed()
+
+  // A phase can only end after its last sighting, and only begin before its first.
+  ending = dials.solve_counters(earlier.frame, reset, :after_last_seen, earlier.solved)
+  beginning = dials.solve_counters(later.frame, reset, :before_first_seen, later.solved)
+  carried_forward =
+    dials.solve_others(later.frame, reset, ending.after_any(forward).intersection(later.reachable))
+  carried_back = dials.solve_others(
+    earlier.frame,
+    reset,
+    beginning.after_any(backward).intersection(earlier.reachable),
+  )
+
+  var spots = List<Spot>()
+  for (footing, from, to) in [
+    (Footing.both, ending, beginning),
+    (Footing.earlier, ending, carried_forward),
+    (Footing.later, carried_back, beginning),
+  ] {
+    for window in from.intersection(to.after_any(backward)).windows {
+      for next in Times.of(window).after_any(forward).intersection(to).windows {
+        spots.push(Spot {
+          earlier: Sighting { frame: earlier.frame, time: window },
+          later: Sighting { frame: later.frame, time: next, just_reset: reset },
+          footing,
+        })
+      }
+    }
+  }
+
+  spots
+}

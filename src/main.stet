@@ -1,4 +1,4 @@
-// unwrap SETUP FRAMES
+// unwrap [--json] SETUP FRAMES
 //
 // Exits with 0 once the report is written, 2 if the input can't be read or used, and 3 if output
 // was lost.
@@ -6,6 +6,7 @@ import cli
 import io
 import system
 import ./input
+import ./json_report
 import ./report
 import ./text_report
 
@@ -13,13 +14,15 @@ import ./text_report
 data Options {
   setup: cli.File,   // the counters and known frames, as JSON
   frames: cli.File,  // the played-back frames, as CSV
+  json: Bool,        // write the report as JSON
 }
 
 Options is cli.Cli { setup as "SETUP", frames as "FRAMES" }
 
 fn run(options: Options) -> Text {
   playback = input.parse(io.read_text(options.setup.path()), io.read_text(options.frames.path()))
-  text_report.render(report.unwrap(playback))
+  found = report.unwrap(playback)
+  if options.json { json_report.render(found) } else { text_report.render(found) }
 }
 
 // Prints the message on standard error, with any control characters escaped, and returns the code.

@@ -60,6 +60,26 @@ test "prints each frame once, under what became of it" with scenarios {
   })
 }
 
+test "--json gives the same report, with each time's whole window" with scenarios {
+  stdout = [
+    `{"timeline":[{"frame":"start","recording":"a","position":0,"status":"known",`,
+    `"times":[{"time":0.000000,"earliest":0.000000,"latest":0.000000}]},`,
+    `{"frame":"late","recording":"c","position":0,"status":"solved",`,
+    `"times":[{"time":47.500000,"earliest":47.000000,"latest":47.999999}]}],`,
+    `"ambiguous":[{"frame":"twice","recording":"b","position":0,"status":"ambiguous",`,
+    `"times":[{"time":13.500000,"earliest":13.000000,"latest":13.999999},`,
+    `{"time":73.500000,"earliest":73.000000,"latest":73.999999}]}],`,
+    `"unplaced":[{"frame":"odd","recording":"d","position":0,"status":"unplaced",`,
+    `"concern":"no_solution","times":[]}],`,
+    `"gaps":[{"after":"start","before":"late","from":0.000000,"to":47.000000,`,
+    `"ambiguous_frames":1}],"missing":[],"resets":[],"breaks":[]}`,
+    "\n",
+  ].join("")
+  with_tool(() => {
+    expect run_command("--json setup frames") == CommandResult { stdout }
+  })
+}
+
 test "input that can't be read or used gives no report" with scenarios {
   with_tool(() => {
     expect run_command("setup x")

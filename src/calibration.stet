@@ -141,6 +141,21 @@ pub fn Calibration.allow(edit self, index: Size, seen: Sighting, span: Window) {
   dial.settings.push(Setting { phases, span, first_seen: seen.time, last_seen: seen.time })
 }
 
+// Returns the times at which every counter is between two sightings of one setting.
+pub fn Calibration.confirmed(self, search: Window) -> Times {
+  var confirmed = Times.of(search)
+  for dial in @dials {
+    seen = dial.settings.map(setting => Window {
+      first: setting.first_seen.first,
+      last: setting.last_seen.last,
+    })
+
+    confirmed = confirmed.intersection(Times.of_all(seen))
+  }
+
+  confirmed
+}
+
 fn Setting.window(self, extent: Extent) -> Window {
   match extent {
     :whole => @span

@@ -1,4 +1,5 @@
 // Gives every frame its times, and says where they can't be trusted.
+import ./calibration { Calibration }
 import ./chains { Chain, Narrowed }
 import ./input { Playback }
 import ./settling
@@ -8,7 +9,7 @@ pub table Concern | message: Str {
   no_solution     | "no time reproduces its counters"
   stray           | "its stamp disagrees with its neighbors, which agree with each other"
   conflict        | "its recording's frames don't all fit together"
-  unsettled       | "its recording has a reset that can't be pinned down"
+  unsettled       | "it may depend on a reset that can't be placed"
 }
 
 pub data Placement { times: Times, concern: Concern? }
@@ -23,18 +24,24 @@ pub data Placed {
 
 pub fn place(playback: Playback, all_chains: [Chain]) -> Placed {
   settled = settling.settle(playback, all_chains)
+  safe_times = if settled.is_complete {
+    Times.of(playback.search)
+  } else {
+    Calibration(playback, calibration.known_sightings(playback)).confirmed(playback.search)
+  }
+
   unplaced = Placement { times: Times.empty(), concern: :no_solution }
   var placed = Placed { placements: List.filled(playback.frames.size, unplaced) }
-  for at, chain in all_chains {
+  for chain in all_chains {
     for index in chain.strays { placed.placements[index].concern = :stray }
-    narrowed = chains.narrow(playback, settled.dials, chain.members)
-    placed.add_chain(playback, narrowed, is_shaky: settled.shaky_chains.has(at))
+    placed.add_chain(playback, chains.narrow(playback, settled.dials, chain.members), safe_times)
   }
 
   placed
 }
 
-fn Placed.add_chain(edit self, playback: Playback, chain: [Narrowed], is_shaky: Bool) {
+// A frame that may be outside `safe_times` is doubted.
+fn Placed.add_chain(edit self, playback: Playback, chain: [Narrowed], safe_times: Times) {
   var previous: (Size, Str)? = none
   for member in chain {
     if member.times.is_empty() { continue }
@@ -48,7 +55,7 @@ fn Placed.add_chain(edit self, playback: Playback, chain: [Narrowed], is_shaky: 
       none
     } else if not member.is_trusted {
       :conflict
-    } else if is_shaky {
+    } else if not member.times.without(safe_times).is_empty() {
       :unsettled
     } else {
       none

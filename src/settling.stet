@@ -20,7 +20,7 @@ data Pending { chain: Size, jump: Size, spots: List<Spot> = [], is_anchored: Boo
 
 pub data Settled {
   dials: Calibration,
-  shaky_chains: List<Size>,  // those whose resets may have been put in the wrong place
+  is_complete: Bool,  // false if a counter may have had a phase that `dials` lacks
 }
 
 pub fn settle(playback: Playback, all_chains: [Chain]) -> Settled {
@@ -70,8 +70,8 @@ fn Spot.sightings_before(self, sightings: [Sighting]) -> Size {
   sightings.partition_point(sighting => sighting.time.first < @later.time.first)
 }
 
-// Keeps every spot as a possibility, so that the frames that depend on one come out ambiguous. If
-// several jumps are left, one's true spot may be hidden behind another, so none is trusted.
+// Keeps every spot as a possibility, so that the frames that depend on one come out ambiguous. A
+// jump with no spot hides a phase, and so may one of several, whose true spot is behind another's.
 fn leave_unsettled(
   playback: Playback,
   take dials: Calibration,
@@ -97,7 +97,7 @@ fn leave_unsettled(
     }
   }
 
-  Settled { dials, shaky_chains: if loose.size > 1 { loose.map(each => each.chain) } else { [] } }
+  Settled { dials, is_complete: loose.size <= 1 and pending.all(each => not each.spots.is_empty()) }
 }
 
 // One of the two frames beside a jump.
@@ -186,9 +186,14 @@ fn spots_of(
     beginning.after_any(backward).intersection(earlier.reachable),
   )
 
+  // Where both sides fit, one may do so by chance, with a phase that's only close to its own. So
+  // each frame keeps the times that the other side alone would give it.
+  joined_earlier = ending.union(carried_back).touching(ending.intersection(carried_back))
+  joined_later = beginning.union(carried_forward).touching(beginning.intersection(carried_forward))
+
   var spots = List<Spot>()
   for (footing, from, to) in [
-    (Footing.both, ending, beginning),
+    (Footing.both, joined_earlier, joined_later),
     (Footing.earlier, ending, carried_forward),
     (Footing.later, carried_back, beginning),
   ] {

@@ -1,3 +1,5 @@
+import random
+import ./counters { Counter, Ticks }
 import ./placing
 import ./toy { Zeroed, frame, known }
 
@@ -73,4 +75,115 @@ test "two resets that each claim to end the same phase are both doubted" {
     frame("b1", 303, second_reset),
   ]
   expect times_of(690, frames).split(' ').list()[1..].all(times => times.ends_with("?"))
+}
+
+test "if a reset can't be placed, only times between agreeing known frames are trusted" {
+  lost = Zeroed { nine: 4, seven: 3 }
+  frames: List<Frame> = [
+    known("z0", 0),
+    frame("y0", 10),
+    known("x0", 20),
+    frame("w0", 30),
+    frame("a1", 103, lost),
+    frame("a2", 106, Zeroed { ..lost, eleven: 105 }),
+  ]
+  expect times_of(40, frames) == "0 10 20 30? ? 12?"  // The 12 is a chance fit.
+}
+
+const fine_tick = toy.second / 64
+
+const all_counters: List<Counter> = [
+  Counter { name: "coarse", size: 65_536, jitter: 0, microsecond: 1, tick: 60 * toy.second },
+  Counter { name: "medium", size: 4096, jitter: 1, microsecond: 1, tick: toy.second },
+  Counter { name: "fine", size: 4096, jitter: 1, microsecond: 1, tick: fine_tick },
+]
+
+fn ten_days(take frames: List<Frame>) -> Playback {
+  Playback {
+    search: Window { first: 0, last: 864_000 * toy.second },
+    frame_step: Window { first: 9 * toy.second, last: 11 * toy.second },
+    counters: all_counters,
+    frames,
+  }
+}
+
+fn stamped(id: Str, time_ms: Int, fine_zeroed_ms: Int) -> Frame {
+  fine = (time_ms * 1000 / fine_tick - fine_zeroed_ms * 1000 / fine_tick) % 4096
+  Frame { ..frame(id, 0), readings: [Ticks(time_ms / 60_000), Ticks(time_ms / 1000), Ticks(fine)] }
+}
+
+test "a chance fit to a later phase, half a second from the true one, doesn't fix a frame's time" {
+  playback = ten_days([
+    Frame { ..stamped("z0", 100_000, 0), known_time: 100 * toy.second },
+    stamped("a0", 1_020_000, 0),
+    stamped("a1", 1_030_000, 1_029_000),
+    stamped("b0", 2_042_600, 1_029_000),
+    Frame { ..stamped("b1", 2_053_500, 2_052_500), known_time: 2_053_500_000 },
+  ])
+  times = placing.place(playback, chains.link_all(playback)).placements[2].times
+  expect times.windows.any(window => window.first <= 1030 * toy.second <= window.last)
+}
+
+// Makes ten days of recordings, of ten frames each. In each recording that's listed, the fine
+// counter resets at the first frame where it would read about half its size, so the neighbors show
+// it.
+fn mission(edit rng: random.Rng, resetting: [Int]) -> (Playback, List<Int>) {
+  var phases = all_counters.map(counter => rng.below(counter.size))
+  var frames = List<Frame>(), truth = List<Int>(), time = 0
+  for recording in 0..6 {
+    var will_reset = resetting.has(recording)
+    time += rng.between(1000, 140_000) * toy.second
+    for position in 0..10 {
+      time += rng.between(9 * toy.second, 11 * toy.second)
+      if will_reset
+          and position > 0
+          and 1100 <= (time / fine_tick - phases[2]).floor_mod(4096) <= 3000 {
+        phases[2] = time / fine_tick - rng.below(500)
+        will_reset = false
+      }
+
+      var readings = List<Ticks>()
+      for index, counter in all_counters {
+        error = rng.between(-counter.jitter, counter.jitter)
+        readings.push((time / counter.tick - phases[index] + error).floor_mod(counter.size))
+      }
+
+      frames.push(Frame { id: "{frames.size}", recording: "{recording}", position, readings })
+      truth.push(time)
+    }
+  }
+
+  for index in [rng.below(10), 50 + rng.below(10)] { frames[index].known_time = truth[index] }
+  (ten_days(frames), truth)
+}
+
+test "through two resets of the finest counter, every frame keeps its true time" {
+  for seed in 0..200 {
+    var rng = random.new(seed)
+    (playback, truth) = mission(edit rng, [1, 3])
+    all_chains = chains.link_all(playback)
+    expect all_chains.map(chain => chain.jumps.size) == [0, 1, 0, 1, 0, 0]
+    for index, placement in placing.place(playback, all_chains).placements {
+      expect placement.concern is none
+      expect placement.times.windows.any(window => window.first <= truth[index] <= window.last)
+    }
+  }
+}
+
+// The phase after the first reset is sometimes close enough to the last one to fit by chance.
+test "through three resets, a frame keeps its true time or is doubted, and few are doubted" {
+  var doubted = 0
+  for seed in 0..200 {
+    var rng = random.new(seed)
+    (playback, truth) = mission(edit rng, [1, 2, 3])
+    for index, placement in placing.place(playback, chains.link_all(playback)).placements {
+      if placement.concern is none {
+        expect placement.times.windows.any(window => window.first <= truth[index] <= window.last)
+      } else {
+        doubted += 1
+      }
+    }
+  }
+
+  expect doubted < 200 * 60 / 10
 }

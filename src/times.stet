@@ -142,3 +142,11 @@ pub fn Times.without(self, other: Times) -> Times {
 pub fn Times.after_any(self, steps: Times) -> Times {
   Times.of_all(steps.windows.flat_map(step => @after(step).windows))
 }
+
+// Keeps the whole of each window that shares a time with `other`.
+pub fn Times.touching(self, other: Times) -> Times {
+  Times.of_all(@windows.filter(window => {
+    at = other.windows.partition_point(each => each.last < window.first)
+    other.windows.get(at) is some(next) and next.first <= window.last
+  }))
+}

@@ -121,7 +121,7 @@ test "a chance fit to a later phase, half a second from the true one, doesn't fi
     Frame { ..stamped("b1", 2_053_500, 2_052_500), known_time: 2_053_500_000 },
   ])
   times = placing.place(playback, chains.link_all(playback)).placements[2].times
-  expect times.windows.any(window => window.first <= 1030 * toy.second <= window.last)
+  expect times.only() is some(window) and window.first <= 1030 * toy.second <= window.last
 }
 
 // Makes ten days of recordings, of ten frames each. In each recording that's listed, the fine

@@ -28,13 +28,16 @@ pub data Narrowed {
 pub fn recordings(frames: [Frame]) -> List<List<Size>> {
   var indexes = List.filled_by(frames.size, index => Size(index))
   indexes.sort_by(
-    index => (frames[index].recording[..], frames[index].position, frames[index].id[..])
+    index => (frames[index].recording[..], frames[index].position else 0, frames[index].id[..])
   )
   indexes.chunks_by(index => frames[index].recording[..]).map(chunk => copy chunk)
 }
 
+// Returns a chain for each recording that has positions.
 pub fn link_all(playback: Playback) -> List<Chain> {
-  recordings(playback.frames).map(recording => Chain(playback, recording))
+  recordings(playback.frames)
+    .filter(recording => playback.frames[recording[0]].position is not none)
+    .map(recording => Chain(playback, recording))
 }
 
 fn Chain.new(playback: Playback, recording: [Size]) -> Chain {

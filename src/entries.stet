@@ -20,5 +20,5 @@ pub fn Entry.status(self) -> Status {
 // Ties are broken by what the frames say, so that their order in the input doesn't matter.
 pub fn Entry.sort_key(self) -> (Int, Str, Int, Str) {
   time = if @times.windows.first() is some(window) { window.middle() } else { Int.min_value() }
-  (time, @frame.recording[..], @frame.position, @frame.id[..])
+  (time, @frame.recording[..], @frame.position else 0, @frame.id[..])
 }

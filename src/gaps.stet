@@ -57,11 +57,12 @@ pub fn in_recordings(frames: [Frame]) -> List<Missing> {
     for at in 1..recording.size {
       earlier = frames[recording[at - 1]]
       later = frames[recording[at]]
-      if later.position - earlier.position <= 1 { continue }
+      (some(from), some(to)) = (earlier.position, later.position) else break
+      if to - from <= 1 { continue }
       found.push(Missing {
         recording: later.recording,
-        first_position: earlier.position + 1,
-        last_position: later.position - 1,
+        first_position: from + 1,
+        last_position: to - 1,
         after: earlier.id,
         before: later.id,
       })

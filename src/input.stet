@@ -9,7 +9,7 @@ pub data BadInput { message: Text }
 pub data Frame {
   id: Text,
   recording: Text,
-  position: Position,
+  position: Position?,    // in one recording, either every frame has this or none does
   readings: List<Ticks>,  // one for each of the playback's counters
   known_time: Int? = none,
 }
@@ -17,8 +17,9 @@ pub data Frame {
 pub type Position = Int where it >= 0
 
 pub data Playback {
-  search: Window,           // every frame was recorded within this
-  frame_step: Window,       // the time from one position in a recording to the next
+  search: Window,  // every frame was recorded within this
+  frame_step: Window,  // the time from one position in a recording to the next
+  longest_recording: Int? = none,  // always given if any frame lacks a position
   counters: List<Counter>,  // longest period first, which is the quickest order to solve them in
   frames: List<Frame>,
 }
@@ -33,6 +34,7 @@ type Name = Text where not it.is_blank(), "can't be blank"
 data Setup is Json {
   search: Search,
   frame_step: FrameStep,
+  longest_recording: Length?,
   counters: List<CounterSetup>,
   known: List<KnownFrame>,
 }
@@ -63,7 +65,9 @@ pub fn parse(setup_json: Str, frames_csv: Str) -> Playback {
   }
 
   mark_known(edit frames, setup.known, search)
-  Playback { search, frame_step, counters: all_counters, frames }
+  longest_recording = setup.longest_recording?.units
+  check_positions(frames, longest_recording)
+  Playback { search, frame_step, longest_recording, counters: all_counters, frames }
 }
 
 fn read_counters(entries: [CounterSetup]) -> List<Counter> {
@@ -101,7 +105,9 @@ fn read_frames(text: Str, all_counters: [Counter]) -> List<Frame> {
   var rows = csv.named_reader(text, ',')
   rows.rename_columns(name => name.trim())
   for name in fixed_columns + all_counters.map(counter => counter.name) {
-    if not rows.names.has(name) { refuse("frames: there's no column named {name}") }
+    if name != "position" and not rows.names.has(name) {
+      refuse("frames: there's no column named {name}")
+    }
   }
 
   var frames = List<Frame>(), lines = Map<Text, Int>()
@@ -122,8 +128,16 @@ fn read_frame(row: csv.Reader, all_counters: [Counter]) -> Frame {
   Frame {
     id: name_in(row, "frame"),
     recording: name_in(row, "recording"),
-    position: number_in(row, "position", Int.max_value()),
+    position: position_in(row),
     readings: all_counters.map(counter => Ticks(number_in(row, counter.name, counter.size - 1))),
+  }
+}
+
+fn position_in(row: csv.Reader) -> Position? {
+  if (try row.get("position")).is_blank() {
+    none
+  } else {
+    number_in(row, "position", Int.max_value())
   }
 }
 
@@ -140,6 +154,20 @@ fn name_in(row: csv.Reader, column: Str) -> Text {
 fn number_in(row: csv.Reader, column: Str, most: Int) -> Int {
   if cell_in(row, column).to_int() is some(number) and 0 <= number <= most { return number }
   refuse("frames: line {row.line}: {column} must be a whole number from 0 to {most}")
+}
+
+fn check_positions(frames: [Frame], longest_recording: Int?) {
+  var has_positions = Map<Text, Bool>()
+  for frame in frames {
+    has_position = frame.position is not none
+    if has_positions.get_or_insert(frame.recording, has_position) != has_position {
+      refuse("frames: only some frames of recording {frame.recording} have a position")
+    }
+
+    if not has_position and longest_recording is none {
+      refuse("setup: longest_recording is needed, as frame {frame.id} has no position")
+    }
+  }
 }
 
 fn mark_known(edit frames: [Frame], known: [KnownFrame], search: Window) {

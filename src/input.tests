@@ -61,3 +61,13 @@ test "a mistake in the frames is named, with its line" {
   expect refusal(setup, header + "b,r,0,0")
     == "frames: a row has a different number of cells than the header, on line 2"
 }
+
+test "a recording may lack positions altogether, if the setup bounds its length" {
+  bounded = setup.replace(`"counters"`, `"longest_recording": 60, "counters"`)
+  expect parse(bounded, "frame,recording,fine,slow\nb,r,0,0").frames[0].position is none
+  expect parse(bounded, two_frames + "c,s,,0,0").longest_recording == 60_000_000
+  expect refusal(bounded, two_frames + "c,r,,0,0")
+    == "frames: only some frames of recording r have a position"
+  expect refusal(setup, two_frames + "c,s,,0,0")
+    == "setup: longest_recording is needed, as frame c has no position"
+}

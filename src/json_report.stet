@@ -2,7 +2,7 @@
 import json { Json }
 import ./entries { Entry, Status }
 import ./gaps { Gap, Missing }
-import ./input { Seconds }
+import ./input { Position, Seconds }
 import ./placing { Break, Concern }
 import ./report { Report }
 import ./resets { Reset }
@@ -21,7 +21,7 @@ data Document is Json {
 data FrameRow {
   frame: Text,
   recording: Text,
-  position: Int,
+  position: Position?,
   status: Status,
   concern: Concern?,
   times: List<Possibility>,

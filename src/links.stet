@@ -17,7 +17,8 @@ pub type Link =
 // Returns the time that may pass between two frames of a recording, or none if it's too long to
 // fit in the search.
 pub fn step_between(playback: Playback, earlier: Frame, later: Frame) -> Window? {
-  positions = i128(later.position - earlier.position)
+  (some(from), some(to)) = (earlier.position, later.position) else panic("a chain has positions")
+  positions = i128(to - from)
   longest = playback.search.last - playback.search.first
   first = try Int.of(positions * playback.frame_step.first)
   Window.between(first, Int(min(positions * playback.frame_step.last, longest)))

@@ -1,6 +1,7 @@
 // Gives every frame its times, and says where they can't be trusted.
 import ./calibration { Calibration }
 import ./chains { Chain, Narrowed }
+import ./clusters
 import ./input { Playback }
 import ./settling
 import ./times { Times }
@@ -34,16 +35,30 @@ pub fn place(playback: Playback, all_chains: [Chain]) -> Placed {
   var placed = Placed { placements: List.filled(playback.frames.size, unplaced) }
   for chain in all_chains {
     for index in chain.strays { placed.placements[index].concern = :stray }
-    placed.add_chain(playback, chains.narrow(playback, settled.dials, chain.members), safe_times)
+    placed.add_recording(
+      playback,
+      chains.narrow(playback, settled.dials, chain.members),
+      safe_times,
+    )
+  }
+
+  for recording in chains.recordings(playback.frames) {
+    if playback.frames[recording[0]].position is none {
+      placed.add_recording(
+        playback,
+        clusters.narrow(playback, settled.dials, recording),
+        safe_times,
+      )
+    }
   }
 
   placed
 }
 
 // A frame that may be outside `safe_times` is doubted.
-fn Placed.add_chain(edit self, playback: Playback, chain: [Narrowed], safe_times: Times) {
+fn Placed.add_recording(edit self, playback: Playback, members: [Narrowed], safe_times: Times) {
   var previous: (Size, Str)? = none
-  for member in chain {
+  for member in members {
     if member.times.is_empty() { continue }
 
     frame = playback.frames[member.index]

@@ -85,8 +85,9 @@ fn model_times(playback: Playback) -> List<List<Int>> {
     for later in 1..found.size {
       (a, b) = (playback.frames[later - 1], playback.frames[later])
       if a.recording != b.recording { continue }
-      least = (b.position - a.position) * playback.frame_step.first
-      most = (b.position - a.position) * playback.frame_step.last
+      positions = (b.position else panic("it has one")) - (a.position else panic("it has one"))
+      least = positions * playback.frame_step.first
+      most = positions * playback.frame_step.last
       found[later].retain(end => before[later - 1].any(start => least <= end - start <= most))
       found[later - 1].retain(start => before[later].any(end => least <= end - start <= most))
     }
@@ -134,4 +135,27 @@ test "the order of playback makes no difference, even with damaged readings" (se
   in_order = unwrap(playback)
   rng.shuffle(edit playback.frames)
   expect unwrap(playback) == in_order
+}
+
+test "without positions, each frame has just the times that share a stretch with the rest" (
+  seed: u64,
+) {
+  var rng = random.new(seed)
+  var playback = small_world(edit rng).0
+  longest = 6 * playback.frame_step.last
+  playback.longest_recording = longest
+  for edit frame in playback.frames { frame.position = none }
+
+  for entry in unwrap(playback).entries {
+    neighbors = playback.frames
+      .filter(frame => frame.recording == entry.frame.recording)
+      .map(frame => model_solutions(playback, frame))
+    expected = model_solutions(playback, entry.frame).filter(time => {
+      any start in time - longest..=time {
+        neighbors.all(others => others.any(other => start <= other <= start + longest))
+      }
+    })
+
+    expect every_time(entry.times) == expected and entry.concern is none
+  }
 }

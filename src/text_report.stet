@@ -63,7 +63,11 @@ fn time_cells(window: Window) -> List<Text> {
 }
 
 fn frame_cells(entry: Entry) -> List<Text> {
-  [entry.frame.id, entry.frame.recording, "{entry.frame.position}"]
+  [
+    entry.frame.id,
+    entry.frame.recording,
+    entry.frame.position.map(position => "{position}") else "-",
+  ]
 }
 
 fn status_cell(entry: Entry) -> Text {

@@ -9,6 +9,10 @@ import ./input { Frame, Playback }
 import ./links { Explanation }
 import ./times { Times, Window }
 
+// With a wrong rate or jitter in the setup, nearly every step looks like a reset. Settling takes
+// time that grows with the square of their number, so above this many they're only reported.
+const max_jumps = 1000
+
 // Which of the two frames beside a reset fit the phases that we have.
 type Footing = earlier | later | both
 
@@ -27,6 +31,10 @@ pub fn settle(playback: Playback, all_chains: [Chain]) -> Settled {
   var sightings = calibration.known_sightings(playback), pending = List<Pending>()
   for chain, each in all_chains {
     for jump in 0..each.jumps.size { pending.push(Pending { chain, jump }) }
+  }
+
+  if pending.size > max_jumps {
+    return Settled { dials: Calibration(playback, sightings), is_complete: false }
   }
 
   loop {

@@ -187,3 +187,13 @@ test "through three resets, a frame keeps its true time or is doubted, and few a
 
   expect doubted < 200 * 60 / 10
 }
+
+test "a setup that makes every step look like a reset is reported quickly, and trusted nowhere" {
+  // The seven counter is stuck on zero, and the frames are four seconds apart.
+  var frames = List.filled_by(5000, at => frame("a{at}", 4 * at, Zeroed { seven: 4 * at }))
+  frames[0].known_time = 0
+  playback = Playback { ..toy.playback(20_000, frames), frame_step: Window.at(4 * toy.second) }
+  all_chains = chains.link_all(playback)
+  expect all_chains[0].jumps.size == 4999
+  expect placing.place(playback, all_chains).placements[1..].all(each => each.concern is not none)
+}

@@ -82,12 +82,12 @@ fn Times.add(edit self, window: Window) {
   }
 }
 
-pub fn Times.union(take self, other: Times) -> Times {
+pub fn Times.union(take self, take other: Times) -> Times {
   claim every time: Int {
-    result.has(time) == ((old self).has(time) or other.has(time))
+    result.has(time) == ((old self).has(time) or (old other).has(time))
   }
 
-  Times.of_all(@windows + other.windows)
+  if @is_empty() { other } else { Times.of_all(@windows + other.windows) }
 }
 
 pub fn Times.intersection(self, other: Times) -> Times {

@@ -164,9 +164,42 @@ fn Setting.window(self, extent: Extent) -> Window {
   }
 }
 
+pub spec fn Dial.reproduces(self, reading: Int, time: Int) -> Bool {
+  any setting in @settings {
+    setting.span.has(time) and @counter.may_show(reading, setting.phases, time)
+  }
+}
+
+// True if the time reproduces every one of the frame's readings, and is its known time if it has
+// one.
+pub spec fn Calibration.allows(self, frame: Frame, time: Int) -> Bool {
+  (frame.known_time is none or frame.known_time == time) and reproduce_all(@dials, frame, time)
+}
+
+pub spec fn reproduce_all(dials: [Dial], frame: Frame, time: Int) -> Bool {
+  every index, dial in dials {
+    index < frame.readings.size and dial.reproduces(frame.readings[index], time)
+  }
+}
+
 fn Dial.times_showing(self, reading: Ticks, extent: Extent, candidates: Times) -> Times {
+  claim if extent is :whole {
+    every time: Int {
+      result.has(time) == (candidates.has(time) and @reproduces(reading, time))
+    }
+  }
+
   var found = Times.empty()
-  for setting in @settings {
+  for at, setting in @settings {
+    invariant if extent is :whole {
+      every time: Int {
+        found.has(time)
+          == (candidates.has(time) and any done in @settings[..at] {
+            done.span.has(time) and @counter.may_show(reading, done.phases, time)
+          })
+      }
+    }
+
     in_span = candidates.intersection(Times.of(setting.window(extent)))
     found = found.union(@counter.times_showing(reading, setting.phases, in_span))
   }
@@ -176,6 +209,10 @@ fn Dial.times_showing(self, reading: Ticks, extent: Extent, candidates: Times) -
 
 // Solves a frame's remainder equations: keeps the times that reproduce all of its readings.
 pub fn Calibration.solve(self, frame: Frame, take candidates: Times) -> Times {
+  claim every time: Int {
+    result.has(time) == ((old candidates).has(time) and @allows(frame, time))
+  }
+
   if frame.known_time is some(time) {
     candidates = candidates.intersection(Times.of(Window.at(time)))
   }
@@ -190,7 +227,20 @@ pub fn Calibration.solve_others(
   ignored: [Size],
   take candidates: Times,
 ) -> Times {
+  claim if ignored.is_empty() {
+    every time: Int {
+      result.has(time) == ((old candidates).has(time) and reproduce_all(@dials, frame, time))
+    }
+  }
+
   for index, dial in @dials {
+    invariant if ignored.is_empty() {
+      every time: Int {
+        candidates.has(time)
+          == ((old candidates).has(time) and reproduce_all(@dials[..index], frame, time))
+      }
+    }
+
     if not ignored.has(index) {
       candidates = dial.times_showing(frame.readings[index], :whole, candidates)
     }

@@ -5,6 +5,8 @@
 // phase, and doesn't move the ticks.
 import ./times { Times, Window }
 
+part proofs/counters
+
 pub type Units = Int where 1 <= it <= 1_000_000_000_000_000_000
 pub type CounterSize = Int where 2 <= it <= 1 << 48
 pub type Ticks = Int where 0 <= it < 1 << 48
@@ -24,44 +26,145 @@ pub data Arc { start: Int, width: Int } where width >= 0
 // The microseconds from one wrap to the next.
 pub fn Counter.period(self) -> i128 { i128(@size) * @tick / @microsecond }
 
+// The ticks from time zero to `time`.
+pub spec fn Counter.count(self, time: Int) -> Int { (time * @microsecond).floor_div(@tick) }
+
+pub spec fn Counter.is_on(self, arc: Arc, count: Int) -> Bool {
+  (count - arc.start).floor_mod(@size) <= arc.width
+}
+
+// True if, with this phase, the true count at `time` is within the jitter of `reading`, going
+// either way around.
+pub spec fn Counter.is_within_jitter(self, reading: Int, phase: Int, time: Int) -> Bool {
+  error = (@count(time) - phase - reading).floor_mod(@size)
+  error <= @jitter or @size - error <= @jitter
+}
+
+pub spec fn Counter.may_show(self, reading: Int, phases: Arc, time: Int) -> Bool {
+  any phase in phases.start..=phases.start + phases.width {
+    @is_within_jitter(reading, phase, time)
+  }
+}
+
 pub fn Counter.ticks_at(self, time: Int) -> Int {
+  claim result == @count(time)
+
   Int((i128(time) * @microsecond).floor_div(@tick))
 }
 
 // Returns the first time at which this many ticks have passed.
-fn Counter.time_of(self, ticks: Int) -> Int { Int(-(i128(-ticks) * @tick).floor_div(@microsecond)) }
+fn Counter.time_of(self, ticks: Int) -> Int {
+  claim every time: Int { (time >= result) == (@count(time) >= ticks) }
+
+  Int(-(i128(-ticks) * @tick).floor_div(@microsecond))
+}
 
 // Keeps the times whose ticks fall on the arc. This takes one step for each wrap within `times`.
 fn Counter.sieve(self, times: Times, arc: Arc) -> Times {
+  claim every time: Int {
+    result.has(time) == (times.has(time) and @is_on(arc, @count(time)))
+  }
+
   if arc.width >= @size - 1 { return times }
 
   var kept = List<Window>()
-  for window in times.windows {
-    low = @ticks_at(window.first)
-    high = @ticks_at(window.last)
-    var start = low - (low - arc.start).floor_mod(@size)
-    while start <= high {
-      end = start + arc.width
-      if end >= low {
-        first = if start <= low { window.first } else { @time_of(start) }
-        last = if end >= high { window.last } else { @time_of(end + 1) - 1 }
-        if Window.between(first, last) is some(hit) { kept.push(hit) }
-      }
-
-      start += @size
+  for at, window in times.windows {
+    invariant every time: Int {
+      covers(kept, time) == (covers(times.windows[..at], time) and @is_on(arc, @count(time)))
     }
+
+    @sieve_window(window, arc, edit kept)
   }
 
   Times.of_all(kept)
 }
 
+spec fn covers(windows: [Window], time: Int) -> Bool {
+  any window in windows { window.has(time) }
+}
+
+fn Counter.sieve_window(self, window: Window, arc: Arc, edit kept: List<Window>) {
+  require arc.width < @size
+  claim every time: Int {
+    covers(kept, time)
+      == (covers(old kept, time) or (window.has(time) and @is_on(arc, @count(time))))
+  }
+
+  low = @ticks_at(window.first)
+  high = @ticks_at(window.last)
+  var start = low - (low - arc.start).floor_mod(@size)
+  prove every time: Int {
+    if window.has(time) { low <= @count(time) <= high }
+  } by {
+    counts_rise(self, window.first, time)
+    counts_rise(self, time, window.last)
+  }
+
+  while start <= high {
+    invariant (start - arc.start).floor_mod(@size) == 0
+    invariant every time: Int {
+      covers(kept, time)
+        == (covers(old kept, time)
+          or (window.has(time) and @count(time) < start and @is_on(arc, @count(time))))
+    }
+
+    end = start + arc.width
+    prove every time: Int {
+      if start <= @count(time) < start + @size {
+        @is_on(arc, @count(time)) == (@count(time) <= end)
+      }
+    } by {
+      within_one_wrap(self, arc, start, @count(time))
+    }
+
+    if end >= low {
+      first = if start <= low { window.first } else { @time_of(start) }
+      last = if end >= high { window.last } else { @time_of(end + 1) - 1 }
+      prove every time: Int {
+        (first <= time <= last) == (window.has(time) and start <= @count(time) <= end)
+      }
+
+      if Window.between(first, last) is some(hit) { kept.push(hit) }
+    }
+
+    start += @size
+  }
+}
+
 // Keeps the times at which the counter may show `reading`, if it has one of these phases.
 pub fn Counter.times_showing(self, reading: Ticks, phases: Arc, times: Times) -> Times {
-  @sieve(times, Arc { start: phases.start + reading - @jitter, width: phases.width + 2 * @jitter })
+  claim every time: Int {
+    result.has(time) == (times.has(time) and @may_show(reading, phases, time))
+  }
+
+  arc = Arc { start: phases.start + reading - @jitter, width: phases.width + 2 * @jitter }
+  prove every time: Int {
+    @is_on(arc, @count(time)) == @may_show(reading, phases, time)
+  } by {
+    arc_is_exact(self, reading, phases, arc, time)
+  }
+
+  @sieve(times, arc)
 }
 
 // Returns the phases with which the counter may show `reading` at some time in `window`.
 pub fn Counter.phases_showing(self, reading: Ticks, window: Window) -> Arc {
+  // The true phase is never ruled out.
+  claim every phase: Int, time: Int {
+    if window.has(time) and @is_within_jitter(reading, phase, time) { @is_on(result, phase) }
+  } by {
+    counts_rise(self, window.first, time)
+    counts_rise(self, time, window.last)
+    if window.has(time) and @is_within_jitter(reading, phase, time) {
+      fit_is_on_arc(
+        phase + reading - @count(time),
+        @count(time) - @count(window.first),
+        @jitter,
+        @size,
+      )
+    }
+  }
+
   earliest = @ticks_at(window.first)
   Arc {
     start: earliest - reading - @jitter,
@@ -72,6 +175,13 @@ pub fn Counter.phases_showing(self, reading: Ticks, window: Window) -> Arc {
 // Returns the phases that are on both arcs, or none if there are none. Arcs that are long enough to
 // meet at both ends share two pieces, and then this returns the shorter arc, which holds them both.
 pub fn Counter.common_phases(self, a: Arc, b: Arc) -> Arc? {
+  claim every phase: Int {
+    if @is_on(a, phase) and @is_on(b, phase) { result is some(common) and @is_on(common, phase) }
+  } by {
+    offsets_add(phase, a.start, b.start, @size)
+    offsets_add(phase, b.start, a.start, @size)
+  }
+
   b_after_a = (b.start - a.start).floor_mod(@size)
   a_after_b = (a.start - b.start).floor_mod(@size)
   match (b_after_a <= a.width, a_after_b <= b.width) {

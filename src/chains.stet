@@ -86,10 +86,52 @@ fn is_unexplained(playback: Playback, earlier: Size, later: Size) -> Bool {
   links.between(playback, playback.frames[earlier], playback.frames[later]) is :unexplained
 }
 
+// True if each of these frames has only times that reproduce its readings.
+pub spec fn are_sound(playback: Playback, dials: Calibration, members: [Narrowed]) -> Bool {
+  every member in members {
+    member.index < playback.frames.size and every time: Int {
+      if member.times.has(time) { dials.allows(playback.frames[member.index], time) }
+    }
+  }
+}
+
+// True if the chain's frames may really have been recorded at these times.
+pub spec fn is_timing(playback: Playback, dials: Calibration, chain: [Size], truth: [Int]) -> Bool {
+  truth.size == chain.size
+    and (every index in chain { index < playback.frames.size })
+    and (every at in 0..chain.size {
+      playback.search.has(truth[at]) and dials.allows(playback.frames[chain[at]], truth[at])
+    })
+    and every later in 0..chain.size {
+      every earlier in 0..=later {
+        links.is_step(
+          playback,
+          playback.frames[chain[earlier]],
+          playback.frames[chain[later]],
+          truth[later] - truth[earlier],
+        )
+      }
+    }
+}
+
+spec fn keep(members: [Narrowed], chain: [Size], truth: [Int]) -> Bool {
+  members.size <= chain.size
+    and members.size <= truth.size
+    and every at, member in members { member.index == chain[at] and member.times.has(truth[at]) }
+}
+
 // Keeps exactly the times that belong to some timing of a frame's whole part, in which every step
 // is within bounds. In a chain, one pass each way is enough for that. A frame with no solution is
 // passed over.
 pub fn narrow(playback: Playback, dials: Calibration, chain: [Size]) -> List<Narrowed> {
+  claim are_sound(playback, dials, result)
+
+  // No timing that the counters and the steps allow is lost, so the true one isn't.
+  claim result.size == chain.size
+  claim every truth: List<Int> {
+    if is_timing(playback, dials, chain, truth) { keep(result, chain, truth) }
+  }
+
   var narrowed = narrow_forward(playback, dials, chain)
   narrow_backward(playback, edit narrowed)
   mark_trusted(playback, edit narrowed)
@@ -99,6 +141,10 @@ pub fn narrow(playback: Playback, dials: Calibration, chain: [Size]) -> List<Nar
 // If a chain is cut, or has a frame with no solution, then something that was assumed of it is
 // wrong. Its other frames may fit by chance, so only a part that has a known frame is trusted.
 fn mark_trusted(playback: Playback, edit narrowed: [Narrowed]) {
+  claim every at, member in narrowed {
+    member.index == (old narrowed)[at].index and member.times == (old narrowed)[at].times
+  }
+
   is_whole = narrowed.all(member => member.part == 0 and not member.times.is_empty())
   var anchored_parts = Set<Size>()
   for member in narrowed {
@@ -111,9 +157,20 @@ fn mark_trusted(playback: Playback, edit narrowed: [Narrowed]) {
 }
 
 fn narrow_forward(playback: Playback, dials: Calibration, chain: [Size]) -> List<Narrowed> {
-  known = chain.filter(index => playback.frames[index].known_time is not none)
-  var narrowed = List<Narrowed>(), latest: Size? = none, part = 0, known_passed = 0
+  claim are_sound(playback, dials, result) and result.size == chain.size
+  claim every truth: List<Int> {
+    if is_timing(playback, dials, chain, truth) { keep(result, chain, truth) }
+  }
+
+  next_known = next_known_frames(playback, chain)
+  var narrowed = List<Narrowed>(), latest: Size? = none, part = 0
   for at, index in chain {
+    invariant are_sound(playback, dials, narrowed) and narrowed.size == at
+    invariant if latest is some(before) { before < at }
+    invariant every truth: List<Int> {
+      if is_timing(playback, dials, chain, truth) { keep(narrowed, chain, truth) }
+    }
+
     frame = playback.frames[index]
     var found = Times.empty()
     if latest is some(before) {
@@ -125,16 +182,36 @@ fn narrow_forward(playback: Playback, dials: Calibration, chain: [Size]) -> List
     }
 
     if found.is_empty() {
-      found = solve_first(playback, dials, frame, known.get(known_passed))
+      found = solve_first(playback, dials, frame, next_known[at].map(ahead => chain[ahead]))
       if latest is not none and not found.is_empty() { part += 1 }
     }
 
     if not found.is_empty() { latest = at }
-    if frame.known_time is not none { known_passed += 1 }
     narrowed.push(Narrowed { index, times: found, part })
   }
 
   narrowed
+}
+
+// For each place in the chain, returns the first place from there on that has a known frame.
+fn next_known_frames(playback: Playback, chain: [Size]) -> List<Size?> {
+  claim result.size == chain.size
+  claim every at, next in result {
+    if next is some(ahead) { at <= ahead < chain.size }
+  }
+
+  var found = List<Size?>.filled(chain.size, none), next: Size? = none
+  for at in reverse 0..chain.size {
+    invariant if next is some(ahead) { at <= ahead < chain.size }
+    invariant every place, each in found {
+      if each is some(ahead) { place <= ahead < chain.size }
+    }
+
+    if playback.frames[chain[at]].known_time is not none { next = at }
+    found[at] = next
+  }
+
+  found
 }
 
 // Solves the first frame of a part. It looks within reach of the next known frame first, or else a
@@ -150,8 +227,23 @@ fn solve_first(playback: Playback, dials: Calibration, frame: Frame, next_known:
 }
 
 fn narrow_backward(playback: Playback, edit narrowed: [Narrowed]) {
+  claim only_narrows(old narrowed, narrowed)
+  claim every truth: List<Int> {
+    if are_steps(playback, old narrowed, truth) and holds(old narrowed, truth) {
+      holds(narrowed, truth)
+    }
+  }
+
   var next: Size? = none
   for at in reverse 0..narrowed.size {
+    invariant only_narrows(old narrowed, narrowed)
+    invariant if next is some(after) { at <= after < narrowed.size }
+    invariant every truth: List<Int> {
+      if are_steps(playback, old narrowed, truth) and holds(old narrowed, truth) {
+        holds(narrowed, truth)
+      }
+    }
+
     if narrowed[at].times.is_empty() { continue }
     if next is some(after) and narrowed[after].part == narrowed[at].part {
       (earlier, later) = (narrowed[at].index, narrowed[after].index)
@@ -170,12 +262,47 @@ fn narrow_backward(playback: Playback, edit narrowed: [Narrowed]) {
 
 // Returns when `later` can be, if `earlier` is at one of these times.
 pub fn reach_forward(playback: Playback, earlier: Frame, times: Times, later: Frame) -> Times {
+  claim every start: Int, end: Int {
+    if times.has(start) and links.is_step(playback, earlier, later, end - start) { result.has(end) }
+  }
+
   step = step_between(playback, earlier, later) else return Times.empty()
   times.after(step)
 }
 
 // Returns when `earlier` can be, if `later` is at one of these times.
 pub fn reach_back(playback: Playback, earlier: Frame, later: Frame, times: Times) -> Times {
+  claim every start: Int, end: Int {
+    if times.has(end) and links.is_step(playback, earlier, later, end - start) { result.has(start) }
+  }
+
   step = step_between(playback, earlier, later) else return Times.empty()
   times.after(step.reversed())
+}
+
+spec fn only_narrows(before: [Narrowed], after: [Narrowed]) -> Bool {
+  after.size == before.size and every at, member in after {
+    member.index == before[at].index and every time: Int {
+      if member.times.has(time) { before[at].times.has(time) }
+    }
+  }
+}
+
+spec fn holds(members: [Narrowed], truth: [Int]) -> Bool {
+  members.size == truth.size and every at, member in members { member.times.has(truth[at]) }
+}
+
+spec fn are_steps(playback: Playback, members: [Narrowed], truth: [Int]) -> Bool {
+  members.size == truth.size
+    and (every member in members { member.index < playback.frames.size })
+    and every later in 0..members.size {
+      every earlier in 0..=later {
+        links.is_step(
+          playback,
+          playback.frames[members[earlier].index],
+          playback.frames[members[later].index],
+          truth[later] - truth[earlier],
+        )
+      }
+    }
 }

@@ -22,7 +22,7 @@ pub data Playback {
   longest_recording: Int? = none,  // always given if any frame lacks a position
   counters: List<Counter>,  // longest period first, which is the quickest order to solve them in
   frames: List<Frame>,
-}
+} where frame_step.first >= 0
 
 // Six places make a Decimal's units microseconds. The ranges keep all arithmetic from overflowing.
 pub type Seconds = Decimal(6)

@@ -14,9 +14,22 @@ pub type Link =
   | reset(List<Explanation>)  // all of those that need the fewest counters to reset
   | unexplained
 
+// True if the setup allows this much time between two frames of a recording.
+pub spec fn is_step(playback: Playback, earlier: Frame, later: Frame, length: Int) -> Bool {
+  earlier.position is some(from)
+    and later.position is some(to)
+    and from <= to
+    and (to - from) * playback.frame_step.first <= length <= (to - from) * playback.frame_step.last
+    and length <= playback.search.last - playback.search.first
+}
+
 // Returns the time that may pass between two frames of a recording, or none if it's too long to
 // fit in the search.
 pub fn step_between(playback: Playback, earlier: Frame, later: Frame) -> Window? {
+  claim every length: Int {
+    if is_step(playback, earlier, later, length) { result is some(step) and step.has(length) }
+  }
+
   (some(from), some(to)) = (earlier.position, later.position) else panic("a chain has positions")
   positions = i128(to - from)
   longest = playback.search.last - playback.search.first

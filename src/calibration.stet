@@ -97,8 +97,15 @@ pub fn check_known_frames(playback: Playback) {
   }
 }
 
+pub spec fn Calibration.is_for(self, playback: Playback) -> Bool {
+  @dials.size == playback.counters.size
+    and every index, dial in @dials { dial.counter == playback.counters[index] }
+}
+
 // The sightings have to be in order of time.
 pub fn Calibration.new(playback: Playback, sightings: [Sighting]) -> Calibration {
+  claim result.is_for(playback)
+
   var dials = List<Dial>()
   for index, counter in playback.counters {
     runs = steady_runs(counter, index, sightings)
@@ -122,6 +129,10 @@ fn setting_of(run: Run, sightings: [Sighting], search: Window) -> Setting {
 
 // Allows the counter at `index` one more setting during `span`, without ruling out any other.
 pub fn Calibration.allow(edit self, index: Size, seen: Sighting, span: Window) {
+  claim every playback: Playback {
+    if (old self).is_for(playback) { @is_for(playback) }
+  }
+
   edit dial = @dials[index]
   var phases = seen.phases(dial.counter, index)
   phases.start = phases.start.floor_mod(dial.counter.size)

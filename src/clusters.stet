@@ -9,6 +9,8 @@ import ./times { Times, Window }
 // has no such time keeps all of its own. Then it isn't trusted, and the others are only trusted if
 // one of them is known.
 pub fn narrow(playback: Playback, dials: Calibration, recording: [Size]) -> List<Narrowed> {
+  claim chains.are_sound(playback, dials, result)
+
   longest = playback.longest_recording else panic("frames with no position were checked for this")
   offset = Window { first: 0, last: longest }  // from the start of the stretch to a frame in it
   search = Times.of(playback.search)

@@ -9,6 +9,16 @@ pub type Status = known | solved | doubtful | ambiguous | unplaced
 pub data Entry { frame: Frame, times: Times, concern: Concern? }
 
 pub fn Entry.status(self) -> Status {
+  // A frame is ambiguous if it has two possible times, with an impossible one between them.
+  claim every early: Int, between: Int, late: Int {
+    if early < between < late
+        and @times.has(early)
+        and not @times.has(between)
+        and @times.has(late) {
+      result is :ambiguous
+    }
+  }
+
   match @times.windows.size {
     0 => :unplaced
     1 if @frame.known_time is not none => :known

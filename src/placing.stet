@@ -21,9 +21,20 @@ pub data Break { after: Text, before: Text }
 pub data Placed {
   placements: List<Placement>,  // one for each of the playback's frames
   breaks: List<Break> = [],
+  dials: Calibration,
+}
+
+pub spec fn Placed.is_sound(self, playback: Playback) -> Bool {
+  @placements.size == playback.frames.size and every index, placement in @placements {
+    every time: Int {
+      if placement.times.has(time) { @dials.allows(playback.frames[index], time) }
+    }
+  }
 }
 
 pub fn place(playback: Playback, all_chains: [Chain]) -> Placed {
+  claim result.is_sound(playback) and result.dials.is_for(playback)
+
   settled = settling.settle(playback, all_chains)
   safe_times = if settled.is_complete {
     Times.of(playback.search)
@@ -32,23 +43,19 @@ pub fn place(playback: Playback, all_chains: [Chain]) -> Placed {
   }
 
   unplaced = Placement { times: Times.empty(), concern: :no_solution }
-  var placed = Placed { placements: List.filled(playback.frames.size, unplaced) }
+  var placed = Placed {
+    placements: List.filled(playback.frames.size, unplaced),
+    dials: settled.dials,
+  }
+
   for chain in all_chains {
     for index in chain.strays { placed.placements[index].concern = :stray }
-    placed.add_recording(
-      playback,
-      chains.narrow(playback, settled.dials, chain.members),
-      safe_times,
-    )
+    placed.add_recording(playback, chains.narrow(playback, placed.dials, chain.members), safe_times)
   }
 
   for recording in chains.recordings(playback.frames) {
     if playback.frames[recording[0]].position is none {
-      placed.add_recording(
-        playback,
-        clusters.narrow(playback, settled.dials, recording),
-        safe_times,
-      )
+      placed.add_recording(playback, clusters.narrow(playback, placed.dials, recording), safe_times)
     }
   }
 
@@ -57,6 +64,11 @@ pub fn place(playback: Playback, all_chains: [Chain]) -> Placed {
 
 // A frame that may be outside `safe_times` is doubted.
 fn Placed.add_recording(edit self, playback: Playback, members: [Narrowed], safe_times: Times) {
+  claim @dials == old @dials
+  claim if (old self).is_sound(playback) and chains.are_sound(playback, @dials, members) {
+    @is_sound(playback)
+  }
+
   var previous: (Size, Str)? = none
   for member in members {
     if member.times.is_empty() { continue }

@@ -1,5 +1,5 @@
 // Puts the solved frames in order, and adds what can be read from that order.
-import ./calibration
+import ./calibration { Calibration }
 import ./chains
 import ./entries { Entry }
 import ./gaps { Gap, Missing }
@@ -13,9 +13,27 @@ pub data Report {
   missing: List<Missing>,
   resets: List<Reset>,
   breaks: List<Break>,
+  dials: Calibration,  // the phases that the frames were solved with
 }
 
 pub fn unwrap(playback: Playback) -> Report {
+  // Every frame has exactly one entry.
+  claim if succeeds {
+    result.entries.size == playback.frames.size and every frame in playback.frames {
+      result.entries.count(entry => entry.frame == frame)
+        == playback.frames.count(each => each == frame)
+    }
+  }
+
+  // Every time that a frame is given reproduces all of its counters.
+  claim if succeeds {
+    result.dials.is_for(playback) and every entry in result.entries {
+      every time: Int {
+        if entry.times.has(time) { result.dials.allows(entry.frame, time) }
+      }
+    }
+  }
+
   calibration.check_known_frames(playback)
   all_chains = chains.link_all(playback)
   placed = placing.place(playback, all_chains)
@@ -32,5 +50,6 @@ pub fn unwrap(playback: Playback) -> Report {
     resets: resets.find(playback, all_chains, placed.placements, ordered),
     breaks: placed.breaks,
     entries: ordered,
+    dials: placed.dials,
   }
 }

@@ -28,6 +28,8 @@ pub data Settled {
 }
 
 pub fn settle(playback: Playback, all_chains: [Chain]) -> Settled {
+  claim result.dials.is_for(playback)
+
   var sightings = calibration.known_sightings(playback), pending = List<Pending>()
   for chain, each in all_chains {
     for jump in 0..each.jumps.size { pending.push(Pending { chain, jump }) }
@@ -86,6 +88,8 @@ fn leave_unsettled(
   sightings: [Sighting],
   pending: [Pending],
 ) -> Settled {
+  claim if (old dials).is_for(playback) { result.dials.is_for(playback) }
+
   loose = pending.filter(each => each.spots.any(spot => spot.footing is not :both))
   for each in loose {
     for spot in each.spots {

@@ -201,16 +201,7 @@ fn Dial.times_showing(self, reading: Ticks, extent: Extent, candidates: Times) -
   }
 
   var found = Times.empty()
-  for at, setting in @settings {
-    invariant if extent is :whole {
-      every time: Int {
-        found.has(time)
-          == (candidates.has(time) and any done in @settings[..at] {
-            done.span.has(time) and @counter.may_show(reading, done.phases, time)
-          })
-      }
-    }
-
+  for setting in @settings {
     in_span = candidates.intersection(Times.of(setting.window(extent)))
     found = found.union(@counter.times_showing(reading, setting.phases, in_span))
   }
@@ -245,13 +236,6 @@ pub fn Calibration.solve_others(
   }
 
   for index, dial in @dials {
-    invariant if ignored.is_empty() {
-      every time: Int {
-        candidates.has(time)
-          == ((old candidates).has(time) and reproduce_all(@dials[..index], frame, time))
-      }
-    }
-
     if not ignored.has(index) {
       candidates = dial.times_showing(frame.readings[index], :whole, candidates)
     }

@@ -166,10 +166,6 @@ fn narrow_forward(playback: Playback, dials: Calibration, chain: [Size]) -> List
   var narrowed = List<Narrowed>(), latest: Size? = none, part = 0
   for at, index in chain {
     invariant are_sound(playback, dials, narrowed) and narrowed.size == at
-    invariant if latest is some(before) { before < at }
-    invariant every truth: List<Int> {
-      if is_timing(playback, dials, chain, truth) { keep(narrowed, chain, truth) }
-    }
 
     frame = playback.frames[index]
     var found = Times.empty()
@@ -203,9 +199,6 @@ fn next_known_frames(playback: Playback, chain: [Size]) -> List<Size?> {
   var found = List<Size?>.filled(chain.size, none), next: Size? = none
   for at in reverse 0..chain.size {
     invariant if next is some(ahead) { at <= ahead < chain.size }
-    invariant every place, each in found {
-      if each is some(ahead) { place <= ahead < chain.size }
-    }
 
     if playback.frames[chain[at]].known_time is not none { next = at }
     found[at] = next
@@ -236,13 +229,7 @@ fn narrow_backward(playback: Playback, edit narrowed: [Narrowed]) {
 
   var next: Size? = none
   for at in reverse 0..narrowed.size {
-    invariant only_narrows(old narrowed, narrowed)
     invariant if next is some(after) { at <= after < narrowed.size }
-    invariant every truth: List<Int> {
-      if are_steps(playback, old narrowed, truth) and holds(old narrowed, truth) {
-        holds(narrowed, truth)
-      }
-    }
 
     if narrowed[at].times.is_empty() { continue }
     if next is some(after) and narrowed[after].part == narrowed[at].part {

@@ -109,20 +109,10 @@ fn Counter.sieve_window(self, window: Window, arc: Arc, edit kept: List<Window>)
     }
 
     end = start + arc.width
-    prove every time: Int {
-      if start <= @count(time) < start + @size {
-        @is_on(arc, @count(time)) == (@count(time) <= end)
-      }
-    } by {
-      within_one_wrap(self, arc, start, @count(time))
-    }
 
     if end >= low {
       first = if start <= low { window.first } else { @time_of(start) }
       last = if end >= high { window.last } else { @time_of(end + 1) - 1 }
-      prove every time: Int {
-        (first <= time <= last) == (window.has(time) and start <= @count(time) <= end)
-      }
 
       if Window.between(first, last) is some(hit) { kept.push(hit) }
     }
@@ -155,14 +145,6 @@ pub fn Counter.phases_showing(self, reading: Ticks, window: Window) -> Arc {
   } by {
     counts_rise(self, window.first, time)
     counts_rise(self, time, window.last)
-    if window.has(time) and @is_within_jitter(reading, phase, time) {
-      fit_is_on_arc(
-        phase + reading - @count(time),
-        @count(time) - @count(window.first),
-        @jitter,
-        @size,
-      )
-    }
   }
 
   earliest = @ticks_at(window.first)

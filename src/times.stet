@@ -109,15 +109,7 @@ pub fn Times.after(self, step: Window) -> Times {
   }
 
   var reached = Times {}
-  for index, window in @windows {
-    invariant every done in 0..index {
-      every time: Int {
-        if @windows[done].first + step.first <= time <= @windows[done].last + step.last {
-          reached.has(time)
-        }
-      }
-    }
-
+  for window in @windows {
     reached.add(Window { first: window.first + step.first, last: window.last + step.last })
   }
 

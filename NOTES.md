@@ -21,3 +21,28 @@
 3. Every input frame appears exactly once in the report.
 4. A reset is reported only where the counter can't have run steadily.
 5. The order in which frames were played back makes no difference to the report.
+
+Rule 2 assumes that the setup is right, and that the data shows each reset. README.md says which
+resets it can't show.
+
+## Other rules
+- Any mistake in the input, such as a repeated frame id or a reading that's too large, refuses the
+  whole run. So do known frames that disagree in a way that no reset explains.
+- Other CSV columns are ignored, but an unknown field in the setup is refused.
+- Two frames at one position of a recording are the same moment played back twice.
+- Each missing position allows one more `frame_step`.
+- A frame's stamp counts as damaged if it agrees with neither neighbor and they agree with each
+  other. At either end of a recording, it counts as a reset instead if one would explain it. A
+  known frame never counts as damaged.
+- Two neighbors are explained by the fewest counters that would have to reset. If several choices
+  tie, the report lists them all.
+- After a reset, the other counters carry the time across, and the new phase is learned from that.
+  Times are then only as close as those counters allow, until a known frame fixes the phase.
+- If a recording has a break, or a frame with no solution, then only the parts of it that have a
+  known frame are trusted.
+- If a reset between neighbors can't be placed, or several can't be pinned down, then only times
+  between known frames that agree are trusted. The same goes if there are over 1,000 such resets,
+  which usually means a wrong rate or jitter.
+- Doubtful and ambiguous frames are no evidence of where a reset was. An ambiguous frame doesn't
+  close a gap.
+- The timeline is in order of each window's middle. Ties go by recording, position and id.

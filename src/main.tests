@@ -80,6 +80,18 @@ test "--json gives the same report, with each time's whole window" with scenario
   })
 }
 
+const demo_setup: [u8] = embed "../demo/setup.json"
+const demo_frames: [u8] = embed "../demo/frames.csv"
+const demo_report: [u8] = embed "../demo/report.txt"
+
+test "the demo gives the report that's saved beside it" with scenarios {
+  with_tool(() => {
+    write_file("setup", demo_setup)
+    write_file("frames", demo_frames)
+    expect run_command("setup frames") == CommandResult { stdout: demo_report.utf8_lossy() }
+  })
+}
+
 test "input that can't be read or used gives no report" with scenarios {
   with_tool(() => {
     expect run_command("setup x")

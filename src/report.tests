@@ -1,6 +1,7 @@
 import random
 import ./counters { Counter, Ticks }
 import ./input { Frame }
+import ./missions
 import ./times { Times, Window }
 
 // The search of a small world, whose every microsecond a model can try.
@@ -135,6 +136,22 @@ test "the order of playback makes no difference, even with damaged readings" (se
   in_order = unwrap(playback)
   rng.shuffle(edit playback.frames)
   expect unwrap(playback) == in_order
+}
+
+test "the order of playback makes no difference, with resets and without positions" (seed: u64) {
+  var rng = random.new(seed)
+  var playback = missions.troubled(edit rng)
+  in_order = unwrap(playback)
+  rng.shuffle(edit playback.frames)
+  expect unwrap(playback) == in_order
+}
+
+test "whatever else goes wrong, a known frame is reported at its own time" (seed: u64) {
+  var rng = random.new(seed)
+  for entry in unwrap(missions.troubled(edit rng)).entries {
+    time = entry.frame.known_time else continue
+    expect entry.times.only() == Window.at(time) and entry.status() == :known
+  }
 }
 
 test "without positions, each frame has just the times that share a stretch with the rest" (

@@ -1,5 +1,6 @@
 import random
-import ./counters { Counter, Ticks }
+import ./counters { Ticks }
+import ./missions { fine_tick, mission, ten_days }
 import ./placing
 import ./toy { Zeroed, frame, known }
 
@@ -90,23 +91,6 @@ test "if a reset can't be placed, only times between agreeing known frames are t
   expect times_of(40, frames) == "0 10 20 30? ? 12?"  // The 12 is a chance fit.
 }
 
-const fine_tick = toy.second / 64
-
-const all_counters: List<Counter> = [
-  Counter { name: "coarse", size: 65_536, jitter: 0, microsecond: 1, tick: 60 * toy.second },
-  Counter { name: "medium", size: 4096, jitter: 1, microsecond: 1, tick: toy.second },
-  Counter { name: "fine", size: 4096, jitter: 1, microsecond: 1, tick: fine_tick },
-]
-
-fn ten_days(take frames: List<Frame>) -> Playback {
-  Playback {
-    search: Window { first: 0, last: 864_000 * toy.second },
-    frame_step: Window { first: 9 * toy.second, last: 11 * toy.second },
-    counters: all_counters,
-    frames,
-  }
-}
-
 fn stamped(id: Str, time_ms: Int, fine_zeroed_ms: Int) -> Frame {
   fine = (time_ms * 1000 / fine_tick - fine_zeroed_ms * 1000 / fine_tick) % 4096
   Frame { ..frame(id, 0), readings: [Ticks(time_ms / 60_000), Ticks(time_ms / 1000), Ticks(fine)] }
@@ -122,39 +106,6 @@ test "a chance fit to a later phase, half a second from the true one, doesn't fi
   ])
   times = placing.place(playback, chains.link_all(playback)).placements[2].times
   expect times.only() is some(window) and window.first <= 1030 * toy.second <= window.last
-}
-
-// Makes ten days of recordings, of ten frames each. In each recording that's listed, the fine
-// counter resets at the first frame where it would read about half its size, so the neighbors show
-// it.
-fn mission(edit rng: random.Rng, resetting: [Int]) -> (Playback, List<Int>) {
-  var phases = all_counters.map(counter => rng.below(counter.size))
-  var frames = List<Frame>(), truth = List<Int>(), time = 0
-  for recording in 0..6 {
-    var will_reset = resetting.has(recording)
-    time += rng.between(1000, 140_000) * toy.second
-    for position in 0..10 {
-      time += rng.between(9 * toy.second, 11 * toy.second)
-      if will_reset
-          and position > 0
-          and 1100 <= (time / fine_tick - phases[2]).floor_mod(4096) <= 3000 {
-        phases[2] = time / fine_tick - rng.below(500)
-        will_reset = false
-      }
-
-      var readings = List<Ticks>()
-      for index, counter in all_counters {
-        error = rng.between(-counter.jitter, counter.jitter)
-        readings.push((time / counter.tick - phases[index] + error).floor_mod(counter.size))
-      }
-
-      frames.push(Frame { id: "{frames.size}", recording: "{recording}", position, readings })
-      truth.push(time)
-    }
-  }
-
-  for index in [rng.below(10), 50 + rng.below(10)] { frames[index].known_time = truth[index] }
-  (ten_days(frames), truth)
 }
 
 test "through two resets of the finest counter, every frame keeps its true time" {

@@ -43,6 +43,8 @@ resets it can't show.
 - If a reset between neighbors can't be placed, or several can't be pinned down, then only times
   between known frames that agree are trusted. The same goes if there are over 1,000 such resets,
   which usually means a wrong rate or jitter.
+- A reset that only the timeline shows is reported if it still shows without the two frames that
+  bound it, so that one damaged stamp can't make one. Known frames are never left out.
 - Doubtful and ambiguous frames are no evidence of where a reset was. An ambiguous frame doesn't
   close a gap.
 - The timeline is in order of each window's middle. Ties go by recording, position and id.

@@ -4,7 +4,7 @@ import ./chains { Chain }
 import ./entries { Entry }
 import ./input { Playback }
 import ./placing { Placement }
-import ./times { Window }
+import ./times { Times, Window }
 
 pub data Reset {
   // Each list is the counters that reset together. If there are several, any one could be right.
@@ -62,16 +62,42 @@ fn time_between(earlier: Placement, later: Placement) -> Window? {
   Window.between((try earlier.times.only()).first, (try later.times.only()).last)
 }
 
-// Follows each counter along the timeline, and finds where no one phase fits the frames.
+// Two frames of the timeline, such that no one phase of a counter fits them and those between.
+data Clash { counter: Size, after: Text, before: Text, time: Window }
+
+// A stamp that's a little damaged can clash with the timeline just as a reset would. So a clash
+// only counts if there's still one without the frames at its ends, apart from known ones.
 fn in_timeline(playback: Playback, all_entries: [Entry]) -> List<Reset> {
-  sightings = surely_ordered(all_entries)
-  var found = List<Reset>()
+  var sightings = surely_ordered(all_entries)
+  suspected = clashes(playback, sightings)
+  if suspected.is_empty() { return [] }
+
+  ends = Set.of(suspected.flat_map(clash => [clash.after, clash.before]))
+  sightings.retain(each => each.frame.known_time is not none or not ends.has(each.frame.id))
+  remaining = clashes(playback, sightings)
+  clashing_times = List.filled_by(playback.counters.size, index => {
+    Times.of_all(remaining.filter(clash => clash.counter == index).map(clash => clash.time))
+  })
+
+  suspected
+    .filter(clash => not Times.of(clash.time).touching(clashing_times[clash.counter]).is_empty())
+    .map(clash => Reset {
+      counters: [[playback.counters[clash.counter].name]],
+      after: clash.after,
+      before: clash.before,
+      time: clash.time,
+    })
+}
+
+// Follows each counter along the sightings, and finds where no one phase fits them.
+fn clashes(playback: Playback, sightings: [Sighting]) -> List<Clash> {
+  var found = List<Clash>()
   for index, counter in playback.counters {
     for run in calibration.steady_runs(counter, index, sightings)[1..] {
       later = sightings[run.first]
       earlier = sightings[calibration.last_before_reset(counter, index, sightings[..=run.first])]
-      found.push(Reset {
-        counters: [[counter.name]],
+      found.push(Clash {
+        counter: index,
         after: earlier.frame.id,
         before: later.frame.id,
         time: Window { first: earlier.time.first, last: later.time.last },

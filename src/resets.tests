@@ -1,11 +1,16 @@
+import ./counters { Counter, Ticks }
 import ./input { Frame }
 import ./report
 import ./toy { Zeroed, frame, known, second }
 
-fn resets_of(until: Int, take frames: List<Frame>) -> List<Text> {
-  report.unwrap(toy.playback(until, frames)).resets.map(reset => {
+fn resets_in(playback: Playback) -> List<Text> {
+  report.unwrap(playback).resets.map(reset => {
     "{reset.counters.map(names => names.join("+")).join("/")} {reset.after} {reset.before}"
   })
+}
+
+fn resets_of(until: Int, take frames: List<Frame>) -> List<Text> {
+  resets_in(toy.playback(until, frames))
 }
 
 test "a wrap isn't a reset" {
@@ -51,4 +56,39 @@ test "a reset that neighbors and known frames both show is reported once" {
 test "one damaged stamp isn't taken for two resets" {
   frames: List<Frame> = [known("a0", 94), frame("a1", 97, Zeroed { nine: 96 }), frame("a2", 100)]
   expect resets_of(120, frames) == []
+}
+
+// One counter tells the second. The other has a tick of jitter, and reads `error` ticks too high.
+fn off_by(error: Int, id: Str, time: Int) -> Frame {
+  Frame { ..frame(id, time), readings: [Ticks(time), Ticks(time + error)] }
+}
+
+fn known_off_by(error: Int, id: Str, time: Int) -> Frame {
+  Frame { ..off_by(error, id, time), known_time: time * second }
+}
+
+fn jittery_resets(take frames: List<Frame>) -> List<Text> {
+  exact = Counter { name: "exact", size: 100, jitter: 0, microsecond: 1, tick: second }
+  loose = Counter { ..exact, name: "loose", jitter: 1 }
+  resets_in(Playback { ..toy.playback(99, frames), counters: [exact, loose] })
+}
+
+test "one stamp that's just beyond its jitter isn't taken for a reset, but two in a row are" {
+  sound: List<Frame> = [known_off_by(0, "a0", 0), off_by(1, "b0", 10), off_by(1, "c0", 20)]
+  expect jittery_resets(sound + [off_by(-2, "d0", 30)]) == []
+  expect jittery_resets(sound + [off_by(-2, "d0", 30), off_by(1, "e0", 40)]) == []
+  expect jittery_resets(sound + [off_by(-2, "d0", 30), off_by(-2, "e0", 40)]) == ["loose c0 d0"]
+}
+
+test "a damaged stamp adds no reset to one that known frames show" {
+  frames: List<Frame> = [
+    known_off_by(0, "a0", 0),
+    off_by(1, "b0", 10),
+    off_by(-2, "c0", 20),
+    off_by(1, "d0", 30),
+    off_by(0, "e0", 40),
+    off_by(0, "f0", 50),
+    known_off_by(-70, "g0", 80),
+  ]
+  expect jittery_resets(frames) == ["loose f0 g0"]
 }

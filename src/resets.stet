@@ -109,7 +109,7 @@ fn clashes(playback: Playback, sightings: [Sighting]) -> List<Clash> {
 }
 
 // Returns trusted frames whose order is certain. Two that overlap in time might be either way round
-// a reset, and would then show it three times. Every known frame's time is kept.
+// a reset, and would then show it three times. Every known frame is kept.
 fn surely_ordered(all_entries: [Entry]) -> List<Sighting> {
   var trusted = List<Sighting>()
   for entry in all_entries {
@@ -121,8 +121,8 @@ fn surely_ordered(all_entries: [Entry]) -> List<Sighting> {
   trusted.sort_by(sighting => (sighting.time.last, sighting.frame.known_time is none))
   var ordered = List<Sighting>()
   for sighting in take trusted {
-    if ordered.last() is some(latest) and sighting.time.first <= latest.time.last { continue }
-    ordered.push(sighting)
+    overlaps = ordered.last() is some(latest) and sighting.time.first <= latest.time.last
+    if not overlaps or sighting.frame.known_time is not none { ordered.push(sighting) }
   }
 
   ordered

@@ -92,3 +92,13 @@ test "a damaged stamp adds no reset to one that known frames show" {
   ]
   expect jittery_resets(frames) == ["loose f0 g0"]
 }
+
+test "two known frames at one time are both evidence, whichever is listed first" {
+  (agrees, disagrees) = each(("b0", "c0"), ("c0", "b0"))
+  frames: List<Frame> = [
+    known_off_by(0, "a0", 0),
+    known_off_by(-2, agrees, 50),
+    known_off_by(-4, disagrees, 50),
+  ]
+  expect jittery_resets(frames) == ["loose a0 {disagrees}"]
+}

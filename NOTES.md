@@ -22,8 +22,8 @@
 4. A reset is reported only where the counter can't have run steadily.
 5. The order in which frames were played back makes no difference to the report.
 
-Rule 2 assumes that the setup is right, and that the data shows each reset. README.md says which
-resets it can't show.
+Rules 2 and 4 assume that the setup is right, and that the data shows each damaged stamp. Rule 2
+also assumes that it shows each reset. README.md says which of those it can't show.
 
 ## Other rules
 - Any mistake in the input, such as a repeated frame id or a reading that's too large, refuses the

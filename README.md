@@ -45,13 +45,28 @@ Each possible time is a window, printed as its middle and a margin. Each frame h
 - **Gaps** are where two frames that follow each other in the timeline are more than a step apart.
 - **Missing positions** weren't played back, though positions on both sides were.
 - **Resets** name a counter, and the two frames between which it must have reset. Neighbors with
-  positions can show one by themselves. Others show only between known frames that disagree.
+  positions can show one by themselves. Others show where no one phase fits a stretch of the
+  timeline, as between known frames that disagree.
 - **Breaks** are neighbors whose times aren't an allowed step apart.
 
-A reset that nothing shows can make later times wrong. That happens if it falls between recordings
+## What the data can't show
+**A reset** that nothing shows can make later times wrong. That happens if it falls between recordings
 with no known frame on one side, or moves its counter by less than the others can measure. Known
 frames near both ends of the search are the best guard.
 
+**A damaged stamp** is only set aside if it disagrees with both of its neighbors. One that's close
+enough to agree with either can mislead, with no flag:
+- It can pass for a sound stamp. Its own time may then be wrong, and it may trim a neighbor's window
+  so that it just misses the true time.
+- It can pass for a reset, if that counter was near zero. The reset is then listed, and the frames
+  beyond it can be off by about as much as `frame_step` varies.
+- It can have a sound neighbor set aside in its place.
+
+In 900 simulated missions with one flipped bit each, 7 listed such a reset, and 3 gave a sound frame
+a wrong time with no flag. A stamp at either end of a recording is likelier to pass for a reset,
+however damaged it is. A known frame's stamp is always believed, so check those.
+
+## Speed
 A million frames take about 10 s and 800 MB. Time and memory also grow with how often the slowest
 counter wraps within `search`, so keep that to millions at most.
 

@@ -176,3 +176,42 @@ test "without positions, each frame has just the times that share a stretch with
     expect every_time(entry.times) == expected and entry.concern is none
   }
 }
+
+// How far a time is from the nearest of these, or none if there are none.
+fn distance(times: Times, time: Int) -> Int? {
+  times.windows.map(window => max(0, max(window.first - time, time - window.last))).min()
+}
+
+// A stamp that still agrees with a neighbor can't be told from a sound one, or from a reset beside
+// it. Taken as sound, it can trim a neighbor's window too far. Taken for a reset, it gives the
+// frames beyond it a wrong phase, but only by as much as the step between frames can vary.
+test "one flipped bit only misleads within its own recording, a little, and seldom" {
+  var false_resets = 0, misled = 0
+  for seed in 0..900 {
+    var rng = random.new(seed)
+    var (playback, truth) = missions.mission(edit rng, [])
+    damaged = playback.frames[missions.flip_a_bit(edit rng, edit playback)]
+    found = unwrap(playback)
+    for reset in found.resets {
+      expect reset.after == damaged.id or reset.before == damaged.id
+      false_resets += 1
+    }
+
+    var is_misled = false
+    for entry in found.entries {
+      if entry.frame == damaged or entry.concern is not none { continue }
+
+      error = distance(entry.times, truth[entry.frame.id.to_int() else panic("ids are indexes")])
+      if error == 0 { continue }
+
+      expect entry.frame.recording == damaged.recording
+      limit = if found.resets.is_empty() { 100_000 } else { 2_000_000 }
+      expect error is some(microseconds) and microseconds < limit
+      is_misled = true
+    }
+
+    if is_misled { misled += 1 }
+  }
+
+  expect false_resets <= 7 and misled <= 3  // README.md quotes these.
+}

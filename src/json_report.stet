@@ -38,7 +38,40 @@ data ResetRow {
   to: Seconds?,
 }
 
+// True if there's one row for each entry, in order, with its id, its status and all of its windows.
+spec fn show(rows: [FrameRow], shown: [Entry]) -> Bool {
+  rows.size == shown.size and every at, row in rows { row.shows(shown[at]) }
+}
+
+spec fn FrameRow.shows(self, entry: Entry) -> Bool {
+  @frame == entry.frame.id
+    and @status == entry.status()
+    and @times.size == entry.times.windows.size
+    and every at, window in entry.times.windows {
+      @times[at].earliest.units == window.first
+        and @times[at].latest.units == window.last
+        and window.has(@times[at].time.units)
+    }
+}
+
+spec fn Document.lists(self, listed: [Entry]) -> Bool {
+  show(@timeline, listed.filter(entry => entry.times.windows.size == 1))
+    and show(@ambiguous, listed.filter(entry => entry.times.windows.size > 1))
+    and show(@unplaced, listed.filter(entry => entry.times.windows.size == 0))
+}
+
 pub fn render(report: Report) -> Text {
+  // Whoever reads the JSON finds each entry once, with all of its times.
+  claim any document: Document {
+    json.means(result, document) and document.lists(report.entries)
+  }
+
+  json.encode(document_of(report)) + "\n"
+}
+
+fn document_of(report: Report) -> Document {
+  claim result.lists(report.entries)
+
   var document = Document {
     gaps: report.gaps.map(gap => gap_row(gap)),
     missing: report.missing,
@@ -46,7 +79,9 @@ pub fn render(report: Report) -> Text {
     breaks: report.breaks,
   }
 
-  for entry in report.entries {
+  for at, entry in report.entries {
+    invariant document.lists(report.entries[..at])
+
     match entry.status() {
       :known | :solved | :doubtful => document.timeline.push(frame_row(entry))
       :ambiguous => document.ambiguous.push(frame_row(entry))
@@ -54,10 +89,12 @@ pub fn render(report: Report) -> Text {
     }
   }
 
-  json.encode(document) + "\n"
+  document
 }
 
 fn frame_row(entry: Entry) -> FrameRow {
+  claim result.shows(entry)
+
   FrameRow {
     frame: entry.frame.id,
     recording: entry.frame.recording,

@@ -9,16 +9,10 @@ import ./times { Window }
 
 type Rows = List<List<Text>>
 
-pub fn render(report: Report) -> Text {
-  var timeline = Rows(), ambiguous = Rows(), unplaced = Rows()
-  for entry in report.entries {
-    match entry.status() {
-      :known | :solved | :doubtful => timeline.push(timeline_row(entry))
-      :ambiguous => ambiguous.extend(ambiguous_rows(entry))
-      :unplaced => unplaced.push(frame_cells(entry) + [status_cell(entry)])
-    }
-  }
+data FrameTables { timeline: Rows = [], ambiguous: Rows = [], unplaced: Rows = [] }
 
+pub fn render(report: Report) -> Text {
+  FrameTables { timeline, ambiguous, unplaced } = frame_tables(report.entries)
   [
     summary(report),
     section("Timeline", ">time >+/- frame recording >position status", timeline),
@@ -37,6 +31,27 @@ pub fn render(report: Report) -> Text {
     ),
     section("Breaks", "after before", report.breaks.map(cut => [cut.after, cut.before])),
   ].join("\n")
+}
+
+// Each entry is in one table, once, with a row for each of its times.
+fn frame_tables(listed: [Entry]) -> FrameTables {
+  claim result.timeline
+    == listed.filter(entry => entry.times.windows.size == 1).flat_map(entry => timed_rows(entry))
+  claim result.ambiguous
+    == listed.filter(entry => entry.times.windows.size > 1).flat_map(entry => timed_rows(entry))
+  claim result.unplaced
+    == listed.filter(entry => entry.times.windows.size == 0).map(entry => unplaced_row(entry))
+
+  var tables = FrameTables {}
+  for entry in listed {
+    match entry.status() {
+      :known | :solved | :doubtful => tables.timeline.append(timed_rows(entry))
+      :ambiguous => tables.ambiguous.append(timed_rows(entry))
+      :unplaced => tables.unplaced.push(unplaced_row(entry))
+    }
+  }
+
+  tables
 }
 
 fn summary(report: Report) -> Text {
@@ -58,9 +73,7 @@ fn section(title: Str, header: Str, take rows: Rows) -> Text {
 
 fn seconds(microseconds: Int) -> Text { Seconds.units(microseconds).text() }
 
-fn time_cells(window: Window) -> List<Text> {
-  [seconds(window.middle()), seconds(window.middle() - window.first)]
-}
+fn time_cells(window: Window) -> List<Text> { [seconds(window.middle()), seconds(window.margin())] }
 
 fn frame_cells(entry: Entry) -> List<Text> {
   [
@@ -75,14 +88,23 @@ fn status_cell(entry: Entry) -> Text {
   if entry.concern is some(concern) { "{name}: {concern.message}" } else { "{name}" }
 }
 
-fn timeline_row(entry: Entry) -> List<Text> {
-  time_cells(entry.times.windows[0]) + frame_cells(entry) + [status_cell(entry)]
+fn unplaced_row(entry: Entry) -> List<Text> {
+  claim result.first() == entry.frame.id
+
+  frame_cells(entry) + [status_cell(entry)]
 }
 
 // Each possible time has a row, and only the first names the frame.
-fn ambiguous_rows(entry: Entry) -> Rows {
+fn timed_rows(entry: Entry) -> Rows {
+  claim result.size == entry.times.windows.size
+  claim every at, window in entry.times.windows {
+    (if at == 0 { result[at].get(2) == entry.frame.id } else { result[at].size == 2 })
+      and result[at][0] == (if at == 0 { "" } else { "or " }) + seconds(window.middle())
+      and result[at][1] == seconds(window.margin())
+  }
+
   var rows = Rows()
-  rows.push(timeline_row(entry))
+  rows.push(time_cells(entry.times.windows[0]) + frame_cells(entry) + [status_cell(entry)])
   for window in entry.times.windows[1..] {
     cells = time_cells(window)
     rows.push(["or {cells[0]}", cells[1]])

@@ -22,6 +22,13 @@ pub fn Window.middle(self) -> Int {
   @last - (@last - @first) / 2
 }
 
+pub fn Window.margin(self) -> Int {
+  // The middle, give or take this, is the window and at most one microsecond more.
+  claim @middle() - result == @first and @last <= @middle() + result <= @last + 1
+
+  @middle() - @first
+}
+
 // Returns the same step, taken backward.
 pub fn Window.reversed(self) -> Window { Window { first: -@last, last: -@first } }
 

@@ -24,6 +24,28 @@ pub data Playback {
   frames: List<Frame>,
 } where frame_step.first >= 0
 
+// What the claims about a report take for granted of its input.
+pub spec fn Playback.is_valid(self) -> Bool {
+  (every counter in @counters { 4 * counter.jitter + 2 <= counter.size })
+    and (any frame in @frames { frame.known_time is not none })
+    and have_distinct_ids(@frames)
+    and agree_on_positions(@frames)
+}
+
+pub spec fn have_distinct_ids(frames: [Frame]) -> Bool {
+  every later in 0..frames.size {
+    every earlier in 0..later { frames[earlier].id != frames[later].id }
+  }
+}
+
+pub spec fn agree_on_positions(frames: [Frame]) -> Bool {
+  every a in frames {
+    every b in frames {
+      if a.recording == b.recording { (a.position is none) == (b.position is none) }
+    }
+  }
+}
+
 // Six places make a Decimal's units microseconds. The ranges keep all arithmetic from overflowing.
 pub type Seconds = Decimal(6)
 type Time = Seconds where -100_000_000_000 <= it <= 100_000_000_000
@@ -56,6 +78,8 @@ const fixed_columns: List<Text> = ["frame", "recording", "position"]
 fn refuse(message: Str) -> never { fail BadInput { message } }
 
 pub fn parse(setup_json: Str, frames_csv: Str) -> Playback {
+  claim if succeeds { result.is_valid() }
+
   setup = json.decode_strict<Setup>(setup_json) catch e { refuse("setup: {e}") }
   search = Window { first: setup.search.from.units, last: setup.search.to.units }
   frame_step = Window { first: setup.frame_step.min.units, last: setup.frame_step.max.units }
@@ -71,6 +95,10 @@ pub fn parse(setup_json: Str, frames_csv: Str) -> Playback {
 }
 
 fn read_counters(entries: [CounterSetup]) -> List<Counter> {
+  claim if succeeds {
+    every counter in result { 4 * counter.jitter + 2 <= counter.size }
+  }
+
   if entries.is_empty() { refuse("setup: at least one counter is needed") }
 
   var names = Set.of(fixed_columns), all_counters = List<Counter>()
@@ -85,6 +113,8 @@ fn read_counters(entries: [CounterSetup]) -> List<Counter> {
 }
 
 fn read_counter(entry: CounterSetup) -> Counter {
+  claim if succeeds { 4 * result.jitter + 2 <= result.size }
+
   CounterSetup { name, size, rate, per_seconds, jitter } = entry
 
   // With any more, two frames' readings would agree whatever time had passed between them.
@@ -102,6 +132,8 @@ fn read_counter(entry: CounterSetup) -> Counter {
 }
 
 fn read_frames(text: Str, all_counters: [Counter]) -> List<Frame> {
+  claim if succeeds { have_distinct_ids(result) }
+
   var rows = csv.named_reader(text, ',')
   rows.rename_columns(name => name.trim())
   for name in fixed_columns + all_counters.map(counter => counter.name) {
@@ -112,6 +144,8 @@ fn read_frames(text: Str, all_counters: [Counter]) -> List<Frame> {
 
   var frames = List<Frame>(), lines = Map<Text, Int>()
   while rows.next() {
+    invariant have_distinct_ids(frames) and every each in frames { lines.has(each.id) }
+
     frame = read_frame(rows, all_counters)
     if lines.get(frame.id) is some(line) {
       refuse("frames: line {rows.line}: frame {frame.id} is already on line {line}")
@@ -157,8 +191,14 @@ fn number_in(row: csv.Reader, column: Str, most: Int) -> Int {
 }
 
 fn check_positions(frames: [Frame], longest_recording: Int?) {
+  claim if succeeds { agree_on_positions(frames) }
+
   var has_positions = Map<Text, Bool>()
-  for frame in frames {
+  for at, frame in frames {
+    invariant every each in frames[..at] {
+      has_positions.get(each.recording) == (each.position is not none)
+    }
+
     has_position = frame.position is not none
     if has_positions.get_or_insert(frame.recording, has_position) != has_position {
       refuse("frames: only some frames of recording {frame.recording} have a position")
@@ -171,6 +211,11 @@ fn check_positions(frames: [Frame], longest_recording: Int?) {
 }
 
 fn mark_known(edit frames: [Frame], known: [KnownFrame], search: Window) {
+  claim every index, frame in frames { frame.id == (old frames)[index].id }
+  claim if succeeds {
+    any frame in frames { frame.known_time is not none }
+  }
+
   if known.is_empty() { refuse("setup: at least one known frame is needed") }
 
   var indexes = Map<Text, Int>()

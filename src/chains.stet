@@ -4,6 +4,8 @@ import ./input { Frame, Playback }
 import ./links { Explanation, step_between }
 import ./times { Times, Window }
 
+part proofs/chains
+
 // A recording's frames in order of position. Frames are given by their indexes in the playback.
 pub data Chain {
   members: List<Size> = [],
@@ -24,13 +26,57 @@ pub data Narrowed {
   is_trusted: Bool = false,
 }
 
+// True if these are frames of one recording, in order of position.
+pub spec fn are_in_order(frames: [Frame], indexes: [Size]) -> Bool {
+  (every index in indexes { index < frames.size }) and every later in 0..indexes.size {
+    every earlier in 0..later {
+      frames[indexes[earlier]].recording == frames[indexes[later]].recording
+        and (frames[indexes[earlier]].position else 0) <= (frames[indexes[later]].position else 0)
+        and indexes[earlier] != indexes[later]
+    }
+  }
+}
+
+// True if no index is in two of the groups.
+pub spec fn are_apart(groups: [List<Size>]) -> Bool {
+  every later in 0..groups.size {
+    every earlier in 0..later {
+      every index in groups[earlier] { not groups[later].has(index) }
+    }
+  }
+}
+
 // Returns the indexes of each recording's frames, in order of position.
 pub fn recordings(frames: [Frame]) -> List<List<Size>> {
+  claim every recording in result { recording.size > 0 and are_in_order(frames, recording) }
+  claim every index in 0..frames.size {
+    any recording in result { recording.has(index) }
+  }
+
+  claim are_apart(result)
+
   var indexes = List.filled_by(frames.size, index => Size(index))
+  prove indexes.all_distinct(index => index)
+  spec unsorted = indexes
   indexes.sort_by(
     index => (frames[index].recording[..], frames[index].position else 0, frames[index].id[..])
   )
-  indexes.chunks_by(index => frames[index].recording[..]).map(chunk => copy chunk)
+  proof permutation_distinct(unsorted, indexes, index => index)
+  prove every index in 0..frames.size { unsorted[index] == index and indexes.has(index) }
+  prove are_sorted(frames, indexes)
+  chunks = indexes.chunks_by(index => frames[index].recording[..])
+  prove chunks.flat_map(chunk => chunk) == indexes
+  prove every chunk in chunks {
+    chunk.size > 0 and every index in chunk {
+      index < frames.size and frames[index].recording == frames[chunk[0]].recording
+    }
+  }
+
+  proof pieces_share_out(frames, indexes, chunks)
+  copies = chunks.map(chunk => copy chunk)
+  prove copies.size == chunks.size and every at in 0..chunks.size { copies[at] == chunks[at] }
+  prove identical(copies, chunks)
+  copies
 }
 
 // Returns a chain for each recording that has positions.

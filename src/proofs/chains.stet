@@ -1,0 +1,62 @@
+// Why cutting the sorted frames wherever the recording changes puts each frame in one recording.
+part of chains
+
+spec fn are_sorted(frames: [Frame], indexes: [Size]) -> Bool {
+  (every index in indexes { index < frames.size }) and every later in 0..indexes.size {
+    every earlier in 0..later {
+      indexes[earlier] != indexes[later]
+        and (frames[indexes[earlier]].recording != frames[indexes[later]].recording
+          or (frames[indexes[earlier]].position else 0) <= (frames[indexes[later]].position else 0))
+    }
+  }
+}
+
+spec fn share_out(frames: [Frame], indexes: [Size], groups: [List<Size>]) -> Bool {
+  (every group in groups { group.size > 0 and are_in_order(frames, group) })
+    and (every group in groups {
+      every index in group { indexes.has(index) }
+    })
+    and (every index in indexes {
+      any group in groups { group.has(index) }
+    })
+    and are_apart(groups)
+}
+
+proof fn pieces_share_out(frames: [Frame], indexes: [Size], groups: [List<Size>]) {
+  require are_sorted(frames, indexes), groups.flat_map(group => group) == indexes
+  require every group in groups {
+    group.size > 0 and every index in group {
+      index < frames.size and frames[index].recording == frames[group[0]].recording
+    }
+  }
+
+  decreases groups.size
+  claim share_out(frames, indexes, groups)
+
+  if groups.size > 0 {
+    end = groups[0].size
+    prove groups == [groups[0]] + groups[1..]
+    flat_map_join([groups[0]], groups[1..], group => group)
+    prove indexes == groups[0] + groups[1..].flat_map(group => group)
+    prove groups[0] == indexes[..end]
+    prove groups[1..].flat_map(group => group) == indexes[end..]
+    pieces_share_out(frames, indexes[end..], groups[1..])
+    one_more_group(frames, indexes, end, groups)
+  }
+}
+
+proof fn one_more_group(frames: [Frame], indexes: [Size], end: Int, groups: [List<Size>]) {
+  require are_sorted(frames, indexes), 0 < end <= indexes.size, groups.size > 0
+  require groups[0] == indexes[..end], share_out(frames, indexes[end..], groups[1..])
+  require every at in 0..end {
+    frames[indexes[at]].recording == frames[indexes[0]].recording
+  }
+
+  claim share_out(frames, indexes, groups)
+
+  prove are_in_order(frames, groups[0])
+  prove every at in 1..groups.size { groups[at] == groups[1..][at - 1] }
+  prove every at in end..indexes.size { indexes[at] == indexes[end..][at - end] }
+  prove every index in groups[0] { not indexes[end..].has(index) }
+  prove are_apart(groups)
+}

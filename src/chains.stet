@@ -3,6 +3,7 @@ import ./calibration { Calibration }
 import ./input { Frame, Playback }
 import ./links { Explanation, step_between }
 import ./times { Times, Window }
+import ./timings { Timing }
 
 part proofs/chains
 
@@ -161,9 +162,19 @@ pub spec fn is_timing(playback: Playback, dials: Calibration, chain: [Size], tru
 }
 
 spec fn keep(members: [Narrowed], chain: [Size], truth: [Int]) -> Bool {
-  members.size <= chain.size
-    and members.size <= truth.size
-    and every at, member in members { member.index == chain[at] and member.times.has(truth[at]) }
+  members.size <= chain.size and members.size <= truth.size and every at, member in members {
+    member.index == chain[at] and member.times.has(truth[at]) and member.part == 0
+  }
+}
+
+// True if each of these frames still has its time, and nothing casts doubt on it.
+pub spec fn agree_with(playback: Playback, members: [Narrowed], timing: Timing) -> Bool {
+  every member in members {
+    member.index < playback.frames.size
+      and member.times.has(timing.of(playback.frames[member.index]))
+      and member.part == 0
+      and member.is_trusted
+  }
 }
 
 // Keeps exactly the times that belong to some timing of a frame's whole part, in which every step
@@ -175,7 +186,22 @@ pub fn narrow(playback: Playback, dials: Calibration, chain: [Size]) -> List<Nar
   // No timing that the counters and the steps allow is lost, so the true one isn't.
   claim result.size == chain.size
   claim every truth: List<Int> {
-    if is_timing(playback, dials, chain, truth) { keep(result, chain, truth) }
+    if is_timing(playback, dials, chain, truth) {
+      keep(result, chain, truth) and every member in result { member.is_trusted }
+    }
+  }
+
+  claim every at, member in result { member.index == chain[at] }
+  claim every timing: Timing {
+    if are_in_order(playback.frames, chain)
+        and (every index in chain { playback.frames[index].position is not none })
+        and timing.fits_all(playback, dials, chain) {
+      agree_with(playback, result, timing)
+    }
+  } by {
+    truth = chain.map(index => timing.of(playback.frames[index]))
+    prove is_timing(playback, dials, chain, truth)
+    prove keep(result, chain, truth)
   }
 
   var narrowed = narrow_forward(playback, dials, chain)
@@ -188,7 +214,13 @@ pub fn narrow(playback: Playback, dials: Calibration, chain: [Size]) -> List<Nar
 // wrong. Its other frames may fit by chance, so only a part that has a known frame is trusted.
 fn mark_trusted(playback: Playback, edit narrowed: [Narrowed]) {
   claim every at, member in narrowed {
-    member.index == (old narrowed)[at].index and member.times == (old narrowed)[at].times
+    member.index == (old narrowed)[at].index
+      and member.times == (old narrowed)[at].times
+      and member.part == (old narrowed)[at].part
+  }
+
+  claim if every member in old narrowed { member.part == 0 and not member.times.is_empty() } {
+    every member in narrowed { member.is_trusted }
   }
 
   is_whole = narrowed.all(member => member.part == 0 and not member.times.is_empty())
@@ -204,6 +236,7 @@ fn mark_trusted(playback: Playback, edit narrowed: [Narrowed]) {
 
 fn narrow_forward(playback: Playback, dials: Calibration, chain: [Size]) -> List<Narrowed> {
   claim are_sound(playback, dials, result) and result.size == chain.size
+  claim every at, member in result { member.index == chain[at] }
   claim every truth: List<Int> {
     if is_timing(playback, dials, chain, truth) { keep(result, chain, truth) }
   }
@@ -212,6 +245,11 @@ fn narrow_forward(playback: Playback, dials: Calibration, chain: [Size]) -> List
   var narrowed = List<Narrowed>(), latest: Size? = none, part = 0
   for at, index in chain {
     invariant are_sound(playback, dials, narrowed) and narrowed.size == at
+    invariant every place, member in narrowed { member.index == chain[place] }
+    invariant if latest is some(before) { before < at }
+    invariant every truth: List<Int> {
+      if is_timing(playback, dials, chain, truth) { part == 0 and keep(narrowed, chain, truth) }
+    }
 
     frame = playback.frames[index]
     var found = Times.empty()
@@ -256,6 +294,21 @@ fn next_known_frames(playback: Playback, chain: [Size]) -> List<Size?> {
 // Solves the first frame of a part. It looks within reach of the next known frame first, or else a
 // long search would carry every repeat of the counters along until that frame ruled them out.
 fn solve_first(playback: Playback, dials: Calibration, frame: Frame, next_known: Size?) -> Times {
+  claim every time: Int {
+    if result.has(time) { dials.allows(frame, time) }
+  }
+
+  claim every time: Int {
+    if playback.search.has(time)
+        and dials.allows(frame, time)
+        and (next_known is not some(index)
+          or index >= playback.frames.size
+          or playback.frames[index].known_time is not some(end)
+          or links.is_step(playback, frame, playback.frames[index], end - time)) {
+      result.has(time)
+    }
+  }
+
   if next_known is some(index) and playback.frames[index].known_time is some(time) {
     reach = reach_back(playback, frame, playback.frames[index], Times.of(Window.at(time)))
     found = dials.solve(frame, reach)
@@ -315,7 +368,7 @@ pub fn reach_back(playback: Playback, earlier: Frame, later: Frame, times: Times
 
 spec fn only_narrows(before: [Narrowed], after: [Narrowed]) -> Bool {
   after.size == before.size and every at, member in after {
-    member.index == before[at].index and every time: Int {
+    member.index == before[at].index and member.part == before[at].part and every time: Int {
       if member.times.has(time) { before[at].times.has(time) }
     }
   }

@@ -4,12 +4,43 @@ import ./calibration { Calibration }
 import ./chains { Narrowed }
 import ./input { Playback }
 import ./times { Times, Window }
+import ./timings { Timing }
+
+spec fn earliest(playback: Playback, timing: Timing, recording: [Size]) -> Int {
+  require recording.size > 0, every index in recording { index < playback.frames.size }
+  claim every index in recording { result <= timing.of(playback.frames[index]) }
+  claim any index in recording { result == timing.of(playback.frames[index]) }
+
+  last = timing.of(playback.frames[recording[recording.size - 1]])
+  if recording.size == 1 { return last }
+  min(last, earliest(playback, timing, recording[..recording.size - 1]))
+}
+
+spec fn is_timing(
+  playback: Playback,
+  dials: Calibration,
+  recording: [Size],
+  timing: Timing,
+) -> Bool {
+  recording.size > 0
+    and timing.fits_all(playback, dials, recording)
+    and every index in recording { playback.frames[index].position is none }
+}
 
 // Keeps exactly the times that share a stretch with some time of every other frame. A frame that
 // has no such time keeps all of its own. Then it isn't trusted, and the others are only trusted if
 // one of them is known.
 pub fn narrow(playback: Playback, dials: Calibration, recording: [Size]) -> List<Narrowed> {
   claim chains.are_sound(playback, dials, result)
+  claim every member in result { recording.has(member.index) }
+  claim every index in recording {
+    any member in result { member.index == index }
+  }
+
+  // No timing that the counters and the longest recording allow is lost, so the true one isn't.
+  claim every timing: Timing {
+    if is_timing(playback, dials, recording, timing) { chains.agree_with(playback, result, timing) }
+  }
 
   longest = playback.longest_recording else panic("frames with no position were checked for this")
   offset = Window { first: 0, last: longest }  // from the start of the stretch to a frame in it
@@ -19,7 +50,31 @@ pub fn narrow(playback: Playback, dials: Calibration, recording: [Size]) -> List
   members = recording.sorted_by(index => playback.frames[index].known_time is none)
   var starts = search.after(offset.reversed())
   var fitting = List<Narrowed>(), outliers = List<Narrowed>()
-  for index in members {
+  prove every timing: Timing {
+    if is_timing(playback, dials, recording, timing) {
+      search.has(earliest(playback, timing, recording)) and every index in members {
+        offset.has(timing.of(playback.frames[index]) - earliest(playback, timing, recording))
+      }
+    }
+  }
+
+  for at, index in members {
+    invariant every member in fitting + outliers {
+      recording.has(member.index) and member.part == 0
+    }
+
+    invariant every done in members[..at] {
+      any member in fitting + outliers { member.index == done }
+    }
+
+    invariant every timing: Timing {
+      if is_timing(playback, dials, recording, timing) {
+        outliers.is_empty()
+          and starts.has(earliest(playback, timing, recording))
+          and every member in fitting { member.times.has(timing.of(playback.frames[member.index])) }
+      }
+    }
+
     found = dials.solve(playback.frames[index], starts.after(offset).intersection(search))
     if found.is_empty() {
       outliers.push(Narrowed { index, times: dials.solve(playback.frames[index], search), part: 0 })

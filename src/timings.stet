@@ -1,0 +1,34 @@
+// What may really have happened. This is only for claims, which hold for every such timing, and so
+// for the true one.
+import ./calibration { Calibration }
+import ./input { Frame, Playback }
+import ./links
+
+// When each frame was recorded, by its id.
+pub data Timing { by_id: Map<Text, Int> }
+
+pub spec fn Timing.of(self, frame: Frame) -> Int { @by_id.get(frame.id) else 0 }
+
+// True if the frame's time is in the search, and reproduces its counters with these phases.
+pub spec fn Timing.fits(self, playback: Playback, dials: Calibration, frame: Frame) -> Bool {
+  playback.search.has(@of(frame)) and dials.allows(frame, @of(frame))
+}
+
+// True if the setup lets two frames of one recording be this far apart.
+pub spec fn Timing.spaces(self, playback: Playback, a: Frame, b: Frame) -> Bool {
+  if a.position is some(from) and b.position is some(to) {
+    from > to or links.is_step(playback, a, b, @of(b) - @of(a))
+  } else {
+    playback.longest_recording is some(longest) and @of(b) - @of(a) <= longest
+  }
+}
+
+// True if the frames with these indexes fit, and may be one recording.
+pub spec fn Timing.fits_all(self, playback: Playback, dials: Calibration, group: [Size]) -> Bool {
+  (every index in group {
+    index < playback.frames.size and @fits(playback, dials, playback.frames[index])
+  })
+    and every a in group {
+      every b in group { @spaces(playback, playback.frames[a], playback.frames[b]) }
+    }
+}

@@ -80,16 +80,70 @@ pub fn recordings(frames: [Frame]) -> List<List<Size>> {
   copies
 }
 
+pub spec fn is_set_aside(all_chains: [Chain], index: Int) -> Bool {
+  any chain in all_chains {
+    any stray in chain.strays { stray == index }
+  }
+}
+
+// True if each frame that has a position is either in a chain or set aside, and no other frame is.
+pub spec fn cover(frames: [Frame], all_chains: [Chain]) -> Bool {
+  (every chain in all_chains { chain.is_in_order(frames) })
+    and (every chain in all_chains {
+      every index in chain.members { not is_set_aside(all_chains, index) }
+    })
+    and every index, frame in frames {
+      frame.position is none
+        or is_set_aside(all_chains, index)
+        or any chain in all_chains { chain.members.has(index) }
+    }
+}
+
+pub spec fn Chain.is_in_order(self, frames: [Frame]) -> Bool {
+  are_in_order(frames, @members)
+    and (every index in @members { frames[index].position is not none })
+    and every index in @strays { index < frames.size and frames[index].position is not none }
+}
+
 // Returns a chain for each recording that has positions.
 pub fn link_all(playback: Playback) -> List<Chain> {
-  recordings(playback.frames)
+  claim if playback.is_valid() { cover(playback.frames, result) }
+
+  groups = recordings(playback.frames)
     .filter(recording => playback.frames[recording[0]].position is not none)
-    .map(recording => Chain(playback, recording))
+  prove are_apart(groups)
+  prove every group in groups { group.size > 0 and are_in_order(playback.frames, group) }
+  prove if playback.is_valid() {
+    every group in groups {
+      every index in group { playback.frames[index].position is not none }
+    }
+  }
+
+  prove if playback.is_valid() {
+    every index, frame in playback.frames {
+      frame.position is none or any group in groups { group.has(index) }
+    }
+  }
+
+  all_chains = groups.map(recording => Chain(playback, recording))
+  prove all_chains.size == groups.size
+  prove every at, group in groups { all_chains[at].splits(playback.frames, group) }
+  prove if playback.is_valid() { cover(playback.frames, all_chains) } by {
+    splits_cover(playback.frames, groups, all_chains)
+  }
+
+  all_chains
 }
 
 fn Chain.new(playback: Playback, recording: [Size]) -> Chain {
+  claim if are_in_order(playback.frames, recording) { result.splits(playback.frames, recording) }
+
   var chain = Chain {}
   for at, index in recording {
+    invariant if are_in_order(playback.frames, recording) {
+      chain.splits(playback.frames, recording[..at])
+    }
+
     if is_stray(playback, chain.members, index, recording[at + 1..]) {
       chain.strays.push(index)
       continue

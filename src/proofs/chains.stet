@@ -60,3 +60,25 @@ proof fn one_more_group(frames: [Frame], indexes: [Size], end: Int, groups: [Lis
   prove every index in groups[0] { not indexes[end..].has(index) }
   prove are_apart(groups)
 }
+
+// True if each frame of the recording is either a member or a stray, and no other frame is.
+spec fn Chain.splits(self, frames: [Frame], recording: [Size]) -> Bool {
+  are_in_order(frames, @members)
+    and (every index in @members { recording.has(index) })
+    and (every index in @strays { recording.has(index) })
+    and every index in recording { @members.has(index) != @strays.has(index) }
+}
+
+proof fn splits_cover(frames: [Frame], groups: [List<Size>], all_chains: [Chain]) {
+  require are_apart(groups), all_chains.size == groups.size
+  require every at, group in groups { all_chains[at].splits(frames, group) }
+  require every group in groups {
+    every index in group { index < frames.size and frames[index].position is not none }
+  }
+
+  require every index, frame in frames {
+    frame.position is none or any group in groups { group.has(index) }
+  }
+
+  claim cover(frames, all_chains)
+}

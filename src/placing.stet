@@ -2,9 +2,12 @@
 import ./calibration { Calibration }
 import ./chains { Chain, Narrowed }
 import ./clusters
-import ./input { Playback }
+import ./input { Frame, Playback }
 import ./settling
 import ./times { Times }
+import ./timings { Timing }
+
+part proofs/placing
 
 pub table Concern | message: Str {
   no_solution     | "no time reproduces its counters"
@@ -32,8 +35,56 @@ pub spec fn Placed.is_sound(self, playback: Playback) -> Bool {
   }
 }
 
+// True if the timing suits every frame of the recording with this name that wasn't set aside.
+pub spec fn suits(
+  timing: Timing,
+  playback: Playback,
+  dials: Calibration,
+  all_chains: [Chain],
+  name: Str,
+) -> Bool {
+  every index, frame in playback.frames {
+    if frame.recording == name and not chains.is_set_aside(all_chains, index) {
+      timing.fits(playback, dials, frame) and every other_index, other in playback.frames {
+        if other.recording == name and not chains.is_set_aside(all_chains, other_index) {
+          timing.spaces(playback, frame, other)
+        }
+      }
+    }
+  }
+}
+
+// True if `times` has each time that a timing which suits the frame's recording gives it.
+pub spec fn misses_none(
+  times: Times,
+  frame: Frame,
+  playback: Playback,
+  dials: Calibration,
+  all_chains: [Chain],
+) -> Bool {
+  opaque
+  every timing: Timing {
+    if suits(timing, playback, dials, all_chains, frame.recording) { times.has(timing.of(frame)) }
+  }
+}
+
 pub fn place(playback: Playback, all_chains: [Chain]) -> Placed {
   claim result.is_sound(playback) and result.dials.is_for(playback)
+
+  // A frame loses no time, unless it's marked as a stray.
+  claim if playback.is_valid() and chains.cover(playback.frames, all_chains) {
+    every index, placement in result.placements {
+      (placement.concern is some(:stray)) == chains.is_set_aside(all_chains, index)
+        and (placement.concern is some(:stray)
+          or misses_none(
+            placement.times,
+            playback.frames[index],
+            playback,
+            result.dials,
+            all_chains,
+          ))
+    }
+  }
 
   settled = settling.settle(playback, all_chains)
   safe_times = if settled.is_complete {
@@ -48,18 +99,97 @@ pub fn place(playback: Playback, all_chains: [Chain]) -> Placed {
     dials: settled.dials,
   }
 
-  for chain in all_chains {
-    for index in chain.strays { placed.placements[index].concern = :stray }
-    placed.add_recording(playback, chains.narrow(playback, placed.dials, chain.members), safe_times)
+  placed.mark_strays(playback, all_chains)
+  placed.add_chains(playback, all_chains, safe_times)
+  placed.add_clusters(playback, all_chains, safe_times)
+  placed
+}
+
+fn Placed.add_chains(edit self, playback: Playback, all_chains: [Chain], safe_times: Times) {
+  claim @dials == old @dials and (@is_sound(playback) or not (old self).is_sound(playback))
+  claim if (old self).is_ready(playback, all_chains) {
+    @is_ready(playback, all_chains) and @has_chains(playback, all_chains, all_chains)
   }
 
-  for recording in chains.recordings(playback.frames) {
-    if playback.frames[recording[0]].position is none {
-      placed.add_recording(playback, clusters.narrow(playback, placed.dials, recording), safe_times)
+  for at, chain in all_chains {
+    invariant @dials == old @dials and (@is_sound(playback) or not (old self).is_sound(playback))
+    invariant if (old self).is_ready(playback, all_chains) {
+      @is_ready(playback, all_chains) and @has_chains(playback, all_chains, all_chains[..at])
+    }
+
+    members = chains.narrow(playback, @dials, chain.members)
+    proof group_is_complete(members, playback, @dials, all_chains, chain.members)
+    prove every place, index in chain.members { members[place].index == index }
+    @add_recording(playback, members, safe_times)
+  }
+}
+
+fn Placed.add_clusters(edit self, playback: Playback, all_chains: [Chain], safe_times: Times) {
+  claim @dials == old @dials and (@is_sound(playback) or not (old self).is_sound(playback))
+  claim if (old self).is_ready(playback, all_chains) {
+    @is_ready(playback, all_chains) and every index, frame in playback.frames {
+      if frame.position is none or (old self).is_complete(playback, all_chains, index) {
+        @is_complete(playback, all_chains, index)
+      }
     }
   }
 
-  placed
+  recordings = chains.recordings(playback.frames)
+  for at, recording in recordings {
+    invariant @dials == old @dials and (@is_sound(playback) or not (old self).is_sound(playback))
+    invariant if (old self).is_ready(playback, all_chains) {
+      @is_ready(playback, all_chains) and every index, frame in playback.frames {
+        if (frame.position is none and any done in recordings[..at] { done.has(index) })
+            or (old self).is_complete(playback, all_chains, index) {
+          @is_complete(playback, all_chains, index)
+        }
+      }
+    }
+
+    prove if playback.is_valid() {
+      every index in recording {
+        (playback.frames[index].position is none)
+          == (playback.frames[recording[0]].position is none)
+      }
+    }
+
+    if playback.frames[recording[0]].position is none {
+      members = clusters.narrow(playback, @dials, recording)
+      prove if (old self).is_ready(playback, all_chains) {
+        every index in recording { not chains.is_set_aside(all_chains, index) }
+      }
+
+      proof group_is_complete(members, playback, @dials, all_chains, recording)
+      @add_recording(playback, members, safe_times)
+    }
+  }
+}
+
+fn Placed.mark_strays(edit self, playback: Playback, all_chains: [Chain]) {
+  claim @dials == old @dials and @breaks == old @breaks and @placements.size == old @placements.size
+  claim if (old self).is_sound(playback) { @is_sound(playback) }
+  claim if every placement in old @placements { placement.concern is not some(:stray) } {
+    @marks_strays(all_chains)
+  }
+
+  for at, chain in all_chains {
+    invariant every index, placement in @placements {
+      (placement.concern is some(:stray))
+        == ((old @placements)[index].concern is some(:stray)
+          or chains.is_set_aside(all_chains[..at], index))
+    }
+
+    for done, stray in chain.strays {
+      invariant every index, placement in @placements {
+        (placement.concern is some(:stray))
+          == ((old @placements)[index].concern is some(:stray)
+            or chains.is_set_aside(all_chains[..at], index)
+            or any earlier in chain.strays[..done] { earlier == index })
+      }
+
+      @placements[stray].concern = :stray
+    }
+  }
 }
 
 // A frame that may be outside `safe_times` is doubted.
@@ -67,6 +197,26 @@ fn Placed.add_recording(edit self, playback: Playback, members: [Narrowed], safe
   claim @dials == old @dials
   claim if (old self).is_sound(playback) and chains.are_sound(playback, @dials, members) {
     @is_sound(playback)
+  }
+
+  claim @placements.size == old @placements.size
+  claim every all_chains: List<Chain> {
+    if (old self).marks_strays(all_chains)
+        and every member in members { not chains.is_set_aside(all_chains, member.index) } {
+      @marks_strays(all_chains)
+    }
+  }
+
+  claim every all_chains: List<Chain> {
+    if @placements.size == playback.frames.size
+        and are_complete(members, playback, @dials, all_chains) {
+      (every member in members { @is_complete(playback, all_chains, member.index) })
+        and every index in 0..playback.frames.size {
+          if (old self).is_complete(playback, all_chains, index) {
+            @is_complete(playback, all_chains, index)
+          }
+        }
+    }
   }
 
   var previous: (Size, Str)? = none

@@ -1,11 +1,14 @@
 // Puts the solved frames in order, and adds what can be read from that order.
 import ./calibration { Calibration }
-import ./chains
+import ./chains { Chain }
 import ./entries { Entry }
 import ./gaps { Gap, Missing }
-import ./input { Playback }
-import ./placing { Break }
+import ./input { Frame, Playback }
+import ./placing { Break, Placement }
 import ./resets { Reset }
+import ./timings { Timing }
+
+part proofs/report
 
 pub data Report {
   entries: List<Entry>,  // by their earliest possibility, after those that have none
@@ -14,6 +17,32 @@ pub data Report {
   resets: List<Reset>,
   breaks: List<Break>,
   dials: Calibration,  // the phases that the frames were solved with
+}
+
+pub spec fn is_in(entry: Entry, recording: Str) -> Bool {
+  entry.frame.recording == recording and entry.concern is not some(:stray)
+}
+
+// True if the recording's frames may really have these times, given the phases that were found.
+// Frames that were set aside as damaged have no say.
+pub spec fn Report.permits(self, playback: Playback, timing: Timing, recording: Str) -> Bool {
+  every entry in @entries {
+    if is_in(entry, recording) {
+      timing.fits(playback, @dials, entry.frame) and every other in @entries {
+        if is_in(other, recording) { timing.spaces(playback, entry.frame, other.frame) }
+      }
+    }
+  }
+}
+
+pub spec fn Report.loses_no_time(self, playback: Playback) -> Bool {
+  every timing: Timing {
+    every entry in @entries {
+      if entry.concern is not some(:stray) and @permits(playback, timing, entry.frame.recording) {
+        entry.times.has(timing.of(entry.frame))
+      }
+    }
+  }
 }
 
 pub fn unwrap(playback: Playback) -> Report {
@@ -34,17 +63,15 @@ pub fn unwrap(playback: Playback) -> Report {
     }
   }
 
+  // Every time that a frame may have is kept, with or without positions.
+  claim if succeeds and playback.is_valid() { result.loses_no_time(playback) }
+
   calibration.check_known_frames(playback)
   all_chains = chains.link_all(playback)
   placed = placing.place(playback, all_chains)
-  var ordered = List<Entry>()
-  for index, frame in playback.frames {
-    placement = placed.placements[index]
-    ordered.push(Entry { frame, times: placement.times, concern: placement.concern })
-  }
-
-  ordered.sort_by(entry => entry.sort_key())
-  Report {
+  ordered = in_order(playback.frames, placed.placements)
+  spec placements = placed.placements
+  report = Report {
     gaps: gaps.in_timeline(ordered, playback.frame_step.last),
     missing: gaps.in_recordings(playback.frames),
     resets: resets.find(playback, all_chains, placed.placements, ordered),
@@ -52,4 +79,28 @@ pub fn unwrap(playback: Playback) -> Report {
     entries: ordered,
     dials: placed.dials,
   }
+
+  prove if playback.is_valid() { report.loses_no_time(playback) } by {
+    no_time_is_lost(report, playback, all_chains, placements)
+  }
+
+  report
+}
+
+fn in_order(frames: [Frame], placements: [Placement]) -> List<Entry> {
+  claim result.size == frames.size and every frame in frames {
+    result.count(entry => entry.frame == frame) == frames.count(each => each == frame)
+  }
+
+  claim are_entries_of(result, frames, placements)
+
+  var ordered = List<Entry>()
+  for index, frame in frames {
+    placement = placements[index]
+    ordered.push(Entry { frame, times: placement.times, concern: placement.concern })
+  }
+
+  prove every index, entry in ordered { is_entry_of(entry, frames, placements, index) }
+  ordered.sort_by(entry => entry.sort_key())
+  ordered
 }

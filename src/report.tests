@@ -1,6 +1,5 @@
 import random
 import ./counters { Counter, Ticks }
-import ./input { Frame }
 import ./missions
 import ./times { Times, Window }
 

@@ -3,6 +3,8 @@ import ./counters { Arc, Counter, Ticks }
 import ./input { BadInput, Frame, Playback }
 import ./times { Times, Window }
 
+part proofs/calibration
+
 // A frame that was recorded at some time in this window.
 pub data Sighting {
   frame: Frame,
@@ -27,8 +29,74 @@ pub fn Sighting.phases(self, counter: Counter, index: Size) -> Arc {
   counter.phases_showing(@frame.readings[index], @time)
 }
 
+// True if the counter at `index` reproduces every known frame with this one phase.
+pub spec fn fits_known(playback: Playback, index: Int, phase: Int) -> Bool {
+  0 <= index < playback.counters.size and every frame in playback.frames {
+    if frame.known_time is some(time) {
+      index < frame.readings.size
+        and playback.counters[index].is_within_jitter(frame.readings[index], phase, time)
+    }
+  }
+}
+
+pub spec fn known_frames_agree(playback: Playback, index: Int) -> Bool {
+  any phase: Int { fits_known(playback, index, phase) }
+}
+
+// True if the time is in the search, and the counter at `index` may show this reading then, with a
+// phase that reproduces every known frame too.
+pub spec fn follows_from_known(playback: Playback, index: Int, reading: Int, time: Int) -> Bool {
+  0 <= index < playback.counters.size
+    and playback.search.has(time)
+    and any phase in 0..playback.counters[index].size {
+      fits_known(playback, index, phase)
+        and playback.counters[index].is_within_jitter(reading, phase, time)
+    }
+}
+
+// True if each counter that the known frames agree on has just the phases that they allow.
+pub spec fn Calibration.is_by_known(self, playback: Playback) -> Bool {
+  every index, dial in @dials { dial.is_by_known(playback, index) }
+}
+
+pub spec fn Dial.is_by_known(self, playback: Playback, index: Int) -> Bool {
+  not known_frames_agree(playback, index) or every reading: Int, time: Int {
+    @reproduces(reading, time) == follows_from_known(playback, index, reading, time)
+  }
+}
+
+// True if these are the known frames at their times, and no others.
+pub spec fn are_known(playback: Playback, sightings: [Sighting]) -> Bool {
+  (every sighting in sightings {
+    playback.frames.has(sighting.frame)
+      and sighting.frame.known_time == sighting.time.first
+      and sighting.time.last == sighting.time.first
+      and sighting.just_reset.is_empty()
+  })
+    and every frame in playback.frames {
+      frame.known_time is none or any sighting in sightings { sighting.frame == frame }
+    }
+}
+
+// True if the counter at `index` may show the frame's reading with this phase, at some time in the
+// sighting's window.
+pub spec fn Sighting.allows(self, counter: Counter, index: Int, phase: Int) -> Bool {
+  0 <= index < @frame.readings.size and any time: Int {
+    @time.has(time) and counter.is_within_jitter(@frame.readings[index], phase, time)
+  }
+}
+
+// True if the counter at `index` may have kept this phase through all of the sightings.
+pub spec fn all_allow(sightings: [Sighting], counter: Counter, index: Int, phase: Int) -> Bool {
+  every sighting in sightings {
+    sighting.allows(counter, index, phase) and sighting.just_reset.is_empty()
+  }
+}
+
 // Returns the known frames in order of time.
 pub fn known_sightings(playback: Playback) -> List<Sighting> {
+  claim are_known(playback, result)
+
   var known = List<Sighting>()
   for frame in playback.frames {
     if frame.known_time is some(time) { known.push(Sighting { frame, time: Window.at(time) }) }
@@ -54,12 +122,48 @@ pub fn add_sighting(edit sightings: List<Sighting>, take sighting: Sighting) {
 
 // Splits sightings that are in order of time wherever the counter at `index` changes its phase.
 pub fn steady_runs(counter: Counter, index: Size, sightings: [Sighting]) -> List<Run> {
+  claim are_runs(result, sightings.size)
+
+  // A run's phases all reproduce each of its sightings that has an exact time.
+  claim if 4 * counter.jitter < counter.size {
+    every run in result { run.respects(counter, index, sightings) }
+  }
+
+  // Sightings that one phase fits are one run, which has that phase.
+  claim every phase: Int {
+    if sightings.size > 0 and all_allow(sightings, counter, index, phase) {
+      result.size == 1 and counter.is_on(result[0].phases, phase)
+    }
+  }
+
   var runs = List<Run>()
   for at, sighting in sightings {
+    invariant are_runs(runs, at)
+    invariant if 4 * counter.jitter < counter.size {
+      every run in runs { run.respects(counter, index, sightings) }
+    }
+
+    invariant every phase: Int {
+      if at > 0 and all_allow(sightings, counter, index, phase) {
+        runs.size == 1 and counter.is_on(runs[0].phases, phase)
+      }
+    }
+
     phases = sighting.phases(counter, index)
     if runs.last() is some(run)
         and not sighting.just_reset.has(index)
         and counter.common_phases(run.phases, phases) is some(common) {
+      prove if 4 * counter.jitter < counter.size {
+        every earlier in run.first..=run.last { sightings[earlier].bounds(counter, index, common) }
+      } by {
+        prove every earlier in run.first..=run.last {
+          sightings[earlier].bounds(counter, index, common)
+        } by {
+          still_bounds(sightings[earlier], counter, index, run.phases, common)
+        }
+      }
+
+      prove if 4 * counter.jitter < counter.size { sighting.bounds(counter, index, common) }
       runs[runs.size - 1] = Run { first: run.first, last: at, phases: common }
     } else {
       runs.push(Run { first: at, last: at, phases })
@@ -105,12 +209,35 @@ pub spec fn Calibration.is_for(self, playback: Playback) -> Bool {
 // The sightings have to be in order of time.
 pub fn Calibration.new(playback: Playback, sightings: [Sighting]) -> Calibration {
   claim result.is_for(playback)
+  claim if playback.is_valid() and are_known(playback, sightings) { result.is_by_known(playback) }
 
   var dials = List<Dial>()
   for index, counter in playback.counters {
+    invariant dials.size == index
+      and every at, dial in dials { dial.counter == playback.counters[at] }
+    invariant if playback.is_valid() and are_known(playback, sightings) {
+      every at, dial in dials { dial.is_by_known(playback, at) }
+    }
+
     runs = steady_runs(counter, index, sightings)
     settings = runs.map(run => setting_of(run, sightings, playback.search))
-    dials.push(Dial { counter, settings })
+    dial = Dial { counter, settings }
+    prove if playback.is_valid()
+        and are_known(playback, sightings)
+        and known_frames_agree(playback, index) {
+      dial.is_by_known(playback, index)
+    } by {
+      prove every phase: Int {
+        if fits_known(playback, index, phase) { all_allow(sightings, counter, index, phase) }
+      }
+
+      prove runs.size == 1 and dial.settings.size == 1
+      prove dial.settings[0].phases == runs[0].phases and dial.settings[0].span == playback.search
+      run_fits_known(playback, index, sightings, runs[0])
+      one_setting_is_by_known(playback, index, dial)
+    }
+
+    dials.push(dial)
   }
 
   Calibration { dials }

@@ -33,6 +33,11 @@ pub spec fn Counter.is_on(self, arc: Arc, count: Int) -> Bool {
   (count - arc.start).floor_mod(@size) <= arc.width
 }
 
+// True if all of `inner` is on `outer`.
+pub spec fn Counter.is_inside(self, inner: Arc, outer: Arc) -> Bool {
+  (inner.start - outer.start).floor_mod(@size) + inner.width <= outer.width
+}
+
 // True if, with this phase, the true count at `time` is within the jitter of `reading`, going
 // either way around.
 pub spec fn Counter.is_within_jitter(self, reading: Int, phase: Int, time: Int) -> Bool {
@@ -147,6 +152,11 @@ pub fn Counter.phases_showing(self, reading: Ticks, window: Window) -> Arc {
     counts_rise(self, time, window.last)
   }
 
+  // An exact time allows no phase but those that reproduce the reading.
+  claim if window.first == window.last {
+    result.start == @count(window.first) - reading - @jitter and result.width == 2 * @jitter
+  }
+
   earliest = @ticks_at(window.first)
   Arc {
     start: earliest - reading - @jitter,
@@ -162,6 +172,14 @@ pub fn Counter.common_phases(self, a: Arc, b: Arc) -> Arc? {
   } by {
     offsets_add(phase, a.start, b.start, @size)
     offsets_add(phase, b.start, a.start, @size)
+  }
+
+  // An arc that's under half of the counter never gains a phase.
+  claim if result is some(common) {
+    (2 * a.width >= @size or @is_inside(common, a))
+      and (2 * b.width >= @size or @is_inside(common, b))
+  } by {
+    offsets_add(a.start, a.start, b.start, @size)
   }
 
   b_after_a = (b.start - a.start).floor_mod(@size)

@@ -26,7 +26,9 @@ pub data Playback {
 
 // What the claims about a report take for granted of its input.
 pub spec fn Playback.is_valid(self) -> Bool {
-  (every counter in @counters { 4 * counter.jitter + 2 <= counter.size })
+  @counters.size > 0
+    and (every counter in @counters { 4 * counter.jitter + 2 <= counter.size })
+    and (every frame in @frames { frame.readings.size == @counters.size })
     and (any frame in @frames { frame.known_time is not none })
     and have_distinct_ids(@frames)
     and agree_on_positions(@frames)
@@ -96,7 +98,7 @@ pub fn parse(setup_json: Str, frames_csv: Str) -> Playback {
 
 fn read_counters(entries: [CounterSetup]) -> List<Counter> {
   claim if succeeds {
-    every counter in result { 4 * counter.jitter + 2 <= counter.size }
+    result.size > 0 and every counter in result { 4 * counter.jitter + 2 <= counter.size }
   }
 
   if entries.is_empty() { refuse("setup: at least one counter is needed") }
@@ -132,7 +134,9 @@ fn read_counter(entry: CounterSetup) -> Counter {
 }
 
 fn read_frames(text: Str, all_counters: [Counter]) -> List<Frame> {
-  claim if succeeds { have_distinct_ids(result) }
+  claim if succeeds {
+    have_distinct_ids(result) and every frame in result { frame.readings.size == all_counters.size }
+  }
 
   var rows = csv.named_reader(text, ',')
   rows.rename_columns(name => name.trim())
@@ -211,7 +215,10 @@ fn check_positions(frames: [Frame], longest_recording: Int?) {
 }
 
 fn mark_known(edit frames: [Frame], known: [KnownFrame], search: Window) {
-  claim every index, frame in frames { frame.id == (old frames)[index].id }
+  claim every index, frame in frames {
+    frame.id == (old frames)[index].id and frame.readings == (old frames)[index].readings
+  }
+
   claim if succeeds {
     any frame in frames { frame.known_time is not none }
   }

@@ -80,6 +80,10 @@ pub fn recordings(frames: [Frame]) -> List<List<Size>> {
   copies
 }
 
+pub spec fn have_no_jumps(all_chains: [Chain]) -> Bool {
+  every chain in all_chains { chain.jumps.is_empty() }
+}
+
 pub spec fn is_set_aside(all_chains: [Chain], index: Int) -> Bool {
   any chain in all_chains {
     any stray in chain.strays { stray == index }

@@ -70,6 +70,9 @@ pub spec fn misses_none(
 
 pub fn place(playback: Playback, all_chains: [Chain]) -> Placed {
   claim result.is_sound(playback) and result.dials.is_for(playback)
+  claim if playback.is_valid() and chains.have_no_jumps(all_chains) {
+    result.dials.is_by_known(playback)
+  }
 
   // A frame loses no time, unless it's marked as a stray.
   claim if playback.is_valid() and chains.cover(playback.frames, all_chains) {

@@ -45,6 +45,20 @@ pub spec fn Report.loses_no_time(self, playback: Playback) -> Bool {
   }
 }
 
+// True if every time reproduces each counter that the known frames agree on, with a phase that
+// reproduces all of those frames too. This doesn't look at the phases that were found.
+pub spec fn Report.follows_known_frames(self, playback: Playback) -> Bool {
+  every entry in @entries {
+    every index, reading in entry.frame.readings {
+      not calibration.known_frames_agree(playback, index) or every time: Int {
+        if entry.times.has(time) {
+          calibration.follows_from_known(playback, index, reading, time)
+        }
+      }
+    }
+  }
+}
+
 pub fn unwrap(playback: Playback) -> Report {
   // Every frame has exactly one entry.
   claim if succeeds {
@@ -61,6 +75,11 @@ pub fn unwrap(playback: Playback) -> Report {
         if entry.times.has(time) { result.dials.allows(entry.frame, time) }
       }
     }
+  }
+
+  // Without a reset, it does so with phases that every known frame allows.
+  claim if succeeds and playback.is_valid() and result.resets.is_empty() {
+    result.follows_known_frames(playback)
   }
 
   // Every time that a frame may have is kept, with or without positions.

@@ -22,6 +22,8 @@ pub fn find(
   placements: [Placement],
   ordered: [Entry],
 ) -> List<Reset> {
+  claim if result.is_empty() { chains.have_no_jumps(all_chains) }
+
   between_neighbors = in_chains(playback, all_chains, placements)
   others = in_timeline(playback, ordered).filter(broad => {
     not between_neighbors.any(exact => exact.accounts_for(broad))
@@ -40,6 +42,8 @@ fn Reset.accounts_for(self, broad: Reset) -> Bool {
 }
 
 fn in_chains(playback: Playback, all_chains: [Chain], placements: [Placement]) -> List<Reset> {
+  claim if result.is_empty() { chains.have_no_jumps(all_chains) }
+
   var found = List<Reset>()
   for chain in all_chains {
     for jump in chain.jumps {

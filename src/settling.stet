@@ -29,9 +29,14 @@ pub data Settled {
 
 pub fn settle(playback: Playback, all_chains: [Chain]) -> Settled {
   claim result.dials.is_for(playback)
+  claim if playback.is_valid() and chains.have_no_jumps(all_chains) {
+    result.dials.is_by_known(playback) and result.is_complete
+  }
 
   var sightings = calibration.known_sightings(playback), pending = List<Pending>()
   for chain, each in all_chains {
+    invariant if chains.have_no_jumps(all_chains) { pending.is_empty() }
+
     for jump in 0..each.jumps.size { pending.push(Pending { chain, jump }) }
   }
 
@@ -40,6 +45,10 @@ pub fn settle(playback: Playback, all_chains: [Chain]) -> Settled {
   }
 
   loop {
+    invariant if chains.have_no_jumps(all_chains) {
+      pending.is_empty() and calibration.are_known(playback, sightings)
+    }
+
     dials = Calibration(playback, sightings)
     pinned = Map.of(sightings, sighting => (sighting.frame.id, sighting.time))
     pending = pending.map(each => survey(playback, dials, pinned, all_chains, pending, each))
@@ -58,6 +67,8 @@ pub fn settle(playback: Playback, all_chains: [Chain]) -> Settled {
 // one side alone may be a chance fit to a phase that had already ended, so those wait for the sure
 // ones, go one at a time, and don't go at all if another jump claims to end the same phase.
 fn ready_to_settle(pending: [Pending], sightings: [Sighting]) -> List<Size> {
+  claim if pending.is_empty() { result.is_empty() }
+
   var sure = List<Size>(), unrivaled: Size? = none
   for at, each in pending {
     [spot] = each.spots else continue
@@ -89,6 +100,7 @@ fn leave_unsettled(
   pending: [Pending],
 ) -> Settled {
   claim if (old dials).is_for(playback) { result.dials.is_for(playback) }
+  claim if pending.is_empty() { result.dials == old dials and result.is_complete }
 
   loose = pending.filter(each => each.spots.any(spot => spot.footing is not :both))
   for each in loose {

@@ -121,6 +121,18 @@ test "through two resets of the finest counter, every frame keeps its true time"
   }
 }
 
+// One known frame fixes a phase to within the jitter, and a frame's own jitter doubles that.
+test "through two resets, frames that share a phase with a known frame are as exact as ever" {
+  for seed in 0..200 {
+    var rng = random.new(seed)
+    playback = mission(edit rng, [1, 3]).0
+    placements = placing.place(playback, chains.link_all(playback)).placements
+    for placement in placements[..10] + placements[40..] {
+      expect placement.times.only() is some(window) and window.last - window.first < 5 * fine_tick
+    }
+  }
+}
+
 // The phase after the first reset is sometimes close enough to the last one to fit by chance.
 test "through three resets, a frame keeps its true time or is doubted, and few are doubted" {
   var doubted = 0

@@ -51,6 +51,13 @@ pub spec fn Counter.may_show(self, reading: Int, phases: Arc, time: Int) -> Bool
   }
 }
 
+// True if the counter may go from one reading to the other between these times, with no reset.
+pub spec fn Counter.may_run(self, from: Int, to: Int, start: Int, end: Int) -> Bool {
+  any phase: Int {
+    @is_within_jitter(from, phase, start) and @is_within_jitter(to, phase, end)
+  }
+}
+
 pub fn Counter.ticks_at(self, time: Int) -> Int {
   claim result == @count(time)
 
@@ -201,6 +208,18 @@ pub fn Counter.ticks_to_reach(self, reading: Ticks) -> Int {
 // Keeps the steps of time over which the counter may go from one reading to the other with no
 // reset. This needs no phase. Depending on where a step starts, its ticks round down or up.
 pub fn Counter.steady_steps(self, from: Ticks, to: Ticks, steps: Times) -> Times {
+  claim every length: Int {
+    if result.has(length) { steps.has(length) }
+  }
+
+  claim every start: Int, end: Int {
+    if end >= start and steps.has(end - start) and @may_run(from, to, start, end) {
+      result.has(end - start)
+    }
+  } by {
+    steady_is_on_arc(self, from, to, start, end)
+  }
+
   rounded_down = @sieve(steps, Arc { start: to - from - 2 * @jitter, width: 4 * @jitter })
   backward = @sieve(steps.reversed(), Arc { start: from - to - 2 * @jitter, width: 4 * @jitter })
   rounded_down.union(backward.reversed())
@@ -208,6 +227,10 @@ pub fn Counter.steady_steps(self, from: Ticks, to: Ticks, steps: Times) -> Times
 
 // Keeps the steps of time that are long enough for the counter to reset, and then show `reading`.
 pub fn Counter.steps_with_reset(self, reading: Ticks, steps: Times) -> Times {
+  claim every length: Int {
+    if result.has(length) { steps.has(length) }
+  }
+
   longest = (steps.windows.last() else return Times.empty()).last
   ticks = @ticks_to_reach(reading)
   if longest == 0 or ticks > -@ticks_at(-longest) { return Times.empty() }

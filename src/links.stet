@@ -23,6 +23,41 @@ pub spec fn is_step(playback: Playback, earlier: Frame, later: Frame, length: In
     and length <= playback.search.last - playback.search.first
 }
 
+// True if the counter at `index` may run steadily from one frame at `start` to the other at `end`.
+pub spec fn may_run(
+  playback: Playback,
+  index: Int,
+  earlier: Frame,
+  later: Frame,
+  start: Int,
+  end: Int,
+) -> Bool {
+  0 <= index < playback.counters.size
+    and index < earlier.readings.size
+    and index < later.readings.size
+    and playback.counters[index].may_run(earlier.readings[index], later.readings[index], start, end)
+}
+
+// True if the two frames may be an allowed step apart, with no reset between them.
+pub spec fn may_be_steady(playback: Playback, earlier: Frame, later: Frame) -> Bool {
+  any start: Int, end: Int {
+    is_step(playback, earlier, later, end - start) and every index in 0..playback.counters.size {
+      may_run(playback, index, earlier, later, start, end)
+    }
+  }
+}
+
+// True if none of the counters that it blames can run steadily over any of its steps.
+pub spec fn Explanation.is_fair(self, playback: Playback, earlier: Frame, later: Frame) -> Bool {
+  every index in @reset {
+    every start: Int, end: Int {
+      if end >= start and @steps.has(end - start) {
+        not may_run(playback, index, earlier, later, start, end)
+      }
+    }
+  }
+}
+
 // Returns the time that may pass between two frames of a recording, or none if it's too long to
 // fit in the search.
 pub fn step_between(playback: Playback, earlier: Frame, later: Frame) -> Window? {
@@ -38,8 +73,19 @@ pub fn step_between(playback: Playback, earlier: Frame, later: Frame) -> Window?
 }
 
 pub fn is_steady(playback: Playback, earlier: Frame, later: Frame) -> Bool {
+  claim if may_be_steady(playback, earlier, later) { result }
+
   var steps = Times.of(step_between(playback, earlier, later) else return false)
   for index, counter in playback.counters {
+    invariant every start: Int, end: Int {
+      if is_step(playback, earlier, later, end - start)
+          and every each in 0..playback.counters.size {
+            may_run(playback, each, earlier, later, start, end)
+          } {
+        steps.has(end - start)
+      }
+    }
+
     steps = counter.steady_steps(earlier.readings[index], later.readings[index], steps)
   }
 
@@ -47,6 +93,13 @@ pub fn is_steady(playback: Playback, earlier: Frame, later: Frame) -> Bool {
 }
 
 pub fn between(playback: Playback, earlier: Frame, later: Frame) -> Link {
+  claim if may_be_steady(playback, earlier, later) { result is :steady }
+  claim if result is :reset(explanations) {
+    every each in explanations {
+      each.is_fair(playback, earlier, later) and not each.steps.is_empty()
+    }
+  }
+
   if is_steady(playback, earlier, later) { return :steady }
 
   explanations = explain(playback, earlier, later)
@@ -57,11 +110,21 @@ pub fn between(playback: Playback, earlier: Frame, later: Frame) -> Link {
 // Splits the possible steps by which counters would have to reset over them. No step is in two
 // explanations, so there isn't one for every subset of the counters.
 fn explain(playback: Playback, earlier: Frame, later: Frame) -> List<Explanation> {
+  claim every each in result {
+    each.is_fair(playback, earlier, later) and not each.steps.is_empty()
+  }
+
   step = step_between(playback, earlier, later) else return []
   var explanations: List<Explanation> = [Explanation { reset: [], steps: Times.of(step) }]
   for index, counter in playback.counters {
+    invariant every each in explanations {
+      each.is_fair(playback, earlier, later) and not each.steps.is_empty()
+    }
+
     var refined = List<Explanation>()
     for each in explanations {
+      invariant every done in refined { done.is_fair(playback, earlier, later) }
+
       steady = counter.steady_steps(earlier.readings[index], later.readings[index], each.steps)
       unsteady = counter.steps_with_reset(later.readings[index], each.steps.without(steady))
       refined.push(Explanation { reset: each.reset, steps: steady })

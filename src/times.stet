@@ -123,12 +123,26 @@ pub fn Times.after(self, step: Window) -> Times {
   reached
 }
 
-pub fn Times.reversed(self) -> Times { Times.of_all(@windows.map(window => window.reversed())) }
+pub fn Times.reversed(self) -> Times {
+  claim every time: Int { result.has(time) == @has(-time) }
+
+  Times.of_all(@windows.map(window => window.reversed()))
+}
 
 pub fn Times.without(self, other: Times) -> Times {
+  claim every time: Int {
+    if result.has(time) { @has(time) and not other.has(time) }
+  }
+
   lowest = @windows.first() else return Times {}
   var outside = Times {}, first = lowest.first
-  for window in other.windows {
+  for at, window in other.windows {
+    invariant every time: Int {
+      if outside.has(time) { not other.has(time) }
+    }
+
+    invariant every done in other.windows[..at] { done.last < first }
+
     if Window.between(first, window.first - 1) is some(hole) { outside.add(hole) }
     first = max(first, window.last + 1)
   }

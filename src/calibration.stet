@@ -26,6 +26,10 @@ pub data Dial { counter: Counter, settings: List<Setting> }
 pub data Calibration { dials: List<Dial> }
 
 pub fn Sighting.phases(self, counter: Counter, index: Size) -> Arc {
+  claim every phase: Int {
+    if @allows(counter, index, phase) { counter.is_on(result, phase) }
+  }
+
   counter.phases_showing(@frame.readings[index], @time)
 }
 
@@ -177,8 +181,20 @@ pub fn steady_runs(counter: Counter, index: Size, sightings: [Sighting]) -> List
 // must have reset since. The last of `sightings` has to be the first of a run, and not of the first
 // run.
 pub fn last_before_reset(counter: Counter, index: Size, sightings: [Sighting]) -> Size {
+  claim result < sightings.size
+  claim every phase: Int {
+    any at in result..sightings.size { not sightings[at].allows(counter, index, phase) }
+  }
+
   var phases = sightings[sightings.size - 1].phases(counter, index)
   for at, sighting in reverse sightings {
+    invariant every phase: Int {
+      if sightings[sightings.size - 1].allows(counter, index, phase)
+          and every later in at..sightings.size { sightings[later].allows(counter, index, phase) } {
+        counter.is_on(phases, phase)
+      }
+    }
+
     phases = counter.common_phases(phases, sighting.phases(counter, index)) else return at
   }
 

@@ -109,9 +109,24 @@ pub spec fn Chain.is_in_order(self, frames: [Frame]) -> Bool {
     and every index in @strays { index < frames.size and frames[index].position is not none }
 }
 
+// True if every jump is between two frames that can't have run steadily.
+pub spec fn Chain.jumps_are_forced(self, playback: Playback) -> Bool {
+  every jump in @jumps {
+    0 < jump.at < @members.size
+      and @members[jump.at - 1] < playback.frames.size
+      and @members[jump.at] < playback.frames.size
+      and not links.may_be_steady(
+        playback,
+        playback.frames[@members[jump.at - 1]],
+        playback.frames[@members[jump.at]],
+      )
+  }
+}
+
 // Returns a chain for each recording that has positions.
 pub fn link_all(playback: Playback) -> List<Chain> {
   claim if playback.is_valid() { cover(playback.frames, result) }
+  claim every chain in result { chain.jumps_are_forced(playback) }
 
   groups = recordings(playback.frames)
     .filter(recording => playback.frames[recording[0]].position is not none)
@@ -141,12 +156,15 @@ pub fn link_all(playback: Playback) -> List<Chain> {
 
 fn Chain.new(playback: Playback, recording: [Size]) -> Chain {
   claim if are_in_order(playback.frames, recording) { result.splits(playback.frames, recording) }
+  claim result.jumps_are_forced(playback)
 
   var chain = Chain {}
   for at, index in recording {
     invariant if are_in_order(playback.frames, recording) {
       chain.splits(playback.frames, recording[..at])
     }
+
+    invariant chain.jumps_are_forced(playback)
 
     if is_stray(playback, chain.members, index, recording[at + 1..]) {
       chain.strays.push(index)

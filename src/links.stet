@@ -47,6 +47,15 @@ pub spec fn may_be_steady(playback: Playback, earlier: Frame, later: Frame) -> B
   }
 }
 
+// True if the frames are in this order in one recording, and can't both be right with no reset.
+pub spec fn disagree(playback: Playback, earlier: Frame, later: Frame) -> Bool {
+  earlier.recording == later.recording
+    and earlier.position is some(from)
+    and later.position is some(to)
+    and from <= to
+    and not may_be_steady(playback, earlier, later)
+}
+
 // True if none of the counters that it blames can run steadily over any of its steps.
 pub spec fn Explanation.is_fair(self, playback: Playback, earlier: Frame, later: Frame) -> Bool {
   every index in @reset {

@@ -85,6 +85,11 @@ pub fn unwrap(playback: Playback) -> Report {
   // Every time that a frame may have is kept, with or without positions.
   claim if succeeds and playback.is_valid() { result.loses_no_time(playback) }
 
+  // A reset is reported only where a counter can't have run steadily.
+  claim if succeeds and playback.is_valid() {
+    resets.are_forced(result.resets, playback, result.entries)
+  }
+
   calibration.check_known_frames(playback)
   all_chains = chains.link_all(playback)
   placed = placing.place(playback, all_chains)

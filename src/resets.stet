@@ -1,10 +1,14 @@
 // Lists the places where a counter must have reset.
 import ./calibration { Sighting }
 import ./chains { Chain }
+import ./counters { Counter }
 import ./entries { Entry }
 import ./input { Playback }
+import ./links
 import ./placing { Placement }
 import ./times { Times, Window }
+
+part proofs/resets
 
 pub data Reset {
   // Each list is the counters that reset together. If there are several, any one could be right.
@@ -16,6 +20,53 @@ pub data Reset {
   time: Window?,
 }
 
+// True if the frames that it names are of one recording, and no step between them reproduces both
+// of their stamps, whatever the phases are.
+pub spec fn Reset.is_forced_by_neighbors(self, playback: Playback) -> Bool {
+  any earlier in playback.frames {
+    earlier.id == @after and any later in playback.frames {
+      later.id == @before and links.disagree(playback, earlier, later)
+    }
+  }
+}
+
+// True if the counter that it names can't have kept one phase throughout its time.
+pub spec fn Reset.is_forced_by_timeline(self, playback: Playback, all_entries: [Entry]) -> Bool {
+  @time is some(span)
+    and @counters.size == 1
+    and @counters[0].size == 1
+    and any index, counter in playback.counters {
+      @counters[0][0] == counter.name and no_phase_fits(all_entries, counter, index, span)
+    }
+}
+
+// True if each phase is ruled out by some known or solved frame in the span, at every time that the
+// frame may have.
+pub spec fn no_phase_fits(
+  all_entries: [Entry],
+  counter: Counter,
+  index: Int,
+  span: Window,
+) -> Bool {
+  every phase: Int {
+    any entry in all_entries {
+      entry.status() is :known | :solved and every time: Int {
+        if entry.times.has(time) {
+          span.has(time)
+            and (not (0 <= index < entry.frame.readings.size)
+              or not counter.is_within_jitter(entry.frame.readings[index], phase, time))
+        }
+      }
+    }
+  }
+}
+
+pub spec fn are_forced(found: [Reset], playback: Playback, all_entries: [Entry]) -> Bool {
+  every reset in found {
+    reset.is_forced_by_neighbors(playback) or reset.is_forced_by_timeline(playback, all_entries)
+  }
+}
+
 pub fn find(
   playback: Playback,
   all_chains: [Chain],
@@ -23,6 +74,11 @@ pub fn find(
   ordered: [Entry],
 ) -> List<Reset> {
   claim if result.is_empty() { chains.have_no_jumps(all_chains) }
+  claim if every chain in all_chains {
+    chain.is_in_order(playback.frames) and chain.jumps_are_forced(playback)
+  } {
+    are_forced(result, playback, ordered)
+  }
 
   between_neighbors = in_chains(playback, all_chains, placements)
   others = in_timeline(playback, ordered).filter(broad => {
@@ -43,6 +99,11 @@ fn Reset.accounts_for(self, broad: Reset) -> Bool {
 
 fn in_chains(playback: Playback, all_chains: [Chain], placements: [Placement]) -> List<Reset> {
   claim if result.is_empty() { chains.have_no_jumps(all_chains) }
+  claim if every chain in all_chains {
+    chain.is_in_order(playback.frames) and chain.jumps_are_forced(playback)
+  } {
+    every reset in result { reset.is_forced_by_neighbors(playback) }
+  }
 
   var found = List<Reset>()
   for chain in all_chains {
@@ -72,8 +133,15 @@ data Clash { counter: Size, after: Text, before: Text, time: Window }
 // A stamp that's a little damaged can clash with the timeline just as a reset would. So a clash
 // only counts if there's still one without the frames at its ends, apart from known ones.
 fn in_timeline(playback: Playback, all_entries: [Entry]) -> List<Reset> {
+  claim every reset in result { reset.is_forced_by_timeline(playback, all_entries) }
+
   var sightings = surely_ordered(all_entries)
   suspected = clashes(playback, sightings)
+  prove every clash in suspected {
+    clash.counter < playback.counters.size
+      and no_phase_fits(all_entries, playback.counters[clash.counter], clash.counter, clash.time)
+  }
+
   if suspected.is_empty() { return [] }
 
   ends = Set.of(suspected.flat_map(clash => [clash.after, clash.before]))
@@ -95,6 +163,10 @@ fn in_timeline(playback: Playback, all_entries: [Entry]) -> List<Reset> {
 
 // Follows each counter along the sightings, and finds where no one phase fits them.
 fn clashes(playback: Playback, sightings: [Sighting]) -> List<Clash> {
+  claim if are_in_order(sightings) {
+    every clash in result { clash.is_among(playback, sightings) }
+  }
+
   var found = List<Clash>()
   for index, counter in playback.counters {
     for run in calibration.steady_runs(counter, index, sightings)[1..] {
@@ -115,6 +187,8 @@ fn clashes(playback: Playback, sightings: [Sighting]) -> List<Clash> {
 // Returns trusted frames whose order is certain. Two that overlap in time might be either way round
 // a reset, and would then show it three times. Every known frame is kept.
 fn surely_ordered(all_entries: [Entry]) -> List<Sighting> {
+  claim are_in_order(result) and every sighting in result { is_trusted(sighting, all_entries) }
+
   var trusted = List<Sighting>()
   for entry in all_entries {
     if entry.status() is :known | :solved {
@@ -125,8 +199,15 @@ fn surely_ordered(all_entries: [Entry]) -> List<Sighting> {
   trusted.sort_by(sighting => (sighting.time.last, sighting.frame.known_time is none))
   var ordered = List<Sighting>()
   for sighting in take trusted {
-    overlaps = ordered.last() is some(latest) and sighting.time.first <= latest.time.last
-    if not overlaps or sighting.frame.known_time is not none { ordered.push(sighting) }
+    invariant are_in_order(ordered) and every each in ordered { is_trusted(each, all_entries) }
+
+    // Only a known frame may share an instant with the one before it.
+    least_gap = if sighting.frame.known_time is none { 1 } else { 0 }
+    if ordered.last() is some(latest) and sighting.time.first - latest.time.last < least_gap {
+      continue
+    }
+
+    ordered.push(sighting)
   }
 
   ordered

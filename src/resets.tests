@@ -1,4 +1,4 @@
-import ./counters { Counter, Ticks }
+import ./counters { Ticks }
 import ./input { Frame }
 import ./report
 import ./toy { Zeroed, frame, known, second }

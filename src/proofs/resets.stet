@@ -1,0 +1,26 @@
+// What holds of the sightings that the timeline is searched in.
+part of resets
+
+spec fn are_in_order(sightings: [Sighting]) -> Bool {
+  every later in 0..sightings.size {
+    every earlier in 0..later { sightings[earlier].time.last <= sightings[later].time.first }
+  }
+}
+
+spec fn is_trusted(sighting: Sighting, all_entries: [Entry]) -> Bool {
+  any entry in all_entries {
+    entry.status() is :known | :solved
+      and entry.frame == sighting.frame
+      and entry.times.windows == [sighting.time]
+  }
+}
+
+spec fn Clash.is_among(self, playback: Playback, sightings: [Sighting]) -> Bool {
+  @counter < playback.counters.size and every phase: Int {
+    any sighting in sightings {
+      @time.first <= sighting.time.first
+        and sighting.time.last <= @time.last
+        and not sighting.allows(playback.counters[@counter], @counter, phase)
+    }
+  }
+}

@@ -203,8 +203,16 @@ pub fn last_before_reset(counter: Counter, index: Size, sightings: [Sighting]) -
 
 // Fails if known frames disagree in a way that no reset explains, as when a time was mistyped.
 pub fn check_known_frames(playback: Playback) {
+  claim if every index in 0..playback.counters.size { known_frames_agree(playback, index) } {
+    succeeds
+  }
+
   known = known_sightings(playback)
   for index, counter in playback.counters {
+    prove every phase: Int {
+      if fits_known(playback, index, phase) { all_allow(known, counter, index, phase) }
+    }
+
     for run in steady_runs(counter, index, known)[1..] {
       later = known[run.first]
       earlier = known[last_before_reset(counter, index, known[..=run.first])]

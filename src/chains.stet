@@ -127,6 +127,9 @@ pub spec fn Chain.jumps_are_forced(self, playback: Playback) -> Bool {
 pub fn link_all(playback: Playback) -> List<Chain> {
   claim if playback.is_valid() { cover(playback.frames, result) }
   claim every chain in result { chain.jumps_are_forced(playback) }
+  claim if playback.is_valid() and links.all_agree(playback) {
+    every chain in result { chain.jumps.is_empty() and chain.strays.is_empty() }
+  }
 
   groups = recordings(playback.frames)
     .filter(recording => playback.frames[recording[0]].position is not none)
@@ -144,6 +147,10 @@ pub fn link_all(playback: Playback) -> List<Chain> {
     }
   }
 
+  prove if playback.is_valid() and links.all_agree(playback) {
+    every group in groups { may_be_steady(playback, group) }
+  }
+
   all_chains = groups.map(recording => Chain(playback, recording))
   prove all_chains.size == groups.size
   prove every at, group in groups { all_chains[at].splits(playback.frames, group) }
@@ -157,6 +164,9 @@ pub fn link_all(playback: Playback) -> List<Chain> {
 fn Chain.new(playback: Playback, recording: [Size]) -> Chain {
   claim if are_in_order(playback.frames, recording) { result.splits(playback.frames, recording) }
   claim result.jumps_are_forced(playback)
+  claim if may_be_steady(playback, recording) {
+    result.jumps.is_empty() and result.strays.is_empty()
+  }
 
   var chain = Chain {}
   for at, index in recording {
@@ -165,6 +175,9 @@ fn Chain.new(playback: Playback, recording: [Size]) -> Chain {
     }
 
     invariant chain.jumps_are_forced(playback)
+    invariant if may_be_steady(playback, recording) {
+      chain.members == recording[..at] and chain.jumps.is_empty() and chain.strays.is_empty()
+    }
 
     if is_stray(playback, chain.members, index, recording[at + 1..]) {
       chain.strays.push(index)

@@ -56,6 +56,12 @@ pub spec fn disagree(playback: Playback, earlier: Frame, later: Frame) -> Bool {
     and not may_be_steady(playback, earlier, later)
 }
 
+pub spec fn all_agree(playback: Playback) -> Bool {
+  every earlier in playback.frames {
+    every later in playback.frames { not disagree(playback, earlier, later) }
+  }
+}
+
 // True if none of the counters that it blames can run steadily over any of its steps.
 pub spec fn Explanation.is_fair(self, playback: Playback, earlier: Frame, later: Frame) -> Bool {
   every index in @reset {

@@ -68,6 +68,13 @@ pub spec fn misses_none(
   }
 }
 
+// True if nothing was set aside, and one timing suits every recording.
+pub spec fn all_fit(playback: Playback, dials: Calibration, all_chains: [Chain]) -> Bool {
+  (every chain in all_chains { chain.strays.is_empty() }) and any timing: Timing {
+    every frame in playback.frames { suits(timing, playback, dials, all_chains, frame.recording) }
+  }
+}
+
 pub fn place(playback: Playback, all_chains: [Chain]) -> Placed {
   claim result.is_sound(playback) and result.dials.is_for(playback)
   claim if playback.is_valid() and chains.have_no_jumps(all_chains) {
@@ -89,6 +96,15 @@ pub fn place(playback: Playback, all_chains: [Chain]) -> Placed {
     }
   }
 
+  // Where everything fits, nothing is doubted.
+  claim if playback.is_valid()
+      and chains.cover(playback.frames, all_chains)
+      and chains.have_no_jumps(all_chains)
+      and calibration.known_frames_agree(playback, 0)
+      and all_fit(playback, result.dials, all_chains) {
+    result.breaks.is_empty() and every placement in result.placements { placement.concern is none }
+  }
+
   settled = settling.settle(playback, all_chains)
   safe_times = if settled.is_complete {
     Times.of(playback.search)
@@ -100,6 +116,14 @@ pub fn place(playback: Playback, all_chains: [Chain]) -> Placed {
   var placed = Placed {
     placements: List.filled(playback.frames.size, unplaced),
     dials: settled.dials,
+  }
+
+  prove if playback.is_valid()
+      and chains.have_no_jumps(all_chains)
+      and calibration.known_frames_agree(playback, 0) {
+    is_always_safe(playback, placed.dials, safe_times)
+  } by {
+    prove placed.dials.dials[0].is_by_known(playback, 0)
   }
 
   placed.mark_strays(playback, all_chains)
@@ -114,14 +138,23 @@ fn Placed.add_chains(edit self, playback: Playback, all_chains: [Chain], safe_ti
     @is_ready(playback, all_chains) and @has_chains(playback, all_chains, all_chains)
   }
 
+  claim if (old self).is_smooth(playback, all_chains, safe_times) {
+    @breaks == old @breaks and @trusts_chains(all_chains)
+  }
+
   for at, chain in all_chains {
     invariant @dials == old @dials and (@is_sound(playback) or not (old self).is_sound(playback))
     invariant if (old self).is_ready(playback, all_chains) {
       @is_ready(playback, all_chains) and @has_chains(playback, all_chains, all_chains[..at])
     }
 
+    invariant if (old self).is_smooth(playback, all_chains, safe_times) {
+      @breaks == old @breaks and @trusts_chains(all_chains[..at])
+    }
+
     members = chains.narrow(playback, @dials, chain.members)
     proof group_is_complete(members, playback, @dials, all_chains, chain.members)
+    proof group_is_beyond_doubt(members, playback, @dials, all_chains, chain.members, safe_times)
     prove every place, index in chain.members { members[place].index == index }
     @add_recording(playback, members, safe_times)
   }
@@ -137,6 +170,12 @@ fn Placed.add_clusters(edit self, playback: Playback, all_chains: [Chain], safe_
     }
   }
 
+  claim if (old self).is_smooth(playback, all_chains, safe_times) {
+    @breaks == old @breaks and every index, frame in playback.frames {
+      if frame.position is none or (old self).trusts(index) { @trusts(index) }
+    }
+  }
+
   recordings = chains.recordings(playback.frames)
   for at, recording in recordings {
     invariant @dials == old @dials and (@is_sound(playback) or not (old self).is_sound(playback))
@@ -145,6 +184,15 @@ fn Placed.add_clusters(edit self, playback: Playback, all_chains: [Chain], safe_
         if (frame.position is none and any done in recordings[..at] { done.has(index) })
             or (old self).is_complete(playback, all_chains, index) {
           @is_complete(playback, all_chains, index)
+        }
+      }
+    }
+
+    invariant if (old self).is_smooth(playback, all_chains, safe_times) {
+      @breaks == old @breaks and every index, frame in playback.frames {
+        if (frame.position is none and any done in recordings[..at] { done.has(index) })
+            or (old self).trusts(index) {
+          @trusts(index)
         }
       }
     }
@@ -163,6 +211,7 @@ fn Placed.add_clusters(edit self, playback: Playback, all_chains: [Chain], safe_
       }
 
       proof group_is_complete(members, playback, @dials, all_chains, recording)
+      proof group_is_beyond_doubt(members, playback, @dials, all_chains, recording, safe_times)
       @add_recording(playback, members, safe_times)
     }
   }
@@ -222,8 +271,25 @@ fn Placed.add_recording(edit self, playback: Playback, members: [Narrowed], safe
     }
   }
 
+  claim if are_beyond_doubt(members, safe_times) {
+    @breaks == old @breaks
+      and (every member in members { @trusts(member.index) })
+      and every index in 0..@placements.size {
+        if (old self).trusts(index) { @trusts(index) }
+      }
+  }
+
   var previous: (Size, Str)? = none
-  for member in members {
+  for at, member in members {
+    invariant if are_beyond_doubt(members, safe_times) {
+      @breaks == old @breaks
+        and (previous is not some((last_part, _)) or last_part == 0)
+        and (every done in members[..at] { @trusts(done.index) })
+        and every index in 0..@placements.size {
+          if (old self).trusts(index) { @trusts(index) }
+        }
+    }
+
     if member.times.is_empty() { continue }
 
     frame = playback.frames[member.index]

@@ -1,12 +1,15 @@
 // Puts the solved frames in order, and adds what can be read from that order.
 import ./calibration { Calibration }
 import ./chains { Chain }
+import ./counters
 import ./entries { Entry }
 import ./gaps { Gap, Missing }
 import ./input { Frame, Playback }
+import ./links
 import ./placing { Break, Placement }
 import ./resets { Reset }
-import ./timings { Timing }
+import ./times { Window }
+import ./timings { Timing, Truth }
 
 part proofs/report
 
@@ -59,6 +62,13 @@ pub spec fn Report.follows_known_frames(self, playback: Playback) -> Bool {
   }
 }
 
+// True if each frame has its true time, and nothing is said to have gone wrong.
+pub spec fn Report.tells(self, truth: Truth) -> Bool {
+  @resets.is_empty() and @breaks.is_empty() and every entry in @entries {
+    entry.times.has(truth.timing.of(entry.frame)) and entry.concern is none
+  }
+}
+
 pub fn unwrap(playback: Playback) -> Report {
   // Every frame has exactly one entry.
   claim if succeeds {
@@ -90,6 +100,21 @@ pub fn unwrap(playback: Playback) -> Report {
     resets.are_forced(result.resets, playback, result.entries)
   }
 
+  // A mission with no reset and no damage is never refused, misplaced or doubted.
+  claim every truth: Truth {
+    if playback.is_valid() and truth.explains(playback) { succeeds and result.tells(truth) }
+  }
+
+  prove every truth: Truth {
+    if truth.explains(playback) {
+      links.all_agree(playback) and every index in 0..playback.counters.size {
+        calibration.known_frames_agree(playback, index)
+      }
+    }
+  } by {
+    all_agree(truth, playback)
+  }
+
   calibration.check_known_frames(playback)
   all_chains = chains.link_all(playback)
   placed = placing.place(playback, all_chains)
@@ -106,6 +131,29 @@ pub fn unwrap(playback: Playback) -> Report {
 
   prove if playback.is_valid() { report.loses_no_time(playback) } by {
     no_time_is_lost(report, playback, all_chains, placements)
+  }
+
+  prove every truth: Truth {
+    if playback.is_valid() and truth.explains(playback) { report.tells(truth) }
+  } by {
+    prove chains.have_no_jumps(all_chains)
+    truth_fits(truth, playback, report.dials)
+    prove every index in 0..playback.frames.size { not chains.is_set_aside(all_chains, index) }
+    prove every frame in playback.frames {
+      placing.suits(truth.timing, playback, report.dials, all_chains, frame.recording)
+    }
+
+    prove placing.all_fit(playback, report.dials, all_chains)
+    prove every entry in report.entries {
+      playback.frames.has(entry.frame) and entry.concern is none
+    }
+
+    prove every entry in report.entries {
+      report.permits(playback, truth.timing, entry.frame.recording)
+    }
+
+    prove every entry in report.entries { entry.times.has(truth.timing.of(entry.frame)) }
+    none_is_forced(truth, playback, report.entries, report.resets)
   }
 
   report

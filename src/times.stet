@@ -134,6 +134,11 @@ pub fn Times.without(self, other: Times) -> Times {
     if result.has(time) { @has(time) and not other.has(time) }
   }
 
+  claim result.is_empty()
+      or (@has(result.windows[0].first) and not other.has(result.windows[0].first)) by {
+    prove result.is_empty() or result.has(result.windows[0].first)
+  }
+
   lowest = @windows.first() else return Times {}
   var outside = Times {}, first = lowest.first
   for at, window in other.windows {

@@ -32,3 +32,27 @@ pub spec fn Timing.fits_all(self, playback: Playback, dials: Calibration, group:
       every b in group { @spaces(playback, playback.frames[a], playback.frames[b]) }
     }
 }
+
+// What happened in a mission with no resets: each frame's time, and each counter's one phase.
+pub data Truth { timing: Timing, phases: List<Int> }
+
+// True if the setup is right about this mission, and the frames are what it would play back with no
+// damage. This uses nothing that the program works out.
+pub spec fn Truth.explains(self, playback: Playback) -> Bool {
+  every frame in playback.frames {
+    @explains_stamp(playback, frame) and every other in playback.frames {
+      if other.recording == frame.recording { @timing.spaces(playback, frame, other) }
+    }
+  }
+}
+
+pub spec fn Truth.explains_stamp(self, playback: Playback, frame: Frame) -> Bool {
+  time = @timing.of(frame)
+  playback.search.has(time)
+    and (frame.known_time is none or frame.known_time == time)
+    and every index, counter in playback.counters {
+      index < @phases.size
+        and index < frame.readings.size
+        and counter.is_within_jitter(frame.readings[index], @phases[index], time)
+    }
+}

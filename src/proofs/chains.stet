@@ -82,3 +82,15 @@ proof fn splits_cover(frames: [Frame], groups: [List<Size>], all_chains: [Chain]
 
   claim cover(frames, all_chains)
 }
+
+spec fn may_be_steady(playback: Playback, recording: [Size]) -> Bool {
+  (every index in recording { index < playback.frames.size }) and every later in 0..recording.size {
+    every earlier in 0..later {
+      links.may_be_steady(
+        playback,
+        playback.frames[recording[earlier]],
+        playback.frames[recording[later]],
+      )
+    }
+  }
+}

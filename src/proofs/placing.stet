@@ -38,6 +38,22 @@ spec fn Placed.has_chains(self, playback: Playback, all_chains: [Chain], done: [
   }
 }
 
+// What both ways of narrowing claim of the members that they return for a group of frames.
+spec fn is_narrowing(
+  members: [Narrowed],
+  playback: Playback,
+  dials: Calibration,
+  group: [Size],
+) -> Bool {
+  chains.are_in_order(playback.frames, group)
+    and (every member in members { group.has(member.index) })
+    and every timing: Timing {
+      if group.size > 0 and timing.fits_all(playback, dials, group) {
+        chains.agree_with(playback, members, timing)
+      }
+    }
+}
+
 proof fn group_is_complete(
   members: [Narrowed],
   playback: Playback,
@@ -45,20 +61,74 @@ proof fn group_is_complete(
   all_chains: [Chain],
   group: [Size],
 ) {
-  claim if chains.are_in_order(playback.frames, group)
-      and (every index in group { not chains.is_set_aside(all_chains, index) })
-      and (every member in members { group.has(member.index) })
-      and every timing: Timing {
-        if group.size > 0 and timing.fits_all(playback, dials, group) {
-          chains.agree_with(playback, members, timing)
-        }
-      } {
+  claim if is_narrowing(members, playback, dials, group)
+      and every index in group { not chains.is_set_aside(all_chains, index) } {
     are_complete(members, playback, dials, all_chains)
   } by {
     prove every index in group {
       playback.frames[index].recording == playback.frames[group[0]].recording
     }
 
+    prove every timing: Timing {
+      if group.size > 0
+          and suits(timing, playback, dials, all_chains, playback.frames[group[0]].recording) {
+        timing.fits_all(playback, dials, group)
+      }
+    }
+  }
+}
+
+spec fn Placed.trusts(self, index: Int) -> Bool {
+  0 <= index < @placements.size and @placements[index].concern is none
+}
+
+spec fn Placed.trusts_chains(self, done: [Chain]) -> Bool {
+  every chain in done {
+    every index in chain.members { @trusts(index) }
+  }
+}
+
+spec fn is_always_safe(playback: Playback, dials: Calibration, safe_times: Times) -> Bool {
+  every frame in playback.frames {
+    every time: Int {
+      if dials.allows(frame, time) { safe_times.has(time) }
+    }
+  }
+}
+
+spec fn Placed.is_smooth(self, playback: Playback, all_chains: [Chain], safe_times: Times) -> Bool {
+  @is_ready(playback, all_chains)
+    and all_fit(playback, @dials, all_chains)
+    and is_always_safe(playback, @dials, safe_times)
+}
+
+spec fn are_beyond_doubt(members: [Narrowed], safe_times: Times) -> Bool {
+  every member in members {
+    member.is_trusted and member.part == 0 and not member.times.is_empty() and every time: Int {
+      if member.times.has(time) { safe_times.has(time) }
+    }
+  }
+}
+
+proof fn group_is_beyond_doubt(
+  members: [Narrowed],
+  playback: Playback,
+  dials: Calibration,
+  all_chains: [Chain],
+  group: [Size],
+  safe_times: Times,
+) {
+  claim if is_narrowing(members, playback, dials, group)
+      and chains.are_sound(playback, dials, members)
+      and all_fit(playback, dials, all_chains)
+      and is_always_safe(playback, dials, safe_times) {
+    are_beyond_doubt(members, safe_times)
+  } by {
+    prove every index in group {
+      playback.frames[index].recording == playback.frames[group[0]].recording
+    }
+
+    prove every index in 0..playback.frames.size { not chains.is_set_aside(all_chains, index) }
     prove every timing: Timing {
       if group.size > 0
           and suits(timing, playback, dials, all_chains, playback.frames[group[0]].recording) {

@@ -48,3 +48,78 @@ proof fn no_time_is_lost(
     }
   }
 }
+
+proof fn all_agree(truth: Truth, playback: Playback) {
+  require truth.explains(playback)
+  claim links.all_agree(playback)
+  claim every index in 0..playback.counters.size {
+    calibration.known_frames_agree(playback, index)
+  } by {
+    prove calibration.fits_known(playback, index, truth.phases.get(index) else 0)
+  }
+
+  prove every earlier in playback.frames {
+    every later in playback.frames {
+      every index in 0..playback.counters.size {
+        links.may_run(
+          playback,
+          index,
+          earlier,
+          later,
+          truth.timing.of(earlier),
+          truth.timing.of(later),
+        )
+      }
+    }
+  }
+}
+
+proof fn truth_fits(truth: Truth, playback: Playback, dials: Calibration) {
+  require truth.explains(playback), dials.is_for(playback), dials.is_by_known(playback)
+  claim every frame in playback.frames { truth.timing.fits(playback, dials, frame) } by {
+    prove truth.explains_stamp(playback, frame)
+    prove every index, dial in dials.dials {
+      dial.reproduces(frame.readings[index], truth.timing.of(frame))
+    } by {
+      phase = truth.phases[index]
+      prove calibration.fits_known(playback, index, phase)
+      counters.wraps_are_ignored(dial.counter, phase, phase.floor_mod(dial.counter.size))
+      prove calibration.fits_known(playback, index, phase.floor_mod(dial.counter.size))
+      prove calibration.follows_from_known(
+        playback,
+        index,
+        frame.readings[index],
+        truth.timing.of(frame),
+      )
+    }
+  }
+}
+
+proof fn none_is_forced(truth: Truth, playback: Playback, listed: [Entry], found: [Reset]) {
+  require truth.explains(playback),
+    links.all_agree(playback),
+    resets.are_forced(found, playback, listed)
+  require every entry in listed {
+    playback.frames.has(entry.frame) and entry.times.has(truth.timing.of(entry.frame))
+  }
+
+  claim found.is_empty()
+
+  prove every span: Window {
+    every index, counter in playback.counters {
+      not resets.no_phase_fits(listed, counter, index, span)
+    }
+  } by {
+    phase = truth.phases.get(index) else 0
+    prove every entry in listed {
+      index < entry.frame.readings.size
+        and counter.is_within_jitter(
+          entry.frame.readings[index],
+          phase,
+          truth.timing.of(entry.frame),
+        )
+    }
+  }
+
+  if found.size > 0 { prove not found[0].is_forced_by_neighbors(playback) }
+}

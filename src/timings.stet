@@ -1,8 +1,12 @@
 // What may really have happened. This is only for claims, which hold for every such timing, and so
 // for the true one.
 import ./calibration { Calibration }
+import ./counters { Counter }
 import ./input { Frame, Playback }
 import ./links
+import ./times { Window }
+
+part proofs/timings
 
 // When each frame was recorded, by its id.
 pub data Timing { by_id: Map<Text, Int> }

@@ -123,10 +123,27 @@ pub spec fn Chain.jumps_are_forced(self, playback: Playback) -> Bool {
   }
 }
 
+// True if the frame isn't known, and disagrees with another frame of its recording.
+pub spec fn is_suspect(playback: Playback, frame: Frame) -> Bool {
+  frame.known_time is none and any other in playback.frames {
+    links.disagree(playback, frame, other) or links.disagree(playback, other, frame)
+  }
+}
+
+pub spec fn Chain.strays_are_suspect(self, playback: Playback) -> Bool {
+  every index in @strays {
+    index < playback.frames.size and is_suspect(playback, playback.frames[index])
+  }
+}
+
 // Returns a chain for each recording that has positions.
 pub fn link_all(playback: Playback) -> List<Chain> {
   claim if playback.is_valid() { cover(playback.frames, result) }
   claim every chain in result { chain.jumps_are_forced(playback) }
+  claim if playback.is_valid() {
+    every chain in result { chain.strays_are_suspect(playback) }
+  }
+
   claim if playback.is_valid() and links.all_agree(playback) {
     every chain in result { chain.jumps.is_empty() and chain.strays.is_empty() }
   }
@@ -164,6 +181,7 @@ pub fn link_all(playback: Playback) -> List<Chain> {
 fn Chain.new(playback: Playback, recording: [Size]) -> Chain {
   claim if are_in_order(playback.frames, recording) { result.splits(playback.frames, recording) }
   claim result.jumps_are_forced(playback)
+  claim if are_linked(playback.frames, recording) { result.strays_are_suspect(playback) }
   claim if may_be_steady(playback, recording) {
     result.jumps.is_empty() and result.strays.is_empty()
   }
@@ -175,11 +193,19 @@ fn Chain.new(playback: Playback, recording: [Size]) -> Chain {
     }
 
     invariant chain.jumps_are_forced(playback)
+    invariant if are_linked(playback.frames, recording) { chain.strays_are_suspect(playback) }
     invariant if may_be_steady(playback, recording) {
       chain.members == recording[..at] and chain.jumps.is_empty() and chain.strays.is_empty()
     }
 
     if is_stray(playback, chain.members, index, recording[at + 1..]) {
+      prove if are_linked(playback.frames, recording) {
+        is_suspect(playback, playback.frames[index])
+      } by {
+        if at + 1 < recording.size { prove recording[at + 1..][0] == recording[at + 1] }
+        if chain.members.last() is some(previous) { prove recording[..at].has(previous) }
+      }
+
       chain.strays.push(index)
       continue
     }
@@ -200,6 +226,14 @@ fn Chain.new(playback: Playback, recording: [Size]) -> Chain {
 // with neither neighbor, and they agree with each other. At either end of a recording the two can't
 // be told apart, so there it's a stray only if no reset would explain it.
 fn is_stray(playback: Playback, before: [Size], index: Size, after: [Size]) -> Bool {
+  claim if result {
+    playback.frames[index].known_time is none
+      and ((before.last() is some(previous)
+          and not links.may_be_steady(playback, playback.frames[previous], playback.frames[index]))
+        or (after.first() is some(next)
+          and not links.may_be_steady(playback, playback.frames[index], playback.frames[next])))
+  }
+
   if playback.frames[index].known_time is not none { return false }
 
   match (before, after) {

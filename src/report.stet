@@ -95,6 +95,13 @@ pub fn unwrap(playback: Playback) -> Report {
   // Every time that a frame may have is kept, with or without positions.
   claim if succeeds and playback.is_valid() { result.loses_no_time(playback) }
 
+  // That leaves out a frame that's set aside, which only happens if another one disagrees with it.
+  claim if succeeds and playback.is_valid() {
+    every entry in result.entries {
+      if entry.concern is some(:stray) { chains.is_suspect(playback, entry.frame) }
+    }
+  }
+
   // A reset is reported only where a counter can't have run steadily.
   claim if succeeds and playback.is_valid() {
     resets.are_forced(result.resets, playback, result.entries)

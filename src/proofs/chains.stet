@@ -94,3 +94,8 @@ spec fn may_be_steady(playback: Playback, recording: [Size]) -> Bool {
     }
   }
 }
+
+spec fn are_linked(frames: [Frame], recording: [Size]) -> Bool {
+  are_in_order(frames, recording)
+    and every index in recording { frames[index].position is not none }
+}

@@ -147,12 +147,6 @@ pub fn steady_runs(counter: Counter, index: Size, sightings: [Sighting]) -> List
       every run in runs { run.respects(counter, index, sightings) }
     }
 
-    invariant every phase: Int {
-      if at > 0 and all_allow(sightings, counter, index, phase) {
-        runs.size == 1 and counter.is_on(runs[0].phases, phase)
-      }
-    }
-
     phases = sighting.phases(counter, index)
     if runs.last() is some(run)
         and not sighting.just_reset.has(index)
@@ -237,12 +231,6 @@ pub fn Calibration.new(playback: Playback, sightings: [Sighting]) -> Calibration
 
   var dials = List<Dial>()
   for index, counter in playback.counters {
-    invariant dials.size == index
-      and every at, dial in dials { dial.counter == playback.counters[at] }
-    invariant if playback.is_valid() and are_known(playback, sightings) {
-      every at, dial in dials { dial.is_by_known(playback, at) }
-    }
-
     runs = steady_runs(counter, index, sightings)
     settings = runs.map(run => setting_of(run, sightings, playback.search))
     dial = Dial { counter, settings }
@@ -255,8 +243,6 @@ pub fn Calibration.new(playback: Playback, sightings: [Sighting]) -> Calibration
         if fits_known(playback, index, phase) { all_allow(sightings, counter, index, phase) }
       }
 
-      prove runs.size == 1 and dial.settings.size == 1
-      prove dial.settings[0].phases == runs[0].phases and dial.settings[0].span == playback.search
       run_fits_known(playback, index, sightings, runs[0])
       one_setting_is_by_known(playback, index, dial)
     }

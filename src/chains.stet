@@ -57,25 +57,14 @@ pub fn recordings(frames: [Frame]) -> List<List<Size>> {
   claim are_apart(result)
 
   var indexes = List.filled_by(frames.size, index => Size(index))
-  prove indexes.all_distinct(index => index)
-  spec unsorted = indexes
   indexes.sort_by(
     index => (frames[index].recording[..], frames[index].position else 0, frames[index].id[..])
   )
-  proof permutation_distinct(unsorted, indexes, index => index)
-  prove every index in 0..frames.size { unsorted[index] == index and indexes.has(index) }
   prove are_sorted(frames, indexes)
   chunks = indexes.chunks_by(index => frames[index].recording[..])
-  prove chunks.flat_map(chunk => chunk) == indexes
-  prove every chunk in chunks {
-    chunk.size > 0 and every index in chunk {
-      index < frames.size and frames[index].recording == frames[chunk[0]].recording
-    }
-  }
 
   proof pieces_share_out(frames, indexes, chunks)
   copies = chunks.map(chunk => copy chunk)
-  prove copies.size == chunks.size and every at in 0..chunks.size { copies[at] == chunks[at] }
   prove identical(copies, chunks)
   copies
 }
@@ -152,25 +141,8 @@ pub fn link_all(playback: Playback) -> List<Chain> {
     .filter(recording => playback.frames[recording[0]].position is not none)
   prove are_apart(groups)
   prove every group in groups { group.size > 0 and are_in_order(playback.frames, group) }
-  prove if playback.is_valid() {
-    every group in groups {
-      every index in group { playback.frames[index].position is not none }
-    }
-  }
-
-  prove if playback.is_valid() {
-    every index, frame in playback.frames {
-      frame.position is none or any group in groups { group.has(index) }
-    }
-  }
-
-  prove if playback.is_valid() and links.all_agree(playback) {
-    every group in groups { may_be_steady(playback, group) }
-  }
 
   all_chains = groups.map(recording => Chain(playback, recording))
-  prove all_chains.size == groups.size
-  prove every at, group in groups { all_chains[at].splits(playback.frames, group) }
   prove if playback.is_valid() { cover(playback.frames, all_chains) } by {
     splits_cover(playback.frames, groups, all_chains)
   }
@@ -192,20 +164,11 @@ fn Chain.new(playback: Playback, recording: [Size]) -> Chain {
       chain.splits(playback.frames, recording[..at])
     }
 
-    invariant chain.jumps_are_forced(playback)
-    invariant if are_linked(playback.frames, recording) { chain.strays_are_suspect(playback) }
     invariant if may_be_steady(playback, recording) {
       chain.members == recording[..at] and chain.jumps.is_empty() and chain.strays.is_empty()
     }
 
     if is_stray(playback, chain.members, index, recording[at + 1..]) {
-      prove if are_linked(playback.frames, recording) {
-        is_suspect(playback, playback.frames[index])
-      } by {
-        if at + 1 < recording.size { prove recording[at + 1..][0] == recording[at + 1] }
-        if chain.members.last() is some(previous) { prove recording[..at].has(previous) }
-      }
-
       chain.strays.push(index)
       continue
     }
@@ -368,8 +331,6 @@ fn narrow_forward(playback: Playback, dials: Calibration, chain: [Size]) -> List
   var narrowed = List<Narrowed>(), latest: Size? = none, part = 0
   for at, index in chain {
     invariant are_sound(playback, dials, narrowed) and narrowed.size == at
-    invariant every place, member in narrowed { member.index == chain[place] }
-    invariant if latest is some(before) { before < at }
     invariant every truth: List<Int> {
       if is_timing(playback, dials, chain, truth) { part == 0 and keep(narrowed, chain, truth) }
     }

@@ -185,8 +185,6 @@ pub fn Counter.common_phases(self, a: Arc, b: Arc) -> Arc? {
   claim if result is some(common) {
     (2 * a.width >= @size or @is_inside(common, a))
       and (2 * b.width >= @size or @is_inside(common, b))
-  } by {
-    offsets_add(a.start, a.start, b.start, @size)
   }
 
   b_after_a = (b.start - a.start).floor_mod(@size)

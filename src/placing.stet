@@ -143,7 +143,6 @@ fn Placed.add_chains(edit self, playback: Playback, all_chains: [Chain], safe_ti
   }
 
   for at, chain in all_chains {
-    invariant @dials == old @dials and (@is_sound(playback) or not (old self).is_sound(playback))
     invariant if (old self).is_ready(playback, all_chains) {
       @is_ready(playback, all_chains) and @has_chains(playback, all_chains, all_chains[..at])
     }
@@ -225,12 +224,6 @@ fn Placed.mark_strays(edit self, playback: Playback, all_chains: [Chain]) {
   }
 
   for at, chain in all_chains {
-    invariant every index, placement in @placements {
-      (placement.concern is some(:stray))
-        == ((old @placements)[index].concern is some(:stray)
-          or chains.is_set_aside(all_chains[..at], index))
-    }
-
     for done, stray in chain.strays {
       invariant every index, placement in @placements {
         (placement.concern is some(:stray))

@@ -143,23 +143,11 @@ pub fn unwrap(playback: Playback) -> Report {
   prove every truth: Truth {
     if playback.is_valid() and truth.explains(playback) { report.tells(truth) }
   } by {
-    prove chains.have_no_jumps(all_chains)
     truth_fits(truth, playback, report.dials)
-    prove every index in 0..playback.frames.size { not chains.is_set_aside(all_chains, index) }
     prove every frame in playback.frames {
       placing.suits(truth.timing, playback, report.dials, all_chains, frame.recording)
     }
 
-    prove placing.all_fit(playback, report.dials, all_chains)
-    prove every entry in report.entries {
-      playback.frames.has(entry.frame) and entry.concern is none
-    }
-
-    prove every entry in report.entries {
-      report.permits(playback, truth.timing, entry.frame.recording)
-    }
-
-    prove every entry in report.entries { entry.times.has(truth.timing.of(entry.frame)) }
     none_is_forced(truth, playback, report.entries, report.resets)
   }
 

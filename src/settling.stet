@@ -45,10 +45,6 @@ pub fn settle(playback: Playback, all_chains: [Chain]) -> Settled {
   }
 
   loop {
-    invariant if chains.have_no_jumps(all_chains) {
-      pending.is_empty() and calibration.are_known(playback, sightings)
-    }
-
     dials = Calibration(playback, sightings)
     pinned = Map.of(sightings, sighting => (sighting.frame.id, sighting.time))
     pending = pending.map(each => survey(playback, dials, pinned, all_chains, pending, each))

@@ -135,9 +135,7 @@ pub fn Times.without(self, other: Times) -> Times {
   }
 
   claim result.is_empty()
-      or (@has(result.windows[0].first) and not other.has(result.windows[0].first)) by {
-    prove result.is_empty() or result.has(result.windows[0].first)
-  }
+    or (@has(result.windows[0].first) and not other.has(result.windows[0].first))
 
   lowest = @windows.first() else return Times {}
   var outside = Times {}, first = lowest.first

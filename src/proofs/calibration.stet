@@ -44,21 +44,6 @@ proof fn run_fits_known(playback: Playback, index: Int, sightings: [Sighting], r
     run.respects(playback.counters[index], index, sightings)
   claim every phase in run.phases.start..=run.phases.start + run.phases.width {
     fits_known(playback, index, phase)
-  } by {
-    counter = playback.counters[index]
-    prove every at, sighting in sightings {
-      index < sighting.frame.readings.size
-        and counter.is_within_jitter(sighting.frame.readings[index], phase, sighting.time.first)
-    } by {
-      prove sighting.bounds(counter, index, run.phases)
-      start = counter.count(sighting.time.first) - sighting.frame.readings[index] - counter.jitter
-      counters.near_start_fits(
-        run.phases.start - start,
-        phase - run.phases.start,
-        counter.jitter,
-        counter.size,
-      )
-    }
   }
 }
 
@@ -86,7 +71,6 @@ proof fn one_setting_is_by_known(playback: Playback, index: Int, dial: Dial) {
     }
   } by {
     counters.wraps_are_ignored(counter, phase, phase.floor_mod(counter.size))
-    prove fits_known(playback, index, phase.floor_mod(counter.size))
   }
 
   prove every reading: Int, time: Int {
@@ -99,7 +83,6 @@ proof fn one_setting_is_by_known(playback: Playback, index: Int, dial: Dial) {
     } by {
       on_arc = arc.start + (phase - arc.start).floor_mod(counter.size)
       counters.wraps_are_ignored(counter, phase, on_arc)
-      prove counter.is_within_jitter(reading, on_arc, time)
     }
   }
 }

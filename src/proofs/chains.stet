@@ -36,10 +36,6 @@ proof fn pieces_share_out(frames: [Frame], indexes: [Size], groups: [List<Size>]
   if groups.size > 0 {
     end = groups[0].size
     prove groups == [groups[0]] + groups[1..]
-    flat_map_join([groups[0]], groups[1..], group => group)
-    prove indexes == groups[0] + groups[1..].flat_map(group => group)
-    prove groups[0] == indexes[..end]
-    prove groups[1..].flat_map(group => group) == indexes[end..]
     pieces_share_out(frames, indexes[end..], groups[1..])
     one_more_group(frames, indexes, end, groups)
   }
@@ -53,12 +49,6 @@ proof fn one_more_group(frames: [Frame], indexes: [Size], end: Int, groups: [Lis
   }
 
   claim share_out(frames, indexes, groups)
-
-  prove are_in_order(frames, groups[0])
-  prove every at in 1..groups.size { groups[at] == groups[1..][at - 1] }
-  prove every at in end..indexes.size { indexes[at] == indexes[end..][at - end] }
-  prove every index in groups[0] { not indexes[end..].has(index) }
-  prove are_apart(groups)
 }
 
 // True if each frame of the recording is either a member or a stray, and no other frame is.

@@ -45,8 +45,6 @@ pub proof fn near_start_fits(offset: Int, more: Int, jitter: Int, size: Int) {
   require size > 0, more >= 0, offset.floor_mod(size) + more <= 2 * jitter
   claim (jitter - offset - more).floor_mod(size) <= jitter
     or size - (jitter - offset - more).floor_mod(size) <= jitter
-
-  offsets_add(jitter - more, 0, offset, size)
 }
 
 // The ticks in a step are its length's, rounded one way or the other, give or take two jitters.
@@ -60,7 +58,6 @@ proof fn steady_is_on_arc(counter: Counter, from: Int, to: Int, start: Int, end:
 
   ticks = counter.count(end) - counter.count(start)
   rounds_either_way(start * counter.microsecond, end * counter.microsecond, counter.tick)
-  prove ticks == counter.count(end - start) or -ticks == counter.count(start - end)
   prove every phase: Int {
     if counter.is_within_jitter(from, phase, start) and counter.is_within_jitter(to, phase, end) {
       (ticks - (to - from - 2 * counter.jitter)).floor_mod(counter.size) <= 4 * counter.jitter
@@ -71,7 +68,6 @@ proof fn steady_is_on_arc(counter: Counter, from: Int, to: Int, start: Int, end:
     early = counter.count(start) - phase - from
     late = counter.count(end) - phase - to
     errors_add(early, late, counter.jitter, counter.size)
-    errors_add(late, early, counter.jitter, counter.size)
   }
 }
 
@@ -83,11 +79,6 @@ proof fn rounds_either_way(a: Int, b: Int, unit: Int) {
   whole = b.floor_div(unit) - a.floor_div(unit)
   rest = b.floor_mod(unit) - a.floor_mod(unit)
   prove b - a == whole * unit + rest
-  if rest >= 0 {
-    wholes_add(b - a, whole, rest, unit)
-  } else {
-    wholes_add(a - b, -whole, -rest, unit)
-  }
 }
 
 proof fn wholes_add(total: Int, whole: Int, rest: Int, unit: Int) {
@@ -103,8 +94,6 @@ proof fn errors_add(a: Int, b: Int, jitter: Int, size: Int) {
 
   a_wraps = a.floor_div(size) + if a.floor_mod(size) <= jitter { 0 } else { 1 }
   b_wraps = b.floor_div(size) + if b.floor_mod(size) <= jitter { 0 } else { 1 }
-  prove -jitter <= a - a_wraps * size <= jitter
-  prove -jitter <= b - b_wraps * size <= jitter
   wholes_add(
     b - a + 2 * jitter,
     b_wraps - a_wraps,

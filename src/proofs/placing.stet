@@ -64,17 +64,6 @@ proof fn group_is_complete(
   claim if is_narrowing(members, playback, dials, group)
       and every index in group { not chains.is_set_aside(all_chains, index) } {
     are_complete(members, playback, dials, all_chains)
-  } by {
-    prove every index in group {
-      playback.frames[index].recording == playback.frames[group[0]].recording
-    }
-
-    prove every timing: Timing {
-      if group.size > 0
-          and suits(timing, playback, dials, all_chains, playback.frames[group[0]].recording) {
-        timing.fits_all(playback, dials, group)
-      }
-    }
   }
 }
 
@@ -123,17 +112,5 @@ proof fn group_is_beyond_doubt(
       and all_fit(playback, dials, all_chains)
       and is_always_safe(playback, dials, safe_times) {
     are_beyond_doubt(members, safe_times)
-  } by {
-    prove every index in group {
-      playback.frames[index].recording == playback.frames[group[0]].recording
-    }
-
-    prove every index in 0..playback.frames.size { not chains.is_set_aside(all_chains, index) }
-    prove every timing: Timing {
-      if group.size > 0
-          and suits(timing, playback, dials, all_chains, playback.frames[group[0]].recording) {
-        timing.fits_all(playback, dials, group)
-      }
-    }
   }
 }

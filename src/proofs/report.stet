@@ -39,24 +39,12 @@ proof fn no_time_is_lost(
   }
 
   claim report.loses_no_time(playback)
-
-  prove every timing: Timing {
-    every frame in playback.frames {
-      if report.permits(playback, timing, frame.recording) {
-        placing.suits(timing, playback, report.dials, all_chains, frame.recording)
-      }
-    }
-  }
 }
 
 proof fn all_agree(truth: Truth, playback: Playback) {
   require truth.explains(playback)
   claim links.all_agree(playback)
-  claim every index in 0..playback.counters.size {
-    calibration.known_frames_agree(playback, index)
-  } by {
-    prove calibration.fits_known(playback, index, truth.phases.get(index) else 0)
-  }
+  claim every index in 0..playback.counters.size { calibration.known_frames_agree(playback, index) }
 
   prove every earlier in playback.frames {
     every later in playback.frames {
@@ -77,12 +65,10 @@ proof fn all_agree(truth: Truth, playback: Playback) {
 proof fn truth_fits(truth: Truth, playback: Playback, dials: Calibration) {
   require truth.explains(playback), dials.is_for(playback), dials.is_by_known(playback)
   claim every frame in playback.frames { truth.timing.fits(playback, dials, frame) } by {
-    prove truth.explains_stamp(playback, frame)
     prove every index, dial in dials.dials {
       dial.reproduces(frame.readings[index], truth.timing.of(frame))
     } by {
       phase = truth.phases[index]
-      prove calibration.fits_known(playback, index, phase)
       counters.wraps_are_ignored(dial.counter, phase, phase.floor_mod(dial.counter.size))
       prove calibration.fits_known(playback, index, phase.floor_mod(dial.counter.size))
       prove calibration.follows_from_known(
@@ -120,6 +106,4 @@ proof fn none_is_forced(truth: Truth, playback: Playback, listed: [Entry], found
         )
     }
   }
-
-  if found.size > 0 { prove not found[0].is_forced_by_neighbors(playback) }
 }

@@ -71,16 +71,44 @@ A million frames take about 10 s and 800 MB. Time and memory also grow with how 
 counter wraps within `search`, so keep that to millions at most.
 
 ## What's proved
-These hold for every run that ends with a report, and are about the report before it's printed.
-- Every input frame has exactly one entry.
+The proofs begin with the input as it was read, and cover every run that ends. They don't rule out a
+crash, or bound the time that a run takes.
+
+**With no reset and no damage,** and a setup that's right, the run is never refused once its input
+is read. Every frame's true time is among its windows, no frame is doubtful or unplaced, and no reset
+or break is listed.
+
+**For any input that gives a report:**
+- Every input frame has exactly one entry, and no two have the same id.
 - Every instant of every window reproduces all of its frame's counters within the jitter, with a
-  phase that the counter was found to allow at that time. Finding those phases is only tested.
-- Given those phases, solving a frame misses no time. Narrowing by positions loses no timing that
-  fits all of a recording's frames, apart from any that were set aside as damaged.
+  phase that the counter was found to allow at that time.
+- If no reset is listed, that phase also reproduces every known frame, for each counter that has
+  such a phase. Finding the phases is only tested where there's a reset.
+- Given those phases, no time is lost, with or without positions: if some timing fits all of a
+  recording's frames, each of them keeps its time in it. This says nothing of a recording that no
+  timing fits, and leaves out frames that were set aside as damaged.
+- A frame is only set aside if it isn't known, and it can't be a steady step from some other frame
+  of its recording. Choosing which of the two is at fault is only tested.
 - A frame that has two separate possible times is marked ambiguous.
+- A reset is only listed between two frames of a recording that no steady step explains, or over a
+  time in which no one phase of its counter fits the known and solved frames' windows. That takes
+  those stamps and windows as right. That every reset which shows is listed, and which counters
+  are named between neighbors, is only tested.
+
+**In what's printed:**
+- The JSON text reads back with each entry once, with its id, its status and all of its windows.
+- The text's tables are given each entry once, with a row for each window. A row's middle and margin
+  cover the window, and at most a microsecond more. Writing the numbers and laying the tables out
+  is only tested. The text shows a control character in an id as U+FFFD, so use the JSON for exact
+  ids.
 
 ## What's only tested
-Reading the input, printing, the order of the timeline, gaps, resets, damaged stamps, doubts, and that
-a recording with no positions loses no time. The tests compare the solver with a model that tries
-every microsecond of small worlds, and check simulated missions with resets against their true
-times, up to 198,000 frames through the built program.
+- Turning the files into frames and counters, and the command itself.
+- The true times of a mission that has resets or damage, and which frames are doubted.
+- That the order of playback makes no difference, and the order of the timeline.
+- That neighbors rule out every time that they can.
+- Gaps, missing positions and breaks, and how those and resets are printed.
+
+The tests compare the solver with a model that tries every microsecond of small worlds, read the
+text and the JSON back, and check simulated missions with resets or damage against their true times,
+up to 198,000 frames through the built program.

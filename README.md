@@ -63,8 +63,8 @@ enough to agree with either can mislead, with no flag:
 - It can have a sound neighbor set aside in its place.
 
 In 900 simulated missions with one flipped bit each, 7 listed such a reset, and 3 gave a sound frame
-a wrong time with no flag. A stamp at either end of a recording is likelier to pass for a reset,
-however damaged it is. A known frame's stamp is always believed, so check those.
+a wrong time with no flag. At either end of a recording, even a badly damaged stamp can pass for a
+reset, and those limits don't apply. A known frame's stamp is always believed, so check those.
 
 ## Speed
 A million frames take about 10 s and 800 MB. Time and memory also grow with how often the slowest

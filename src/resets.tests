@@ -102,3 +102,18 @@ test "two known frames at one time are both evidence, whichever is listed first"
   ]
   expect jittery_resets(frames) == ["loose a0 {disagrees}"]
 }
+
+// Each frame's window allows over half of the short counter's phases, so two can meet at both ends.
+test "a short counter with much jitter is followed past a reset" {
+  slow = Counter { name: "slow", size: 1000, jitter: 0, microsecond: 1, tick: 5 * second }
+  short = Counter { name: "short", size: 14, jitter: 2, microsecond: 1, tick: second }
+  frames: List<Frame> = [
+    Frame { ..known("a0", 7), readings: [1, 3] },
+    Frame { ..known("b0", 19), readings: [3, 4] },
+    Frame { ..frame("c0", 0), readings: [6, 3] },
+    Frame { ..frame("d0", 0), readings: [7, 1] },
+    Frame { ..known("e0", 62), readings: [12, 0] },
+  ]
+  expect resets_in(Playback { ..toy.playback(93, frames), counters: [slow, short] })
+    == ["short a0 d0"]
+}

@@ -176,6 +176,52 @@ test "without positions, each frame has just the times that share a stretch with
   }
 }
 
+// One counter tells the time roughly. The other is short, has much jitter, and reads anything.
+fn erratic_world(edit rng: random.Rng) -> Playback {
+  slow = Counter { name: "slow", size: 1000, jitter: 0, microsecond: 1, tick: rng.between(1, 6) }
+  jitter = rng.between(1, 3)
+  short = Counter { ..slow, name: "short", size: 4 * jitter + rng.between(2, 8), jitter, tick: 1 }
+  var frames = List<Frame>(), time = 0, recording = 0
+  for position in 0..rng.between(3, 12) {
+    time += rng.between(1, 30)
+    if rng.chance(0.8) { recording += 1 }
+    frames.push(Frame {
+      id: "{position}",
+      recording: "{recording}",
+      position,
+      readings: [Ticks(time / slow.tick), Ticks(rng.below(short.size))],
+      known_time: if position == 0 or rng.chance(0.25) { some(time) } else { none },
+    })
+  }
+
+  Playback {
+    search: Window { first: 0, last: time + 5 },
+    frame_step: Window { first: 0, last: 30 },
+    counters: [slow, short],
+    frames,
+  }
+}
+
+test "whatever a counter reads, there's a refusal or a report, which lists a reset if it must" {
+  var reports = 0
+  for seed in 0..10_000 {
+    var rng = random.new(seed)
+    playback = erratic_world(edit rng)
+    found = unwrap(playback) catch _ { continue }
+    short = playback.counters[1]
+    known_frames_agree = any phase in 0..short.size {
+      playback.frames.all(frame => {
+        frame.known_time is not some(time) or may_show(short, phase, time, frame.readings[1])
+      })
+    }
+
+    expect known_frames_agree or not found.resets.is_empty()
+    reports += 1
+  }
+
+  expect reports > 9000
+}
+
 // How far a time is from the nearest of these, or none if there are none.
 fn distance(times: Times, time: Int) -> Int? {
   times.windows.map(window => max(0, max(window.first - time, time - window.last))).min()

@@ -103,10 +103,14 @@ test "two known frames at one time are both evidence, whichever is listed first"
   expect jittery_resets(frames) == ["loose a0 {disagrees}"]
 }
 
-// Each frame's window allows over half of the short counter's phases, so two can meet at both ends.
-test "a short counter with much jitter is followed past a reset" {
+// A frame's window allows over half of the short counter's phases, so two can meet at both ends.
+fn short_resets(size: Int, until: Int, take frames: List<Frame>) -> List<Text> {
   slow = Counter { name: "slow", size: 1000, jitter: 0, microsecond: 1, tick: 5 * second }
-  short = Counter { name: "short", size: 14, jitter: 2, microsecond: 1, tick: second }
+  short = Counter { name: "short", size, jitter: 2, microsecond: 1, tick: second }
+  resets_in(Playback { ..toy.playback(until, frames), counters: [slow, short] })
+}
+
+test "a short counter with much jitter is followed past a reset" {
   frames: List<Frame> = [
     Frame { ..known("a0", 7), readings: [1, 3] },
     Frame { ..known("b0", 19), readings: [3, 4] },
@@ -114,6 +118,16 @@ test "a short counter with much jitter is followed past a reset" {
     Frame { ..frame("d0", 0), readings: [7, 1] },
     Frame { ..known("e0", 62), readings: [12, 0] },
   ]
-  expect resets_in(Playback { ..toy.playback(93, frames), counters: [slow, short] })
-    == ["short a0 d0"]
+  expect short_resets(14, 93, frames) == ["short a0 d0"]
+}
+
+test "known frames that disagree about a short counter show a reset, whatever lies between them" {
+  frames: List<Frame> = [
+    Frame { ..known("a0", 27), readings: [5, 6] },
+    Frame { ..frame("b0", 0), readings: [17, 13] },
+    Frame { ..frame("c0", 0), readings: [21, 10] },
+    Frame { ..frame("d0", 0), readings: [27, 13] },
+    Frame { ..known("e0", 158), readings: [31, 10] },
+  ]
+  expect short_resets(15, 217, frames).size == 1
 }

@@ -33,6 +33,19 @@ pub fn Sighting.phases(self, counter: Counter, index: Size) -> Arc {
   counter.phases_showing(@frame.readings[index], @time)
 }
 
+// The same phases, each taken modulo the counter's size.
+pub fn Sighting.phase_set(self, counter: Counter, index: Size) -> Times {
+  claim every phase: Int {
+    if @allows(counter, index, phase) { result.has(phase.floor_mod(counter.size)) }
+  } by {
+    arc = @phases(counter, index)
+    counters.offsets_add(phase, arc.start, 0, counter.size)
+    counters.offsets_add(phase.floor_mod(counter.size), arc.start, 0, counter.size)
+  }
+
+  counter.remainders(@phases(counter, index))
+}
+
 // True if the counter at `index` reproduces every known frame with this one phase.
 pub spec fn fits_known(playback: Playback, index: Int, phase: Int) -> Bool {
   0 <= index < playback.counters.size and every frame in playback.frames {
@@ -172,27 +185,27 @@ pub fn steady_runs(counter: Counter, index: Size, sightings: [Sighting]) -> List
 }
 
 // Returns the latest sighting that shares no phase with all those after it, so that the counter
-// must have reset since. The last of `sightings` has to be the first of a run, and not of the first
-// run.
+// must have reset since. There has to be one.
 pub fn last_before_reset(counter: Counter, index: Size, sightings: [Sighting]) -> Size {
   claim result < sightings.size
   claim every phase: Int {
     any at in result..sightings.size { not sightings[at].allows(counter, index, phase) }
   }
 
-  var phases = sightings[sightings.size - 1].phases(counter, index)
+  var phases = sightings[sightings.size - 1].phase_set(counter, index)
   for at, sighting in reverse sightings {
     invariant every phase: Int {
       if sightings[sightings.size - 1].allows(counter, index, phase)
           and every later in at..sightings.size { sightings[later].allows(counter, index, phase) } {
-        counter.is_on(phases, phase)
+        phases.has(phase.floor_mod(counter.size))
       }
     }
 
-    phases = counter.common_phases(phases, sighting.phases(counter, index)) else return at
+    phases = phases.intersection(sighting.phase_set(counter, index))
+    if phases.is_empty() { return at }
   }
 
-  panic("a run only ends at a sighting that disagrees with it")
+  panic("no one phase fits these sightings")
 }
 
 // Fails if known frames disagree in a way that no reset explains, as when a time was mistyped.

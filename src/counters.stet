@@ -197,6 +197,18 @@ pub fn Counter.common_phases(self, a: Arc, b: Arc) -> Arc? {
   }
 }
 
+// Returns the arc's remainders as a set of numbers. Unlike arcs, these intersect exactly.
+pub fn Counter.remainders(self, arc: Arc) -> Times {
+  claim every remainder: Int {
+    result.has(remainder) == (0 <= remainder < @size and @is_on(arc, remainder))
+  }
+
+  first = arc.start.floor_mod(@size)
+  last = first + arc.width
+  Times.of_all([Window { first, last }, Window { first: first - @size, last: last - @size }])
+    .intersection(Times.of(Window { first: 0, last: @size - 1 }))
+}
+
 // Returns the fewest ticks after a reset at which the counter can show `reading`.
 pub fn Counter.ticks_to_reach(self, reading: Ticks) -> Int {
   may_be_zero = reading <= @jitter or reading + @jitter >= @size

@@ -169,9 +169,14 @@ fn clashes(playback: Playback, sightings: [Sighting]) -> List<Clash> {
 
   var found = List<Clash>()
   for index, counter in playback.counters {
-    for run in calibration.steady_runs(counter, index, sightings)[1..] {
-      later = sightings[run.first]
-      earlier = sightings[calibration.last_before_reset(counter, index, sightings[..=run.first])]
+    var phases = sightings[0].phase_set(counter, index)
+    for at, later in sightings {
+      allowed = later.phase_set(counter, index)
+      phases = phases.intersection(allowed)
+      if not phases.is_empty() { continue }
+
+      phases = allowed
+      earlier = sightings[calibration.last_before_reset(counter, index, sightings[..=at])]
       found.push(Clash {
         counter: index,
         after: earlier.frame.id,

@@ -118,7 +118,7 @@ test "a short counter with much jitter is followed past a reset" {
     Frame { ..frame("d0", 0), readings: [7, 1] },
     Frame { ..known("e0", 62), readings: [12, 0] },
   ]
-  expect short_resets(14, 93, frames) == ["short a0 d0"]
+  expect short_resets(14, 93, frames) == ["short b0 d0"]
 }
 
 test "known frames that disagree about a short counter show a reset, whatever lies between them" {
@@ -129,5 +129,5 @@ test "known frames that disagree about a short counter show a reset, whatever li
     Frame { ..frame("d0", 0), readings: [27, 13] },
     Frame { ..known("e0", 158), readings: [31, 10] },
   ]
-  expect short_resets(15, 217, frames).size == 1
+  expect short_resets(15, 217, frames) == ["short a0 b0", "short c0 e0"]
 }

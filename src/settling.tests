@@ -160,3 +160,13 @@ test "a setup that makes every step look like a reset is reported quickly, and t
   expect all_chains[0].jumps.size == 4999
   expect placing.place(playback, all_chains).placements[1..].all(each => each.concern is not none)
 }
+
+// The fine counter wraps at 1,024 s, so it reads much the same whether it was zeroed or not.
+test "a counter that's zeroed in a reboot doesn't carry the time across it" {
+  playback = ten_days([
+    Frame { ..stamped("a0", 1_015_000, 0), known_time: 1015 * toy.second },
+    Frame { ..frame("a1", 0), readings: [0, 1, 64] },  // at 1,025.75 s, a second after the reboot
+  ])
+  times = placing.place(playback, chains.link_all(playback)).placements[1].times
+  expect times.only() is some(window) and window.first <= 1_025_750_000 <= window.last
+}

@@ -55,6 +55,18 @@ pub fn mission(edit rng: random.Rng, resetting: [Int]) -> (Playback, List<Int>) 
   (ten_days(frames), truth)
 }
 
+// Zeroes the counter at `index` at this time, and stamps the frames from then on again.
+pub fn zero(edit rng: random.Rng, edit playback: Playback, truth: [Int], index: Size, time: Int) {
+  counter = all_counters[index]
+  for at, edit frame in playback.frames {
+    if truth[at] < time { continue }
+
+    count = truth[at] / counter.tick - time / counter.tick
+    frame.readings[index] =
+      (count + rng.between(-counter.jitter, counter.jitter)).floor_mod(counter.size)
+  }
+}
+
 // Flips one bit of one stamp, in a frame that isn't known or at either end of its recording, and
 // returns that frame's index.
 pub fn flip_a_bit(edit rng: random.Rng, edit playback: Playback) -> Int {

@@ -2,6 +2,7 @@ import random
 import ./counters { Ticks }
 import ./missions { fine_tick, mission, ten_days }
 import ./placing
+import ./report
 import ./toy { Zeroed, frame, known }
 
 // Returns each frame's possible seconds, with a ? if they're in doubt.
@@ -169,4 +170,27 @@ test "a counter that's zeroed in a reboot doesn't carry the time across it" {
   ])
   times = placing.place(playback, chains.link_all(playback)).placements[1].times
   expect times.only() is some(window) and window.first <= 1_025_750_000 <= window.last
+}
+
+fn keeps_true_times(found: report.Report, truth: [Int]) -> Bool {
+  found.entries.all(entry => {
+    time = truth[entry.frame.id.to_int() else panic("ids are indexes")]
+    entry.concern is none and entry.times.windows.any(window => window.first <= time <= window.last)
+  })
+}
+
+test "through a reboot, every frame keeps its true time, and no reset is listed anywhere else" {
+  for seed in 0..500 {
+    var rng = random.new(seed)
+    var (playback, truth) = mission(edit rng, [])
+    later = 10 * rng.between(1, 4) + rng.between(1, 9)
+    time = rng.between(truth[later - 1] + 1, truth[later])
+    for index in 0..3 { missions.zero(edit rng, edit playback, truth, index, time) }
+
+    found = report.unwrap(playback)
+    expect keeps_true_times(found, truth)
+    expect found.resets.all(reset => {
+      reset.time is not some(span) or span.first <= time <= span.last
+    })
+  }
 }

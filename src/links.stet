@@ -122,6 +122,18 @@ pub fn between(playback: Playback, earlier: Frame, later: Frame) -> Link {
   :reset(explanations.filter(each => each.reset.size == fewest))
 }
 
+// Returns the steps during which every counter may have been zeroed at one instant.
+pub fn reboot_steps(playback: Playback, earlier: Frame, later: Frame) -> Times {
+  step = step_between(playback, earlier, later) else return Times.empty()
+  within_step = Window { first: 0, last: step.last }
+  var since_reboot = Times.of(within_step)
+  for index, counter in playback.counters {
+    since_reboot = counter.steady_steps(0, later.readings[index], since_reboot)
+  }
+
+  since_reboot.after(within_step).intersection(Times.of(step))
+}
+
 // Splits the possible steps by which counters would have to reset over them. No step is in two
 // explanations, so there isn't one for every subset of the counters.
 fn explain(playback: Playback, earlier: Frame, later: Frame) -> List<Explanation> {

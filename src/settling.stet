@@ -143,12 +143,28 @@ fn survey(
   end = cuts.filter(at => at > jump.at).min() else chain.members.size
   earlier = side_of(playback, dials, pinned, chain.members, start, end: jump.at, at: jump.at - 1)
   later = side_of(playback, dials, pinned, chain.members, start: jump.at, end: end, at: jump.at)
-  var spots = jump.explanations.flat_map(each => spots_of(dials, earlier, later, each))
+  var spots = allowing_for_reboot(playback, earlier.frame, later.frame, jump.explanations)
+    .flat_map(each => spots_of(dials, earlier, later, each))
 
   // Don't suppose a new phase where the ones that we have explain both sides.
   if spots.any(spot => spot.footing is :both) { spots.retain(spot => spot.footing is :both) }
   is_anchored = chain.members[start..end].any(index => pinned.has(playback.frames[index].id))
   Pending { ..subject, spots, is_anchored }
+}
+
+// A counter that's zeroed as it's about to wrap seems to run on, and would carry a wrong time
+// across. So where every counter may have been zeroed, none of them is relied on.
+fn allowing_for_reboot(
+  playback: Playback,
+  earlier: Frame,
+  later: Frame,
+  explanations: [Explanation],
+) -> List<Explanation> {
+  var steps = links.reboot_steps(playback, earlier, later)
+  if steps.is_empty() { return copy explanations }
+
+  for each in explanations { steps = steps.union(each.steps) }
+  [Explanation { reset: List.filled_by(playback.counters.size, index => Size(index)), steps }]
 }
 
 // Describes the member at `at`, whose stretch of the chain is from `start` up to `end`.

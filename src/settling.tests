@@ -1,5 +1,5 @@
 import random
-import ./counters { Ticks }
+import ./counters { Counter, Ticks }
 import ./missions { fine_tick, mission, ten_days }
 import ./placing
 import ./report
@@ -193,4 +193,26 @@ test "through a reboot, every frame keeps its true time, and no reset is listed 
       reset.time is not some(span) or span.first <= time <= span.last
     })
   }
+}
+
+test "a reset that neighbors show is placed, even if it's too small for known frames to show" {
+  counter = Counter { name: "c", size: 256, jitter: 1, microsecond: 1, tick: toy.second }
+  truth = [233, 242, 251, 260, 269].map(time => time * toy.second)
+
+  // The counter is zeroed at 253 s, three ticks before it would have wrapped.
+  var frames = List<Frame>()
+  for position, reading in [234, 242, 250, 8, 15] {
+    frames.push(Frame { id: "{position}", recording: "a", position, readings: [reading] })
+  }
+
+  for at in [0, 4] { frames[at].known_time = truth[at] }
+  playback = Playback {
+    ..toy.playback(300, frames),
+    frame_step: Window.at(9 * toy.second),
+    counters: [counter],
+  }
+
+  found = report.unwrap(playback)
+  expect found.resets.map(reset => reset.before) == ["3"]
+  expect keeps_true_times(found, truth)
 }

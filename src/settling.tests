@@ -216,3 +216,36 @@ test "a reset that neighbors show is placed, even if it's too small for known fr
   expect found.resets.map(reset => reset.before) == ["3"]
   expect keeps_true_times(found, truth)
 }
+
+test "however little a reset moves a counter, every frame keeps its true time if neighbors show it" {
+  var shown = 0
+  for seed in 0..3000 {
+    var rng = random.new(seed)
+    jitter = rng.between(1, 2)
+    counter = Counter { name: "c", size: 256, jitter, microsecond: 1, tick: toy.second }
+    zeroed = 256 + rng.between(-5 * jitter, 5 * jitter)
+    start = zeroed * toy.second - rng.between(1, 60 * toy.second)
+    truth = List.filled_by(8, at => start + 9 * at * toy.second)
+    var frames = List<Frame>()
+    for position, time in truth {
+      ticks = time / toy.second
+      count = (if ticks < zeroed { ticks } else { ticks - zeroed }) + rng.between(-jitter, jitter)
+      readings: List<Ticks> = [count.floor_mod(256)]
+      frames.push(Frame { id: "{position}", recording: "a", position, readings })
+    }
+
+    for at in [0, 7] { frames[at].known_time = truth[at] }
+    playback = Playback {
+      ..toy.playback(400, frames),
+      frame_step: Window.at(9 * toy.second),
+      counters: [counter],
+    }
+
+    if chains.link_all(playback)[0].jumps.is_empty() { continue }
+
+    expect keeps_true_times(report.unwrap(playback), truth)
+    shown += 1
+  }
+
+  expect shown > 500
+}

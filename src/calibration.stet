@@ -266,6 +266,24 @@ pub fn Calibration.new(playback: Playback, sightings: [Sighting]) -> Calibration
   Calibration { dials }
 }
 
+// Sightings can seem to share a phase across a reset that moves it only a little. So here a setting
+// has every phase that any one of its sightings allows, and may end or begin between two of them.
+pub fn Calibration.loose(playback: Playback, sightings: [Sighting]) -> Calibration {
+  var dials = List<Dial>()
+  for index, counter in playback.counters {
+    settings = steady_runs(counter, index, sightings).map(run => {
+      Setting { span, first_seen, last_seen, .. } = setting_of(run, sightings, playback.search)
+      arcs = sightings[run.first..=run.last].map(sighting => sighting.phases(counter, index))
+      phases = counter.widened(run.phases, arcs)
+      Setting { phases, span, first_seen: last_seen, last_seen: first_seen }
+    })
+
+    dials.push(Dial { counter, settings })
+  }
+
+  Calibration { dials }
+}
+
 fn setting_of(run: Run, sightings: [Sighting], search: Window) -> Setting {
   first = if run.first == 0 { search.first } else { sightings[run.first - 1].time.first }
   last = if sightings.get(run.last + 1) is some(next) { next.time.last } else { search.last }

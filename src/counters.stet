@@ -197,6 +197,18 @@ pub fn Counter.common_phases(self, a: Arc, b: Arc) -> Arc? {
   }
 }
 
+// Stretches an arc at both ends, until it holds all of the others.
+pub fn Counter.widened(self, core: Arc, others: [Arc]) -> Arc {
+  var before = 0, after = core.width  // Both are measured from the core's start.
+  for other in others {
+    lead = (core.start - other.start).floor_mod(@size)
+    before = max(before, lead)
+    after = max(after, other.width - lead)
+  }
+
+  Arc { start: core.start - before, width: before + after }
+}
+
 // Returns the arc's remainders as a set of numbers. Unlike arcs, these intersect exactly.
 pub fn Counter.remainders(self, arc: Arc) -> Times {
   claim every remainder: Int {

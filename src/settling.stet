@@ -20,7 +20,13 @@ type Footing = earlier | later | both
 data Spot { earlier: Sighting, later: Sighting, footing: Footing }
 
 // A jump that isn't settled yet, by its chain's index and its own.
-data Pending { chain: Size, jump: Size, spots: List<Spot> = [], is_anchored: Bool = false }
+data Pending {
+  chain: Size,
+  jump: Size,
+  spots: List<Spot> = [],
+  is_anchored: Bool = false,
+  may_be_hidden: Bool = false,  // its true spot may be none of these
+}
 
 pub data Settled {
   dials: Calibration,
@@ -47,7 +53,17 @@ pub fn settle(playback: Playback, all_chains: [Chain]) -> Settled {
   loop {
     dials = Calibration(playback, sightings)
     pinned = Map.of(sightings, sighting => (sighting.frame.id, sighting.time))
-    pending = pending.map(each => survey(playback, dials, pinned, all_chains, pending, each))
+    loose_dials = Calibration.loose(playback, sightings)
+    pending = pending.map(each => {
+      surveyed = survey(playback, dials, pinned, all_chains, pending, each)
+      if surveyed.fits_both_sides() { return surveyed }
+
+      // The sightings on a jump's two sides may seem to share a phase, which hides its true spot.
+      again = survey(playback, loose_dials, pinned, all_chains, pending, each)
+      if not again.fits_both_sides() { return surveyed }
+      if surveyed.spots.size <= 1 { again } else { Pending { ..surveyed, may_be_hidden: true } }
+    })
+
     ready = ready_to_settle(pending, sightings)
     if ready.is_empty() { return leave_unsettled(playback, dials, sightings, pending) }
 
@@ -58,6 +74,8 @@ pub fn settle(playback: Playback, all_chains: [Chain]) -> Settled {
     }
   }
 }
+
+fn Pending.fits_both_sides(self) -> Bool { @spots.any(spot => spot.footing is :both) }
 
 // Returns the positions in `pending` of jumps that can only be at one spot. A spot that rests on
 // one side alone may be a chance fit to a phase that had already ended, so those wait for the sure
@@ -117,7 +135,8 @@ fn leave_unsettled(
     }
   }
 
-  Settled { dials, is_complete: loose.size <= 1 and pending.all(each => not each.spots.is_empty()) }
+  are_all_seen = pending.all(each => not each.spots.is_empty() and not each.may_be_hidden)
+  Settled { dials, is_complete: loose.size <= 1 and are_all_seen }
 }
 
 // One of the two frames beside a jump.
@@ -149,7 +168,7 @@ fn survey(
   // Don't suppose a new phase where the ones that we have explain both sides.
   if spots.any(spot => spot.footing is :both) { spots.retain(spot => spot.footing is :both) }
   is_anchored = chain.members[start..end].any(index => pinned.has(playback.frames[index].id))
-  Pending { ..subject, spots, is_anchored }
+  Pending { chain: subject.chain, jump: subject.jump, spots, is_anchored }
 }
 
 // A counter that's zeroed as it's about to wrap seems to run on, and would carry a wrong time

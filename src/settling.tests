@@ -249,3 +249,48 @@ test "however little a reset moves a counter, every frame keeps its true time if
 
   expect shown > 500
 }
+
+// The first reboot leaves each phase known only to several ticks, and the second moves two of them
+// by less than that. The frames after any reboot read alike, so the second also fits at the first.
+fn two_reboots(from: Int) -> (report.Report, List<Int>) {
+  sizes = [251, 241, 239]
+  stamps = [
+    ("a", 0, 544, 0),
+    ("a", 1, 556, 552),
+    ("b", 0, 1516, 552),
+    ("c", 0, 2232, 552),
+    ("c", 1, 2243, 2234),
+    ("d", 0, 2908, 2234),
+  ]
+  truth = stamps.map(((_, _, time, _)) => time * toy.second)
+  var frames = List<Frame>()
+  for at, (recording, position, time, zeroed) in stamps {
+    readings = sizes.map(size => Ticks((time - zeroed) % size))
+    frames.push(Frame { id: "{at}", recording, position, readings })
+  }
+
+  for at in [0, 5] { frames[at].known_time = truth[at] }
+  playback = Playback {
+    search: Window { first: from * toy.second, last: 3000 * toy.second },
+    frame_step: Window { first: 5 * toy.second, last: 15 * toy.second },
+    counters: sizes.map(size => {
+      Counter { name: "{size}", size, jitter: 0, microsecond: 1, tick: toy.second }
+    }),
+    frames,
+  }
+
+  (report.unwrap(playback), truth)
+}
+
+test "a second reboot isn't mistaken for the first" {
+  (found, truth) = two_reboots(from: 500)
+  expect keeps_true_times(found, truth)
+}
+
+test "a second reboot that also fits at the start of the search puts every time in doubt" {
+  expect two_reboots(from: 0).0.entries.all(entry => {
+    entry.status() is :known
+      or entry.concern is some(:unsettled)
+      or entry.concern is some(:conflict)
+  })
+}

@@ -131,3 +131,16 @@ test "known frames that disagree about a short counter show a reset, whatever li
   ]
   expect short_resets(15, 217, frames) == ["short a0 b0", "short c0 e0"]
 }
+
+// Between the two resets, b0 fits the first phase by chance, at 0 s.
+test "doubtful frames give their reset no time" {
+  frames: List<Frame> = [
+    known("z0", 0),
+    frame("a1", 103),
+    frame("a2", 106, Zeroed { nine: 105 }),
+    frame("b0", 231, Zeroed { nine: 105 }),
+    frame("b1", 234, Zeroed { nine: 233 }),
+  ]
+  found = report.unwrap(toy.playback(340, frames))
+  expect found.resets.map(reset => (reset.before, reset.time)) == [("a2", none), ("b1", none)]
+}

@@ -1,5 +1,7 @@
+import random
 import ./counters { Ticks }
 import ./input { Frame }
+import ./missions
 import ./report
 import ./toy { Zeroed, frame, known, second }
 
@@ -143,4 +145,22 @@ test "doubtful frames give their reset no time" {
   ]
   found = report.unwrap(toy.playback(340, frames))
   expect found.resets.map(reset => (reset.before, reset.time)) == [("a2", none), ("b1", none)]
+}
+
+test "a reset has a time just if its frames are known or solved, and they really lie within it" {
+  for seed in 0..200 {
+    var rng = random.new(seed)
+    (playback, truth) = missions.mission(edit rng, [1, 2, 3])
+    found = report.unwrap(playback)
+    for reset in found.resets {
+      ends = found.entries.filter(entry => [reset.after, reset.before].has(entry.frame.id))
+      expect (reset.time is not none) == ends.all(entry => entry.status() is :known | :solved)
+      span = reset.time else continue
+      for entry in ends {
+        expect span.first
+          <= truth[entry.frame.id.to_int() else panic("ids are indexes")]
+          <= span.last
+      }
+    }
+  }
 }

@@ -16,7 +16,7 @@ pub data Reset {
   after: Text,
   before: Text,
   // From the earliest that `after` can be, to the latest that `before` can be. This is none unless
-  // each of them has one time.
+  // each of them is known or solved.
   time: Window?,
 }
 
@@ -124,6 +124,8 @@ fn in_chains(playback: Playback, all_chains: [Chain], placements: [Placement]) -
 }
 
 fn time_between(earlier: Placement, later: Placement) -> Window? {
+  if earlier.concern is not none or later.concern is not none { return none }
+
   Window.between((try earlier.times.only()).first, (try later.times.only()).last)
 }
 

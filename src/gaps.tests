@@ -17,6 +17,18 @@ test "there's a gap only where two frames are surely more than a step apart" {
   expect in_timeline([], 10).is_empty()
 }
 
+// The counter ticks once a minute, so a1, which is really at 15, sorts after the known a2.
+test "there's no gap where a frame of the timeline may be" {
+  ordered = [
+    entry("a0", [(5, 5)]),
+    entry("a2", [(25, 25)]),
+    entry("a1", [(0, 59)]),
+    entry("b0", [(130, 130)]),
+    entry("b1", [(120, 179)]),
+  ]
+  expect in_timeline(ordered, 10) == [Gap { after: "a1", before: "b1", from: 59, to: 120 }]
+}
+
 test "an ambiguous frame doesn't close a gap, but each gap that it may be in says so" {
   ordered = [
     entry("a0", [(0, 0)]),

@@ -23,6 +23,13 @@ pub data Missing {
 
 // The entries have to be in order of time.
 pub fn in_timeline(ordered: [Entry], longest_step: Int) -> List<Gap> {
+  // A gap is longer than a step, and no frame that has one time may lie within it.
+  claim every gap in result {
+    gap.to - gap.from > longest_step and every entry in ordered {
+      if entry.times.only() is some(window) { window.last <= gap.from or gap.to <= window.first }
+    }
+  }
+
   var found = List<Gap>(), previous: (Str, Int)? = none
   for entry in ordered {
     window = entry.times.only() else continue

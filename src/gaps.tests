@@ -1,3 +1,4 @@
+import random
 import ./times { Times, Window }
 import ./toy { frame }
 
@@ -45,4 +46,23 @@ test "positions are missing only within a recording" {
   frames = ["a7", "b9", "a3", "a4", "a4"].map(id => frame(id, 0))
   expect in_recordings(frames)
     == [Missing { recording: "a", first_position: 5, last_position: 6, after: "a4", before: "a7" }]
+}
+
+test "the gaps are just the long stretches between frames in which no frame may be" (seed: u64) {
+  var rng = random.new(seed)
+  ends = List.filled_by(rng.below(8), _ => {
+    first = rng.below(60)
+    (first, first + rng.below(if rng.chance(0.3) { 30 } else { 3 }))
+  })
+
+  var expected = List<(Int, Int)>(), latest: Int? = none
+  for time in 0..90 {
+    if not ends.any(((first, last)) => first <= time <= last) { continue }
+    if latest is some(from) and time - from > 4 { expected.push((from, time)) }
+    latest = time
+  }
+
+  var ordered = ends.map(each => entry("a0", [each]))
+  ordered.sort_by(each => each.sort_key())
+  expect in_timeline(ordered, 4).map(gap => (gap.from, gap.to)) == expected
 }

@@ -2,8 +2,9 @@
 import ./chains
 import ./entries { Entry }
 import ./input { Frame }
+import ./times { Window }
 
-// The time between two frames that follow each other in the timeline, and can't be one step apart.
+// A time between two frames of the timeline that's longer than a step, and in which none may be.
 pub data Gap {
   after: Text,
   before: Text,
@@ -21,7 +22,12 @@ pub data Missing {
   before: Text,
 }
 
-// The entries have to be in order of time.
+spec fn Gap.avoids(self, window: Window) -> Bool { window.last <= @from or @to <= window.first }
+
+// A frame that has one time.
+data Timed { id: Str, window: Window }
+
+// Where several frames could bound a gap, the entries' order decides which are named.
 pub fn in_timeline(ordered: [Entry], longest_step: Int) -> List<Gap> {
   // A gap is longer than a step, and no frame that has one time may lie within it.
   claim every gap in result {
@@ -30,24 +36,66 @@ pub fn in_timeline(ordered: [Entry], longest_step: Int) -> List<Gap> {
     }
   }
 
-  var found = List<Gap>(), previous: (Str, Int)? = none
-  for entry in ordered {
-    window = entry.times.only() else continue
-    if previous is some((after, from)) and window.first - from > longest_step {
-      found.push(Gap { after, before: entry.frame.id, from, to: window.first })
+  var timed = List<Timed>()
+  for at, entry in ordered {
+    invariant every done in ordered[..at] {
+      done.times.only() is not some(window) or any each in timed { each.window == window }
     }
 
-    previous = (entry.frame.id[..], window.last)
+    if entry.times.only() is some(window) { timed.push(Timed { id: entry.frame.id, window }) }
   }
 
+  spec all_timed = timed
+  var found = between(timed, longest_step)
   for entry in ordered {
+    invariant every gap in found {
+      gap.to - gap.from > longest_step and every each in all_timed { gap.avoids(each.window) }
+    }
+
     if entry.status() is :ambiguous { count_ambiguous(edit found, entry) }
   }
 
   found
 }
 
+fn between(take timed: List<Timed>, longest_step: Int) -> List<Gap> {
+  claim every gap in result {
+    gap.to - gap.from > longest_step and every each in old timed { gap.avoids(each.window) }
+  }
+
+  // A wide window can reach past the frames on both sides of its middle, so go by where each
+  // begins.
+  timed.sort_by(each => each.window.first)
+  var found = List<Gap>(), latest: Timed? = none
+  for at, next in timed {
+    invariant every done in timed[..at] {
+      latest is some(after) and done.window.last <= after.window.last
+    }
+
+    invariant every gap in found {
+      gap.to - gap.from > longest_step and every each in timed { gap.avoids(each.window) }
+    }
+
+    if latest is some(after) and next.window.first - after.window.last > longest_step {
+      found.push(Gap {
+        after: after.id,
+        before: next.id,
+        from: after.window.last,
+        to: next.window.first,
+      })
+    }
+
+    if latest is not some(after) or after.window.last <= next.window.last { latest = next }
+  }
+
+  found
+}
+
 fn count_ambiguous(edit found: [Gap], entry: Entry) {
+  claim every at, gap in found {
+    gap.from == (old found)[at].from and gap.to == (old found)[at].to
+  }
+
   var next = 0  // This only moves forward, so that a gap counts a frame once.
   for window in entry.times.windows {
     next += found[next..].partition_point(gap => gap.to <= window.first)

@@ -369,7 +369,11 @@ fn Dial.times_showing(self, reading: Ticks, extent: Extent, candidates: Times) -
   }
 
   var found = Times.empty()
+  hull = candidates.hull() else return found
   for setting in @settings {
+    // With many resets, this skips most of them.
+    if setting.span.overlap(hull) is none { continue }
+
     in_span = candidates.intersection(Times.of(setting.window(extent)))
     found = found.union(@counter.times_showing(reading, setting.phases, in_span))
   }

@@ -52,14 +52,14 @@ pub fn settle(playback: Playback, all_chains: [Chain]) -> Settled {
 
   loop {
     dials = Calibration(playback, sightings)
-    pinned = Map.of(sightings, sighting => (sighting.frame.id, sighting.time))
+    pins = pins_by_chain(playback, all_chains, sightings, pending)
     loose_dials = Calibration.loose(playback, sightings)
     pending = pending.map(each => {
-      surveyed = survey(playback, dials, pinned, all_chains, pending, each)
+      surveyed = survey(playback, dials, pins[each.chain], all_chains, pending, each)
       if surveyed.fits_both_sides() { return surveyed }
 
       // The sightings on a jump's two sides may seem to share a phase, which hides its true spot.
-      again = survey(playback, loose_dials, pinned, all_chains, pending, each)
+      again = survey(playback, loose_dials, pins[each.chain], all_chains, pending, each)
       if not again.fits_both_sides() { return surveyed }
       if surveyed.spots.size <= 1 { again } else { Pending { ..surveyed, may_be_hidden: true } }
     })
@@ -76,6 +76,32 @@ pub fn settle(playback: Playback, all_chains: [Chain]) -> Settled {
 }
 
 fn Pending.fits_both_sides(self) -> Bool { @spots.any(spot => spot.footing is :both) }
+
+// A member of a chain that's among the sightings, by its place in the chain.
+data Pin { at: Size, time: Window }
+
+// Returns the pins of each chain that has a pending jump, in order.
+fn pins_by_chain(
+  playback: Playback,
+  all_chains: [Chain],
+  sightings: [Sighting],
+  pending: [Pending],
+) -> Map<Size, List<Pin>> {
+  times = Map.of(sightings, sighting => (sighting.frame.id, sighting.time))
+  var found = Map<Size, List<Pin>>()
+  for each in pending {
+    if found.has(each.chain) { continue }
+
+    var pins = List<Pin>()
+    for at, index in all_chains[each.chain].members {
+      if times.get(playback.frames[index].id) is some(time) { pins.push(Pin { at, time }) }
+    }
+
+    found[each.chain] = pins
+  }
+
+  found
+}
 
 // Returns the positions in `pending` of jumps that can only be at one spot. A spot that rests on
 // one side alone may be a chance fit to a phase that had already ended, so those wait for the sure
@@ -150,7 +176,7 @@ data Side {
 fn survey(
   playback: Playback,
   dials: Calibration,
-  pinned: Map<Text, Window>,
+  pins: [Pin],
   all_chains: [Chain],
   pending: [Pending],
   subject: Pending,
@@ -160,14 +186,14 @@ fn survey(
   cuts = pending.filter(each => each.chain == subject.chain).map(each => chain.jumps[each.jump].at)
   start = cuts.filter(at => at < jump.at).max() else 0
   end = cuts.filter(at => at > jump.at).min() else chain.members.size
-  earlier = side_of(playback, dials, pinned, chain.members, start, end: jump.at, at: jump.at - 1)
-  later = side_of(playback, dials, pinned, chain.members, start: jump.at, end: end, at: jump.at)
+  earlier = side_of(playback, dials, pins, chain.members, start, end: jump.at, at: jump.at - 1)
+  later = side_of(playback, dials, pins, chain.members, start: jump.at, end: end, at: jump.at)
   var spots = allowing_for_reboot(playback, earlier.frame, later.frame, jump.explanations)
     .flat_map(each => spots_of(dials, earlier, later, each))
 
   // Don't suppose a new phase where the ones that we have explain both sides.
   if spots.any(spot => spot.footing is :both) { spots.retain(spot => spot.footing is :both) }
-  is_anchored = chain.members[start..end].any(index => pinned.has(playback.frames[index].id))
+  is_anchored = pins.any(pin => start <= pin.at < end)
   Pending { chain: subject.chain, jump: subject.jump, spots, is_anchored }
 }
 
@@ -190,7 +216,7 @@ fn allowing_for_reboot(
 fn side_of(
   playback: Playback,
   dials: Calibration,
-  pinned: Map<Text, Window>,
+  pins: [Pin],
   members: [Size],
   start: Size,
   end: Size,
@@ -198,17 +224,16 @@ fn side_of(
 ) -> Side {
   frame = playback.frames[members[at]]
   var reachable = Times.of(playback.search)
-  if members[..=at].last_where(index => pinned.has(playback.frames[index].id)) is some(index) {
-    other = playback.frames[index]
-    reachable = reachable.intersection(
-      chains.reach_forward(playback, other, Times.of(pinned[other.id]), frame)
-    )
+  if pins[..pins.partition_point(pin => pin.at <= at)].last() is some(pin) {
+    other = playback.frames[members[pin.at]]
+    reachable =
+      reachable.intersection(chains.reach_forward(playback, other, Times.of(pin.time), frame))
   }
 
-  if members[at..].first_where(index => pinned.has(playback.frames[index].id)) is some(index) {
-    other = playback.frames[index]
+  if pins[pins.partition_point(pin => pin.at < at)..].first() is some(pin) {
+    other = playback.frames[members[pin.at]]
     reachable =
-      reachable.intersection(chains.reach_back(playback, frame, other, Times.of(pinned[other.id])))
+      reachable.intersection(chains.reach_back(playback, frame, other, Times.of(pin.time)))
   }
 
   var solved = dials.solve(frame, reachable)

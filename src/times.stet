@@ -75,6 +75,15 @@ pub fn Times.only(self) -> Window? {
   if @windows.size == 1 { @windows[0] } else { none }
 }
 
+// Returns the window from the earliest time to the latest, if there are any.
+pub fn Times.hull(self) -> Window? {
+  claim every time: Int {
+    if @has(time) { result is some(window) and window.has(time) }
+  }
+
+  Window { first: (try @windows.first()).first, last: (try @windows.last()).last }
+}
+
 fn Times.add(edit self, window: Window) {
   require if @windows.last() is some(latest) { latest.first <= window.first }
   claim every time: Int { @has(time) == ((old self).has(time) or window.has(time)) }

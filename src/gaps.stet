@@ -24,17 +24,21 @@ pub data Missing {
 
 spec fn Gap.avoids(self, window: Window) -> Bool { window.last <= @from or @to <= window.first }
 
+// True if each gap is longer than a step, and no frame that has one time may lie within it.
+pub spec fn are_clear(found: [Gap], all_entries: [Entry], longest_step: Int) -> Bool {
+  every gap in found {
+    gap.to - gap.from > longest_step and every entry in all_entries {
+      if entry.times.windows is [window] { gap.avoids(window) }
+    }
+  }
+}
+
 // A frame that has one time.
 data Timed { id: Str, window: Window }
 
 // Where several frames could bound a gap, the entries' order decides which are named.
 pub fn in_timeline(ordered: [Entry], longest_step: Int) -> List<Gap> {
-  // A gap is longer than a step, and no frame that has one time may lie within it.
-  claim every gap in result {
-    gap.to - gap.from > longest_step and every entry in ordered {
-      if entry.times.only() is some(window) { window.last <= gap.from or gap.to <= window.first }
-    }
-  }
+  claim are_clear(result, ordered, longest_step)
 
   var timed = List<Timed>()
   for at, entry in ordered {

@@ -107,6 +107,11 @@ pub fn unwrap(playback: Playback) -> Report {
     resets.are_forced(result.resets, playback, result.entries)
   }
 
+  // A gap is longer than a step, and no frame of the timeline may lie within it.
+  claim if succeeds {
+    gaps.are_clear(result.gaps, result.entries, playback.frame_step.last)
+  }
+
   // A mission with no reset and no damage is never refused, misplaced or doubted.
   claim every truth: Truth {
     if playback.is_valid() and truth.explains(playback) { succeeds and result.tells(truth) }

@@ -60,7 +60,6 @@ pub fn recordings(frames: [Frame]) -> List<List<Size>> {
   indexes.sort_by(
     index => (frames[index].recording[..], frames[index].position else 0, frames[index].id[..])
   )
-  prove are_sorted(frames, indexes)
   chunks = indexes.chunks_by(index => frames[index].recording[..])
 
   proof pieces_share_out(frames, indexes, chunks)

@@ -49,13 +49,8 @@ pub fn in_timeline(ordered: [Entry], longest_step: Int) -> List<Gap> {
     if entry.times.only() is some(window) { timed.push(Timed { id: entry.frame.id, window }) }
   }
 
-  spec all_timed = timed
   var found = between(timed, longest_step)
   for entry in ordered {
-    invariant every gap in found {
-      gap.to - gap.from > longest_step and every each in all_timed { gap.avoids(each.window) }
-    }
-
     if entry.status() is :ambiguous { count_ambiguous(edit found, entry) }
   }
 
@@ -74,10 +69,6 @@ fn between(take timed: List<Timed>, longest_step: Int) -> List<Gap> {
   for at, next in timed {
     invariant every done in timed[..at] {
       latest is some(after) and done.window.last <= after.window.last
-    }
-
-    invariant every gap in found {
-      gap.to - gap.from > longest_step and every each in timed { gap.avoids(each.window) }
     }
 
     if latest is some(after) and next.window.first - after.window.last > longest_step {

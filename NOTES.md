@@ -13,6 +13,18 @@
 - **When does a counter tick?** We take it that all counters are divided down from one clock, so
   their ticks are evenly spaced from time zero, even after a reset. A counter that ticks at other
   instants needs one more tick of jitter.
+- **Which counters can reset together?** We allow for all of them at one instant, and otherwise take
+  the fewest that explain two neighbors. If just some can reset together, one that was about to wrap
+  is missed, and later times are off by up to the variation in `frame_step`. Allowing for that would
+  widen the times after many an ordinary reset.
+- **Can a recording's first or last stamp be damaged?** We believe it if a reset explains it, as it
+  often does for a reading of zero. A damaged one then lists a false reset, and can leave other
+  recordings unplaced or wrong. Setting it aside would hide a real reset there instead.
+- **Should a reset be guessed from frames that fit no time?** If neither neighbors nor known frames
+  show one, we list none and leave those frames unplaced, as damage or a wrong setup looks the same.
+  The alternative is to solve them without one counter, which would often be ambiguous.
+- **May one reset be listed twice?** If its neighbors give it no time and the timeline shows it too,
+  we list both, as they may be two resets. So does each recording that was running at the time.
 
 ## Rules that must always hold
 1. Every time that a frame is given reproduces all of its counters, within the permitted jitter.
@@ -23,7 +35,8 @@
 5. The order in which frames were played back makes no difference to the report.
 
 Rules 2 and 4 assume that the setup is right, and that the data shows each damaged stamp. Rule 2
-also assumes that it shows each reset. README.md says which of those it can't show.
+also assumes that it shows each reset, and that none is placed by a chance fit. README.md says where
+those fail.
 
 ## Other rules
 - Any mistake in the input, such as a repeated frame id or a reading that's too large, refuses the
@@ -38,6 +51,10 @@ also assumes that it shows each reset. README.md says which of those it can't sh
   tie, the report lists them all.
 - After a reset, the other counters carry the time across, and the new phase is learned from that.
   Times are then only as close as those counters allow, until a known frame fixes the phase.
+- If every counter may have been zeroed at one instant, only `frame_step` carries the time across.
+  The reset still names just the counters that must have reset.
+- A reset that neighbors show can be placed between known frames that agree, if it's small enough
+  that both sides fit them.
 - If a recording has a break, or a frame with no solution, then only the parts of it that have a
   known frame are trusted.
 - If a reset between neighbors can't be placed, or several can't be pinned down, then only times

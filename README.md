@@ -9,7 +9,7 @@ frame's neighbors, and prints a timeline, the gaps, and the places where a count
     out/unwrap --json demo/setup.json demo/frames.csv
 
 [demo/report.txt](demo/report.txt) is what the demo prints. The exit code is 0 once a report is
-written, 2 if the input can't be read or used, and 3 if output was lost.
+written, 2 if the input can't be read or used, and 3 if output was lost, or 141 to a closed pipe.
 
 ## Input
 **The setup** is JSON, as in [demo/setup.json](demo/setup.json). Times are in seconds from any zero
@@ -42,17 +42,25 @@ Each possible time is a window, printed as its middle and a margin. Each frame h
 | ambiguous | It has two or more, which are all listed. |
 | unplaced | No time reproduces its counters, or its stamp looks damaged. |
 
-- **Gaps** are where two frames that follow each other in the timeline are more than a step apart.
+- **Gaps** are times between frames that are longer than a step, and that no frame of the timeline
+  can be in.
 - **Missing positions** weren't played back, though positions on both sides were.
 - **Resets** name a counter, and the two frames between which it must have reset. Neighbors with
   positions can show one by themselves. Others show where no one phase fits a stretch of the
-  timeline, as between known frames that disagree.
+  timeline, as between known frames that disagree. A reset has a time only if both of its frames
+  are known or solved.
 - **Breaks** are neighbors whose times aren't an allowed step apart.
 
 ## What the data can't show
-**A reset** that nothing shows can make later times wrong. That happens if it falls between recordings
-with no known frame on one side, or moves its counter by less than the others can measure. Known
-frames near both ends of the search are the best guard.
+**A reset** that neighbors don't show isn't listed unless known frames do. The frames beyond it are
+then unplaced, or fit by chance at a wrong time with no flag. Neighbors don't show one that falls
+between recordings or in a recording with no positions, or that moves its counter by less than the
+others can measure. Known frames make up for the first two, if there's one on each side and the
+counter resets only once between them. So have them near both ends of the search, and often.
+
+**A reset that is listed** can still be placed by a chance fit, which gives wrong times with no flag.
+That takes a counter whose new phase is close to one that it has at another time, so it's likelier
+with several resets, and with counters that wrap after only a few ticks.
 
 **A damaged stamp** is only set aside if it disagrees with both of its neighbors. One that's close
 enough to agree with either can mislead, with no flag:
@@ -64,11 +72,13 @@ enough to agree with either can mislead, with no flag:
 
 In 900 simulated missions with one flipped bit each, 7 listed such a reset, and 3 gave a sound frame
 a wrong time with no flag. At either end of a recording, even a badly damaged stamp can pass for a
-reset, and those limits don't apply. A known frame's stamp is always believed, so check those.
+reset, and those limits don't apply: other recordings can then be unplaced or wrong too. A known frame's stamp is always believed, so check those.
 
 ## Speed
 A million frames take about 10 s and 800 MB. Time and memory also grow with how often the slowest
-counter wraps within `search`, so keep that to millions at most.
+counter wraps within `search`, so keep that to millions at most. Resets with no known frame between
+them are placed one at a time, which is slow if there are many: one recording of 20,000 frames takes
+3 s with 200 of them, and 16 s with 400.
 
 ## What's proved
 The proofs begin with the input as it was read, and cover every run that ends. They don't rule out a
@@ -90,6 +100,8 @@ or break is listed.
 - A frame is only set aside if it isn't known, and it can't be a steady step from some other frame
   of its recording. Choosing which of the two is at fault is only tested.
 - A frame that has two separate possible times is marked ambiguous.
+- A gap is longer than a step, and no frame of the timeline can lie within it. That every gap is
+  listed is only tested.
 - A reset is only listed between two frames of a recording that no steady step explains, or over a
   time in which no one phase of its counter fits the known and solved frames' windows. That takes
   those stamps and windows as right. That every reset which shows is listed, and which counters
@@ -107,7 +119,7 @@ or break is listed.
 - The true times of a mission that has resets or damage, and which frames are doubted.
 - That the order of playback makes no difference, and the order of the timeline.
 - That neighbors rule out every time that they can.
-- Gaps, missing positions and breaks, and how those and resets are printed.
+- Missing positions, breaks and a reset's time, and how those, gaps and resets are printed.
 
 The tests compare the solver with a model that tries every microsecond of small worlds, read the
 text and the JSON back, and check simulated missions with resets or damage against their true times,

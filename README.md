@@ -58,9 +58,9 @@ between recordings or in a recording with no positions, or that moves its counte
 others can measure. Known frames make up for the first two, if there's one on each side and the
 counter resets only once between them. So have them near both ends of the search, and often.
 
-**A reset that is listed** can still be placed by a chance fit, which gives wrong times with no flag.
-That takes a counter whose new phase is close to one that it has at another time, so it's likelier
-with several resets, and with counters that wrap after only a few ticks.
+**A reset that is listed** can still be placed by a chance fit, which gives wrong times with no
+flag. That takes a counter whose new phase is close to one that it has at another time, so it's
+likelier with several resets, and with counters that wrap after only a few ticks.
 
 **A damaged stamp** is only set aside if it disagrees with both of its neighbors. One that's close
 enough to agree with either can mislead, with no flag:

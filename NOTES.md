@@ -1,30 +1,9 @@
 # Notes
 
 ## Open questions about the spec
-- **What are a frame's neighbors, if frames come back out of order?** We take it that each frame
-  names its recording, and may give its position in it. With positions, the neighbors are the frames
-  just before and after. Without them, they're all of the recording's other frames.
-- **Does the team supply more than rates, jitter and known times?** Counters repeat forever, so we
-  also ask for the period to search. Neighbors say little without a bound on how far apart they
-  are, so we ask for that too.
-- **Are the known frames' counters exact?** We take their times as exact, and their counters as
-  jittery like any other's. So they only fix a counter's phase within a range, and a time
-  "reproduces" a reading if some phase in that range does.
-- **When does a counter tick?** We take it that all counters are divided down from one clock, so
-  their ticks are evenly spaced from time zero, even after a reset. A counter that ticks at other
-  instants needs one more tick of jitter.
-- **Which counters can reset together?** We allow for all of them at one instant, and otherwise take
-  the fewest that explain two neighbors. If just some can reset together, one that was about to wrap
-  is missed, and later times are off by up to the variation in `frame_step`. Allowing for that would
-  widen the times after many an ordinary reset.
 - **Can a recording's first or last stamp be damaged?** We believe it if a reset explains it, as it
   often does for a reading of zero. A damaged one then lists a false reset, and can leave other
   recordings unplaced or wrong. Setting it aside would hide a real reset there instead.
-- **Should a reset be guessed from frames that fit no time?** If neither neighbors nor known frames
-  show one, we list none and leave those frames unplaced, as damage or a wrong setup looks the same.
-  The alternative is to solve them without one counter, which would often be ambiguous.
-- **May one reset be listed twice?** If its neighbors give it no time and the timeline shows it too,
-  we list both, as they may be two resets. So does each recording that was running at the time.
 
 ## Rules that must always hold
 1. Every time that a frame is given reproduces all of its counters, within the permitted jitter.
@@ -42,13 +21,19 @@ those fail.
 - Any mistake in the input, such as a repeated frame id or a reading that's too large, refuses the
   whole run. So do known frames that disagree in a way that no reset explains.
 - Other CSV columns are ignored, but an unknown field in the setup is refused.
+- With positions, a frame's neighbors are the frames just before and after it in its recording.
+  Without them, they're all of the recording's other frames.
+- A known frame's time is exact, but its readings are as jittery as any other's. So known frames
+  only fix a counter's phase within a range, and a time reproduces a reading if some phase in that
+  range does.
+- A counter's ticks are evenly spaced from time zero, even after a reset.
 - Two frames at one position of a recording are the same moment played back twice.
 - Each missing position allows one more `frame_step`.
 - A frame's stamp counts as damaged if it agrees with neither neighbor and they agree with each
   other. At either end of a recording, it counts as a reset instead if one would explain it. A
   known frame never counts as damaged.
-- Two neighbors are explained by the fewest counters that would have to reset. If several choices
-  tie, the report lists them all.
+- We expect one counter to reset, or all of them together. Two neighbors are explained by the fewest
+  counters that would have to reset. If several choices tie, the report lists them all.
 - After a reset, the other counters carry the time across, and the new phase is learned from that.
   Times are then only as close as those counters allow, until a known frame fixes the phase.
 - If every counter may have been zeroed at one instant, only `frame_step` carries the time across.
@@ -60,6 +45,7 @@ those fail.
 - If a reset between neighbors can't be placed, or several can't be pinned down, then only times
   between known frames that agree are trusted. The same goes if there are over 1,000 such resets,
   which usually means a wrong rate or jitter.
+- No reset is guessed from frames that fit no time. They're left unplaced.
 - A reset that only the timeline shows is reported if it still shows without the two frames that
   bound it, so that one damaged stamp can't make one. Known frames are never left out.
 - Doubtful and ambiguous frames are no evidence of where a reset was. An ambiguous frame doesn't

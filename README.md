@@ -48,7 +48,8 @@ Each possible time is a window, printed as its middle and a margin. Each frame h
 - **Resets** name a counter, and the two frames between which it must have reset. Neighbors with
   positions can show one by themselves. Others show where no one phase fits a stretch of the
   timeline, as between known frames that disagree. A reset has a time only if both of its frames
-  are known or solved.
+  are known or solved. One reset may be listed twice: by its neighbors and by the timeline, if the
+  neighbors give it no time, or by each recording that was running when it happened.
 - **Breaks** are neighbors whose times aren't an allowed step apart.
 
 ## What the data can't show
@@ -61,6 +62,10 @@ counter resets only once between them. So have them near both ends of the search
 **A reset that is listed** can still be placed by a chance fit, which gives wrong times with no
 flag. That takes a counter whose new phase is close to one that it has at another time, so it's
 likelier with several resets, and with counters that wrap after only a few ticks.
+
+**Counters that reset together** are allowed for if it's all of them. If it's just some, one that
+was about to wrap can seem to have run on. Later times can then be a little off, with no flag, by up
+to as much as `frame_step` varies.
 
 **A damaged stamp** is only set aside if it disagrees with both of its neighbors. One that's close
 enough to agree with either can mislead, with no flag:

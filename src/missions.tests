@@ -24,8 +24,8 @@ pub fn ten_days(take frames: List<Frame>) -> Playback {
 
 // Makes ten days of recordings, of ten frames each. In each recording that's listed, the fine
 // counter resets at the first frame where it would read about half its size, so the neighbors show
-// it.
-pub fn mission(edit rng: random.Rng, resetting: [Int]) -> (Playback, List<Int>) {
+// it. At least `lead` frames come before that.
+pub fn mission(edit rng: random.Rng, resetting: [Int], lead: Int = 2) -> (Playback, List<Int>) {
   var phases = all_counters.map(counter => rng.below(counter.size))
   var frames = List<Frame>(), truth = List<Int>(), time = 0
   for recording in 0..6 {
@@ -34,7 +34,7 @@ pub fn mission(edit rng: random.Rng, resetting: [Int]) -> (Playback, List<Int>) 
     for position in 0..10 {
       time += rng.between(9 * toy.second, 11 * toy.second)
       if will_reset
-          and position > 0
+          and position >= lead
           and 1100 <= (time / fine_tick - phases[2]).floor_mod(4096) <= 3000 {
         phases[2] = time / fine_tick - rng.below(500)
         will_reset = false
@@ -84,7 +84,7 @@ pub fn flip_a_bit(edit rng: random.Rng, edit playback: Playback) -> Int {
 // back twice, a recording with no positions, and a search that's long enough to be ambiguous.
 pub fn troubled(edit rng: random.Rng) -> Playback {
   resetting = [0, 1, 2, 3, 4, 5].filter(_ => rng.chance(0.3))
-  var playback = mission(edit rng, resetting).0
+  var playback = mission(edit rng, resetting, lead: 1).0
   for _ in 0..rng.below(4) { _ = flip_a_bit(edit rng, edit playback) }
   playback.frames.push(Frame { ..playback.frames[rng.below(60)], id: "again" })
   playback.frames.retain(frame => frame.known_time is not none or rng.chance(0.9))

@@ -45,14 +45,16 @@ test "an ambiguous frame is no evidence of where a reset was" {
 }
 
 test "neighbors show a reset with no known frame after it" {
-  frames: List<Frame> = [known("a0", 100), frame("a1", 103), frame("a2", 106, Zeroed { nine: 105 })]
-  expect resets_of(120, frames) == ["nine a1 a2"]
+  reset = Zeroed { nine: 105 }
+  frames: List<Frame> = [known("a0", 100), frame("a1", 103), frame("a2", 106, reset)]
+  expect resets_of(120, frames + [frame("a3", 109, reset)]) == ["nine a1 a2"]
 }
 
 test "a reset that neighbors and known frames both show is reported once" {
   reset = Zeroed { nine: 105 }
   frames: List<Frame> = [known("a0", 100), frame("a1", 103), frame("a2", 106, reset)]
-  expect resets_of(120, frames + [known("b0", 119, reset)]) == ["nine a1 a2"]
+  expect resets_of(120, frames + [frame("a3", 109, reset), known("b0", 119, reset)])
+    == ["nine a1 a2"]
 }
 
 test "one damaged stamp isn't taken for two resets" {

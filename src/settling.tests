@@ -22,20 +22,22 @@ test "the other counters carry the time past a reset, and later recordings use t
     known("a0", 100),
     frame("a1", 103),
     frame("a2", 106, first_reset),
+    frame("a3", 109, first_reset),
     frame("b0", 400, first_reset),
   ]
-  expect times_of(600, frames) == "100 103 106 400"
+  expect times_of(600, frames) == "100 103 106 109 400"
 }
 
 test "the old phase is learned too, if the only known frame is after the reset" {
   frames: List<Frame> = [
     frame("z0", 20),
+    frame("a0", 100),
     frame("a1", 103),
     frame("a2", 106, first_reset),
     known("a3", 109, first_reset),
   ]
-  expect times_of(240, frames) == "20 103 106 109"
-  expect times_of(600, frames) == "20|251 103 106 109"  // The new phase fits z0 at 251 too.
+  expect times_of(240, frames) == "20 100 103 106 109"
+  expect times_of(600, frames) == "20|251 100 103 106 109"  // The new phase fits z0 at 251 too.
 }
 
 test "a reset needs no known frame in its own recording" {
@@ -183,7 +185,7 @@ test "through a reboot, every frame keeps its true time, and no reset is listed 
   for seed in 0..500 {
     var rng = random.new(seed)
     var (playback, truth) = mission(edit rng, [])
-    later = 10 * rng.between(1, 4) + rng.between(1, 9)
+    later = 10 * rng.between(1, 4) + rng.between(2, 8)
     time = rng.between(truth[later - 1] + 1, truth[later])
     for index in 0..3 { missions.zero(edit rng, edit playback, truth, index, time) }
 

@@ -115,3 +115,315 @@ test "a reader that goes away ends the tool with 141" with scenarios {
     expect process.wait_for_exit(1m) == 141
   })
 }
+
+// Runs the tool on these rows of frames, of which `known` gives some ids and their seconds.
+fn expect_report(arguments: Str, known: [(Str, Int)], rows: Str, stdout: Str) {
+  known_frames = known.map(((id, time)) => "\{\"frame\": \"{id}\", \"time\": {time}}").join(", ")
+  orbiter = """
+    \{
+      "search": \{"from": 0, "to": 15000},
+      "frame_step": \{"min": 9, "max": 11},
+      "counters": [
+        \{"name": "coarse", "size": 256, "rate": 1, "per_seconds": 60, "jitter": 0},
+        \{"name": "medium", "size": 1024, "rate": 1, "jitter": 1},
+        \{"name": "fine", "size": 1024, "rate": 16, "jitter": 1}
+      ],
+      "known": [{known_frames}]
+    }
+    """
+  with_tool(() => {
+    write_file("setup", orbiter)
+    write_file("frames", "frame,recording,position,coarse,medium,fine\n{rows}\n")
+    expect run_command(arguments) == CommandResult { stdout }
+  })
+}
+
+test "a recording that ends in a frame of zeros makes no reset" with scenarios {
+  rows = """
+    a0,a,0,20,176,768
+    a1,a,1,20,186,928
+    a2,a,2,20,196,64
+    a3,a,3,0,0,0
+    b0,b,0,83,904,128
+    b1,b,1,83,914,288
+    b2,b,2,83,924,448
+    """
+  stdout = """
+    7 frames: 1 known, 5 solved, 0 doubtful, 0 ambiguous, 1 unplaced. Times are in seconds.
+
+    Timeline
+           time       +/-  frame  recording  position  status
+    1200.000000  0.000000  a0     a                 0  known
+    1210.031250  0.156250  a1     a                 1  solved
+    1220.031250  0.156250  a2     a                 2  solved
+    5000.031250  0.156250  b0     b                 0  solved
+    5010.031250  0.156250  b1     b                 1  solved
+    5020.031250  0.156250  b2     b                 2  solved
+
+    Ambiguous: none
+
+    Unplaced
+    frame  recording  position  status
+    a3     a                 3  unplaced: its stamp is damaged, or a counter reset beside it
+
+    Gaps
+           from           to       length  after  before
+    1220.187499  4999.875000  3779.687501  a2     b0
+
+    Missing positions: none
+
+    Resets: none
+
+    Breaks: none
+
+    """
+  expect_report("setup frames", [("a0", 1200)], rows, stdout)
+}
+
+test "the JSON says that an end frame may be damaged or beside a reset" with scenarios {
+  rows = """
+    a0,a,0,20,176,768
+    a1,a,1,20,186,928
+    a2,a,2,20,196,64
+    a3,a,3,20,0,224
+    b0,b,0,83,904,128
+    b1,b,1,83,914,288
+    b2,b,2,83,924,448
+    """
+  stdout = [
+    `{"timeline":[{"frame":"a0","recording":"a","position":0,"status":"known",`,
+    `"times":[{"time":1200.000000,"earliest":1200.000000,"latest":1200.000000}]},`,
+    `{"frame":"a1","recording":"a","position":1,"status":"solved",`,
+    `"times":[{"time":1210.031250,"earliest":1209.875000,"latest":1210.187499}]},`,
+    `{"frame":"a2","recording":"a","position":2,"status":"solved",`,
+    `"times":[{"time":1220.031250,"earliest":1219.875000,"latest":1220.187499}]},`,
+    `{"frame":"b0","recording":"b","position":0,"status":"solved",`,
+    `"times":[{"time":5000.031250,"earliest":4999.875000,"latest":5000.187499}]},`,
+    `{"frame":"b1","recording":"b","position":1,"status":"solved",`,
+    `"times":[{"time":5010.031250,"earliest":5009.875000,"latest":5010.187499}]},`,
+    `{"frame":"b2","recording":"b","position":2,"status":"solved",`,
+    `"times":[{"time":5020.031250,"earliest":5019.875000,"latest":5020.187499}]}],`,
+    `"ambiguous":[],"unplaced":[{"frame":"a3","recording":"a","position":3,`,
+    `"status":"unplaced","concern":"stray_or_reset","times":[]}],`,
+    `"gaps":[{"after":"a2","before":"b0","from":1220.187499,"to":4999.875000,"ambiguous_frames":0}],`,
+    `"missing":[],"resets":[],"breaks":[]}`,
+    "\n",
+  ].join("")
+  expect_report("--json setup frames", [("a0", 1200)], rows, stdout)
+}
+
+test "a first frame is set aside even if a reset would explain it" with scenarios {
+  rows = """
+    b0,b,0,8,500,832
+    b1,b,1,8,510,992
+    b2,b,2,8,520,128
+    a0,a,0,34,700,944
+    a1,a,1,34,5,80
+    a2,a,2,34,15,240
+    a3,a,3,34,25,400
+    """
+  stdout = """
+    7 frames: 1 known, 5 solved, 0 doubtful, 0 ambiguous, 1 unplaced. Times are in seconds.
+
+    Timeline
+           time       +/-  frame  recording  position  status
+     500.031250  0.156250  b0     b                 0  solved
+     510.031250  0.156250  b1     b                 1  solved
+     520.031250  0.156250  b2     b                 2  solved
+    2053.031250  0.156250  a1     a                 1  solved
+    2063.000000  0.000000  a2     a                 2  known
+    2073.031250  0.156250  a3     a                 3  solved
+
+    Ambiguous: none
+
+    Unplaced
+    frame  recording  position  status
+    a0     a                 0  unplaced: its stamp is damaged, or a counter reset beside it
+
+    Gaps
+          from           to       length  after  before
+    520.187499  2052.875000  1532.687501  b2     a1
+
+    Missing positions: none
+
+    Resets: none
+
+    Breaks: none
+
+    """
+  expect_report("setup frames", [("a2", 2063)], rows, stdout)
+}
+
+test "a real reset beside an end frame is listed where the timeline shows it" with scenarios {
+  rows = """
+    a0,a,0,20,176,768
+    a1,a,1,20,186,928
+    a2,a,2,20,196,64
+    a3,a,3,20,5,224
+    b0,b,0,83,703,128
+    b1,b,1,83,713,288
+    b2,b,2,83,723,448
+    """
+  stdout = """
+    7 frames: 2 known, 4 solved, 0 doubtful, 0 ambiguous, 1 unplaced. Times are in seconds.
+
+    Timeline
+           time       +/-  frame  recording  position  status
+    1200.000000  0.000000  a0     a                 0  known
+    1210.031250  0.156250  a1     a                 1  solved
+    1220.031250  0.156250  a2     a                 2  solved
+    5000.031250  0.156250  b0     b                 0  solved
+    5010.031250  0.156250  b1     b                 1  solved
+    5020.000000  0.000000  b2     b                 2  known
+
+    Ambiguous: none
+
+    Unplaced
+    frame  recording  position  status
+    a3     a                 3  unplaced: its stamp is damaged, or a counter reset beside it
+
+    Gaps
+           from           to       length  after  before
+    1220.187499  4999.875000  3779.687501  a2     b0
+
+    Missing positions: none
+
+    Resets
+           from           to  counter  after  before
+    1219.875000  5000.187499  medium   a2     b0
+
+    Breaks: none
+
+    """
+  expect_report("setup frames", [("a0", 1200), ("b2", 5020)], rows, stdout)
+}
+
+test "a reset with two agreeing frames on each side sets nothing aside" with scenarios {
+  rows = """
+    a0,a,0,20,176,768
+    a1,a,1,20,186,928
+    a2,a,2,20,196,64
+    a3,a,3,20,5,224
+    a4,a,4,20,15,384
+    b0,b,0,83,703,128
+    b1,b,1,83,713,288
+    b2,b,2,83,723,448
+    """
+  stdout = """
+    8 frames: 1 known, 7 solved, 0 doubtful, 0 ambiguous, 0 unplaced. Times are in seconds.
+
+    Timeline
+           time       +/-  frame  recording  position  status
+    1200.000000  0.000000  a0     a                 0  known
+    1210.031250  0.156250  a1     a                 1  solved
+    1220.031250  0.156250  a2     a                 2  solved
+    1230.031250  0.156250  a3     a                 3  solved
+    1240.031250  0.156250  a4     a                 4  solved
+    5000.031250  0.156250  b0     b                 0  solved
+    5010.031250  0.156250  b1     b                 1  solved
+    5020.031250  0.156250  b2     b                 2  solved
+
+    Ambiguous: none
+
+    Unplaced: none
+
+    Gaps
+           from           to       length  after  before
+    1240.187499  4999.875000  3759.687501  a4     b0
+
+    Missing positions: none
+
+    Resets
+           from           to  counter  after  before
+    1219.875000  1230.187499  medium   a2     a3
+
+    Breaks: none
+
+    """
+  expect_report("setup frames", [("a0", 1200)], rows, stdout)
+}
+
+test "a known end frame is believed, and shows a reset" with scenarios {
+  rows = """
+    a0,a,0,20,176,768
+    a1,a,1,20,186,928
+    a2,a,2,20,196,64
+    a3,a,3,20,5,224
+    b0,b,0,83,703,128
+    b1,b,1,83,713,288
+    b2,b,2,83,723,448
+    """
+  stdout = """
+    7 frames: 2 known, 5 solved, 0 doubtful, 0 ambiguous, 0 unplaced. Times are in seconds.
+
+    Timeline
+           time       +/-  frame  recording  position  status
+    1200.000000  0.000000  a0     a                 0  known
+    1210.031250  0.156250  a1     a                 1  solved
+    1220.031250  0.156250  a2     a                 2  solved
+    1230.000000  0.000000  a3     a                 3  known
+    5000.031250  0.156250  b0     b                 0  solved
+    5010.031250  0.156250  b1     b                 1  solved
+    5020.031250  0.156250  b2     b                 2  solved
+
+    Ambiguous: none
+
+    Unplaced: none
+
+    Gaps
+           from           to       length  after  before
+    1230.000000  4999.875000  3769.875000  a3     b0
+
+    Missing positions: none
+
+    Resets
+           from           to  counter  after  before
+    1219.875000  1230.000000  medium   a2     a3
+
+    Breaks: none
+
+    """
+  expect_report("setup frames", [("a0", 1200), ("a3", 1230)], rows, stdout)
+}
+
+test "an end frame that no reset explains is just said to disagree" with scenarios {
+  rows = """
+    a0,a,0,20,176,768
+    a1,a,1,20,186,928
+    a2,a,2,20,196,64
+    a3,a,3,20,700,224
+    b0,b,0,83,904,128
+    b1,b,1,83,914,288
+    b2,b,2,83,924,448
+    """
+  stdout = """
+    7 frames: 1 known, 5 solved, 0 doubtful, 0 ambiguous, 1 unplaced. Times are in seconds.
+
+    Timeline
+           time       +/-  frame  recording  position  status
+    1200.000000  0.000000  a0     a                 0  known
+    1210.031250  0.156250  a1     a                 1  solved
+    1220.031250  0.156250  a2     a                 2  solved
+    5000.031250  0.156250  b0     b                 0  solved
+    5010.031250  0.156250  b1     b                 1  solved
+    5020.031250  0.156250  b2     b                 2  solved
+
+    Ambiguous: none
+
+    Unplaced
+    frame  recording  position  status
+    a3     a                 3  unplaced: its stamp disagrees with its neighbors, which agree with each other
+
+    Gaps
+           from           to       length  after  before
+    1220.187499  4999.875000  3779.687501  a2     b0
+
+    Missing positions: none
+
+    Resets: none
+
+    Breaks: none
+
+    """
+  expect_report("setup frames", [("a0", 1200)], rows, stdout)
+}

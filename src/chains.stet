@@ -111,6 +111,39 @@ pub spec fn Chain.jumps_are_forced(self, playback: Playback) -> Bool {
   }
 }
 
+// True if these are two different frames of one recording.
+pub spec fn are_mates(a: Frame, b: Frame) -> Bool { a.recording == b.recording and a.id != b.id }
+
+pub spec fn is_first_or_last(frames: [Frame], end: Frame) -> Bool {
+  is_first = every other in frames {
+    if are_mates(end, other) { (end.position else 0) < (other.position else 0) }
+  }
+
+  is_first or every other in frames {
+    if are_mates(end, other) { (other.position else 0) < (end.position else 0) }
+  }
+}
+
+// True if the frame's recording has at least two others, and none of those disagree.
+pub spec fn rest_agree(playback: Playback, frame: Frame) -> Bool {
+  has_two = any a in playback.frames {
+    any b in playback.frames { are_mates(frame, a) and are_mates(frame, b) and a.id != b.id }
+  }
+
+  has_two and every a in playback.frames {
+    every b in playback.frames {
+      if are_mates(frame, a) and are_mates(frame, b) { not links.disagree(playback, a, b) }
+    }
+  }
+}
+
+// True if the frame isn't known, and is at an end of a recording that's otherwise sound.
+pub spec fn is_loose_end(playback: Playback, frame: Frame) -> Bool {
+  frame.known_time is none
+    and is_first_or_last(playback.frames, frame)
+    and rest_agree(playback, frame)
+}
+
 // True if the frame isn't known, and disagrees with another frame of its recording.
 pub spec fn is_suspect(playback: Playback, frame: Frame) -> Bool {
   frame.known_time is none and any other in playback.frames {

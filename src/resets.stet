@@ -21,11 +21,14 @@ pub data Reset {
 }
 
 // True if the frames that it names are of one recording, and no step between them reproduces both
-// of their stamps, whatever the phases are.
+// of their stamps, whatever the phases are. A loose end is no evidence, as it may just be damaged.
 pub spec fn Reset.is_forced_by_neighbors(self, playback: Playback) -> Bool {
   any earlier in playback.frames {
     earlier.id == @after and any later in playback.frames {
-      later.id == @before and links.disagree(playback, earlier, later)
+      later.id == @before
+        and links.disagree(playback, earlier, later)
+        and not chains.is_loose_end(playback, earlier)
+        and not chains.is_loose_end(playback, later)
     }
   }
 }

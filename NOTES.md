@@ -1,18 +1,18 @@
 # Notes
 
-## Open questions about the spec
-- **Can a recording's first or last stamp be damaged?** We believe it if a reset explains it, as it
-  often does for a reading of zero. A damaged one then lists a false reset, and can leave other
-  recordings unplaced or wrong. Setting it aside would hide a real reset there instead.
-
 ## Rules that must always hold
 1. Every time that a frame is given reproduces all of its counters, within the permitted jitter.
 2. A frame's true time is never thrown away. A frame with two possible times is marked ambiguous,
    and keeps both.
-3. Every input frame appears exactly once in the report.
+3. Every input frame appears exactly once in the report. One that's set aside has the reason.
 4. A reset is reported only where the counter can't have run steadily.
 5. The order in which frames were played back makes no difference to the report.
+6. In a recording of three or more frames that's otherwise sound, an end frame that isn't known
+   never makes a reset by disagreeing with its neighbor.
+7. When an end frame is set aside, every other frame has the times and status that it would have had
+   if that frame had not been played back.
 
+Rule 2 has an exception, which the owner accepts: an end frame beside a real reset may be set aside.
 Rules 2 and 4 assume that the setup is right, and that the data shows each damaged stamp. Rule 2
 also assumes that it shows each reset, and that none is placed by a chance fit. README.md says where
 those fail.
@@ -30,8 +30,9 @@ those fail.
 - Two frames at one position of a recording are the same moment played back twice.
 - Each missing position allows one more `frame_step`.
 - A frame's stamp counts as damaged if it agrees with neither neighbor and they agree with each
-  other. At either end of a recording, it counts as a reset instead if one would explain it. A
-  known frame never counts as damaged.
+  other. A known frame never counts as damaged.
+- README.md gives the rule for a recording's first and last frames. For the last, "the next frame
+  in" is the nearest one that wasn't itself set aside.
 - We expect one counter to reset, or all of them together. Two neighbors are explained by the fewest
   counters that would have to reset. If several choices tie, the report lists them all.
 - After a reset, the other counters carry the time across, and the new phase is learned from that.

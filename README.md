@@ -40,7 +40,7 @@ Each possible time is a window, printed as its middle and a margin. Each frame h
 | solved | It has one possible time. |
 | doubtful | It has one, but its recording doesn't fit together, or a reset couldn't be placed. |
 | ambiguous | It has two or more, which are all listed. |
-| unplaced | No time reproduces its counters, or its stamp looks damaged. |
+| unplaced | No time reproduces its counters, or it's set aside because its stamp looks damaged. |
 
 - **Gaps** are times between frames that are longer than a step, and that no frame of the timeline
   can be in.
@@ -67,17 +67,28 @@ likelier with several resets, and with counters that wrap after only a few ticks
 was about to wrap can seem to have run on. Later times can then be a little off, with no flag, by up
 to as much as `frame_step` varies.
 
-**A damaged stamp** is only set aside if it disagrees with both of its neighbors. One that's close
-enough to agree with either can mislead, with no flag:
+**At either end of a recording,** damage can't be told from a reset. So in a recording with positions
+and three or more frames, a first or last frame that isn't known is set aside if it disagrees with
+its neighbor, and that neighbor agrees with the next frame in. If a reset would explain it, its
+status says "its stamp is damaged, or a counter reset beside it", which is `stray_or_reset` in the
+JSON.
+- If it really was a reset, that sound frame loses its time. The reset is then like one between
+  recordings: unless known frames show it, the frames beyond it are unplaced, or wrong with no flag.
+- In a recording of two frames, one damaged stamp can still pass for a reset, and leave other
+  recordings unplaced or wrong. So can an end stamp that has more damage just inside it, or that
+  was played back twice.
+
+**A damaged stamp** elsewhere is only set aside if it disagrees with both of its neighbors. One
+that's close enough to agree with a neighbor can mislead, with no flag:
 - It can pass for a sound stamp. Its own time may then be wrong, and it may trim a neighbor's window
   so that it just misses the true time.
 - It can pass for a reset, if that counter was near zero. The reset is then listed, and the frames
   beyond it can be off by about as much as `frame_step` varies.
 - It can have a sound neighbor set aside in its place.
 
-In 900 simulated missions with one flipped bit each, 7 listed such a reset, and 3 gave a sound frame
-a wrong time with no flag. At either end of a recording, even a badly damaged stamp can pass for a
-reset, and those limits don't apply: other recordings can then be unplaced or wrong too. A known frame's stamp is always believed, so check those.
+In 900 simulated missions with one flipped bit each, away from the ends of its recording, 7 listed
+such a reset, and 3 gave a sound frame a wrong time with no flag. A known frame's stamp is always
+believed, so check those.
 
 ## Speed
 A million frames take about 10 s and 800 MB. Time and memory also grow with how often the slowest
@@ -111,6 +122,9 @@ or break is listed.
   time in which no one phase of its counter fits the known and solved frames' windows. That takes
   those stamps and windows as right. That every reset which shows is listed, and which counters
   are named between neighbors, is only tested.
+- No reset between neighbors rests on a first or last frame that isn't known, if its recording has
+  two or more other frames, and they all agree. That leaves out an end frame that shares its
+  position with another.
 
 **In what's printed:**
 - The JSON text reads back with each entry once, with its id, its status and all of its windows.
@@ -122,6 +136,8 @@ or break is listed.
 ## What's only tested
 - Turning the files into frames and counters, and the command itself.
 - The true times of a mission that has resets or damage, and which frames are doubted.
+- Which end frames are set aside, the reason that's given, and that the other frames then fare as if
+  that one hadn't been played back.
 - That the order of playback makes no difference, and the order of the timeline.
 - That neighbors rule out every time that they can.
 - Missing positions, breaks and a reset's time, and how those, gaps and resets are printed.

@@ -8,10 +8,12 @@ import ./timings { Timing }
 part proofs/chains
 
 // A recording's frames in order of position. Frames are given by their indexes in the playback.
-pub data Chain {
-  members: List<Size> = [],
-  jumps: List<Jump> = [],
-  strays: List<Size> = [],  // left out of `members`, because their stamps seem to be damaged
+pub data Chain { members: List<Size> = [], jumps: List<Jump> = [], strays: List<Stray> = [] }
+
+// A frame that's left out of its chain's members, because its stamp seems to be damaged.
+pub data Stray {
+  index: Size,
+  may_be_reset: Bool,  // it's at an end, and a reset beside it would explain its stamp too
 }
 
 // A place where a counter must have reset, just before the member at `at`.
@@ -55,6 +57,7 @@ pub fn recordings(frames: [Frame]) -> List<List<Size>> {
   }
 
   claim are_apart(result)
+  claim have_distinct_names(frames, result)
 
   var indexes = List.filled_by(frames.size, index => Size(index))
   indexes.sort_by(
@@ -63,6 +66,7 @@ pub fn recordings(frames: [Frame]) -> List<List<Size>> {
   chunks = indexes.chunks_by(index => frames[index].recording[..])
 
   proof pieces_share_out(frames, indexes, chunks)
+  proof runs_differ(frames, indexes, chunks)
   copies = chunks.map(chunk => copy chunk)
   prove identical(copies, chunks)
   copies
@@ -74,7 +78,7 @@ pub spec fn have_no_jumps(all_chains: [Chain]) -> Bool {
 
 pub spec fn is_set_aside(all_chains: [Chain], index: Int) -> Bool {
   any chain in all_chains {
-    any stray in chain.strays { stray == index }
+    any stray in chain.strays { stray.index == index }
   }
 }
 
@@ -94,7 +98,9 @@ pub spec fn cover(frames: [Frame], all_chains: [Chain]) -> Bool {
 pub spec fn Chain.is_in_order(self, frames: [Frame]) -> Bool {
   are_in_order(frames, @members)
     and (every index in @members { frames[index].position is not none })
-    and every index in @strays { index < frames.size and frames[index].position is not none }
+    and every stray in @strays {
+      stray.index < frames.size and frames[stray.index].position is not none
+    }
 }
 
 // True if every jump is between two frames that can't have run steadily.
@@ -144,6 +150,13 @@ pub spec fn is_loose_end(playback: Playback, frame: Frame) -> Bool {
     and rest_agree(playback, frame)
 }
 
+// True if the chain has no jump, or no loose end among its members.
+pub spec fn Chain.blames_no_loose_end(self, playback: Playback) -> Bool {
+  @jumps.is_empty() or every index in @members {
+    index < playback.frames.size and not is_loose_end(playback, playback.frames[index])
+  }
+}
+
 // True if the frame isn't known, and disagrees with another frame of its recording.
 pub spec fn is_suspect(playback: Playback, frame: Frame) -> Bool {
   frame.known_time is none and any other in playback.frames {
@@ -152,8 +165,8 @@ pub spec fn is_suspect(playback: Playback, frame: Frame) -> Bool {
 }
 
 pub spec fn Chain.strays_are_suspect(self, playback: Playback) -> Bool {
-  every index in @strays {
-    index < playback.frames.size and is_suspect(playback, playback.frames[index])
+  every stray in @strays {
+    stray.index < playback.frames.size and is_suspect(playback, playback.frames[stray.index])
   }
 }
 
@@ -162,21 +175,34 @@ pub fn link_all(playback: Playback) -> List<Chain> {
   claim if playback.is_valid() { cover(playback.frames, result) }
   claim every chain in result { chain.jumps_are_forced(playback) }
   claim if playback.is_valid() {
-    every chain in result { chain.strays_are_suspect(playback) }
+    every chain in result {
+      chain.strays_are_suspect(playback) and chain.blames_no_loose_end(playback)
+    }
   }
 
   claim if playback.is_valid() and links.all_agree(playback) {
     every chain in result { chain.jumps.is_empty() and chain.strays.is_empty() }
   }
 
-  groups = recordings(playback.frames)
-    .filter(recording => playback.frames[recording[0]].position is not none)
+  all_groups = recordings(playback.frames)
+  prove every group in all_groups { is_whole(playback.frames, group) } by {
+    group_is_whole(playback.frames, all_groups, group)
+  }
+
+  groups = all_groups.filter(recording => playback.frames[recording[0]].position is not none)
+  prove every group in groups { is_whole(playback.frames, group) }
   prove are_apart(groups)
   prove every group in groups { group.size > 0 and are_in_order(playback.frames, group) }
 
   all_chains = groups.map(recording => Chain(playback, recording))
   prove if playback.is_valid() { cover(playback.frames, all_chains) } by {
     splits_cover(playback.frames, groups, all_chains)
+  }
+
+  prove every at, chain in all_chains {
+    if playback.is_valid() { chain.blames_no_loose_end(playback) }
+  } by {
+    if playback.is_valid() { loose_ends_are_at_ends(playback, groups[at]) }
   }
 
   all_chains
@@ -190,6 +216,10 @@ fn Chain.new(playback: Playback, recording: [Size]) -> Chain {
     result.jumps.is_empty() and result.strays.is_empty()
   }
 
+  claim if starts_loose(playback, recording) or ends_loose(playback, recording) {
+    result.jumps.is_empty()
+  }
+
   var chain = Chain {}
   for at, index in recording {
     invariant if are_in_order(playback.frames, recording) {
@@ -200,8 +230,24 @@ fn Chain.new(playback: Playback, recording: [Size]) -> Chain {
       chain.members == recording[..at] and chain.jumps.is_empty() and chain.strays.is_empty()
     }
 
-    if is_stray(playback, chain.members, index, recording[at + 1..]) {
-      chain.strays.push(index)
+    invariant if starts_loose(playback, recording) {
+      chain.jumps.is_empty()
+        and if at <= 1 {
+          chain.members.is_empty()
+            or (at == 1
+              and chain.members == recording[..1]
+              and is_steady(playback, recording[0], recording[1]))
+        } else {
+          chain.members.last() == recording[at - 1]
+        }
+    }
+
+    invariant if ends_loose(playback, recording) {
+      chain.jumps.is_empty() and (at == recording.size or chain.members == recording[..at])
+    }
+
+    if as_stray(playback, chain.members, index, recording[at + 1..]) is some(stray) {
+      chain.strays.push(stray)
       continue
     }
 
@@ -219,36 +265,38 @@ fn Chain.new(playback: Playback, recording: [Size]) -> Chain {
 
 // A reset moves every later frame, but damage moves just one. So a frame is a stray if it agrees
 // with neither neighbor, and they agree with each other. At either end of a recording the two can't
-// be told apart, so there it's a stray only if no reset would explain it.
-fn is_stray(playback: Playback, before: [Size], index: Size, after: [Size]) -> Bool {
-  claim if result {
-    playback.frames[index].known_time is none
+// be told apart. There it's a stray if it disagrees with a neighbor that agrees with the next frame
+// in, since a false reset would mislead other recordings too.
+fn as_stray(playback: Playback, before: [Size], index: Size, after: [Size]) -> Stray? {
+  claim if result is some(stray) {
+    stray.index == index
+      and playback.frames[index].known_time is none
       and ((before.last() is some(previous)
           and not links.may_be_steady(playback, playback.frames[previous], playback.frames[index]))
         or (after.first() is some(next)
           and not links.may_be_steady(playback, playback.frames[index], playback.frames[next])))
   }
 
-  if playback.frames[index].known_time is not none { return false }
+  if playback.frames[index].known_time is not none { return none }
 
-  match (before, after) {
-    ([.., previous], [next, ..]) => not is_steady(playback, previous, index)
-      and not is_steady(playback, index, next)
-      and is_steady(playback, previous, next)
-    ([], [next, beyond, ..]) =>
-      is_unexplained(playback, index, next) and is_steady(playback, next, beyond)
-    ([.., beyond, previous], []) =>
-      is_unexplained(playback, previous, index) and is_steady(playback, beyond, previous)
-    else => false
+  (earlier, later) = match (before, after) {
+    ([.., previous], [next, ..]) => {
+      is_stray = not is_steady(playback, previous, index)
+        and not is_steady(playback, index, next)
+        and is_steady(playback, previous, next)
+      return if is_stray { Stray { index, may_be_reset: false } } else { none }
+    }
+    ([], [next, beyond, ..]) if is_steady(playback, next, beyond) => (index, next)
+    ([.., beyond, previous], []) if is_steady(playback, beyond, previous) => (previous, index)
+    else => return none
   }
+
+  link = links.between(playback, playback.frames[earlier], playback.frames[later])
+  if link is :steady { none } else { Stray { index, may_be_reset: link is :reset(_) } }
 }
 
 fn is_steady(playback: Playback, earlier: Size, later: Size) -> Bool {
   links.is_steady(playback, playback.frames[earlier], playback.frames[later])
-}
-
-fn is_unexplained(playback: Playback, earlier: Size, later: Size) -> Bool {
-  links.between(playback, playback.frames[earlier], playback.frames[later]) is :unexplained
 }
 
 // True if each of these frames has only times that reproduce its readings.

@@ -3,6 +3,7 @@ import random
 import ./entries { Entry }
 import ./missions
 import ./report { Report }
+import ./toy
 
 fn entry_of(found: Report, frame: Frame) -> Entry {
   [entry] = found.entries.filter(each => each.frame == frame) else panic("it's listed once")
@@ -48,6 +49,70 @@ test "an end stamp that disagrees with its neighbor makes no reset, and costs no
   }
 
   expect tried > 500
+}
+
+test "through a real reset or reboot beside an end frame, only that frame may lose its true time" {
+  var set_aside = 0
+  for seed in 0..500 {
+    var rng = random.new(seed)
+    var (playback, truth) = missions.mission(edit rng, [])
+    first = 10 * rng.between(1, 4)
+    (end, later) = if rng.chance(0.5) { (first, first + 1) } else { (first + 9, first + 9) }
+    time = rng.between(truth[later - 1] + 1, truth[later])
+    zeroed: List<Size> = if rng.chance(0.5) { [0, 1, 2] } else { [rng.below(3)] }
+    for index in zeroed { missions.zero(edit rng, edit playback, truth, index, time) }
+    if is_steady(playback, later - 1, later) { continue }
+    if rng.chance(0.3) { playback.frames[end].known_time = truth[end] }
+
+    found = report.unwrap(playback)
+    expect not found.resets.is_empty()
+    expect found.resets.all(
+      reset => reset.time is not some(span) or span.first <= time <= span.last
+    )
+    for index, frame in playback.frames {
+      entry = entry_of(found, frame)
+      if index == end and frame.known_time is none {
+        expect entry.concern is some(:stray_or_reset)
+        set_aside += 1
+      } else {
+        expect entry.concern is none
+        expect entry.times.windows.any(window => window.first <= truth[index] <= window.last)
+      }
+    }
+  }
+
+  expect set_aside > 250
+}
+
+// Returns the ids of the frames that are set aside, and of those that follow a reset.
+fn strays_and_jumps(take frames: List<Frame>) -> (List<Text>, List<Text>) {
+  chain = link_all(toy.playback(600, frames))[0]
+  (
+    chain.strays.map(stray => frames[stray.index].id),
+    chain.jumps.map(jump => frames[chain.members[jump.at]].id),
+  )
+}
+
+fn zeros(id: Str) -> Frame { Frame { ..toy.frame(id, 0), readings: [0, 0, 0] } }
+
+test "it takes three frames to set an end aside" {
+  expect strays_and_jumps([toy.frame("a1", 103), zeros("a2")]) == ([], ["a2"])
+  expect strays_and_jumps([toy.frame("a0", 100), toy.frame("a1", 103), zeros("a2")]) == (["a2"], [])
+}
+
+test "both ends of a recording can be set aside" {
+  frames: List<Frame> = [zeros("a0"), toy.frame("a1", 103), toy.frame("a2", 106), zeros("a3")]
+  expect strays_and_jumps(frames) == (["a0", "a3"], [])
+}
+
+test "a last frame is kept if its neighbor disagrees with the next frame in" {
+  frames: List<Frame> = [toy.frame("a0", 100), toy.frame("a1", 103), zeros("a2"), zeros("a3")]
+  expect strays_and_jumps(frames) == ([], ["a2", "a3"])
+}
+
+test "a frame that was set aside doesn't count as the next frame in from the last" {
+  frames: List<Frame> = [toy.frame("a0", 100), zeros("a1"), toy.frame("a2", 106), zeros("a3")]
+  expect strays_and_jumps(frames) == (["a1", "a3"], [])
 }
 
 // Returns a troubled mission whose recordings may be cut short, with a third of their ends damaged.

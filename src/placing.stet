@@ -12,9 +12,13 @@ part proofs/placing
 pub table Concern | message: Str {
   no_solution     | "no time reproduces its counters"
   stray           | "its stamp disagrees with its neighbors, which agree with each other"
+  stray_or_reset  | "its stamp is damaged, or a counter reset beside it"
   conflict        | "its recording's frames don't all fit together"
   unsettled       | "it may depend on a reset that can't be placed"
 }
+
+// True if a frame with this concern was set aside.
+pub spec fn is_stray(concern: Concern?) -> Bool { concern is some(:stray | :stray_or_reset) }
 
 pub data Placement { times: Times, concern: Concern? }
 
@@ -84,8 +88,8 @@ pub fn place(playback: Playback, all_chains: [Chain]) -> Placed {
   // A frame loses no time, unless it's marked as a stray.
   claim if playback.is_valid() and chains.cover(playback.frames, all_chains) {
     every index, placement in result.placements {
-      (placement.concern is some(:stray)) == chains.is_set_aside(all_chains, index)
-        and (placement.concern is some(:stray)
+      is_stray(placement.concern) == chains.is_set_aside(all_chains, index)
+        and (is_stray(placement.concern)
           or misses_none(
             placement.times,
             playback.frames[index],
@@ -219,20 +223,20 @@ fn Placed.add_clusters(edit self, playback: Playback, all_chains: [Chain], safe_
 fn Placed.mark_strays(edit self, playback: Playback, all_chains: [Chain]) {
   claim @dials == old @dials and @breaks == old @breaks and @placements.size == old @placements.size
   claim if (old self).is_sound(playback) { @is_sound(playback) }
-  claim if every placement in old @placements { placement.concern is not some(:stray) } {
+  claim if every placement in old @placements { not is_stray(placement.concern) } {
     @marks_strays(all_chains)
   }
 
   for at, chain in all_chains {
     for done, stray in chain.strays {
       invariant every index, placement in @placements {
-        (placement.concern is some(:stray))
-          == ((old @placements)[index].concern is some(:stray)
+        is_stray(placement.concern)
+          == (is_stray((old @placements)[index].concern)
             or chains.is_set_aside(all_chains[..at], index)
-            or any earlier in chain.strays[..done] { earlier == index })
+            or any earlier in chain.strays[..done] { earlier.index == index })
       }
 
-      @placements[stray].concern = :stray
+      @placements[stray.index].concern = if stray.may_be_reset { :stray_or_reset } else { :stray }
     }
   }
 }

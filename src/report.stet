@@ -23,7 +23,7 @@ pub data Report {
 }
 
 pub spec fn is_in(entry: Entry, recording: Str) -> Bool {
-  entry.frame.recording == recording and entry.concern is not some(:stray)
+  entry.frame.recording == recording and not placing.is_stray(entry.concern)
 }
 
 // True if the recording's frames may really have these times, given the phases that were found.
@@ -41,7 +41,7 @@ pub spec fn Report.permits(self, playback: Playback, timing: Timing, recording: 
 pub spec fn Report.loses_no_time(self, playback: Playback) -> Bool {
   every timing: Timing {
     every entry in @entries {
-      if entry.concern is not some(:stray) and @permits(playback, timing, entry.frame.recording) {
+      if not placing.is_stray(entry.concern) and @permits(playback, timing, entry.frame.recording) {
         entry.times.has(timing.of(entry.frame))
       }
     }
@@ -98,7 +98,7 @@ pub fn unwrap(playback: Playback) -> Report {
   // That leaves out a frame that's set aside, which only happens if another one disagrees with it.
   claim if succeeds and playback.is_valid() {
     every entry in result.entries {
-      if entry.concern is some(:stray) { chains.is_suspect(playback, entry.frame) }
+      if placing.is_stray(entry.concern) { chains.is_suspect(playback, entry.frame) }
     }
   }
 

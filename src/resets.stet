@@ -78,7 +78,9 @@ pub fn find(
 ) -> List<Reset> {
   claim if result.is_empty() { chains.have_no_jumps(all_chains) }
   claim if every chain in all_chains {
-    chain.is_in_order(playback.frames) and chain.jumps_are_forced(playback)
+    chain.is_in_order(playback.frames)
+      and chain.jumps_are_forced(playback)
+      and chain.blames_no_loose_end(playback)
   } {
     are_forced(result, playback, ordered)
   }
@@ -103,7 +105,9 @@ fn Reset.accounts_for(self, broad: Reset) -> Bool {
 fn in_chains(playback: Playback, all_chains: [Chain], placements: [Placement]) -> List<Reset> {
   claim if result.is_empty() { chains.have_no_jumps(all_chains) }
   claim if every chain in all_chains {
-    chain.is_in_order(playback.frames) and chain.jumps_are_forced(playback)
+    chain.is_in_order(playback.frames)
+      and chain.jumps_are_forced(playback)
+      and chain.blames_no_loose_end(playback)
   } {
     every reset in result { reset.is_forced_by_neighbors(playback) }
   }

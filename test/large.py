@@ -20,7 +20,7 @@ COUNTERS = [
 
 rng = random.Random(1)
 phases = [rng.randrange(counter["size"]) for counter in COUNTERS]
-truth, rows, resets, lost = {}, [], [], 0
+truth, rows, resets, lost, cut_short = {}, [], [], 0, []
 for recording in range(RECORDINGS):
     now, previous = recording * SLOT, None
     has_positions = recording % 10 != 5
@@ -44,6 +44,10 @@ for recording in range(RECORDINGS):
         rows.append([frame, recording, position if has_positions else "", *readings])
         truth[frame], previous = now, frame
 
+    if recording % 10 == 3:
+        cut_short.append(f"{recording}-500")
+        rows.append([cut_short[-1], recording, 500, 0, 0, 0])
+
 # One known frame for about every three resets.
 known = [f"{recording}-0" for recording in range(0, RECORDINGS, 60)]
 with open("setup.json", "w") as file:
@@ -66,7 +70,10 @@ output = subprocess.run(command + ["--json"], stdout=subprocess.PIPE, check=True
 print(f"{len(rows)} frames in {time.monotonic() - started:.1f} s")
 
 report = json.loads(output, parse_float=Decimal)
-assert report["ambiguous"] == report["unplaced"] == report["breaks"] == []
+assert report["ambiguous"] == report["breaks"] == []
+assert [(entry["frame"], entry["concern"]) for entry in report["unplaced"]] == [
+    (frame, "stray_or_reset") for frame in sorted(cut_short)
+]
 assert [entry["frame"] for entry in report["timeline"]] == sorted(truth, key=truth.get)
 for entry in report["timeline"]:
     [window] = entry["times"]

@@ -1,4 +1,5 @@
-// Why cutting the sorted frames wherever the recording changes puts each frame in one recording.
+// Why cutting the sorted frames wherever the recording changes puts each frame in one recording,
+// and why a loose end is the first or last of one.
 part of chains
 
 spec fn are_sorted(frames: [Frame], indexes: [Size]) -> Bool {
@@ -55,8 +56,10 @@ proof fn one_more_group(frames: [Frame], indexes: [Size], end: Int, groups: [Lis
 spec fn Chain.splits(self, frames: [Frame], recording: [Size]) -> Bool {
   are_in_order(frames, @members)
     and (every index in @members { recording.has(index) })
-    and (every index in @strays { recording.has(index) })
-    and every index in recording { @members.has(index) != @strays.has(index) }
+    and (every stray in @strays { recording.has(stray.index) })
+    and every index in recording {
+      @members.has(index) != any stray in @strays { stray.index == index }
+    }
 }
 
 proof fn splits_cover(frames: [Frame], groups: [List<Size>], all_chains: [Chain]) {
@@ -88,4 +91,84 @@ spec fn may_be_steady(playback: Playback, recording: [Size]) -> Bool {
 spec fn are_linked(frames: [Frame], recording: [Size]) -> Bool {
   are_in_order(frames, recording)
     and every index in recording { frames[index].position is not none }
+}
+
+// True if the group has every frame of its frames' recording.
+spec fn is_whole(frames: [Frame], group: [Size]) -> Bool {
+  every member in group {
+    member < frames.size and every index, frame in frames {
+      if frame.recording == frames[member].recording { group.has(index) }
+    }
+  }
+}
+
+spec fn have_distinct_names(frames: [Frame], groups: [List<Size>]) -> Bool {
+  (every group in groups { group.size > 0 and group[0] < frames.size })
+    and every later in 0..groups.size {
+      every earlier in 0..later {
+        frames[groups[earlier][0]].recording != frames[groups[later][0]].recording
+      }
+    }
+}
+
+// In sorted frames, a recording that has ended never comes back.
+proof fn runs_differ(frames: [Frame], indexes: [Size], groups: [List<Size>]) {
+  require every index in indexes { index < frames.size }
+  require every later in 0..indexes.size {
+    every earlier in 0..later {
+      frames[indexes[earlier]].recording <= frames[indexes[later]].recording
+    }
+  }
+
+  require groups.flat_map(group => group) == indexes
+  require every group in groups { group.size > 0 and group[0] < frames.size }
+  require every at in 1..groups.size {
+    frames[groups[at - 1][0]].recording != frames[groups[at][0]].recording
+  }
+
+  decreases groups.size
+  claim have_distinct_names(frames, groups)
+  claim every group in groups { indexes.has(group[0]) }
+  claim groups.is_empty() or groups[0][0] == indexes[0]
+
+  if groups.size > 0 {
+    prove groups == [groups[0]] + groups[1..]
+    runs_differ(frames, indexes[groups[0].size..], groups[1..])
+  }
+}
+
+proof fn group_is_whole(frames: [Frame], groups: [List<Size>], group: [Size]) {
+  require have_distinct_names(frames, groups), groups.has(group)
+  require every each in groups { are_in_order(frames, each) }
+  require every index in 0..frames.size {
+    any each in groups { each.has(index) }
+  }
+
+  claim is_whole(frames, group)
+}
+
+// True if the first frame isn't known, and the two or more after it agree.
+spec fn starts_loose(playback: Playback, recording: [Size]) -> Bool {
+  recording.size >= 3
+    and recording[0] < playback.frames.size
+    and playback.frames[recording[0]].known_time is none
+    and may_be_steady(playback, recording[1..])
+}
+
+// The same, of the last frame and those before it.
+spec fn ends_loose(playback: Playback, recording: [Size]) -> Bool {
+  recording.size >= 3
+    and recording[recording.size - 1] < playback.frames.size
+    and playback.frames[recording[recording.size - 1]].known_time is none
+    and may_be_steady(playback, recording[..recording.size - 1])
+}
+
+proof fn loose_ends_are_at_ends(playback: Playback, recording: [Size]) {
+  require input.have_distinct_ids(playback.frames)
+  require are_linked(playback.frames, recording), is_whole(playback.frames, recording)
+  claim every index in recording {
+    if is_loose_end(playback, playback.frames[index]) {
+      starts_loose(playback, recording) or ends_loose(playback, recording)
+    }
+  }
 }

@@ -3,7 +3,7 @@ part of placing
 
 spec fn Placed.marks_strays(self, all_chains: [Chain]) -> Bool {
   every index, placement in @placements {
-    (placement.concern is some(:stray)) == chains.is_set_aside(all_chains, index)
+    is_stray(placement.concern) == chains.is_set_aside(all_chains, index)
   }
 }
 

@@ -27,8 +27,8 @@ proof fn no_time_is_lost(
   require are_entries_of(report.entries, playback.frames, placements)
   require placements.size == playback.frames.size
   require every index, placement in placements {
-    (placement.concern is some(:stray)) == chains.is_set_aside(all_chains, index)
-      and (placement.concern is some(:stray)
+    placing.is_stray(placement.concern) == chains.is_set_aside(all_chains, index)
+      and (placing.is_stray(placement.concern)
         or placing.misses_none(
           placement.times,
           playback.frames[index],

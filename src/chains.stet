@@ -185,12 +185,9 @@ pub fn link_all(playback: Playback) -> List<Chain> {
   }
 
   all_groups = recordings(playback.frames)
-  prove every group in all_groups { is_whole(playback.frames, group) } by {
-    group_is_whole(playback.frames, all_groups, group)
-  }
+  prove every group in all_groups { is_whole(playback.frames, group) }
 
   groups = all_groups.filter(recording => playback.frames[recording[0]].position is not none)
-  prove every group in groups { is_whole(playback.frames, group) }
   prove are_apart(groups)
   prove every group in groups { group.size > 0 and are_in_order(playback.frames, group) }
 

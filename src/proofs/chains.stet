@@ -137,16 +137,6 @@ proof fn runs_differ(frames: [Frame], indexes: [Size], groups: [List<Size>]) {
   }
 }
 
-proof fn group_is_whole(frames: [Frame], groups: [List<Size>], group: [Size]) {
-  require have_distinct_names(frames, groups), groups.has(group)
-  require every each in groups { are_in_order(frames, each) }
-  require every index in 0..frames.size {
-    any each in groups { each.has(index) }
-  }
-
-  claim is_whole(frames, group)
-}
-
 // True if the first frame isn't known, and the two or more after it agree.
 spec fn starts_loose(playback: Playback, recording: [Size]) -> Bool {
   recording.size >= 3

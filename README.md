@@ -67,11 +67,11 @@ likelier with several resets, and with counters that wrap after only a few ticks
 was about to wrap can seem to have run on. Later times can then be a little off, with no flag, by up
 to as much as `frame_step` varies.
 
-**At either end of a recording,** damage can't be told from a reset. So in a recording with positions
-and three or more frames, a first or last frame that isn't known is set aside if it disagrees with
-its neighbor, and that neighbor agrees with the next frame in. If a reset would explain it, its
-status says "its stamp is damaged, or a counter reset beside it", which is `stray_or_reset` in the
-JSON.
+**At either end of a recording,** damage can't be told from a reset. So in a recording with
+positions and three or more frames, a first or last frame that isn't known is set aside if it
+disagrees with its neighbor, and that neighbor agrees with the next frame in. If a reset would
+explain it, its status says "its stamp is damaged, or a counter reset beside it", which is
+`stray_or_reset` in the JSON.
 - If it really was a reset, that sound frame loses its time. The reset is then like one between
   recordings: unless known frames show it, the frames beyond it are unplaced, or wrong with no flag.
 - In a recording of two frames, one damaged stamp can still pass for a reset, and leave other

@@ -2,6 +2,7 @@
 
 ## Rules that must always hold
 1. Every time that a frame is given reproduces all of its counters, within the permitted jitter.
+   With drift, it does so at one and the same reading of the clock, which the drift allows then.
 2. A frame's true time is never thrown away. A frame with two possible times is marked ambiguous,
    and keeps both.
 3. Every input frame appears exactly once in the report. One that's set aside has the reason.
@@ -11,6 +12,10 @@
    never makes a reset by disagreeing with its neighbor.
 7. When an end frame is set aside, every other frame has the times and status that it would have had
    if that frame had not been played back.
+8. If the clock keeps within its drift, however it wanders, and nothing is reset or damaged, then
+   every frame's true time is among its windows, and there's no reset, break, doubt or refusal.
+9. With `drift_ppm` left out or 0, tick rates are exact, the report has no Clock section or key, and
+   allowing for drift costs no time.
 
 Rule 2 has an exception, which the owner accepts: an end frame beside a real reset may be set aside.
 Rules 2 and 4 assume that the setup is right, and that the data shows each damaged stamp. Rule 2
@@ -23,10 +28,10 @@ those fail.
 - Other CSV columns are ignored, but an unknown field in the setup is refused.
 - With positions, a frame's neighbors are the frames just before and after it in its recording.
   Without them, they're all of the recording's other frames.
-- A known frame's time is exact, but its readings are as jittery as any other's. So known frames
-  only fix a counter's phase within a range, and a time reproduces a reading if some phase in that
-  range does.
-- A counter's ticks are evenly spaced from time zero, even after a reset.
+- A known frame's time is exact, but its readings are as jittery as any other's. So without drift,
+  known frames only fix a counter's phase within a range, and a time reproduces a reading if some
+  phase in that range does.
+- Without drift, a counter's ticks are evenly spaced from time zero, even after a reset.
 - Two frames at one position of a recording are the same moment played back twice.
 - Each missing position allows one more `frame_step`.
 - A frame's stamp counts as damaged if it agrees with neither neighbor and they agree with each
@@ -52,3 +57,17 @@ those fail.
 - Doubtful and ambiguous frames are no evidence of where a reset was. An ambiguous frame doesn't
   close a gap.
 - The timeline is in order of each window's middle. Ties go by recording, position and id.
+
+## Other rules, with drift
+- The clock reads whole microseconds. Counters of one rate tick at the same instants, however that
+  rate is written. Nothing is assumed of how the ticks of different rates line up.
+- A frame's time is fitted to the nearest known frame on each side separately. Where several known
+  frames share that time, it has to fit them all.
+- Neighbors agree if the clock can advance, over some allowed step, by an amount that takes every
+  counter from the one's reading to the other's.
+- Known frames that don't fit each other are explained as neighbors are, by the fewest counters that
+  would have to reset. If several choices tie, one reset lists them all. If there's one choice, each
+  of its counters has its own reset.
+- Between known frames that don't fit each other, a counter that reset has to fit one of them, and
+  the others have to fit both.
+- With drift, a million frames, 2,000 of them known, take at most twice as long as without it.

@@ -2,6 +2,7 @@
 import csv
 import json { Json }
 import ./counters { Counter, CounterSize, Ticks }
+import ./drift { Drift }
 import ./times { Window }
 
 pub data BadInput { message: Text }
@@ -20,6 +21,7 @@ pub data Playback {
   search: Window,  // every frame was recorded within this
   frame_step: Window,  // the time from one position in a recording to the next
   longest_recording: Int? = none,  // always given if any frame lacks a position
+  drift: Drift = Drift {},  // if this is zero, tick rates are exact
   counters: List<Counter>,  // longest period first, which is the quickest order to solve them in
   frames: List<Frame>,
 } where frame_step.first >= 0
@@ -53,12 +55,14 @@ pub type Seconds = Decimal(6)
 type Time = Seconds where -100_000_000_000 <= it <= 100_000_000_000
 type Length = Seconds where 0 <= it <= 100_000_000_000
 type Factor = Seconds where 0 < it <= 1_000_000
+type PartsPerMillion = Decimal(6) where 0 <= it <= 1000
 type Name = Text where not it.is_blank(), "can't be blank"
 
 data Setup is Json {
   search: Search,
   frame_step: FrameStep,
   longest_recording: Length?,
+  drift_ppm: PartsPerMillion = 0,
   counters: List<CounterSetup>,
   known: List<KnownFrame>,
 }
@@ -93,7 +97,8 @@ pub fn parse(setup_json: Str, frames_csv: Str) -> Playback {
   mark_known(edit frames, setup.known, search)
   longest_recording = setup.longest_recording?.units
   check_positions(frames, longest_recording)
-  Playback { search, frame_step, longest_recording, counters: all_counters, frames }
+  drift = Drift { parts: setup.drift_ppm.units }
+  Playback { search, frame_step, longest_recording, drift, counters: all_counters, frames }
 }
 
 fn read_counters(entries: [CounterSetup]) -> List<Counter> {

@@ -71,3 +71,17 @@ test "a recording may lack positions altogether, if the setup bounds its length"
   expect refusal(setup, two_frames + "c,s,,0,0")
     == "setup: longest_recording is needed, as frame c has no position"
 }
+
+fn with_drift(ppm: Str) -> Text {
+  setup.replace(`"counters"`, "\"drift_ppm\": {ppm}, \"counters\"")
+}
+
+test "drift is from 0 to 1000 parts per million, with up to six places" {
+  expect parse(setup, two_frames).drift.is_zero()
+  expect parse(with_drift("0"), two_frames) == parse(setup, two_frames)
+  expect parse(with_drift("0.000001"), two_frames).drift.parts == 1
+  expect parse(with_drift("1000"), two_frames).drift.parts == 1_000_000_000
+
+  wrong = each("1000.000001", "-0.000001", "0.0000001", "1e30", "null", "true", `"fast"`, "[]")
+  expect refusal(with_drift(wrong), two_frames).contains("drift_ppm")
+}

@@ -1,0 +1,52 @@
+// How far the recorder's clock may run from true time.
+//
+// A step is a length of true time, and an advance is how far the clock moves during it. Both are in
+// microseconds, and both are negative when they're measured backward.
+import ./times { Times, Window }
+
+const trillion = 1_000_000_000_000
+
+pub type PartsPerTrillion = Int where 0 <= it <= 1_000_000_000
+
+// The most that the clock gains or loses, as a share of any step.
+pub data Drift { parts: PartsPerTrillion = 0 }
+
+pub fn Drift.is_zero(self) -> Bool { @parts == 0 }
+
+// True if the clock gains or loses at most its share of the step, rounded up to a microsecond.
+pub spec fn Drift.allows(self, step: Int, advance: Int) -> Bool {
+  slack = (max(step, -step) * @parts).ceil_div(trillion)
+  step - slack <= advance <= step + slack
+}
+
+fn Drift.slack(self, step: Int) -> Int { -Int((i128(-step.abs()) * @parts).floor_div(trillion)) }
+
+// Returns how far the clock may advance over these steps.
+pub fn Drift.advances_over(self, steps: Window) -> Window {
+  claim every step: Int, advance: Int {
+    if steps.has(step) and @allows(step, advance) { result.has(advance) }
+  }
+
+  Window { first: steps.first - @slack(steps.first), last: steps.last + @slack(steps.last) }
+}
+
+// Returns the first step over which the clock may advance this far or further.
+fn Drift.shortest_step(self, advance: Int) -> Int {
+  if advance > 0 {
+    Int((i128(advance - 1) * trillion).floor_div(trillion + @parts)) + 1
+  } else {
+    Int((i128(advance - 1) * trillion).floor_div(trillion - @parts)) + 1
+  }
+}
+
+// Returns the steps over which the clock may advance by one of these amounts.
+pub fn Drift.steps_for(self, advances: Times) -> Times {
+  claim every step: Int {
+    result.has(step) == any advance: Int { advances.has(advance) and @allows(step, advance) }
+  }
+
+  Times.of_all(advances.windows.map(window => Window {
+    first: @shortest_step(window.first),
+    last: -@shortest_step(-window.last),
+  }))
+}

@@ -260,3 +260,55 @@ pub fn Counter.steps_with_reset(self, reading: Ticks, steps: Times) -> Times {
   shortest = if ticks == 0 { 1 } else { 1 - @time_of(1 - ticks) }
   steps.intersection(Times.of(Window { first: shortest, last: longest }))
 }
+
+// The rest is for a clock that drifts. Its ticks are evenly spaced on that clock, from no known
+// instant, so all that two readings show is how far the clock advanced between them.
+
+// Counters of one rate tick at the same instants. The setup's rates are kept in lowest terms.
+pub fn Counter.has_rate_of(self, other: Counter) -> Bool {
+  @microsecond == other.microsecond and @tick == other.tick
+}
+
+// True if this many ticks may pass during the advance. That's its length, rounded down or up.
+pub spec fn Counter.may_span(self, advance: Int, ticks: Int) -> Bool {
+  @count(advance) <= ticks <= -@count(-advance)
+}
+
+// True if this many ticks take the counter from one reading to the other, within the jitter of
+// each.
+pub spec fn Counter.may_count(self, from: Int, to: Int, ticks: Int) -> Bool {
+  (ticks - (to - from - 2 * @jitter)).floor_mod(@size) <= 4 * @jitter
+}
+
+// Returns the numbers of ticks that may pass during these advances.
+pub fn Counter.ticks_over(self, advances: Times) -> Times {
+  claim every advance: Int, ticks: Int {
+    if advances.has(advance) and @may_span(advance, ticks) { result.has(ticks) }
+  }
+
+  Times.of_all(advances.windows.map(window => Window {
+    first: @ticks_at(window.first),
+    last: -@ticks_at(-window.last),
+  }))
+}
+
+// Returns the advances during which one of these numbers of ticks may pass.
+pub fn Counter.advances_for(self, counts: Times) -> Times {
+  claim every advance: Int {
+    result.has(advance) == any ticks: Int { counts.has(ticks) and @may_span(advance, ticks) }
+  }
+
+  Times.of_all(counts.windows.filter_map(window => {
+    Window.between(1 - @time_of(1 - window.first), @time_of(window.last + 1) - 1)
+  }))
+}
+
+// Keeps the numbers of ticks that take the counter from one reading to the other.
+pub fn Counter.steady_counts(self, from: Ticks, to: Ticks, counts: Times) -> Times {
+  claim every ticks: Int {
+    result.has(ticks) == (counts.has(ticks) and @may_count(from, to, ticks))
+  }
+
+  in_ticks = Counter { name: "", size: @size, jitter: @jitter, microsecond: 1, tick: 1 }
+  in_ticks.sieve(counts, Arc { start: to - from - 2 * @jitter, width: 4 * @jitter })
+}

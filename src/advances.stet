@@ -1,0 +1,129 @@
+// Finds how far a clock that drifts may have advanced between two stamps. One clock drives all of
+// the counters, so one advance has to suit them all.
+import ./counters { Counter, Ticks }
+import ./times { Times }
+
+// True if this many ticks take each counter that has this one's rate, and isn't ignored, from its
+// one reading to its other.
+pub spec fn all_count(
+  all_counters: [Counter],
+  ignored: [Size],
+  from: [Ticks],
+  to: [Ticks],
+  counter: Counter,
+  ticks: Int,
+) -> Bool {
+  every index, other in all_counters {
+    if other.has_rate_of(counter) and not ignored.has(index) {
+      index < from.size and index < to.size and other.may_count(from[index], to[index], ticks)
+    }
+  }
+}
+
+// True if the advance takes every counter that isn't ignored from its one reading to its other.
+pub spec fn is_steady(
+  all_counters: [Counter],
+  ignored: [Size],
+  from: [Ticks],
+  to: [Ticks],
+  advance: Int,
+) -> Bool {
+  every index, counter in all_counters {
+    ignored.has(index) or any ticks: Int {
+      counter.may_span(advance, ticks)
+        and all_count(all_counters, ignored, from, to, counter, ticks)
+    }
+  }
+}
+
+// Counters of one rate are taken together, at the first of them that isn't ignored.
+fn leads_its_rate(all_counters: [Counter], ignored: [Size], index: Size) -> Bool {
+  not ignored.has(index) and every earlier in 0..index {
+    ignored.has(earlier) or not all_counters[earlier].has_rate_of(all_counters[index])
+  }
+}
+
+// Keeps the advances that take every counter that isn't ignored from its one reading to its other.
+pub fn steady(
+  all_counters: [Counter],
+  ignored: [Size],
+  from: [Ticks],
+  to: [Ticks],
+  take candidates: Times,
+) -> Times {
+  claim every advance: Int {
+    result.has(advance)
+      == ((old candidates).has(advance) and is_steady(all_counters, ignored, from, to, advance))
+  }
+
+  for index, counter in all_counters {
+    if not leads_its_rate(all_counters, ignored, index) { continue }
+
+    var counts = counter.ticks_over(candidates)
+    for at, other in all_counters {
+      if other.has_rate_of(counter) and not ignored.has(at) {
+        counts = other.steady_counts(from[at], to[at], counts)
+      }
+    }
+
+    candidates = candidates.intersection(counter.advances_for(counts))
+  }
+
+  candidates
+}
+
+// The amounts by which the clock may advance, if just these counters reset.
+pub data Split { reset: List<Size>, amounts: Times }
+
+// Splits the advances by which counters would have to reset over them. Those in which the first
+// counters run steadily come first.
+pub fn splits(
+  all_counters: [Counter],
+  from: [Ticks],
+  to: [Ticks],
+  candidates: Times,
+) -> List<Split> {
+  var found: List<Split> = [Split { reset: [], amounts: candidates }]
+  for index, counter in all_counters {
+    if leads_its_rate(all_counters, [], index) {
+      found = found.flat_map(split => split_at_rate(all_counters, from, to, counter, split))
+    }
+  }
+
+  for edit split in found { split.reset.sort() }
+  found.sorted_by(split => List.filled_by(all_counters.size, index => split.reset.has(index)))
+}
+
+// Splits further, by the counters that have this one's rate.
+fn split_at_rate(
+  all_counters: [Counter],
+  from: [Ticks],
+  to: [Ticks],
+  counter: Counter,
+  whole: Split,
+) -> List<Split> {
+  var in_ticks: List<Split> = [Split { ..whole, amounts: counter.ticks_over(whole.amounts) }]
+  for index, other in all_counters {
+    if not other.has_rate_of(counter) { continue }
+
+    var refined = List<Split>()
+    for each in in_ticks {
+      counts = other.steady_counts(from[index], to[index], each.amounts)
+      refined.push(Split { reset: each.reset, amounts: counts })
+      refined.push(Split { reset: each.reset + [index], amounts: each.amounts.without(counts) })
+    }
+
+    in_ticks = refined.filter(each => not each.amounts.is_empty())
+  }
+
+  // An advance's ticks may round either way. If one way suits all of these counters, it blames
+  // none.
+  var found = List<Split>(), left = copy whole.amounts
+  for each in in_ticks {
+    amounts = left.intersection(counter.advances_for(each.amounts))
+    if each.reset == whole.reset { left = left.without(amounts) }
+    if not amounts.is_empty() { found.push(Split { reset: each.reset, amounts }) }
+  }
+
+  found
+}

@@ -1,5 +1,7 @@
 // Compares two neighbors' readings with each other. This needs no calibration, so it finds resets
 // and damaged stamps that no known frame is near.
+import ./advances
+import ./counters { Ticks }
 import ./input { Frame, Playback }
 import ./times { Times, Window }
 
@@ -38,8 +40,23 @@ pub spec fn may_run(
     and playback.counters[index].may_run(earlier.readings[index], later.readings[index], start, end)
 }
 
+// True if, over a step of this length, a clock that drifts can advance by an amount that takes
+// every counter from the one frame's reading to the other's.
+pub spec fn fits(playback: Playback, from: Frame, to: Frame, length: Int) -> Bool {
+  any advance: Int {
+    playback.drift.allows(length, advance)
+      and advances.is_steady(playback.counters, [], from.readings, to.readings, advance)
+  }
+}
+
 // True if the two frames may be an allowed step apart, with no reset between them.
 pub spec fn may_be_steady(playback: Playback, earlier: Frame, later: Frame) -> Bool {
+  if not playback.drift.is_zero() {
+    return any length: Int {
+      is_step(playback, earlier, later, length) and fits(playback, earlier, later, length)
+    }
+  }
+
   any start: Int, end: Int {
     is_step(playback, earlier, later, end - start) and every index in 0..playback.counters.size {
       may_run(playback, index, earlier, later, start, end)
@@ -87,10 +104,26 @@ pub fn step_between(playback: Playback, earlier: Frame, later: Frame) -> Window?
   Window.between(first, Int(min(positions * playback.frame_step.last, longest)))
 }
 
+// Returns how far a clock that drifts may have advanced between two frames, over one of these steps
+// and with no reset.
+pub fn steady_advances(playback: Playback, from: Frame, to: Frame, steps: Window) -> Times {
+  claim every length: Int {
+    if steps.has(length) and fits(playback, from, to, length) { not result.is_empty() }
+  }
+
+  candidates = Times.of(playback.drift.advances_over(steps))
+  advances.steady(playback.counters, [], from.readings, to.readings, candidates)
+}
+
 pub fn is_steady(playback: Playback, earlier: Frame, later: Frame) -> Bool {
   claim if may_be_steady(playback, earlier, later) { result }
 
-  var steps = Times.of(step_between(playback, earlier, later) else return false)
+  step = step_between(playback, earlier, later) else return false
+  if not playback.drift.is_zero() {
+    return not steady_advances(playback, earlier, later, step).is_empty()
+  }
+
+  var steps = Times.of(step)
   for index, counter in playback.counters {
     invariant every start: Int, end: Int {
       if is_step(playback, earlier, later, end - start)
@@ -111,24 +144,35 @@ pub fn between(playback: Playback, earlier: Frame, later: Frame) -> Link {
   claim if may_be_steady(playback, earlier, later) { result is :steady }
   claim if result is :reset(explanations) {
     every each in explanations {
-      each.is_fair(playback, earlier, later) and not each.steps.is_empty()
+      (each.is_fair(playback, earlier, later) or not playback.drift.is_zero())
+        and not each.steps.is_empty()
     }
   }
 
   if is_steady(playback, earlier, later) { return :steady }
 
-  explanations = explain(playback, earlier, later)
+  step = step_between(playback, earlier, later) else return :unexplained
+  explanations = if playback.drift.is_zero() {
+    explain(playback, earlier, later, step)
+  } else {
+    explain_with_drift(playback, earlier, later, step)
+  }
+
   fewest = explanations.map(each => each.reset.size).min() else return :unexplained
   :reset(explanations.filter(each => each.reset.size == fewest))
 }
 
-// Returns the steps during which every counter may have been zeroed at one instant.
-pub fn reboot_steps(playback: Playback, earlier: Frame, later: Frame) -> Times {
-  step = step_between(playback, earlier, later) else return Times.empty()
-  within_step = Window { first: 0, last: step.last }
+// Returns the steps during which every counter may have been zeroed at one instant, before `later`.
+pub fn reboot_steps(playback: Playback, later: Frame, step: Window) -> Times {
+  within_step = Window.between(0, step.last) else return Times.empty()
   var since_reboot = Times.of(within_step)
-  for index, counter in playback.counters {
-    since_reboot = counter.steady_steps(0, later.readings[index], since_reboot)
+  if playback.drift.is_zero() {
+    for index, counter in playback.counters {
+      since_reboot = counter.steady_steps(0, later.readings[index], since_reboot)
+    }
+  } else {
+    zeroed = Frame { ..later, readings: later.readings.map(_ => Ticks(0)) }
+    since_reboot = playback.drift.steps_for(steady_advances(playback, zeroed, later, within_step))
   }
 
   since_reboot.after(within_step).intersection(Times.of(step))
@@ -136,12 +180,11 @@ pub fn reboot_steps(playback: Playback, earlier: Frame, later: Frame) -> Times {
 
 // Splits the possible steps by which counters would have to reset over them. No step is in two
 // explanations, so there isn't one for every subset of the counters.
-fn explain(playback: Playback, earlier: Frame, later: Frame) -> List<Explanation> {
+fn explain(playback: Playback, earlier: Frame, later: Frame, step: Window) -> List<Explanation> {
   claim every each in result {
     each.is_fair(playback, earlier, later) and not each.steps.is_empty()
   }
 
-  step = step_between(playback, earlier, later) else return []
   var explanations: List<Explanation> = [Explanation { reset: [], steps: Times.of(step) }]
   for index, counter in playback.counters {
     invariant every each in explanations {
@@ -160,6 +203,31 @@ fn explain(playback: Playback, earlier: Frame, later: Frame) -> List<Explanation
 
     refined.retain(each => not each.steps.is_empty())
     explanations = refined
+  }
+
+  explanations
+}
+
+// The same for a clock that drifts, whose advances are split in place of the steps. So here one
+// step can be in several explanations.
+pub fn explain_with_drift(
+  playback: Playback,
+  earlier: Frame,
+  later: Frame,
+  step: Window,
+) -> List<Explanation> {
+  claim every each in result { not each.steps.is_empty() }
+
+  candidates = Times.of(playback.drift.advances_over(step))
+  var explanations = List<Explanation>()
+  for split in advances.splits(playback.counters, earlier.readings, later.readings, candidates) {
+    var amounts = copy split.amounts
+    for index in split.reset {
+      amounts = playback.counters[index].steps_with_reset(later.readings[index], amounts)
+    }
+
+    steps = playback.drift.steps_for(amounts).intersection(Times.of(step))
+    if not steps.is_empty() { explanations.push(Explanation { reset: split.reset, steps }) }
   }
 
   explanations

@@ -1,7 +1,7 @@
 import ./toy { Zeroed, frame }
 
-fn describe(earlier: Frame, later: Frame) -> Text {
-  match between(toy.playback(600, []), earlier, later) {
+fn describe(earlier: Frame, later: Frame, playback: Playback = toy.playback(600, [])) -> Text {
+  match between(playback, earlier, later) {
     :steady => "steady"
     :reset(explanations) => "{explanations.map(each => each.reset)}"
     :unexplained => "unexplained"
@@ -30,4 +30,30 @@ test "if either of two counters could be to blame, both are kept" {
 
 test "a reading that's too high to follow a reset is unexplained" {
   expect describe(frame("a0", 100), frame("a1", 103, Zeroed { eleven: 94 })) == "unexplained"
+}
+
+test "neighbors are steady if the clock can have gained or lost that much" {
+  playback = Playback { ..toy.drifting(5000, []), frame_step: Window.at(toy.second) }
+  for (reading, link) in [(2996, false), (2997, true), (3003, true), (3004, false)] {
+    expect is_steady(playback, frame("a0", 0), frame("a3000", reading)) == link
+  }
+}
+
+test "with drift, counters of one rate have to count the same ticks" {
+  ahead = frame("a1", 111, Zeroed { eleven: -1 })
+  expect describe(frame("a0", 108), ahead) == "steady"
+  expect describe(frame("a0", 108), ahead, toy.drifting(600, [])) == "[[0]]"
+}
+
+test "with drift, a reset is still put down to the fewest counters that can have reset" {
+  playback = toy.drifting(600, [])
+  expect describe(frame("a0", 103), frame("a1", 106, Zeroed { nine: 105 }), playback) == "[[1]]"
+  expect describe(frame("a0", 100), frame("a1", 103, Zeroed { eleven: 94 }), playback)
+    == "unexplained"
+
+  earlier = Frame { ..frame("a0", 0), readings: [0, 8, 4] }
+  later = Frame { ..frame("a1", 0), readings: [2, 2, 0] }
+  expect describe(earlier, later, playback) == "[[0]]"
+  expect describe(earlier, Frame { ..later, readings: [2, 2, 1] }, playback)
+    == "[[1, 2], [0, 2], [0, 1]]"
 }

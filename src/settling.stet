@@ -205,7 +205,8 @@ fn allowing_for_reboot(
   later: Frame,
   explanations: [Explanation],
 ) -> List<Explanation> {
-  var steps = links.reboot_steps(playback, earlier, later)
+  step = links.step_between(playback, earlier, later) else panic("a jump has a step")
+  var steps = links.reboot_steps(playback, later, step)
   if steps.is_empty() { return copy explanations }
 
   for each in explanations { steps = steps.union(each.steps) }

@@ -1,6 +1,7 @@
 // A recorder that's small enough to follow by hand. Its counters tick once a second, with no
 // jitter, and wrap at 11, 9 and 7, so together they repeat every 693 seconds.
 import ./counters { Counter, Ticks }
+import ./drift { Drift }
 import ./input { Frame, Playback }
 import ./times { Times, Window }
 
@@ -39,6 +40,11 @@ pub fn playback(until: Int, take frames: List<Frame>) -> Playback {
     counters: [counter("eleven", 11), counter("nine", 9), counter("seven", 7)],
     frames,
   }
+}
+
+// The same, with a clock that may gain or lose a second in every thousand.
+pub fn drifting(until: Int, take frames: List<Frame>) -> Playback {
+  Playback { ..playback(until, frames), drift: Drift { parts: 1_000_000_000 } }
 }
 
 // The second at which each window begins.

@@ -1,6 +1,7 @@
 // Writes a report as JSON, for another program to read. Times are exact decimal seconds.
 import json { Json }
 import ./entries { Entry, Status }
+import ./gains { Gain }
 import ./gaps { Gap, Missing }
 import ./input { Position, Seconds }
 import ./placing { Break, Concern }
@@ -16,6 +17,7 @@ data Document is Json {
   missing: List<Missing>,
   resets: List<ResetRow>,
   breaks: List<Break>,
+  clock: List<GainRow>?,
 }
 
 data FrameRow {
@@ -36,6 +38,15 @@ data ResetRow {
   before: Text,
   from: Seconds?,
   to: Seconds?,
+}
+
+data GainRow {
+  after: Text,
+  before: Text,
+  from: Seconds,
+  to: Seconds,
+  least_gain: Seconds,
+  most_gain: Seconds,
 }
 
 // True if there's one row for each entry, in order, with its id, its status and all of its windows.
@@ -77,6 +88,7 @@ fn document_of(report: Report) -> Document {
     missing: report.missing,
     resets: report.resets.map(reset => reset_row(reset)),
     breaks: report.breaks,
+    clock: report.clock.map(found => found.map(gain => gain_row(gain))),
   }
 
   for at, entry in report.entries {
@@ -125,5 +137,16 @@ fn reset_row(reset: Reset) -> ResetRow {
     before: reset.before,
     from: reset.time.map(time => Seconds.units(time.first)),
     to: reset.time.map(time => Seconds.units(time.last)),
+  }
+}
+
+fn gain_row(gain: Gain) -> GainRow {
+  GainRow {
+    after: gain.after,
+    before: gain.before,
+    from: Seconds.units(gain.from),
+    to: Seconds.units(gain.to),
+    least_gain: Seconds.units(gain.amount.first),
+    most_gain: Seconds.units(gain.amount.last),
   }
 }

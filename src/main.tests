@@ -427,3 +427,15 @@ test "an end frame that no reset explains is just said to disagree" with scenari
     """
   expect_report("setup frames", [("a0", 1200)], rows, stdout)
 }
+
+test "only a setup with drift gives a Clock section or key, even with nothing in it"
+    with scenarios {
+  with_tool(() => {
+    write_file("zero", setup.replace(`"counters"`, `"drift_ppm": 0, "counters"`))
+    write_file("drift", setup.replace(`"counters"`, `"drift_ppm": 0.000001, "counters"`))
+    expect run_command("zero frames") == run_command("setup frames")
+    expect run_command("--json zero frames") == run_command("--json setup frames")
+    expect run_command("drift frames").stdout.ends_with("\n\nBreaks: none\n\nClock: none\n")
+    expect run_command("--json drift frames").stdout.ends_with(`"breaks":[],"clock":[]}` + "\n")
+  })
+}

@@ -3,6 +3,7 @@ import ./calibration { Calibration }
 import ./chains { Chain }
 import ./counters
 import ./entries { Entry }
+import ./gains { Gain }
 import ./gaps { Gap, Missing }
 import ./input { Frame, Playback }
 import ./links
@@ -19,6 +20,7 @@ pub data Report {
   missing: List<Missing>,
   resets: List<Reset>,
   breaks: List<Break>,
+  clock: List<Gain>?,  // none if there's no drift
   dials: Calibration,  // the phases that the frames were solved with
 }
 
@@ -137,6 +139,7 @@ pub fn unwrap(playback: Playback) -> Report {
     missing: gaps.in_recordings(playback.frames),
     resets: resets.find(playback, all_chains, placed.placements, ordered),
     breaks: placed.breaks,
+    clock: if playback.drift.is_zero() { none } else { gains.between_known(playback) },
     entries: ordered,
     dials: placed.dials,
   }

@@ -1,6 +1,7 @@
 // Lays a report out for a person to read.
 import unicode { Align }
 import ./entries { Entry, Status }
+import ./gains { Gain }
 import ./gaps { Gap, Missing }
 import ./input { Seconds }
 import ./report { Report }
@@ -13,7 +14,7 @@ data FrameTables { timeline: Rows = [], ambiguous: Rows = [], unplaced: Rows = [
 
 pub fn render(report: Report) -> Text {
   FrameTables { timeline, ambiguous, unplaced } = frame_tables(report.entries)
-  [
+  var sections: List<Text> = [
     summary(report),
     section("Timeline", ">time >+/- frame recording >position status", timeline),
     section("Ambiguous", ">time >+/- frame recording >position status", ambiguous),
@@ -30,7 +31,14 @@ pub fn render(report: Report) -> Text {
       report.resets.map(reset => reset_row(reset)),
     ),
     section("Breaks", "after before", report.breaks.map(cut => [cut.after, cut.before])),
-  ].join("\n")
+  ]
+
+  if report.clock is some(found) {
+    rows = found.map(gain => gain_row(gain))
+    sections.push(section("Clock", ">from >to >gain >+/- after before", rows))
+  }
+
+  sections.join("\n")
 }
 
 // Each entry is in one table, once, with a row for each of its times.
@@ -141,4 +149,8 @@ fn reset_row(reset: Reset) -> List<Text> {
   }
 
   ends + [names, reset.after, reset.before]
+}
+
+fn gain_row(gain: Gain) -> List<Text> {
+  [seconds(gain.from), seconds(gain.to)] + time_cells(gain.amount) + [gain.after, gain.before]
 }

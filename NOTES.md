@@ -59,6 +59,7 @@ those fail.
 - The timeline is in order of each window's middle. Ties go by recording, position and id.
 
 ## Other rules, with drift
+- Like the setup's other decimals, `drift_ppm` may be written in quotes.
 - The clock reads whole microseconds. Counters of one rate tick at the same instants, however that
   rate is written. Nothing is assumed of how the ticks of different rates line up.
 - A frame's time is fitted to the nearest known frame on each side separately. Where several known
@@ -68,6 +69,9 @@ those fail.
 - Known frames that don't fit each other are explained as neighbors are, by the fewest counters that
   would have to reset. If several choices tie, one reset lists them all. If there's one choice, each
   of its counters has its own reset.
+- A known frame is also compared with earlier ones than the nearest, so that a counter can't creep
+  further than its jitter and the drift allow. Other frames of the timeline are only compared with
+  the one before.
 - Between known frames that don't fit each other, a counter that reset has to fit one of them, and
   the others have to fit both.
 - With drift, a million frames, 2,000 of them known, take at most twice as long as without it.

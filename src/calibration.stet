@@ -1,6 +1,7 @@
 // Works out each counter's phase from frames whose times are known, and solves other frames by it.
 import ./counters { Arc, Counter, Ticks }
 import ./input { BadInput, Frame, Playback }
+import ./pairs
 import ./times { Times, Window }
 
 part proofs/calibration
@@ -210,11 +211,14 @@ pub fn last_before_reset(counter: Counter, index: Size, sightings: [Sighting]) -
 
 // Fails if known frames disagree in a way that no reset explains, as when a time was mistyped.
 pub fn check_known_frames(playback: Playback) {
-  claim if every index in 0..playback.counters.size { known_frames_agree(playback, index) } {
+  claim if playback.drift.is_zero()
+      and every index in 0..playback.counters.size { known_frames_agree(playback, index) } {
     succeeds
   }
 
   known = known_sightings(playback)
+  if not playback.drift.is_zero() { return pairs.check_known_frames(playback, known) }
+
   for index, counter in playback.counters {
     prove every phase: Int {
       if fits_known(playback, index, phase) { all_allow(known, counter, index, phase) }
@@ -225,11 +229,15 @@ pub fn check_known_frames(playback: Playback) {
       earlier = known[last_before_reset(counter, index, known[..=run.first])]
       ticks = counter.ticks_at(later.time.first) - counter.ticks_at(earlier.time.first)
       if later.time == earlier.time or ticks < counter.ticks_to_reach(later.frame.readings[index]) {
-        pair = "known frames {earlier.frame.id} and {later.frame.id}"
-        fail BadInput { message: "{pair} disagree about {counter.name}, and no reset explains it" }
+        fail disagreement(earlier, later, counter)
       }
     }
   }
+}
+
+pub fn disagreement(earlier: Sighting, later: Sighting, counter: Counter) -> BadInput {
+  pair = "known frames {earlier.frame.id} and {later.frame.id}"
+  BadInput { message: "{pair} disagree about {counter.name}, and no reset explains it" }
 }
 
 pub spec fn Calibration.is_for(self, playback: Playback) -> Bool {

@@ -439,3 +439,129 @@ test "only a setup with drift gives a Clock section or key, even with nothing in
     expect run_command("--json drift frames").stdout.ends_with(`"breaks":[],"clock":[]}` + "\n")
   })
 }
+
+const seconds = `{"name": "seconds", "size": 10000, "rate": 1, "jitter": 0}`
+const micros = `{"name": "micros", "size": 10000000, "rate": 1000000, "jitter": 0}`
+
+// A setup whose clock drifts. Its times are in seconds.
+data Drifting {
+  search: (Int, Int),
+  step: (Int, Int) = (9, 11),
+  drift_ppm: Text = "1000",
+  counters: List<Text> = [seconds, micros],
+  known: List<(Text, Int)>,
+}
+
+fn Drifting.run(self, arguments: Str, rows: Str) -> CommandResult {
+  known_frames = @known.map(((id, time)) => "\{\"frame\": \"{id}\", \"time\": {time}}").join(", ")
+  orbiter = """
+    \{
+      "search": \{"from": {@search.0}, "to": {@search.1}},
+      "frame_step": \{"min": {@step.0}, "max": {@step.1}},
+      "drift_ppm": {@drift_ppm},
+      "counters": [{@counters.join(", ")}],
+      "known": [{known_frames}]
+    }
+    """
+  var result = CommandResult {}
+  with_tool(() => {
+    write_file("setup", orbiter)
+    write_file("frames", "{rows}\n")
+    result = run_command(arguments)
+  })
+
+  result
+}
+
+test "too much drift is refused" with scenarios {
+  mission = Drifting {
+    search: (0, 6000),
+    drift_ppm: "1000.000001",
+    known: [("a0", 0), ("e0", 4000)],
+  }
+
+  rows = """
+    frame,recording,position,seconds,micros
+    d0,d,0,3979,9200000
+    a0,a,0,77,7250000
+    f0,f,0,5079,9750000
+    c0,c,0,2078,8250000
+    e0,e,0,4079,9250000
+    b0,b,0,177,7300000
+    """
+  result = mission.run("setup frames", rows)
+  expect result.exit_code == 2 and result.stdout == "" and result.stderr.contains("drift_ppm")
+}
+
+test "the JSON gives the least and the most that the clock can have gained" with scenarios {
+  mission = Drifting {
+    search: (0, 6000),
+    counters: [seconds],
+    known: [("c0", 6000), ("a0", 0), ("b0", 5000)],
+  }
+
+  rows = """
+    frame,recording,position,seconds
+    a0,a,0,7
+    b0,b,0,5005
+    c0,c,0,6006
+    """
+  stdout = [
+    `{"timeline":[{"frame":"a0","recording":"a","position":0,"status":"known",`,
+    `"times":[{"time":0.000000,"earliest":0.000000,"latest":0.000000}]},{"frame":"b0",`,
+    `"recording":"b","position":0,"status":"known","times":[{"time":5000.000000,`,
+    `"earliest":5000.000000,"latest":5000.000000}]},{"frame":"c0","recording":"c","position":0,`,
+    `"status":"known","times":[{"time":6000.000000,"earliest":6000.000000,`,
+    `"latest":6000.000000}]}],"ambiguous":[],"unplaced":[],"gaps":[{"after":"a0","before":"b0",`,
+    `"from":0.000000,"to":5000.000000,"ambiguous_frames":0},{"after":"b0","before":"c0",`,
+    `"from":5000.000000,"to":6000.000000,"ambiguous_frames":0}],"missing":[],"resets":[],`,
+    `"breaks":[],"clock":[{"after":"a0","before":"b0","from":0.000000,"to":5000.000000,`,
+    `"least_gain":-2.999999,"most_gain":-1.000001},{"after":"b0","before":"c0",`,
+    `"from":5000.000000,"to":6000.000000,"least_gain":0.000001,"most_gain":1.000000}]}`,
+    "\n",
+  ].join("")
+  expect mission.run("--json setup frames", rows) == CommandResult { stdout }
+}
+
+test "known frames that drift can't explain show a reset, and have no row under Clock"
+    with scenarios {
+  mission = Drifting { search: (0, 4000), known: [("a0", 0), ("b0", 2000), ("c0", 4000)] }
+  rows = """
+    frame,recording,position,seconds,micros
+    a0,a,0,3,3250000
+    b0,b,0,2002,2250000
+    c0,c,0,600,1250000
+    """
+  stdout = """
+    3 frames: 3 known, 0 solved, 0 doubtful, 0 ambiguous, 0 unplaced. Times are in seconds.
+
+    Timeline
+           time       +/-  frame  recording  position  status
+       0.000000  0.000000  a0     a                 0  known
+    2000.000000  0.000000  b0     b                 0  known
+    4000.000000  0.000000  c0     c                 0  known
+
+    Ambiguous: none
+
+    Unplaced: none
+
+    Gaps
+           from           to       length  after  before
+       0.000000  2000.000000  2000.000000  a0     b0
+    2000.000000  4000.000000  2000.000000  b0     c0
+
+    Missing positions: none
+
+    Resets
+           from           to  counter  after  before
+    2000.000000  4000.000000  seconds  b0     c0
+
+    Breaks: none
+
+    Clock
+        from           to       gain       +/-  after  before
+    0.000000  2000.000000  -1.000000  0.000000  a0     b0
+
+    """
+  expect mission.run("setup frames", rows) == CommandResult { stdout }
+}

@@ -5,6 +5,7 @@ import ./counters { Counter }
 import ./entries { Entry }
 import ./input { Playback }
 import ./links
+import ./pairs
 import ./placing { Placement }
 import ./times { Times, Window }
 
@@ -86,20 +87,25 @@ pub fn find(
   }
 
   between_neighbors = in_chains(playback, all_chains, placements)
-  others = in_timeline(playback, ordered).filter(broad => {
-    not between_neighbors.any(exact => exact.accounts_for(broad))
-  })
-
-  var found = between_neighbors + others
+  var found = with_others(between_neighbors, in_timeline(playback, ordered))
+  if not playback.drift.is_zero() { found = with_others(found, between_known(playback)) }
   found.sort_by(reset => reset.time?.first else Int.max_value())
   found
 }
 
-// The timeline shows the resets between neighbors again, often less exactly.
-fn Reset.accounts_for(self, broad: Reset) -> Bool {
-  (some(inner), some(outer)) = (@time, broad.time) else return false
-  outer.first <= inner.middle() <= outer.last
-    and @counters.any(names => names.has(broad.counters[0][0]))
+// The timeline shows the resets between neighbors again, often less exactly, and so do known
+// frames. This adds just those of `others` that have no choice of counters which is listed already.
+fn with_others(listed: [Reset], others: [Reset]) -> List<Reset> {
+  listed + others.filter(broad => {
+    not broad.counters.any(names => {
+      names.all(name => listed.any(exact => exact.accounts_for(name, broad.time)))
+    })
+  })
+}
+
+fn Reset.accounts_for(self, name: Str, broad: Window?) -> Bool {
+  (some(inner), some(outer)) = (@time, broad) else return false
+  outer.first <= inner.middle() <= outer.last and @counters.any(names => names.has(name))
 }
 
 fn in_chains(playback: Playback, all_chains: [Chain], placements: [Placement]) -> List<Reset> {
@@ -136,8 +142,26 @@ fn time_between(earlier: Placement, later: Placement) -> Window? {
   Window.between((try earlier.times.only()).first, (try later.times.only()).last)
 }
 
-// Two frames of the timeline, such that no one phase of a counter fits them and those between.
-data Clash { counter: Size, after: Text, before: Text, time: Window }
+// Two frames of the timeline, such that no one phase of a counter fits them and those between. With
+// drift, they're two that don't fit each other, and there may be several choices of counters to
+// blame.
+data Clash { choices: List<List<Size>>, after: Text, before: Text, time: Window }
+
+fn Clash.new(take choices: List<List<Size>>, earlier: Sighting, later: Sighting) -> Clash {
+  time = Window { first: earlier.time.first, last: later.time.last }
+  Clash { choices, after: earlier.frame.id, before: later.frame.id, time }
+}
+
+fn Clash.blames(self, index: Size) -> Bool { @choices.any(reset => reset.has(index)) }
+
+fn Clash.as_reset(self, playback: Playback) -> Reset {
+  Reset {
+    counters: @choices.map(reset => reset.map(index => playback.counters[index].name)),
+    after: @after,
+    before: @before,
+    time: @time,
+  }
+}
 
 // A stamp that's a little damaged can clash with the timeline just as a reset would. So a clash
 // only counts if there's still one without the frames at its ends, apart from known ones.
@@ -146,28 +170,35 @@ fn in_timeline(playback: Playback, all_entries: [Entry]) -> List<Reset> {
 
   var sightings = surely_ordered(all_entries)
   suspected = clashes(playback, sightings)
-  prove every clash in suspected {
-    clash.counter < playback.counters.size
-      and no_phase_fits(all_entries, playback.counters[clash.counter], clash.counter, clash.time)
-  }
-
   if suspected.is_empty() { return [] }
 
   ends = Set.of(suspected.flat_map(clash => [clash.after, clash.before]))
   sightings.retain(each => each.frame.known_time is not none or not ends.has(each.frame.id))
   remaining = clashes(playback, sightings)
   clashing_times = List.filled_by(playback.counters.size, index => {
-    Times.of_all(remaining.filter(clash => clash.counter == index).map(clash => clash.time))
+    Times.of_all(remaining.filter(clash => clash.blames(index)).map(clash => clash.time))
   })
 
   suspected
-    .filter(clash => not Times.of(clash.time).touching(clashing_times[clash.counter]).is_empty())
-    .map(clash => Reset {
-      counters: [[playback.counters[clash.counter].name]],
-      after: clash.after,
-      before: clash.before,
-      time: clash.time,
+    .filter(clash => any index, times in clashing_times {
+      clash.blames(index) and not Times.of(clash.time).touching(times).is_empty()
     })
+    .map(clash => clash.as_reset(playback))
+}
+
+// With drift, the frames between two known frames can each fit the next though those two don't fit.
+fn between_known(playback: Playback) -> List<Reset> {
+  pairs.misfits(playback, calibration.known_sightings(playback))
+    .flat_map(misfit => clashes_of(playback, misfit.earlier, misfit.later))
+    .map(clash => clash.as_reset(playback))
+}
+
+// If the two sightings show which counters reset, each has its own clash, as it would with no
+// drift.
+fn clashes_of(playback: Playback, earlier: Sighting, later: Sighting) -> List<Clash> {
+  choices = pairs.blame(playback, earlier, later)
+  [reset] = choices else return [Clash(choices, earlier, later)]
+  reset.map(index => Clash([[index]], earlier, later))
 }
 
 // Follows each counter along the sightings, and finds where no one phase fits them.
@@ -177,6 +208,17 @@ fn clashes(playback: Playback, sightings: [Sighting]) -> List<Clash> {
   }
 
   var found = List<Clash>()
+  if not playback.drift.is_zero() {
+    for at in 1..sightings.size {
+      (earlier, later) = (sightings[at - 1], sightings[at])
+      if not pairs.fit(playback, earlier, later) {
+        found.append(clashes_of(playback, earlier, later))
+      }
+    }
+
+    return found
+  }
+
   for index, counter in playback.counters {
     var phases = sightings[0].phase_set(counter, index)
     for at, later in sightings {
@@ -186,12 +228,7 @@ fn clashes(playback: Playback, sightings: [Sighting]) -> List<Clash> {
 
       phases = allowed
       earlier = sightings[calibration.last_before_reset(counter, index, sightings[..=at])]
-      found.push(Clash {
-        counter: index,
-        after: earlier.frame.id,
-        before: later.frame.id,
-        time: Window { first: earlier.time.first, last: later.time.last },
-      })
+      found.push(Clash([[index]], earlier, later))
     }
   }
 

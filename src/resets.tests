@@ -166,3 +166,35 @@ test "a reset has a time just if its frames are known or solved, and they really
     }
   }
 }
+
+test "with drift, known frames give each counter that must have reset its own row" {
+  frames: List<Frame> = [
+    known("a0", 5),
+    known("b0", 30, Zeroed { seven: 20 }),
+    known("c0", 60, Zeroed { seven: 50, eleven: 50 }),
+  ]
+  expect resets_in(toy.drifting(70, frames)) == ["seven a0 b0", "eleven b0 c0", "seven b0 c0"]
+}
+
+// Over 3,000 s the clock may gain or lose 3 s, so either counter could be the one that's right.
+test "with drift, known frames that don't show which counter reset list each choice" {
+  long = Counter { name: "long", size: 100, jitter: 0, microsecond: 1, tick: second }
+  frames: List<Frame> = [
+    Frame { ..known("a0", 0), readings: [0, 0] },
+    Frame { ..known("b0", 3000), readings: [2, 48] },
+  ]
+  counters = [long, Counter { ..long, name: "short", size: 50 }]
+  expect resets_in(Playback { ..toy.drifting(3000, frames), counters }) == ["short/long a0 b0"]
+}
+
+test "with drift, the frames between known frames still narrow a reset down" {
+  reset = Zeroed { nine: 40 }
+  frames: List<Frame> = [
+    known("a0", 5),
+    frame("b0", 30),
+    frame("b1", 33),
+    frame("c0", 50, reset),
+    known("d0", 70, reset),
+  ]
+  expect resets_in(toy.drifting(70, frames)) == ["nine b1 c0"]
+}

@@ -16,11 +16,11 @@ spec fn is_trusted(sighting: Sighting, all_entries: [Entry]) -> Bool {
 }
 
 spec fn Clash.is_among(self, playback: Playback, sightings: [Sighting]) -> Bool {
-  @counter < playback.counters.size and every phase: Int {
+  @choices is [[index]] and index < playback.counters.size and every phase: Int {
     any sighting in sightings {
       @time.first <= sighting.time.first
         and sighting.time.last <= @time.last
-        and not sighting.allows(playback.counters[@counter], @counter, phase)
+        and not sighting.allows(playback.counters[index], index, phase)
     }
   }
 }

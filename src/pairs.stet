@@ -1,0 +1,118 @@
+// Compares sightings two at a time. With a clock that drifts, that takes the place of looking for
+// one phase that suits them all.
+import ./advances
+import ./calibration { Sighting }
+import ./counters { Counter }
+import ./input { BadInput, Playback }
+import ./links
+import ./times { Times, Window }
+
+// True if the two frames fit each other at some times in their windows.
+pub spec fn may_fit(playback: Playback, earlier: Sighting, later: Sighting) -> Bool {
+  any start: Int, end: Int {
+    earlier.time.has(start)
+      and later.time.has(end)
+      and links.fits(playback, earlier.frame, later.frame, end - start)
+  }
+}
+
+pub fn steps_between(earlier: Sighting, later: Sighting) -> Window {
+  Window { first: later.time.first - earlier.time.last, last: later.time.last - earlier.time.first }
+}
+
+pub fn fit(playback: Playback, earlier: Sighting, later: Sighting) -> Bool {
+  claim if may_fit(playback, earlier, later) { result }
+
+  steps = steps_between(earlier, later)
+  not links.steady_advances(playback, earlier.frame, later.frame, steps).is_empty()
+}
+
+// Of two sightings that don't fit, returns each choice of the fewest counters that would have to
+// reset between them. If no reset explains them, it goes by which counters disagree.
+pub fn blame(playback: Playback, earlier: Sighting, later: Sighting) -> List<List<Size>> {
+  steps = steps_between(earlier, later)
+  var choices = links.explain_with_drift(playback, earlier.frame, later.frame, steps)
+    .map(explanation => explanation.reset)
+  if choices.is_empty() {
+    candidates = Times.of(playback.drift.advances_over(steps))
+    choices = advances.splits(
+      playback.counters, earlier.frame.readings, later.frame.readings, candidates,
+    ).map(split => split.reset)
+  }
+
+  fewest = choices.map(reset => reset.size).min()
+  choices.filter(reset => reset.size == fewest)
+}
+
+// A known frame, and the latest one before it that it doesn't fit.
+pub data Misfit { earlier: Sighting, later: Sighting }
+
+// Known frames can each fit the next, while a counter creeps further than its jitter and the drift
+// allow. So for each counter, these are the earlier ones that leave it least room to gain and to
+// lose.
+data Limits { gain: Size, loss: Size }
+
+// The known frames have to be in order of time.
+pub fn misfits(playback: Playback, known: [Sighting]) -> List<Misfit> {
+  claim every misfit in result {
+    known.has(misfit.earlier)
+      and known.has(misfit.later)
+      and not may_fit(playback, misfit.earlier, misfit.later)
+  }
+
+  var found = List<Misfit>(), all_limits = playback.counters.map(_ => Limits { gain: 0, loss: 0 })
+  for at in 1..known.size {
+    later = known[at]
+    var rivals: List<Size> = [at - 1]
+    for limits in all_limits {
+      rivals.push_unique(limits.gain)
+      rivals.push_unique(limits.loss)
+    }
+
+    if rivals.any(rival => not fit(playback, known[rival], later))
+        and known[..at].last_where(each => not fit(playback, each, later)) is some(earlier) {
+      found.push(Misfit { earlier, later })
+      all_limits = playback.counters.map(_ => Limits { gain: at, loss: at })
+      continue
+    }
+
+    for index, edit limits in all_limits {
+      if not outruns_drift(playback, index, known[limits.gain], later) { limits.gain = at }
+      if not outruns_drift(playback, index, later, known[limits.loss]) { limits.loss = at }
+    }
+  }
+
+  found
+}
+
+// True if the counter's readings are further apart than the drift allows, but no further than
+// jitter and rounding could make them. Going backward in time, that's a loss.
+fn outruns_drift(playback: Playback, index: Size, from: Sighting, to: Sighting) -> Bool {
+  counter = playback.counters[index]
+  most = counter.ticks_at(playback.drift.advances_over(steps_between(from, to)).last)
+  excess = (to.frame.readings[index] - from.frame.readings[index] - most).floor_mod(counter.size)
+  1 <= excess <= 2 * counter.jitter + 1
+}
+
+// Fails if known frames disagree in a way that neither drift nor a reset explains.
+pub fn check_known_frames(playback: Playback, known: [Sighting]) {
+  claim if every earlier in known {
+    every later in known { may_fit(playback, earlier, later) }
+  } {
+    succeeds
+  }
+
+  for Misfit { earlier, later } in misfits(playback, known) {
+    steps = steps_between(earlier, later)
+    if links.explain_with_drift(playback, earlier.frame, later.frame, steps).is_empty() {
+      blamed = blame(playback, earlier, later)[0]
+      candidates = Times.of(playback.drift.advances_over(steps))
+      too_high = blamed.first_where(index => {
+        playback.counters[index].steps_with_reset(later.frame.readings[index], candidates)
+          .is_empty()
+      })
+
+      fail calibration.disagreement(earlier, later, playback.counters[too_high else blamed[0]])
+    }
+  }
+}

@@ -2,6 +2,7 @@
 import ./counters { Arc, Counter, Ticks }
 import ./input { BadInput, Frame, Playback }
 import ./pairs
+import ./stretches { Course }
 import ./times { Times, Window }
 
 part proofs/calibration
@@ -24,7 +25,9 @@ pub data Setting { phases: Arc, span: Window, first_seen: Window, last_seen: Win
 pub type Extent = whole | before_first_seen | after_last_seen
 
 pub data Dial { counter: Counter, settings: List<Setting> }
-pub data Calibration { dials: List<Dial> }
+
+// A clock with exact rates has a dial for each counter. One that drifts is followed as a whole.
+pub type Calibration = exact(List<Dial>) | drifting(Course)
 
 pub fn Sighting.phases(self, counter: Counter, index: Size) -> Arc {
   claim every phase: Int {
@@ -74,7 +77,7 @@ pub spec fn follows_from_known(playback: Playback, index: Int, reading: Int, tim
 
 // True if each counter that the known frames agree on has just the phases that they allow.
 pub spec fn Calibration.is_by_known(self, playback: Playback) -> Bool {
-  every index, dial in @dials { dial.is_by_known(playback, index) }
+  self is :exact(dials) and every index, dial in dials { dial.is_by_known(playback, index) }
 }
 
 pub spec fn Dial.is_by_known(self, playback: Playback, index: Int) -> Bool {
@@ -241,14 +244,25 @@ pub fn disagreement(earlier: Sighting, later: Sighting, counter: Counter) -> Bad
 }
 
 pub spec fn Calibration.is_for(self, playback: Playback) -> Bool {
-  @dials.size == playback.counters.size
-    and every index, dial in @dials { dial.counter == playback.counters[index] }
+  match self {
+    :exact(dials) => playback.drift.is_zero()
+      and dials.size == playback.counters.size
+      and every index, dial in dials { dial.counter == playback.counters[index] }
+    :drifting(course) => not playback.drift.is_zero()
+      and course.counters == playback.counters
+      and course.drift == playback.drift
+      and course.search == playback.search
+  }
 }
 
 // The sightings have to be in order of time.
 pub fn Calibration.new(playback: Playback, sightings: [Sighting]) -> Calibration {
   claim result.is_for(playback)
   claim if playback.is_valid() and are_known(playback, sightings) { result.is_by_known(playback) }
+
+  if not playback.drift.is_zero() {
+    return :drifting(Course(playback, sightings, :where_sightings_disagree))
+  }
 
   var dials = List<Dial>()
   for index, counter in playback.counters {
@@ -271,12 +285,14 @@ pub fn Calibration.new(playback: Playback, sightings: [Sighting]) -> Calibration
     dials.push(dial)
   }
 
-  Calibration { dials }
+  :exact(dials)
 }
 
 // Sightings can seem to share a phase across a reset that moves it only a little. So here a setting
 // has every phase that any one of its sightings allows, and may end or begin between two of them.
 pub fn Calibration.loose(playback: Playback, sightings: [Sighting]) -> Calibration {
+  if not playback.drift.is_zero() { return :drifting(Course(playback, sightings, :everywhere)) }
+
   var dials = List<Dial>()
   for index, counter in playback.counters {
     settings = steady_runs(counter, index, sightings).map(run => {
@@ -289,7 +305,7 @@ pub fn Calibration.loose(playback: Playback, sightings: [Sighting]) -> Calibrati
     dials.push(Dial { counter, settings })
   }
 
-  Calibration { dials }
+  :exact(dials)
 }
 
 fn setting_of(run: Run, sightings: [Sighting], search: Window) -> Setting {
@@ -303,18 +319,24 @@ fn setting_of(run: Run, sightings: [Sighting], search: Window) -> Setting {
   }
 }
 
-// Allows the counter at `index` one more setting during `span`, without ruling out any other.
-pub fn Calibration.allow(edit self, index: Size, seen: Sighting, span: Window) {
+// Allows each of these counters one more setting during `span`, without ruling out any other.
+pub fn Calibration.allow(edit self, indexes: [Size], seen: Sighting, span: Window) {
   claim every playback: Playback {
     if (old self).is_for(playback) { @is_for(playback) }
   }
 
-  edit dial = @dials[index]
-  var phases = seen.phases(dial.counter, index)
-  phases.start = phases.start.floor_mod(dial.counter.size)
+  match edit self {
+    :exact(dials) => for index in indexes { dials[index].allow(index, seen, span) }
+    :drifting(course) => course.allow(seen, span)
+  }
+}
+
+fn Dial.allow(edit self, index: Size, seen: Sighting, span: Window) {
+  var phases = seen.phases(@counter, index)
+  phases.start = phases.start.floor_mod(@counter.size)
 
   // Each repeat of the counters suggests the same phases again.
-  for edit setting in dial.settings {
+  for edit setting in @settings {
     if setting.phases == phases and setting.span.overlap(span) is not none {
       setting.span = Window {
         first: min(setting.span.first, span.first),
@@ -325,13 +347,18 @@ pub fn Calibration.allow(edit self, index: Size, seen: Sighting, span: Window) {
     }
   }
 
-  dial.settings.push(Setting { phases, span, first_seen: seen.time, last_seen: seen.time })
+  @settings.push(Setting { phases, span, first_seen: seen.time, last_seen: seen.time })
 }
 
 // Returns the times at which every counter is between two sightings of one setting.
 pub fn Calibration.confirmed(self, search: Window) -> Times {
+  dials = match self {
+    :exact(dials) => dials
+    :drifting(course) => return course.confirmed
+  }
+
   var confirmed = Times.of(search)
-  for dial in @dials {
+  for dial in dials {
     seen = dial.settings.map(setting => Window {
       first: setting.first_seen.first,
       last: setting.last_seen.last,
@@ -360,7 +387,10 @@ pub spec fn Dial.reproduces(self, reading: Int, time: Int) -> Bool {
 // True if the time reproduces every one of the frame's readings, and is its known time if it has
 // one.
 pub spec fn Calibration.allows(self, frame: Frame, time: Int) -> Bool {
-  (frame.known_time is none or frame.known_time == time) and reproduce_all(@dials, frame, time)
+  (frame.known_time is none or frame.known_time == time) and match self {
+    :exact(dials) => reproduce_all(dials, frame, time)
+    :drifting(course) => course.search.has(time)
+  }
 }
 
 pub spec fn reproduce_all(dials: [Dial], frame: Frame, time: Int) -> Bool {
@@ -397,6 +427,9 @@ pub fn Calibration.solve(self, frame: Frame, take candidates: Times) -> Times {
 
   if frame.known_time is some(time) {
     candidates = candidates.intersection(Times.of(Window.at(time)))
+
+    // With drift, a known frame's stamp is what gives the clock's reading at its time.
+    if self is :drifting(course) { return candidates.intersection(Times.of(course.search)) }
   }
 
   @solve_others(frame, [], candidates)
@@ -409,13 +442,18 @@ pub fn Calibration.solve_others(
   ignored: [Size],
   take candidates: Times,
 ) -> Times {
-  claim if ignored.is_empty() {
+  claim if ignored.is_empty() and self is :exact(dials) {
     every time: Int {
-      result.has(time) == ((old candidates).has(time) and reproduce_all(@dials, frame, time))
+      result.has(time) == ((old candidates).has(time) and reproduce_all(dials, frame, time))
     }
   }
 
-  for index, dial in @dials {
+  dials = match self {
+    :exact(dials) => dials
+    :drifting(course) => return course.solve(frame, ignored, :whole, candidates)
+  }
+
+  for index, dial in dials {
     if not ignored.has(index) {
       candidates = dial.times_showing(frame.readings[index], :whole, candidates)
     }
@@ -432,8 +470,13 @@ pub fn Calibration.solve_counters(
   extent: Extent,
   take candidates: Times,
 ) -> Times {
+  dials = match self {
+    :exact(dials) => dials
+    :drifting(course) => return course.solve(frame, [], extent, candidates)
+  }
+
   for index in indexes {
-    candidates = @dials[index].times_showing(frame.readings[index], extent, candidates)
+    candidates = dials[index].times_showing(frame.readings[index], extent, candidates)
   }
 
   candidates

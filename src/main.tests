@@ -565,3 +565,182 @@ test "known frames that drift can't explain show a reset, and have no row under 
     """
   expect mission.run("setup frames", rows) == CommandResult { stdout }
 }
+
+test "a margin grows with the distance from a known frame, and not from time zero" with scenarios {
+  mission = Drifting { search: (799998000, 800006000), known: [("k0", 800000000)] }
+  rows = """
+    frame,recording,position,seconds,micros
+    far,far,0,8335,5750000
+    k1,k,1,3343,3255000
+    early,early,0,2332,2750000
+    k0,k,0,3333,3250000
+    """
+  stdout = """
+    4 frames: 1 known, 3 solved, 0 doubtful, 0 ambiguous, 0 unplaced. Times are in seconds.
+
+    Timeline
+                time       +/-  frame  recording  position  status
+    799998999.499000  1.000502  early  early             0  solved
+    800000000.000000  0.000000  k0     k                 0  known
+    800000010.005010  0.010006  k1     k                 1  solved
+    800005002.505003  5.002506  far    far               0  solved
+
+    Ambiguous: none
+
+    Unplaced: none
+
+    Gaps
+                from                to       length  after  before
+    799999000.499501  800000000.000000   999.500499  early  k0
+    800000010.015016  800004997.502497  4987.487481  k1     far
+
+    Missing positions: none
+
+    Resets: none
+
+    Breaks: none
+
+    Clock: none
+
+    """
+  expect mission.run("setup frames", rows) == CommandResult { stdout }
+}
+
+test "a frame between known frames has to fit them both" with scenarios {
+  mission = Drifting { search: (0, 6000), known: [("a0", 0), ("e0", 4000)] }
+  rows = """
+    frame,recording,position,seconds,micros
+    d0,d,0,3979,9200000
+    a0,a,0,77,7250000
+    f0,f,0,5079,9750000
+    c0,c,0,2078,8250000
+    e0,e,0,4079,9250000
+    b0,b,0,177,7300000
+    """
+  stdout = """
+    6 frames: 2 known, 4 solved, 0 doubtful, 0 ambiguous, 0 unplaced. Times are in seconds.
+
+    Timeline
+           time       +/-  frame  recording  position  status
+       0.000000  0.000000  a0     a                 0  known
+     100.050100  0.100051  b0     b                 0  solved
+    2000.000000  0.999001  c0     c                 0  solved
+    3899.949900  0.100051  d0     d                 0  solved
+    4000.000000  0.000000  e0     e                 0  known
+    5000.501001  1.000502  f0     f                 0  solved
+
+    Ambiguous: none
+
+    Unplaced: none
+
+    Gaps
+           from           to       length  after  before
+       0.000000    99.950049    99.950049  a0     b0
+     100.150151  1999.000999  1898.850848  b0     c0
+    2000.999001  3899.849849  1898.850848  c0     d0
+    3900.049951  4000.000000    99.950049  d0     e0
+    4000.000000  4999.500499   999.500499  e0     f0
+
+    Missing positions: none
+
+    Resets: none
+
+    Breaks: none
+
+    Clock
+        from           to      gain       +/-  after  before
+    0.000000  4000.000000  2.000000  0.000000  a0     e0
+
+    """
+  expect mission.run("setup frames", rows) == CommandResult { stdout }
+}
+
+test "counters of one rate tick together, and a second time that drift allows is kept"
+    with scenarios {
+  mission = Drifting {
+    search: (0, 10100),
+    counters: [
+      `{"name": "a", "size": 100, "rate": 1, "jitter": 0}`,
+      `{"name": "b", "size": 101, "rate": 1, "jitter": 0}`,
+    ],
+    known: [("k0", 0)],
+  }
+
+  rows = """
+    frame,recording,position,a,b
+    k0,k,0,0,0
+    x0,x,0,0,51
+    y0,y,0,5,5
+    """
+  stdout = """
+    3 frames: 1 known, 1 solved, 0 doubtful, 1 ambiguous, 0 unplaced. Times are in seconds.
+
+    Timeline
+           time       +/-  frame  recording  position  status
+       0.000000  0.000000  k0     k                 0  known
+    5000.006001  6.000006  x0     x                 0  solved
+
+    Ambiguous
+               time       +/-  frame  recording  position  status
+           5.001005  1.005001  y0     y                 0  ambiguous
+    or 10096.953047  3.046953
+
+    Unplaced: none
+
+    Gaps
+        from           to       length  after  before
+    0.000000  4994.005995  4994.005995  k0     x0      may hold 1 ambiguous frame
+
+    Missing positions: none
+
+    Resets: none
+
+    Breaks: none
+
+    Clock: none
+
+    """
+  expect mission.run("setup frames", rows) == CommandResult { stdout }
+}
+
+test "neighbors narrow the times that drift allows, and damage is still set aside" with scenarios {
+  mission = Drifting { search: (0, 6000), step: (100, 100), known: [("a0", 1000)] }
+  rows = """
+    frame,recording,position,seconds,micros
+    a0,a,0,42,2500000
+    a1,a,1,142,2550000
+    a2,a,2,243,3100000
+    a3,a,3,342,2650000
+    a4,a,4,442,2700000
+    """
+  stdout = """
+    5 frames: 1 known, 3 solved, 0 doubtful, 0 ambiguous, 1 unplaced. Times are in seconds.
+
+    Timeline
+           time       +/-  frame  recording  position  status
+    1000.000000  0.000000  a0     a                 0  known
+    1100.000000  0.000000  a1     a                 1  solved
+    1300.000000  0.000000  a3     a                 3  solved
+    1400.000000  0.000000  a4     a                 4  solved
+
+    Ambiguous: none
+
+    Unplaced
+    frame  recording  position  status
+    a2     a                 2  unplaced: its stamp disagrees with its neighbors, which agree with each other
+
+    Gaps
+           from           to      length  after  before
+    1100.000000  1300.000000  200.000000  a1     a3
+
+    Missing positions: none
+
+    Resets: none
+
+    Breaks: none
+
+    Clock: none
+
+    """
+  expect mission.run("setup frames", rows) == CommandResult { stdout }
+}

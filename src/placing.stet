@@ -127,7 +127,7 @@ pub fn place(playback: Playback, all_chains: [Chain]) -> Placed {
       and calibration.known_frames_agree(playback, 0) {
     is_always_safe(playback, placed.dials, safe_times)
   } by {
-    prove placed.dials.dials[0].is_by_known(playback, 0)
+    prove placed.dials is :exact(dials) and dials[0].is_by_known(playback, 0)
   }
 
   placed.mark_strays(playback, all_chains)

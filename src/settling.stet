@@ -157,7 +157,7 @@ fn leave_unsettled(
         )
       }
 
-      for index in spot.later.just_reset { dials.allow(index, seen, span) }
+      dials.allow(spot.later.just_reset, seen, span)
     }
   }
 

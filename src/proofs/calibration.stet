@@ -86,3 +86,7 @@ proof fn one_setting_is_by_known(playback: Playback, index: Int, dial: Dial) {
     }
   }
 }
+
+pub spec fn Calibration.dials(self) -> [Dial] {
+  if self is :exact(dials) { dials } else { [] }
+}

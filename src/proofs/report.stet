@@ -65,7 +65,7 @@ proof fn all_agree(truth: Truth, playback: Playback) {
 proof fn truth_fits(truth: Truth, playback: Playback, dials: Calibration) {
   require truth.explains(playback), dials.is_for(playback), dials.is_by_known(playback)
   claim every frame in playback.frames { truth.timing.fits(playback, dials, frame) } by {
-    prove every index, dial in dials.dials {
+    prove every index, dial in dials.dials() {
       dial.reproduces(frame.readings[index], truth.timing.of(frame))
     } by {
       phase = truth.phases[index]

@@ -73,5 +73,8 @@ those fail.
   further than its jitter and the drift allow. Other frames of the timeline are only compared with
   the one before.
 - Between known frames that don't fit each other, a counter that reset has to fit one of them, and
-  the others have to fit both.
+  the others have to fit both. If every counter may have been zeroed at one instant, a frame may
+  also fit just one of the two.
+- Once a reset between neighbors is placed, frames are fitted to the neighbor on their side of it,
+  and to the nearest known frames by the counters that haven't reset since.
 - With drift, a million frames, 2,000 of them known, take at most twice as long as without it.

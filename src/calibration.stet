@@ -2,7 +2,7 @@
 import ./counters { Arc, Counter, Ticks }
 import ./input { BadInput, Frame, Playback }
 import ./pairs
-import ./stretches { Course }
+import ./stretches { Course, Excused, Leeway }
 import ./times { Times, Window }
 
 part proofs/calibration
@@ -255,14 +255,16 @@ pub spec fn Calibration.is_for(self, playback: Playback) -> Bool {
   }
 }
 
-// The sightings have to be in order of time.
-pub fn Calibration.new(playback: Playback, sightings: [Sighting]) -> Calibration {
+// The sightings have to be in order of time. The leeway is only for a clock that drifts.
+pub fn Calibration.new(
+  playback: Playback,
+  sightings: [Sighting],
+  leeway: Leeway = :at_reboots,
+) -> Calibration {
   claim result.is_for(playback)
   claim if playback.is_valid() and are_known(playback, sightings) { result.is_by_known(playback) }
 
-  if not playback.drift.is_zero() {
-    return :drifting(Course(playback, sightings, :where_sightings_disagree))
-  }
+  if not playback.drift.is_zero() { return :drifting(Course(playback, sightings, leeway)) }
 
   var dials = List<Dial>()
   for index, counter in playback.counters {
@@ -378,6 +380,15 @@ fn Setting.window(self, extent: Extent) -> Window {
   }
 }
 
+// With drift, a counter that's past its last sighting is one that needn't fit a later one.
+fn Extent.excusing(self, indexes: [Size]) -> Excused {
+  match self {
+    :whole => Excused {}
+    :before_first_seen => Excused { earlier: indexes }
+    :after_last_seen => Excused { later: indexes }
+  }
+}
+
 pub spec fn Dial.reproduces(self, reading: Int, time: Int) -> Bool {
   any setting in @settings {
     setting.span.has(time) and @counter.may_show(reading, setting.phases, time)
@@ -450,7 +461,8 @@ pub fn Calibration.solve_others(
 
   dials = match self {
     :exact(dials) => dials
-    :drifting(course) => return course.solve(frame, ignored, :whole, candidates)
+    :drifting(course) =>
+      return course.solve(frame, Excused { earlier: ignored, later: ignored }, candidates)
   }
 
   for index, dial in dials {
@@ -472,7 +484,7 @@ pub fn Calibration.solve_counters(
 ) -> Times {
   dials = match self {
     :exact(dials) => dials
-    :drifting(course) => return course.solve(frame, [], extent, candidates)
+    :drifting(course) => return course.solve(frame, extent.excusing(indexes), candidates)
   }
 
   for index in indexes {

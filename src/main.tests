@@ -744,3 +744,48 @@ test "neighbors narrow the times that drift allows, and damage is still set asid
     """
   expect mission.run("setup frames", rows) == CommandResult { stdout }
 }
+
+test "with drift, the other counters still carry the time across a reset" with scenarios {
+  mission = Drifting { search: (0, 4000), known: [("a0", 0)] }
+  rows = """
+    frame,recording,position,seconds,micros
+    a0,a,0,5007,7250000
+    a1,a,1,5017,7255000
+    a2,a,2,2,7260000
+    a3,a,3,12,7265000
+    b0,b,0,2983,8750000
+    b1,b,1,2993,8755000
+    """
+  stdout = """
+    6 frames: 1 known, 5 solved, 0 doubtful, 0 ambiguous, 0 unplaced. Times are in seconds.
+
+    Timeline
+           time       +/-  frame  recording  position  status
+       0.000000  0.000000  a0     a                 0  known
+      10.005010  0.010006  a1     a                 1  solved
+      20.010020  0.020011  a2     a                 2  solved
+      30.015030  0.030016  a3     a                 3  solved
+    3001.503002  3.001504  b0     b                 0  solved
+    3011.508012  3.011509  b1     b                 1  solved
+
+    Ambiguous: none
+
+    Unplaced: none
+
+    Gaps
+         from           to       length  after  before
+    30.045046  2998.501498  2968.456452  a3     b0
+
+    Missing positions: none
+
+    Resets
+        from         to  counter  after  before
+    9.995004  20.030031  seconds  a1     a2
+
+    Breaks: none
+
+    Clock: none
+
+    """
+  expect mission.run("setup frames", rows) == CommandResult { stdout }
+}

@@ -1,9 +1,11 @@
 // Simulated missions, whose true times are known. The counters have realistic sizes and jitter.
 import random
 import ./counters { Counter, Ticks }
+import ./drift { Drift }
 import ./input { Frame, Playback }
 import ./times { Window }
 import ./toy
+import ./wander
 
 pub const fine_tick = toy.second / 64
 
@@ -97,4 +99,24 @@ pub fn troubled(edit rng: random.Rng) -> Playback {
 
   if rng.chance(0.3) { playback.search.last = 100_000_000 * toy.second }
   playback
+}
+
+// Makes a mission's clock drift by up to this many parts per million. Its stamps stay as they are,
+// so what were its true times are now the clock's readings, and this returns the new true times.
+pub fn let_drift(
+  edit rng: random.Rng,
+  edit playback: Playback,
+  clock: [Int],
+  ppm: Int,
+) -> List<Int> {
+  // Seen from the clock, it's true time that wanders, by a little less than the drift.
+  truth = wander.clock_at(edit rng, Drift { parts: ppm * 998_000 }, clock)
+  for at, edit frame in playback.frames {
+    if frame.known_time is not none { frame.known_time = truth[at] }
+  }
+
+  slack = 11 * ppm
+  playback.frame_step = Window { first: 9 * toy.second - slack, last: 11 * toy.second + slack }
+  playback.drift = Drift { parts: ppm * 1_000_000 }
+  truth
 }

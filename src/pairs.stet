@@ -20,11 +20,16 @@ pub fn steps_between(earlier: Sighting, later: Sighting) -> Window {
   Window { first: later.time.first - earlier.time.last, last: later.time.last - earlier.time.first }
 }
 
-pub fn fit(playback: Playback, earlier: Sighting, later: Sighting) -> Bool {
+fn advances_between(playback: Playback, earlier: Sighting, later: Sighting) -> Times {
+  Times.of(playback.drift.advances_over(steps_between(earlier, later)))
+}
+
+pub fn fit(playback: Playback, earlier: Sighting, later: Sighting, ignored: [Size] = []) -> Bool {
   claim if may_fit(playback, earlier, later) { result }
 
-  steps = steps_between(earlier, later)
-  not links.steady_advances(playback, earlier.frame, later.frame, steps).is_empty()
+  (from, to) = (earlier.frame.readings[..], later.frame.readings[..])
+  candidates = advances_between(playback, earlier, later)
+  not advances.steady(playback.counters, ignored, from, to, candidates).is_empty()
 }
 
 // Of two sightings that don't fit, returns each choice of the fewest counters that would have to
@@ -34,7 +39,7 @@ pub fn blame(playback: Playback, earlier: Sighting, later: Sighting) -> List<Lis
   var choices = links.explain_with_drift(playback, earlier.frame, later.frame, steps)
     .map(explanation => explanation.reset)
   if choices.is_empty() {
-    candidates = Times.of(playback.drift.advances_over(steps))
+    candidates = advances_between(playback, earlier, later)
     choices = advances.splits(
       playback.counters, earlier.frame.readings, later.frame.readings, candidates,
     ).map(split => split.reset)
@@ -106,7 +111,7 @@ pub fn check_known_frames(playback: Playback, known: [Sighting]) {
     steps = steps_between(earlier, later)
     if links.explain_with_drift(playback, earlier.frame, later.frame, steps).is_empty() {
       blamed = blame(playback, earlier, later)[0]
-      candidates = Times.of(playback.drift.advances_over(steps))
+      candidates = advances_between(playback, earlier, later)
       too_high = blamed.first_where(index => {
         playback.counters[index].steps_with_reset(later.frame.readings[index], candidates)
           .is_empty()

@@ -7,6 +7,7 @@ import ./calibration { Calibration, Sighting }
 import ./chains { Chain }
 import ./input { Frame, Playback }
 import ./links { Explanation }
+import ./stretches { Leeway }
 import ./times { Times, Window }
 
 // With a wrong rate or jitter in the setup, nearly every step looks like a reset. Settling takes
@@ -51,7 +52,8 @@ pub fn settle(playback: Playback, all_chains: [Chain]) -> Settled {
   }
 
   loop {
-    dials = Calibration(playback, sightings)
+    leeway: Leeway = if pending.is_empty() { :at_reboots } else { :where_sightings_disagree }
+    dials = Calibration(playback, sightings, leeway)
     pins = pins_by_chain(playback, all_chains, sightings, pending)
     loose_dials = Calibration.loose(playback, sightings)
     pending = pending.map(each => {
@@ -59,9 +61,16 @@ pub fn settle(playback: Playback, all_chains: [Chain]) -> Settled {
       if surveyed.fits_both_sides() { return surveyed }
 
       // The sightings on a jump's two sides may seem to share a phase, which hides its true spot.
+      // Drift can hide several jumps at once, and a spot that's far from any time that `dials` has.
       again = survey(playback, loose_dials, pins[each.chain], all_chains, pending, each)
-      if not again.fits_both_sides() { return surveyed }
-      if surveyed.spots.size <= 1 { again } else { Pending { ..surveyed, may_be_hidden: true } }
+      has_drift = not playback.drift.is_zero()
+      if not again.fits_both_sides() and not (has_drift and surveyed.spots.is_empty()) {
+        surveyed
+      } else if surveyed.spots.size <= 1 {
+        Pending { ..again, may_be_hidden: has_drift }
+      } else {
+        Pending { ..surveyed, may_be_hidden: true }
+      }
     })
 
     ready = ready_to_settle(pending, sightings)

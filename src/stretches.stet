@@ -1,22 +1,39 @@
 // Solves frames on a clock that drifts. No phase lasts on such a clock, so the search is cut into
 // stretches at the sightings, and a frame's time has to fit those at the ends of its stretch.
 import ./advances
-import ./calibration { Extent, Sighting }
+import ./calibration { Sighting }
 import ./counters { Counter, Ticks }
 import ./drift { Drift }
 import ./input { Frame, Playback }
+import ./links
 import ./pairs
 import ./times { Times, Window }
 
 // A stamp that was made at some time in this window.
-data Mark { readings: List<Ticks>, time: Window }
+data Mark {
+  readings: List<Ticks>,
+  time: Window,
+  ignored: List<Size> = [],  // the counters that may have reset between it and the stretch
+}
 
 // One way that the clock may have run during `span`. A side has no marks if every counter may have
 // reset on the way there.
-data Stretch { span: Window, earlier: List<Mark> = [], later: List<Mark> = [] }
+data Stretch {
+  span: Window,
+  earlier: List<Mark> = [],
+  later: List<Mark> = [],
+  reset: List<Size> = [],  // each of these counters only has to fit one side
+}
 
-// Which stretches also let a frame fit the sightings on just one side.
-pub type Leeway = where_sightings_disagree | everywhere
+// Where a frame may also fit the sightings on just one side. Over a long time, drift can hide a
+// counter's reset from two sightings, so the search for a reset's place has to allow more.
+pub type Leeway = at_reboots | where_sightings_disagree | everywhere
+
+// What may have happened between two sightings that are next to each other.
+data Passage {
+  choices: List<List<Size>>,  // of the counters that reset
+  is_open: Bool,              // or else any of them may have, all at one instant
+}
 
 pub type Course {
   pub readonly counters: List<Counter>,
@@ -31,8 +48,12 @@ pub Course is Equal
 
 // The sightings have to be in order of time.
 pub fn Course.new(playback: Playback, sightings: [Sighting], leeway: Leeway) -> Course {
-  behind = nearest_marks(sightings)
-  ahead = nearest_marks(sightings.reversed()).reversed()
+  passages = List.filled_by(sightings.size - 1, at => {
+    Passage(playback, sightings[at], sightings[at + 1], leeway)
+  })
+
+  behind = nearest_marks(sightings, passages)
+  ahead = nearest_marks(sightings.reversed(), passages.reversed()).reversed()
   search = playback.search
   var stretches = List<Stretch>(), confirmed = sightings.map(sighting => sighting.time)
   stretches.push(Stretch {
@@ -51,13 +72,12 @@ pub fn Course.new(playback: Playback, sightings: [Sighting], leeway: Leeway) -> 
     }
 
     span = Window { first: earlier.time.first, last: later.time.last }
-    is_steady = later.just_reset.is_empty() and pairs.fit(playback, earlier, later)
-    if is_steady {
-      confirmed.push(span)
-      stretches.push(Stretch { span, earlier: behind[at], later: ahead[at + 1] })
+    for reset in passages[at].choices {
+      if reset.is_empty() { confirmed.push(span) }
+      stretches.push(Stretch { span, earlier: behind[at], later: ahead[at + 1], reset })
     }
 
-    if not is_steady or leeway is :everywhere {
+    if passages[at].is_open {
       stretches.push(Stretch { span, earlier: behind[at] })
       stretches.push(Stretch { span, later: ahead[at + 1] })
     }
@@ -73,14 +93,40 @@ pub fn Course.new(playback: Playback, sightings: [Sighting], leeway: Leeway) -> 
   }
 }
 
-// For each sighting, returns what a time beyond it has to fit: it, and any just before it that
-// share its time.
-fn nearest_marks(sightings: [Sighting]) -> List<List<Mark>> {
-  var found = List<List<Mark>>(), marks = List<Mark>()
-  for sighting in sightings {
-    marks.retain(mark => sighting.frame.known_time is not none and mark.time == sighting.time)
-    marks.push_unique(Mark { readings: sighting.frame.readings, time: sighting.time })
-    found.push(marks)
+fn Passage.new(playback: Playback, earlier: Sighting, later: Sighting, leeway: Leeway) -> Passage {
+  if pairs.fit(playback, earlier, later, ignored: later.just_reset) {
+    return Passage { choices: [later.just_reset], is_open: leeway is :everywhere }
+  }
+
+  steps = pairs.steps_between(earlier, later)
+  Passage {
+    choices: pairs.blame(playback, earlier, later).map(reset => {
+      reset + later.just_reset.filter(index => not reset.has(index))
+    }),
+    is_open: leeway is not :at_reboots
+      or not links.reboot_steps(playback, later.frame, steps).is_empty(),
+  }
+}
+
+// For each sighting, returns what a time beyond it has to fit. That's the sighting itself, and the
+// nearest known frames by the counters that haven't reset since, which keeps errors from adding up.
+fn nearest_marks(sightings: [Sighting], passages: [Passage]) -> List<List<Mark>> {
+  var found = List<List<Mark>>(), known = List<Mark>()
+  for at, sighting in sightings {
+    mark = Mark { readings: sighting.frame.readings, time: sighting.time }
+    if sighting.frame.known_time is none {
+      found.push([mark] + known)
+    } else {
+      known.retain(other => other.time == mark.time and other != mark)
+      known.insert(0, mark)
+      found.push(known)
+    }
+
+    passage = passages.get(at) else break
+    if passage.is_open { known.clear() }
+    for edit each in known {
+      for index in passage.choices.flat_map(reset => reset) { each.ignored.push_unique(index) }
+    }
   }
 
   found
@@ -102,41 +148,97 @@ pub fn Course.allow(edit self, seen: Sighting, span: Window) {
   @reaches = reaches_of(@stretches)
 }
 
-// Keeps the times that reproduce the readings of every counter that isn't in `ignored`, in that
-// part of the course.
-pub fn Course.solve(
-  self,
-  frame: Frame,
-  ignored: [Size],
-  extent: Extent,
-  candidates: Times,
-) -> Times {
+// Counters that needn't fit the marks before a frame, and those that needn't fit the ones after it.
+pub data Excused { earlier: List<Size> = [], later: List<Size> = [] }
+
+// Keeps the times that fit some stretch. A counter can only be excused on one side alone where it
+// may have reset on that side.
+pub fn Course.solve(self, frame: Frame, excused: Excused, candidates: Times) -> Times {
   var found = List<Window>()
   for candidate in candidates.windows {
     window = candidate.overlap(@search) else continue
     for stretch in @stretches[@reaches.partition_point(reach => reach < window.first)..] {
       if stretch.span.first > window.last { break }
-      if extent is :after_last_seen and not stretch.later.is_empty() { continue }
-      if extent is :before_first_seen and not stretch.earlier.is_empty() { continue }
 
-      var times = Times.of(stretch.span.overlap(window) else continue)
-      times = @fit(frame, stretch.earlier, ignored, times)
-      found.extend(@fit(frame, stretch.later, ignored, times).windows)
+      in_span = stretch.span.overlap(window) else continue
+      if not stretch.can_excuse(excused) { continue }
+
+      undecided = stretch.reset.filter(index => {
+        not excused.earlier.has(index) and not excused.later.has(index)
+      })
+
+      found.extend(@choose_sides(frame, stretch, undecided, excused, Times.of(in_span)).windows)
     }
   }
 
   Times.of_all(found)
 }
 
+fn Stretch.can_excuse(self, excused: Excused) -> Bool {
+  excused.earlier == excused.later
+    or ((@earlier.is_empty() or excused.earlier.all(index => @reset.has(index)))
+      and (@later.is_empty() or excused.later.all(index => @reset.has(index))))
+}
+
+// Tries each undecided counter on each side, and drops a choice as soon as it leaves no time.
+fn Course.choose_sides(
+  self,
+  frame: Frame,
+  stretch: Stretch,
+  undecided: [Size],
+  excused: Excused,
+  take candidates: Times,
+) -> Times {
+  [next, ..] = undecided else return @fit_sides(frame, stretch, excused, candidates)
+
+  // Without the slowest counter, a long stretch would have a great many times.
+  if not undecided.has(0) {
+    for_now = Excused { earlier: excused.earlier + undecided, later: excused.later + undecided }
+    candidates = @fit_sides(frame, stretch, for_now, candidates)
+    if candidates.is_empty() { return candidates }
+  }
+
+  not_yet_reset = Excused { ..excused, later: excused.later + [next] }
+  already_reset = Excused { ..excused, earlier: excused.earlier + [next] }
+  @choose_sides(frame, stretch, undecided[1..], not_yet_reset, copy candidates)
+    .union(@choose_sides(frame, stretch, undecided[1..], already_reset, candidates))
+}
+
+// The side that has the slowest counter goes first, as it rules out the most.
+fn Course.fit_sides(
+  self,
+  frame: Frame,
+  stretch: Stretch,
+  excused: Excused,
+  take candidates: Times,
+) -> Times {
+  if excused.earlier.has(0) {
+    @fit(
+      frame,
+      stretch.earlier,
+      excused.earlier,
+      @fit(frame, stretch.later, excused.later, candidates),
+    )
+  } else {
+    @fit(
+      frame,
+      stretch.later,
+      excused.later,
+      @fit(frame, stretch.earlier, excused.earlier, candidates),
+    )
+  }
+}
+
 // Keeps the times that fit every one of the marks.
-fn Course.fit(self, frame: Frame, marks: [Mark], ignored: [Size], take candidates: Times) -> Times {
+fn Course.fit(self, frame: Frame, marks: [Mark], excused: [Size], take candidates: Times) -> Times {
   for mark in marks {
     if candidates.is_empty() { break }
 
     possible = Times.of_all(
       candidates.after(mark.time.reversed()).windows.map(steps => @drift.advances_over(steps))
     )
-    steady = advances.steady(@counters, ignored, mark.readings, frame.readings, possible)
+    steady =
+      advances.steady(@counters, mark.ignored + excused, mark.readings, frame.readings, possible)
     candidates = candidates.intersection(@drift.steps_for(steady).after(mark.time))
   }
 

@@ -1,5 +1,7 @@
 import random
-import ./report
+import ./missions
+import ./report { Report }
+import ./toy { Zeroed, known, second }
 import ./wander
 
 // The search of a small world, whose every microsecond a model can try.
@@ -109,4 +111,136 @@ test "however the clock wanders, each frame keeps its true time and nothing is s
       expect holds(entry.times, truth[entry.frame.id.to_int() else panic("ids are indexes")])
     }
   }
+}
+
+// Counts the frames that are doubted or unplaced, and expects each of the others to have its time.
+fn count_doubts(found: Report, truth: [Int]) -> Int {
+  for entry in found.entries {
+    time = truth[entry.frame.id.to_int() else panic("ids are indexes")]
+    expect entry.concern is not none or holds(entry.times, time)
+  }
+
+  found.entries.count(entry => entry.concern is not none)
+}
+
+// After two resets, the fine counter often fits the known frames again, as drift would explain it.
+test "through one or two resets that neighbors show, every frame keeps its true time" {
+  ppm = each(1, 30, 1000)
+  for seed in 0..200 {
+    var rng = random.new(seed)
+    resetting: List<Int> = if seed % 4 == 0 { [2] } else { [1, 3] }
+    var (playback, clock) = missions.mission(edit rng, resetting)
+    truth = missions.let_drift(edit rng, edit playback, clock, ppm)
+    found = report.unwrap(playback)
+    expect count_doubts(found, truth) == 0
+    expect found.resets.size >= resetting.size
+    expect found.resets.all(reset => reset.counters.has(["fine"]))
+  }
+}
+
+test "through three resets, a frame keeps its true time or is doubted, and few are doubted" {
+  ppm = each(1, 1000)
+  var doubted = 0
+  for seed in 0..150 {
+    var rng = random.new(seed)
+    var (playback, clock) = missions.mission(edit rng, [1, 2, 3])
+    truth = missions.let_drift(edit rng, edit playback, clock, ppm)
+    doubted += count_doubts(report.unwrap(playback), truth)
+  }
+
+  expect doubted < 150 * 60 / 10
+}
+
+// Between recordings, only the known frames show it, and drift often hides the fine counter's part.
+test "through a reboot, every frame keeps its true time, and no reset is listed anywhere else" {
+  ppm = each(1, 30, 1000)
+  for seed in 0..200 {
+    var rng = random.new(seed)
+    var (playback, clock) = missions.mission(edit rng, [])
+    later = 10 * rng.between(1, 4) + if seed % 2 == 0 { 0 } else { rng.between(2, 8) }
+    time = rng.between(clock[later - 1] + 1, clock[later])
+    for index in 0..3 { missions.zero(edit rng, edit playback, clock, index, time) }
+
+    truth = missions.let_drift(edit rng, edit playback, clock, ppm)
+    found = report.unwrap(playback)
+    expect count_doubts(found, truth) == 0 and not found.resets.is_empty()
+    expect found.resets.all(reset => {
+      reset.time is not some(span) or (span.first <= truth[later - 1] and truth[later] <= span.last)
+    })
+  }
+}
+
+test "if known frames show a reset between recordings, every frame keeps its true time" {
+  ppm = each(1, 1000)
+  var shown = 0
+  for seed in 0..200 {
+    var rng = random.new(seed)
+    var (playback, clock) = missions.mission(edit rng, [])
+    later = 10 * rng.between(1, 5)
+    time = rng.between(clock[later - 1] + 1, clock[later])
+    missions.zero(edit rng, edit playback, clock, rng.below(3), time)
+
+    truth = missions.let_drift(edit rng, edit playback, clock, ppm)
+    found = report.unwrap(playback)
+    if found.clock?.size == 1 { continue }
+
+    expect count_doubts(found, truth) == 0 and not found.resets.is_empty()
+    shown += 1
+  }
+
+  expect shown > 190
+}
+
+test "with drift, the order of playback makes no difference, and known frames keep their times" (
+  seed: u64,
+) {
+  var rng = random.new(seed)
+  var playback = missions.troubled(edit rng)
+  playback.drift = Drift { parts: [1, 30_000_000, 1_000_000_000][rng.below(3)] }
+  in_order = report.unwrap(playback)
+  for entry in in_order.entries {
+    if entry.frame.known_time is some(time) { expect entry.times.only() == Window.at(time) }
+  }
+
+  rng.shuffle(edit playback.frames)
+  expect report.unwrap(playback) == in_order
+}
+
+// Returns the middle of each of the frame's windows, to the nearest second.
+fn seconds_of(playback: Playback, id: Str) -> List<Int> {
+  entry =
+    report.unwrap(playback).entries.first_where(each => each.frame.id == id) else panic("lost")
+  entry.times.windows.map(window => (window.middle() + second / 2) / second)
+}
+
+test "between known frames, a frame can be after one counter's reset and before another's" {
+  frames: List<Frame> = [
+    known("a0", 5),
+    toy.frame("b0", 35, Zeroed { nine: 20 }),
+    known("c0", 60, Zeroed { nine: 20, seven: 50 }),
+  ]
+  expect seconds_of(toy.drifting(60, frames), "b0").has(35)
+}
+
+test "with drift, a reset that may be in either repeat of the counters keeps both" {
+  reset = Zeroed { nine: 105 }
+  frames: List<Frame> = [known("z0", 0), toy.frame("a1", 103), toy.frame("a2", 106, reset)]
+  expect seconds_of(toy.drifting(600, frames), "a2") == [106]
+  expect seconds_of(toy.drifting(810, frames), "a2") == [106, 799]
+}
+
+test "a reboot of forty counters isn't tried in every combination" {
+  all_counters = List.filled_by(40, index => {
+    Counter { name: "{index}", size: 2000 - index, jitter: 0, microsecond: 1, tick: second + index }
+  })
+
+  var frames = List<Frame>()
+  for at, (time, zeroed) in [(0, -900), (50, -900), (150, 100), (200, 100)] {
+    readings = all_counters.map(counter => Ticks((time - zeroed) * second / counter.tick))
+    known_time = if at % 3 == 0 { some(time * second) } else { none }
+    frames.push(Frame { id: "{at}", recording: "{at}", position: 0, readings, known_time })
+  }
+
+  playback = Playback { ..toy.drifting(200, frames), counters: all_counters }
+  expect seconds_of(playback, "1") == [50] and seconds_of(playback, "2") == [150]
 }

@@ -1,7 +1,7 @@
 // Finds how far a clock that drifts may have advanced between two stamps. One clock drives all of
 // the counters, so one advance has to suit them all.
 import ./counters { Counter, Ticks }
-import ./times { Times }
+import ./times { Times, Window }
 
 // True if this many ticks take each counter that has this one's rate, and isn't ignored, from its
 // one reading to its other.
@@ -70,6 +70,36 @@ pub fn steady(
   }
 
   candidates
+}
+
+// A quick test that allocates nothing. The counters take turns to skip ahead, until none has to.
+pub fn may_be_steady(
+  all_counters: [Counter],
+  ignored: [Size],
+  from: [Ticks],
+  to: [Ticks],
+  candidates: Window,
+) -> Bool {
+  claim every advance: Int {
+    if candidates.has(advance) and is_steady(all_counters, ignored, from, to, advance) { result }
+  }
+
+  var earliest = candidates.first, index = 0
+  while index < all_counters.size {
+    next = if ignored.has(index) {
+      earliest
+    } else {
+      all_counters[index].skip_unsteady(from[index], to[index], earliest)
+    }
+
+    if next > candidates.last { return false }
+
+    // The slowest counter skips furthest, so it gets the next turn after any other.
+    index = if next > earliest and index > 0 { 0 } else { index + 1 }
+    earliest = next
+  }
+
+  true
 }
 
 // The amounts by which the clock may advance, if just these counters reset.

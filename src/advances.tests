@@ -48,6 +48,17 @@ test "the steady advances are those that some start within a tick reproduces" (s
   }
 }
 
+test "the quick test passes any window that has a steady advance" (seed: u64, at: u8, width: u8) {
+  pair = draw(seed)
+  ignored = [Size(at % 6)]
+  for first in -40..=40 {
+    window = Window { first, last: first + width % 8 }
+    if any advance in window.first..=window.last { pair.model_is_steady(ignored, advance) } {
+      expect may_be_steady(pair.all_counters, ignored, pair.from, pair.to, window)
+    }
+  }
+}
+
 test "an advance is split to each smallest set of counters that would have to reset" (seed: u64) {
   pair = draw(seed)
   count = pair.all_counters.size

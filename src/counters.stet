@@ -61,6 +61,8 @@ pub spec fn Counter.may_run(self, from: Int, to: Int, start: Int, end: Int) -> B
 pub fn Counter.ticks_at(self, time: Int) -> Int {
   claim result == @count(time)
 
+  // Most ticks are a whole number of microseconds, and need no wide arithmetic.
+  if @microsecond == 1 { return time.floor_div(@tick) }
   Int((i128(time) * @microsecond).floor_div(@tick))
 }
 
@@ -68,6 +70,7 @@ pub fn Counter.ticks_at(self, time: Int) -> Int {
 fn Counter.time_of(self, ticks: Int) -> Int {
   claim every time: Int { (time >= result) == (@count(time) >= ticks) }
 
+  if @microsecond == 1 { return ticks * @tick }
   Int(-(i128(-ticks) * @tick).floor_div(@microsecond))
 }
 
@@ -311,4 +314,33 @@ pub fn Counter.steady_counts(self, from: Ticks, to: Ticks, counts: Times) -> Tim
 
   in_ticks = Counter { name: "", size: @size, jitter: @jitter, microsecond: 1, tick: 1 }
   in_ticks.sieve(counts, Arc { start: to - from - 2 * @jitter, width: 4 * @jitter })
+}
+
+// Skips ahead from this advance, past those that can't take the counter from one reading to the
+// other.
+pub fn Counter.skip_unsteady(self, from: Ticks, to: Ticks, advance: Int) -> Int {
+  claim result >= advance
+  claim every skipped: Int, ticks: Int {
+    if advance <= skipped < result and @may_span(skipped, ticks) { not @may_count(from, to, ticks) }
+  }
+
+  ticks = @ticks_at(advance)
+  past = (ticks - (to - from - 2 * @jitter)).floor_mod(@size)
+  if past <= 4 * @jitter { advance } else { max(advance, 1 - @time_of(1 - (ticks - past + @size))) }
+}
+
+// Returns what the counter may read after one of these advances from a reading of `from`.
+pub fn Counter.readings_after(self, from: Ticks, advances: Window) -> Arc {
+  claim 0 <= result.start < @size
+  claim every to: Int, advance: Int, ticks: Int {
+    if advances.has(advance) and @may_span(advance, ticks) and @may_count(from, to, ticks) {
+      @is_on(result, to)
+    }
+  }
+
+  fewest = @ticks_at(advances.first)
+  Arc {
+    start: (from + fewest - 2 * @jitter).floor_mod(@size),
+    width: -@ticks_at(-advances.last) - fewest + 4 * @jitter,
+  }
 }

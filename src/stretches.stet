@@ -2,7 +2,7 @@
 // stretches at the sightings, and a frame's time has to fit those at the ends of its stretch.
 import ./advances
 import ./calibration { Sighting }
-import ./counters { Counter, Ticks }
+import ./counters { Arc, Counter, Ticks }
 import ./drift { Drift }
 import ./input { Frame, Playback }
 import ./links
@@ -41,7 +41,13 @@ pub type Course {
   pub readonly search: Window,
   pub readonly confirmed: Times,  // the times between sightings that show no reset
   stretches: List<Stretch>,       // in order of where they begin
-  reaches: List<Int>,             // the latest time in each stretch or any before it
+  summaries: List<Summary>,       // one for each stretch
+}
+
+// Enough to pass over most stretches in a few instructions, when a frame may be in any of them.
+data Summary {
+  reach: Int,     // the latest time in this stretch or any before it
+  readings: Arc,  // what the slowest counter may read in it
 }
 
 pub Course is Equal
@@ -88,7 +94,7 @@ pub fn Course.new(playback: Playback, sightings: [Sighting], leeway: Leeway) -> 
     drift: playback.drift,
     search,
     confirmed: Times.of_all(confirmed),
-    reaches: reaches_of(stretches),
+    summaries: summarize(stretches, playback.counters[0], playback.drift),
     stretches,
   }
 }
@@ -132,20 +138,37 @@ fn nearest_marks(sightings: [Sighting], passages: [Passage]) -> List<List<Mark>>
   found
 }
 
-fn reaches_of(stretches: [Stretch]) -> List<Int> {
-  var reaches = List<Int>()
+fn summarize(stretches: [Stretch], slowest: Counter, drift: Drift) -> List<Summary> {
+  var summaries = List<Summary>()
   for stretch in stretches {
-    reaches.push(max(stretch.span.last, reaches.last() else stretch.span.last))
+    readings = if stretch.nearest_mark() is some(mark) and not stretch.reset.has(0) {
+      slowest.readings_after(mark.readings[0], mark.advances_to(stretch.span, drift))
+    } else {
+      Arc { start: 0, width: slowest.size }
+    }
+
+    reach = max(stretch.span.last, summaries.last()?.reach else stretch.span.last)
+    summaries.push(Summary { reach, readings })
   }
 
-  reaches
+  summaries
+}
+
+// Returns a mark that every counter has to fit, apart from those that may reset in the stretch.
+fn Stretch.nearest_mark(self) -> read Mark? {
+  marks = if @earlier.is_empty() { @later[..] } else { @earlier[..] }
+  marks.first_where(mark => mark.ignored.is_empty())
+}
+
+fn Mark.advances_to(self, times: Window, drift: Drift) -> Window {
+  drift.advances_over(Window { first: times.first - @time.last, last: times.last - @time.first })
 }
 
 // Allows the times in `span` that fit this sighting, without ruling out any other.
 pub fn Course.allow(edit self, seen: Sighting, span: Window) {
   stretch = Stretch { span, earlier: [Mark { readings: seen.frame.readings, time: seen.time }] }
   @stretches.insert(@stretches.partition_point(each => each.span.first <= span.first), stretch)
-  @reaches = reaches_of(@stretches)
+  @summaries = summarize(@stretches, @counters[0], @drift)
 }
 
 // Counters that needn't fit the marks before a frame, and those that needn't fit the ones after it.
@@ -154,13 +177,20 @@ pub data Excused { earlier: List<Size> = [], later: List<Size> = [] }
 // Keeps the times that fit some stretch. A counter can only be excused on one side alone where it
 // may have reset on that side.
 pub fn Course.solve(self, frame: Frame, excused: Excused, candidates: Times) -> Times {
+  excuses_none = excused.earlier.is_empty() and excused.later.is_empty()
   var found = List<Window>()
   for candidate in candidates.windows {
     window = candidate.overlap(@search) else continue
-    for stretch in @stretches[@reaches.partition_point(reach => reach < window.first)..] {
-      if stretch.span.first > window.last { break }
+    end = @stretches.partition_point(stretch => stretch.span.first <= window.last)
+    var at = @summaries.partition_point(summary => summary.reach < window.first)
+    loop {
+      if excuses_none { at = @next_that_may_read(frame.readings[0], at, end) }
+      if at >= end { break }
 
+      stretch = @stretches[at]
+      at += 1
       in_span = stretch.span.overlap(window) else continue
+      if excuses_none and @rules_out(frame, stretch, in_span) { continue }
       if not stretch.can_excuse(excused) { continue }
 
       undecided = stretch.reset.filter(index => {
@@ -172,6 +202,26 @@ pub fn Course.solve(self, frame: Frame, excused: Excused, candidates: Times) -> 
   }
 
   Times.of_all(found)
+}
+
+// Skips the stretches from `start` up to `end` in which the slowest counter can't show this
+// reading.
+fn Course.next_that_may_read(self, reading: Ticks, start: Size, end: Size) -> Size {
+  wrapped = reading + @counters[0].size
+  for offset, summary in @summaries[min(start, end)..end] {
+    arc = summary.readings
+    if (if reading < arc.start { wrapped } else { reading }) - arc.start <= arc.width {
+      return start + offset
+    }
+  }
+
+  end
+}
+
+fn Course.rules_out(self, frame: Frame, stretch: Stretch, times: Window) -> Bool {
+  mark = stretch.nearest_mark() else return false
+  possible = mark.advances_to(times, @drift)
+  not advances.may_be_steady(@counters, stretch.reset, mark.readings, frame.readings, possible)
 }
 
 fn Stretch.can_excuse(self, excused: Excused) -> Bool {
@@ -234,9 +284,7 @@ fn Course.fit(self, frame: Frame, marks: [Mark], excused: [Size], take candidate
   for mark in marks {
     if candidates.is_empty() { break }
 
-    possible = Times.of_all(
-      candidates.after(mark.time.reversed()).windows.map(steps => @drift.advances_over(steps))
-    )
+    possible = Times.of_all(candidates.windows.map(times => mark.advances_to(times, @drift)))
     steady =
       advances.steady(@counters, mark.ignored + excused, mark.readings, frame.readings, possible)
     candidates = candidates.intersection(@drift.steps_for(steady).after(mark.time))

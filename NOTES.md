@@ -76,5 +76,6 @@ those fail.
   the others have to fit both. If every counter may have been zeroed at one instant, a frame may
   also fit just one of the two.
 - Once a reset between neighbors is placed, frames are fitted to the neighbor on their side of it,
-  and to the nearest known frames by the counters that haven't reset since.
+  and to the nearest known frames by the counters that haven't reset since. So a counter's phase is
+  learned once, and isn't blurred by other counters' resets.
 - With drift, a million frames, 2,000 of them known, take at most twice as long as without it.

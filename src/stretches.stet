@@ -58,8 +58,9 @@ pub fn Course.new(playback: Playback, sightings: [Sighting], leeway: Leeway) -> 
     Passage(playback, sightings[at], sightings[at + 1], leeway)
   })
 
-  behind = nearest_marks(sightings, passages)
-  ahead = nearest_marks(sightings.reversed(), passages.reversed()).reversed()
+  count = playback.counters.size
+  behind = nearest_marks(sightings, passages, count)
+  ahead = nearest_marks(sightings.reversed(), passages.reversed(), count).reversed()
   search = playback.search
   var stretches = List<Stretch>(), confirmed = sightings.map(sighting => sighting.time)
   stretches.push(Stretch {
@@ -114,28 +115,42 @@ fn Passage.new(playback: Playback, earlier: Sighting, later: Sighting, leeway: L
   }
 }
 
-// For each sighting, returns what a time beyond it has to fit. That's the sighting itself, and the
-// nearest known frames by the counters that haven't reset since, which keeps errors from adding up.
-fn nearest_marks(sightings: [Sighting], passages: [Passage]) -> List<List<Mark>> {
-  var found = List<List<Mark>>(), known = List<Mark>()
+// For each sighting, returns what a time beyond it has to fit, nearest first. That's the sighting
+// itself, and the anchors that keep errors from adding up: the nearest known frames, and for a
+// counter that has reset since those, the first sighting with its new phase.
+fn nearest_marks(sightings: [Sighting], passages: [Passage], count: Size) -> List<List<Mark>> {
+  var found = List<List<Mark>>(), anchors = List<Mark>()
   for at, sighting in sightings {
     mark = Mark { readings: sighting.frame.readings, time: sighting.time }
-    if sighting.frame.known_time is none {
-      found.push([mark] + known)
-    } else {
-      known.retain(other => other.time == mark.time and other != mark)
-      known.insert(0, mark)
-      found.push(known)
+    is_known = sighting.frame.known_time is not none
+    if is_known {
+      anchors.retain(other => other.time == mark.time and other != mark)
     }
 
+    found.push([mark] + anchors)
+    if is_known or anchors.all(other => not other.ignored.is_empty()) { anchors.insert(0, mark) }
+
     passage = passages.get(at) else break
-    if passage.is_open { known.clear() }
-    for edit each in known {
-      for index in passage.choices.flat_map(reset => reset) { each.ignored.push_unique(index) }
-    }
+    reset = passage.choices.flat_map(choice => choice)
+    anchors = if passage.is_open { [] } else { still_useful(anchors, reset, count) }
   }
 
   found
+}
+
+// Ignores these counters from now on, and drops the anchors that then add nothing to further ones.
+fn still_useful(anchors: [Mark], reset: [Size], count: Size) -> List<Mark> {
+  var kept = List<Mark>()
+  for anchor in reverse anchors {
+    var ignored = copy anchor.ignored
+    for index in reset { ignored.push_unique(index) }
+    further: read Mark? = kept.first()
+    if ignored.size < (further?.ignored.size else count) or further?.time == anchor.time {
+      kept.insert(0, Mark { ..anchor, ignored })
+    }
+  }
+
+  kept
 }
 
 fn summarize(stretches: [Stretch], slowest: Counter, drift: Drift) -> List<Summary> {

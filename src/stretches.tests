@@ -244,3 +244,31 @@ test "a reboot of forty counters isn't tried in every combination" {
   playback = Playback { ..toy.drifting(200, frames), counters: all_counters }
   expect seconds_of(playback, "1") == [50] and seconds_of(playback, "2") == [150]
 }
+
+// Only the last counter is fine enough to tell a frame's time to the second.
+test "a counter that resets again and again doesn't blur what another's new phase tells" {
+  coarse = Counter { name: "coarse", size: 10_000, jitter: 0, microsecond: 1, tick: 2 * second }
+  again = Counter { ..coarse, name: "again", size: 5000 }
+  fine = Counter { ..coarse, name: "fine", size: 5000, jitter: 1, tick: second / 4 }
+  var frames = List<Frame>()
+  for position in 0..100 {
+    time = 100 * position
+    since_again = if position < 5 { 3000 + time } else { (time - 480) % 500 }
+    since_fine = if position < 2 { 500 + time } else { time - 190 }
+    readings = [Ticks(time / 2), Ticks(since_again / 2), Ticks(4 * since_fine % 5000)]
+    known_time = if position == 0 { some(0) } else { none }
+    frames.push(Frame { id: "{position}", recording: "a", position, readings, known_time })
+  }
+
+  playback = Playback {
+    search: Window { first: 0, last: 10_000 * second },
+    frame_step: Window { first: 99 * second + 900_000, last: 100 * second + 100_000 },
+    drift: Drift { parts: 1 },
+    counters: [coarse, again, fine],
+    frames,
+  }
+
+  found = report.unwrap(playback)
+  expect found.resets.size == 20
+  expect found.entries.all(entry => entry.times.only() is some(window) and window.margin() < second)
+}

@@ -20,6 +20,19 @@ pub spec fn all_count(
   }
 }
 
+// True if the advance's ticks, rounded one way or the other, suit all counters of this one's rate.
+pub spec fn suits_rate(
+  all_counters: [Counter],
+  ignored: [Size],
+  from: [Ticks],
+  to: [Ticks],
+  counter: Counter,
+  advance: Int,
+) -> Bool {
+  all_count(all_counters, ignored, from, to, counter, counter.count(advance))
+    or all_count(all_counters, ignored, from, to, counter, counter.count_up(advance))
+}
+
 // True if the advance takes every counter that isn't ignored from its one reading to its other.
 pub spec fn is_steady(
   all_counters: [Counter],
@@ -29,10 +42,7 @@ pub spec fn is_steady(
   advance: Int,
 ) -> Bool {
   every index, counter in all_counters {
-    ignored.has(index) or any ticks: Int {
-      counter.may_span(advance, ticks)
-        and all_count(all_counters, ignored, from, to, counter, ticks)
-    }
+    ignored.has(index) or suits_rate(all_counters, ignored, from, to, counter, advance)
   }
 }
 
@@ -57,19 +67,50 @@ pub fn steady(
   }
 
   for index, counter in all_counters {
-    if not leads_its_rate(all_counters, ignored, index) { continue }
-
-    var counts = counter.ticks_over(candidates)
-    for at, other in all_counters {
-      if other.has_rate_of(counter) and not ignored.has(at) {
-        counts = other.steady_counts(from[at], to[at], counts)
-      }
+    invariant every advance: Int {
+      candidates.has(advance)
+        == ((old candidates).has(advance) and every done in 0..index {
+          ignored.has(done)
+            or suits_rate(all_counters, ignored, from, to, all_counters[done], advance)
+        })
     }
 
-    candidates = candidates.intersection(counter.advances_for(counts))
+    if leads_its_rate(all_counters, ignored, index) {
+      candidates = steady_at_rate(all_counters, ignored, from, to, counter, candidates)
+    }
   }
 
   candidates
+}
+
+fn steady_at_rate(
+  all_counters: [Counter],
+  ignored: [Size],
+  from: [Ticks],
+  to: [Ticks],
+  counter: Counter,
+  candidates: Times,
+) -> Times {
+  claim every advance: Int {
+    result.has(advance)
+      == (candidates.has(advance) and suits_rate(all_counters, ignored, from, to, counter, advance))
+  }
+
+  var counts = counter.ticks_over(candidates)
+  spec all_counts = counts
+  for index, other in all_counters {
+    invariant every ticks: Int {
+      counts.has(ticks)
+        == (all_counts.has(ticks)
+          and all_count(all_counters[..index], ignored, from, to, counter, ticks))
+    }
+
+    if other.has_rate_of(counter) and not ignored.has(index) {
+      counts = other.steady_counts(from[index], to[index], counts)
+    }
+  }
+
+  candidates.intersection(counter.advances_for(counts))
 }
 
 // A quick test that allocates nothing. The counters take turns to skip ahead, until none has to.
@@ -86,6 +127,12 @@ pub fn may_be_steady(
 
   var earliest = candidates.first, index = 0
   while index < all_counters.size {
+    invariant every advance: Int {
+      if candidates.has(advance) and is_steady(all_counters, ignored, from, to, advance) {
+        earliest <= advance
+      }
+    }
+
     next = if ignored.has(index) {
       earliest
     } else {
@@ -156,4 +203,19 @@ fn split_at_rate(
   }
 
   found
+}
+
+pub proof fn ignoring_more(
+  all_counters: [Counter],
+  ignored: [Size],
+  more: [Size],
+  from: [Ticks],
+  to: [Ticks],
+) {
+  require every index in ignored { more.has(index) }
+  claim every advance: Int {
+    if is_steady(all_counters, ignored, from, to, advance) {
+      is_steady(all_counters, more, from, to, advance)
+    }
+  }
 }

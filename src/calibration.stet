@@ -1,6 +1,7 @@
 // Works out each counter's phase from frames whose times are known, and solves other frames by it.
 import ./counters { Arc, Counter, Ticks }
 import ./input { BadInput, Frame, Playback }
+import ./links
 import ./pairs
 import ./stretches { Course, Excused, Leeway }
 import ./times { Times, Window }
@@ -75,9 +76,50 @@ pub spec fn follows_from_known(playback: Playback, index: Int, reading: Int, tim
     }
 }
 
-// True if each counter that the known frames agree on has just the phases that they allow.
+// True if every two known frames fit each other, on a clock that drifts.
+pub spec fn known_frames_fit(playback: Playback) -> Bool {
+  every from in playback.frames {
+    every to in playback.frames {
+      if from.known_time is some(start) and to.known_time is some(end) {
+        links.fits(playback, from, to, end - start)
+      }
+    }
+  }
+}
+
+pub spec fn fits_all_known(playback: Playback, frame: Frame, time: Int) -> Bool {
+  every known in playback.frames {
+    if known.known_time is some(given) { links.fits(playback, known, frame, time - given) }
+  }
+}
+
+// True if no known frame is on the way from `given` to `time`, or at the end of it.
+pub spec fn is_nearest(playback: Playback, given: Int, time: Int) -> Bool {
+  every other in playback.frames {
+    if other.known_time is some(between) {
+      not (given < between <= time or time <= between < given)
+    }
+  }
+}
+
+// True if the time fits the nearest known frame on each side, or one of them where several tie.
+pub spec fn fits_nearest_known(playback: Playback, frame: Frame, time: Int) -> Bool {
+  every nearest in playback.frames {
+    if nearest.known_time is some(given) and is_nearest(playback, given, time) {
+      any known in playback.frames {
+        known.known_time == given and links.fits(playback, known, frame, time - given)
+      }
+    }
+  }
+}
+
+// True if each counter that the known frames agree on has just the phases that they allow. With
+// drift, a time is allowed if it fits all of those frames, and only if it fits the nearest.
 pub spec fn Calibration.is_by_known(self, playback: Playback) -> Bool {
-  self is :exact(dials) and every index, dial in dials { dial.is_by_known(playback, index) }
+  match self {
+    :exact(dials) => every index, dial in dials { dial.is_by_known(playback, index) }
+    :drifting(course) => not known_frames_fit(playback) or course.is_by_known(playback)
+  }
 }
 
 pub spec fn Dial.is_by_known(self, playback: Playback, index: Int) -> Bool {
@@ -114,9 +156,15 @@ pub spec fn all_allow(sightings: [Sighting], counter: Counter, index: Int, phase
   }
 }
 
+pub spec fn are_in_time_order(sightings: [Sighting]) -> Bool {
+  every later in 0..sightings.size {
+    every earlier in 0..later { sightings[earlier].time.first <= sightings[later].time.first }
+  }
+}
+
 // Returns the known frames in order of time.
 pub fn known_sightings(playback: Playback) -> List<Sighting> {
-  claim are_known(playback, result)
+  claim are_known(playback, result) and are_in_time_order(result)
 
   var known = List<Sighting>()
   for frame in playback.frames {
@@ -219,7 +267,21 @@ pub fn check_known_frames(playback: Playback) {
     succeeds
   }
 
+  claim if not playback.drift.is_zero() and known_frames_fit(playback) { succeeds }
+
   known = known_sightings(playback)
+  prove if known_frames_fit(playback) {
+    every earlier in known {
+      every later in known { pairs.may_fit(playback, earlier, later) }
+    }
+  } by {
+    prove every earlier in known {
+      every later in known { pairs.may_fit(playback, earlier, later) }
+    } by {
+      prove earlier.time.has(earlier.time.first) and later.time.has(later.time.first)
+    }
+  }
+
   if not playback.drift.is_zero() { return pairs.check_known_frames(playback, known) }
 
   for index, counter in playback.counters {
@@ -262,7 +324,12 @@ pub fn Calibration.new(
   leeway: Leeway = :at_reboots,
 ) -> Calibration {
   claim result.is_for(playback)
-  claim if playback.is_valid() and are_known(playback, sightings) { result.is_by_known(playback) }
+  claim if playback.is_valid()
+      and are_known(playback, sightings)
+      and are_in_time_order(sightings)
+      and leeway is :at_reboots {
+    result.is_by_known(playback)
+  }
 
   if not playback.drift.is_zero() { return :drifting(Course(playback, sightings, leeway)) }
 
@@ -400,7 +467,11 @@ pub spec fn Dial.reproduces(self, reading: Int, time: Int) -> Bool {
 pub spec fn Calibration.allows(self, frame: Frame, time: Int) -> Bool {
   (frame.known_time is none or frame.known_time == time) and match self {
     :exact(dials) => reproduce_all(dials, frame, time)
-    :drifting(course) => course.search.has(time)
+    :drifting(course) => if frame.known_time is none {
+      course.allows(frame, time)
+    } else {
+      course.search.has(time)
+    }
   }
 }
 
@@ -456,6 +527,12 @@ pub fn Calibration.solve_others(
   claim if ignored.is_empty() and self is :exact(dials) {
     every time: Int {
       result.has(time) == ((old candidates).has(time) and reproduce_all(dials, frame, time))
+    }
+  }
+
+  claim if ignored.is_empty() and self is :drifting(course) {
+    every time: Int {
+      result.has(time) == ((old candidates).has(time) and course.allows(frame, time))
     }
   }
 

@@ -272,10 +272,8 @@ pub fn Counter.has_rate_of(self, other: Counter) -> Bool {
   @microsecond == other.microsecond and @tick == other.tick
 }
 
-// True if this many ticks may pass during the advance. That's its length, rounded down or up.
-pub spec fn Counter.may_span(self, advance: Int, ticks: Int) -> Bool {
-  @count(advance) <= ticks <= -@count(-advance)
-}
+// Depending on where an advance starts, the ticks that pass are `count` of it, or this.
+pub spec fn Counter.count_up(self, advance: Int) -> Int { -@count(-advance) }
 
 // True if this many ticks take the counter from one reading to the other, within the jitter of
 // each.
@@ -285,25 +283,62 @@ pub spec fn Counter.may_count(self, from: Int, to: Int, ticks: Int) -> Bool {
 
 // Returns the numbers of ticks that may pass during these advances.
 pub fn Counter.ticks_over(self, advances: Times) -> Times {
-  claim every advance: Int, ticks: Int {
-    if advances.has(advance) and @may_span(advance, ticks) { result.has(ticks) }
+  claim every advance: Int {
+    if advances.has(advance) {
+      result.has(@count(advance)) and result.has(@count_up(advance))
+    }
   }
 
-  Times.of_all(advances.windows.map(window => Window {
-    first: @ticks_at(window.first),
-    last: -@ticks_at(-window.last),
-  }))
+  Times.of_all(advances.windows.map(window => @ticks_over_window(window)))
+}
+
+fn Counter.ticks_over_window(self, advances: Window) -> Window {
+  claim every advance: Int {
+    if advances.has(advance) {
+      result.has(@count(advance)) and result.has(@count_up(advance))
+    }
+  } by {
+    counts_rise(self, advances.first, advance)
+    counts_rise(self, -advances.last, -advance)
+    roundings_are_close(self, advance)
+  }
+
+  Window { first: @ticks_at(advances.first), last: -@ticks_at(-advances.last) }
 }
 
 // Returns the advances during which one of these numbers of ticks may pass.
 pub fn Counter.advances_for(self, counts: Times) -> Times {
   claim every advance: Int {
-    result.has(advance) == any ticks: Int { counts.has(ticks) and @may_span(advance, ticks) }
+    result.has(advance) == (counts.has(@count(advance)) or counts.has(@count_up(advance)))
   }
 
-  Times.of_all(counts.windows.filter_map(window => {
-    Window.between(1 - @time_of(1 - window.first), @time_of(window.last + 1) - 1)
-  }))
+  var found = List<Window>()
+  for at, window in counts.windows {
+    invariant every advance: Int {
+      covers(found, advance)
+        == (covers(counts.windows[..at], @count(advance))
+          or covers(counts.windows[..at], @count_up(advance)))
+    }
+
+    (first, last) = (@shortest_advance(window.first), @time_of(window.last + 1) - 1)
+    prove every advance: Int {
+      (first <= advance <= last) == (window.has(@count(advance)) or window.has(@count_up(advance)))
+    } by {
+      roundings_are_close(self, advance)
+    }
+
+    if Window.between(first, last) is some(hit) { found.push(hit) }
+  }
+
+  Times.of_all(found)
+}
+
+// Returns the first advance during which this many ticks may pass.
+fn Counter.shortest_advance(self, ticks: Int) -> Int {
+  claim every advance: Int { (advance >= result) == (@count_up(advance) >= ticks) }
+
+  if @microsecond == 1 { return (ticks - 1) * @tick + 1 }
+  Int((i128(ticks - 1) * @tick).floor_div(@microsecond)) + 1
 }
 
 // Keeps the numbers of ticks that take the counter from one reading to the other.
@@ -320,27 +355,48 @@ pub fn Counter.steady_counts(self, from: Ticks, to: Ticks, counts: Times) -> Tim
 // other.
 pub fn Counter.skip_unsteady(self, from: Ticks, to: Ticks, advance: Int) -> Int {
   claim result >= advance
-  claim every skipped: Int, ticks: Int {
-    if advance <= skipped < result and @may_span(skipped, ticks) { not @may_count(from, to, ticks) }
+  claim every skipped: Int {
+    if advance <= skipped < result {
+      not @may_count(from, to, @count(skipped)) and not @may_count(from, to, @count_up(skipped))
+    }
+  } by {
+    counts_rise(self, advance, skipped)
+    roundings_are_close(self, skipped)
+    offsets_add(@count(skipped), to - from - 2 * @jitter, @count(advance), @size)
+    offsets_add(@count_up(skipped), to - from - 2 * @jitter, @count(advance), @size)
   }
 
   ticks = @ticks_at(advance)
   past = (ticks - (to - from - 2 * @jitter)).floor_mod(@size)
-  if past <= 4 * @jitter { advance } else { max(advance, 1 - @time_of(1 - (ticks - past + @size))) }
+  if past <= 4 * @jitter { advance } else { max(advance, @shortest_advance(ticks - past + @size)) }
 }
 
 // Returns what the counter may read after one of these advances from a reading of `from`.
 pub fn Counter.readings_after(self, from: Ticks, advances: Window) -> Arc {
   claim 0 <= result.start < @size
-  claim every to: Int, advance: Int, ticks: Int {
-    if advances.has(advance) and @may_span(advance, ticks) and @may_count(from, to, ticks) {
-      @is_on(result, to)
-    }
+  claim @keeps_to(result, from, advances)
+
+  counts = @ticks_over_window(advances)
+  arc = Arc {
+    start: (from + counts.first - 2 * @jitter).floor_mod(@size),
+    width: counts.last - counts.first + 4 * @jitter,
   }
 
-  fewest = @ticks_at(advances.first)
-  Arc {
-    start: (from + fewest - 2 * @jitter).floor_mod(@size),
-    width: -@ticks_at(-advances.last) - fewest + 4 * @jitter,
+  prove every to: Int, ticks: Int {
+    if counts.has(ticks) and @may_count(from, to, ticks) { @is_on(arc, to) }
+  } by {
+    count_lands_on_arc(self, from, to, ticks, counts, arc)
+  }
+
+  arc
+}
+
+// True if every reading that the counter may have after one of these advances is on the arc.
+pub spec fn Counter.keeps_to(self, arc: Arc, from: Int, advances: Window) -> Bool {
+  every to: Int, advance: Int {
+    if advances.has(advance)
+        and (@may_count(from, to, @count(advance)) or @may_count(from, to, @count_up(advance))) {
+      @is_on(arc, to)
+    }
   }
 }

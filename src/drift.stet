@@ -13,10 +13,11 @@ pub data Drift { parts: PartsPerTrillion = 0 }
 
 pub fn Drift.is_zero(self) -> Bool { @parts == 0 }
 
-// True if the clock gains or loses at most its share of the step, rounded up to a microsecond.
+// The most that the clock may gain or lose over a step: its share, rounded up to a microsecond.
+spec fn Drift.most_error(self, step: Int) -> Int { (max(step, -step) * @parts).ceil_div(trillion) }
+
 pub spec fn Drift.allows(self, step: Int, advance: Int) -> Bool {
-  slack = (max(step, -step) * @parts).ceil_div(trillion)
-  step - slack <= advance <= step + slack
+  step - @most_error(step) <= advance <= step + @most_error(step)
 }
 
 fn Drift.slack(self, step: Int) -> Int { -Int((i128(-step.abs()) * @parts).floor_div(trillion)) }
@@ -32,6 +33,9 @@ pub fn Drift.advances_over(self, steps: Window) -> Window {
 
 // Returns the first step over which the clock may advance this far or further.
 fn Drift.shortest_step(self, advance: Int) -> Int {
+  claim every step: Int { (step >= result) == (step + @most_error(step) >= advance) }
+  claim every step: Int { (-step >= result) == (@most_error(step) - step >= advance) }
+
   if advance > 0 {
     Int((i128(advance - 1) * trillion).floor_div(trillion + @parts)) + 1
   } else {
@@ -45,8 +49,22 @@ pub fn Drift.steps_for(self, advances: Times) -> Times {
     result.has(step) == any advance: Int { advances.has(advance) and @allows(step, advance) }
   }
 
-  Times.of_all(advances.windows.map(window => Window {
-    first: @shortest_step(window.first),
-    last: -@shortest_step(-window.last),
-  }))
+  Times.of_all(advances.windows.map(window => @steps_for_window(window)))
+}
+
+fn Drift.steps_for_window(self, advances: Window) -> Window {
+  claim every step: Int, advance: Int {
+    if advances.has(advance) and @allows(step, advance) { result.has(step) }
+  }
+
+  claim every step: Int {
+    if result.has(step) {
+      any advance: Int { advances.has(advance) and @allows(step, advance) }
+    }
+  } by {
+    least = max(advances.first, step - @most_error(step))
+    prove advances.has(least) and @allows(step, least)
+  }
+
+  Window { first: @shortest_step(advances.first), last: -@shortest_step(-advances.last) }
 }

@@ -13,8 +13,23 @@ pub data Gain {
   amount: Window,  // from the least to the most, going by those two frames and the drift alone
 }
 
+// True if it names two known frames at their times, and covers every gain that fits them.
+spec fn Gain.is_sound(self, playback: Playback) -> Bool {
+  any earlier in playback.frames {
+    earlier.id == @after and earlier.known_time == @from and any later in playback.frames {
+      later.id == @before and later.known_time == @to and every advance: Int {
+        if links.fits_by(playback, earlier, later, @to - @from, advance) {
+          @amount.has(advance - (@to - @from))
+        }
+      }
+    }
+  }
+}
+
 // Leaves out two frames that don't fit each other.
 pub fn between_known(playback: Playback) -> List<Gain> {
+  claim every gain in result { gain.is_sound(playback) }
+
   known = calibration.known_sightings(playback)
   var found = List<Gain>()
   for at in 1..known.size {

@@ -43,17 +43,19 @@ pub spec fn may_run(
 // True if, over a step of this length, a clock that drifts can advance by an amount that takes
 // every counter from the one frame's reading to the other's.
 pub spec fn fits(playback: Playback, from: Frame, to: Frame, length: Int) -> Bool {
-  any advance: Int {
-    playback.drift.allows(length, advance)
-      and advances.is_steady(playback.counters, [], from.readings, to.readings, advance)
-  }
+  any advance: Int { fits_by(playback, from, to, length, advance) }
+}
+
+pub spec fn fits_by(playback: Playback, from: Frame, to: Frame, length: Int, advance: Int) -> Bool {
+  playback.drift.allows(length, advance)
+    and advances.is_steady(playback.counters, [], from.readings, to.readings, advance)
 }
 
 // True if the two frames may be an allowed step apart, with no reset between them.
 pub spec fn may_be_steady(playback: Playback, earlier: Frame, later: Frame) -> Bool {
   if not playback.drift.is_zero() {
-    return any length: Int {
-      is_step(playback, earlier, later, length) and fits(playback, earlier, later, length)
+    return any start: Int, end: Int {
+      is_step(playback, earlier, later, end - start) and fits(playback, earlier, later, end - start)
     }
   }
 
@@ -107,8 +109,8 @@ pub fn step_between(playback: Playback, earlier: Frame, later: Frame) -> Window?
 // Returns how far a clock that drifts may have advanced between two frames, over one of these steps
 // and with no reset.
 pub fn steady_advances(playback: Playback, from: Frame, to: Frame, steps: Window) -> Times {
-  claim every length: Int {
-    if steps.has(length) and fits(playback, from, to, length) { not result.is_empty() }
+  claim every length: Int, advance: Int {
+    if steps.has(length) and fits_by(playback, from, to, length, advance) { result.has(advance) }
   }
 
   candidates = Times.of(playback.drift.advances_over(steps))

@@ -25,7 +25,7 @@ fn advances_between(playback: Playback, earlier: Sighting, later: Sighting) -> T
 }
 
 pub fn fit(playback: Playback, earlier: Sighting, later: Sighting, ignored: [Size] = []) -> Bool {
-  claim if may_fit(playback, earlier, later) { result }
+  claim if ignored.is_empty() and may_fit(playback, earlier, later) { result }
 
   (from, to) = (earlier.frame.readings[..], later.frame.readings[..])
   candidates = advances_between(playback, earlier, later)

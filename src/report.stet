@@ -7,10 +7,11 @@ import ./gains { Gain }
 import ./gaps { Gap, Missing }
 import ./input { Frame, Playback }
 import ./links
+import ./pairs
 import ./placing { Break, Placement }
 import ./resets { Reset }
 import ./times { Window }
-import ./timings { Timing, Truth }
+import ./timings { Timing, Truth, Wander }
 
 part proofs/report
 
@@ -64,10 +65,18 @@ pub spec fn Report.follows_known_frames(self, playback: Playback) -> Bool {
   }
 }
 
+pub spec fn Report.fits_nearest_known(self, playback: Playback) -> Bool {
+  every entry in @entries {
+    entry.frame.known_time is not none or every time: Int {
+      if entry.times.has(time) { calibration.fits_nearest_known(playback, entry.frame, time) }
+    }
+  }
+}
+
 // True if each frame has its true time, and nothing is said to have gone wrong.
-pub spec fn Report.tells(self, truth: Truth) -> Bool {
+pub spec fn Report.tells(self, timing: Timing) -> Bool {
   @resets.is_empty() and @breaks.is_empty() and every entry in @entries {
-    entry.times.has(truth.timing.of(entry.frame)) and entry.concern is none
+    entry.times.has(timing.of(entry.frame)) and entry.concern is none
   }
 }
 
@@ -89,9 +98,14 @@ pub fn unwrap(playback: Playback) -> Report {
     }
   }
 
-  // Without a reset, it does so with phases that every known frame allows.
+  // Without a reset, it does so with phases that every known frame allows. With drift, it does so
+  // at one reading of the clock, which the drift allows from the nearest known frame on each side.
   claim if succeeds and playback.is_valid() and result.resets.is_empty() {
-    result.follows_known_frames(playback)
+    if playback.drift.is_zero() {
+      result.follows_known_frames(playback)
+    } else {
+      not calibration.known_frames_fit(playback) or result.fits_nearest_known(playback)
+    }
   }
 
   // Every time that a frame may have is kept, with or without positions.
@@ -116,7 +130,28 @@ pub fn unwrap(playback: Playback) -> Report {
 
   // A mission with no reset and no damage is never refused, misplaced or doubted.
   claim every truth: Truth {
-    if playback.is_valid() and truth.explains(playback) { succeeds and result.tells(truth) }
+    if playback.is_valid() and truth.explains(playback) { succeeds and result.tells(truth.timing) }
+  }
+
+  // Nor is one whose clock keeps within its drift, however it wanders.
+  claim every wander: Wander {
+    if playback.is_valid() and wander.explains(playback) {
+      succeeds and result.tells(wander.timing)
+    }
+  }
+
+  // Only a setup with drift gives a Clock section.
+  claim if succeeds { (result.clock is none) == playback.drift.is_zero() }
+
+  prove every wander: Wander {
+    if wander.explains(playback) {
+      wander.timing.keeps_drift(playback)
+        and links.all_agree(playback)
+        and calibration.known_frames_fit(playback)
+    }
+  } by {
+    timings.all_fit(wander, playback)
+    all_agree_with_drift(wander.timing, playback)
   }
 
   prove every truth: Truth {
@@ -149,7 +184,7 @@ pub fn unwrap(playback: Playback) -> Report {
   }
 
   prove every truth: Truth {
-    if playback.is_valid() and truth.explains(playback) { report.tells(truth) }
+    if playback.is_valid() and truth.explains(playback) { report.tells(truth.timing) }
   } by {
     truth_fits(truth, playback, report.dials)
     prove every frame in playback.frames {
@@ -157,6 +192,17 @@ pub fn unwrap(playback: Playback) -> Report {
     }
 
     none_is_forced(truth, playback, report.entries, report.resets)
+  }
+
+  prove every wander: Wander {
+    if playback.is_valid() and wander.explains(playback) { report.tells(wander.timing) }
+  } by {
+    timing_fits_course(wander.timing, playback, report.dials)
+    prove every frame in playback.frames {
+      placing.suits(wander.timing, playback, report.dials, all_chains, frame.recording)
+    }
+
+    none_is_forced_with_drift(wander.timing, playback, report.entries, report.resets)
   }
 
   report

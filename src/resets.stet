@@ -65,9 +65,29 @@ pub spec fn no_phase_fits(
   }
 }
 
+// True if the frames that it names are known or solved, and don't fit each other at any of their
+// times.
+pub spec fn Reset.is_forced_despite_drift(self, playback: Playback, all_entries: [Entry]) -> Bool {
+  any earlier: Sighting, later: Sighting {
+    earlier.frame.id == @after
+      and later.frame.id == @before
+      and is_evidence(earlier, playback, all_entries)
+      and is_evidence(later, playback, all_entries)
+      and not pairs.may_fit(playback, earlier, later)
+  }
+}
+
+pub spec fn Reset.is_forced_by_times(self, playback: Playback, all_entries: [Entry]) -> Bool {
+  if playback.drift.is_zero() {
+    @is_forced_by_timeline(playback, all_entries)
+  } else {
+    @is_forced_despite_drift(playback, all_entries)
+  }
+}
+
 pub spec fn are_forced(found: [Reset], playback: Playback, all_entries: [Entry]) -> Bool {
   every reset in found {
-    reset.is_forced_by_neighbors(playback) or reset.is_forced_by_timeline(playback, all_entries)
+    reset.is_forced_by_neighbors(playback) or reset.is_forced_by_times(playback, all_entries)
   }
 }
 
@@ -96,6 +116,9 @@ pub fn find(
 // The timeline shows the resets between neighbors again, often less exactly, and so do known
 // frames. This adds just those of `others` that have no choice of counters which is listed already.
 fn with_others(listed: [Reset], others: [Reset]) -> List<Reset> {
+  claim result.size >= listed.size
+    and every reset in result { listed.has(reset) or others.has(reset) }
+
   listed + others.filter(broad => {
     not broad.counters.any(names => {
       names.all(name => listed.any(exact => exact.accounts_for(name, broad.time)))
@@ -166,10 +189,18 @@ fn Clash.as_reset(self, playback: Playback) -> Reset {
 // A stamp that's a little damaged can clash with the timeline just as a reset would. So a clash
 // only counts if there's still one without the frames at its ends, apart from known ones.
 fn in_timeline(playback: Playback, all_entries: [Entry]) -> List<Reset> {
-  claim every reset in result { reset.is_forced_by_timeline(playback, all_entries) }
+  claim every reset in result { reset.is_forced_by_times(playback, all_entries) }
 
   var sightings = surely_ordered(all_entries)
   suspected = clashes(playback, sightings)
+  prove if playback.drift.is_zero() {
+    every clash in suspected {
+      clash.choices is [[index]]
+        and index < playback.counters.size
+        and no_phase_fits(all_entries, playback.counters[index], index, clash.time)
+    }
+  }
+
   if suspected.is_empty() { return [] }
 
   ends = Set.of(suspected.flat_map(clash => [clash.after, clash.before]))
@@ -188,6 +219,10 @@ fn in_timeline(playback: Playback, all_entries: [Entry]) -> List<Reset> {
 
 // With drift, the frames between two known frames can each fit the next though those two don't fit.
 fn between_known(playback: Playback) -> List<Reset> {
+  claim every all_entries: List<Entry> {
+    every reset in result { reset.is_forced_despite_drift(playback, all_entries) }
+  }
+
   pairs.misfits(playback, calibration.known_sightings(playback))
     .flat_map(misfit => clashes_of(playback, misfit.earlier, misfit.later))
     .map(clash => clash.as_reset(playback))
@@ -196,6 +231,10 @@ fn between_known(playback: Playback) -> List<Reset> {
 // If the two sightings show which counters reset, each has its own clash, as it would with no
 // drift.
 fn clashes_of(playback: Playback, earlier: Sighting, later: Sighting) -> List<Clash> {
+  claim every clash in result {
+    clash.after == earlier.frame.id and clash.before == later.frame.id
+  }
+
   choices = pairs.blame(playback, earlier, later)
   [reset] = choices else return [Clash(choices, earlier, later)]
   reset.map(index => Clash([[index]], earlier, later))
@@ -203,8 +242,12 @@ fn clashes_of(playback: Playback, earlier: Sighting, later: Sighting) -> List<Cl
 
 // Follows each counter along the sightings, and finds where no one phase fits them.
 fn clashes(playback: Playback, sightings: [Sighting]) -> List<Clash> {
-  claim if are_in_order(sightings) {
+  claim if playback.drift.is_zero() and are_in_order(sightings) {
     every clash in result { clash.is_among(playback, sightings) }
+  }
+
+  claim if not playback.drift.is_zero() {
+    every clash in result { clash.is_misfit(playback, sightings) }
   }
 
   var found = List<Clash>()

@@ -124,8 +124,29 @@ pub fn Times.after(self, step: Window) -> Times {
     if @has(start) and step.has(end - start) { result.has(end) }
   }
 
+  claim every end: Int {
+    if result.has(end) {
+      any start: Int { @has(start) and step.has(end - start) }
+    }
+  }
+
   var reached = Times {}
   for window in @windows {
+    invariant every end: Int {
+      if reached.has(end) {
+        any start: Int { @has(start) and step.has(end - start) }
+      }
+    }
+
+    prove every end: Int {
+      if window.first + step.first <= end <= window.last + step.last {
+        any start: Int { @has(start) and step.has(end - start) }
+      }
+    } by {
+      from = max(window.first, end - step.last)
+      prove @has(from) and step.has(end - from)
+    }
+
     reached.add(Window { first: window.first + step.first, last: window.last + step.last })
   }
 

@@ -101,3 +101,61 @@ proof fn errors_add(a: Int, b: Int, jitter: Int, size: Int) {
     size,
   )
 }
+
+pub proof fn ticks_are_rounded(counter: Counter, start: Int, end: Int) {
+  claim counter.count(end) - counter.count(start) == counter.count(end - start)
+    or counter.count(end) - counter.count(start) == counter.count_up(end - start)
+
+  rounds_either_way(start * counter.microsecond, end * counter.microsecond, counter.tick)
+}
+
+pub proof fn ticks_are_counted(
+  counter: Counter,
+  from: Int,
+  to: Int,
+  phase: Int,
+  start: Int,
+  end: Int,
+) {
+  claim if counter.is_within_jitter(from, phase, start)
+      and counter.is_within_jitter(to, phase, end) {
+    counter.may_count(from, to, counter.count(end) - counter.count(start))
+  }
+
+  if counter.is_within_jitter(from, phase, start) and counter.is_within_jitter(to, phase, end) {
+    errors_add(
+      counter.count(start) - phase - from,
+      counter.count(end) - phase - to,
+      counter.jitter,
+      counter.size,
+    )
+  }
+}
+
+proof fn roundings_are_close(counter: Counter, advance: Int) {
+  claim counter.count(advance) <= counter.count_up(advance) <= counter.count(advance) + 1
+}
+
+proof fn count_lands_on_arc(
+  counter: Counter,
+  from: Int,
+  to: Int,
+  ticks: Int,
+  counts: Window,
+  arc: Arc,
+) {
+  require counts.has(ticks), counter.may_count(from, to, ticks)
+  require arc.start == (from + counts.first - 2 * counter.jitter).floor_mod(counter.size)
+  require arc.width == counts.last - counts.first + 4 * counter.jitter
+  claim counter.is_on(arc, to)
+
+  offset = ticks - (to - from - 2 * counter.jitter)
+  wraps = (from + counts.first - 2 * counter.jitter).floor_div(counter.size)
+    - offset.floor_div(counter.size)
+  wholes_add(
+    to - arc.start,
+    wraps,
+    ticks - counts.first + 4 * counter.jitter - offset.floor_mod(counter.size),
+    counter.size,
+  )
+}

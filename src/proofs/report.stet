@@ -107,3 +107,41 @@ proof fn none_is_forced(truth: Truth, playback: Playback, listed: [Entry], found
     }
   }
 }
+
+proof fn all_agree_with_drift(timing: Timing, playback: Playback) {
+  require timing.keeps_drift(playback)
+  claim links.all_agree(playback) and calibration.known_frames_fit(playback)
+}
+
+proof fn timing_fits_course(timing: Timing, playback: Playback, dials: Calibration) {
+  require timing.keeps_drift(playback), calibration.known_frames_fit(playback)
+  require dials.is_for(playback), dials.is_by_known(playback)
+  claim every frame in playback.frames { timing.fits(playback, dials, frame) } by {
+    prove calibration.fits_all_known(playback, frame, timing.of(frame))
+  }
+}
+
+proof fn none_is_forced_with_drift(
+  timing: Timing,
+  playback: Playback,
+  listed: [Entry],
+  found: [Reset],
+) {
+  require timing.keeps_drift(playback),
+    links.all_agree(playback),
+    resets.are_forced(found, playback, listed)
+  require every entry in listed {
+    playback.frames.has(entry.frame) and entry.times.has(timing.of(entry.frame))
+  }
+
+  claim found.is_empty()
+
+  prove every earlier: calibration.Sighting, later: calibration.Sighting {
+    if resets.is_evidence(earlier, playback, listed)
+        and resets.is_evidence(later, playback, listed) {
+      pairs.may_fit(playback, earlier, later)
+    }
+  } by {
+    prove earlier.time.has(timing.of(earlier.frame)) and later.time.has(timing.of(later.frame))
+  }
+}

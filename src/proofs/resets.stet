@@ -24,3 +24,16 @@ spec fn Clash.is_among(self, playback: Playback, sightings: [Sighting]) -> Bool 
     }
   }
 }
+
+pub spec fn is_evidence(sighting: Sighting, playback: Playback, all_entries: [Entry]) -> Bool {
+  is_trusted(sighting, all_entries)
+    or (playback.frames.has(sighting.frame) and sighting.frame.known_time == sighting.time.first)
+}
+
+spec fn Clash.is_misfit(self, playback: Playback, sightings: [Sighting]) -> Bool {
+  any earlier in sightings {
+    earlier.frame.id == @after and any later in sightings {
+      later.frame.id == @before and not pairs.may_fit(playback, earlier, later)
+    }
+  }
+}

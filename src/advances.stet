@@ -133,7 +133,7 @@ pub fn may_be_steady(
       }
     }
 
-    next = if ignored.has(index) {
+    next: i128 = if ignored.has(index) {
       earliest
     } else {
       all_counters[index].skip_unsteady(from[index], to[index], earliest)
@@ -143,7 +143,7 @@ pub fn may_be_steady(
 
     // The slowest counter skips furthest, so it gets the next turn after any other.
     index = if next > earliest and index > 0 { 0 } else { index + 1 }
-    earliest = next
+    earliest = Int(next)
   }
 
   true

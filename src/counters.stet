@@ -320,7 +320,7 @@ pub fn Counter.advances_for(self, counts: Times) -> Times {
           or covers(counts.windows[..at], @count_up(advance)))
     }
 
-    (first, last) = (@shortest_advance(window.first), @time_of(window.last + 1) - 1)
+    (first, last) = (Int(@shortest_advance(window.first)), @time_of(window.last + 1) - 1)
     prove every advance: Int {
       (first <= advance <= last) == (window.has(@count(advance)) or window.has(@count_up(advance)))
     } by {
@@ -333,12 +333,13 @@ pub fn Counter.advances_for(self, counts: Times) -> Times {
   Times.of_all(found)
 }
 
-// Returns the first advance during which this many ticks may pass.
-fn Counter.shortest_advance(self, ticks: Int) -> Int {
+// Returns the first advance during which this many ticks may pass. A whole wrap may not fit in an
+// Int.
+fn Counter.shortest_advance(self, ticks: Int) -> i128 {
   claim every advance: Int { (advance >= result) == (@count_up(advance) >= ticks) }
 
-  if @microsecond == 1 { return (ticks - 1) * @tick + 1 }
-  Int((i128(ticks - 1) * @tick).floor_div(@microsecond)) + 1
+  length = i128(ticks - 1) * @tick
+  if @microsecond == 1 { length + 1 } else { length.floor_div(@microsecond) + 1 }
 }
 
 // Keeps the numbers of ticks that take the counter from one reading to the other.
@@ -353,7 +354,7 @@ pub fn Counter.steady_counts(self, from: Ticks, to: Ticks, counts: Times) -> Tim
 
 // Skips ahead from this advance, past those that can't take the counter from one reading to the
 // other.
-pub fn Counter.skip_unsteady(self, from: Ticks, to: Ticks, advance: Int) -> Int {
+pub fn Counter.skip_unsteady(self, from: Ticks, to: Ticks, advance: Int) -> i128 {
   claim result >= advance
   claim every skipped: Int {
     if advance <= skipped < result {

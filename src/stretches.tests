@@ -272,3 +272,18 @@ test "a counter that resets again and again doesn't blur what another's new phas
   expect found.resets.size == 20
   expect found.entries.all(entry => entry.times.only() is some(window) and window.margin() < second)
 }
+
+test "a counter that would take longer to wrap than a time can hold is solved too" {
+  huge = Counter { name: "huge", size: 1 << 48, jitter: 0, microsecond: 1, tick: second }
+  frames: List<Frame> = [
+    Frame { ..known("a0", 0), readings: [500, 500] },
+    Frame { ..toy.frame("b0", 0), readings: [530, 530] },
+    Frame { ..toy.frame("c0", 0), readings: [530, 400] },
+  ]
+  playback = Playback {
+    ..toy.drifting(100, frames),
+    counters: [huge, Counter { ..huge, name: "b" }],
+  }
+
+  expect seconds_of(playback, "b0") == [30] and seconds_of(playback, "c0") == []
+}

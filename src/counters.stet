@@ -258,7 +258,7 @@ pub fn Counter.steps_with_reset(self, reading: Ticks, steps: Times) -> Times {
 
   longest = (steps.windows.last() else return Times.empty()).last
   ticks = @ticks_to_reach(reading)
-  if longest == 0 or ticks > -@ticks_at(-longest) { return Times.empty() }
+  if longest <= 0 or ticks > -@ticks_at(-longest) { return Times.empty() }
 
   shortest = if ticks == 0 { 1 } else { 1 - @time_of(1 - ticks) }
   steps.intersection(Times.of(Window { first: shortest, last: longest }))

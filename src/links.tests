@@ -1,3 +1,4 @@
+import ./counters { Counter }
 import ./toy { Zeroed, frame }
 
 fn describe(earlier: Frame, later: Frame, playback: Playback = toy.playback(600, [])) -> Text {
@@ -56,4 +57,15 @@ test "with drift, a reset is still put down to the fewest counters that can have
   expect describe(earlier, later, playback) == "[[0]]"
   expect describe(earlier, Frame { ..later, readings: [2, 2, 1] }, playback)
     == "[[1, 2], [0, 2], [0, 1]]"
+}
+
+// Two sightings whose windows overlap may be either way round, so their step may be negative.
+test "no reset fits in a step that goes backward" {
+  micros = Counter { name: "micros", size: 10 * toy.second, jitter: 0, microsecond: 1, tick: 1 }
+  seconds = Counter { ..micros, name: "seconds", size: 100, tick: toy.second }
+  playback = Playback { ..toy.drifting(600, []), counters: [seconds, micros] }
+  earlier = Frame { ..frame("a0", 0), readings: [50, 500_000] }
+  later = Frame { ..frame("b0", 0), readings: [0, 0] }
+  step = Window { first: -toy.second, last: toy.second }
+  expect explain_with_drift(playback, earlier, later, step).map(each => each.reset) == [[0, 1]]
 }

@@ -1,5 +1,10 @@
 # Notes
 
+## Open questions
+- With drift, should a time have to fit the known frames on both sides at once? It's fitted to each
+  separately, as the ticket defines "fits", so each side has its own "one reading of the clock". With
+  jittery counters, fitting both at once could trim a little more from a window's ends.
+
 ## Rules that must always hold
 1. Every time that a frame is given reproduces all of its counters, within the permitted jitter.
    With drift, it does so at one and the same reading of the clock, which the drift allows then.

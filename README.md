@@ -20,16 +20,29 @@ that you choose, with up to six places, and within 100,000,000,000 of it.
 | `search` | Every frame was recorded between `from` and `to`. |
 | `frame_step` | The `min` and `max` time from one position in a recording to the next. |
 | `longest_recording` | The most time that a recording with no positions spans. Needed only for those. |
+| `drift_ppm` | The most that the clock gains or loses, in parts per million: 0 to 1000, with up to six places. If it's 0 or left out, tick rates are exact. |
 | `counters` | Each has a `name`, and wraps to 0 at `size` (up to 2^48). It ticks `rate` times every `per_seconds` (1 if left out), at most once a microsecond. A reading may be off by `jitter` ticks either way, up to (`size` - 2) / 4. |
 | `known` | At least one `frame`, with its exact `time`. |
 
-A counter's true count at time t is `floor(t × rate / per_seconds) − phase`, modulo its size. The
-phase is a whole number that's found from the known frames, and that only a reset changes. If a
-counter's ticks don't line up with your time zero, give it one more tick of jitter.
+With exact rates, a counter's true count at time t is `floor(t × rate / per_seconds) − phase`,
+modulo its size. The phase is a whole number that's found from the known frames, and that only a
+reset changes. If a counter's ticks don't line up with your time zero, give it one more tick of
+jitter.
+
+**With drift,** one clock drives all of the counters. Over any stretch of true time it gains or
+loses at most `drift_ppm` millionths of the stretch, rounded up to a microsecond, and within that
+its rate may wander. Ticks are evenly spaced on that clock, and needn't line up with time zero.
+Counters of one rate tick at the same instants. Every time in the setup and the report is true time.
+
+A time *fits* a known frame if, in the time between them, the clock can advance by an amount that
+takes every counter from the one frame's reading to the other's, within the jitter. With no reset, a
+frame keeps the times that fit the nearest known frame on each side, and its neighbors narrow those.
+So margins grow with the distance from known frames. Readings that drift can explain make no reset,
+break, damaged stamp or refusal.
 
 **The frames** are CSV, in any order, as in [demo/frames.csv](demo/frames.csv). The columns are
-`frame` (a unique id), `recording`, `position` (the frame's number in its recording) and one for each
-counter. Leave `position` out, or blank for a whole recording, if it isn't known.
+`frame` (a unique id), `recording`, `position` (the frame's number in its recording) and one for
+each counter. Leave `position` out, or blank for a whole recording, if it isn't known.
 
 ## The report
 Each possible time is a window, printed as its middle and a margin. Each frame has one status:
@@ -47,10 +60,15 @@ Each possible time is a window, printed as its middle and a margin. Each frame h
 - **Missing positions** weren't played back, though positions on both sides were.
 - **Resets** name a counter, and the two frames between which it must have reset. Neighbors with
   positions can show one by themselves. Others show where no one phase fits a stretch of the
-  timeline, as between known frames that disagree. A reset has a time only if both of its frames
-  are known or solved. One reset may be listed twice: by its neighbors and by the timeline, if the
-  neighbors give it no time, or by each recording that was running when it happened.
+  timeline, as between known frames that disagree. A reset has a time only if both of its frames are
+  known or solved. One reset may be listed twice: by its neighbors and by the timeline, if the
+  neighbors give it no time, or by each recording that was running when it happened. With drift,
+  known frames may not show which counter reset, and then each choice is listed.
 - **Breaks** are neighbors whose times aren't an allowed step apart.
+- **Clock** is only there with drift. It has a row for each two known frames that are next to each
+  other in time, and fit each other. The gain is the least to the most that the clock can have
+  gained between them, in seconds, going by those two frames and the drift alone. A loss is
+  negative. In the JSON it's the list `clock`, whose rows have `least_gain` and `most_gain`.
 
 ## What the data can't show
 **A reset** that neighbors don't show isn't listed unless known frames do. The frames beyond it are
@@ -90,41 +108,60 @@ In 900 simulated missions with one flipped bit each, away from the ends of its r
 such a reset, and 3 gave a sound frame a wrong time with no flag. A known frame's stamp is always
 believed, so check those.
 
+**With drift, a reset or damage that's small enough to pass for drift goes unseen.** The frames near
+it are then unplaced, or wrong with no flag. The further apart the known frames are, the more can
+pass.
+
+**A `drift_ppm` that's too small gives false resets and wrong times,** or has the run refused
+because known frames disagree. Start with a generous one, and see from the Clock section what the
+clock needs.
+
 ## Speed
 A million frames take about 10 s and 800 MB. Time and memory also grow with how often the slowest
 counter wraps within `search`, so keep that to millions at most. Resets with no known frame between
 them are placed one at a time, which is slow if there are many: one recording of 20,000 frames takes
 3 s with 200 of them, and 16 s with 400.
 
+With drift and 2,000 known frames, a million frames take about 1.2 times as long, or up to about
+twice as long if recordings have only a frame or two. Placing many resets one at a time takes about
+six times as long.
+
 ## What's proved
 The proofs begin with the input as it was read, and cover every run that ends. They don't rule out a
 crash, or bound the time that a run takes.
 
 **With no reset and no damage,** and a setup that's right, the run is never refused once its input
-is read. Every frame's true time is among its windows, no frame is doubtful or unplaced, and no reset
-or break is listed.
+is read. Every frame's true time is among its windows, no frame is doubtful or unplaced, and no
+reset or break is listed. With drift, that holds however the clock wanders within it.
 
 **For any input that gives a report:**
 - Every input frame has exactly one entry, and no two have the same id.
-- Every instant of every window reproduces all of its frame's counters within the jitter, with a
-  phase that the counter was found to allow at that time.
-- If no reset is listed, that phase also reproduces every known frame, for each counter that has
-  such a phase. Finding the phases is only tested where there's a reset.
-- Given those phases, no time is lost, with or without positions: if some timing fits all of a
-  recording's frames, each of them keeps its time in it. This says nothing of a recording that no
-  timing fits, and leaves out frames that were set aside as damaged.
+- With exact rates, every instant of every window reproduces all of its frame's counters within the
+  jitter, with a phase that the counter was found to allow at that time. If no reset is listed, that
+  phase also reproduces every known frame, for each counter that has such a phase. Finding the
+  phases is only tested where there's a reset.
+- With drift, if no reset is listed and the known frames all fit each other, every instant of every
+  window fits the nearest known frame on each side. Where known frames share a time, that's proved
+  for one of them and tested for the rest. Where there's a reset, which frames a time has to fit,
+  and by which counters, is only tested.
+- Given those phases or frames, no time is lost, with or without positions: if some timing fits all
+  of a recording's frames, each of them keeps its time in it. This says nothing of a recording that
+  no timing fits, and leaves out frames that were set aside as damaged.
 - A frame is only set aside if it isn't known, and it can't be a steady step from some other frame
   of its recording. Choosing which of the two is at fault is only tested.
 - A frame that has two separate possible times is marked ambiguous.
 - A gap is longer than a step, and no frame of the timeline can lie within it. That every gap is
   listed is only tested.
 - A reset is only listed between two frames of a recording that no steady step explains, or over a
-  time in which no one phase of its counter fits the known and solved frames' windows. That takes
+  time in which no one phase of its counter fits the known and solved frames' windows. With drift,
+  the second kind is between two known or solved frames that don't fit each other. That takes
   those stamps and windows as right. That every reset which shows is listed, and which counters
-  are named between neighbors, is only tested.
+  are named between neighbors or with drift, is only tested.
 - No reset between neighbors rests on a first or last frame that isn't known, if its recording has
   two or more other frames, and they all agree. That leaves out an end frame that shares its
   position with another.
+- There's a Clock section just if there's drift. Each row's range has every gain that fits its two
+  frames. That it's no wider, and which frames have a row, is only tested.
 
 **In what's printed:**
 - The JSON text reads back with each entry once, with its id, its status and all of its windows.
@@ -140,8 +177,10 @@ or break is listed.
   that one hadn't been played back.
 - That the order of playback makes no difference, and the order of the timeline.
 - That neighbors rule out every time that they can.
-- Missing positions, breaks and a reset's time, and how those, gaps and resets are printed.
+- Missing positions, breaks and a reset's time, and how those, gaps, resets and the clock's gains
+  are printed.
 
-The tests compare the solver with a model that tries every microsecond of small worlds, read the
-text and the JSON back, and check simulated missions with resets or damage against their true times,
-up to 198,000 frames through the built program.
+The tests compare the solver with models that try every microsecond of small worlds, with and
+without drift, and read the text and the JSON back. They check simulated missions with resets,
+damage or a wandering clock against their true times, up to 200,000 frames through the built
+program.

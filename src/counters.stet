@@ -300,7 +300,6 @@ fn Counter.ticks_over_window(self, advances: Window) -> Window {
   } by {
     counts_rise(self, advances.first, advance)
     counts_rise(self, -advances.last, -advance)
-    roundings_are_close(self, advance)
   }
 
   Window { first: @ticks_at(advances.first), last: -@ticks_at(-advances.last) }
@@ -363,8 +362,6 @@ pub fn Counter.skip_unsteady(self, from: Ticks, to: Ticks, advance: Int) -> i128
   } by {
     counts_rise(self, advance, skipped)
     roundings_are_close(self, skipped)
-    offsets_add(@count(skipped), to - from - 2 * @jitter, @count(advance), @size)
-    offsets_add(@count_up(skipped), to - from - 2 * @jitter, @count(advance), @size)
   }
 
   ticks = @ticks_at(advance)

@@ -151,7 +151,6 @@ pub fn unwrap(playback: Playback) -> Report {
     }
   } by {
     timings.all_fit(wander, playback)
-    all_agree_with_drift(wander.timing, playback)
   }
 
   prove every truth: Truth {

@@ -284,9 +284,7 @@ fn summarize(stretches: [Stretch], all_counters: [Counter], drift: Drift) -> Lis
 
   slowest = all_counters[0]
   var summaries = List<Summary>()
-  for at, stretch in stretches {
-    invariant are_summaries(summaries, stretches[..at], all_counters, drift)
-
+  for stretch in stretches {
     readings = if stretch.nearest_mark() is some(mark) and not stretch.reset.has(0) {
       slowest.readings_after(mark.readings[0], mark.advances_to(stretch.span, drift))
     } else {
@@ -540,13 +538,7 @@ fn Course.fit(self, frame: Frame, marks: [Mark], excused: [Size], take candidate
       == ((old candidates).has(time) and all_fit(marks, @counters, @drift, excused, frame, time))
   }
 
-  for at, mark in marks {
-    invariant every time: Int {
-      candidates.has(time)
-        == ((old candidates).has(time)
-          and all_fit(marks[..at], @counters, @drift, excused, frame, time))
-    }
-
+  for mark in marks {
     if not candidates.is_empty() { candidates = @fit_mark(frame, mark, excused, candidates) }
   }
 

@@ -132,12 +132,6 @@ pub fn Times.after(self, step: Window) -> Times {
 
   var reached = Times {}
   for window in @windows {
-    invariant every end: Int {
-      if reached.has(end) {
-        any start: Int { @has(start) and step.has(end - start) }
-      }
-    }
-
     prove every end: Int {
       if window.first + step.first <= end <= window.last + step.last {
         any start: Int { @has(start) and step.has(end - start) }

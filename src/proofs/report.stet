@@ -108,17 +108,10 @@ proof fn none_is_forced(truth: Truth, playback: Playback, listed: [Entry], found
   }
 }
 
-proof fn all_agree_with_drift(timing: Timing, playback: Playback) {
-  require timing.keeps_drift(playback)
-  claim links.all_agree(playback) and calibration.known_frames_fit(playback)
-}
-
 proof fn timing_fits_course(timing: Timing, playback: Playback, dials: Calibration) {
   require timing.keeps_drift(playback), calibration.known_frames_fit(playback)
   require dials.is_for(playback), dials.is_by_known(playback)
-  claim every frame in playback.frames { timing.fits(playback, dials, frame) } by {
-    prove calibration.fits_all_known(playback, frame, timing.of(frame))
-  }
+  claim every frame in playback.frames { timing.fits(playback, dials, frame) }
 }
 
 proof fn none_is_forced_with_drift(

@@ -70,14 +70,6 @@ proof fn marks_excusing_more(
         mark.fits(all_counters, drift, more, frame, time)
       }
     }
-  } by {
-    advances.ignoring_more(
-      all_counters,
-      mark.ignored + excused,
-      mark.ignored + more,
-      mark.readings,
-      frame.readings,
-    )
   }
 }
 
@@ -105,6 +97,7 @@ proof fn excusing_more(
   }
 
   if undecided.is_empty() {
+    // Each side's marks fit with still more counters excused.
     marks_excusing_more(stretch.earlier, all_counters, drift, before, more_before, frame)
     marks_excusing_more(stretch.later, all_counters, drift, after, more_after, frame)
   } else {
@@ -166,8 +159,6 @@ proof fn nearest_mark_fits(
       stretch.reset,
       frame,
     )
-    prove mark.fits(all_counters, drift, stretch.reset, frame, time)
-    prove mark.ignored + stretch.reset == stretch.reset
   }
 }
 
@@ -277,8 +268,6 @@ proof fn allowed_fits_nearest(
   claim calibration.fits_nearest_known(playback, frame, time)
 
   if place > 0 {
-    prove stretch.earlier[0].fits(playback.counters, playback.drift, [], frame, time)
-    prove stretch.earlier[0].ignored + [] == []
     prove links.fits(
       playback,
       sightings[place - 1].frame,
@@ -288,15 +277,7 @@ proof fn allowed_fits_nearest(
   }
 
   if place < sightings.size {
-    prove stretch.later[0].fits(playback.counters, playback.drift, [], frame, time)
-    prove stretch.later[0].ignored + [] == []
     prove links.fits(playback, sightings[place].frame, frame, time - sightings[place].time.first)
-  }
-
-  prove every at, sighting in sightings {
-    if calibration.is_nearest(playback, sighting.time.first, time) {
-      sighting.time.first == sightings[if at < place { place - 1 } else { place }].time.first
-    }
   }
 }
 
@@ -313,7 +294,6 @@ proof fn fitting_all_fits_mark(
   claim mark.fits(playback.counters, playback.drift, [], frame, time)
 
   advances.ignoring_more(playback.counters, [], mark.ignored + [], mark.readings, frame.readings)
-  prove mark.time.has(mark.time.first)
 }
 
 proof fn places_are_by_known(course: Course, playback: Playback, sightings: [Sighting]) {

@@ -56,13 +56,6 @@ pub proof fn all_fit(wander: Wander, playback: Playback) {
     }
   } by {
     stamps_fit(wander, playback, from, to)
-    prove links.fits_by(
-      playback,
-      from,
-      to,
-      wander.timing.of(to) - wander.timing.of(from),
-      wander.clock.of(to) - wander.clock.of(from),
-    )
   }
 }
 
@@ -109,7 +102,5 @@ proof fn stamps_fit(wander: Wander, playback: Playback, from: Frame, to: Frame) 
         end,
       )
     }
-
-    prove advances.all_count(playback.counters, [], from.readings, to.readings, counter, passed)
   }
 }

@@ -287,3 +287,53 @@ test "a counter that would take longer to wrap than a time can hold is solved to
 
   expect seconds_of(playback, "b0") == [30] and seconds_of(playback, "c0") == []
 }
+
+fn fits_known(playback: Playback, given: Frame, frame: Frame, time: Int, ignored: [Size]) -> Bool {
+  at = given.known_time else panic("it's known")
+  pairs.fit(
+    playback,
+    Sighting { frame: given, time: Window.at(at) },
+    Sighting { frame, time: Window.at(time) },
+    ignored,
+  )
+}
+
+test "across a reset, a time fits one known frame by all counters, and the other by the rest" {
+  ppm = each(1, 1000)
+  for seed in 0..100 {
+    var rng = random.new(seed)
+    var (playback, clock) = missions.mission(edit rng, [])
+    later = 10 * rng.between(1, 4) + if seed % 2 == 0 { 0 } else { rng.between(2, 8) }
+    missions.zero(
+      edit rng,
+      edit playback,
+      clock,
+      1,
+      rng.between(clock[later - 1] + 1, clock[later]),
+    )
+    _ = missions.let_drift(edit rng, edit playback, clock, ppm)
+
+    ends = playback.frames.filter(frame => frame.known_time is not none)
+    found = report.unwrap(playback)
+    expect found.resets.count(reset => reset.time is not none) == 1
+    expect found.resets.all(reset => reset.counters.has(["medium"]))
+
+    // With much drift, the known frames alone can't tell the medium counter's reset from the
+    // fine's.
+    [earlier, last] = calibration.known_sightings(playback) else panic("two are known")
+    choices: List<List<Size>> = if seed % 2 == 0 {
+      pairs.blame(playback, earlier, last)
+    } else {
+      [[1]]
+    }
+
+    for entry in found.entries {
+      for time in entry.times.windows.flat_map(window => [window.first, window.last]) {
+        expect ends.any(end => fits_known(playback, end, entry.frame, time, []))
+        expect choices.any(
+          reset => ends.all(end => fits_known(playback, end, entry.frame, time, reset))
+        )
+      }
+    }
+  }
+}

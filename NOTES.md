@@ -2,8 +2,9 @@
 
 ## Open questions
 - With drift, should a time have to fit the known frames on both sides at once? It's fitted to each
-  separately, as the ticket defines "fits", so each side has its own "one reading of the clock". With
-  jittery counters, fitting both at once could trim a little more from a window's ends.
+  separately, as the ticket defines "fits", so each side has its own "one reading of the clock".
+  Fitting both at once could trim a little more from a window's ends where counters are jittery, and
+  would rule out a few second times beside a reset.
 
 ## Rules that must always hold
 1. Every time that a frame is given reproduces all of its counters, within the permitted jitter.

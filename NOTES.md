@@ -1,17 +1,19 @@
 # Notes
 
 ## Open questions
-- With drift, should a time have to fit the known frames on both sides at once? It's fitted to each
-  separately, as the ticket defines "fits", so each side has its own "one reading of the clock".
-  Fitting both at once could trim a little more from a window's ends where counters are jittery, and
-  would rule out a few second times beside a reset.
+- What should happen when rows with one id differ in recording, position or readings, as when one
+  station heard a bit wrong? The ticket says to use the first row, but then the order of playback
+  would decide the report, against rule 5, and so would a copy of the second row put above the first,
+  against rule 11. So such a file is still refused, naming both lines. One way to accept it and keep
+  both rules would be to set that frame aside as damaged.
 
 ## Rules that must always hold
 1. Every time that a frame is given reproduces all of its counters, within the permitted jitter.
    With drift, it does so at one and the same reading of the clock, which the drift allows then.
 2. A frame's true time is never thrown away. A frame with two possible times is marked ambiguous,
    and keeps both.
-3. Every input frame appears exactly once in the report. One that's set aside has the reason.
+3. Every input frame appears exactly once in the report, however many rows it has. One that's set
+   aside has the reason.
 4. A reset is reported only where the counter can't have run steadily.
 5. The order in which frames were played back makes no difference to the report.
 6. In a recording of three or more frames that's otherwise sound, an end frame that isn't known
@@ -22,6 +24,10 @@
    every frame's true time is among its windows, and there's no reset, break, doubt or refusal.
 9. With `drift_ppm` left out or 0, tick rates are exact, the report has no Clock section or key, and
    allowing for drift costs no time.
+10. If no id is repeated, the report says nothing of skipped rows, and allowing for repeats costs no
+    time.
+11. Copying any of a file's rows, any number of times, to anywhere below the header, changes nothing
+    in the report but the count of skipped rows.
 
 Rule 2 has an exception, which the owner accepts: an end frame beside a real reset may be set aside.
 Rules 2 and 4 assume that the setup is right, and that the data shows each damaged stamp. Rule 2
@@ -29,8 +35,11 @@ also assumes that it shows each reset, and that none is placed by a chance fit. 
 those fail.
 
 ## Other rules
-- Any mistake in the input, such as a repeated frame id or a reading that's too large, refuses the
-  whole run. So do known frames that disagree in a way that no reset explains.
+- Any mistake in the input, such as a reading that's too large or a frame that's listed twice as
+  known, refuses the whole run, even in a row that would be skipped. So do known frames that disagree
+  in a way that no reset explains.
+- A row that repeats an earlier row's frame is skipped, and the report counts those rows. Rows are
+  compared as they're read, so `020` repeats `20`.
 - Other CSV columns are ignored, but an unknown field in the setup is refused.
 - With positions, a frame's neighbors are the frames just before and after it in its recording.
   Without them, they're all of the recording's other frames.
@@ -38,7 +47,8 @@ those fail.
   known frames only fix a counter's phase within a range, and a time reproduces a reading if some
   phase in that range does.
 - Without drift, a counter's ticks are evenly spaced from time zero, even after a reset.
-- Two frames at one position of a recording are the same moment played back twice.
+- Two frames with different ids at one position of a recording are the same moment played back
+  twice, and each is reported.
 - Each missing position allows one more `frame_step`.
 - A frame's stamp counts as damaged if it agrees with neither neighbor and they agree with each
   other. A known frame never counts as damaged.

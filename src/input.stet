@@ -24,6 +24,7 @@ pub data Playback {
   drift: Drift = Drift {},  // if this is zero, tick rates are exact
   counters: List<Counter>,  // longest period first, which is the quickest order to solve them in
   frames: List<Frame>,
+  repeated_rows: Size = 0,  // how many rows were skipped, because their frame had been read already
 } where frame_step.first >= 0
 
 // What the claims about a report take for granted of its input.
@@ -90,7 +91,7 @@ pub fn parse(setup_json: Str, frames_csv: Str) -> Playback {
   search = Window { first: setup.search.from.units, last: setup.search.to.units }
   frame_step = Window { first: setup.frame_step.min.units, last: setup.frame_step.max.units }
   all_counters = read_counters(setup.counters)
-  var frames = read_frames(frames_csv, all_counters) catch csv.ParseError(e) {
+  var (frames, repeated_rows) = read_frames(frames_csv, all_counters) catch csv.ParseError(e) {
     refuse("frames: {e}")
   }
 
@@ -98,7 +99,15 @@ pub fn parse(setup_json: Str, frames_csv: Str) -> Playback {
   longest_recording = setup.longest_recording?.units
   check_positions(frames, longest_recording)
   drift = Drift { parts: setup.drift_ppm.units }
-  Playback { search, frame_step, longest_recording, drift, counters: all_counters, frames }
+  Playback {
+    search,
+    frame_step,
+    longest_recording,
+    drift,
+    counters: all_counters,
+    frames,
+    repeated_rows,
+  }
 }
 
 fn read_counters(entries: [CounterSetup]) -> List<Counter> {
@@ -138,9 +147,32 @@ fn read_counter(entry: CounterSetup) -> Counter {
   Counter { name, size, jitter, microsecond: microsecond / common, tick: tick / common }
 }
 
-fn read_frames(text: Str, all_counters: [Counter]) -> List<Frame> {
+// The rows that have been read so far.
+type Received {
+  frames: List<Frame> = [],
+  lines: Map<Text, Int> = Map(),  // each frame's first line, by its id, in the order of `frames`
+  repeated_rows: Size = 0,
+}
+
+// Rows that share an id have to agree. If the first were believed over the others, the order of
+// playback would decide the report.
+fn Received.add(edit self, take frame: Frame, line: Int) {
+  index = @lines.position_or_insert(frame.id, line)
+  if index == @frames.size {
+    @frames.push(frame)
+  } else if frame == @frames[index] {
+    @repeated_rows += 1
+  } else {
+    repeat = "frame {frame.id} is already on line {@lines.value_at(index)}"
+    refuse("frames: line {line}: {repeat}, with a different recording, position or reading")
+  }
+}
+
+// Returns each frame once, and how many rows were skipped.
+fn read_frames(text: Str, all_counters: [Counter]) -> (List<Frame>, Size) {
   claim if succeeds {
-    have_distinct_ids(result) and every frame in result { frame.readings.size == all_counters.size }
+    have_distinct_ids(result.0)
+      and every frame in result.0 { frame.readings.size == all_counters.size }
   }
 
   var rows = csv.named_reader(text, ',')
@@ -151,20 +183,9 @@ fn read_frames(text: Str, all_counters: [Counter]) -> List<Frame> {
     }
   }
 
-  var frames = List<Frame>(), lines = Map<Text, Int>()
-  while rows.next() {
-    invariant have_distinct_ids(frames) and every each in frames { lines.has(each.id) }
-
-    frame = read_frame(rows, all_counters)
-    if lines.get(frame.id) is some(line) {
-      refuse("frames: line {rows.line}: frame {frame.id} is already on line {line}")
-    }
-
-    lines[frame.id] = rows.line
-    frames.push(frame)
-  }
-
-  frames
+  var received = Received {}
+  while rows.next() { received.add(read_frame(rows, all_counters), rows.line) }
+  (received.frames, received.repeated_rows)
 }
 
 fn read_frame(row: csv.Reader, all_counters: [Counter]) -> Frame {

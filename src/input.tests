@@ -54,12 +54,41 @@ test "a mistake in the setup is named" {
 test "a mistake in the frames is named, with its line" {
   expect refusal(setup, two_frames) == "accepted"
   expect refusal(setup, "frame,recording,position,fine\n") == "frames: there's no column named slow"
-  expect refusal(setup, two_frames + "a,r,2,0,0") == "frames: line 4: frame a is already on line 2"
   expect refusal(setup, header + " ,r,0,0,0") == "frames: line 2: frame can't be blank"
   expect refusal(setup, header + "b,r,0,{each("256", "-1", "1.5", "")},0")
     == "frames: line 2: fine must be a whole number from 0 to 255"
   expect refusal(setup, header + "b,r,0,0")
     == "frames: a row has a different number of cells than the header, on line 2"
+}
+
+test "a row that repeats a frame is skipped and counted, however it's written" {
+  once = parse(setup, two_frames)
+  expect once.repeated_rows == 0
+
+  again = each("a,r,0,255,9", " a , r ,00,+255, 9", `"a","r","0","255","9"`, "b,r,1,0,0")
+  expect parse(setup, two_frames + again) == Playback { ..once, repeated_rows: 1 }
+  expect parse(setup, two_frames + "{again}\n\n{again}") == Playback { ..once, repeated_rows: 2 }
+}
+
+test "rows with one id that differ are refused, whichever comes first" {
+  other =
+    each("a,s,0,255,9", "a,R,0,255,9", "a,r,2,255,9", "a,r,,255,9", "a,r,0,254,9", "a,r,0,255,8")
+  reason = "frame a is already on line 2, with a different recording, position or reading"
+  expect refusal(setup, two_frames + other) == "frames: line 4: {reason}"
+  expect refusal(setup, two_frames.replace(header, "{header}{other}\n"))
+    == "frames: line 3: {reason}"
+  expect refusal(setup, two_frames + "a,r,0,255,9\n{other}") == "frames: line 5: {reason}"
+}
+
+test "a mistake in a row with a repeated id is still named" {
+  for (row, message) in [
+    ("a,r,0,256,9", "frames: line 4: fine must be a whole number from 0 to 255"),
+    ("a, ,0,255,9", "frames: line 4: recording can't be blank"),
+    ("a,r,-1,255,9", "frames: line 4: position must be a whole number from 0 to {Int.max_value()}"),
+    ("a,r,0,255", "frames: a row has a different number of cells than the header, on line 4"),
+  ] {
+    expect refusal(setup, two_frames + row) == message
+  }
 }
 
 test "a recording may lack positions altogether, if the setup bounds its length" {

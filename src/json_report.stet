@@ -17,6 +17,7 @@ data Document is Json {
   missing: List<Missing>,
   resets: List<ResetRow>,
   breaks: List<Break>,
+  repeated_rows: Int?,
   clock: List<GainRow>?,
 }
 
@@ -88,6 +89,7 @@ fn document_of(report: Report) -> Document {
     missing: report.missing,
     resets: report.resets.map(reset => reset_row(reset)),
     breaks: report.breaks,
+    repeated_rows: if report.repeated_rows == 0 { none } else { report.repeated_rows },
     clock: report.clock.map(found => found.map(gain => gain_row(gain))),
   }
 

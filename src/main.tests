@@ -116,10 +116,21 @@ test "a reader that goes away ends the tool with 141" with scenarios {
   })
 }
 
-// Runs the tool on these rows of frames, of which `known` gives some ids and their seconds.
-fn expect_report(arguments: Str, known: [(Str, Int)], rows: Str, stdout: Str) {
+fn run_with(arguments: Str, setup_json: Str, rows: Str) -> CommandResult {
+  var result = CommandResult {}
+  with_tool(() => {
+    write_file("setup", setup_json)
+    write_file("frames", "{rows}\n")
+    result = run_command(arguments)
+  })
+
+  result
+}
+
+// A setup in which `known` gives some frames' ids and their seconds.
+fn orbiter(known: [(Str, Int)]) -> Text {
   known_frames = known.map(((id, time)) => "\{\"frame\": \"{id}\", \"time\": {time}}").join(", ")
-  orbiter = """
+  """
     \{
       "search": \{"from": 0, "to": 15000},
       "frame_step": \{"min": 9, "max": 11},
@@ -131,11 +142,15 @@ fn expect_report(arguments: Str, known: [(Str, Int)], rows: Str, stdout: Str) {
       "known": [{known_frames}]
     }
     """
-  with_tool(() => {
-    write_file("setup", orbiter)
-    write_file("frames", "frame,recording,position,coarse,medium,fine\n{rows}\n")
-    expect run_command(arguments) == CommandResult { stdout }
-  })
+}
+
+fn with_field(setup_json: Str, field: Str) -> Text {
+  setup_json.replace(`"counters"`, "{field}, \"counters\"")
+}
+
+fn expect_report(arguments: Str, known: [(Str, Int)], rows: Str, stdout: Str) {
+  header = "frame,recording,position,coarse,medium,fine\n"
+  expect run_with(arguments, orbiter(known), header + rows) == CommandResult { stdout }
 }
 
 test "a recording that ends in a frame of zeros makes no reset" with scenarios {
@@ -454,7 +469,7 @@ data Drifting {
 
 fn Drifting.run(self, arguments: Str, rows: Str) -> CommandResult {
   known_frames = @known.map(((id, time)) => "\{\"frame\": \"{id}\", \"time\": {time}}").join(", ")
-  orbiter = """
+  setup_json = """
     \{
       "search": \{"from": {@search.0}, "to": {@search.1}},
       "frame_step": \{"min": {@step.0}, "max": {@step.1}},
@@ -463,14 +478,7 @@ fn Drifting.run(self, arguments: Str, rows: Str) -> CommandResult {
       "known": [{known_frames}]
     }
     """
-  var result = CommandResult {}
-  with_tool(() => {
-    write_file("setup", orbiter)
-    write_file("frames", "{rows}\n")
-    result = run_command(arguments)
-  })
-
-  result
+  run_with(arguments, setup_json, rows)
 }
 
 test "too much drift is refused" with scenarios {
@@ -788,4 +796,221 @@ test "with drift, the other counters still carry the time across a reset" with s
 
     """
   expect mission.run("setup frames", rows) == CommandResult { stdout }
+}
+
+test "a frame that came down twice is reported once" with scenarios {
+  rows = """
+    a0,a,0,20,176,768
+    a1,a,1,20,186,928
+    a2,a,2,20,196,64
+    a1,a,1,20,186,928
+    """
+  stdout = """
+    3 frames: 1 known, 2 solved, 0 doubtful, 0 ambiguous, 0 unplaced. Skipped 1 repeated row. Times are in seconds.
+
+    Timeline
+           time       +/-  frame  recording  position  status
+    1200.000000  0.000000  a0     a                 0  known
+    1210.031250  0.156250  a1     a                 1  solved
+    1220.031250  0.156250  a2     a                 2  solved
+
+    Ambiguous: none
+
+    Unplaced: none
+
+    Gaps: none
+
+    Missing positions: none
+
+    Resets: none
+
+    Breaks: none
+
+    """
+  expect_report("setup frames", [("a0", 1200)], rows, stdout)
+}
+
+test "a file that's joined to itself still has its damaged end frame set aside" with scenarios {
+  rows = """
+    a0,a,0,20,176,768
+    a1,a,1,20,186,928
+    a2,a,2,20,196,64
+    a3,a,3,0,0,0
+    b0,b,0,83,904,128
+    b1,b,1,83,914,288
+    b2,b,2,83,924,448
+    b2,b,2,83,924,448
+    b1,b,1,83,914,288
+    b0,b,0,83,904,128
+    a3,a,3,0,0,0
+    a2,a,2,20,196,64
+    a1,a,1,20,186,928
+    a0,a,0,20,176,768
+    """
+  stdout = """
+    7 frames: 1 known, 5 solved, 0 doubtful, 0 ambiguous, 1 unplaced. Skipped 7 repeated rows. Times are in seconds.
+
+    Timeline
+           time       +/-  frame  recording  position  status
+    1200.000000  0.000000  a0     a                 0  known
+    1210.031250  0.156250  a1     a                 1  solved
+    1220.031250  0.156250  a2     a                 2  solved
+    5000.031250  0.156250  b0     b                 0  solved
+    5010.031250  0.156250  b1     b                 1  solved
+    5020.031250  0.156250  b2     b                 2  solved
+
+    Ambiguous: none
+
+    Unplaced
+    frame  recording  position  status
+    a3     a                 3  unplaced: its stamp is damaged, or a counter reset beside it
+
+    Gaps
+           from           to       length  after  before
+    1220.187499  4999.875000  3779.687501  a2     b0
+
+    Missing positions: none
+
+    Resets: none
+
+    Breaks: none
+
+    """
+  expect_report("setup frames", [("a0", 1200)], rows, stdout)
+}
+
+test "a repeat may differ in spaces and in ignored columns" with scenarios {
+  rows = """
+    frame,recording,position,coarse,medium,fine,station
+    a1,a,1,20,186,928,north
+    a0,a,0,20,176,768,north
+     a1 ,a,1,20,186,928,south
+    a1,a,1,20,186,928,east
+    """
+  stdout = [
+    `{"timeline":[{"frame":"a0","recording":"a","position":0,"status":"known",`,
+    `"times":[{"time":1200.000000,"earliest":1200.000000,"latest":1200.000000}]},{"frame":"a1",`,
+    `"recording":"a","position":1,"status":"solved","times":[{"time":1210.031250,`,
+    `"earliest":1209.875000,"latest":1210.187499}]}],"ambiguous":[],"unplaced":[],"gaps":[],`,
+    `"missing":[],"resets":[],"breaks":[],"repeated_rows":2}`,
+    "\n",
+  ].join("")
+  result = run_with("--json setup frames", orbiter([("a0", 1200)]), rows)
+  expect result == CommandResult { stdout }
+}
+
+test "the JSON counts skipped rows between the breaks and the clock" with scenarios {
+  rows = """
+    frame,recording,position,coarse,medium,fine
+    b0,b,0,83,904,128
+    a0,a,0,20,176,768
+    a1,a,1,20,186,928
+    b0,b,0,83,904,128
+    """
+  stdout = [
+    `{"timeline":[{"frame":"a0","recording":"a","position":0,"status":"known",`,
+    `"times":[{"time":1200.000000,"earliest":1200.000000,"latest":1200.000000}]},{"frame":"a1",`,
+    `"recording":"a","position":1,"status":"solved","times":[{"time":1210.000004,`,
+    `"earliest":1209.812304,"latest":1210.187703}]},{"frame":"b0","recording":"b","position":0,`,
+    `"status":"known","times":[{"time":5000.000000,"earliest":5000.000000,`,
+    `"latest":5000.000000}]}],"ambiguous":[],"unplaced":[],"gaps":[{"after":"a1","before":"b0",`,
+    `"from":1210.187703,"to":5000.000000,"ambiguous_frames":0}],"missing":[],"resets":[],`,
+    `"breaks":[],"repeated_rows":1,"clock":[{"after":"a0","before":"b0","from":1200.000000,`,
+    `"to":5000.000000,"least_gain":-0.076000,"most_gain":0.076000}]}`,
+    "\n",
+  ].join("")
+  drifting = with_field(orbiter([("a0", 1200), ("b0", 5000)]), `"drift_ppm": 20`)
+  expect run_with("--json setup frames", drifting, rows) == CommandResult { stdout }
+}
+
+test "an ambiguous frame counts once, and its three rows add two" with scenarios {
+  rows = """
+    frame,recording,position,coarse,medium,fine
+    x,loose,,83,904,128
+    a0,a,0,20,176,768
+    y,loose,,83,934,608
+    x,loose,,83,904,128
+    y,loose,,83,934,608
+    x,loose,,83,904,128
+    """
+  stdout = """
+    3 frames: 1 known, 0 solved, 0 doubtful, 2 ambiguous, 0 unplaced. Skipped 3 repeated rows. Times are in seconds.
+
+    Timeline
+           time       +/-  frame  recording  position  status
+    1200.000000  0.000000  a0     a                 0  known
+
+    Ambiguous
+               time       +/-  frame  recording  position  status
+        5000.031250  0.156250  x      loose             -  ambiguous
+    or 20360.031250  0.156250
+        5030.031250  0.156250  y      loose             -  ambiguous
+    or 20390.031250  0.156250
+
+    Unplaced: none
+
+    Gaps: none
+
+    Missing positions: none
+
+    Resets: none
+
+    Breaks: none
+
+    """
+  longer = orbiter([("a0", 1200)]).replace("15000", "21600")
+  result = run_with("setup frames", with_field(longer, `"longest_recording": 60`), rows)
+  expect result == CommandResult { stdout }
+}
+
+test "ids that differ in a capital are different frames, even at one position" with scenarios {
+  rows = """
+    a0,a,0,20,176,768
+    a1,a,1,20,186,928
+    A1,a,1,20,186,928
+    a2,a,2,20,196,64
+    """
+  stdout = """
+    4 frames: 1 known, 3 solved, 0 doubtful, 0 ambiguous, 0 unplaced. Times are in seconds.
+
+    Timeline
+           time       +/-  frame  recording  position  status
+    1200.000000  0.000000  a0     a                 0  known
+    1210.031250  0.156250  A1     a                 1  solved
+    1210.031250  0.156250  a1     a                 1  solved
+    1220.031250  0.156250  a2     a                 2  solved
+
+    Ambiguous: none
+
+    Unplaced: none
+
+    Gaps: none
+
+    Missing positions: none
+
+    Resets: none
+
+    Breaks: none
+
+    """
+  expect_report("setup frames", [("a0", 1200)], rows, stdout)
+}
+
+test "a frame that's listed twice as known is refused, though it came down twice" with scenarios {
+  rows = """
+    frame,recording,position,coarse,medium,fine
+    a0,a,0,20,176,768
+    a1,a,1,20,186,928
+    a0,a,0,20,176,768
+    """
+  expect run_with("setup frames", orbiter([("a0", 1200), ("a0", 1200)]), rows)
+    == CommandResult { exit_code: 2, stderr: "unwrap: setup: known frame a0 is listed twice\n" }
+}
+
+test "a large count of skipped rows has commas in the text, but not in the JSON" with scenarios {
+  rows = frames + "\nodd,d,0,1,2".repeat(1200)
+  expect run_with("setup frames", setup, rows).stdout
+    .contains("1 unplaced. Skipped 1,200 repeated rows. Times are in seconds.\n")
+  expect run_with("--json setup frames", setup, rows).stdout
+    .ends_with(`"breaks":[],"repeated_rows":1200}` + "\n")
 }

@@ -21,8 +21,9 @@ pub data Report {
   missing: List<Missing>,
   resets: List<Reset>,
   breaks: List<Break>,
-  clock: List<Gain>?,  // none if there's no drift
-  dials: Calibration,  // the phases that the frames were solved with
+  repeated_rows: Size,  // how many rows of the input were skipped
+  clock: List<Gain>?,   // none if there's no drift
+  dials: Calibration,   // the phases that the frames were solved with
 }
 
 pub spec fn is_in(entry: Entry, recording: Str) -> Bool {
@@ -173,6 +174,7 @@ pub fn unwrap(playback: Playback) -> Report {
     missing: gaps.in_recordings(playback.frames),
     resets: resets.find(playback, all_chains, placed.placements, ordered),
     breaks: placed.breaks,
+    repeated_rows: playback.repeated_rows,
     clock: if playback.drift.is_zero() { none } else { gains.between_known(playback) },
     entries: ordered,
     dials: placed.dials,

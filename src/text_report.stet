@@ -67,7 +67,12 @@ fn summary(report: Report) -> Text {
     "{report.entries.count(entry => entry.status() == status)} {status.name}"
   })
 
-  "{report.entries.size.with_noun("frame")}: {counts.join(", ")}. Times are in seconds.\n"
+  var line = "{report.entries.size.with_noun("frame")}: {counts.join(", ")}."
+  if report.repeated_rows > 0 {
+    line.add(" Skipped {report.repeated_rows.with_noun("repeated row")}.")
+  }
+
+  "{line} Times are in seconds.\n"
 }
 
 // `header` has a word for each column, which starts with > if the column is aligned right.

@@ -1,5 +1,7 @@
 // These tests run the real main on a simulated machine.
+import random
 import server/scenarios { CommandResult, run_command, start_command, write_file }
+import ./missions
 
 // The counters repeat together every 60 seconds, and always agree on whether a second is even.
 const setup = """
@@ -1013,4 +1015,54 @@ test "a large count of skipped rows has commas in the text, but not in the JSON"
     .contains("1 unplaced. Skipped 1,200 repeated rows. Times are in seconds.\n")
   expect run_with("--json setup frames", setup, rows).stdout
     .ends_with(`"breaks":[],"repeated_rows":1200}` + "\n")
+}
+
+// Writes a simulated mission out as a setup, and as a header and rows of frames.
+fn files_of(playback: input.Playback, drift_ppm: Int) -> (Text, List<Text>) {
+  known = playback.frames.filter_map(frame => frame.known_time.map(time => {
+    "\{\"frame\": \"{frame.id}\", \"time\": {input.Seconds.units(time).text()}}"
+  }))
+
+  setup_json = """
+    \{
+      "search": \{"from": 0, "to": {input.Seconds.units(playback.search.last).text()}},
+      "frame_step": \{"min": 9, "max": 11},
+      "longest_recording": 100,
+      "drift_ppm": {drift_ppm},
+      "counters": [
+        \{"name": "coarse", "size": 65536, "rate": 1, "per_seconds": 60, "jitter": 0},
+        \{"name": "medium", "size": 4096, "rate": 1, "jitter": 1},
+        \{"name": "fine", "size": 4096, "rate": 64, "jitter": 1}
+      ],
+      "known": [{known.join(", ")}]
+    }
+    """
+  var lines: List<Text> = ["frame,recording,position,coarse,medium,fine"]
+  for frame in playback.frames {
+    position = frame.position.map(number => "{number}") else ""
+    readings = frame.readings.map(reading => "{reading}").join(",")
+    lines.push("{frame.id},{frame.recording},{position},{readings}")
+  }
+
+  (setup_json, lines)
+}
+
+test "copying rows to anywhere below the header changes only the count" (seed: u64) with scenarios {
+  var rng = random.new(seed)
+  var (setup_json, lines) = files_of(missions.troubled(edit rng), drift_ppm: rng.below(2))
+  once = lines.join("\n")
+  copies = rng.between(2, 100)
+  for _ in 0..copies {
+    row = copy lines[rng.between(1, lines.size - 1)]
+    lines.insert(rng.between(1, lines.size), row)
+  }
+
+  for (arguments, count) in [
+    ("setup frames", " Skipped {copies} repeated rows."),
+    ("--json setup frames", ",\"repeated_rows\":{copies}"),
+  ] {
+    result = run_with(arguments, setup_json, lines.join("\n"))
+    expect result.exit_code == 0 and result.stdout.count(count) == 1
+    expect result.stdout.replace(count, "") == run_with(arguments, setup_json, once).stdout
+  }
 }

@@ -87,3 +87,13 @@ assert len(report["gaps"]) == RECORDINGS * 5 + RECORDINGS - 1
 text = subprocess.run(command, stdout=subprocess.PIPE, check=True, text=True).stdout
 timeline = text.split("\n\n")[1].splitlines()[2:]
 assert [line.split()[2] for line in timeline] == [entry["frame"] for entry in report["timeline"]]
+
+# The same month as if several stations had heard parts of it.
+joined = rows + rng.choices(rows, k=len(rows))
+rng.shuffle(joined)
+with open("frames.csv", "w") as file:
+    file.write("frame,recording,position,a,b,c\n")
+    file.writelines(",".join(map(str, row)) + "\n" for row in joined)
+
+again = subprocess.run(command, stdout=subprocess.PIPE, check=True, text=True).stdout
+assert again == text.replace("Times are", f"Skipped {len(rows):,} repeated rows. Times are", 1)

@@ -153,10 +153,27 @@ type Received {
   lines: Map<Text, Int> = Map(),  // each frame's first line, by its id, in the order of `frames`
   repeated_rows: Size = 0,
 }
+  claim have_distinct_ids(@frames)
+  claim @lines.keys() == @frames.map(frame => frame.id)
 
 // Rows that share an id have to agree. If the first were believed over the others, the order of
 // playback would decide the report.
 fn Received.add(edit self, take frame: Frame, line: Int) {
+  // A row is refused just if it contradicts an earlier one, so a copy never is.
+  claim fails
+    == any earlier in old @frames { earlier.id == (old frame).id and earlier != old frame }
+
+  // No row's stamp is lost by skipping it.
+  claim if succeeds { @frames.has(old frame) }
+
+  claim if succeeds {
+    if any earlier in old @frames { earlier.id == (old frame).id } {
+      @frames == old @frames and @repeated_rows == old @repeated_rows + 1
+    } else {
+      @frames == old @frames + [old frame] and @repeated_rows == old @repeated_rows
+    }
+  }
+
   index = @lines.position_or_insert(frame.id, line)
   if index == @frames.size {
     @frames.push(frame)

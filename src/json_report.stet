@@ -72,17 +72,24 @@ spec fn Document.lists(self, listed: [Entry]) -> Bool {
     and show(@unplaced, listed.filter(entry => entry.times.windows.size == 0))
 }
 
+spec fn Document.counts(self, skipped: Int) -> Bool {
+  if skipped == 0 { @repeated_rows is none } else { @repeated_rows == skipped }
+}
+
 pub fn render(report: Report) -> Text {
-  // Whoever reads the JSON finds each entry once, with all of its times.
+  // Whoever reads the JSON finds each entry once, with all of its times, and how many rows were
+  // skipped, if any were.
   claim any document: Document {
-    json.means(result, document) and document.lists(report.entries)
+    json.means(result, document)
+      and document.lists(report.entries)
+      and document.counts(report.repeated_rows)
   }
 
   json.encode(document_of(report)) + "\n"
 }
 
 fn document_of(report: Report) -> Document {
-  claim result.lists(report.entries)
+  claim result.lists(report.entries) and result.counts(report.repeated_rows)
 
   var document = Document {
     gaps: report.gaps.map(gap => gap_row(gap)),

@@ -141,6 +141,8 @@ pub fn unwrap(playback: Playback) -> Report {
     }
   }
 
+  claim if succeeds { result.repeated_rows == playback.repeated_rows }
+
   // Only a setup with drift gives a Clock section.
   claim if succeeds { (result.clock is none) == playback.drift.is_zero() }
 

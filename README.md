@@ -41,8 +41,20 @@ So margins grow with the distance from known frames. Readings that drift can exp
 break, damaged stamp or refusal.
 
 **The frames** are CSV, in any order, as in [demo/frames.csv](demo/frames.csv). The columns are
-`frame` (a unique id), `recording`, `position` (the frame's number in its recording) and one for
-each counter. Leave `position` out, or blank for a whole recording, if it isn't known.
+`frame` (its id), `recording`, `position` (the frame's number in its recording) and one for each
+counter. Leave `position` out, or blank for a whole recording, if it isn't known.
+
+**A frame may come down more than once,** so you can join files under one header without weeding out
+the repeats. The first row with an id is used and the later ones are skipped, so the frame counts
+once everywhere, whatever its status.
+- Spaces around an id don't count, and capitals do. Frames with different ids are different frames,
+  even at one position.
+- Other columns, such as a station's name, are ignored, and may differ between a frame's rows.
+- **Rows with one id must have the same recording, position and readings.** If they don't, the run
+  is refused, naming both lines, since the report would depend on which came first. Delete the row
+  that you don't believe.
+- Any other mistake is refused, in a skipped row too. So is a frame that the setup lists twice as
+  known.
 
 ## The report
 Each possible time is a window, printed as its middle and a margin. Each frame has one status:
@@ -55,6 +67,8 @@ Each possible time is a window, printed as its middle and a margin. Each frame h
 | ambiguous | It has two or more, which are all listed. |
 | unplaced | No time reproduces its counters, or it's set aside because its stamp looks damaged. |
 
+- **Skipped rows** are counted, if there are any. A frame that has three rows adds two. The text's
+  first line then says "Skipped 2 repeated rows.", and the JSON has `repeated_rows` after `breaks`.
 - **Gaps** are times between frames that are longer than a step, and that no frame of the timeline
   can be in.
 - **Missing positions** weren't played back, though positions on both sides were.
@@ -94,7 +108,7 @@ explain it, its status says "its stamp is damaged, or a counter reset beside it"
   recordings: unless known frames show it, the frames beyond it are unplaced, or wrong with no flag.
 - In a recording of two frames, one damaged stamp can still pass for a reset, and leave other
   recordings unplaced or wrong. So can an end stamp that has more damage just inside it, or that
-  was played back twice.
+  was played back twice under different ids.
 
 **A damaged stamp** elsewhere is only set aside if it disagrees with both of its neighbors. One
 that's close enough to agree with a neighbor can mislead, with no flag:
@@ -134,6 +148,10 @@ crash, or bound the time that a run takes.
 is read. Every frame's true time is among its windows, no frame is doubtful or unplaced, and no
 reset or break is listed. With drift, that holds however the clock wanders within it.
 
+**As each row's frame is added,** it's kept if its id is new. If it's the same as an earlier frame,
+it adds one to the count of skipped rows and changes no frame. It's refused just if it differs from
+an earlier frame with its id.
+
 **For any input that gives a report:**
 - Every input frame has exactly one entry, and no two have the same id.
 - With exact rates, every instant of every window reproduces all of its frame's counters within the
@@ -165,6 +183,7 @@ reset or break is listed. With drift, that holds however the clock wanders withi
 
 **In what's printed:**
 - The JSON text reads back with each entry once, with its id, its status and all of its windows.
+  It has the count of skipped rows, unless that's 0.
 - The text's tables are given each entry once, with a row for each window. A row's middle and margin
   cover the window, and at most a microsecond more. Writing the numbers and laying the tables out
   is only tested. The text shows a control character in an id as U+FFFD, so use the JSON for exact
@@ -176,6 +195,7 @@ reset or break is listed. With drift, that holds however the clock wanders withi
 - Which end frames are set aside, the reason that's given, and that the other frames then fare as if
   that one hadn't been played back.
 - That the order of playback makes no difference, and the order of the timeline.
+- That copying rows changes nothing in the report but the count, and how the text gives that count.
 - That neighbors rule out every time that they can.
 - Missing positions, breaks and a reset's time, and how those, gaps, resets and the clock's gains
   are printed.

@@ -154,51 +154,53 @@ an earlier frame with its id.
 
 **For any input that gives a report:**
 - Every input frame has exactly one entry, and no two have the same id.
-- With exact rates, every instant of every window reproduces all of its frame's counters within the
-  jitter, with a phase that the counter was found to allow at that time. If no reset is listed, that
-  phase also reproduces every known frame, for each counter that has such a phase. Finding the
-  phases is only tested where there's a reset.
-- With drift, if no reset is listed and the known frames all fit each other, every instant of every
-  window fits the nearest known frame on each side. Where known frames share a time, that's proved
-  for one of them and tested for the rest. Where there's a reset, which frames a time has to fit,
-  and by which counters, is only tested.
-- Given those phases or frames, no time is lost, with or without positions: if some timing fits all
-  of a recording's frames, each of them keeps its time in it. This says nothing of a recording that
-  no timing fits, and leaves out frames that were set aside as damaged.
-- A frame is only set aside if it isn't known, and it can't be a steady step from some other frame
-  of its recording. Choosing which of the two is at fault is only tested.
-- A frame that has two separate possible times is marked ambiguous.
-- A gap is longer than a step, and no frame of the timeline can lie within it. That every gap is
-  listed is only tested.
-- A reset is only listed between two frames of a recording that no steady step explains, or over a
-  time in which no one phase of its counter fits the known and solved frames' windows. With drift,
-  the second kind is between two known or solved frames that don't fit each other. That takes
-  those stamps and windows as right. That every reset which shows is listed, and which counters
-  are named between neighbors or with drift, is only tested.
-- No reset between neighbors rests on a first or last frame that isn't known, if its recording has
-  two or more other frames, and they all agree. That leaves out an end frame that shares its
-  position with another.
+- Every time that a frame is given reproduces its counters, within the jitter.
+  - With exact rates, it does so with phases that the program found. If no reset is listed, those
+    phases also reproduce every known frame, for each counter that the known frames agree on.
+  - With drift, the time fits the nearest known frame on each side, or one of them where several
+    share a time. That's proved only if no reset is listed and the known frames all fit each other.
+- Neighbors never rule out a possible time: if all of a recording's frames can be given times that
+  suit their counters and each other, each frame keeps its time. That leaves out frames that were
+  set aside as damaged.
+- A frame is only set aside if it isn't known, and it disagrees with another frame of its recording.
+- A frame that's given two separate times is marked ambiguous.
+- A gap is longer than a step, and no frame of the timeline can lie within it.
+- A reset is only listed between two frames of a recording that disagree, or where the known and
+  solved frames can't all have their reported times without one.
+- A first or last frame that isn't known never makes a reset by disagreeing with its neighbor, if
+  its recording has two or more other frames, and they all agree. That leaves out an end frame that
+  shares its position with another.
 - There's a Clock section just if there's drift. Each row's range has every gain that fits its two
-  frames. That it's no wider, and which frames have a row, is only tested.
+  frames.
+
+**Once a counter has reset, the times aren't proved to be true.** The program has to work out when
+the reset was and how the counter ran on each side of it, and the rules above take its answer as
+right. If it's wrong, frames can be called solved at wrong times, and those times can make false
+resets and gaps. [REVIEWS.md](REVIEWS.md) has such a case, with two reboots.
 
 **In what's printed:**
-- The JSON text reads back with each entry once, with its id, its status and all of its windows.
-  It has the count of skipped rows, unless that's 0.
+- The JSON reads back with each entry once, with its id, its status and all of its windows. It has
+  the count of skipped rows, unless that's 0.
 - The text's tables are given each entry once, with a row for each window. A row's middle and margin
-  cover the window, and at most a microsecond more. Writing the numbers and laying the tables out
-  is only tested. The text shows a control character in an id as U+FFFD, so use the JSON for exact
-  ids.
+  cover the window, and at most a microsecond more. The text shows a control character in an id as
+  U+FFFD, so use the JSON for exact ids.
 
 ## What's only tested
 - Turning the files into frames and counters, and the command itself.
 - The true times of a mission that has resets or damage, and which frames are doubted.
-- Which end frames are set aside, the reason that's given, and that the other frames then fare as if
-  that one hadn't been played back.
+- Which of two frames that disagree is set aside, and the reason that's given. That the others then
+  fare as if an end frame that's set aside hadn't been played back.
+- With drift, that a time fits all of the nearest known frames where several share a time, and which
+  frames it has to fit where there's a reset.
+- That every gap is listed, and every reset that shows. Which counters a reset names, between
+  neighbors or with drift.
+- Which known frames have a Clock row, and that its range is no wider than it need be.
 - That the order of playback makes no difference, and the order of the timeline.
 - That copying rows changes nothing in the report but the count, and how the text gives that count.
 - That neighbors rule out every time that they can.
 - Missing positions, breaks and a reset's time, and how those, gaps, resets and the clock's gains
   are printed.
+- The text's statuses, how it writes numbers, and how it lays the tables out.
 
 The tests compare the solver with models that try every microsecond of small worlds, with and
 without drift, and read the text and the JSON back. They check simulated missions with resets,

@@ -92,3 +92,111 @@ the demo's counters and steps, and one known frame at the start unless they say 
   recording unplaced.
 - **Two rows with one id and different readings refuse the whole run,** though TICKET.md says to use
   the first. This is NOTES.md's open question. One misheard bit means editing the file by hand.
+
+## 2027-01-07, a second review, of 9d80848
+Two more bugs, both from damage that isn't alone. The code hasn't changed, so bugs 1 and 2 stand.
+Tried, through the built program, where the first review didn't look:
+- 60,000 simulated missions with eight sets of counters, some started together. Most had a reset or
+  a reboot, and one other trouble: two damaged stamps in a row, damage beside the reset, a frame
+  under two ids, a stuck stamp, swapped positions, a pause, or a long run of missing positions.
+- 40,000 missions with up to three resets, in and between recordings, sorted by their order among
+  the known frames. Another 9,000 were aimed at the bugs and gaps below.
+- A million frames, with and without drift or positions. Solving them all took 3 to 7 s and under
+  900 MB. With all of them ambiguous, it took up to 17 s and 2.4 GB.
+- Resets among 10,000 missing positions, and 75,000 unplaced frames in a year's search. None was
+  slow.
+- Numbers written in other ways, repeated JSON keys, ragged rows, Latin-1, a newline in an id, a
+  link, and a report as input. Each was read rightly, or refused with a plain message.
+
+Both bugs use this setup, which has the demo's counters, and give it one known frame. The counters
+started together at time 0, and no reading is jittered.
+
+```json
+{
+  "search": {"from": 0, "to": 10000},
+  "frame_step": {"min": 9, "max": 11},
+  "counters": [
+    {"name": "coarse", "size": 256, "rate": 1, "per_seconds": 60, "jitter": 0},
+    {"name": "medium", "size": 1024, "rate": 1, "jitter": 1},
+    {"name": "fine", "size": 1024, "rate": 16, "jitter": 1}
+  ],
+  "known": [{"frame": "p0", "time": 1000}]
+}
+```
+
+### Bug 3: two blank stamps in a row pass for reboots, and the next recording is "solved" 1,030 s late
+Nothing resets. p is recorded from 1000 s and q from 3000 s, in steps of 10. The stamps of p2 and p3
+came down as zeros, in the middle of their recording.
+
+```csv
+frame,recording,position,coarse,medium,fine
+p0,p,0,16,1000,640
+p1,p,1,16,1010,800
+p2,p,2,0,0,0
+p3,p,3,0,0,0
+p4,p,4,17,16,256
+p5,p,5,17,26,416
+q0,q,0,50,952,896
+q1,q,1,50,962,32
+q2,q,2,50,972,192
+```
+
+**Right:** p4, p5 and q keep 1040, 1050 and 3000 to 3020 among their times (NOTES.md, rule 2), and
+no reboot is taken as fact. At the least, q mustn't be called solved at another time. The data shows
+the damage: p4 and p5 carry on exactly from p1, and no reset leads from p3 to p4. README.md warns of
+a stamp that agrees with a neighbor, or is at a recording's end, but each of these disagrees with
+both neighbors. With only p2 blank, the report is right.
+
+**It did:** exit 0, with q "solved" at 4030 to 4050 s and no flag. p4 and p5 are doubtful, at 2070
+and 2080 s only. It lists two resets that never happened, with times, and a break.
+
+Of 500 such missions, half with drift, all listed a false reset, 280 had frames solved at wrong
+times, and 220 left sound frames unplaced. If the counters hadn't started together, 499 left sound
+frames unplaced. One blank stamp that came down under two ids does the same (276 and 224). A known
+frame after the blanks nearly always saves the times, but the false resets are still listed.
+
+Each further blank adds a reset, so a long run is slow too. With `drift_ppm` 50 and `to` 15000, one
+recording of 10 sound frames, 900 blank ones and 10 sound ones **took 135 s**, and listed 900
+resets. It took 12 s with no drift, and under 0.1 s with 1,100 blanks.
+
+### Bug 4: one flipped bit just before a reboot has an earlier recording "solved" 3,000 s late
+Make the known frame `{"frame": "q4", "time": 3015}`. p is recorded from 1000 s and q from 2975 s,
+in steps of 10. The recorder reboots at 3000 s, where neighbors show it. One bit of q2's `medium` is
+flipped, so that it reads 691 for 947.
+
+```csv
+frame,recording,position,coarse,medium,fine
+p0,p,0,16,1000,640
+p1,p,1,16,1010,800
+q0,q,0,49,927,496
+q1,q,1,49,937,656
+q2,q,2,49,691,816
+q3,q,3,0,5,80
+q4,q,4,0,15,240
+```
+
+**Right:** p0, p1, q0 and q1 keep 1000, 1010, 2975 and 2985 among their times (rule 2), or at the
+least p isn't called solved at another time. With 947 there, q is solved and p is ambiguous, at 1000
+or 4000 s. README.md's exceptions don't fit: q2 disagrees with both neighbors and isn't an end
+frame, and the reboot is listed at its true time.
+
+**It did:** exit 0, with p0 and p1 "solved" at 4000 and 4010 s and no flag, so after a reboot that
+they came before. The damaged q2 is "solved" too. The sound q0 and q1 are doubtful, at 5975 and
+5985 s only, though they come before q4 in its own recording.
+
+Of 500 such missions, with any one bit of that stamp flipped and half with drift, 87 had frames
+solved over 3 s from their true times, and 277 left sound frames unplaced. With the bit left alone,
+or that row deleted, none of the 500 went wrong.
+
+### More for the owner to decide
+README.md names these gaps, and the first review didn't list them. Each was tried in 500 missions
+with the demo's counters, and known frames at both ends unless it says otherwise.
+- **Two reboots between known frames, both between recordings.** In 60, frames were "solved" at a
+  wrong time with no flag, by up to 8,000 s.
+- **A `drift_ppm` that's too small,** 20 for a clock that gains 100. All listed false resets, and 93
+  had frames "solved" up to 1.1 s wrong.
+- **Two of the three counters resetting together,** with no known frame after. In 13, later frames
+  were "solved" up to 1.1 s wrong.
+- **A mistake in a known frame is reported as a reset.** A time that was 100 s late was refused in
+  200, and listed as a reset and a break in the other 300. A flipped bit in its stamp was listed as
+  a reset in all 500.

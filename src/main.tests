@@ -130,11 +130,11 @@ fn run_with(arguments: Str, setup_json: Str, rows: Str) -> CommandResult {
 }
 
 // A setup in which `known` gives some frames' ids and their seconds.
-fn orbiter(known: [(Str, Int)]) -> Text {
+fn orbiter(known: [(Str, Int)], until: Int = 15_000) -> Text {
   known_frames = known.map(((id, time)) => "\{\"frame\": \"{id}\", \"time\": {time}}").join(", ")
   """
     \{
-      "search": \{"from": 0, "to": 15000},
+      "search": \{"from": 0, "to": {until}},
       "frame_step": \{"min": 9, "max": 11},
       "counters": [
         \{"name": "coarse", "size": 256, "rate": 1, "per_seconds": 60, "jitter": 0},
@@ -150,9 +150,11 @@ fn with_field(setup_json: Str, field: Str) -> Text {
   setup_json.replace(`"counters"`, "{field}, \"counters\"")
 }
 
-fn expect_report(arguments: Str, known: [(Str, Int)], rows: Str, stdout: Str) {
-  header = "frame,recording,position,coarse,medium,fine\n"
-  expect run_with(arguments, orbiter(known), header + rows) == CommandResult { stdout }
+const orbiter_header = "frame,recording,position,coarse,medium,fine\n"
+
+fn expect_report(arguments: Str, known: [(Str, Int)], rows: Str, stdout: Str, until: Int = 15_000) {
+  expect run_with(arguments, orbiter(known, until), orbiter_header + rows)
+    == CommandResult { stdout }
 }
 
 test "a recording that ends in a frame of zeros makes no reset" with scenarios {
@@ -1065,4 +1067,189 @@ test "copying rows to anywhere below the header changes only the count" (seed: u
     expect result.exit_code == 0 and result.stdout.count(count) == 1
     expect result.stdout.replace(count, "") == run_with(arguments, setup_json, once).stdout
   }
+}
+
+test "two blank stamps in a row are set aside, and make no reset" with scenarios {
+  rows = """
+    p0,p,0,16,1000,640
+    p1,p,1,16,1010,800
+    p2,p,2,0,0,0
+    p3,p,3,0,0,0
+    p4,p,4,17,16,256
+    p5,p,5,17,26,416
+    q0,q,0,50,952,896
+    q1,q,1,50,962,32
+    q2,q,2,50,972,192
+    """
+  stdout = """
+    9 frames: 1 known, 6 solved, 0 doubtful, 0 ambiguous, 2 unplaced. Times are in seconds.
+
+    Timeline
+           time       +/-  frame  recording  position  status
+    1000.000000  0.000000  p0     p                 0  known
+    1010.031250  0.156250  p1     p                 1  solved
+    1040.031250  0.156250  p4     p                 4  solved
+    1050.031250  0.156250  p5     p                 5  solved
+    3000.093750  0.093750  q0     q                 0  solved
+    3010.031250  0.156250  q1     q                 1  solved
+    3020.031250  0.156250  q2     q                 2  solved
+
+    Ambiguous: none
+
+    Unplaced
+    frame  recording  position  status
+    p2     p                 2  unplaced: its stamp disagrees with its neighbors, which agree with each other
+    p3     p                 3  unplaced: its stamp disagrees with its neighbors, which agree with each other
+
+    Gaps
+           from           to       length  after  before
+    1010.187499  1039.875000    29.687501  p1     p4
+    1050.187499  3000.000000  1949.812501  p5     q0
+
+    Missing positions: none
+
+    Resets: none
+
+    Breaks: none
+
+    """
+  expect_report("setup frames", [("p0", 1000)], rows, stdout, until: 10_000)
+}
+
+test "with drift, blank stamps at the end of a recording are set aside" with scenarios {
+  rows = """
+    p0,p,0,16,1000,640
+    p1,p,1,16,1010,800
+    p2,p,2,17,1020,960
+    p3,p,3,0,0,0
+    p4,p,4,0,0,0
+    p5,p,5,0,0,0
+    q0,q,0,50,952,896
+    q1,q,1,50,962,32
+    """
+  stdout = [
+    `{"timeline":[{"frame":"p0","recording":"p","position":0,"status":"known",`,
+    `"times":[{"time":1000.000000,"earliest":1000.000000,"latest":1000.000000}]},{"frame":"p1",`,
+    `"recording":"p","position":1,"status":"solved","times":[{"time":1010.000010,`,
+    `"earliest":1009.812010,"latest":1010.188009}]},{"frame":"p2","recording":"p","position":2,`,
+    `"status":"solved","times":[{"time":1020.000010,"earliest":1019.811510,`,
+    `"latest":1020.188509}]},{"frame":"q0","recording":"q","position":0,"status":"solved",`,
+    `"times":[{"time":3000.000015,"earliest":2999.712515,"latest":3000.287514}]},{"frame":"q1",`,
+    `"recording":"q","position":1,"status":"solved","times":[{"time":3010.000015,`,
+    `"earliest":3009.712015,"latest":3010.288014}]}],"ambiguous":[],"unplaced":[{"frame":"p3",`,
+    `"recording":"p","position":3,"status":"unplaced","concern":"stray_or_reset","times":[]},`,
+    `{"frame":"p4","recording":"p","position":4,"status":"unplaced","concern":"stray_or_reset",`,
+    `"times":[]},{"frame":"p5","recording":"p","position":5,"status":"unplaced",`,
+    `"concern":"stray_or_reset","times":[]}],"gaps":[{"after":"p2","before":"q0",`,
+    `"from":1020.188509,"to":2999.712515,"ambiguous_frames":0}],"missing":[],"resets":[],`,
+    `"breaks":[],"clock":[]}`,
+    "\n",
+  ].join("")
+  drifting = with_field(orbiter([("p0", 1000)], until: 10_000), `"drift_ppm": 50`)
+  expect run_with("--json setup frames", drifting, orbiter_header + rows)
+    == CommandResult { stdout }
+}
+
+test "a blank stamp that came down under two ids is set aside" with scenarios {
+  rows = """
+    p0,p,0,16,1000,640
+    p1,p,1,16,1010,800
+    p2,p,2,0,0,0
+    p3,p,3,17,6,96
+    p4,p,4,17,16,256
+    q0,q,0,50,952,896
+    q1,q,1,50,962,32
+    x2,p,2,0,0,0
+    """
+  stdout = """
+    8 frames: 1 known, 5 solved, 0 doubtful, 0 ambiguous, 2 unplaced. Times are in seconds.
+
+    Timeline
+           time       +/-  frame  recording  position  status
+    1000.000000  0.000000  p0     p                 0  known
+    1010.031250  0.156250  p1     p                 1  solved
+    1030.031250  0.156250  p3     p                 3  solved
+    1040.031250  0.156250  p4     p                 4  solved
+    3000.093750  0.093750  q0     q                 0  solved
+    3010.031250  0.156250  q1     q                 1  solved
+
+    Ambiguous: none
+
+    Unplaced
+    frame  recording  position  status
+    p2     p                 2  unplaced: its stamp disagrees with its neighbors, which agree with each other
+    x2     p                 2  unplaced: its stamp disagrees with its neighbors, which agree with each other
+
+    Gaps
+           from           to       length  after  before
+    1010.187499  1029.875000    19.687501  p1     p3
+    1040.187499  3000.000000  1959.812501  p4     q0
+
+    Missing positions: none
+
+    Resets: none
+
+    Breaks: none
+
+    """
+  expect_report("setup frames", [("p0", 1000)], rows, stdout, until: 10_000)
+}
+
+test "a sound frame between damaged ones is kept" with scenarios {
+  rows = """
+    p0,p,0,16,1000,640
+    p1,p,1,16,1010,800
+    p2,p,2,0,0,0
+    p3,p,3,17,6,96
+    p4,p,4,0,0,0
+    p5,p,5,17,26,416
+    p6,p,6,17,36,576
+    q0,q,0,50,952,896
+    q1,q,1,50,962,32
+    q2,q,2,50,5,192
+    q3,q,3,0,0,0
+    q4,q,4,50,25,512
+    q5,q,5,50,35,672
+    """
+  stdout = """
+    13 frames: 1 known, 9 solved, 0 doubtful, 0 ambiguous, 3 unplaced. Times are in seconds.
+
+    Timeline
+           time       +/-  frame  recording  position  status
+    1000.000000  0.000000  p0     p                 0  known
+    1010.031250  0.156250  p1     p                 1  solved
+    1030.031250  0.156250  p3     p                 3  solved
+    1050.031250  0.156250  p5     p                 5  solved
+    1060.031250  0.156250  p6     p                 6  solved
+    3000.093750  0.093750  q0     q                 0  solved
+    3010.031250  0.156250  q1     q                 1  solved
+    3020.031250  0.156250  q2     q                 2  solved
+    3040.031250  0.156250  q4     q                 4  solved
+    3050.031250  0.156250  q5     q                 5  solved
+
+    Ambiguous: none
+
+    Unplaced
+    frame  recording  position  status
+    p2     p                 2  unplaced: its stamp disagrees with its neighbors, which agree with each other
+    p4     p                 4  unplaced: its stamp disagrees with its neighbors, which agree with each other
+    q3     q                 3  unplaced: its stamp disagrees with its neighbors, which agree with each other
+
+    Gaps
+           from           to       length  after  before
+    1010.187499  1029.875000    19.687501  p1     p3
+    1030.187499  1049.875000    19.687501  p3     p5
+    1060.187499  3000.000000  1939.812501  p6     q0
+    3020.187499  3039.875000    19.687501  q2     q4
+
+    Missing positions: none
+
+    Resets
+           from           to  counter  after  before
+    3009.875000  3020.187499  medium   q1     q2
+
+    Breaks: none
+
+    """
+  expect_report("setup frames", [("p0", 1000)], rows, stdout, until: 10_000)
 }

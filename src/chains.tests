@@ -1,4 +1,4 @@
-// The first and last frames of a recording, whose damage can't be told from a reset.
+// Which frames are set aside as damaged, and what becomes of the others.
 import random
 import ./entries { Entry }
 import ./missions
@@ -187,14 +187,153 @@ test "with an end frame set aside, the rest is as if it hadn't been played back"
     for end in ends_of(playback) {
       if not (entry_of(found, end.frame).concern?.name else "").starts_with("stray") { continue }
 
-      frames = playback.frames.filter(frame => frame != end.frame)
-      without = report.unwrap(Playback { ..playback, frames })
-      expect found.entries.filter(entry => entry.frame != end.frame) == without.entries
-      expect found.resets == without.resets and found.gaps == without.gaps
-      expect found.breaks == without.breaks
+      expect_as_if_absent(playback, found, [end.frame])
       tried += 1
     }
   }
 
   expect tried > 100
+}
+
+fn Entry.is_set_aside(self) -> Bool { @concern is some(:stray | :stray_or_reset) }
+
+// Expects the other frames to fare just as they would if these had not been played back.
+fn expect_as_if_absent(playback: Playback, found: Report, absent: [Frame]) {
+  frames = playback.frames.filter(frame => not absent.has(frame))
+  without = report.unwrap(Playback { ..playback, frames })
+  expect found.entries.filter(entry => not absent.has(entry.frame)) == without.entries
+  expect found.resets == without.resets and found.gaps == without.gaps
+  expect found.breaks == without.breaks
+}
+
+// The ticket's words for a run, which is from `start` up to `end` among one recording's frames.
+fn is_run(playback: Playback, frames: [Frame], start: Int, end: Int) -> Bool {
+  every at in start..end {
+    frames[at].known_time is none
+      and (start == 0 or not links.is_steady(playback, frames[start - 1], frames[at]))
+      and (end == frames.size or not links.is_steady(playback, frames[at], frames[end]))
+      and (at == start
+        or frames[at - 1].position == frames[at].position
+        or not links.is_steady(playback, frames[at - 1], frames[at]))
+  }
+}
+
+// Damages the stamps from `start` up to `end`, some of which come down again under another id.
+fn damage_run(edit rng: random.Rng, edit playback: Playback, start: Int, end: Int) -> List<Frame> {
+  are_blank = rng.chance(0.3)
+  var damaged = List<Frame>()
+  for edit frame in playback.frames[start..end] {
+    if are_blank { frame.readings = [0, 0, 0] } else { damage(edit rng, edit frame) }
+    damaged.push(frame)
+    if rng.chance(0.2) { damaged.push(Frame { ..frame, id: "{frame.id} again" }) }
+  }
+
+  playback.frames = playback.frames[..start] + damaged + playback.frames[end..]
+  damaged
+}
+
+// True if these frames are a run in their recording. The playback has to be in order.
+fn are_a_run(playback: Playback, damaged: [Frame]) -> Bool {
+  frames = playback.frames.filter(frame => frame.recording == damaged[0].recording)
+  start = frames.find(damaged[0]) else panic("it was played back")
+  is_run(playback, frames, start, start + damaged.size)
+}
+
+// At an end, two damaged stamps that agree across a third pass for frames beyond a reset.
+fn have_a_pair(playback: Playback, damaged: [Frame]) -> Bool {
+  any at, later in damaged {
+    damaged[..at].any(earlier => {
+      earlier.position != later.position and links.is_steady(playback, earlier, later)
+    })
+  }
+}
+
+test "a run of damaged stamps makes no reset, and costs no other frame its time" {
+  ppm = each(0, 30)
+  var tried = 0
+  for seed in 0..400 {
+    var rng = random.new(seed)
+    var (playback, truth) = missions.mission(edit rng, [])
+    if ppm > 0 {
+      truth = missions.let_drift(edit rng, edit playback, truth, ppm)
+    }
+
+    length = rng.between(1, 8)
+    lead = [0, 10 - length, rng.between(1, 9 - length)][rng.below(3)]
+    start = 10 * rng.below(6) + lead
+    damaged = damage_run(edit rng, edit playback, start, start + length)
+    is_at_end = lead == 0 or lead + length == 10
+    if not are_a_run(playback, damaged) or (is_at_end and have_a_pair(playback, damaged)) {
+      continue
+    }
+
+    found = report.unwrap(playback)
+    expect found.resets.is_empty() and found.breaks.is_empty()
+    for entry in found.entries {
+      if damaged.has(entry.frame) {
+        frames = playback.frames.filter(frame => frame == entry.frame or not damaged.has(frame))
+        alone = entry_of(report.unwrap(Playback { ..playback, frames }), entry.frame)
+        expect entry.is_set_aside() and entry == alone
+      } else {
+        time = truth[entry.frame.id.to_int() else panic("ids are indexes")]
+        expect entry.concern is none
+        expect entry.times.windows.any(window => window.first <= time <= window.last)
+      }
+    }
+
+    tried += 1
+  }
+
+  expect tried > 200
+}
+
+// Returns a troubled mission in which up to half of the stamps are damaged.
+fn battered(edit rng: random.Rng) -> Playback {
+  var playback = ragged(edit rng)
+  share = rng.float() / 2
+  for edit frame in playback.frames {
+    if frame.known_time is none and rng.chance(share) { damage(edit rng, edit frame) }
+  }
+
+  for frame in playback.frames.filter(frame => frame.known_time is none and rng.chance(0.1)) {
+    playback.frames.push(Frame { ..frame, id: "{frame.id} again" })
+  }
+
+  playback
+}
+
+test "whatever is set aside, the rest is as if it hadn't been played back" {
+  for seed in 0..300 {
+    var rng = random.new(seed)
+    playback = battered(edit rng)
+    found = report.unwrap(playback)
+    strays = found.entries.filter(entry => entry.is_set_aside()).map(entry => entry.frame)
+    expect_as_if_absent(playback, found, strays)
+  }
+}
+
+// True if the frames around a run call for it to be set aside.
+fn is_damage(playback: Playback, before: [Frame], after: [Frame]) -> Bool {
+  match (before, after) {
+    ([.., previous], [next, ..]) => links.is_steady(playback, previous, next)
+    ([], [next, beyond, ..]) => links.is_steady(playback, next, beyond)
+    ([.., beyond, previous], []) => links.is_steady(playback, beyond, previous)
+    else => false
+  }
+}
+
+test "no run that should be set aside is left in a recording" {
+  for seed in 0..1000 {
+    var rng = random.new(seed)
+    playback = battered(edit rng)
+    for chain in link_all(playback) {
+      frames = chain.members.map(index => playback.frames[index])
+      for start in 0..frames.size {
+        for end in start + 1..=frames.size {
+          expect not is_run(playback, frames, start, end)
+            or not is_damage(playback, frames[..start], frames[end..])
+        }
+      }
+    }
+  }
 }

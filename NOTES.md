@@ -1,11 +1,8 @@
 # Notes
 
 ## Open questions
-- What should happen when rows with one id differ in recording, position or readings, as when one
-  station heard a bit wrong? The ticket says to use the first row, but then the order of playback
-  would decide the report, against rule 5, and so would a copy of the second row put above the first,
-  against rule 11. So such a file is still refused, naming both lines. One way to accept it and keep
-  both rules would be to set that frame aside as damaged.
+- Runs of damaged stamps can overlap, and the ticket doesn't say which one is then set aside. The
+  order under "Other rules" is our choice. Where it leaves a run in place, README.md says so.
 
 ## Rules that must always hold
 1. Every time that a frame is given reproduces all of its counters, within the permitted jitter.
@@ -18,8 +15,8 @@
 5. The order in which frames were played back makes no difference to the report.
 6. In a recording of three or more frames that's otherwise sound, an end frame that isn't known
    never makes a reset by disagreeing with its neighbor.
-7. When an end frame is set aside, every other frame has the times and status that it would have had
-   if that frame had not been played back.
+7. When frames are set aside, every other frame has the times and status that it would have had if
+   they had not been played back.
 8. If the clock keeps within its drift, however it wanders, and nothing is reset or damaged, then
    every frame's true time is among its windows, and there's no reset, break, doubt or refusal.
 9. With `drift_ppm` left out or 0, tick rates are exact, the report has no Clock section or key, and
@@ -29,7 +26,8 @@
 11. Copying any of a file's rows, any number of times, to anywhere below the header, changes nothing
     in the report but the count of skipped rows.
 
-Rule 2 has an exception, which the owner accepts: an end frame beside a real reset may be set aside.
+Rule 2 has an exception, which the owner accepts: an end frame beside a real reset may be set aside,
+with any run that it's in.
 Rules 2 and 4 assume that the setup is right, and that the data shows each damaged stamp. Rule 2
 also assumes that it shows each reset, and that none is placed by a chance fit. README.md says where
 those fail.
@@ -40,6 +38,7 @@ those fail.
   in a way that no reset explains.
 - A row that repeats an earlier row's frame is skipped, and the report counts those rows. Rows are
   compared as they're read, so `020` repeats `20`.
+- Rows with one id that differ in recording, position or readings are refused, as the owner wants.
 - Other CSV columns are ignored, but an unknown field in the setup is refused.
 - With positions, a frame's neighbors are the frames just before and after it in its recording.
   Without them, they're all of the recording's other frames.
@@ -50,10 +49,19 @@ those fail.
 - Two frames with different ids at one position of a recording are the same moment played back
   twice, and each is reported.
 - Each missing position allows one more `frame_step`.
-- A frame's stamp counts as damaged if it agrees with neither neighbor and they agree with each
-  other. A known frame never counts as damaged.
-- README.md gives the rule for a recording's first and last frames. For the last, "the next frame
-  in" is the nearest one that wasn't itself set aside.
+- README.md says which runs of stamps are set aside as damaged. That goes on until none is left, so
+  a frame that was set aside is nobody's neighbor or "next frame in".
+- A frame is *firm* if it's known or agrees with a neighbor at another position, or if it agrees
+  with a firm neighbor at its own. Where runs overlap, they're set aside in this order:
+  1. Those between two frames that agree, of which one is firm.
+  2. Those between two other frames that agree. Inside a run of the next kind, that's only if it has
+     ten frames at most, since among many damaged stamps some two agree by chance.
+  3. Those that reach from a firm frame to an end of the recording.
+  4. The same, where the frame beside the run only agrees with one at its own position. Such a run
+     can't hold another pair of that kind, since either pair could be the damaged one.
+- A wrong rate or jitter mustn't take time that grows with the square of a recording's length. So a
+  run of the second kind with over ten frames is only looked for from the first ten frames that
+  match no later one, counting from the last firm frame.
 - We expect one counter to reset, or all of them together. Two neighbors are explained by the fewest
   counters that would have to reset. If several choices tie, the report lists them all.
 - After a reset, the other counters carry the time across, and the new phase is learned from that.

@@ -2,6 +2,7 @@
 import ./calibration { Calibration }
 import ./input { Frame, Playback }
 import ./links { Explanation, step_between }
+import ./strays { Stray }
 import ./times { Times, Window }
 import ./timings { Timing }
 
@@ -9,12 +10,6 @@ part proofs/chains
 
 // A recording's frames in order of position. Frames are given by their indexes in the playback.
 pub data Chain { members: List<Size> = [], jumps: List<Jump> = [], strays: List<Stray> = [] }
-
-// A frame that's left out of its chain's members, because its stamp seems to be damaged.
-pub data Stray {
-  index: Size,
-  may_be_reset: Bool,  // it's at an end, and a reset beside it would explain its stamp too
-}
 
 // A place where a counter must have reset, just before the member at `at`.
 pub data Jump { at: Size, explanations: List<Explanation> }
@@ -217,79 +212,29 @@ fn Chain.new(playback: Playback, recording: [Size]) -> Chain {
     result.jumps.is_empty()
   }
 
-  var chain = Chain {}
-  for at, index in recording {
-    invariant if are_in_order(playback.frames, recording) {
-      chain.splits(playback.frames, recording[..at])
-    }
+  var chain = Chain { members: recording }
+  if every at in 1..recording.size { is_steady(playback, recording[at - 1], recording[at]) } {
+    return chain
+  }
 
-    invariant if may_be_steady(playback, recording) {
-      chain.members == recording[..at] and chain.jumps.is_empty() and chain.strays.is_empty()
-    }
+  // Going on until there are none leaves the chain that the other frames would make by themselves.
+  loop {
+    found = strays.surest(playback, chain.members)
+    if found.is_empty() { break }
 
-    invariant if starts_loose(playback, recording) {
-      chain.jumps.is_empty()
-        and if at <= 1 {
-          chain.members.is_empty()
-            or (at == 1
-              and chain.members == recording[..1]
-              and is_steady(playback, recording[0], recording[1]))
-        } else {
-          chain.members.last() == recording[at - 1]
-        }
-    }
+    indexes = Set.of(found.map(stray => stray.index))
+    chain.members.retain(index => not indexes.has(index))
+    chain.strays.append(found)
+  }
 
-    invariant if ends_loose(playback, recording) {
-      chain.jumps.is_empty() and (at == recording.size or chain.members == recording[..at])
+  for at in 1..chain.members.size {
+    (earlier, later) = (playback.frames[chain.members[at - 1]], playback.frames[chain.members[at]])
+    if links.between(playback, earlier, later) is :reset(explanations) {
+      chain.jumps.push(Jump { at, explanations })
     }
-
-    if as_stray(playback, chain.members, index, recording[at + 1..]) is some(stray) {
-      chain.strays.push(stray)
-      continue
-    }
-
-    if chain.members.last() is some(previous)
-        and links.between(playback, playback.frames[previous], playback.frames[index])
-          is :reset(explanations) {
-      chain.jumps.push(Jump { at: chain.members.size, explanations })
-    }
-
-    chain.members.push(index)
   }
 
   chain
-}
-
-// A reset moves every later frame, but damage moves just one. So a frame is a stray if it agrees
-// with neither neighbor, and they agree with each other. At either end of a recording the two can't
-// be told apart. There it's a stray if it disagrees with a neighbor that agrees with the next frame
-// in, since a false reset would mislead other recordings too.
-fn as_stray(playback: Playback, before: [Size], index: Size, after: [Size]) -> Stray? {
-  claim if result is some(stray) {
-    stray.index == index
-      and playback.frames[index].known_time is none
-      and ((before.last() is some(previous)
-          and not links.may_be_steady(playback, playback.frames[previous], playback.frames[index]))
-        or (after.first() is some(next)
-          and not links.may_be_steady(playback, playback.frames[index], playback.frames[next])))
-  }
-
-  if playback.frames[index].known_time is not none { return none }
-
-  (earlier, later) = match (before, after) {
-    ([.., previous], [next, ..]) => {
-      is_stray = not is_steady(playback, previous, index)
-        and not is_steady(playback, index, next)
-        and is_steady(playback, previous, next)
-      return if is_stray { Stray { index, may_be_reset: false } } else { none }
-    }
-    ([], [next, beyond, ..]) if is_steady(playback, next, beyond) => (index, next)
-    ([.., beyond, previous], []) if is_steady(playback, beyond, previous) => (previous, index)
-    else => return none
-  }
-
-  link = links.between(playback, playback.frames[earlier], playback.frames[later])
-  if link is :steady { none } else { Stray { index, may_be_reset: link is :reset(_) } }
 }
 
 fn is_steady(playback: Playback, earlier: Size, later: Size) -> Bool {

@@ -105,9 +105,33 @@ test "both ends of a recording can be set aside" {
   expect strays_and_jumps(frames) == (["a0", "a3"], [])
 }
 
-test "a last frame is kept if its neighbor disagrees with the next frame in" {
-  frames: List<Frame> = [toy.frame("a0", 100), toy.frame("a1", 103), zeros("a2"), zeros("a3")]
+test "a run at the end is kept unless its neighbor agrees with the next frame in" {
+  frames: List<Frame> = [toy.frame("a1", 103), zeros("a2"), zeros("a3")]
   expect strays_and_jumps(frames) == ([], ["a2", "a3"])
+  expect strays_and_jumps([toy.frame("a0", 100)] + frames) == (["a2", "a3"], [])
+}
+
+test "two frames beyond a reset are kept if they agree, though there's damage between them" {
+  reset = toy.Zeroed { nine: 105 }
+  frames: List<Frame> = [
+    toy.frame("a0", 100),
+    toy.frame("a1", 103),
+    toy.frame("a2", 106, reset),
+    zeros("a3"),
+    zeros("a4"),
+    toy.frame("a5", 115, reset),
+  ]
+  expect strays_and_jumps(frames) == (["a3", "a4"], ["a2"])
+}
+
+test "a sound first frame isn't set aside for the sake of a blank that came down twice" {
+  frames: List<Frame> = [
+    toy.frame("a0", 100),
+    zeros("a1"),
+    Frame { ..zeros("a1"), id: "again" },
+    toy.frame("a2", 106),
+  ]
+  expect strays_and_jumps(frames) == (["a1", "again"], [])
 }
 
 test "a frame that was set aside doesn't count as the next frame in from the last" {
@@ -322,6 +346,24 @@ fn is_damage(playback: Playback, before: [Frame], after: [Frame]) -> Bool {
   }
 }
 
+// True if two of these frames are at one position and agree.
+fn have_twins(playback: Playback, frames: [Frame]) -> Bool {
+  any at in 1..frames.size {
+    frames[at - 1].position == frames[at].position
+      and links.is_steady(playback, frames[at - 1], frames[at])
+  }
+}
+
+// Twins don't outweigh other twins, since either pair could be the damaged one.
+fn is_stalemate(playback: Playback, before: [Frame], run: [Frame], after: [Frame]) -> Bool {
+  are_bridged = before.last() is some(previous)
+    and after.first() is some(next)
+    and links.is_steady(playback, previous, next)
+  not are_bridged
+    and have_twins(playback, run)
+    and (have_twins(playback, before.last_items(2)) or have_twins(playback, after.first_items(2)))
+}
+
 test "no run that should be set aside is left in a recording" {
   for seed in 0..1000 {
     var rng = random.new(seed)
@@ -332,6 +374,7 @@ test "no run that should be set aside is left in a recording" {
         for end in start + 1..=frames.size {
           expect not is_run(playback, frames, start, end)
             or not is_damage(playback, frames[..start], frames[end..])
+            or is_stalemate(playback, frames[..start], frames[start..end], frames[end..])
         }
       }
     }

@@ -154,14 +154,27 @@ test "through three resets, a frame keeps its true time or is doubted, and few a
   expect doubted < 200 * 60 / 10
 }
 
-test "a setup that makes every step look like a reset is reported quickly, and trusted nowhere" {
-  // The seven counter is stuck on zero, and the frames are four seconds apart.
+// The last counter has this size, and is stuck on zero. The frames are four seconds apart.
+fn stuck_at_zero(size: Int) -> Playback {
   var frames = List.filled_by(5000, at => frame("a{at}", 4 * at, Zeroed { seven: 4 * at }))
   frames[0].known_time = 0
-  playback = Playback { ..toy.playback(20_000, frames), frame_step: Window.at(4 * toy.second) }
+  var playback = Playback { ..toy.playback(20_000, frames), frame_step: Window.at(4 * toy.second) }
+  playback.counters[2].size = size
+  playback
+}
+
+test "a setup that makes every step look like a reset is reported quickly, and trusted nowhere" {
+  playback = stuck_at_zero(size: 30_000)
   all_chains = chains.link_all(playback)
   expect all_chains[0].jumps.size == 4999
   expect placing.place(playback, all_chains).placements[1..].all(each => each.concern is not none)
+}
+
+test "a stuck counter leaves just the frames for which it happens to be right" {
+  playback = stuck_at_zero(size: 7)
+  for at, placement in placing.place(playback, chains.link_all(playback)).placements {
+    expect toy.seconds(placement.times) == if at % 7 == 0 { [4 * at] } else { List<Int>() }
+  }
 }
 
 // The fine counter wraps at 1,024 s, so it reads much the same whether it was zeroed or not.

@@ -1253,3 +1253,99 @@ test "a sound frame between damaged ones is kept" with scenarios {
     """
   expect_report("setup frames", [("p0", 1000)], rows, stdout, until: 10_000)
 }
+
+test "a damaged stamp just before a reboot is set aside" with scenarios {
+  rows = """
+    p0,p,0,16,1000,640
+    p1,p,1,16,1010,800
+    q0,q,0,49,927,496
+    q1,q,1,49,937,656
+    q2,q,2,49,691,816
+    q3,q,3,0,5,80
+    q4,q,4,0,15,240
+    """
+  stdout = """
+    7 frames: 1 known, 3 solved, 0 doubtful, 2 ambiguous, 1 unplaced. Times are in seconds.
+
+    Timeline
+           time       +/-  frame  recording  position  status
+    2975.031250  2.281250  q0     q                 0  solved
+    2985.031250  2.156250  q1     q                 1  solved
+    3005.031250  0.156250  q3     q                 3  solved
+    3015.000000  0.000000  q4     q                 4  known
+
+    Ambiguous
+              time       +/-  frame  recording  position  status
+       1000.031250  2.281250  p0     p                 0  ambiguous
+    or 4000.031250  0.156250
+       1010.031250  2.281250  p1     p                 1  ambiguous
+    or 4010.031250  0.156250
+
+    Unplaced
+    frame  recording  position  status
+    q2     q                 2  unplaced: its stamp is damaged, or a counter reset beside it
+
+    Gaps
+           from           to     length  after  before
+    2987.187499  3004.875000  17.687501  q1     q3
+
+    Missing positions: none
+
+    Resets
+           from           to  counter                     after  before
+    2982.875000  3005.187499  coarse and medium and fine  q1     q3
+
+    Breaks: none
+
+    """
+  expect_report("setup frames", [("q4", 3015)], rows, stdout, until: 10_000)
+}
+
+test "a sound frame between two resets is set aside too" with scenarios {
+  rows = """
+    p0,p,0,25,476,448
+    p1,p,1,25,486,608
+    p2,p,2,25,496,768
+    p3,p,3,25,5,928
+    p4,p,4,25,5,64
+    p5,p,5,25,15,224
+    p6,p,6,26,25,384
+    q0,q,0,50,441,896
+    q1,q,1,50,451,32
+    """
+  stdout = """
+    9 frames: 1 known, 7 solved, 0 doubtful, 0 ambiguous, 1 unplaced. Times are in seconds.
+
+    Timeline
+           time       +/-  frame  recording  position  status
+    1500.000000  0.000000  p0     p                 0  known
+    1510.031250  0.156250  p1     p                 1  solved
+    1520.031250  0.156250  p2     p                 2  solved
+    1540.031250  0.156250  p4     p                 4  solved
+    1550.031250  0.156250  p5     p                 5  solved
+    1560.093750  0.093750  p6     p                 6  solved
+    3000.093750  0.093750  q0     q                 0  solved
+    3010.031250  0.156250  q1     q                 1  solved
+
+    Ambiguous: none
+
+    Unplaced
+    frame  recording  position  status
+    p3     p                 3  unplaced: its stamp is damaged, or a counter reset beside it
+
+    Gaps
+           from           to       length  after  before
+    1520.187499  1539.875000    19.687501  p2     p4
+    1560.187499  3000.000000  1439.812501  p6     q0
+
+    Missing positions: none
+
+    Resets
+           from           to  counter  after  before
+    1519.875000  1540.187499  medium   p2     p4
+
+    Breaks: none
+
+    """
+  expect_report("setup frames", [("p0", 1500)], rows, stdout, until: 10_000)
+}

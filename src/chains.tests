@@ -221,6 +221,11 @@ test "with an end frame set aside, the rest is as if it hadn't been played back"
 
 fn Entry.is_set_aside(self) -> Bool { @concern is some(:stray | :stray_or_reset) }
 
+fn Entry.keeps_its_time(self, truth: [Int]) -> Bool {
+  time = truth[@frame.id.to_int() else panic("ids are indexes")]
+  @concern is none and @times.windows.any(window => window.first <= time <= window.last)
+}
+
 // Expects the other frames to fare just as they would if these had not been played back.
 fn expect_as_if_absent(playback: Playback, found: Report, absent: [Frame]) {
   frames = playback.frames.filter(frame => not absent.has(frame))
@@ -263,7 +268,7 @@ fn are_a_run(playback: Playback, damaged: [Frame]) -> Bool {
   is_run(playback, frames, start, start + damaged.size)
 }
 
-// At an end, two damaged stamps that agree across a third pass for frames beyond a reset.
+// Unless the frames around a run agree, two of its stamps that do pass for frames beyond a reset.
 fn have_a_pair(playback: Playback, damaged: [Frame]) -> Bool {
   any at, later in damaged {
     damaged[..at].any(earlier => {
@@ -299,9 +304,43 @@ test "a run of damaged stamps makes no reset, and costs no other frame its time"
         alone = entry_of(report.unwrap(Playback { ..playback, frames }), entry.frame)
         expect entry.is_set_aside() and entry == alone
       } else {
-        time = truth[entry.frame.id.to_int() else panic("ids are indexes")]
-        expect entry.concern is none
-        expect entry.times.windows.any(window => window.first <= time <= window.last)
+        expect entry.keeps_its_time(truth)
+      }
+    }
+
+    tried += 1
+  }
+
+  expect tried > 200
+}
+
+test "damaged stamps beside a reset or a reboot cost no other frame its time" {
+  ppm = each(0, 30)
+  var tried = 0
+  for seed in 0..400 {
+    var rng = random.new(seed)
+    var (playback, truth) = missions.mission(edit rng, [])
+    length = rng.between(1, 4)
+    start = 10 * rng.between(1, 4) + rng.between(2, 8 - length)
+    time = rng.between(truth[start - 1] + 1, truth[start + length])
+    zeroed: List<Size> = if rng.chance(0.5) { [0, 1, 2] } else { [rng.below(3)] }
+    for index in zeroed { missions.zero(edit rng, edit playback, truth, index, time) }
+    if ppm > 0 {
+      truth = missions.let_drift(edit rng, edit playback, truth, ppm)
+    }
+
+    if is_steady(playback, start - 1, start + length) { continue }
+
+    damaged = damage_run(edit rng, edit playback, start, start + length)
+    if not are_a_run(playback, damaged) or have_a_pair(playback, damaged) { continue }
+
+    found = report.unwrap(playback)
+    expect found.resets.any(reset => reset.after == "{start - 1}") and found.breaks.is_empty()
+    for entry in found.entries {
+      if damaged.has(entry.frame) {
+        expect entry.concern is some(:stray_or_reset)
+      } else {
+        expect entry.keeps_its_time(truth)
       }
     }
 
@@ -339,7 +378,12 @@ test "whatever is set aside, the rest is as if it hadn't been played back" {
 // True if the frames around a run call for it to be set aside.
 fn is_damage(playback: Playback, before: [Frame], after: [Frame]) -> Bool {
   match (before, after) {
-    ([.., previous], [next, ..]) => links.is_steady(playback, previous, next)
+    ([.., previous], [next, ..]) => match links.between(playback, previous, next) {
+      :steady => true
+      :reset(_) => (previous.known_time is not none or is_damage(playback, before, []))
+        and (next.known_time is not none or is_damage(playback, [], after))
+      :unexplained => false
+    }
     ([], [next, beyond, ..]) => links.is_steady(playback, next, beyond)
     ([.., beyond, previous], []) => links.is_steady(playback, beyond, previous)
     else => false

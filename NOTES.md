@@ -26,8 +26,8 @@
 11. Copying any of a file's rows, any number of times, to anywhere below the header, changes nothing
     in the report but the count of skipped rows.
 
-Rule 2 has an exception, which the owner accepts: an end frame beside a real reset may be set aside,
-with any run that it's in.
+Rule 2 has two exceptions, which the owner accepts. A sound frame may be set aside, with any run that
+it's in, if it's between a real reset and an end of its recording, or between two real resets.
 Rules 2 and 4 assume that the setup is right, and that the data shows each damaged stamp. Rule 2
 also assumes that it shows each reset, and that none is placed by a chance fit. README.md says where
 those fail.
@@ -56,8 +56,8 @@ those fail.
   1. Those between two frames that agree, of which one is firm.
   2. Those between two other frames that agree. Inside a run of the next kind, that's only if it has
      ten frames at most, since among many damaged stamps some two agree by chance.
-  3. Those that reach from a firm frame to an end of the recording.
-  4. The same, where the frame beside the run only agrees with one at its own position. Such a run
+  3. Those that reach from a firm frame to an end of the recording, or across a reset to another.
+  4. The same, where a frame beside the run only agrees with one at its own position. Such a run
      can't hold another pair of that kind, since either pair could be the damaged one.
 - A wrong rate or jitter mustn't take time that grows with the square of a recording's length. So a
   run of the second kind with over ten frames is only looked for from the first ten frames that

@@ -156,8 +156,9 @@ fn beside_resets(
   found
 }
 
-// At either end of a recording, damage can't be told from a reset. There a run is set aside if its
-// neighbor agrees with the next frame in, since a false reset would mislead other recordings too.
+// Beside a reset or at either end of a recording, damage can't be told from another reset. The run
+// is set aside, since a false reset would mislead other recordings too. Each frame around it has to
+// be known or agree with the next frame out, and at an end, being known isn't enough.
 fn as_strays(playback: Playback, before: [Size], run: [Size], after: [Size]) -> List<Stray> {
   if before.last() is some(previous) and run.any(index => agree(playback, previous, index)) {
     return []
@@ -166,6 +167,8 @@ fn as_strays(playback: Playback, before: [Size], run: [Size], after: [Size]) -> 
   if after.first() is some(next) and run.any(index => agree(playback, index, next)) { return [] }
 
   match (before, after) {
+    ([.., previous], [next, ..]) if is_reset(playback, previous, next) =>
+      run.map(index => Stray { index, may_be_reset: true })
     ([], [next, beyond, ..]) if agree(playback, next, beyond) =>
       run.map(index => Stray { index, may_be_reset: is_reset(playback, index, next) })
     ([.., beyond, previous], []) if agree(playback, beyond, previous) =>

@@ -1349,3 +1349,72 @@ test "a sound frame between two resets is set aside too" with scenarios {
     """
   expect_report("setup frames", [("p0", 1500)], rows, stdout, until: 10_000)
 }
+
+test "one reboot isn't taken for another" with scenarios {
+  rows = """
+    p0,p,0,900,700000000,63700
+    p1,p,1,910,710000000,64340
+    p2,p,2,5,5000000,320
+    p3,p,3,15,15000000,960
+    q0,q,0,1985,1985000000,61504
+    q1,q,1,1995,1995000000,62144
+    q2,q,2,2005,2005000000,320
+    q3,q,3,2015,2015000000,960
+    r0,r,0,6985,2690032704,56896
+    r1,r,1,6995,2700032704,57536
+    r2,r,2,5,5000000,320
+    r3,r,3,15,15000000,960
+    """
+  stdout = """
+    12 frames: 2 known, 10 solved, 0 doubtful, 0 ambiguous, 0 unplaced. Times are in seconds.
+
+    Timeline
+           time       +/-  frame  recording  position  status
+    1000.000000  0.000000  p0     p                 0  solved
+    1010.000000  0.000000  p1     p                 1  solved
+    1020.000000  0.000000  p2     p                 2  solved
+    1030.000000  0.000000  p3     p                 3  solved
+    3000.000000  0.000000  q0     q                 0  solved
+    3010.000000  0.000000  q1     q                 1  solved
+    3020.000000  0.000000  q2     q                 2  solved
+    3030.000000  0.000000  q3     q                 3  solved
+    8000.000000  0.000000  r0     r                 0  known
+    8010.000000  0.000000  r1     r                 1  solved
+    8020.000000  0.000000  r2     r                 2  solved
+    8030.000000  0.000000  r3     r                 3  known
+
+    Ambiguous: none
+
+    Unplaced: none
+
+    Gaps
+           from           to       length  after  before
+    1030.000000  3000.000000  1970.000000  p3     q0
+    3030.000000  8000.000000  4970.000000  q3     r0
+
+    Missing positions: none
+
+    Resets
+           from           to  counter        after  before
+    1010.000000  1020.000000  a and b and c  p1     p2
+    3010.000000  3020.000000  c              q1     q2
+    8010.000000  8020.000000  a and b and c  r1     r2
+
+    Breaks: none
+
+    """
+  exact = """
+    \{
+      "search": \{"from": 0, "to": 8100},
+      "frame_step": \{"min": 10, "max": 10},
+      "counters": [
+        \{"name": "a", "size": 65521, "rate": 1, "jitter": 0},
+        \{"name": "b", "size": 4294967296, "rate": 1000000, "jitter": 0},
+        \{"name": "c", "size": 65536, "rate": 64, "jitter": 0}
+      ],
+      "known": [\{"frame": "r0", "time": 8000}, \{"frame": "r3", "time": 8030}]
+    }
+    """
+  expect run_with("setup frames", exact, "frame,recording,position,a,b,c\n" + rows)
+    == CommandResult { stdout }
+}

@@ -309,3 +309,39 @@ test "a second reboot that also fits at the start of the search puts every time 
       or entry.concern is some(:conflict)
   })
 }
+
+// The recorder reboots at 1,015 s and 8,015 s, and the last counter alone resets at 3,015 s.
+fn reboot_reset_reboot(until: Int) -> (report.Report, List<Int>) {
+  var frames = List<Frame>(), truth = List<Int>()
+  for (recording, start, stamps) in [
+    ("p", 1000, [[900, 1800, 63_700], [910, 1820, 64_340], [5, 10, 320], [15, 30, 960]]),
+    ("q", 3000, [[1985, 3970, 61_504], [1995, 3990, 62_144], [2005, 4010, 320], [2015, 4030, 960]]),
+    ("r", 8000, [[6985, 13_970, 56_896], [6995, 13_990, 57_536], [5, 10, 320], [15, 30, 960]]),
+  ] {
+    for position, stamp in stamps {
+      readings = stamp.map(reading => Ticks(reading))
+      frames.push(Frame { id: "{frames.size}", recording, position, readings })
+      truth.push((start + 10 * position) * toy.second)
+    }
+  }
+
+  for at in [8, 11] { frames[at].known_time = truth[at] }
+  playback = Playback {
+    ..ten_days(frames),
+    search: Window { first: 0, last: until * toy.second },
+    counters: [
+      Counter { name: "a", size: 65_521, jitter: 1, microsecond: 1, tick: toy.second },
+      Counter { name: "b", size: 65_519, jitter: 1, microsecond: 1, tick: toy.second / 2 },
+      Counter { name: "c", size: 65_536, jitter: 2, microsecond: 1, tick: fine_tick },
+    ],
+  }
+
+  (report.unwrap(playback), truth)
+}
+
+test "a reboot isn't placed where another recording shows that the counters read differently" {
+  (found, truth) = reboot_reset_reboot(until: 8100)
+  expect keeps_true_times(found, truth)
+  expect found.entries.all(entry => entry.status() is :known | :solved)
+  expect found.resets.map(reset => reset.before) == ["2", "6", "10"]
+}

@@ -345,3 +345,99 @@ test "a reboot isn't placed where another recording shows that the counters read
   expect found.entries.all(entry => entry.status() is :known | :solved)
   expect found.resets.map(reset => reset.before) == ["2", "6", "10"]
 }
+
+// Up to four recordings each see a reboot, or a reset of the coarse counter, and the known frames
+// are anywhere. In half of the missions the counters started together, as they do after a reboot.
+fn restless(edit rng: random.Rng, ppm: Int) -> (Playback, List<Int>) {
+  var (playback, truth) = mission(edit rng, [])
+  if rng.chance(0.5) {
+    for index in 0..3 { missions.zero(edit rng, edit playback, truth, index, 0) }
+  }
+
+  var recordings: List<Int> = [0, 1, 2, 3, 4, 5]
+  rng.shuffle(edit recordings)
+  for recording in recordings[..rng.between(2, 4)].sorted() {
+    later = 10 * recording + rng.between(2, 8)
+    time = rng.between(truth[later - 1] + 1, truth[later])
+    for index in 0..if rng.chance(0.6) { 3 } else { 1 } {
+      missions.zero(edit rng, edit playback, truth, index, time)
+    }
+  }
+
+  for edit frame in playback.frames { frame.known_time = none }
+  for _ in 0..rng.between(1, 3) {
+    at = rng.below(60)
+    playback.frames[at].known_time = truth[at]
+  }
+
+  playback.search.last = truth[59] + rng.between(100, 100_000) * toy.second
+  if ppm > 0 {
+    truth = missions.let_drift(edit rng, edit playback, truth, ppm)
+  }
+
+  (playback, truth)
+}
+
+// Expects each frame that isn't doubted to keep its true time, and returns how many are doubted.
+fn count_doubts(found: report.Report, truth: [Int]) -> Int {
+  for entry in found.entries {
+    time = truth[entry.frame.id.to_int() else panic("ids are indexes")]
+    expect entry.concern is not none
+      or entry.times.windows.any(window => window.first <= time <= window.last)
+  }
+
+  found.entries.count(entry => entry.concern is not none)
+}
+
+test "through several reboots, a frame keeps its true time or is doubted, and most aren't doubted" {
+  ppm = each(0, 1)
+  var doubted = 0
+  for seed in 0..400 {
+    var rng = random.new(seed)
+    (playback, truth) = restless(edit rng, ppm)
+    doubted += count_doubts(report.unwrap(playback), truth)
+  }
+
+  expect doubted < 400 * 60 / 2
+}
+
+// A frame at this second, of counters that were all zeroed at that one.
+fn since_reboot(id: Int, recording: Str, position: Int, time: Int, zeroed: Int) -> Frame {
+  readings = ten_days([]).counters.map(counter => {
+    ticks = counter.ticks_at(time * toy.second) - counter.ticks_at(zeroed * toy.second)
+    Ticks(ticks % counter.size)
+  })
+
+  Frame { id: "{id}", recording, position, readings }
+}
+
+// Recording a is known, and sees a reboot at 6,055 s, after 5,040 s of running. Recording b sees
+// the reboot at `rebooted`, after `uptime` seconds of running.
+fn two_witnesses(rebooted: Int, uptime: Int) -> (report.Report, List<Int>) {
+  var frames = List<Frame>(), truth = List<Int>()
+  for (recording, reboot, ran) in [("a", 6055, 5040), ("b", rebooted, uptime)] {
+    for position in 0..4 {
+      time = reboot - 15 + 10 * position
+      zeroed = if time < reboot { reboot - ran } else { reboot }
+      frames.push(since_reboot(frames.size, recording, position, time, zeroed))
+      truth.push(time * toy.second)
+    }
+  }
+
+  for at in [0, 3] { frames[at].known_time = truth[at] }
+  search = Window { first: 0, last: 6100 * toy.second }
+  (report.unwrap(Playback { ..ten_days(frames), search }), truth)
+}
+
+test "two recordings saw the same reboot only if they fit together on both sides of it" {
+  (together, truth) = two_witnesses(rebooted: 6055, uptime: 5040)
+  expect keeps_true_times(together, truth)
+
+  for uptime in [6000, 20_000] + List.filled_by(60, at => 5010 + at) {
+    if (uptime - 5040).abs() <= 4 { continue }  // The step and the jitter allow this much.
+
+    (found, true_times) = two_witnesses(rebooted: 1015, uptime)
+    expect keeps_true_times(found, true_times)
+    expect found.entries.all(entry => entry.status() is :known | :solved)
+  }
+}

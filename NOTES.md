@@ -25,6 +25,10 @@
     time.
 11. Copying any of a file's rows, any number of times, to anywhere below the header, changes nothing
     in the report but the count of skipped rows.
+12. Two recordings are only taken to have seen the same reset if their frames fit together on both
+    sides of it.
+13. Where the data can't tell which reboot a recording saw, its frames keep each possible time, or
+    are doubtful.
 
 Rule 2 has two exceptions, which the owner accepts. A sound frame may be set aside, with any run that
 it's in, if it's between a real reset and an end of its recording, or between two real resets.
@@ -70,6 +74,13 @@ those fail.
   The reset still names just the counters that must have reset.
 - A reset that neighbors show can be placed between known frames that agree, if it's small enough
   that both sides fit them.
+- A reset isn't placed where the frames on its other side would contradict a known frame, or a frame
+  beside a reset that's placed.
+- A reset that's placed by one side alone keeps that place only if no other turns up once the rest
+  are placed.
+- Two recordings that fit together on both sides of a reboot are taken to have seen the same one.
+  One that would also fit the reboot that began an earlier phase keeps that time too. No later
+  reboot is supposed for it, since nothing would show that there was one.
 - If a recording has a break, or a frame with no solution, then only the parts of it that have a
   known frame are trusted.
 - If a reset between neighbors can't be placed, or several can't be pinned down, then only times

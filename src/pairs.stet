@@ -32,6 +32,20 @@ pub fn fit(playback: Playback, earlier: Sighting, later: Sighting, ignored: [Siz
   not advances.steady(playback.counters, ignored, from, to, candidates).is_empty()
 }
 
+// True if each counter may have run on from the one's reading to the other's, or else had the time
+// to reset and count up to it. This holds for exact rates too.
+pub fn may_lead_to(playback: Playback, earlier: Sighting, later: Sighting) -> Bool {
+  candidates = advances_between(playback, earlier, later)
+  every index, counter in playback.counters {
+    not counter.steps_with_reset(later.frame.readings[index], candidates).is_empty()
+      or not counter.steady_steps(
+        earlier.frame.readings[index],
+        later.frame.readings[index],
+        candidates,
+      ).is_empty()
+  }
+}
+
 // Of two sightings that don't fit, returns each choice of the fewest counters that would have to
 // reset between them. If no reset explains them, it goes by which counters disagree.
 pub fn blame(playback: Playback, earlier: Sighting, later: Sighting) -> List<List<Size>> {

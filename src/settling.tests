@@ -298,12 +298,12 @@ fn two_reboots(from: Int) -> (report.Report, List<Int>) {
 }
 
 test "a second reboot isn't mistaken for the first" {
-  (found, truth) = two_reboots(from: 500)
+  (found, truth) = two_reboots(from: each(500, 0))
   expect keeps_true_times(found, truth)
 }
 
-test "a second reboot that also fits at the start of the search puts every time in doubt" {
-  expect two_reboots(from: 0).0.entries.all(entry => {
+test "a second reboot that also fits at two places before the first puts every time in doubt" {
+  expect two_reboots(from: -15_000_000).0.entries.all(entry => {
     entry.status() is :known
       or entry.concern is some(:unsettled)
       or entry.concern is some(:conflict)
@@ -413,7 +413,7 @@ fn since_reboot(id: Int, recording: Str, position: Int, time: Int, zeroed: Int) 
 
 // Recording a is known, and sees a reboot at 6,055 s, after 5,040 s of running. Recording b sees
 // the reboot at `rebooted`, after `uptime` seconds of running.
-fn two_witnesses(rebooted: Int, uptime: Int) -> (report.Report, List<Int>) {
+fn two_witnesses(rebooted: Int, uptime: Int, from: Int = 0) -> (report.Report, List<Int>) {
   var frames = List<Frame>(), truth = List<Int>()
   for (recording, reboot, ran) in [("a", 6055, 5040), ("b", rebooted, uptime)] {
     for position in 0..4 {
@@ -425,14 +425,11 @@ fn two_witnesses(rebooted: Int, uptime: Int) -> (report.Report, List<Int>) {
   }
 
   for at in [0, 3] { frames[at].known_time = truth[at] }
-  search = Window { first: 0, last: 6100 * toy.second }
+  search = Window { first: from * toy.second, last: 6100 * toy.second }
   (report.unwrap(Playback { ..ten_days(frames), search }), truth)
 }
 
 test "two recordings saw the same reboot only if they fit together on both sides of it" {
-  (together, truth) = two_witnesses(rebooted: 6055, uptime: 5040)
-  expect keeps_true_times(together, truth)
-
   for uptime in [6000, 20_000] + List.filled_by(60, at => 5010 + at) {
     if (uptime - 5040).abs() <= 4 { continue }  // The step and the jitter allow this much.
 
@@ -440,4 +437,35 @@ test "two recordings saw the same reboot only if they fit together on both sides
     expect keeps_true_times(found, true_times)
     expect found.entries.all(entry => entry.status() is :known | :solved)
   }
+}
+
+test "a recording that fits two reboots, each after as long running, keeps both times" {
+  (found, truth) = two_witnesses(rebooted: each(1015, 6055), uptime: 5040)
+  expect keeps_true_times(found, truth)
+  expect found.entries.count(entry => entry.status() is :ambiguous) == 4
+}
+
+test "two recordings that can only have seen the same reboot are both solved" {
+  (found, truth) = two_witnesses(rebooted: 6055, uptime: 5040, from: 1015)
+  expect keeps_true_times(found, truth)
+  expect found.entries.all(entry => entry.status() is :known | :solved)
+}
+
+// The counters of the first recording read as they would 905 s after any reboot.
+test "a reboot that may have come before or after another keeps both times" {
+  var frames = List<Frame>(), truth = List<Int>()
+  for (recording, start, before, after) in [("p", 1000, 95, 1015), ("r", 8000, 1015, 8015)] {
+    for position in 0..4 {
+      time = start + 10 * position
+      zeroed = if position < 2 { before } else { after }
+      frames.push(since_reboot(frames.size, recording, position, time, zeroed))
+      truth.push(time * toy.second)
+    }
+  }
+
+  for at in [4, 7] { frames[at].known_time = truth[at] }
+  search = Window { first: 0, last: 9000 * toy.second }
+  found = report.unwrap(Playback { ..ten_days(frames), search })
+  expect keeps_true_times(found, truth)
+  expect found.entries.count(entry => entry.status() is :ambiguous) == 4
 }

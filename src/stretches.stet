@@ -331,7 +331,13 @@ fn Mark.advances_to(self, times: Window, drift: Drift) -> Window {
 pub fn Course.allow(edit self, seen: Sighting, span: Window) {
   claim @counters == old @counters and @drift == old @drift and @search == old @search
 
-  stretch = Stretch { span, earlier: [Mark { readings: seen.frame.readings, time: seen.time }] }
+  marks: List<Mark> = [Mark { readings: seen.frame.readings, time: seen.time }]
+  stretch = if span.first < seen.time.first {
+    Stretch { span, later: marks }
+  } else {
+    Stretch { span, earlier: marks }
+  }
+
   @stretches.insert(@stretches.partition_point(each => each.span.first <= span.first), stretch)
   @summaries = summarize(@stretches, @counters, @drift)
 }

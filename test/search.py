@@ -52,3 +52,35 @@ for counters, drift_ppm in [(COUNTERS, 50), (COUNTERS[1:], 0)]:
     report, seconds = run(DEMO_ROWS, DEMO_KNOWN, counters, drift_ppm, (0, 4 * YEAR))
     assert len(report["ambiguous"]) == 5 and len(report["resets"]) == 1
     assert seconds < 10, seconds
+
+
+# The recordings at 1,200 s and 5,000 s come before the reset, and the one at 30,000 s after it.
+def rows_with_reset(names):
+    rows = ""
+    for recording, start in [("a", 1200), ("b", 5000), ("c", 21_000), ("d", 30_000)]:
+        for position in range(4):
+            time = start + 10 * position
+            readings = []
+            for counter in COUNTERS:
+                zeroed = 21_015 if counter["name"] in names and time > 21_015 else -7777
+                ticks = [each * counter["rate"] // counter.get("per_seconds", 1) for each in (zeroed, time)]
+                readings.append(str((ticks[1] - ticks[0]) % counter["size"]))
+
+            rows += f"{recording}{position},{recording},{position},{','.join(readings)}\n"
+
+    return rows
+
+
+# Eight times the search would take 64 times as long if the time grew with its square. This allows 24.
+for counters, years in [(COUNTERS, 8), (COUNTERS[1:], 0.5)]:
+    for names in [["medium"], ["fine"], ["coarse", "medium", "fine"]]:
+        for drift_ppm in [0, 1, 50]:
+            for known, is_ahead in [({"a1": 1210}, True), ({"d1": 30_010}, False)]:
+                seconds = []
+                for length in [int(years * YEAR / 8), int(years * YEAR)]:
+                    search = (0, length) if is_ahead else (-length, 40_000)
+                    report, taken = run(rows_with_reset(names), known, counters, drift_ppm, search)
+                    assert len(report["ambiguous"]) == 12
+                    seconds.append(taken)
+
+                assert seconds[1] < 24 * seconds[0] + 1, (len(counters), names, drift_ppm, known, seconds)

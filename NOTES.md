@@ -91,6 +91,7 @@ those fail.
   bound it, so that one damaged stamp can't make one. Known frames are never left out.
 - Doubtful and ambiguous frames are no evidence of where a reset was. An ambiguous frame doesn't
   close a gap.
+- With a reset that fits at every repeat of the counters, twice the search takes about twice as long.
 - The timeline is in order of each window's middle. Ties go by recording, position and id.
 
 ## Other rules, with drift

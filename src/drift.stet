@@ -4,7 +4,7 @@
 // microseconds, and both are negative when they're measured backward.
 import ./times { Times, Window }
 
-const trillion = 1_000_000_000_000
+pub const trillion = 1_000_000_000_000
 
 pub type PartsPerTrillion = Int where 0 <= it <= 1_000_000_000
 

@@ -35,14 +35,11 @@ pub fn fit(playback: Playback, earlier: Sighting, later: Sighting, ignored: [Siz
 // True if each counter may have run on from the one's reading to the other's, or else had the time
 // to reset and count up to it. This holds for exact rates too.
 pub fn may_lead_to(playback: Playback, earlier: Sighting, later: Sighting) -> Bool {
-  candidates = advances_between(playback, earlier, later)
+  possible = playback.drift.advances_over(steps_between(earlier, later))
   every index, counter in playback.counters {
-    not counter.steps_with_reset(later.frame.readings[index], candidates).is_empty()
-      or not counter.steady_steps(
-        earlier.frame.readings[index],
-        later.frame.readings[index],
-        candidates,
-      ).is_empty()
+    (from, to) = (earlier.frame.readings[index], later.frame.readings[index])
+    counter.skip_unsteady(from, to, possible.first) <= possible.last
+      or not counter.steps_with_reset(to, Times.of(possible)).is_empty()
   }
 }
 

@@ -8,6 +8,7 @@ import ./chains { Chain }
 import ./input { Frame, Playback }
 import ./links { Explanation }
 import ./pairs
+import ./repeats
 import ./stretches { Leeway }
 import ./times { Times, Window }
 
@@ -259,21 +260,28 @@ fn keep_possible(
 ) {
   claim if (old dials).is_for(playback) { dials.is_for(playback) }
 
-  for spot in spots {
-    before = spot.sightings_before(sightings)
-    (seen, span) = if spot.footing is :earlier {
+  groups = spots.group_by(spot => (spot.footing, spot.sightings_before(sightings)))
+  for (footing, before), group in groups {
+    // A long window can be in a spot with each of many short ones.
+    var seen = group.map(spot => spot.unfooted())
+    seen.dedup()
+
+    times = seen.map(sighting => sighting.time)
+    spans = if footing is :earlier {
       end = sightings.get(before)?.time.last else playback.search.last
-      (spot.later, Window { first: spot.later.time.first, last: end })
+      repeats.spans_until(playback, times, end)
     } else {
       start = sightings.get(before - 1)?.time.first else playback.search.first
-      (
-        spot.earlier,
-        Window { first: min(start, spot.earlier.time.first), last: spot.earlier.time.last },
-      )
+      repeats.spans_since(playback, times, start)
     }
 
-    dials.allow(spot.later.just_reset, seen, span)
+    for at, sighting in seen { dials.allow(sighting.just_reset, sighting, spans[at]) }
   }
+}
+
+// Returns the frame that has the new phase, with the counters that it's new for.
+fn Spot.unfooted(self) -> Sighting {
+  if @footing is :earlier { @later } else { Sighting { ..@earlier, just_reset: @later.just_reset } }
 }
 
 // One of the two frames beside a jump.
@@ -454,7 +462,9 @@ fn spots_of(
     (Footing.later, carried_back, beginning),
   ] {
     for window in from.intersection(to.after_any(backward)).windows {
-      for next in Times.of(window).after_any(forward).intersection(to).windows {
+      for next in Times.of(window)
+          .after_any(forward).windows
+          .flat_map(near => to.within(near).windows) {
         spots.push(Spot {
           earlier: Sighting { frame: earlier.frame, time: window },
           later: Sighting { frame: later.frame, time: next, just_reset: reset },

@@ -44,6 +44,7 @@ pub type Course {
   pub readonly confirmed: Times,  // the times between sightings that show no reset
   stretches: List<Stretch>,       // in order of where they begin
   summaries: List<Summary>,       // one for each stretch
+  supposed: List<Stretch> = [],   // one for each place where a reset may have been
 }
   claim @counters.size > 0 and are_in_order(@stretches)
   claim are_summaries(@summaries, @stretches, @counters, @drift)
@@ -115,7 +116,12 @@ spec fn Stretch.allows(
 }
 
 pub spec fn Course.allows(self, frame: Frame, time: Int) -> Bool {
-  @search.has(time) and any stretch in @stretches { stretch.allows(@counters, @drift, frame, time) }
+  @search.has(time)
+    and (@any_allows(@stretches, frame, time) or @any_allows(@supposed, frame, time))
+}
+
+spec fn Course.any_allows(self, stretches: [Stretch], frame: Frame, time: Int) -> Bool {
+  any stretch in stretches { stretch.allows(@counters, @drift, frame, time) }
 }
 
 // True if a time is allowed when it fits all of the known frames, and only when it fits the
@@ -332,14 +338,11 @@ pub fn Course.allow(edit self, seen: Sighting, span: Window) {
   claim @counters == old @counters and @drift == old @drift and @search == old @search
 
   marks: List<Mark> = [Mark { readings: seen.frame.readings, time: seen.time }]
-  stretch = if span.first < seen.time.first {
-    Stretch { span, later: marks }
+  if span.first < seen.time.first {
+    @supposed.push(Stretch { span, later: marks })
   } else {
-    Stretch { span, earlier: marks }
+    @supposed.push(Stretch { span, earlier: marks })
   }
-
-  @stretches.insert(@stretches.partition_point(each => each.span.first <= span.first), stretch)
-  @summaries = summarize(@stretches, @counters, @drift)
 }
 
 // Counters that needn't fit the marks before a frame, and those that needn't fit the ones after it.
@@ -360,7 +363,10 @@ pub fn Course.solve(self, frame: Frame, excused: Excused, candidates: Times) -> 
   for at, candidate in candidates.windows {
     invariant if excused.is_empty() {
       every time: Int {
-        covers(found, time) == (covers(candidates.windows[..at], time) and @allows(frame, time))
+        covers(found, time)
+          == (covers(candidates.windows[..at], time)
+            and @search.has(time)
+            and @any_allows(@stretches, frame, time))
       }
     }
 
@@ -369,7 +375,37 @@ pub fn Course.solve(self, frame: Frame, excused: Excused, candidates: Times) -> 
     }
   }
 
+  if not @supposed.is_empty() {
+    @solve_supposed(frame, excused, candidates.within(@search), edit found)
+  }
+
   Times.of_all(found)
+}
+
+// There can be as many of these stretches as there are candidates, so each just looks at its own.
+fn Course.solve_supposed(
+  self,
+  frame: Frame,
+  excused: Excused,
+  candidates: Times,
+  edit found: List<Window>,
+) {
+  claim if excused.is_empty() {
+    every time: Int {
+      covers(found, time)
+        == (covers(old found, time)
+          or (candidates.has(time) and @any_allows(@supposed, frame, time)))
+    }
+  }
+
+  hull = candidates.hull() else return
+  for stretch in @supposed {
+    if stretch.span.overlap(hull) is none { continue }
+
+    for window in candidates.within(stretch.span).windows {
+      found.extend(@solve_stretch(frame, excused, stretch, window).windows)
+    }
+  }
 }
 
 fn Course.solve_window(

@@ -118,6 +118,15 @@ pub fn Times.intersection(self, other: Times) -> Times {
   shared_times
 }
 
+// The same for one window, which takes no longer if there are many others outside it.
+pub fn Times.within(self, window: Window) -> Times {
+  claim every time: Int { result.has(time) == (@has(time) and window.has(time)) }
+
+  start = @windows.partition_point(each => each.last < window.first)
+  end = @windows.partition_point(each => each.first <= window.last)
+  Times { windows: @windows[start..end] }.intersection(Times.of(window))
+}
+
 // Returns the times that can be reached from these, by a step of any length in `step`.
 pub fn Times.after(self, step: Window) -> Times {
   claim every start: Int, end: Int {

@@ -28,6 +28,7 @@ test "each operation agrees with trying every time" (
     expect holds(a, time) == left.any(((x, y)) => min(x, y) <= time <= max(x, y))
     expect holds(a.union(b), time) == (holds(a, time) or holds(b, time))
     expect holds(a.intersection(b), time) == (holds(a, time) and holds(b, time))
+    expect holds(a.within(lengths), time) == (holds(a, time) and holds(Times.of(lengths), time))
     expect holds(a.without(b), time) == (holds(a, time) and not holds(b, time))
     expect holds(a.reversed(), time) == holds(a, -time)
     expect holds(a.after(lengths), time)

@@ -1418,3 +1418,18 @@ test "one reboot isn't taken for another" with scenarios {
   expect run_with("setup frames", exact, "frame,recording,position,a,b,c\n" + rows)
     == CommandResult { stdout }
 }
+
+test "two files that are joined with both headers are refused, naming the second" with scenarios {
+  rows = """
+    p0,p,0,16,1000,640
+    p1,p,1,16,1010,800
+    frame,recording,position,coarse,medium,fine
+    q0,q,0,50,952,896
+    q1,q,1,50,962,32
+    """
+  expect run_with("setup frames", orbiter([("p0", 1000)], until: 10_000), orbiter_header + rows)
+    == CommandResult {
+      exit_code: 2,
+      stderr: "unwrap: frames: line 4: this row repeats the header\n",
+    }
+}

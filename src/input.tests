@@ -114,3 +114,24 @@ test "drift is from 0 to 1000 parts per million, with up to six places" {
   wrong = each("1000.000001", "-0.000001", "0.0000001", "1e30", "null", "true", `"fast"`, "[]")
   expect refusal(with_drift(wrong), two_frames).contains("drift_ppm")
 }
+
+test "a second header is named as one, however its file wrote it" {
+  bounded = setup.replace(`"counters"`, `"longest_recording": 60, "counters"`)
+  (first, second) = each(
+    (two_frames, header),
+    (two_frames, " frame , recording,position,fine , slow\r\n"),
+    (two_frames, `"frame","recording","position","fine","slow"`),
+    (two_frames, "slow,fine,position,recording,frame"),
+    ("frame,recording,fine,slow\na,r,0,0\nb,r,0,0\n", "frame,recording,fine,slow"),
+    (",slow,fine,frame,recording\n1,0,0,a,r\n2,0,0,b,r\n", ",slow,fine,frame,recording"),
+    ("frame,recording,fine,slow,north\na,r,0,0,\nb,r,0,0,\n", "frame,recording,fine,slow,south"),
+  )
+  mark = if second.starts_with(`"`) { "" } else { each("", "\u{feff}") }
+  expect refusal(bounded, first + mark + second) == "frames: line 4: this row repeats the header"
+}
+
+test "a row that only shares some names with the header is read as a frame" {
+  expect refusal(setup, two_frames + "frame,recording,0,0,0") == "accepted"
+  expect refusal(setup, two_frames + "frame,recording,0,fine,0")
+    == "frames: line 4: fine must be a whole number from 0 to 255"
+}

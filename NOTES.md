@@ -43,6 +43,7 @@ those fail.
 - A row that repeats an earlier row's frame is skipped, and the report counts those rows. Rows are
   compared as they're read, so `020` repeats `20`.
 - Rows with one id that differ in recording, position or readings are refused, as the owner wants.
+- A row that isn't a frame, and names every column that's needed, is refused as a second header.
 - Other CSV columns are ignored, but an unknown field in the setup is refused.
 - With positions, a frame's neighbors are the frames just before and after it in its recording.
   Without them, they're all of the recording's other frames.

@@ -194,15 +194,31 @@ fn read_frames(text: Str, all_counters: [Counter]) -> (List<Frame>, Size) {
 
   var rows = csv.named_reader(text, ',')
   rows.rename_columns(name => name.trim())
-  for name in fixed_columns + all_counters.map(counter => counter.name) {
-    if name != "position" and not rows.names.has(name) {
-      refuse("frames: there's no column named {name}")
-    }
+  needed =
+    fixed_columns.filter(name => name != "position") + all_counters.map(counter => counter.name)
+  for name in needed {
+    if not rows.names.has(name) { refuse("frames: there's no column named {name}") }
   }
 
   var received = Received {}
-  while rows.next() { received.add(read_frame(rows, all_counters), rows.line) }
+  while rows.next() {
+    frame = read_frame(rows, all_counters) catch mistake {
+      if is_header(rows.row, needed) {
+        refuse("frames: line {rows.line}: this row repeats the header")
+      }
+
+      fail mistake
+    }
+
+    received.add(frame, rows.line)
+  }
+
   (received.frames, received.repeated_rows)
+}
+
+// Another file's header may have the columns in another order, or a byte-order mark before them.
+fn is_header(cells: [Text], needed: [Text]) -> Bool {
+  needed.all(name => cells.any(cell => cell.trim_prefix("\u{feff}").trim() == name))
 }
 
 fn read_frame(row: csv.Reader, all_counters: [Counter]) -> Frame {

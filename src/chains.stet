@@ -208,7 +208,8 @@ fn Chain.new(playback: Playback, recording: [Size]) -> Chain {
     result.jumps.is_empty() and result.strays.is_empty()
   }
 
-  claim if starts_loose(playback, recording) or ends_loose(playback, recording) {
+  claim if are_in_order(playback.frames, recording)
+      and (starts_loose(playback, recording) or ends_loose(playback, recording)) {
     result.jumps.is_empty()
   }
 
@@ -219,15 +220,34 @@ fn Chain.new(playback: Playback, recording: [Size]) -> Chain {
 
   // Going on until there are none leaves the chain that the other frames would make by themselves.
   loop {
+    invariant chain.jumps.is_empty()
+    invariant if are_in_order(playback.frames, recording) {
+      chain.splits(playback.frames, recording)
+    }
+
+    invariant if are_linked(playback.frames, recording) { chain.strays_are_suspect(playback) }
+    invariant if starts_loose(playback, recording) {
+      chain.members == recording or not chain.members.has(recording[0])
+    }
+
+    invariant if ends_loose(playback, recording) {
+      chain.members == recording or not chain.members.has(recording[recording.size - 1])
+    }
+
     found = strays.surest(playback, chain.members)
     if found.is_empty() { break }
 
+    proof only_a_loose_end_is_outvoted(playback, recording, chain.members)
     indexes = Set.of(found.map(stray => stray.index))
     chain.members.retain(index => not indexes.has(index))
     chain.strays.append(found)
   }
 
+  spec is_loose = are_in_order(playback.frames, recording)
+    and (starts_loose(playback, recording) or ends_loose(playback, recording))
   for at in 1..chain.members.size {
+    invariant if is_loose { chain.jumps.is_empty() }
+
     (earlier, later) = (playback.frames[chain.members[at - 1]], playback.frames[chain.members[at]])
     if links.between(playback, earlier, later) is :reset(explanations) {
       chain.jumps.push(Jump { at, explanations })

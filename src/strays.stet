@@ -6,6 +6,8 @@
 import ./input { Playback }
 import ./links
 
+part proofs/strays
+
 // A frame that's left out of its chain's members, because its stamp seems to be damaged.
 pub data Stray {
   index: Size,
@@ -31,6 +33,12 @@ const most_misses = 10
 // overlap, so this gives just those of the surest kind that there is. Without them, there may be
 // more.
 pub fn surest(playback: Playback, members: [Size]) -> List<Stray> {
+  claim every stray in result { is_outvoted(playback, members, stray.index) }
+
+  claim if starts_badly(playback, members) or ends_badly(playback, members) {
+    not result.is_empty()
+  }
+
   standings = standings_of(playback, members)
   forward = inside(playback, members, standings, :firm, most_misses)
   if not forward.is_empty() { return forward }
@@ -54,8 +62,29 @@ table Standing.is_at_least(self, least: Standing) -> Bool {
 }
 
 fn standings_of(playback: Playback, members: [Size]) -> List<Standing> {
+  claim are_standings(playback, members, result)
+  claim every at in 1..members.size {
+    clash_either_way(playback, members[at - 1], members[at])
+      or (result[at - 1] is not :alone and result[at] is not :alone)
+  }
+
+  claim if starts_badly(playback, members) { result[0] is :alone }
+  claim if ends_badly(playback, members) { result[members.size - 1] is :alone }
+
   var standings = List<Standing>()
   for end in 1..members.size + 1 {
+    invariant standings.size < end and (end <= members.size or standings.size == members.size)
+    invariant are_standings(playback, members[..standings.size], standings)
+    invariant every at in 1..min(standings.size + 1, members.size) {
+      clash_either_way(playback, members[at - 1], members[at])
+        or (at < standings.size and standings[at - 1] is not :alone and standings[at] is not :alone)
+    }
+
+    invariant if starts_badly(playback, members) and end > 1 { standings is [:alone, ..] }
+    invariant if ends_badly(playback, members) and end >= members.size {
+      if end == members.size { standings.size == end - 1 } else { standings is [.., :alone] }
+    }
+
     if end < members.size and agree(playback, members[end - 1], members[end]) { continue }
 
     agreeing = members[standings.size..end]
@@ -75,6 +104,8 @@ fn standings_of(playback: Playback, members: [Size]) -> List<Standing> {
 
 // The two frames may be in either order.
 fn agree(playback: Playback, one: Size, other: Size) -> Bool {
+  claim result or clash_either_way(playback, one, other)
+
   (a, b) = (playback.frames[one], playback.frames[other])
   if (a.position else 0) <= (b.position else 0) {
     links.is_steady(playback, a, b)
@@ -92,8 +123,16 @@ fn inside(
   least: Standing,
   allowed_misses: Int,
 ) -> List<Stray> {
+  claim if are_standings(playback, members, standings) {
+    every stray in result { is_outvoted(playback, members, stray.index) }
+  }
+
   var found = List<Stray>(), at = 0, is_vouched_for = false, misses = 0
   while at + 1 < members.size {
+    invariant if are_standings(playback, members, standings) {
+      every stray in found { is_outvoted(playback, members, stray.index) }
+    }
+
     if standings[at] is :firm { misses = 0 }
 
     longest = if misses < allowed_misses { members.size } else { short_run }
@@ -123,10 +162,23 @@ fn run_after(
   standings: [Standing],
   longest: Int,
 ) -> [Size]? {
+  claim if result is some(run) {
+    run.size < rest.size and every at, index in run {
+      index == rest[at]
+        and at < standings.size
+        and standings[at] is not :firm
+        and clash_either_way(playback, before, index)
+        and clash_either_way(playback, rest[run.size], index)
+    }
+  }
+
   for length, after in rest {
     if agree(playback, before, after) {
-      run = rest[..length]
-      return if run.any(index => agree(playback, index, after)) { none } else { run }
+      for index in rest[..length] {
+        if agree(playback, index, after) { return none }
+      }
+
+      return rest[..length]
     }
 
     if standings[length] is :firm or length == longest { break }
@@ -143,8 +195,35 @@ fn beside_resets(
   standings: [Standing],
   least: Standing,
 ) -> List<Stray> {
+  claim if are_standings(playback, members, standings) {
+    every stray in result { is_outvoted(playback, members, stray.index) }
+  }
+
+  claim if least is :twinned
+      and (starts_alone(playback, members, standings) or ends_alone(playback, members, standings)) {
+    not result.is_empty()
+  }
+
   var found = List<Stray>(), start = 0
   for end in 0..members.size + 1 {
+    invariant start <= end
+    invariant if are_standings(playback, members, standings) {
+      (every stray in found { is_outvoted(playback, members, stray.index) })
+        and every at in start..min(end, members.size) { is_unknown(playback, members[at]) }
+    }
+
+    invariant if least is :twinned
+        and starts_alone(playback, members, standings)
+        and found.is_empty() {
+      end <= 1 and start == 0
+    }
+
+    invariant if least is :twinned
+        and ends_alone(playback, members, standings)
+        and found.is_empty() {
+      end <= members.size and (end < members.size - 1 or start == members.size - 1)
+    }
+
     if end < members.size and not standings[end].is_at_least(least) { continue }
     if start < end {
       found.append(as_strays(playback, members[..start], members[start..end], members[end..]))

@@ -399,10 +399,28 @@ fn Course.solve_supposed(
   }
 
   hull = candidates.hull() else return
-  for stretch in @supposed {
+  for at, stretch in @supposed {
+    invariant if excused.is_empty() {
+      every time: Int {
+        covers(found, time)
+          == (covers(old found, time)
+            or (candidates.has(time) and @any_allows(@supposed[..at], frame, time)))
+      }
+    }
+
     if stretch.span.overlap(hull) is none { continue }
 
-    for window in candidates.within(stretch.span).windows {
+    near = candidates.within(stretch.span).windows
+    spec before = found
+    for done, window in near {
+      invariant if excused.is_empty() {
+        every time: Int {
+          covers(found, time)
+            == (covers(before, time)
+              or (covers(near[..done], time) and stretch.allows(@counters, @drift, frame, time)))
+        }
+      }
+
       found.extend(@solve_stretch(frame, excused, stretch, window).windows)
     }
   }

@@ -137,12 +137,18 @@ proof fn runs_differ(frames: [Frame], indexes: [Size], groups: [List<Size>]) {
   }
 }
 
+spec fn none_clash(playback: Playback, indexes: [Size]) -> Bool {
+  every one in indexes {
+    every other in indexes { not strays.clash(playback, one, other) }
+  }
+}
+
 // True if the first frame isn't known, and the two or more after it agree.
 spec fn starts_loose(playback: Playback, recording: [Size]) -> Bool {
   recording.size >= 3
     and recording[0] < playback.frames.size
     and playback.frames[recording[0]].known_time is none
-    and may_be_steady(playback, recording[1..])
+    and none_clash(playback, recording[1..])
 }
 
 // The same, of the last frame and those before it.
@@ -150,7 +156,7 @@ spec fn ends_loose(playback: Playback, recording: [Size]) -> Bool {
   recording.size >= 3
     and recording[recording.size - 1] < playback.frames.size
     and playback.frames[recording[recording.size - 1]].known_time is none
-    and may_be_steady(playback, recording[..recording.size - 1])
+    and none_clash(playback, recording[..recording.size - 1])
 }
 
 proof fn loose_ends_are_at_ends(playback: Playback, recording: [Size]) {
@@ -159,6 +165,15 @@ proof fn loose_ends_are_at_ends(playback: Playback, recording: [Size]) {
   claim every index in recording {
     if is_loose_end(playback, playback.frames[index]) {
       starts_loose(playback, recording) or ends_loose(playback, recording)
+    }
+  }
+}
+
+proof fn only_a_loose_end_is_outvoted(playback: Playback, recording: [Size], members: [Size]) {
+  claim every index: Int {
+    if members == recording and strays.is_outvoted(playback, members, index) {
+      (not starts_loose(playback, recording) or index == recording[0])
+        and (not ends_loose(playback, recording) or index == recording[recording.size - 1])
     }
   }
 }

@@ -300,7 +300,8 @@ proof fn places_are_by_known(course: Course, playback: Playback, sightings: [Sig
   require calibration.are_known(playback, sightings), calibration.are_in_time_order(sightings)
   require course.counters == playback.counters,
     course.drift == playback.drift,
-    course.search == playback.search
+    course.search == playback.search,
+    course.supposed.is_empty()
   require every stretch in course.stretches {
     any place in 0..=sightings.size { stretch.is_at(place, sightings, playback.search) }
   }

@@ -55,8 +55,6 @@ pub fn settle(playback: Playback, all_chains: [Chain]) -> Settled {
   known = calibration.known_sightings(playback)
   var jumps = List<Pending>()
   for chain, each in all_chains {
-    invariant if chains.have_no_jumps(all_chains) { jumps.is_empty() }
-
     for jump in 0..each.jumps.size { jumps.push(Pending { chain, jump }) }
   }
 

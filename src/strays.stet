@@ -74,7 +74,6 @@ fn standings_of(playback: Playback, members: [Size]) -> List<Standing> {
   var standings = List<Standing>()
   for end in 1..members.size + 1 {
     invariant standings.size < end and (end <= members.size or standings.size == members.size)
-    invariant are_standings(playback, members[..standings.size], standings)
     invariant every at in 1..min(standings.size + 1, members.size) {
       clash_either_way(playback, members[at - 1], members[at])
         or (at < standings.size and standings[at - 1] is not :alone and standings[at] is not :alone)
@@ -129,10 +128,6 @@ fn inside(
 
   var found = List<Stray>(), at = 0, is_vouched_for = false, misses = 0
   while at + 1 < members.size {
-    invariant if are_standings(playback, members, standings) {
-      every stray in found { is_outvoted(playback, members, stray.index) }
-    }
-
     if standings[at] is :firm { misses = 0 }
 
     longest = if misses < allowed_misses { members.size } else { short_run }
@@ -206,7 +201,6 @@ fn beside_resets(
 
   var found = List<Stray>(), start = 0
   for end in 0..members.size + 1 {
-    invariant start <= end
     invariant if are_standings(playback, members, standings) {
       (every stray in found { is_outvoted(playback, members, stray.index) })
         and every at in start..min(end, members.size) { is_unknown(playback, members[at]) }

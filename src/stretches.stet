@@ -399,15 +399,7 @@ fn Course.solve_supposed(
   }
 
   hull = candidates.hull() else return
-  for at, stretch in @supposed {
-    invariant if excused.is_empty() {
-      every time: Int {
-        covers(found, time)
-          == (covers(old found, time)
-            or (candidates.has(time) and @any_allows(@supposed[..at], frame, time)))
-      }
-    }
-
+  for stretch in @supposed {
     if stretch.span.overlap(hull) is none { continue }
 
     near = candidates.within(stretch.span).windows

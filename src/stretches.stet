@@ -338,6 +338,8 @@ pub fn Course.allow(edit self, seen: Sighting, span: Window) {
   claim @counters == old @counters and @drift == old @drift and @search == old @search
 
   marks: List<Mark> = [Mark { readings: seen.frame.readings, time: seen.time }]
+
+  // A phase that's supposed before a reset is seen at the end of its span.
   if span.first < seen.time.first {
     @supposed.push(Stretch { span, later: marks })
   } else {

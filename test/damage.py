@@ -33,7 +33,8 @@ def report_of(stamps, drift_ppm):
         file.writelines(",".join(map(str, row)) + "\n" for row in rows)
 
     command = [os.environ["PROGRAM"], "--json", "setup.json", "frames.csv"]
-    return json.loads(subprocess.run(command, stdout=subprocess.PIPE, check=True, timeout=60).stdout)
+    output = subprocess.run(command, stdout=subprocess.PIPE, check=True, timeout=60).stdout
+    return json.loads(output)
 
 
 for before, blanks, after, drift_ppm in [

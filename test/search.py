@@ -1,6 +1,6 @@
 #!/usr/bin/env python3
-# Times the built program, $PROGRAM, on a few frames and a search of years. One recording has a reset
-# and no known frame, so it fits at every repeat of the counters.
+# Times the built program, $PROGRAM, on a few frames and a search of years. One recording has a
+# reset and no known frame, so it fits at every repeat of the counters.
 import json
 import os
 import resource
@@ -63,15 +63,16 @@ def rows_with_reset(names):
             readings = []
             for counter in COUNTERS:
                 zeroed = 21_015 if counter["name"] in names and time > 21_015 else -7777
-                ticks = [each * counter["rate"] // counter.get("per_seconds", 1) for each in (zeroed, time)]
-                readings.append(str((ticks[1] - ticks[0]) % counter["size"]))
+                rate, per_seconds = counter["rate"], counter.get("per_seconds", 1)
+                ticks = time * rate // per_seconds - zeroed * rate // per_seconds
+                readings.append(str(ticks % counter["size"]))
 
             rows += f"{recording}{position},{recording},{position},{','.join(readings)}\n"
 
     return rows
 
 
-# Eight times the search would take 64 times as long if the time grew with its square. This allows 24.
+# Eight times the search would take 64 times as long if time grew with its square. This allows 24.
 for counters, years in [(COUNTERS, 8), (COUNTERS[1:], 0.5)]:
     for names in [["medium"], ["fine"], ["coarse", "medium", "fine"]]:
         for drift_ppm in [0, 1, 50]:
@@ -83,4 +84,5 @@ for counters, years in [(COUNTERS, 8), (COUNTERS[1:], 0.5)]:
                     assert len(report["ambiguous"]) == 12
                     seconds.append(taken)
 
-                assert seconds[1] < 24 * seconds[0] + 1, (len(counters), names, drift_ppm, known, seconds)
+                short, long = seconds
+                assert long < 24 * short + 1, (len(counters), names, drift_ppm, known, seconds)

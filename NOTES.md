@@ -3,6 +3,11 @@
 ## Open questions
 - Runs of damaged stamps can overlap, and the ticket doesn't say which one is then set aside. The
   order under "Other rules" is our choice. Where it leaves a run in place, README.md says so.
+- The ticket sets no limit on a run's length, and there's none beside a firm frame. Between two
+  others there's one, given under "Other rules", since without it a wrong rate would take hours.
+- Should two recordings that fit together on both sides of a reboot be doubted, if the search has
+  room for a second reboot after just as long running? Rule 13 could be read that way. But nothing
+  in the data shows that reboot, so like any unseen one it gets no flag.
 
 ## Rules that must always hold
 1. Every time that a frame is given reproduces all of its counters, within the permitted jitter.
@@ -29,9 +34,10 @@
     sides of it.
 13. Where the data can't tell which reboot a recording saw, its frames keep each possible time, or
     are doubtful.
+14. If nothing is damaged or reset, allowing for those changes nothing and costs no time.
 
-Rule 2 has two exceptions, which the owner accepts. A sound frame may be set aside, with any run that
-it's in, if it's between a real reset and an end of its recording, or between two real resets.
+Rule 2 has two exceptions, which the owner accepts. A sound frame may be set aside, with any run
+that it's in, if it's between a real reset and an end of its recording, or between two real resets.
 Rules 2 and 4 assume that the setup is right, and that the data shows each damaged stamp. Rule 2
 also assumes that it shows each reset, and that none is placed by a chance fit. README.md says where
 those fail.
@@ -92,7 +98,6 @@ those fail.
   bound it, so that one damaged stamp can't make one. Known frames are never left out.
 - Doubtful and ambiguous frames are no evidence of where a reset was. An ambiguous frame doesn't
   close a gap.
-- With a reset that fits at every repeat of the counters, twice the search takes about twice as long.
 - The timeline is in order of each window's middle. Ties go by recording, position and id.
 
 ## Other rules, with drift

@@ -53,8 +53,8 @@ once everywhere, whatever its status.
 - **Rows with one id must have the same recording, position and readings.** If they don't, the run
   is refused, naming both lines, since the report would depend on which came first. Delete the row
   that you don't believe.
-- Any other mistake is refused, in a skipped row too. So is a frame that the setup lists twice as
-  known.
+- Any other mistake is refused, in a skipped row too. So is a second header, by its line, and a
+  frame that the setup lists twice as known.
 
 ## The report
 Each possible time is a window, printed as its middle and a margin. Each frame has one status:
@@ -84,12 +84,67 @@ Each possible time is a window, printed as its middle and a margin. Each frame h
   gained between them, in seconds, going by those two frames and the drift alone. A loss is
   negative. In the JSON it's the list `clock`, whose rows have `least_gain` and `most_gain`.
 
+## Damaged stamps
+In a recording with positions, two frames *agree* if an allowed step takes the one's readings to the
+other's with no reset. A *run* is any number of frames in a row, none known, of which none agrees
+with a neighbor at another position, or with a frame around the run. A run is set aside:
+
+| If | Its frames' status | In the JSON |
+|-|-|-|
+| The two frames around it agree. | its stamp disagrees with its neighbors, which agree with each other | `stray` |
+| A reset explains the two frames around it, and each of those is known or agrees with the next frame out. | its stamp is damaged, or a counter reset beside it | `stray_or_reset` |
+| It's at an end of its recording, and its neighbor agrees with the next frame in. | The second, for a frame that a reset would explain, and otherwise the first. | |
+
+A sound frame between damaged ones is kept, and the other frames fare just as if those that are set
+aside hadn't been played back.
+
+**A sound frame can lose its time** by the last two rules, since there damage can't be told from a
+reset:
+- One that's alone between two real resets is set aside, and the two are listed as one.
+- So is one that's alone between a real reset and an end of its recording. That reset is then like
+  one between recordings: unless known frames show it, the frames beyond it are unplaced, or wrong
+  with no flag.
+
+**These rules miss some damage,** which can then pass for a reset, and leave other recordings
+unplaced, or wrong with no flag:
+- A run with too little beside it, as in a recording of two frames, or one that has just one sound
+  frame, or none. A frame that came down under two ids counts as two, except against damage that
+  did too.
+- A run between two frames that neither agree nor are explained by a reset, as across a pause.
+- Damaged stamps that agree with each other, as when one bit is stuck. At an end or beside a reset,
+  they needn't be neighbors.
+- A stamp that agrees by chance with a frame around its run. That's likely once a run is over a
+  thousand frames long, since the counters may have wrapped by then.
+- A run of over ten frames between two sound ones that have no sound neighbor, if ten or more other
+  damaged stamps come before them.
+- A known frame's stamp, which is always believed, so check those.
+- Any damage in a recording with no positions.
+
+**A damaged stamp that's close enough to agree with a neighbor** is missed too, and can mislead with
+no flag:
+- It can pass for a sound stamp. Its own time may then be wrong, and it may trim a neighbor's window
+  so that it just misses the true time.
+- It can pass for a reset, if that counter was near zero. The reset is then listed, and the frames
+  beyond it can be off by about as much as `frame_step` varies.
+- It can have a sound neighbor set aside in its place.
+
+In 900 simulated missions with one flipped bit each, away from the ends of its recording, 5 listed
+such a reset, and 3 gave a sound frame a wrong time with no flag.
+
 ## What the data can't show
 **A reset** that neighbors don't show isn't listed unless known frames do. The frames beyond it are
 then unplaced, or fit by chance at a wrong time with no flag. Neighbors don't show one that falls
 between recordings or in a recording with no positions, or that moves its counter by less than the
 others can measure. Known frames make up for the first two, if there's one on each side and the
-counter resets only once between them. So have them near both ends of the search, and often.
+counter resets only once between them. So have them near both ends of the search, and often. Frames
+beyond the outermost known frames get no flag, since an unseen reboot can also put frames between
+known ones.
+
+**The frames after any reboot read alike.** So two recordings are only taken to have seen the same
+reset if their frames fit together on both sides of it. Where the data can't tell which reboot a
+recording saw, its frames keep each possible time, or are doubtful. But if it fits another
+recording's reboot on both sides, no later reboot is supposed for it. So a second reboot after just
+as long running, with no known frame after it, is taken for the first, with no flag.
 
 **A reset that is listed** can still be placed by a chance fit, which gives wrong times with no
 flag. That takes a counter whose new phase is close to one that it has at another time, so it's
@@ -98,29 +153,6 @@ likelier with several resets, and with counters that wrap after only a few ticks
 **Counters that reset together** are allowed for if it's all of them. If it's just some, one that
 was about to wrap can seem to have run on. Later times can then be a little off, with no flag, by up
 to as much as `frame_step` varies.
-
-**At either end of a recording,** damage can't be told from a reset. So in a recording with
-positions and three or more frames, a first or last frame that isn't known is set aside if it
-disagrees with its neighbor, and that neighbor agrees with the next frame in. If a reset would
-explain it, its status says "its stamp is damaged, or a counter reset beside it", which is
-`stray_or_reset` in the JSON.
-- If it really was a reset, that sound frame loses its time. The reset is then like one between
-  recordings: unless known frames show it, the frames beyond it are unplaced, or wrong with no flag.
-- In a recording of two frames, one damaged stamp can still pass for a reset, and leave other
-  recordings unplaced or wrong. So can an end stamp that has more damage just inside it, or that
-  was played back twice under different ids.
-
-**A damaged stamp** elsewhere is only set aside if it disagrees with both of its neighbors. One
-that's close enough to agree with a neighbor can mislead, with no flag:
-- It can pass for a sound stamp. Its own time may then be wrong, and it may trim a neighbor's window
-  so that it just misses the true time.
-- It can pass for a reset, if that counter was near zero. The reset is then listed, and the frames
-  beyond it can be off by about as much as `frame_step` varies.
-- It can have a sound neighbor set aside in its place.
-
-In 900 simulated missions with one flipped bit each, away from the ends of its recording, 7 listed
-such a reset, and 3 gave a sound frame a wrong time with no flag. A known frame's stamp is always
-believed, so check those.
 
 **With drift, a reset or damage that's small enough to pass for drift goes unseen.** The frames near
 it are then unplaced, or wrong with no flag. The further apart the known frames are, the more can
@@ -135,6 +167,10 @@ A million frames take about 10 s and 800 MB. Time and memory also grow with how 
 counter wraps within `search`, so keep that to millions at most. Resets with no known frame between
 them are placed one at a time, which is slow if there are many: one recording of 20,000 frames takes
 3 s with 200 of them, and 16 s with 400.
+
+A reset in a recording with no known frame may fit at every repeat of the counters. Twice the search
+then takes about twice as long, and the demo with four years takes under a second. With drift, it
+can take four times as long if the counters often come close to repeating, but never do exactly.
 
 With drift and 2,000 known frames, a million frames take about 1.2 times as long, or up to about
 twice as long if recordings have only a frame or two. Placing many resets one at a time takes about
@@ -176,7 +212,7 @@ an earlier frame with its id.
 **Once a counter has reset, the times aren't proved to be true.** The program has to work out when
 the reset was and how the counter ran on each side of it, and the rules above take its answer as
 right. If it's wrong, frames can be called solved at wrong times, and those times can make false
-resets and gaps. [REVIEWS.md](REVIEWS.md) has such a case, with two reboots.
+resets and gaps.
 
 **In what's printed:**
 - The JSON reads back with each entry once, with its id, its status and all of its windows. It has
@@ -188,8 +224,9 @@ resets and gaps. [REVIEWS.md](REVIEWS.md) has such a case, with two reboots.
 ## What's only tested
 - Turning the files into frames and counters, and the command itself.
 - The true times of a mission that has resets or damage, and which frames are doubted.
-- Which of two frames that disagree is set aside, and the reason that's given. That the others then
-  fare as if an end frame that's set aside hadn't been played back.
+- Which frames are set aside, that no run is left which should be, and the reason that's given. That
+  the others then fare as if those hadn't been played back.
+- That one reboot isn't taken for another, and that a reset keeps all of its possible places.
 - With drift, that a time fits all of the nearest known frames where several share a time, and which
   frames it has to fit where there's a reset.
 - That every gap is listed, and every reset that shows. Which counters a reset names, between

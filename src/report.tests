@@ -258,5 +258,5 @@ test "one flipped bit only misleads within its own recording, a little, and seld
     if is_misled { misled += 1 }
   }
 
-  expect false_resets <= 7 and misled <= 3  // README.md quotes these.
+  expect false_resets <= 5 and misled <= 3  // README.md quotes these.
 }

@@ -14,6 +14,9 @@ pub data Chain { members: List<Size> = [], jumps: List<Jump> = [], strays: List<
 // A place where a counter must have reset, just before the member at `at`.
 pub data Jump { at: Size, explanations: List<Explanation> }
 
+// A jump among those of all the chains, by its chain's index and its own.
+pub data JumpId { chain: Size, jump: Size }
+
 // One frame of a chain, once it has been narrowed.
 pub data Narrowed {
   index: Size,  // in the playback's frames

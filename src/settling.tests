@@ -1,8 +1,10 @@
 import random
 import ./counters { Counter, Ticks }
+import ./input { Frame }
 import ./missions { fine_tick, mission, ten_days }
 import ./placing
 import ./report
+import ./times { Window }
 import ./toy { Zeroed, frame, known }
 
 // Returns each frame's possible seconds, with a ? if they're in doubt.

@@ -3,17 +3,11 @@ import ./counters { Arc, Counter, Ticks }
 import ./input { BadInput, Frame, Playback }
 import ./links
 import ./pairs
+import ./sightings { Sighting, are_in_time_order, are_known, disagreement, known_sightings }
 import ./stretches { Course, Excused, Leeway }
 import ./times { Times, Window }
 
 part proofs/calibration
-
-// A frame that was recorded at some time in this window.
-pub data Sighting {
-  frame: Frame,
-  time: Window,
-  just_reset: List<Size> = [],  // the counters that reset since the frame before it, by index
-}
 
 // The sightings from `first` to `last`, between which a counter may have run without a reset.
 pub data Run { first: Size, last: Size, phases: Arc }
@@ -30,25 +24,25 @@ pub data Dial { counter: Counter, settings: List<Setting> }
 // A clock with exact rates has a dial for each counter. One that drifts is followed as a whole.
 pub type Calibration = exact(List<Dial>) | drifting(Course)
 
-pub fn Sighting.phases(self, counter: Counter, index: Size) -> Arc {
+pub fn phases_of(sighting: Sighting, counter: Counter, index: Size) -> Arc {
   claim every phase: Int {
-    if @allows(counter, index, phase) { counter.is_on(result, phase) }
+    if allows_phase(sighting, counter, index, phase) { counter.is_on(result, phase) }
   }
 
-  counter.phases_showing(@frame.readings[index], @time)
+  counter.phases_showing(sighting.frame.readings[index], sighting.time)
 }
 
 // The same phases, each taken modulo the counter's size.
-pub fn Sighting.phase_set(self, counter: Counter, index: Size) -> Times {
+pub fn phase_set(sighting: Sighting, counter: Counter, index: Size) -> Times {
   claim every phase: Int {
-    if @allows(counter, index, phase) { result.has(phase.floor_mod(counter.size)) }
+    if allows_phase(sighting, counter, index, phase) { result.has(phase.floor_mod(counter.size)) }
   } by {
-    arc = @phases(counter, index)
+    arc = phases_of(sighting, counter, index)
     counters.offsets_add(phase, arc.start, 0, counter.size)
     counters.offsets_add(phase.floor_mod(counter.size), arc.start, 0, counter.size)
   }
 
-  counter.remainders(@phases(counter, index))
+  counter.remainders(phases_of(sighting, counter, index))
 }
 
 // True if the counter at `index` reproduces every known frame with this one phase.
@@ -128,65 +122,20 @@ pub spec fn Dial.is_by_known(self, playback: Playback, index: Int) -> Bool {
   }
 }
 
-// True if these are the known frames at their times, and no others.
-pub spec fn are_known(playback: Playback, sightings: [Sighting]) -> Bool {
-  (every sighting in sightings {
-    playback.frames.has(sighting.frame)
-      and sighting.frame.known_time == sighting.time.first
-      and sighting.time.last == sighting.time.first
-      and sighting.just_reset.is_empty()
-  })
-    and every frame in playback.frames {
-      frame.known_time is none or any sighting in sightings { sighting.frame == frame }
-    }
-}
-
 // True if the counter at `index` may show the frame's reading with this phase, at some time in the
 // sighting's window.
-pub spec fn Sighting.allows(self, counter: Counter, index: Int, phase: Int) -> Bool {
-  0 <= index < @frame.readings.size and any time: Int {
-    @time.has(time) and counter.is_within_jitter(@frame.readings[index], phase, time)
+pub spec fn allows_phase(sighting: Sighting, counter: Counter, index: Int, phase: Int) -> Bool {
+  0 <= index < sighting.frame.readings.size and any time: Int {
+    sighting.time.has(time)
+      and counter.is_within_jitter(sighting.frame.readings[index], phase, time)
   }
 }
 
 // True if the counter at `index` may have kept this phase through all of the sightings.
 pub spec fn all_allow(sightings: [Sighting], counter: Counter, index: Int, phase: Int) -> Bool {
   every sighting in sightings {
-    sighting.allows(counter, index, phase) and sighting.just_reset.is_empty()
+    allows_phase(sighting, counter, index, phase) and sighting.just_reset.is_empty()
   }
-}
-
-pub spec fn are_in_time_order(sightings: [Sighting]) -> Bool {
-  every later in 0..sightings.size {
-    every earlier in 0..later { sightings[earlier].time.first <= sightings[later].time.first }
-  }
-}
-
-// Returns the known frames in order of time.
-pub fn known_sightings(playback: Playback) -> List<Sighting> {
-  claim are_known(playback, result) and are_in_time_order(result)
-
-  var known = List<Sighting>()
-  for frame in playback.frames {
-    if frame.known_time is some(time) { known.push(Sighting { frame, time: Window.at(time) }) }
-  }
-
-  known.sort_by(sighting => (sighting.time.first, sighting.frame.id[..]))
-  known
-}
-
-// Keeps the sightings in order of time, with one for each frame.
-pub fn add_sighting(edit sightings: List<Sighting>, take sighting: Sighting) {
-  if sightings.find_where(other => other.frame.id == sighting.frame.id) is some(at) {
-    previous = sightings.remove(at)
-    sighting.time = sighting.time.overlap(previous.time) else previous.time
-    sighting.just_reset.extend(previous.just_reset)
-  }
-
-  sightings.insert(
-    sightings.partition_point(other => other.time.first <= sighting.time.first),
-    sighting,
-  )
 }
 
 // Splits sightings that are in order of time wherever the counter at `index` changes its phase.
@@ -212,21 +161,21 @@ pub fn steady_runs(counter: Counter, index: Size, sightings: [Sighting]) -> List
       every run in runs { run.respects(counter, index, sightings) }
     }
 
-    phases = sighting.phases(counter, index)
+    phases = phases_of(sighting, counter, index)
     if runs.last() is some(run)
         and not sighting.just_reset.has(index)
         and counter.common_phases(run.phases, phases) is some(common) {
       prove if 4 * counter.jitter < counter.size {
-        every earlier in run.first..=run.last { sightings[earlier].bounds(counter, index, common) }
+        every earlier in run.first..=run.last { bounds(sightings[earlier], counter, index, common) }
       } by {
         prove every earlier in run.first..=run.last {
-          sightings[earlier].bounds(counter, index, common)
+          bounds(sightings[earlier], counter, index, common)
         } by {
           still_bounds(sightings[earlier], counter, index, run.phases, common)
         }
       }
 
-      prove if 4 * counter.jitter < counter.size { sighting.bounds(counter, index, common) }
+      prove if 4 * counter.jitter < counter.size { bounds(sighting, counter, index, common) }
       runs[runs.size - 1] = Run { first: run.first, last: at, phases: common }
     } else {
       runs.push(Run { first: at, last: at, phases })
@@ -241,19 +190,21 @@ pub fn steady_runs(counter: Counter, index: Size, sightings: [Sighting]) -> List
 pub fn last_before_reset(counter: Counter, index: Size, sightings: [Sighting]) -> Size {
   claim result < sightings.size
   claim every phase: Int {
-    any at in result..sightings.size { not sightings[at].allows(counter, index, phase) }
+    any at in result..sightings.size { not allows_phase(sightings[at], counter, index, phase) }
   }
 
-  var phases = sightings[sightings.size - 1].phase_set(counter, index)
+  var phases = phase_set(sightings[sightings.size - 1], counter, index)
   for at, sighting in reverse sightings {
     invariant every phase: Int {
-      if sightings[sightings.size - 1].allows(counter, index, phase)
-          and every later in at..sightings.size { sightings[later].allows(counter, index, phase) } {
+      if allows_phase(sightings[sightings.size - 1], counter, index, phase)
+          and every later in at..sightings.size {
+            allows_phase(sightings[later], counter, index, phase)
+          } {
         phases.has(phase.floor_mod(counter.size))
       }
     }
 
-    phases = phases.intersection(sighting.phase_set(counter, index))
+    phases = phases.intersection(phase_set(sighting, counter, index))
     if phases.is_empty() { return at }
   }
 
@@ -298,11 +249,6 @@ pub fn check_known_frames(playback: Playback) {
       }
     }
   }
-}
-
-pub fn disagreement(earlier: Sighting, later: Sighting, counter: Counter) -> BadInput {
-  pair = "known frames {earlier.frame.id} and {later.frame.id}"
-  BadInput { message: "{pair} disagree about {counter.name}, and no reset explains it" }
 }
 
 pub spec fn Calibration.is_for(self, playback: Playback) -> Bool {
@@ -366,7 +312,7 @@ pub fn Calibration.loose(playback: Playback, sightings: [Sighting]) -> Calibrati
   for index, counter in playback.counters {
     settings = steady_runs(counter, index, sightings).map(run => {
       Setting { span, first_seen, last_seen, .. } = setting_of(run, sightings, playback.search)
-      arcs = sightings[run.first..=run.last].map(sighting => sighting.phases(counter, index))
+      arcs = sightings[run.first..=run.last].map(sighting => phases_of(sighting, counter, index))
       phases = counter.widened(run.phases, arcs)
       Setting { phases, span, first_seen: last_seen, last_seen: first_seen }
     })
@@ -401,7 +347,7 @@ pub fn Calibration.allow(edit self, indexes: [Size], seen: Sighting, span: Windo
 }
 
 fn Dial.allow(edit self, index: Size, seen: Sighting, span: Window) {
-  var phases = seen.phases(@counter, index)
+  var phases = phases_of(seen, @counter, index)
   phases.start = phases.start.floor_mod(@counter.size)
 
   // Each repeat of the counters suggests the same phases again.

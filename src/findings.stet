@@ -1,8 +1,9 @@
 // What has been settled so far about the resets between neighbors.
-import ./calibration { Sighting }
+import ./calibration
 import ./chains { JumpId }
 import ./input { Playback }
 import ./pairs
+import ./sightings { Sighting, add_sighting, may_lead_to }
 import ./spots { Spot }
 
 // What a jump's spot rests on.
@@ -19,8 +20,8 @@ pub data Findings {
 }
 
 pub fn Findings.add(edit self, take jump: SettledJump) {
-  calibration.add_sighting(edit @sightings, jump.spot.earlier)
-  calibration.add_sighting(edit @sightings, jump.spot.later)
+  add_sighting(edit @sightings, jump.spot.earlier)
+  add_sighting(edit @sightings, jump.spot.later)
   @jumps.push(jump)
 }
 
@@ -38,6 +39,6 @@ pub fn Findings.have_reset_outside(self, chain: Size, spot: Spot) -> Bool {
 pub fn Findings.have_room_for(self, playback: Playback, seen: Sighting) -> Bool {
   at = @sightings.partition_point(other => other.time.first <= seen.time.first)
   (@sightings[..at].last_items(1) + @sightings[at..].first_items(1)).all(other => {
-    pairs.may_lead_to(playback, other, seen) or pairs.may_lead_to(playback, seen, other)
+    may_lead_to(playback, other, seen) or may_lead_to(playback, seen, other)
   })
 }

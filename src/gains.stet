@@ -2,6 +2,7 @@
 import ./calibration
 import ./input { Playback }
 import ./links
+import ./sightings { known_sightings }
 import ./times { Window }
 
 // What the clock gained between two known frames that are next to each other. A loss is negative.
@@ -30,7 +31,7 @@ spec fn Gain.is_sound(self, playback: Playback) -> Bool {
 pub fn between_known(playback: Playback) -> List<Gain> {
   claim every gain in result { gain.is_sound(playback) }
 
-  known = calibration.known_sightings(playback)
+  known = known_sightings(playback)
   var found = List<Gain>()
   for at in 1..known.size {
     (earlier, later) = (known[at - 1], known[at])

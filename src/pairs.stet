@@ -1,10 +1,11 @@
 // Compares sightings two at a time. With a clock that drifts, that takes the place of looking for
 // one phase that suits them all.
 import ./advances
-import ./calibration { Sighting }
+import ./calibration
 import ./counters { Counter }
 import ./input { BadInput, Playback }
 import ./links
+import ./sightings { Sighting, disagreement, steps_between }
 import ./times { Times, Window }
 
 // True if the two frames fit each other at some times in their windows.
@@ -14,10 +15,6 @@ pub spec fn may_fit(playback: Playback, earlier: Sighting, later: Sighting) -> B
       and later.time.has(end)
       and links.fits(playback, earlier.frame, later.frame, end - start)
   }
-}
-
-pub fn steps_between(earlier: Sighting, later: Sighting) -> Window {
-  Window { first: later.time.first - earlier.time.last, last: later.time.last - earlier.time.first }
 }
 
 fn advances_between(playback: Playback, earlier: Sighting, later: Sighting) -> Times {
@@ -30,17 +27,6 @@ pub fn fit(playback: Playback, earlier: Sighting, later: Sighting, ignored: [Siz
   (from, to) = (earlier.frame.readings[..], later.frame.readings[..])
   candidates = advances_between(playback, earlier, later)
   not advances.steady(playback.counters, ignored, from, to, candidates).is_empty()
-}
-
-// True if each counter may have run on from the one's reading to the other's, or else had the time
-// to reset and count up to it. This holds for exact rates too.
-pub fn may_lead_to(playback: Playback, earlier: Sighting, later: Sighting) -> Bool {
-  possible = playback.drift.advances_over(steps_between(earlier, later))
-  every index, counter in playback.counters {
-    (from, to) = (earlier.frame.readings[index], later.frame.readings[index])
-    counter.skip_unsteady(from, to, possible.first) <= possible.last
-      or not counter.steps_with_reset(to, Times.of(possible)).is_empty()
-  }
 }
 
 // Of two sightings that don't fit, returns each choice of the fewest counters that would have to
@@ -128,7 +114,7 @@ pub fn check_known_frames(playback: Playback, known: [Sighting]) {
           .is_empty()
       })
 
-      fail calibration.disagreement(earlier, later, playback.counters[too_high else blamed[0]])
+      fail disagreement(earlier, later, playback.counters[too_high else blamed[0]])
     }
   }
 }

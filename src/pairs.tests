@@ -1,6 +1,7 @@
 import random
 import ./counters { Ticks }
 import ./input { Frame }
+import ./sightings { known_sightings }
 import ./toy { Zeroed, known, second }
 
 fn check(take frames: List<Frame>) { calibration.check_known_frames(toy.drifting(9000, frames)) }
@@ -38,7 +39,7 @@ test "a counter that creeps is caught at the first known frame that any earlier 
   var far_apart = 0
   for seed in 0..1000 {
     playback = creeping(seed)
-    all_known = calibration.known_sightings(playback)
+    all_known = known_sightings(playback)
     var expected = List<Misfit>(), start = 0
     for at, later in all_known {
       earlier =

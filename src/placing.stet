@@ -4,6 +4,7 @@ import ./chains { Chain, Narrowed }
 import ./clusters
 import ./input { Frame, Playback }
 import ./settling
+import ./sightings { known_sightings }
 import ./times { Times }
 import ./timings { Timing }
 
@@ -113,7 +114,7 @@ pub fn place(playback: Playback, all_chains: [Chain]) -> Placed {
   safe_times = if settled.is_complete {
     Times.of(playback.search)
   } else {
-    Calibration(playback, calibration.known_sightings(playback)).confirmed(playback.search)
+    Calibration(playback, known_sightings(playback)).confirmed(playback.search)
   }
 
   unplaced = Placement { times: Times.empty(), concern: :no_solution }

@@ -10,6 +10,7 @@ import ./links
 import ./pairs
 import ./placing { Break, Placement }
 import ./resets { Reset }
+import ./sightings { Sighting }
 import ./times { Window }
 import ./timings { Timing, Truth, Wander }
 

@@ -1,5 +1,5 @@
 // Lists the places where a counter must have reset.
-import ./calibration { Sighting }
+import ./calibration
 import ./chains { Chain }
 import ./counters { Counter }
 import ./entries { Entry }
@@ -7,6 +7,7 @@ import ./input { Playback }
 import ./links
 import ./pairs
 import ./placing { Placement }
+import ./sightings { Sighting, known_sightings }
 import ./times { Times, Window }
 
 part proofs/resets
@@ -223,7 +224,7 @@ fn between_known(playback: Playback) -> List<Reset> {
     every reset in result { reset.is_forced_despite_drift(playback, all_entries) }
   }
 
-  pairs.misfits(playback, calibration.known_sightings(playback))
+  pairs.misfits(playback, known_sightings(playback))
     .flat_map(misfit => clashes_of(playback, misfit.earlier, misfit.later))
     .map(clash => clash.as_reset(playback))
 }
@@ -263,9 +264,9 @@ fn clashes(playback: Playback, sightings: [Sighting]) -> List<Clash> {
   }
 
   for index, counter in playback.counters {
-    var phases = sightings[0].phase_set(counter, index)
+    var phases = calibration.phase_set(sightings[0], counter, index)
     for at, later in sightings {
-      allowed = later.phase_set(counter, index)
+      allowed = calibration.phase_set(later, counter, index)
       phases = phases.intersection(allowed)
       if not phases.is_empty() { continue }
 

@@ -1,9 +1,10 @@
 // Looks at the settled jumps again, since each was settled before the later ones' phases were
 // known. The frames after any reboot read alike, so those phases can give it more spots.
-import ./calibration { Calibration, Sighting }
+import ./calibration { Calibration }
 import ./chains { JumpId }
 import ./findings { Findings, SettledJump }
 import ./input { Playback }
+import ./sightings { Sighting }
 import ./sites { Site }
 import ./spots { Spot }
 

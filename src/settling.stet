@@ -3,11 +3,12 @@
 //
 // A jump is settled once it has just one spot. The two frames beside it are used like known frames
 // from then on, which may settle further jumps.
-import ./calibration { Calibration, Sighting }
+import ./calibration { Calibration }
 import ./chains { Chain, JumpId }
 import ./findings { Findings, SettledJump }
 import ./input { Playback }
 import ./second_looks
+import ./sightings { Sighting, known_sightings }
 import ./sites
 import ./spots
 import ./stretches { Leeway }
@@ -30,7 +31,7 @@ pub fn settle(playback: Playback, all_chains: [Chain]) -> Settled {
     result.dials.is_by_known(playback) and result.is_complete
   }
 
-  known = calibration.known_sightings(playback)
+  known = known_sightings(playback)
   var jumps = List<JumpId>()
   for chain, each in all_chains {
     for jump in 0..each.jumps.size { jumps.push(JumpId { chain, jump }) }

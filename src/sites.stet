@@ -2,11 +2,12 @@
 //
 // The frames on one side of the jump are solved with the phases that we have. The counters that
 // didn't reset then carry the time across.
-import ./calibration { Calibration, Sighting }
+import ./calibration { Calibration }
 import ./chains { Chain, JumpId }
 import ./findings { Findings }
 import ./input { Frame, Playback }
 import ./links { Explanation }
+import ./sightings { Sighting }
 import ./spots { Footing, Spot }
 import ./times { Times, Window }
 

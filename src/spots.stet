@@ -1,7 +1,8 @@
 // The places at which a reset between neighbors may have happened.
-import ./calibration { Calibration, Sighting }
+import ./calibration { Calibration }
 import ./input { Playback }
 import ./repeats
+import ./sightings { Sighting }
 
 // Which of the two frames beside a reset fit the phases that we have.
 pub type Footing = earlier | later | both

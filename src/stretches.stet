@@ -1,12 +1,13 @@
 // Solves frames on a clock that drifts. No phase lasts on such a clock, so the search is cut into
 // stretches at the sightings, and a frame's time has to fit those at the ends of its stretch.
 import ./advances
-import ./calibration { Sighting }
+import ./calibration
 import ./counters { Arc, Counter, Ticks }
 import ./drift { Drift }
 import ./input { Frame, Playback }
 import ./links
 import ./pairs
+import ./sightings { Sighting, are_in_time_order, are_known, steps_between }
 import ./times { Times, Window }
 
 part proofs/stretches
@@ -226,7 +227,7 @@ fn Passage.new(playback: Playback, earlier: Sighting, later: Sighting, leeway: L
     return Passage { choices: [later.just_reset], is_open: leeway is :everywhere }
   }
 
-  steps = pairs.steps_between(earlier, later)
+  steps = steps_between(earlier, later)
   Passage {
     choices: pairs.blame(playback, earlier, later).map(reset => {
       reset + later.just_reset.filter(index => not reset.has(index))

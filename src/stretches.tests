@@ -1,6 +1,7 @@
 import random
 import ./missions
 import ./report { Report }
+import ./sightings { known_sightings }
 import ./toy { Zeroed, known, second }
 import ./wander
 
@@ -85,7 +86,7 @@ test "a frame has just the times that fit the nearest known frames on each side"
   for seed in 0..300 {
     var rng = random.new(seed)
     playback = small_world(edit rng).0
-    dials = calibration.Calibration(playback, calibration.known_sightings(playback))
+    dials = calibration.Calibration(playback, known_sightings(playback))
     frame = playback.frames[playback.frames.size - 1]
     found = dials.solve(frame, Times.of(Window { first: -5, last: end_of_search + 5 }))
     for time in -5..=end_of_search + 5 {
@@ -320,7 +321,7 @@ test "across a reset, a time fits one known frame by all counters, and the other
 
     // With much drift, the known frames alone can't tell the medium counter's reset from the
     // fine's.
-    [earlier, last] = calibration.known_sightings(playback) else panic("two are known")
+    [earlier, last] = known_sightings(playback) else panic("two are known")
     choices: List<List<Size>> = if seed % 2 == 0 {
       pairs.blame(playback, earlier, last)
     } else {

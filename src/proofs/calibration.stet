@@ -13,23 +13,24 @@ spec fn are_runs(runs: [Run], count: Int) -> Bool {
 }
 
 // True if the sighting has no exact time, or all of these phases are ones that it allows.
-spec fn Sighting.bounds(self, counter: Counter, index: Int, phases: Arc) -> Bool {
-  @time.first != @time.last
-    or (0 <= index < @frame.readings.size
+spec fn bounds(sighting: Sighting, counter: Counter, index: Int, phases: Arc) -> Bool {
+  sighting.time.first != sighting.time.last
+    or (0 <= index < sighting.frame.readings.size
       and (
-        phases.start - (counter.count(@time.first) - @frame.readings[index] - counter.jitter)
+        phases.start
+          - (counter.count(sighting.time.first) - sighting.frame.readings[index] - counter.jitter)
       ).floor_mod(counter.size) + phases.width <= 2 * counter.jitter)
 }
 
 spec fn Run.respects(self, counter: Counter, index: Int, sightings: [Sighting]) -> Bool {
   @last < sightings.size
-    and every at in @first..=@last { sightings[at].bounds(counter, index, @phases) }
+    and every at in @first..=@last { bounds(sightings[at], counter, index, @phases) }
 }
 
 proof fn still_bounds(sighting: Sighting, counter: Counter, index: Int, phases: Arc, fewer: Arc) {
-  require 4 * counter.jitter < counter.size, sighting.bounds(counter, index, phases)
+  require 4 * counter.jitter < counter.size, bounds(sighting, counter, index, phases)
   require 2 * phases.width >= counter.size or counter.is_inside(fewer, phases)
-  claim sighting.bounds(counter, index, fewer)
+  claim bounds(sighting, counter, index, fewer)
 
   if sighting.time.first == sighting.time.last {
     start = counter.count(sighting.time.first) - sighting.frame.readings[index] - counter.jitter

@@ -129,7 +129,7 @@ proof fn none_is_forced_with_drift(
 
   claim found.is_empty()
 
-  prove every earlier: calibration.Sighting, later: calibration.Sighting {
+  prove every earlier: Sighting, later: Sighting {
     if resets.is_evidence(earlier, playback, listed)
         and resets.is_evidence(later, playback, listed) {
       pairs.may_fit(playback, earlier, later)

@@ -188,8 +188,8 @@ proof fn slowest_reads_within(
 
 // True if these are the known frames in order, and they all fit each other.
 spec fn are_smooth(playback: Playback, sightings: [Sighting]) -> Bool {
-  calibration.are_known(playback, sightings)
-    and calibration.are_in_time_order(sightings)
+  are_known(playback, sightings)
+    and are_in_time_order(sightings)
     and calibration.known_frames_fit(playback)
 }
 
@@ -262,7 +262,7 @@ proof fn allowed_fits_nearest(
   frame: Frame,
   time: Int,
 ) {
-  require calibration.are_known(playback, sightings), calibration.are_in_time_order(sightings)
+  require are_known(playback, sightings), are_in_time_order(sightings)
   require stretch.is_at(place, sightings, playback.search),
     stretch.allows(playback.counters, playback.drift, frame, time)
   claim calibration.fits_nearest_known(playback, frame, time)
@@ -288,7 +288,7 @@ proof fn fitting_all_fits_mark(
   frame: Frame,
   time: Int,
 ) {
-  require calibration.are_known(playback, sightings),
+  require are_known(playback, sightings),
     calibration.fits_all_known(playback, frame, time),
     mark.is_among(sightings)
   claim mark.fits(playback.counters, playback.drift, [], frame, time)
@@ -297,7 +297,7 @@ proof fn fitting_all_fits_mark(
 }
 
 proof fn places_are_by_known(course: Course, playback: Playback, sightings: [Sighting]) {
-  require calibration.are_known(playback, sightings), calibration.are_in_time_order(sightings)
+  require are_known(playback, sightings), are_in_time_order(sightings)
   require course.counters == playback.counters,
     course.drift == playback.drift,
     course.search == playback.search,

@@ -1,10 +1,10 @@
 // Works out each counter's phase from frames whose times are known, and solves other frames by it.
 import ./counters { Arc, Counter, Ticks }
-import ./input { BadInput, Frame, Playback }
+import ./drifting/pairs
+import ./drifting/stretches { Course, Excused, Leeway }
+import ./input { Frame, Playback }
 import ./links
-import ./pairs
 import ./sightings { Sighting, are_in_time_order, are_known, disagreement, known_sightings }
-import ./stretches { Course, Excused, Leeway }
 import ./times { Times, Window }
 
 part proofs/calibration

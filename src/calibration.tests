@@ -1,3 +1,4 @@
+import ./input { BadInput }
 import ./toy { Zeroed, frame, known, second }
 
 fn solutions(until: Int, known_frames: List<Frame>, unknown: Frame) -> Times {

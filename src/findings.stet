@@ -1,8 +1,6 @@
 // What has been settled so far about the resets between neighbors.
-import ./calibration
 import ./chains { JumpId }
 import ./input { Playback }
-import ./pairs
 import ./sightings { Sighting, add_sighting, may_lead_to }
 import ./spots { Spot }
 

@@ -1,7 +1,7 @@
 // Writes a report as JSON, for another program to read. Times are exact decimal seconds.
 import json { Json }
+import ./drifting/gains { Gain }
 import ./entries { Entry, Status }
-import ./gains { Gain }
 import ./gaps { Gap, Missing }
 import ./input { Position, Seconds }
 import ./placing { Break, Concern }

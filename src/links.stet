@@ -1,7 +1,7 @@
 // Compares two neighbors' readings with each other. This needs no calibration, so it finds resets
 // and damaged stamps that no known frame is near.
-import ./advances
 import ./counters { Ticks }
+import ./drifting/advances
 import ./input { Frame, Playback }
 import ./times { Times, Window }
 

@@ -1,6 +1,7 @@
 // These tests run the real main on a simulated machine.
 import random
 import server/scenarios { CommandResult, run_command, start_command, write_file }
+import ./input { Playback, Seconds }
 import ./missions
 
 // The counters repeat together every 60 seconds, and always agree on whether a second is even.
@@ -1020,14 +1021,14 @@ test "a large count of skipped rows has commas in the text, but not in the JSON"
 }
 
 // Writes a simulated mission out as a setup, and as a header and rows of frames.
-fn files_of(playback: input.Playback, drift_ppm: Int) -> (Text, List<Text>) {
+fn files_of(playback: Playback, drift_ppm: Int) -> (Text, List<Text>) {
   known = playback.frames.filter_map(frame => frame.known_time.map(time => {
-    "\{\"frame\": \"{frame.id}\", \"time\": {input.Seconds.units(time).text()}}"
+    "\{\"frame\": \"{frame.id}\", \"time\": {Seconds.units(time).text()}}"
   }))
 
   setup_json = """
     \{
-      "search": \{"from": 0, "to": {input.Seconds.units(playback.search.last).text()}},
+      "search": \{"from": 0, "to": {Seconds.units(playback.search.last).text()}},
       "frame_step": \{"min": 9, "max": 11},
       "longest_recording": 100,
       "drift_ppm": {drift_ppm},

@@ -1,6 +1,6 @@
 import random
-import ./advances
 import ./counters { Ticks }
+import ./drifting/advances
 import ./times { Times }
 
 // A world of a few thousand microseconds, in which the rounding of the drift matters.

@@ -2,12 +2,12 @@
 import ./calibration { Calibration }
 import ./chains { Chain }
 import ./counters
+import ./drifting/gains { Gain }
+import ./drifting/pairs
 import ./entries { Entry }
-import ./gains { Gain }
 import ./gaps { Gap, Missing }
 import ./input { Frame, Playback }
 import ./links
-import ./pairs
 import ./placing { Break, Placement }
 import ./resets { Reset }
 import ./sightings { Sighting }

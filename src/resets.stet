@@ -2,10 +2,10 @@
 import ./calibration
 import ./chains { Chain }
 import ./counters { Counter }
+import ./drifting/pairs
 import ./entries { Entry }
 import ./input { Playback }
 import ./links
-import ./pairs
 import ./placing { Placement }
 import ./sightings { Sighting, known_sightings }
 import ./times { Times, Window }

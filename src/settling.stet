@@ -5,13 +5,13 @@
 // from then on, which may settle further jumps.
 import ./calibration { Calibration }
 import ./chains { Chain, JumpId }
+import ./drifting/stretches { Leeway }
 import ./findings { Findings, SettledJump }
 import ./input { Playback }
 import ./second_looks
 import ./sightings { Sighting, known_sightings }
 import ./sites
 import ./spots
-import ./stretches { Leeway }
 import ./surveys { Survey }
 
 // With a wrong rate or jitter in the setup, nearly every step looks like a reset. Settling takes

@@ -1,7 +1,7 @@
 // Lays a report out for a person to read.
 import unicode { Align }
+import ./drifting/gains { Gain }
 import ./entries { Entry, Status }
-import ./gains { Gain }
 import ./gaps { Gap, Missing }
 import ./input { Seconds }
 import ./report { Report }

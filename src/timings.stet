@@ -1,9 +1,9 @@
 // What may really have happened. This is only for claims, which hold for every such timing, and so
 // for the true one.
-import ./advances
 import ./calibration { Calibration }
 import ./counters { Counter }
 import ./drift { Drift }
+import ./drifting/advances
 import ./input { Frame, Playback }
 import ./links
 import ./times { Window }

@@ -1,12 +1,10 @@
 // Compares sightings two at a time. With a clock that drifts, that takes the place of looking for
 // one phase that suits them all.
+import ../input { Playback }
+import ../links
+import ../sightings { Sighting, disagreement, steps_between }
+import ../times { Times }
 import ./advances
-import ./calibration
-import ./counters { Counter }
-import ./input { BadInput, Playback }
-import ./links
-import ./sightings { Sighting, disagreement, steps_between }
-import ./times { Times, Window }
 
 // True if the two frames fit each other at some times in their windows.
 pub spec fn may_fit(playback: Playback, earlier: Sighting, later: Sighting) -> Bool {

@@ -1,9 +1,10 @@
 import random
-import ./missions
-import ./report { Report }
-import ./sightings { known_sightings }
-import ./toy { Zeroed, known, second }
-import ./wander
+import ../calibration { Calibration }
+import ../missions
+import ../report { Report }
+import ../sightings { known_sightings }
+import ../toy { Zeroed, known, second }
+import ../wander
 
 // The search of a small world, whose every microsecond a model can try.
 const end_of_search = 4000
@@ -86,7 +87,7 @@ test "a frame has just the times that fit the nearest known frames on each side"
   for seed in 0..300 {
     var rng = random.new(seed)
     playback = small_world(edit rng).0
-    dials = calibration.Calibration(playback, known_sightings(playback))
+    dials = Calibration(playback, known_sightings(playback))
     frame = playback.frames[playback.frames.size - 1]
     found = dials.solve(frame, Times.of(Window { first: -5, last: end_of_search + 5 }))
     for time in -5..=end_of_search + 5 {

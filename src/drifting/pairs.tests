@@ -1,8 +1,9 @@
 import random
-import ./counters { Ticks }
-import ./input { Frame }
-import ./sightings { known_sightings }
-import ./toy { Zeroed, known, second }
+import ../calibration
+import ../counters { Counter, Ticks }
+import ../input { BadInput, Frame }
+import ../sightings { known_sightings }
+import ../toy { Zeroed, known, second }
 
 fn check(take frames: List<Frame>) { calibration.check_known_frames(toy.drifting(9000, frames)) }
 

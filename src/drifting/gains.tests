@@ -1,5 +1,5 @@
-import ./input { Frame }
-import ./toy { Zeroed, known, second }
+import ../input { Frame }
+import ../toy { Zeroed, known, second }
 
 fn pairs(take frames: List<Frame>) -> List<Text> {
   between_known(toy.drifting(600, frames)).map(gain => "{gain.after} {gain.before}")

@@ -1,9 +1,8 @@
 // Measures a clock that drifts against the known frames.
-import ./calibration
-import ./input { Playback }
-import ./links
-import ./sightings { known_sightings }
-import ./times { Window }
+import ../input { Playback }
+import ../links
+import ../sightings { known_sightings }
+import ../times { Window }
 
 // What the clock gained between two known frames that are next to each other. A loss is negative.
 pub data Gain {

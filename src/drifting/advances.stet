@@ -1,7 +1,7 @@
 // Finds how far a clock that drifts may have advanced between two stamps. One clock drives all of
 // the counters, so one advance has to suit them all.
-import ./counters { Counter, Ticks }
-import ./times { Times, Window }
+import ../counters { Counter, Ticks }
+import ../times { Times, Window }
 
 // True if this many ticks take each counter that has this one's rate, and isn't ignored, from its
 // one reading to its other.

@@ -1,14 +1,14 @@
 // Solves frames on a clock that drifts. No phase lasts on such a clock, so the search is cut into
 // stretches at the sightings, and a frame's time has to fit those at the ends of its stretch.
+import ../calibration
+import ../counters { Arc, Counter, Ticks }
+import ../drift { Drift }
+import ../input { Frame, Playback }
+import ../links
+import ../sightings { Sighting, are_in_time_order, are_known, steps_between }
+import ../times { Times, Window }
 import ./advances
-import ./calibration
-import ./counters { Arc, Counter, Ticks }
-import ./drift { Drift }
-import ./input { Frame, Playback }
-import ./links
 import ./pairs
-import ./sightings { Sighting, are_in_time_order, are_known, steps_between }
-import ./times { Times, Window }
 
 part proofs/stretches
 

@@ -1,9 +1,9 @@
 // Works out each counter's phase from frames whose times are known, and solves other frames by it.
 import ./counters { Arc, Counter, Ticks }
 import ./drifting/pairs
+import ./drifting/stamps
 import ./drifting/stretches { Course, Excused, Leeway }
 import ./input { Frame, Playback }
-import ./links
 import ./sightings { Sighting, are_in_time_order, are_known, disagreement, known_sightings }
 import ./times { Times, Window }
 
@@ -70,49 +70,12 @@ pub spec fn follows_from_known(playback: Playback, index: Int, reading: Int, tim
     }
 }
 
-// True if every two known frames fit each other, on a clock that drifts.
-pub spec fn known_frames_fit(playback: Playback) -> Bool {
-  every from in playback.frames {
-    every to in playback.frames {
-      if from.known_time is some(start) and to.known_time is some(end) {
-        links.fits(playback, from, to, end - start)
-      }
-    }
-  }
-}
-
-pub spec fn fits_all_known(playback: Playback, frame: Frame, time: Int) -> Bool {
-  every known in playback.frames {
-    if known.known_time is some(given) { links.fits(playback, known, frame, time - given) }
-  }
-}
-
-// True if no known frame is on the way from `given` to `time`, or at the end of it.
-pub spec fn is_nearest(playback: Playback, given: Int, time: Int) -> Bool {
-  every other in playback.frames {
-    if other.known_time is some(between) {
-      not (given < between <= time or time <= between < given)
-    }
-  }
-}
-
-// True if the time fits the nearest known frame on each side, or one of them where several tie.
-pub spec fn fits_nearest_known(playback: Playback, frame: Frame, time: Int) -> Bool {
-  every nearest in playback.frames {
-    if nearest.known_time is some(given) and is_nearest(playback, given, time) {
-      any known in playback.frames {
-        known.known_time == given and links.fits(playback, known, frame, time - given)
-      }
-    }
-  }
-}
-
 // True if each counter that the known frames agree on has just the phases that they allow. With
 // drift, a time is allowed if it fits all of those frames, and only if it fits the nearest.
 pub spec fn Calibration.is_by_known(self, playback: Playback) -> Bool {
   match self {
     :exact(dials) => every index, dial in dials { dial.is_by_known(playback, index) }
-    :drifting(course) => not known_frames_fit(playback) or course.is_by_known(playback)
+    :drifting(course) => not stamps.known_frames_fit(playback) or course.is_by_known(playback)
   }
 }
 
@@ -218,10 +181,10 @@ pub fn check_known_frames(playback: Playback) {
     succeeds
   }
 
-  claim if not playback.drift.is_zero() and known_frames_fit(playback) { succeeds }
+  claim if not playback.drift.is_zero() and stamps.known_frames_fit(playback) { succeeds }
 
   known = known_sightings(playback)
-  prove if known_frames_fit(playback) {
+  prove if stamps.known_frames_fit(playback) {
     every earlier in known {
       every later in known { pairs.may_fit(playback, earlier, later) }
     }

@@ -1,7 +1,8 @@
 // Compares two neighbors' readings with each other. This needs no calibration, so it finds resets
 // and damaged stamps that no known frame is near.
 import ./counters { Ticks }
-import ./drifting/advances
+import ./drifting/stamps
+import ./exact/steps
 import ./input { Frame, Playback }
 import ./times { Times, Window }
 
@@ -25,44 +26,15 @@ pub spec fn is_step(playback: Playback, earlier: Frame, later: Frame, length: In
     and length <= playback.search.last - playback.search.first
 }
 
-// True if the counter at `index` may run steadily from one frame at `start` to the other at `end`.
-pub spec fn may_run(
-  playback: Playback,
-  index: Int,
-  earlier: Frame,
-  later: Frame,
-  start: Int,
-  end: Int,
-) -> Bool {
-  0 <= index < playback.counters.size
-    and index < earlier.readings.size
-    and index < later.readings.size
-    and playback.counters[index].may_run(earlier.readings[index], later.readings[index], start, end)
-}
-
-// True if, over a step of this length, a clock that drifts can advance by an amount that takes
-// every counter from the one frame's reading to the other's.
-pub spec fn fits(playback: Playback, from: Frame, to: Frame, length: Int) -> Bool {
-  any advance: Int { fits_by(playback, from, to, length, advance) }
-}
-
-pub spec fn fits_by(playback: Playback, from: Frame, to: Frame, length: Int, advance: Int) -> Bool {
-  playback.drift.allows(length, advance)
-    and advances.is_steady(playback.counters, [], from.readings, to.readings, advance)
-}
-
 // True if the two frames may be an allowed step apart, with no reset between them.
 pub spec fn may_be_steady(playback: Playback, earlier: Frame, later: Frame) -> Bool {
-  if not playback.drift.is_zero() {
-    return any start: Int, end: Int {
-      is_step(playback, earlier, later, end - start) and fits(playback, earlier, later, end - start)
-    }
-  }
-
   any start: Int, end: Int {
-    is_step(playback, earlier, later, end - start) and every index in 0..playback.counters.size {
-      may_run(playback, index, earlier, later, start, end)
-    }
+    is_step(playback, earlier, later, end - start)
+      and if playback.drift.is_zero() {
+        steps.all_may_run(playback, earlier, later, start, end)
+      } else {
+        stamps.fits(playback, earlier, later, end - start)
+      }
   }
 }
 
@@ -81,17 +53,6 @@ pub spec fn all_agree(playback: Playback) -> Bool {
   }
 }
 
-// True if none of the counters that it blames can run steadily over any of its steps.
-pub spec fn Explanation.is_fair(self, playback: Playback, earlier: Frame, later: Frame) -> Bool {
-  every index in @reset {
-    every start: Int, end: Int {
-      if end >= start and @steps.has(end - start) {
-        not may_run(playback, index, earlier, later, start, end)
-      }
-    }
-  }
-}
-
 // Returns the time that may pass between two frames of a recording, or none if it's too long to
 // fit in the search.
 pub fn step_between(playback: Playback, earlier: Frame, later: Frame) -> Window? {
@@ -106,47 +67,22 @@ pub fn step_between(playback: Playback, earlier: Frame, later: Frame) -> Window?
   Window.between(first, Int(min(positions * playback.frame_step.last, longest)))
 }
 
-// Returns how far a clock that drifts may have advanced between two frames, over one of these steps
-// and with no reset.
-pub fn steady_advances(playback: Playback, from: Frame, to: Frame, steps: Window) -> Times {
-  claim every length: Int, advance: Int {
-    if steps.has(length) and fits_by(playback, from, to, length, advance) { result.has(advance) }
-  }
-
-  candidates = Times.of(playback.drift.advances_over(steps))
-  advances.steady(playback.counters, [], from.readings, to.readings, candidates)
-}
-
 pub fn is_steady(playback: Playback, earlier: Frame, later: Frame) -> Bool {
   claim if may_be_steady(playback, earlier, later) { result }
 
   step = step_between(playback, earlier, later) else return false
-  if not playback.drift.is_zero() {
-    return not steady_advances(playback, earlier, later, step).is_empty()
+  if playback.drift.is_zero() {
+    not steps.steady(playback, earlier, later, step).is_empty()
+  } else {
+    not stamps.steady_advances(playback, earlier, later, step).is_empty()
   }
-
-  var steps = Times.of(step)
-  for index, counter in playback.counters {
-    invariant every start: Int, end: Int {
-      if is_step(playback, earlier, later, end - start)
-          and every each in 0..playback.counters.size {
-            may_run(playback, each, earlier, later, start, end)
-          } {
-        steps.has(end - start)
-      }
-    }
-
-    steps = counter.steady_steps(earlier.readings[index], later.readings[index], steps)
-  }
-
-  not steps.is_empty()
 }
 
 pub fn between(playback: Playback, earlier: Frame, later: Frame) -> Link {
   claim if may_be_steady(playback, earlier, later) { result is :steady }
   claim if result is :reset(explanations) {
     every each in explanations {
-      (each.is_fair(playback, earlier, later) or not playback.drift.is_zero())
+      (steps.is_fair(each, playback, earlier, later) or not playback.drift.is_zero())
         and not each.steps.is_empty()
     }
   }
@@ -155,9 +91,9 @@ pub fn between(playback: Playback, earlier: Frame, later: Frame) -> Link {
 
   step = step_between(playback, earlier, later) else return :unexplained
   explanations = if playback.drift.is_zero() {
-    explain(playback, earlier, later, step)
+    steps.explain(playback, earlier, later, step)
   } else {
-    explain_with_drift(playback, earlier, later, step)
+    stamps.explain(playback, earlier, later, step)
   }
 
   fewest = explanations.map(each => each.reset.size).min() else return :unexplained
@@ -167,70 +103,12 @@ pub fn between(playback: Playback, earlier: Frame, later: Frame) -> Link {
 // Returns the steps during which every counter may have been zeroed at one instant, before `later`.
 pub fn reboot_steps(playback: Playback, later: Frame, step: Window) -> Times {
   within_step = Window.between(0, step.last) else return Times.empty()
-  var since_reboot = Times.of(within_step)
-  if playback.drift.is_zero() {
-    for index, counter in playback.counters {
-      since_reboot = counter.steady_steps(0, later.readings[index], since_reboot)
-    }
+  zeroed = Frame { ..later, readings: later.readings.map(_ => Ticks(0)) }
+  since_reboot = if playback.drift.is_zero() {
+    steps.steady(playback, zeroed, later, within_step)
   } else {
-    zeroed = Frame { ..later, readings: later.readings.map(_ => Ticks(0)) }
-    since_reboot = playback.drift.steps_for(steady_advances(playback, zeroed, later, within_step))
+    playback.drift.steps_for(stamps.steady_advances(playback, zeroed, later, within_step))
   }
 
   since_reboot.after(within_step).intersection(Times.of(step))
-}
-
-// Splits the possible steps by which counters would have to reset over them. No step is in two
-// explanations, so there isn't one for every subset of the counters.
-fn explain(playback: Playback, earlier: Frame, later: Frame, step: Window) -> List<Explanation> {
-  claim every each in result {
-    each.is_fair(playback, earlier, later) and not each.steps.is_empty()
-  }
-
-  var explanations: List<Explanation> = [Explanation { reset: [], steps: Times.of(step) }]
-  for index, counter in playback.counters {
-    invariant every each in explanations {
-      each.is_fair(playback, earlier, later) and not each.steps.is_empty()
-    }
-
-    var refined = List<Explanation>()
-    for each in explanations {
-      invariant every done in refined { done.is_fair(playback, earlier, later) }
-
-      steady = counter.steady_steps(earlier.readings[index], later.readings[index], each.steps)
-      unsteady = counter.steps_with_reset(later.readings[index], each.steps.without(steady))
-      refined.push(Explanation { reset: each.reset, steps: steady })
-      refined.push(Explanation { reset: each.reset + [index], steps: unsteady })
-    }
-
-    refined.retain(each => not each.steps.is_empty())
-    explanations = refined
-  }
-
-  explanations
-}
-
-// The same for a clock that drifts, whose advances are split in place of the steps. So here one
-// step can be in several explanations.
-pub fn explain_with_drift(
-  playback: Playback,
-  earlier: Frame,
-  later: Frame,
-  step: Window,
-) -> List<Explanation> {
-  claim every each in result { not each.steps.is_empty() }
-
-  candidates = Times.of(playback.drift.advances_over(step))
-  var explanations = List<Explanation>()
-  for split in advances.splits(playback.counters, earlier.readings, later.readings, candidates) {
-    var amounts = copy split.amounts
-    for index in split.reset {
-      amounts = playback.counters[index].steps_with_reset(later.readings[index], amounts)
-    }
-
-    steps = playback.drift.steps_for(amounts).intersection(Times.of(step))
-    if not steps.is_empty() { explanations.push(Explanation { reset: split.reset, steps }) }
-  }
-
-  explanations
 }

@@ -67,5 +67,5 @@ test "no reset fits in a step that goes backward" {
   earlier = Frame { ..frame("a0", 0), readings: [50, 500_000] }
   later = Frame { ..frame("b0", 0), readings: [0, 0] }
   step = Window { first: -toy.second, last: toy.second }
-  expect explain_with_drift(playback, earlier, later, step).map(each => each.reset) == [[0, 1]]
+  expect stamps.explain(playback, earlier, later, step).map(each => each.reset) == [[0, 1]]
 }

@@ -4,7 +4,9 @@ import ./chains { Chain }
 import ./counters
 import ./drifting/gains { Gain }
 import ./drifting/pairs
+import ./drifting/stamps
 import ./entries { Entry }
+import ./exact/steps
 import ./gaps { Gap, Missing }
 import ./input { Frame, Playback }
 import ./links
@@ -70,7 +72,7 @@ pub spec fn Report.follows_known_frames(self, playback: Playback) -> Bool {
 pub spec fn Report.fits_nearest_known(self, playback: Playback) -> Bool {
   every entry in @entries {
     entry.frame.known_time is not none or every time: Int {
-      if entry.times.has(time) { calibration.fits_nearest_known(playback, entry.frame, time) }
+      if entry.times.has(time) { stamps.fits_nearest_known(playback, entry.frame, time) }
     }
   }
 }
@@ -106,7 +108,7 @@ pub fn unwrap(playback: Playback) -> Report {
     if playback.drift.is_zero() {
       result.follows_known_frames(playback)
     } else {
-      not calibration.known_frames_fit(playback) or result.fits_nearest_known(playback)
+      not stamps.known_frames_fit(playback) or result.fits_nearest_known(playback)
     }
   }
 
@@ -151,7 +153,7 @@ pub fn unwrap(playback: Playback) -> Report {
     if wander.explains(playback) {
       wander.timing.keeps_drift(playback)
         and links.all_agree(playback)
-        and calibration.known_frames_fit(playback)
+        and stamps.known_frames_fit(playback)
     }
   } by {
     timings.all_fit(wander, playback)

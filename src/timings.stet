@@ -4,6 +4,7 @@ import ./calibration { Calibration }
 import ./counters { Counter }
 import ./drift { Drift }
 import ./drifting/advances
+import ./drifting/stamps
 import ./input { Frame, Playback }
 import ./links
 import ./times { Window }

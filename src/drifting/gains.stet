@@ -1,8 +1,8 @@
 // Measures a clock that drifts against the known frames.
 import ../input { Playback }
-import ../links
 import ../sightings { known_sightings }
 import ../times { Window }
+import ./stamps
 
 // What the clock gained between two known frames that are next to each other. A loss is negative.
 pub data Gain {
@@ -18,7 +18,7 @@ spec fn Gain.is_sound(self, playback: Playback) -> Bool {
   any earlier in playback.frames {
     earlier.id == @after and earlier.known_time == @from and any later in playback.frames {
       later.id == @before and later.known_time == @to and every advance: Int {
-        if links.fits_by(playback, earlier, later, @to - @from, advance) {
+        if stamps.fits_by(playback, earlier, later, @to - @from, advance) {
           @amount.has(advance - (@to - @from))
         }
       }
@@ -36,7 +36,7 @@ pub fn between_known(playback: Playback) -> List<Gain> {
     (earlier, later) = (known[at - 1], known[at])
     (from, to) = (earlier.time.first, later.time.first)
     step = to - from
-    advance = links.steady_advances(playback, earlier.frame, later.frame, Window.at(step)).hull()
+    advance = stamps.steady_advances(playback, earlier.frame, later.frame, Window.at(step)).hull()
       else continue
     amount = Window { first: advance.first - step, last: advance.last - step }
     found.push(Gain { after: earlier.frame.id, before: later.frame.id, from, to, amount })

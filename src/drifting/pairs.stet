@@ -1,17 +1,17 @@
 // Compares sightings two at a time. With a clock that drifts, that takes the place of looking for
 // one phase that suits them all.
 import ../input { Playback }
-import ../links
 import ../sightings { Sighting, disagreement, steps_between }
 import ../times { Times }
 import ./advances
+import ./stamps
 
 // True if the two frames fit each other at some times in their windows.
 pub spec fn may_fit(playback: Playback, earlier: Sighting, later: Sighting) -> Bool {
   any start: Int, end: Int {
     earlier.time.has(start)
       and later.time.has(end)
-      and links.fits(playback, earlier.frame, later.frame, end - start)
+      and stamps.fits(playback, earlier.frame, later.frame, end - start)
   }
 }
 
@@ -31,7 +31,7 @@ pub fn fit(playback: Playback, earlier: Sighting, later: Sighting, ignored: [Siz
 // reset between them. If no reset explains them, it goes by which counters disagree.
 pub fn blame(playback: Playback, earlier: Sighting, later: Sighting) -> List<List<Size>> {
   steps = steps_between(earlier, later)
-  var choices = links.explain_with_drift(playback, earlier.frame, later.frame, steps)
+  var choices = stamps.explain(playback, earlier.frame, later.frame, steps)
     .map(explanation => explanation.reset)
   if choices.is_empty() {
     candidates = advances_between(playback, earlier, later)
@@ -104,7 +104,7 @@ pub fn check_known_frames(playback: Playback, known: [Sighting]) {
 
   for Misfit { earlier, later } in misfits(playback, known) {
     steps = steps_between(earlier, later)
-    if links.explain_with_drift(playback, earlier.frame, later.frame, steps).is_empty() {
+    if stamps.explain(playback, earlier.frame, later.frame, steps).is_empty() {
       blamed = blame(playback, earlier, later)[0]
       candidates = advances_between(playback, earlier, later)
       too_high = blamed.first_where(index => {

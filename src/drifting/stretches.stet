@@ -1,6 +1,5 @@
 // Solves frames on a clock that drifts. No phase lasts on such a clock, so the search is cut into
 // stretches at the sightings, and a frame's time has to fit those at the ends of its stretch.
-import ../calibration
 import ../counters { Arc, Counter, Ticks }
 import ../drift { Drift }
 import ../input { Frame, Playback }
@@ -9,6 +8,7 @@ import ../sightings { Sighting, are_in_time_order, are_known, steps_between }
 import ../times { Times, Window }
 import ./advances
 import ./pairs
+import ./stamps
 
 part proofs/stretches
 
@@ -130,9 +130,9 @@ spec fn Course.any_allows(self, stretches: [Stretch], frame: Frame, time: Int) -
 pub spec fn Course.is_by_known(self, playback: Playback) -> Bool {
   every frame: Frame, time: Int {
     if @allows(frame, time) {
-      calibration.fits_nearest_known(playback, frame, time)
+      stamps.fits_nearest_known(playback, frame, time)
     } else {
-      not (playback.search.has(time) and calibration.fits_all_known(playback, frame, time))
+      not (playback.search.has(time) and stamps.fits_all_known(playback, frame, time))
     }
   }
 }

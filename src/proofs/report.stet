@@ -49,7 +49,7 @@ proof fn all_agree(truth: Truth, playback: Playback) {
   prove every earlier in playback.frames {
     every later in playback.frames {
       every index in 0..playback.counters.size {
-        links.may_run(
+        steps.may_run(
           playback,
           index,
           earlier,
@@ -109,7 +109,7 @@ proof fn none_is_forced(truth: Truth, playback: Playback, listed: [Entry], found
 }
 
 proof fn timing_fits_course(timing: Timing, playback: Playback, dials: Calibration) {
-  require timing.keeps_drift(playback), calibration.known_frames_fit(playback)
+  require timing.keeps_drift(playback), stamps.known_frames_fit(playback)
   require dials.is_for(playback), dials.is_by_known(playback)
   claim every frame in playback.frames { timing.fits(playback, dials, frame) }
 }

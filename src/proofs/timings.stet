@@ -40,7 +40,7 @@ pub spec fn Timing.keeps_drift(self, playback: Playback) -> Bool {
     playback.search.has(@of(frame))
       and (frame.known_time is none or frame.known_time == @of(frame))
       and every other in playback.frames {
-        links.fits(playback, frame, other, @of(other) - @of(frame))
+        stamps.fits(playback, frame, other, @of(other) - @of(frame))
           and if other.recording == frame.recording { @spaces(playback, frame, other) }
       }
   }
@@ -52,7 +52,7 @@ pub proof fn all_fit(wander: Wander, playback: Playback) {
 
   prove every from in playback.frames {
     every to in playback.frames {
-      links.fits(playback, from, to, wander.timing.of(to) - wander.timing.of(from))
+      stamps.fits(playback, from, to, wander.timing.of(to) - wander.timing.of(from))
     }
   } by {
     stamps_fit(wander, playback, from, to)

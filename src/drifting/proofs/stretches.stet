@@ -190,7 +190,7 @@ proof fn slowest_reads_within(
 spec fn are_smooth(playback: Playback, sightings: [Sighting]) -> Bool {
   are_known(playback, sightings)
     and are_in_time_order(sightings)
-    and calibration.known_frames_fit(playback)
+    and stamps.known_frames_fit(playback)
 }
 
 spec fn Passage.is_plain(self) -> Bool {
@@ -265,10 +265,10 @@ proof fn allowed_fits_nearest(
   require are_known(playback, sightings), are_in_time_order(sightings)
   require stretch.is_at(place, sightings, playback.search),
     stretch.allows(playback.counters, playback.drift, frame, time)
-  claim calibration.fits_nearest_known(playback, frame, time)
+  claim stamps.fits_nearest_known(playback, frame, time)
 
   if place > 0 {
-    prove links.fits(
+    prove stamps.fits(
       playback,
       sightings[place - 1].frame,
       frame,
@@ -277,7 +277,7 @@ proof fn allowed_fits_nearest(
   }
 
   if place < sightings.size {
-    prove links.fits(playback, sightings[place].frame, frame, time - sightings[place].time.first)
+    prove stamps.fits(playback, sightings[place].frame, frame, time - sightings[place].time.first)
   }
 }
 
@@ -289,7 +289,7 @@ proof fn fitting_all_fits_mark(
   time: Int,
 ) {
   require are_known(playback, sightings),
-    calibration.fits_all_known(playback, frame, time),
+    stamps.fits_all_known(playback, frame, time),
     mark.is_among(sightings)
   claim mark.fits(playback.counters, playback.drift, [], frame, time)
 
@@ -317,7 +317,7 @@ proof fn places_are_by_known(course: Course, playback: Playback, sightings: [Sig
       every place in 0..=sightings.size {
         if stretch.is_at(place, sightings, playback.search)
             and stretch.allows(playback.counters, playback.drift, frame, time) {
-          calibration.fits_nearest_known(playback, frame, time)
+          stamps.fits_nearest_known(playback, frame, time)
         }
       }
     }
@@ -326,7 +326,7 @@ proof fn places_are_by_known(course: Course, playback: Playback, sightings: [Sig
   }
 
   prove every frame: Frame, time: Int {
-    if playback.search.has(time) and calibration.fits_all_known(playback, frame, time) {
+    if playback.search.has(time) and stamps.fits_all_known(playback, frame, time) {
       course.allows(frame, time)
     }
   } by {

@@ -1,4 +1,6 @@
+import ./counters { Counter }
 import ./input { BadInput }
+import ./sightings { known_sightings }
 import ./toy { Zeroed, frame, known, second }
 
 fn solutions(until: Int, known_frames: List<Frame>, unknown: Frame) -> Times {

@@ -2,6 +2,7 @@
 import ./calibration { Calibration }
 import ./chains { Chain, Narrowed }
 import ./clusters
+import ./exact/phases
 import ./input { Frame, Playback }
 import ./settling
 import ./sightings { known_sightings }
@@ -105,7 +106,7 @@ pub fn place(playback: Playback, all_chains: [Chain]) -> Placed {
   claim if playback.is_valid()
       and chains.cover(playback.frames, all_chains)
       and chains.have_no_jumps(all_chains)
-      and (calibration.known_frames_agree(playback, 0) or not playback.drift.is_zero())
+      and (phases.known_frames_agree(playback, 0) or not playback.drift.is_zero())
       and all_fit(playback, result.dials, all_chains) {
     result.breaks.is_empty() and every placement in result.placements { placement.concern is none }
   }
@@ -125,10 +126,10 @@ pub fn place(playback: Playback, all_chains: [Chain]) -> Placed {
 
   prove if playback.is_valid()
       and chains.have_no_jumps(all_chains)
-      and (calibration.known_frames_agree(playback, 0) or not playback.drift.is_zero()) {
+      and (phases.known_frames_agree(playback, 0) or not playback.drift.is_zero()) {
     is_always_safe(playback, placed.dials, safe_times)
   } by {
-    prove if placed.dials is :exact(dials) { dials[0].is_by_known(playback, 0) }
+    prove if placed.dials is :exact(panel) { panel.dials[0].is_by_known(playback, 0) }
   }
 
   placed.mark_strays(playback, all_chains)

@@ -6,6 +6,7 @@ import ./drifting/gains { Gain }
 import ./drifting/pairs
 import ./drifting/stamps
 import ./entries { Entry }
+import ./exact/phases
 import ./exact/steps
 import ./gaps { Gap, Missing }
 import ./input { Frame, Playback }
@@ -60,10 +61,8 @@ pub spec fn Report.loses_no_time(self, playback: Playback) -> Bool {
 pub spec fn Report.follows_known_frames(self, playback: Playback) -> Bool {
   every entry in @entries {
     every index, reading in entry.frame.readings {
-      not calibration.known_frames_agree(playback, index) or every time: Int {
-        if entry.times.has(time) {
-          calibration.follows_from_known(playback, index, reading, time)
-        }
+      not phases.known_frames_agree(playback, index) or every time: Int {
+        if entry.times.has(time) { phases.follows_from_known(playback, index, reading, time) }
       }
     }
   }
@@ -161,9 +160,8 @@ pub fn unwrap(playback: Playback) -> Report {
 
   prove every truth: Truth {
     if truth.explains(playback) {
-      links.all_agree(playback) and every index in 0..playback.counters.size {
-        calibration.known_frames_agree(playback, index)
-      }
+      links.all_agree(playback)
+        and every index in 0..playback.counters.size { phases.known_frames_agree(playback, index) }
     }
   } by {
     all_agree(truth, playback)

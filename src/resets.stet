@@ -1,9 +1,9 @@
 // Lists the places where a counter must have reset.
-import ./calibration
 import ./chains { Chain }
 import ./counters { Counter }
 import ./drifting/pairs
 import ./entries { Entry }
+import ./exact/phases
 import ./input { Playback }
 import ./links
 import ./placing { Placement }
@@ -264,14 +264,14 @@ fn clashes(playback: Playback, sightings: [Sighting]) -> List<Clash> {
   }
 
   for index, counter in playback.counters {
-    var phases = calibration.phase_set(sightings[0], counter, index)
+    var so_far = phases.phase_set(sightings[0], counter, index)
     for at, later in sightings {
-      allowed = calibration.phase_set(later, counter, index)
-      phases = phases.intersection(allowed)
-      if not phases.is_empty() { continue }
+      allowed = phases.phase_set(later, counter, index)
+      so_far = so_far.intersection(allowed)
+      if not so_far.is_empty() { continue }
 
-      phases = allowed
-      earlier = sightings[calibration.last_before_reset(counter, index, sightings[..=at])]
+      so_far = allowed
+      earlier = sightings[phases.last_before_reset(counter, index, sightings[..=at])]
       found.push(Clash([[index]], earlier, later))
     }
   }

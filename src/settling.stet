@@ -5,7 +5,6 @@
 // from then on, which may settle further jumps.
 import ./calibration { Calibration }
 import ./chains { Chain, JumpId }
-import ./drifting/stretches { Leeway }
 import ./findings { Findings, SettledJump }
 import ./input { Playback }
 import ./second_looks
@@ -68,8 +67,11 @@ fn settle_in_turn(
   claim result.dials.is_for(playback)
 
   loop {
-    leeway: Leeway = if open.is_empty() { :at_reboots } else { :where_sightings_disagree }
-    dials = Calibration(playback, found.sightings, leeway)
+    if open.is_empty() {
+      return Settled { dials: Calibration(playback, found.sightings), is_complete: true }
+    }
+
+    dials = Calibration.provisional(playback, found.sightings)
     open_sites = sites.of_jumps(playback, all_chains, open, found.sightings)
     surveyed = surveys.of_sites(playback, open_sites, dials, found)
     ready = ready_to_settle(surveyed, contested, found.sightings)

@@ -77,3 +77,6 @@ pub fn disagreement(earlier: Sighting, later: Sighting, counter: Counter) -> Bad
   pair = "known frames {earlier.frame.id} and {later.frame.id}"
   BadInput { message: "{pair} disagree about {counter.name}, and no reset explains it" }
 }
+
+// A part of the time during which a counter may have had one phase.
+pub type Extent = whole | before_first_seen | after_last_seen

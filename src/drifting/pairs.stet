@@ -1,7 +1,7 @@
 // Compares sightings two at a time. With a clock that drifts, that takes the place of looking for
 // one phase that suits them all.
 import ../input { Playback }
-import ../sightings { Sighting, disagreement, steps_between }
+import ../sightings { Sighting, disagreement, known_sightings, steps_between }
 import ../times { Times }
 import ./advances
 import ./stamps
@@ -95,11 +95,20 @@ fn outruns_drift(playback: Playback, index: Size, from: Sighting, to: Sighting) 
 }
 
 // Fails if known frames disagree in a way that neither drift nor a reset explains.
-pub fn check_known_frames(playback: Playback, known: [Sighting]) {
-  claim if every earlier in known {
-    every later in known { may_fit(playback, earlier, later) }
-  } {
-    succeeds
+pub fn check_misfits(playback: Playback) {
+  claim if stamps.known_frames_fit(playback) { succeeds }
+
+  known = known_sightings(playback)
+  prove if stamps.known_frames_fit(playback) {
+    every earlier in known {
+      every later in known { may_fit(playback, earlier, later) }
+    }
+  } by {
+    prove every earlier in known {
+      every later in known { may_fit(playback, earlier, later) }
+    } by {
+      prove earlier.time.has(earlier.time.first) and later.time.has(later.time.first)
+    }
   }
 
   for Misfit { earlier, later } in misfits(playback, known) {

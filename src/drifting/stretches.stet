@@ -4,7 +4,7 @@ import ../counters { Arc, Counter, Ticks }
 import ../drift { Drift }
 import ../input { Frame, Playback }
 import ../links
-import ../sightings { Sighting, are_in_time_order, are_known, steps_between }
+import ../sightings { Extent, Sighting, are_in_time_order, are_known, steps_between }
 import ../times { Times, Window }
 import ./advances
 import ./pairs
@@ -349,13 +349,42 @@ pub fn Course.allow(edit self, seen: Sighting, span: Window) {
 }
 
 // Counters that needn't fit the marks before a frame, and those that needn't fit the ones after it.
-pub data Excused { earlier: List<Size> = [], later: List<Size> = [] }
+data Excused { earlier: List<Size> = [], later: List<Size> = [] }
 
-pub fn Excused.is_empty(self) -> Bool { @earlier.is_empty() and @later.is_empty() }
+fn Excused.is_empty(self) -> Bool { @earlier.is_empty() and @later.is_empty() }
+
+// Keeps the times that fit by every counter that isn't in `ignored`.
+pub fn Course.solve_others(self, frame: Frame, ignored: [Size], candidates: Times) -> Times {
+  claim if ignored.is_empty() {
+    every time: Int {
+      result.has(time) == (candidates.has(time) and @allows(frame, time))
+    }
+  }
+
+  @solve(frame, Excused { earlier: ignored, later: ignored }, candidates)
+}
+
+// Keeps the times at which these counters may be in that part of a phase's time. A counter that's
+// past its last sighting is one that needn't fit a later one.
+pub fn Course.solve_counters(
+  self,
+  frame: Frame,
+  indexes: [Size],
+  extent: Extent,
+  candidates: Times,
+) -> Times {
+  excused = match extent {
+    :whole => Excused {}
+    :before_first_seen => Excused { earlier: indexes }
+    :after_last_seen => Excused { later: indexes }
+  }
+
+  @solve(frame, excused, candidates)
+}
 
 // Keeps the times that fit some stretch. A counter can only be excused on one side alone where it
 // may have reset on that side.
-pub fn Course.solve(self, frame: Frame, excused: Excused, candidates: Times) -> Times {
+fn Course.solve(self, frame: Frame, excused: Excused, candidates: Times) -> Times {
   claim if excused.is_empty() {
     every time: Int {
       result.has(time) == (candidates.has(time) and @allows(frame, time))

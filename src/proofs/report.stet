@@ -44,7 +44,7 @@ proof fn no_time_is_lost(
 proof fn all_agree(truth: Truth, playback: Playback) {
   require truth.explains(playback)
   claim links.all_agree(playback)
-  claim every index in 0..playback.counters.size { calibration.known_frames_agree(playback, index) }
+  claim every index in 0..playback.counters.size { phases.known_frames_agree(playback, index) }
 
   prove every earlier in playback.frames {
     every later in playback.frames {
@@ -70,8 +70,8 @@ proof fn truth_fits(truth: Truth, playback: Playback, dials: Calibration) {
     } by {
       phase = truth.phases[index]
       counters.wraps_are_ignored(dial.counter, phase, phase.floor_mod(dial.counter.size))
-      prove calibration.fits_known(playback, index, phase.floor_mod(dial.counter.size))
-      prove calibration.follows_from_known(
+      prove phases.fits_known(playback, index, phase.floor_mod(dial.counter.size))
+      prove phases.follows_from_known(
         playback,
         index,
         frame.readings[index],

@@ -20,7 +20,7 @@ spec fn Clash.is_among(self, playback: Playback, sightings: [Sighting]) -> Bool 
     any sighting in sightings {
       @time.first <= sighting.time.first
         and sighting.time.last <= @time.last
-        and not calibration.allows_phase(sighting, playback.counters[index], index, phase)
+        and not phases.allows_phase(sighting, playback.counters[index], index, phase)
     }
   }
 }

@@ -265,20 +265,25 @@ fn is_steady(playback: Playback, earlier: Size, later: Size) -> Bool {
 }
 
 // True if each of these frames has only times that reproduce its readings.
-pub spec fn are_sound(playback: Playback, dials: Calibration, members: [Narrowed]) -> Bool {
+pub spec fn are_sound(playback: Playback, calibration: Calibration, members: [Narrowed]) -> Bool {
   every member in members {
     member.index < playback.frames.size and every time: Int {
-      if member.times.has(time) { dials.allows(playback.frames[member.index], time) }
+      if member.times.has(time) { calibration.allows(playback.frames[member.index], time) }
     }
   }
 }
 
 // True if the chain's frames may really have been recorded at these times.
-pub spec fn is_timing(playback: Playback, dials: Calibration, chain: [Size], truth: [Int]) -> Bool {
+pub spec fn is_timing(
+  playback: Playback,
+  calibration: Calibration,
+  chain: [Size],
+  truth: [Int],
+) -> Bool {
   truth.size == chain.size
     and (every index in chain { index < playback.frames.size })
     and (every at in 0..chain.size {
-      playback.search.has(truth[at]) and dials.allows(playback.frames[chain[at]], truth[at])
+      playback.search.has(truth[at]) and calibration.allows(playback.frames[chain[at]], truth[at])
     })
     and every later in 0..chain.size {
       every earlier in 0..=later {
@@ -311,13 +316,13 @@ pub spec fn agree_with(playback: Playback, members: [Narrowed], timing: Timing) 
 // Keeps exactly the times that belong to some timing of a frame's whole part, in which every step
 // is within bounds. In a chain, one pass each way is enough for that. A frame with no solution is
 // passed over.
-pub fn narrow(playback: Playback, dials: Calibration, chain: [Size]) -> List<Narrowed> {
-  claim are_sound(playback, dials, result)
+pub fn narrow(playback: Playback, calibration: Calibration, chain: [Size]) -> List<Narrowed> {
+  claim are_sound(playback, calibration, result)
 
   // No timing that the counters and the steps allow is lost, so the true one isn't.
   claim result.size == chain.size
   claim every truth: List<Int> {
-    if is_timing(playback, dials, chain, truth) {
+    if is_timing(playback, calibration, chain, truth) {
       keep(result, chain, truth) and every member in result { member.is_trusted }
     }
   }
@@ -326,16 +331,16 @@ pub fn narrow(playback: Playback, dials: Calibration, chain: [Size]) -> List<Nar
   claim every timing: Timing {
     if are_in_order(playback.frames, chain)
         and (every index in chain { playback.frames[index].position is not none })
-        and timing.fits_all(playback, dials, chain) {
+        and timing.fits_all(playback, calibration, chain) {
       agree_with(playback, result, timing)
     }
   } by {
     truth = chain.map(index => timing.of(playback.frames[index]))
-    prove is_timing(playback, dials, chain, truth)
+    prove is_timing(playback, calibration, chain, truth)
     prove keep(result, chain, truth)
   }
 
-  var narrowed = narrow_forward(playback, dials, chain)
+  var narrowed = narrow_forward(playback, calibration, chain)
   narrow_backward(playback, edit narrowed)
   mark_trusted(playback, edit narrowed)
   narrowed
@@ -365,33 +370,35 @@ fn mark_trusted(playback: Playback, edit narrowed: [Narrowed]) {
   }
 }
 
-fn narrow_forward(playback: Playback, dials: Calibration, chain: [Size]) -> List<Narrowed> {
-  claim are_sound(playback, dials, result) and result.size == chain.size
+fn narrow_forward(playback: Playback, calibration: Calibration, chain: [Size]) -> List<Narrowed> {
+  claim are_sound(playback, calibration, result) and result.size == chain.size
   claim every at, member in result { member.index == chain[at] }
   claim every truth: List<Int> {
-    if is_timing(playback, dials, chain, truth) { keep(result, chain, truth) }
+    if is_timing(playback, calibration, chain, truth) { keep(result, chain, truth) }
   }
 
   next_known = next_known_frames(playback, chain)
   var narrowed = List<Narrowed>(), latest: Size? = none, part = 0
   for at, index in chain {
-    invariant are_sound(playback, dials, narrowed) and narrowed.size == at
+    invariant are_sound(playback, calibration, narrowed) and narrowed.size == at
     invariant every truth: List<Int> {
-      if is_timing(playback, dials, chain, truth) { part == 0 and keep(narrowed, chain, truth) }
+      if is_timing(playback, calibration, chain, truth) {
+        part == 0 and keep(narrowed, chain, truth)
+      }
     }
 
     frame = playback.frames[index]
     var found = Times.empty()
     if latest is some(before) {
       earlier = narrowed[before]
-      found = dials.solve(
+      found = calibration.solve(
         frame,
         reach_forward(playback, playback.frames[earlier.index], earlier.times, frame),
       )
     }
 
     if found.is_empty() {
-      found = solve_first(playback, dials, frame, next_known[at].map(ahead => chain[ahead]))
+      found = solve_first(playback, calibration, frame, next_known[at].map(ahead => chain[ahead]))
       if latest is not none and not found.is_empty() { part += 1 }
     }
 
@@ -422,14 +429,19 @@ fn next_known_frames(playback: Playback, chain: [Size]) -> List<Size?> {
 
 // Solves the first frame of a part. It looks within reach of the next known frame first, or else a
 // long search would carry every repeat of the counters along until that frame ruled them out.
-fn solve_first(playback: Playback, dials: Calibration, frame: Frame, next_known: Size?) -> Times {
+fn solve_first(
+  playback: Playback,
+  calibration: Calibration,
+  frame: Frame,
+  next_known: Size?,
+) -> Times {
   claim every time: Int {
-    if result.has(time) { dials.allows(frame, time) }
+    if result.has(time) { calibration.allows(frame, time) }
   }
 
   claim every time: Int {
     if playback.search.has(time)
-        and dials.allows(frame, time)
+        and calibration.allows(frame, time)
         and (next_known is not some(index)
           or index >= playback.frames.size
           or playback.frames[index].known_time is not some(end)
@@ -440,11 +452,11 @@ fn solve_first(playback: Playback, dials: Calibration, frame: Frame, next_known:
 
   if next_known is some(index) and playback.frames[index].known_time is some(time) {
     reach = reach_back(playback, frame, playback.frames[index], Times.of(Window.at(time)))
-    found = dials.solve(frame, reach)
+    found = calibration.solve(frame, reach)
     if not found.is_empty() { return found }
   }
 
-  dials.solve(frame, Times.of(playback.search))
+  calibration.solve(frame, Times.of(playback.search))
 }
 
 fn narrow_backward(playback: Playback, edit narrowed: [Narrowed]) {

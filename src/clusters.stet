@@ -18,20 +18,20 @@ spec fn earliest(playback: Playback, timing: Timing, recording: [Size]) -> Int {
 
 spec fn is_timing(
   playback: Playback,
-  dials: Calibration,
+  calibration: Calibration,
   recording: [Size],
   timing: Timing,
 ) -> Bool {
   recording.size > 0
-    and timing.fits_all(playback, dials, recording)
+    and timing.fits_all(playback, calibration, recording)
     and every index in recording { playback.frames[index].position is none }
 }
 
 // Keeps exactly the times that share a stretch with some time of every other frame. A frame that
 // has no such time keeps all of its own. Then it isn't trusted, and the others are only trusted if
 // one of them is known.
-pub fn narrow(playback: Playback, dials: Calibration, recording: [Size]) -> List<Narrowed> {
-  claim chains.are_sound(playback, dials, result)
+pub fn narrow(playback: Playback, calibration: Calibration, recording: [Size]) -> List<Narrowed> {
+  claim chains.are_sound(playback, calibration, result)
   claim every member in result { recording.has(member.index) }
   claim every index in recording {
     any member in result { member.index == index }
@@ -39,7 +39,9 @@ pub fn narrow(playback: Playback, dials: Calibration, recording: [Size]) -> List
 
   // No timing that the counters and the longest recording allow is lost, so the true one isn't.
   claim every timing: Timing {
-    if is_timing(playback, dials, recording, timing) { chains.agree_with(playback, result, timing) }
+    if is_timing(playback, calibration, recording, timing) {
+      chains.agree_with(playback, result, timing)
+    }
   }
 
   longest = playback.longest_recording else panic("frames with no position were checked for this")
@@ -51,7 +53,7 @@ pub fn narrow(playback: Playback, dials: Calibration, recording: [Size]) -> List
   var starts = search.after(offset.reversed())
   var fitting = List<Narrowed>(), outliers = List<Narrowed>()
   prove every timing: Timing {
-    if is_timing(playback, dials, recording, timing) {
+    if is_timing(playback, calibration, recording, timing) {
       search.has(earliest(playback, timing, recording)) and every index in members {
         offset.has(timing.of(playback.frames[index]) - earliest(playback, timing, recording))
       }
@@ -68,16 +70,20 @@ pub fn narrow(playback: Playback, dials: Calibration, recording: [Size]) -> List
     }
 
     invariant every timing: Timing {
-      if is_timing(playback, dials, recording, timing) {
+      if is_timing(playback, calibration, recording, timing) {
         outliers.is_empty()
           and starts.has(earliest(playback, timing, recording))
           and every member in fitting { member.times.has(timing.of(playback.frames[member.index])) }
       }
     }
 
-    found = dials.solve(playback.frames[index], starts.after(offset).intersection(search))
+    found = calibration.solve(playback.frames[index], starts.after(offset).intersection(search))
     if found.is_empty() {
-      outliers.push(Narrowed { index, times: dials.solve(playback.frames[index], search), part: 0 })
+      outliers.push(Narrowed {
+        index,
+        times: calibration.solve(playback.frames[index], search),
+        part: 0,
+      })
     } else {
       starts = starts.intersection(found.after(offset.reversed()))
       fitting.push(Narrowed { index, times: found, part: 0 })

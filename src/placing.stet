@@ -30,13 +30,13 @@ pub data Break { after: Text, before: Text }
 pub data Placed {
   placements: List<Placement>,  // one for each of the playback's frames
   breaks: List<Break> = [],
-  dials: Calibration,
+  calibration: Calibration,
 }
 
 pub spec fn Placed.is_sound(self, playback: Playback) -> Bool {
   @placements.size == playback.frames.size and every index, placement in @placements {
     every time: Int {
-      if placement.times.has(time) { @dials.allows(playback.frames[index], time) }
+      if placement.times.has(time) { @calibration.allows(playback.frames[index], time) }
     }
   }
 }
@@ -45,13 +45,13 @@ pub spec fn Placed.is_sound(self, playback: Playback) -> Bool {
 pub spec fn suits(
   timing: Timing,
   playback: Playback,
-  dials: Calibration,
+  calibration: Calibration,
   all_chains: [Chain],
   name: Str,
 ) -> Bool {
   every index, frame in playback.frames {
     if frame.recording == name and not chains.is_set_aside(all_chains, index) {
-      timing.fits(playback, dials, frame) and every other_index, other in playback.frames {
+      timing.fits(playback, calibration, frame) and every other_index, other in playback.frames {
         if other.recording == name and not chains.is_set_aside(all_chains, other_index) {
           timing.spaces(playback, frame, other)
         }
@@ -65,26 +65,30 @@ pub spec fn misses_none(
   times: Times,
   frame: Frame,
   playback: Playback,
-  dials: Calibration,
+  calibration: Calibration,
   all_chains: [Chain],
 ) -> Bool {
   opaque
   every timing: Timing {
-    if suits(timing, playback, dials, all_chains, frame.recording) { times.has(timing.of(frame)) }
+    if suits(timing, playback, calibration, all_chains, frame.recording) {
+      times.has(timing.of(frame))
+    }
   }
 }
 
 // True if nothing was set aside, and one timing suits every recording.
-pub spec fn all_fit(playback: Playback, dials: Calibration, all_chains: [Chain]) -> Bool {
+pub spec fn all_fit(playback: Playback, calibration: Calibration, all_chains: [Chain]) -> Bool {
   (every chain in all_chains { chain.strays.is_empty() }) and any timing: Timing {
-    every frame in playback.frames { suits(timing, playback, dials, all_chains, frame.recording) }
+    every frame in playback.frames {
+      suits(timing, playback, calibration, all_chains, frame.recording)
+    }
   }
 }
 
 pub fn place(playback: Playback, all_chains: [Chain]) -> Placed {
-  claim result.is_sound(playback) and result.dials.is_for(playback)
+  claim result.is_sound(playback) and result.calibration.is_for(playback)
   claim if playback.is_valid() and chains.have_no_jumps(all_chains) {
-    result.dials.is_by_known(playback)
+    result.calibration.is_by_known(playback)
   }
 
   // A frame loses no time, unless it's marked as a stray.
@@ -96,7 +100,7 @@ pub fn place(playback: Playback, all_chains: [Chain]) -> Placed {
             placement.times,
             playback.frames[index],
             playback,
-            result.dials,
+            result.calibration,
             all_chains,
           ))
     }
@@ -107,7 +111,7 @@ pub fn place(playback: Playback, all_chains: [Chain]) -> Placed {
       and chains.cover(playback.frames, all_chains)
       and chains.have_no_jumps(all_chains)
       and (phases.known_frames_agree(playback, 0) or not playback.drift.is_zero())
-      and all_fit(playback, result.dials, all_chains) {
+      and all_fit(playback, result.calibration, all_chains) {
     result.breaks.is_empty() and every placement in result.placements { placement.concern is none }
   }
 
@@ -121,15 +125,15 @@ pub fn place(playback: Playback, all_chains: [Chain]) -> Placed {
   unplaced = Placement { times: Times.empty(), concern: :no_solution }
   var placed = Placed {
     placements: List.filled(playback.frames.size, unplaced),
-    dials: settled.dials,
+    calibration: settled.calibration,
   }
 
   prove if playback.is_valid()
       and chains.have_no_jumps(all_chains)
       and (phases.known_frames_agree(playback, 0) or not playback.drift.is_zero()) {
-    is_always_safe(playback, placed.dials, safe_times)
+    is_always_safe(playback, placed.calibration, safe_times)
   } by {
-    prove if placed.dials is :exact(panel) { panel.dials[0].is_by_known(playback, 0) }
+    prove if placed.calibration is :exact(panel) { panel.dials[0].is_by_known(playback, 0) }
   }
 
   placed.mark_strays(playback, all_chains)
@@ -139,7 +143,8 @@ pub fn place(playback: Playback, all_chains: [Chain]) -> Placed {
 }
 
 fn Placed.add_chains(edit self, playback: Playback, all_chains: [Chain], safe_times: Times) {
-  claim @dials == old @dials and (@is_sound(playback) or not (old self).is_sound(playback))
+  claim @calibration == old @calibration
+    and (@is_sound(playback) or not (old self).is_sound(playback))
   claim if (old self).is_ready(playback, all_chains) {
     @is_ready(playback, all_chains) and @has_chains(playback, all_chains, all_chains)
   }
@@ -157,16 +162,19 @@ fn Placed.add_chains(edit self, playback: Playback, all_chains: [Chain], safe_ti
       @breaks == old @breaks and @trusts_chains(all_chains[..at])
     }
 
-    members = chains.narrow(playback, @dials, chain.members)
-    proof group_is_complete(members, playback, @dials, all_chains, chain.members)
-    proof group_is_beyond_doubt(members, playback, @dials, all_chains, chain.members, safe_times)
+    members = chains.narrow(playback, @calibration, chain.members)
+    proof group_is_complete(members, playback, @calibration, all_chains, chain.members)
+    proof group_is_beyond_doubt(
+      members, playback, @calibration, all_chains, chain.members, safe_times,
+    )
     prove every place, index in chain.members { members[place].index == index }
     @add_recording(playback, members, safe_times)
   }
 }
 
 fn Placed.add_clusters(edit self, playback: Playback, all_chains: [Chain], safe_times: Times) {
-  claim @dials == old @dials and (@is_sound(playback) or not (old self).is_sound(playback))
+  claim @calibration == old @calibration
+    and (@is_sound(playback) or not (old self).is_sound(playback))
   claim if (old self).is_ready(playback, all_chains) {
     @is_ready(playback, all_chains) and every index, frame in playback.frames {
       if frame.position is none or (old self).is_complete(playback, all_chains, index) {
@@ -183,7 +191,8 @@ fn Placed.add_clusters(edit self, playback: Playback, all_chains: [Chain], safe_
 
   recordings = chains.recordings(playback.frames)
   for at, recording in recordings {
-    invariant @dials == old @dials and (@is_sound(playback) or not (old self).is_sound(playback))
+    invariant @calibration == old @calibration
+      and (@is_sound(playback) or not (old self).is_sound(playback))
     invariant if (old self).is_ready(playback, all_chains) {
       @is_ready(playback, all_chains) and every index, frame in playback.frames {
         if (frame.position is none and any done in recordings[..at] { done.has(index) })
@@ -210,20 +219,24 @@ fn Placed.add_clusters(edit self, playback: Playback, all_chains: [Chain], safe_
     }
 
     if playback.frames[recording[0]].position is none {
-      members = clusters.narrow(playback, @dials, recording)
+      members = clusters.narrow(playback, @calibration, recording)
       prove if (old self).is_ready(playback, all_chains) {
         every index in recording { not chains.is_set_aside(all_chains, index) }
       }
 
-      proof group_is_complete(members, playback, @dials, all_chains, recording)
-      proof group_is_beyond_doubt(members, playback, @dials, all_chains, recording, safe_times)
+      proof group_is_complete(members, playback, @calibration, all_chains, recording)
+      proof group_is_beyond_doubt(
+        members, playback, @calibration, all_chains, recording, safe_times,
+      )
       @add_recording(playback, members, safe_times)
     }
   }
 }
 
 fn Placed.mark_strays(edit self, playback: Playback, all_chains: [Chain]) {
-  claim @dials == old @dials and @breaks == old @breaks and @placements.size == old @placements.size
+  claim @calibration == old @calibration
+    and @breaks == old @breaks
+    and @placements.size == old @placements.size
   claim if (old self).is_sound(playback) { @is_sound(playback) }
   claim if every placement in old @placements { not is_stray(placement.concern) } {
     @marks_strays(all_chains)
@@ -245,8 +258,8 @@ fn Placed.mark_strays(edit self, playback: Playback, all_chains: [Chain]) {
 
 // A frame that may be outside `safe_times` is doubted.
 fn Placed.add_recording(edit self, playback: Playback, members: [Narrowed], safe_times: Times) {
-  claim @dials == old @dials
-  claim if (old self).is_sound(playback) and chains.are_sound(playback, @dials, members) {
+  claim @calibration == old @calibration
+  claim if (old self).is_sound(playback) and chains.are_sound(playback, @calibration, members) {
     @is_sound(playback)
   }
 
@@ -260,7 +273,7 @@ fn Placed.add_recording(edit self, playback: Playback, members: [Narrowed], safe
 
   claim every all_chains: List<Chain> {
     if @placements.size == playback.frames.size
-        and are_complete(members, playback, @dials, all_chains) {
+        and are_complete(members, playback, @calibration, all_chains) {
       (every member in members { @is_complete(playback, all_chains, member.index) })
         and every index in 0..playback.frames.size {
           if (old self).is_complete(playback, all_chains, index) {

@@ -25,9 +25,9 @@ pub data Report {
   missing: List<Missing>,
   resets: List<Reset>,
   breaks: List<Break>,
-  repeated_rows: Size,  // how many rows of the input were skipped
-  clock: List<Gain>?,   // none if there's no drift
-  dials: Calibration,   // the phases that the frames were solved with
+  repeated_rows: Size,       // how many rows of the input were skipped
+  clock: List<Gain>?,        // none if there's no drift
+  calibration: Calibration,  // what the frames were solved with
 }
 
 pub spec fn is_in(entry: Entry, recording: Str) -> Bool {
@@ -39,7 +39,7 @@ pub spec fn is_in(entry: Entry, recording: Str) -> Bool {
 pub spec fn Report.permits(self, playback: Playback, timing: Timing, recording: Str) -> Bool {
   every entry in @entries {
     if is_in(entry, recording) {
-      timing.fits(playback, @dials, entry.frame) and every other in @entries {
+      timing.fits(playback, @calibration, entry.frame) and every other in @entries {
         if is_in(other, recording) { timing.spaces(playback, entry.frame, other.frame) }
       }
     }
@@ -94,9 +94,9 @@ pub fn unwrap(playback: Playback) -> Report {
 
   // Every time that a frame is given reproduces all of its counters.
   claim if succeeds {
-    result.dials.is_for(playback) and every entry in result.entries {
+    result.calibration.is_for(playback) and every entry in result.entries {
       every time: Int {
-        if entry.times.has(time) { result.dials.allows(entry.frame, time) }
+        if entry.times.has(time) { result.calibration.allows(entry.frame, time) }
       }
     }
   }
@@ -180,7 +180,7 @@ pub fn unwrap(playback: Playback) -> Report {
     repeated_rows: playback.repeated_rows,
     clock: if playback.drift.is_zero() { none } else { gains.between_known(playback) },
     entries: ordered,
-    dials: placed.dials,
+    calibration: placed.calibration,
   }
 
   prove if playback.is_valid() { report.loses_no_time(playback) } by {
@@ -190,9 +190,9 @@ pub fn unwrap(playback: Playback) -> Report {
   prove every truth: Truth {
     if playback.is_valid() and truth.explains(playback) { report.tells(truth.timing) }
   } by {
-    truth_fits(truth, playback, report.dials)
+    truth_fits(truth, playback, report.calibration)
     prove every frame in playback.frames {
-      placing.suits(truth.timing, playback, report.dials, all_chains, frame.recording)
+      placing.suits(truth.timing, playback, report.calibration, all_chains, frame.recording)
     }
 
     none_is_forced(truth, playback, report.entries, report.resets)
@@ -201,9 +201,9 @@ pub fn unwrap(playback: Playback) -> Report {
   prove every wander: Wander {
     if playback.is_valid() and wander.explains(playback) { report.tells(wander.timing) }
   } by {
-    timing_fits_course(wander.timing, playback, report.dials)
+    timing_fits_course(wander.timing, playback, report.calibration)
     prove every frame in playback.frames {
-      placing.suits(wander.timing, playback, report.dials, all_chains, frame.recording)
+      placing.suits(wander.timing, playback, report.calibration, all_chains, frame.recording)
     }
 
     none_is_forced_with_drift(wander.timing, playback, report.entries, report.resets)

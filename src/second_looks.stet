@@ -23,9 +23,9 @@ pub fn take_all(
   all_sites: [Site],
   known: [Sighting],
   found: Findings,
-  edit dials: Calibration,
+  edit calibration: Calibration,
 ) -> List<SecondLook> {
-  claim if (old dials).is_for(playback) { dials.is_for(playback) }
+  claim if (old calibration).is_for(playback) { calibration.is_for(playback) }
 
   by_known = Findings { sightings: known, jumps: found.jumps }
   var looks = List<SecondLook>()
@@ -34,8 +34,8 @@ pub fn take_all(
     if not needs_look(jump.support, is_shared) { continue }
 
     site = all_sites.first_where(each => each.id == jump.id) else panic("every jump has a site")
-    look = SecondLook { jump, is_shared, spots: site.spots(playback, dials, by_known) }
-    spots.keep_possible(playback, edit dials, found.sightings, look.earlier_reboots(playback))
+    look = SecondLook { jump, is_shared, spots: site.spots(playback, calibration, by_known) }
+    spots.keep_possible(playback, edit calibration, found.sightings, look.earlier_reboots(playback))
     looks.push(look)
   }
 

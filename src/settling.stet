@@ -18,16 +18,16 @@ import ./surveys { Survey }
 const max_jumps = 1000
 
 pub data Settled {
-  dials: Calibration,
-  is_complete: Bool,  // false if a counter may have had a phase that `dials` lacks
+  calibration: Calibration,
+  is_complete: Bool,  // false if a counter may have had a phase that `calibration` lacks
 }
 
 // A guess takes the only spot so far, but settling the other jumps may uncover more. So this starts
 // again without the guesses that fail, until those that are left hold up.
 pub fn settle(playback: Playback, all_chains: [Chain]) -> Settled {
-  claim result.dials.is_for(playback)
+  claim result.calibration.is_for(playback)
   claim if playback.is_valid() and chains.have_no_jumps(all_chains) {
-    result.dials.is_by_known(playback) and result.is_complete
+    result.calibration.is_by_known(playback) and result.is_complete
   }
 
   known = known_sightings(playback)
@@ -37,7 +37,7 @@ pub fn settle(playback: Playback, all_chains: [Chain]) -> Settled {
   }
 
   if jumps.is_empty() or jumps.size > max_jumps {
-    return Settled { dials: Calibration(playback, known), is_complete: jumps.is_empty() }
+    return Settled { calibration: Calibration(playback, known), is_complete: jumps.is_empty() }
   }
 
   all_sites = sites.of_jumps(playback, all_chains, jumps, known)
@@ -45,7 +45,7 @@ pub fn settle(playback: Playback, all_chains: [Chain]) -> Settled {
   loop {
     var found = Findings { sightings: known }
     var settled = settle_in_turn(playback, all_chains, jumps, contested, edit found)
-    looks = second_looks.take_all(playback, all_sites, known, found, edit settled.dials)
+    looks = second_looks.take_all(playback, all_sites, known, found, edit settled.calibration)
     failed = second_looks.failed_guesses(looks, known, found)
     if failed.is_empty() {
       if looks.any(look => look.denies_sharing()) { settled.is_complete = false }
@@ -64,19 +64,19 @@ fn settle_in_turn(
   contested: Set<JumpId>,
   edit found: Findings,
 ) -> Settled {
-  claim result.dials.is_for(playback)
+  claim result.calibration.is_for(playback)
 
   loop {
     if open.is_empty() {
-      return Settled { dials: Calibration(playback, found.sightings), is_complete: true }
+      return Settled { calibration: Calibration(playback, found.sightings), is_complete: true }
     }
 
-    dials = Calibration.provisional(playback, found.sightings)
+    calibration = Calibration.provisional(playback, found.sightings)
     open_sites = sites.of_jumps(playback, all_chains, open, found.sightings)
-    surveyed = surveys.of_sites(playback, open_sites, dials, found)
+    surveyed = surveys.of_sites(playback, open_sites, calibration, found)
     ready = ready_to_settle(surveyed, contested, found.sightings)
     if ready.is_empty() {
-      return leave_unsettled(playback, dials, found.sightings, surveyed, contested)
+      return leave_unsettled(playback, calibration, found.sightings, surveyed, contested)
     }
 
     open.retain(id => not ready.any(jump => jump.id == id))
@@ -108,21 +108,21 @@ fn ready_to_settle(
 // jump with no spot hides a phase, and so may one of several, whose true spot is behind another's.
 fn leave_unsettled(
   playback: Playback,
-  take dials: Calibration,
+  take calibration: Calibration,
   sightings: [Sighting],
   surveyed: [Survey],
   contested: Set<JumpId>,
 ) -> Settled {
-  claim if (old dials).is_for(playback) { result.dials.is_for(playback) }
+  claim if (old calibration).is_for(playback) { result.calibration.is_for(playback) }
 
   one_sided = surveyed.filter(each => each.spots.any(spot => spot.footing is not :both))
   for each in one_sided {
-    spots.keep_possible(playback, edit dials, sightings, each.spots)
+    spots.keep_possible(playback, edit calibration, sightings, each.spots)
   }
 
   are_all_seen = surveyed.all(each => {
     each.spots.size >= (if contested.has(each.id) { 2 } else { 1 }) and not each.may_be_hidden
   })
 
-  Settled { dials, is_complete: one_sided.size <= 1 and are_all_seen }
+  Settled { calibration, is_complete: one_sided.size <= 1 and are_all_seen }
 }

@@ -112,9 +112,14 @@ fn allowing_for_reboot(
 }
 
 // Returns the spots that these phases give the jump, apart from any that the findings rule out.
-pub fn Site.spots(self, playback: Playback, dials: Calibration, found: Findings) -> List<Spot> {
-  (earlier, later) = (@earlier.solve(playback, dials), @later.solve(playback, dials))
-  var possible = @explanations.flat_map(each => @spots_by(each, dials, earlier, later))
+pub fn Site.spots(
+  self,
+  playback: Playback,
+  calibration: Calibration,
+  found: Findings,
+) -> List<Spot> {
+  (earlier, later) = (@earlier.solve(playback, calibration), @later.solve(playback, calibration))
+  var possible = @explanations.flat_map(each => @spots_by(each, calibration, earlier, later))
 
   // The frames after any reboot read alike, so one side can fit where the other can't have been. At
   // a reset that another recording saw, the other side would have to fit too.
@@ -127,11 +132,11 @@ pub fn Site.spots(self, playback: Playback, dials: Calibration, found: Findings)
 }
 
 // Returns the times that these phases give the frame beside the jump, if its side can be trusted.
-fn Side.solve(self, playback: Playback, dials: Calibration) -> Times {
-  alone = dials.solve(@frame, @reachable)
+fn Side.solve(self, playback: Playback, calibration: Calibration) -> Times {
+  alone = calibration.solve(@frame, @reachable)
   if alone.is_empty() { return alone }
 
-  member = chains.narrow(playback, dials, @members)[@at]
+  member = chains.narrow(playback, calibration, @members)[@at]
   if member.is_trusted { alone.intersection(member.times) } else { Times.empty() }
 }
 
@@ -139,7 +144,7 @@ fn Side.solve(self, playback: Playback, dials: Calibration) -> Times {
 fn Site.spots_by(
   self,
   explanation: Explanation,
-  dials: Calibration,
+  calibration: Calibration,
   earlier: Times,
   later: Times,
 ) -> List<Spot> {
@@ -148,10 +153,10 @@ fn Site.spots_by(
   backward = forward.reversed()
 
   // A phase can only end after its last sighting, and only begin before its first.
-  ending = dials.solve_counters(@earlier.frame, reset, :after_last_seen, earlier)
-  beginning = dials.solve_counters(@later.frame, reset, :before_first_seen, later)
-  carried_forward = @later.carry(dials, reset, ending.after_any(forward))
-  carried_back = @earlier.carry(dials, reset, beginning.after_any(backward))
+  ending = calibration.solve_counters(@earlier.frame, reset, :after_last_seen, earlier)
+  beginning = calibration.solve_counters(@later.frame, reset, :before_first_seen, later)
+  carried_forward = @later.carry(calibration, reset, ending.after_any(forward))
+  carried_back = @earlier.carry(calibration, reset, beginning.after_any(backward))
 
   // Where both sides fit, one may do so by chance, with a phase that's only close to its own. So
   // each frame keeps the times that the other side alone would give it.
@@ -181,8 +186,8 @@ fn Site.spots_by(
 }
 
 // Keeps the times from across the jump that suit this side, by the counters that didn't reset.
-fn Side.carry(self, dials: Calibration, reset: [Size], times: Times) -> Times {
-  dials.solve_others(@frame, reset, times.intersection(@reachable))
+fn Side.carry(self, calibration: Calibration, reset: [Size], times: Times) -> Times {
+  calibration.solve_others(@frame, reset, times.intersection(@reachable))
 }
 
 // True if the side that the spot gives a new phase is possible, all the way out to its far end.

@@ -37,11 +37,11 @@ fn Spot.unfooted(self) -> Sighting {
 // Allows the new phase that each of these spots would give, as far as the next sighting.
 pub fn keep_possible(
   playback: Playback,
-  edit dials: Calibration,
+  edit calibration: Calibration,
   sightings: [Sighting],
   possible: [Spot],
 ) {
-  claim if (old dials).is_for(playback) { dials.is_for(playback) }
+  claim if (old calibration).is_for(playback) { calibration.is_for(playback) }
 
   groups = possible.group_by(spot => (spot.footing, spot.sightings_before(sightings)))
   for (footing, before), group in groups {
@@ -58,6 +58,6 @@ pub fn keep_possible(
       repeats.spans_since(playback, times, start)
     }
 
-    for at, sighting in seen { dials.allow(sighting.just_reset, sighting, spans[at]) }
+    for at, sighting in seen { calibration.allow(sighting.just_reset, sighting, spans[at]) }
   }
 }

@@ -17,8 +17,8 @@ pub data Timing { by_id: Map<Text, Int> }
 pub spec fn Timing.of(self, frame: Frame) -> Int { @by_id.get(frame.id) else 0 }
 
 // True if the frame's time is in the search, and reproduces its counters with these phases.
-pub spec fn Timing.fits(self, playback: Playback, dials: Calibration, frame: Frame) -> Bool {
-  playback.search.has(@of(frame)) and dials.allows(frame, @of(frame))
+pub spec fn Timing.fits(self, playback: Playback, calibration: Calibration, frame: Frame) -> Bool {
+  playback.search.has(@of(frame)) and calibration.allows(frame, @of(frame))
 }
 
 // True if the setup lets two frames of one recording be this far apart.
@@ -31,9 +31,14 @@ pub spec fn Timing.spaces(self, playback: Playback, a: Frame, b: Frame) -> Bool 
 }
 
 // True if the frames with these indexes fit, and may be one recording.
-pub spec fn Timing.fits_all(self, playback: Playback, dials: Calibration, group: [Size]) -> Bool {
+pub spec fn Timing.fits_all(
+  self,
+  playback: Playback,
+  calibration: Calibration,
+  group: [Size],
+) -> Bool {
   (every index in group {
-    index < playback.frames.size and @fits(playback, dials, playback.frames[index])
+    index < playback.frames.size and @fits(playback, calibration, playback.frames[index])
   })
     and every a in group {
       every b in group { @spaces(playback, playback.frames[a], playback.frames[b]) }

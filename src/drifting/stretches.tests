@@ -87,9 +87,9 @@ test "a frame has just the times that fit the nearest known frames on each side"
   for seed in 0..300 {
     var rng = random.new(seed)
     playback = small_world(edit rng).0
-    dials = Calibration(playback, known_sightings(playback))
+    calibration = Calibration(playback, known_sightings(playback))
     frame = playback.frames[playback.frames.size - 1]
-    found = dials.solve(frame, Times.of(Window { first: -5, last: end_of_search + 5 }))
+    found = calibration.solve(frame, Times.of(Window { first: -5, last: end_of_search + 5 }))
     for time in -5..=end_of_search + 5 {
       expect holds(found, time)
         == (0 <= time <= end_of_search and model_allows(playback, frame, time))

@@ -17,18 +17,30 @@ spec fn Placed.is_ready(self, playback: Playback, all_chains: [Chain]) -> Bool {
 spec fn Placed.is_complete(self, playback: Playback, all_chains: [Chain], index: Int) -> Bool {
   0 <= index < playback.frames.size
     and index < @placements.size
-    and misses_none(@placements[index].times, playback.frames[index], playback, @dials, all_chains)
+    and misses_none(
+      @placements[index].times,
+      playback.frames[index],
+      playback,
+      @calibration,
+      all_chains,
+    )
 }
 
 spec fn are_complete(
   members: [Narrowed],
   playback: Playback,
-  dials: Calibration,
+  calibration: Calibration,
   all_chains: [Chain],
 ) -> Bool {
   every member in members {
     member.index < playback.frames.size
-      and misses_none(member.times, playback.frames[member.index], playback, dials, all_chains)
+      and misses_none(
+        member.times,
+        playback.frames[member.index],
+        playback,
+        calibration,
+        all_chains,
+      )
   }
 }
 
@@ -42,13 +54,13 @@ spec fn Placed.has_chains(self, playback: Playback, all_chains: [Chain], done: [
 spec fn is_narrowing(
   members: [Narrowed],
   playback: Playback,
-  dials: Calibration,
+  calibration: Calibration,
   group: [Size],
 ) -> Bool {
   chains.are_in_order(playback.frames, group)
     and (every member in members { group.has(member.index) })
     and every timing: Timing {
-      if group.size > 0 and timing.fits_all(playback, dials, group) {
+      if group.size > 0 and timing.fits_all(playback, calibration, group) {
         chains.agree_with(playback, members, timing)
       }
     }
@@ -57,13 +69,13 @@ spec fn is_narrowing(
 proof fn group_is_complete(
   members: [Narrowed],
   playback: Playback,
-  dials: Calibration,
+  calibration: Calibration,
   all_chains: [Chain],
   group: [Size],
 ) {
-  claim if is_narrowing(members, playback, dials, group)
+  claim if is_narrowing(members, playback, calibration, group)
       and every index in group { not chains.is_set_aside(all_chains, index) } {
-    are_complete(members, playback, dials, all_chains)
+    are_complete(members, playback, calibration, all_chains)
   }
 }
 
@@ -77,18 +89,18 @@ spec fn Placed.trusts_chains(self, done: [Chain]) -> Bool {
   }
 }
 
-spec fn is_always_safe(playback: Playback, dials: Calibration, safe_times: Times) -> Bool {
+spec fn is_always_safe(playback: Playback, calibration: Calibration, safe_times: Times) -> Bool {
   every frame in playback.frames {
     every time: Int {
-      if dials.allows(frame, time) { safe_times.has(time) }
+      if calibration.allows(frame, time) { safe_times.has(time) }
     }
   }
 }
 
 spec fn Placed.is_smooth(self, playback: Playback, all_chains: [Chain], safe_times: Times) -> Bool {
   @is_ready(playback, all_chains)
-    and all_fit(playback, @dials, all_chains)
-    and is_always_safe(playback, @dials, safe_times)
+    and all_fit(playback, @calibration, all_chains)
+    and is_always_safe(playback, @calibration, safe_times)
 }
 
 spec fn are_beyond_doubt(members: [Narrowed], safe_times: Times) -> Bool {
@@ -102,15 +114,15 @@ spec fn are_beyond_doubt(members: [Narrowed], safe_times: Times) -> Bool {
 proof fn group_is_beyond_doubt(
   members: [Narrowed],
   playback: Playback,
-  dials: Calibration,
+  calibration: Calibration,
   all_chains: [Chain],
   group: [Size],
   safe_times: Times,
 ) {
-  claim if is_narrowing(members, playback, dials, group)
-      and chains.are_sound(playback, dials, members)
-      and all_fit(playback, dials, all_chains)
-      and is_always_safe(playback, dials, safe_times) {
+  claim if is_narrowing(members, playback, calibration, group)
+      and chains.are_sound(playback, calibration, members)
+      and all_fit(playback, calibration, all_chains)
+      and is_always_safe(playback, calibration, safe_times) {
     are_beyond_doubt(members, safe_times)
   }
 }

@@ -33,7 +33,7 @@ proof fn no_time_is_lost(
           placement.times,
           playback.frames[index],
           playback,
-          report.dials,
+          report.calibration,
           all_chains,
         ))
   }
@@ -62,10 +62,10 @@ proof fn all_agree(truth: Truth, playback: Playback) {
   }
 }
 
-proof fn truth_fits(truth: Truth, playback: Playback, dials: Calibration) {
-  require truth.explains(playback), dials.is_for(playback), dials.is_by_known(playback)
-  claim every frame in playback.frames { truth.timing.fits(playback, dials, frame) } by {
-    prove every index, dial in dials.dials() {
+proof fn truth_fits(truth: Truth, playback: Playback, calibration: Calibration) {
+  require truth.explains(playback), calibration.is_for(playback), calibration.is_by_known(playback)
+  claim every frame in playback.frames { truth.timing.fits(playback, calibration, frame) } by {
+    prove every index, dial in calibration.dials() {
       dial.reproduces(frame.readings[index], truth.timing.of(frame))
     } by {
       phase = truth.phases[index]
@@ -108,10 +108,10 @@ proof fn none_is_forced(truth: Truth, playback: Playback, listed: [Entry], found
   }
 }
 
-proof fn timing_fits_course(timing: Timing, playback: Playback, dials: Calibration) {
+proof fn timing_fits_course(timing: Timing, playback: Playback, calibration: Calibration) {
   require timing.keeps_drift(playback), stamps.known_frames_fit(playback)
-  require dials.is_for(playback), dials.is_by_known(playback)
-  claim every frame in playback.frames { timing.fits(playback, dials, frame) }
+  require calibration.is_for(playback), calibration.is_by_known(playback)
+  claim every frame in playback.frames { timing.fits(playback, calibration, frame) }
 }
 
 proof fn none_is_forced_with_drift(

@@ -7,7 +7,7 @@ import ./exact/phases
 import ./input { Playback }
 import ./links
 import ./placing { Placement }
-import ./sightings { Sighting, known_sightings }
+import ./sightings { Clash, Sighting, are_surely_ordered, known_sightings }
 import ./times { Times, Window }
 
 part proofs/resets
@@ -166,24 +166,12 @@ fn time_between(earlier: Placement, later: Placement) -> Window? {
   Window.between((try earlier.times.only()).first, (try later.times.only()).last)
 }
 
-// Two frames of the timeline, such that no one phase of a counter fits them and those between. With
-// drift, they're two that don't fit each other, and there may be several choices of counters to
-// blame.
-data Clash { choices: List<List<Size>>, after: Text, before: Text, time: Window }
-
-fn Clash.new(take choices: List<List<Size>>, earlier: Sighting, later: Sighting) -> Clash {
-  time = Window { first: earlier.time.first, last: later.time.last }
-  Clash { choices, after: earlier.frame.id, before: later.frame.id, time }
-}
-
-fn Clash.blames(self, index: Size) -> Bool { @choices.any(reset => reset.has(index)) }
-
-fn Clash.as_reset(self, playback: Playback) -> Reset {
+fn Reset.of_clash(playback: Playback, clash: Clash) -> Reset {
   Reset {
-    counters: @choices.map(reset => reset.map(index => playback.counters[index].name)),
-    after: @after,
-    before: @before,
-    time: @time,
+    counters: clash.choices.map(reset => reset.map(index => playback.counters[index].name)),
+    after: clash.after,
+    before: clash.before,
+    time: clash.time,
   }
 }
 
@@ -215,7 +203,7 @@ fn in_timeline(playback: Playback, all_entries: [Entry]) -> List<Reset> {
     .filter(clash => any index, times in clashing_times {
       clash.blames(index) and not Times.of(clash.time).touching(times).is_empty()
     })
-    .map(clash => clash.as_reset(playback))
+    .map(clash => Reset.of_clash(playback, clash))
 }
 
 // With drift, the frames between two known frames can each fit the next though those two don't fit.
@@ -225,64 +213,31 @@ fn between_known(playback: Playback) -> List<Reset> {
   }
 
   pairs.misfits(playback, known_sightings(playback))
-    .flat_map(misfit => clashes_of(playback, misfit.earlier, misfit.later))
-    .map(clash => clash.as_reset(playback))
+    .flat_map(misfit => pairs.clashes_of(playback, misfit.earlier, misfit.later))
+    .map(clash => Reset.of_clash(playback, clash))
 }
 
-// If the two sightings show which counters reset, each has its own clash, as it would with no
-// drift.
-fn clashes_of(playback: Playback, earlier: Sighting, later: Sighting) -> List<Clash> {
-  claim every clash in result {
-    clash.after == earlier.frame.id and clash.before == later.frame.id
-  }
-
-  choices = pairs.blame(playback, earlier, later)
-  [reset] = choices else return [Clash(choices, earlier, later)]
-  reset.map(index => Clash([[index]], earlier, later))
-}
-
-// Follows each counter along the sightings, and finds where no one phase fits them.
 fn clashes(playback: Playback, sightings: [Sighting]) -> List<Clash> {
-  claim if playback.drift.is_zero() and are_in_order(sightings) {
-    every clash in result { clash.is_among(playback, sightings) }
+  claim if playback.drift.is_zero() and are_surely_ordered(sightings) {
+    every clash in result { phases.rules_out_all(clash, playback, sightings) }
   }
 
   claim if not playback.drift.is_zero() {
-    every clash in result { clash.is_misfit(playback, sightings) }
+    every clash in result { pairs.is_misfit(clash, playback, sightings) }
   }
 
-  var found = List<Clash>()
-  if not playback.drift.is_zero() {
-    for at in 1..sightings.size {
-      (earlier, later) = (sightings[at - 1], sightings[at])
-      if not pairs.fit(playback, earlier, later) {
-        found.append(clashes_of(playback, earlier, later))
-      }
-    }
-
-    return found
+  if playback.drift.is_zero() {
+    phases.clashes(playback, sightings)
+  } else {
+    pairs.clashes(playback, sightings)
   }
-
-  for index, counter in playback.counters {
-    var so_far = phases.phase_set(sightings[0], counter, index)
-    for at, later in sightings {
-      allowed = phases.phase_set(later, counter, index)
-      so_far = so_far.intersection(allowed)
-      if not so_far.is_empty() { continue }
-
-      so_far = allowed
-      earlier = sightings[phases.last_before_reset(counter, index, sightings[..=at])]
-      found.push(Clash([[index]], earlier, later))
-    }
-  }
-
-  found
 }
 
 // Returns trusted frames whose order is certain. Two that overlap in time might be either way round
 // a reset, and would then show it three times. Every known frame is kept.
 fn surely_ordered(all_entries: [Entry]) -> List<Sighting> {
-  claim are_in_order(result) and every sighting in result { is_trusted(sighting, all_entries) }
+  claim are_surely_ordered(result)
+    and every sighting in result { is_trusted(sighting, all_entries) }
 
   var trusted = List<Sighting>()
   for entry in all_entries {
@@ -294,7 +249,8 @@ fn surely_ordered(all_entries: [Entry]) -> List<Sighting> {
   trusted.sort_by(sighting => (sighting.time.last, sighting.frame.known_time is none))
   var ordered = List<Sighting>()
   for sighting in take trusted {
-    invariant are_in_order(ordered) and every each in ordered { is_trusted(each, all_entries) }
+    invariant are_surely_ordered(ordered)
+      and every each in ordered { is_trusted(each, all_entries) }
 
     // Only a known frame may share an instant with the one before it.
     least_gap = if sighting.frame.known_time is none { 1 } else { 0 }

@@ -30,6 +30,13 @@ pub spec fn are_in_time_order(sightings: [Sighting]) -> Bool {
   }
 }
 
+// True if each sighting's window ends before the next one's begins, or just as it does.
+pub spec fn are_surely_ordered(sightings: [Sighting]) -> Bool {
+  every later in 0..sightings.size {
+    every earlier in 0..later { sightings[earlier].time.last <= sightings[later].time.first }
+  }
+}
+
 // Returns the known frames in order of time.
 pub fn known_sightings(playback: Playback) -> List<Sighting> {
   claim are_known(playback, result) and are_in_time_order(result)
@@ -80,3 +87,18 @@ pub fn disagreement(earlier: Sighting, later: Sighting, counter: Counter) -> Bad
 
 // A part of the time during which a counter may have had one phase.
 pub type Extent = whole | before_first_seen | after_last_seen
+
+// Two sightings between which some counter must have reset.
+pub data Clash {
+  choices: List<List<Size>>,  // of the counters to blame, by index
+  after: Text,
+  before: Text,
+  time: Window,
+}
+
+pub fn Clash.new(take choices: List<List<Size>>, earlier: Sighting, later: Sighting) -> Clash {
+  time = Window { first: earlier.time.first, last: later.time.last }
+  Clash { choices, after: earlier.frame.id, before: later.frame.id, time }
+}
+
+pub fn Clash.blames(self, index: Size) -> Bool { @choices.any(reset => reset.has(index)) }

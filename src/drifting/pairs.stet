@@ -1,7 +1,7 @@
 // Compares sightings two at a time. With a clock that drifts, that takes the place of looking for
 // one phase that suits them all.
 import ../input { Playback }
-import ../sightings { Sighting, disagreement, known_sightings, steps_between }
+import ../sightings { Clash, Sighting, disagreement, known_sightings, steps_between }
 import ../times { Times }
 import ./advances
 import ./stamps
@@ -124,4 +124,37 @@ pub fn check_misfits(playback: Playback) {
       fail disagreement(earlier, later, playback.counters[too_high else blamed[0]])
     }
   }
+}
+
+// True if the clash names two of the sightings, which don't fit each other.
+pub spec fn is_misfit(clash: Clash, playback: Playback, sightings: [Sighting]) -> Bool {
+  any earlier in sightings {
+    earlier.frame.id == clash.after and any later in sightings {
+      later.frame.id == clash.before and not may_fit(playback, earlier, later)
+    }
+  }
+}
+
+// Finds the sightings that don't fit the one before them.
+pub fn clashes(playback: Playback, sightings: [Sighting]) -> List<Clash> {
+  claim every clash in result { is_misfit(clash, playback, sightings) }
+
+  var found = List<Clash>()
+  for at in 1..sightings.size {
+    (earlier, later) = (sightings[at - 1], sightings[at])
+    if not fit(playback, earlier, later) { found.append(clashes_of(playback, earlier, later)) }
+  }
+
+  found
+}
+
+// If the two sightings show which counters reset, each has its own clash.
+pub fn clashes_of(playback: Playback, earlier: Sighting, later: Sighting) -> List<Clash> {
+  claim every clash in result {
+    clash.after == earlier.frame.id and clash.before == later.frame.id
+  }
+
+  choices = blame(playback, earlier, later)
+  [reset] = choices else return [Clash(choices, earlier, later)]
+  reset.map(index => Clash([[index]], earlier, later))
 }

@@ -1,7 +1,9 @@
 // Works out each counter's phase from sightings, if tick rates are exact.
 import ../counters { Arc, Counter }
 import ../input { Playback }
-import ../sightings { Sighting, are_known, disagreement, known_sightings }
+import ../sightings {
+  Clash, Sighting, are_known, are_surely_ordered, disagreement, known_sightings,
+}
 import ../times { Times }
 
 part proofs/phases
@@ -167,4 +169,38 @@ pub fn check_streaks(playback: Playback) {
       }
     }
   }
+}
+
+// True if the clash blames one counter, and the sightings within it leave that one no phase.
+pub spec fn rules_out_all(clash: Clash, playback: Playback, sightings: [Sighting]) -> Bool {
+  clash.choices is [[index]] and index < playback.counters.size and every phase: Int {
+    any sighting in sightings {
+      clash.time.first <= sighting.time.first
+        and sighting.time.last <= clash.time.last
+        and not allows_phase(sighting, playback.counters[index], index, phase)
+    }
+  }
+}
+
+// Follows each counter along the sightings, and finds where no one phase fits them.
+pub fn clashes(playback: Playback, sightings: [Sighting]) -> List<Clash> {
+  claim if are_surely_ordered(sightings) {
+    every clash in result { rules_out_all(clash, playback, sightings) }
+  }
+
+  var found = List<Clash>()
+  for index, counter in playback.counters {
+    var phases = phase_set(sightings[0], counter, index)
+    for at, later in sightings {
+      allowed = phase_set(later, counter, index)
+      phases = phases.intersection(allowed)
+      if not phases.is_empty() { continue }
+
+      phases = allowed
+      earlier = sightings[last_before_reset(counter, index, sightings[..=at])]
+      found.push(Clash([[index]], earlier, later))
+    }
+  }
+
+  found
 }

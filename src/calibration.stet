@@ -7,7 +7,7 @@ import ./drifting/stretches { Course }
 import ./exact/dials { Dial, Panel }
 import ./exact/phases
 import ./input { Frame, Playback }
-import ./sightings { Extent, Sighting, are_in_time_order, are_known }
+import ./sightings { Extent, Lifetime, Sighting, are_in_time_order, are_known }
 import ./times { Times, Window }
 
 // With exact rates each counter is followed by itself. A clock that drifts is followed as a whole.
@@ -95,15 +95,15 @@ pub fn Calibration.loose(playback: Playback, sightings: [Sighting]) -> Calibrati
   }
 }
 
-// Allows each of these counters one more setting during `span`, without ruling out any other.
-pub fn Calibration.allow(edit self, indexes: [Size], seen: Sighting, span: Window) {
-  claim every playback: Playback {
-    if (old self).is_for(playback) { @is_for(playback) }
+// Adds the new phases that each of these sightings would show, without ruling out any other.
+pub fn Calibration.suppose(edit self, playback: Playback, seen: [Sighting], lifetime: Lifetime) {
+  claim every other: Playback {
+    if (old self).is_for(other) { @is_for(other) }
   }
 
   match edit self {
-    :exact(panel) => panel.allow(indexes, seen, span)
-    :drifting(course) => course.allow(seen, span)
+    :exact(panel) => panel.suppose(seen, lifetime)
+    :drifting(course) => course.suppose(playback, seen, lifetime)
   }
 }
 

@@ -102,3 +102,8 @@ pub fn Clash.new(take choices: List<List<Size>>, earlier: Sighting, later: Sight
 }
 
 pub fn Clash.blames(self, index: Size) -> Bool { @choices.any(reset => reset.has(index)) }
+
+// How long a phase that's only supposed may have lasted, from the sighting that would show it.
+pub type Lifetime =
+  | until(Int)  // it began at the sighting's reset, and lasted until this time at most
+  | since(Int)  // it ended at that reset, and began no earlier than this

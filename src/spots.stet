@@ -1,8 +1,7 @@
 // The places at which a reset between neighbors may have happened.
 import ./calibration { Calibration }
 import ./input { Playback }
-import ./repeats
-import ./sightings { Sighting }
+import ./sightings { Lifetime, Sighting }
 
 // Which of the two frames beside a reset fit the phases that we have.
 pub type Footing = earlier | later | both
@@ -34,7 +33,7 @@ fn Spot.unfooted(self) -> Sighting {
   if @footing is :earlier { @later } else { Sighting { ..@earlier, just_reset: @later.just_reset } }
 }
 
-// Allows the new phase that each of these spots would give, as far as the next sighting.
+// Supposes the new phase that each of these spots would give, as far as the next sighting.
 pub fn keep_possible(
   playback: Playback,
   edit calibration: Calibration,
@@ -49,15 +48,12 @@ pub fn keep_possible(
     var seen = group.map(spot => spot.unfooted())
     seen.dedup()
 
-    times = seen.map(sighting => sighting.time)
-    spans = if footing is :earlier {
-      end = sightings.get(before)?.time.last else playback.search.last
-      repeats.spans_until(playback, times, end)
+    lifetime: Lifetime = if footing is :earlier {
+      :until(sightings.get(before)?.time.last else playback.search.last)
     } else {
-      start = sightings.get(before - 1)?.time.first else playback.search.first
-      repeats.spans_since(playback, times, start)
+      :since(sightings.get(before - 1)?.time.first else playback.search.first)
     }
 
-    for at, sighting in seen { calibration.allow(sighting.just_reset, sighting, spans[at]) }
+    calibration.suppose(playback, seen, lifetime)
   }
 }

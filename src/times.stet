@@ -16,6 +16,13 @@ pub fn Window.overlap(self, other: Window) -> Window? {
   Window.between(max(@first, other.first), min(@last, other.last))
 }
 
+// Lengthens the window to reach `end`, unless it does already.
+pub fn Window.until(self, end: Int) -> Window { Window { first: @first, last: max(@last, end) } }
+
+pub fn Window.since(self, start: Int) -> Window {
+  Window { first: min(@first, start), last: @last }
+}
+
 pub fn Window.middle(self) -> Int {
   claim @has(result)
 

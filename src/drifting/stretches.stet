@@ -4,10 +4,11 @@ import ../counters { Arc, Counter, Ticks }
 import ../drift { Drift }
 import ../input { Frame, Playback }
 import ../links
-import ../sightings { Extent, Sighting, are_in_time_order, are_known, steps_between }
+import ../sightings { Extent, Lifetime, Sighting, are_in_time_order, are_known, steps_between }
 import ../times { Times, Window }
 import ./advances
 import ./pairs
+import ./spans
 import ./stamps
 
 part proofs/stretches
@@ -334,18 +335,28 @@ fn Mark.advances_to(self, times: Window, drift: Drift) -> Window {
   drift.advances_over(Window { first: times.first - @time.last, last: times.last - @time.first })
 }
 
-// Allows the times in `span` that fit this sighting, without ruling out any other.
-pub fn Course.allow(edit self, seen: Sighting, span: Window) {
+// Adds the times that fit any one of these sightings, without ruling out any other.
+pub fn Course.suppose(edit self, playback: Playback, seen: [Sighting], lifetime: Lifetime) {
   claim @counters == old @counters and @drift == old @drift and @search == old @search
 
-  marks: List<Mark> = [Mark { readings: seen.frame.readings, time: seen.time }]
-
-  // A phase that's supposed before a reset is seen at the end of its span.
-  if span.first < seen.time.first {
-    @supposed.push(Stretch { span, later: marks })
-  } else {
-    @supposed.push(Stretch { span, earlier: marks })
+  marks = seen.map(sighting => Mark { readings: sighting.frame.readings, time: sighting.time })
+  windows = seen.map(sighting => sighting.time)
+  match lifetime {
+    :until(end) => for at, span in spans.until(playback, windows, end) {
+      @supposed.push(Stretch.after(marks[at], span))
+    }
+    :since(start) => for at, span in spans.since(playback, windows, start) {
+      @supposed.push(Stretch.before(marks[at], span))
+    }
   }
+}
+
+fn Stretch.after(take mark: Mark, span: Window) -> Stretch { Stretch { span, earlier: [mark] } }
+
+// There may be no time left before the mark, as at the start of the search. The stretch then counts
+// as after it, so that a second look can still find a reset that ends this phase there.
+fn Stretch.before(take mark: Mark, span: Window) -> Stretch {
+  if span == mark.time { Stretch.after(mark, span) } else { Stretch { span, later: [mark] } }
 }
 
 // Counters that needn't fit the marks before a frame, and those that needn't fit the ones after it.

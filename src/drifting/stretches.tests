@@ -339,3 +339,24 @@ test "across a reset, a time fits one known frame by all counters, and the other
     }
   }
 }
+
+// Recording c shares a's reboot, but also fits an earlier one at the very start of the search. The
+// phase before that one gives b's reset a second spot, so b isn't settled by a guess.
+test "a phase that's supposed at the very start of the search can end there" {
+  frames: List<Frame> = [
+    Frame { ..toy.frame("a0", 0), readings: [116], known_time: 231_296_169 },
+    Frame { ..toy.frame("a3", 0), readings: [17], known_time: 257_616_733 },
+    Frame { ..toy.frame("b0", 0), readings: [98] },
+    Frame { ..toy.frame("b1", 0), readings: [6] },
+    Frame { ..toy.frame("c0", 0), readings: [120] },
+    Frame { ..toy.frame("c1", 0), readings: [3] },
+  ]
+  playback = Playback {
+    ..toy.drifting(300, frames),
+    frame_step: Window { first: 5 * second, last: 15 * second },
+    counters: [Counter { name: "c", size: 256, jitter: 1, microsecond: 1, tick: second }],
+  }
+
+  expect seconds_of(playback, "b1") == [5, 13, 121]
+  expect seconds_of(playback, "c0") == [11, 108, 235]
+}

@@ -2,7 +2,7 @@
 // may have had, and when.
 import ../counters { Arc, Counter, Ticks }
 import ../input { Frame, Playback }
-import ../sightings { Extent, Sighting, are_known }
+import ../sightings { Extent, Lifetime, Sighting, are_known }
 import ../times { Times, Window }
 import ./phases { Streak, phases_of }
 
@@ -104,16 +104,23 @@ fn setting_of(streak: Streak, sightings: [Sighting], search: Window) -> Setting 
   }
 }
 
-// Gives each of these counters one more setting during `span`, without ruling out any other.
-pub fn Panel.allow(edit self, indexes: [Size], seen: Sighting, span: Window) {
+// Gives the counters that reset at each sighting one more setting, without ruling out any other.
+pub fn Panel.suppose(edit self, seen: [Sighting], lifetime: Lifetime) {
   claim every playback: Playback {
     if (old self).is_for(playback) { @is_for(playback) }
   }
 
-  for index in indexes { @dials[index].allow(index, seen, span) }
+  for sighting in seen {
+    span = match lifetime {
+      :until(end) => sighting.time.until(end)
+      :since(start) => sighting.time.since(start)
+    }
+
+    for index in sighting.just_reset { @dials[index].suppose(index, sighting, span) }
+  }
 }
 
-fn Dial.allow(edit self, index: Size, seen: Sighting, span: Window) {
+fn Dial.suppose(edit self, index: Size, seen: Sighting, span: Window) {
   var arc = phases_of(seen, @counter, index)
   arc.start = arc.start.floor_mod(@counter.size)
 

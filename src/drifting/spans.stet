@@ -1,18 +1,18 @@
-// A stamp can fit at every repeat of the counters. If the clock drifts, solving frames by each of
-// those times would take the square of their number. But the clock can get from one to the next by
-// whole repeats, so most of them soon allow nothing that the others don't.
-import ./counters { Counter }
-import ./drift { Drift, trillion }
-import ./input { Playback }
-import ./times { Window }
+// Cuts short the spans over which a supposed stamp has to be tried.
+//
+// A stamp can fit once in every period of the counters, and solving frames by each of those times
+// would take the square of their number. But a clock that drifts can get from one to the next by
+// whole periods, so most of them soon allow nothing that the others don't.
+import ../counters { Counter }
+import ../drift { Drift, trillion }
+import ../input { Playback }
+import ../times { Window }
 
 // One stamp may have been made in any of these windows. Returns a span for each, from its own
 // start. A time up to `end` fits the stamp in some window just if it does so within that window's
 // span.
-pub fn spans_until(playback: Playback, windows: [Window], end: Int) -> List<Window> {
-  var spans = windows.map(window => Window { first: window.first, last: max(end, window.last) })
-  if playback.drift.is_zero() { return spans }
-
+pub fn until(playback: Playback, windows: [Window], end: Int) -> List<Window> {
+  var spans = windows.map(window => window.until(end))
   period = common_period(playback.counters) else return spans
   if period > playback.search.last - playback.search.first { return spans }
 
@@ -35,9 +35,8 @@ pub fn spans_until(playback: Playback, windows: [Window], end: Int) -> List<Wind
 }
 
 // The same, going back in time to `start`.
-pub fn spans_since(playback: Playback, windows: [Window], start: Int) -> List<Window> {
-  spans_until(playback, windows.map(window => window.reversed()), -start)
-    .map(span => span.reversed())
+pub fn since(playback: Playback, windows: [Window], start: Int) -> List<Window> {
+  until(playback, windows.map(window => window.reversed()), -start).map(span => span.reversed())
 }
 
 // Returns an advance after which every counter reads as it did, or none if that's too long to hold.

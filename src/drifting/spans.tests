@@ -1,7 +1,7 @@
 import random
-import ./counters { Ticks }
-import ./drifting/advances
-import ./times { Times }
+import ../counters { Ticks }
+import ../times { Times }
+import ./advances
 
 // A world of a few thousand microseconds, in which the rounding of the drift matters.
 fn small_world(edit rng: random.Rng) -> Playback {
@@ -47,9 +47,9 @@ test "the shorter spans allow just the times that whole ones would, and are far 
 
     rng.shuffle(edit windows)
     (spans, whole) = if rng.chance(0.5) {
-      (spans_until(playback, windows, 9000), windows.map(each => Window { ..each, last: 9000 }))
+      (until(playback, windows, 9000), windows.map(each => Window { ..each, last: 9000 }))
     } else {
-      (spans_since(playback, windows, 0), windows.map(each => Window { ..each, first: 0 }))
+      (since(playback, windows, 0), windows.map(each => Window { ..each, first: 0 }))
     }
 
     for _ in 0..5 {

@@ -217,7 +217,7 @@ fn Chain.new(playback: Playback, recording: [Size]) -> Chain {
   }
 
   var chain = Chain { members: recording }
-  if every at in 1..recording.size { is_steady(playback, recording[at - 1], recording[at]) } {
+  if every at in 1..recording.size { strays.agree(playback, recording[at - 1], recording[at]) } {
     return chain
   }
 
@@ -258,10 +258,6 @@ fn Chain.new(playback: Playback, recording: [Size]) -> Chain {
   }
 
   chain
-}
-
-fn is_steady(playback: Playback, earlier: Size, later: Size) -> Bool {
-  links.is_steady(playback, playback.frames[earlier], playback.frames[later])
 }
 
 // True if each of these frames has only times that reproduce its readings.

@@ -29,7 +29,7 @@ test "an end stamp that disagrees with its neighbor makes no reset, and costs no
     first = 10 * rng.below(6)
     (end, earlier) = if rng.chance(0.5) { (first, first) } else { (first + 9, first + 8) }
     damage(edit rng, edit playback.frames[end])
-    if playback.frames[end].known_time is not none or is_steady(playback, earlier, earlier + 1) {
+    if playback.frames[end].known_time is not none or strays.agree(playback, earlier, earlier + 1) {
       continue
     }
 
@@ -61,7 +61,7 @@ test "through a real reset or reboot beside an end frame, only that frame may lo
     time = rng.between(truth[later - 1] + 1, truth[later])
     zeroed: List<Size> = if rng.chance(0.5) { [0, 1, 2] } else { [rng.below(3)] }
     for index in zeroed { missions.zero(edit rng, edit playback, truth, index, time) }
-    if is_steady(playback, later - 1, later) { continue }
+    if strays.agree(playback, later - 1, later) { continue }
     if rng.chance(0.3) { playback.frames[end].known_time = truth[end] }
 
     found = report.unwrap(playback)
@@ -329,7 +329,7 @@ test "damaged stamps beside a reset or a reboot cost no other frame its time" {
       truth = missions.let_drift(edit rng, edit playback, truth, ppm)
     }
 
-    if is_steady(playback, start - 1, start + length) { continue }
+    if strays.agree(playback, start - 1, start + length) { continue }
 
     damaged = damage_run(edit rng, edit playback, start, start + length)
     if not are_a_run(playback, damaged) or have_a_pair(playback, damaged) { continue }

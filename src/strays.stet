@@ -20,6 +20,22 @@ type Standing =
   | twinned  // it only agrees with frames at its own position, which may share its damage
   | alone
 
+table Standing.is_at_least(self, least: Standing) -> Bool {
+  :firm    | _                  => true
+  :twinned | :twinned or :alone => true
+  :alone   | :alone             => true
+  _        | _                  => false
+}
+
+// A recording's members in order of position, or its reverse, with the standing of each.
+data Lineup { members: List<Size>, standings: List<Standing> }
+
+// The members of a lineup from `start` up to `end`.
+data Run { start: Size, end: Size }
+
+// How far to look for a frame that agrees with a given one.
+type Reach = short_runs | any_runs
+
 // Among many damaged stamps, some two will agree by chance. So two frames within a run are only
 // kept for agreeing with each other if there are at most this many between them.
 const short_run = 10
@@ -30,8 +46,8 @@ const short_run = 10
 const most_misses = 10
 
 // Returns the strays among these frames of a recording, which are in order of position. Runs can
-// overlap, so this gives just those of the surest kind that there is. Without them, there may be
-// more.
+// overlap, so this gives just those of the surest kind that there is, of the four in NOTES.md.
+// Without them, there may be more.
 pub fn surest(playback: Playback, members: [Size]) -> List<Stray> {
   claim every stray in result { is_outvoted(playback, members, stray.index) }
 
@@ -39,32 +55,58 @@ pub fn surest(playback: Playback, members: [Size]) -> List<Stray> {
     not result.is_empty()
   }
 
-  standings = standings_of(playback, members)
-  forward = inside(playback, members, standings, :firm, most_misses)
-  if not forward.is_empty() { return forward }
-
-  backward = inside(playback, members.reversed(), standings.reversed(), :firm, most_misses)
-  if not backward.is_empty() { return backward }
-
-  whole = beside_resets(playback, members, standings, :firm)
-  within =
-    inside(playback, members, standings, :alone, if whole.is_empty() { most_misses } else { 0 })
-  if not within.is_empty() { return within }
-
-  if whole.is_empty() { beside_resets(playback, members, standings, :twinned) } else { whole }
+  lineup = Lineup { members, standings: standings_of(playback, members) }
+  var found = lineup.bridged_from_firm(playback)
+  if found.is_empty() { found = lineup.bridged_by_others(playback) }
+  if found.is_empty() { found = lineup.unbridged(playback, beside: :firm) }
+  if found.is_empty() { found = lineup.unbridged(playback, beside: :twinned) }
+  found
 }
 
-table Standing.is_at_least(self, least: Standing) -> Bool {
-  :firm    | _                  => true
-  :twinned | :twinned or :alone => true
-  :alone   | :alone             => true
-  _        | _                  => false
+// The first kind is between two frames that agree, of which one is firm. That may be the earlier
+// one, or else the later.
+fn Lineup.bridged_from_firm(self, playback: Playback) -> List<Stray> {
+  claim if @is_sound(playback) { are_outvoted(playback, @members, result) }
+
+  forward = @bridged(playback, :firm, :any_runs)
+  if not forward.is_empty() { return forward }
+
+  @reversed().bridged(playback, :firm, :any_runs)
+}
+
+// The second kind is between two other frames that agree. A long one has to wait until no run of
+// the third kind is left, since it may be inside one, between two damaged stamps.
+fn Lineup.bridged_by_others(self, playback: Playback) -> List<Stray> {
+  claim if @is_sound(playback) { are_outvoted(playback, @members, result) }
+
+  must_wait = @rows_below(:firm).any(run => @is_damage(playback, run))
+  @bridged(playback, :alone, if must_wait { :short_runs } else { :any_runs })
+}
+
+// The third kind reaches from a firm frame to an end of the recording, or across a reset to
+// another. The fourth is the same beside a twinned frame.
+fn Lineup.unbridged(self, playback: Playback, beside: Standing) -> List<Stray> {
+  claim if @is_sound(playback) { are_outvoted(playback, @members, result) }
+  claim if beside is :twinned and (@starts_alone(playback) or @ends_alone(playback)) {
+    not result.is_empty()
+  }
+
+  var found = List<Stray>()
+  for run in @rows_below(beside) {
+    if not @is_damage(playback, run) { continue }
+
+    for index in @members[run.start..run.end] {
+      found.push(Stray { index, may_be_reset: @may_be_reset(playback, run, index) })
+    }
+  }
+
+  found
 }
 
 fn standings_of(playback: Playback, members: [Size]) -> List<Standing> {
   claim are_standings(playback, members, result)
   claim every at in 1..members.size {
-    clash_either_way(playback, members[at - 1], members[at])
+    disagree_either_way(playback, members[at - 1], members[at])
       or (result[at - 1] is not :alone and result[at] is not :alone)
   }
 
@@ -75,7 +117,7 @@ fn standings_of(playback: Playback, members: [Size]) -> List<Standing> {
   for end in 1..members.size + 1 {
     invariant standings.size < end and (end <= members.size or standings.size == members.size)
     invariant every at in 1..min(standings.size + 1, members.size) {
-      clash_either_way(playback, members[at - 1], members[at])
+      disagree_either_way(playback, members[at - 1], members[at])
         or (at < standings.size and standings[at - 1] is not :alone and standings[at] is not :alone)
     }
 
@@ -101,9 +143,10 @@ fn standings_of(playback: Playback, members: [Size]) -> List<Standing> {
   standings
 }
 
-// The two frames may be in either order.
-fn agree(playback: Playback, one: Size, other: Size) -> Bool {
-  claim result or clash_either_way(playback, one, other)
+// True if an allowed step takes the one frame's readings to the other's. They may be in either
+// order.
+pub fn agree(playback: Playback, one: Size, other: Size) -> Bool {
+  claim result or disagree_either_way(playback, one, other)
 
   (a, b) = (playback.frames[one], playback.frames[other])
   if (a.position else 0) <= (b.position else 0) {
@@ -113,27 +156,27 @@ fn agree(playback: Playback, one: Size, other: Size) -> Bool {
   }
 }
 
+fn is_reset(playback: Playback, earlier: Size, later: Size) -> Bool {
+  links.between(playback, playback.frames[earlier], playback.frames[later]) is :reset(_)
+}
+
+fn Lineup.reversed(self) -> Lineup {
+  Lineup { members: @members.reversed(), standings: @standings.reversed() }
+}
+
 // Returns the runs between frames that agree. The first of the two has at least this standing, or
-// has just been found to agree with one that has. The members may be in either order.
-fn inside(
-  playback: Playback,
-  members: [Size],
-  standings: [Standing],
-  least: Standing,
-  allowed_misses: Int,
-) -> List<Stray> {
-  claim if are_standings(playback, members, standings) {
-    every stray in result { is_outvoted(playback, members, stray.index) }
-  }
+// has just been found to agree with one that has.
+fn Lineup.bridged(self, playback: Playback, least: Standing, reach: Reach) -> List<Stray> {
+  claim if @is_sound(playback) { are_outvoted(playback, @members, result) }
 
   var found = List<Stray>(), at = 0, is_vouched_for = false, misses = 0
-  while at + 1 < members.size {
-    if standings[at] is :firm { misses = 0 }
+  while at + 1 < @members.size {
+    if @standings[at] is :firm { misses = 0 }
 
-    longest = if misses < allowed_misses { members.size } else { short_run }
-    if (is_vouched_for or standings[at].is_at_least(least))
-        and standings[at + 1] is not :firm
-        and run_after(playback, members[at], members[at + 1..], standings[at + 1..], longest)
+    longest = if reach is :any_runs and misses < most_misses { @members.size } else { short_run }
+    if (is_vouched_for or @standings[at].is_at_least(least))
+        and @standings[at + 1] is not :firm
+        and run_after(playback, @members[at], @members[at + 1..], @standings[at + 1..], longest)
           is some(run) {
       found.append(run.map(index => Stray { index, may_be_reset: false }))
       at += run.size + 1
@@ -162,8 +205,8 @@ fn run_after(
       index == rest[at]
         and at < standings.size
         and standings[at] is not :firm
-        and clash_either_way(playback, before, index)
-        and clash_either_way(playback, rest[run.size], index)
+        and disagree_either_way(playback, before, index)
+        and disagree_either_way(playback, rest[run.size], index)
     }
   }
 
@@ -182,74 +225,54 @@ fn run_after(
   none
 }
 
-// Returns the runs that a reset could be taken for. Each has all of the frames in a row that are
-// below this standing.
-fn beside_resets(
-  playback: Playback,
-  members: [Size],
-  standings: [Standing],
-  least: Standing,
-) -> List<Stray> {
-  claim if are_standings(playback, members, standings) {
-    every stray in result { is_outvoted(playback, members, stray.index) }
+// Returns each whole row of members that are below this standing.
+fn Lineup.rows_below(self, least: Standing) -> List<Run> {
+  claim every run in result {
+    run.start < run.end <= @standings.size
+      and every at in run.start..run.end { not @standings[at].is_at_least(least) }
   }
 
-  claim if least is :twinned
-      and (starts_alone(playback, members, standings) or ends_alone(playback, members, standings)) {
-    not result.is_empty()
+  claim if least is :twinned and @standings is [:alone, :firm | :twinned, ..] {
+    any run in result { run.start == 0 and run.end == 1 }
   }
 
-  var found = List<Stray>(), start = 0
-  for end in 0..members.size + 1 {
-    invariant if are_standings(playback, members, standings) {
-      (every stray in found { is_outvoted(playback, members, stray.index) })
-        and every at in start..min(end, members.size) { is_unknown(playback, members[at]) }
+  claim if least is :twinned and @standings is [.., :firm | :twinned, :alone] {
+    any run in result {
+      run.start == @standings.size - 1 and run.end == @standings.size
     }
+  }
 
-    invariant if least is :twinned
-        and starts_alone(playback, members, standings)
-        and found.is_empty() {
-      end <= 1 and start == 0
-    }
-
-    invariant if least is :twinned
-        and ends_alone(playback, members, standings)
-        and found.is_empty() {
-      end <= members.size and (end < members.size - 1 or start == members.size - 1)
-    }
-
-    if end < members.size and not standings[end].is_at_least(least) { continue }
-    if start < end {
-      found.append(as_strays(playback, members[..start], members[start..end], members[end..]))
-    }
-
+  var rows = List<Run>(), start = 0
+  for end in 0..@standings.size + 1 {
+    if end < @standings.size and not @standings[end].is_at_least(least) { continue }
+    if start < end { rows.push(Run { start, end }) }
     start = end + 1
   }
 
-  found
+  rows
 }
 
-// Beside a reset or at either end of a recording, damage can't be told from another reset. The run
-// is set aside, since a false reset would mislead other recordings too. Each frame around it has to
-// be known or agree with the next frame out, and at an end, being known isn't enough.
-fn as_strays(playback: Playback, before: [Size], run: [Size], after: [Size]) -> List<Stray> {
-  if before.last() is some(previous) and run.any(index => agree(playback, previous, index)) {
-    return []
-  }
-
-  if after.first() is some(next) and run.any(index => agree(playback, index, next)) { return [] }
-
-  match (before, after) {
-    ([.., previous], [next, ..]) if is_reset(playback, previous, next) =>
-      run.map(index => Stray { index, may_be_reset: true })
-    ([], [next, beyond, ..]) if agree(playback, next, beyond) =>
-      run.map(index => Stray { index, may_be_reset: is_reset(playback, index, next) })
-    ([.., beyond, previous], []) if agree(playback, beyond, previous) =>
-      run.map(index => Stray { index, may_be_reset: is_reset(playback, previous, index) })
-    else => []
+// Beside a reset or at either end of a recording, damage can't be told from another reset. It's
+// taken for damage, since a false reset would mislead other recordings too. Each frame around the
+// run has to be known or agree with the next frame out, and at an end, being known isn't enough.
+fn Lineup.is_damage(self, playback: Playback, run: Run) -> Bool {
+  inside = @members[run.start..run.end]
+  match (@members[..run.start], @members[run.end..]) {
+    ([.., previous], [next, ..]) => is_reset(playback, previous, next)
+      and not inside.any(index => agree(playback, previous, index) or agree(playback, index, next))
+    ([], [next, beyond, ..]) =>
+      agree(playback, next, beyond) and not inside.any(index => agree(playback, index, next))
+    ([.., beyond, previous], []) => agree(playback, beyond, previous)
+      and not inside.any(index => agree(playback, previous, index))
+    else => false
   }
 }
 
-fn is_reset(playback: Playback, earlier: Size, later: Size) -> Bool {
-  links.between(playback, playback.frames[earlier], playback.frames[later]) is :reset(_)
+// True if a reset beside the run would explain the stamp of this frame in it.
+fn Lineup.may_be_reset(self, playback: Playback, run: Run, index: Size) -> Bool {
+  match (@members[..run.start], @members[run.end..]) {
+    ([], [next, ..]) => is_reset(playback, index, next)
+    ([.., previous], []) => is_reset(playback, previous, index)
+    else => true
+  }
 }

@@ -137,9 +137,9 @@ proof fn runs_differ(frames: [Frame], indexes: [Size], groups: [List<Size>]) {
   }
 }
 
-spec fn none_clash(playback: Playback, indexes: [Size]) -> Bool {
+spec fn none_disagree(playback: Playback, indexes: [Size]) -> Bool {
   every one in indexes {
-    every other in indexes { not strays.clash(playback, one, other) }
+    every other in indexes { not strays.disagree(playback, one, other) }
   }
 }
 
@@ -148,7 +148,7 @@ spec fn starts_loose(playback: Playback, recording: [Size]) -> Bool {
   recording.size >= 3
     and recording[0] < playback.frames.size
     and playback.frames[recording[0]].known_time is none
-    and none_clash(playback, recording[1..])
+    and none_disagree(playback, recording[1..])
 }
 
 // The same, of the last frame and those before it.
@@ -156,7 +156,7 @@ spec fn ends_loose(playback: Playback, recording: [Size]) -> Bool {
   recording.size >= 3
     and recording[recording.size - 1] < playback.frames.size
     and playback.frames[recording[recording.size - 1]].known_time is none
-    and none_clash(playback, recording[..recording.size - 1])
+    and none_disagree(playback, recording[..recording.size - 1])
 }
 
 proof fn loose_ends_are_at_ends(playback: Playback, recording: [Size]) {

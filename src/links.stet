@@ -112,3 +112,23 @@ pub fn reboot_steps(playback: Playback, later: Frame, step: Window) -> Times {
 
   since_reboot.after(within_step).intersection(Times.of(step))
 }
+
+// Returns when `later` can be, if `earlier` is at one of these times.
+pub fn reach_forward(playback: Playback, earlier: Frame, times: Times, later: Frame) -> Times {
+  claim every start: Int, end: Int {
+    if times.has(start) and is_step(playback, earlier, later, end - start) { result.has(end) }
+  }
+
+  step = step_between(playback, earlier, later) else return Times.empty()
+  times.after(step)
+}
+
+// Returns when `earlier` can be, if `later` is at one of these times.
+pub fn reach_back(playback: Playback, earlier: Frame, later: Frame, times: Times) -> Times {
+  claim every start: Int, end: Int {
+    if times.has(end) and is_step(playback, earlier, later, end - start) { result.has(start) }
+  }
+
+  step = step_between(playback, earlier, later) else return Times.empty()
+  times.after(step.reversed())
+}

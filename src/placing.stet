@@ -1,9 +1,11 @@
 // Gives every frame its times, and says where they can't be trusted.
 import ./calibration { Calibration }
-import ./chains { Chain, Narrowed }
-import ./clusters
+import ./chain_narrowing
+import ./chains { Chain }
+import ./cluster_narrowing
 import ./exact/phases
 import ./input { Frame, Playback }
+import ./narrowing { Narrowed }
 import ./settling
 import ./sightings { known_sightings }
 import ./times { Times }
@@ -162,7 +164,7 @@ fn Placed.add_chains(edit self, playback: Playback, all_chains: [Chain], safe_ti
       @breaks == old @breaks and @trusts_chains(all_chains[..at])
     }
 
-    members = chains.narrow(playback, @calibration, chain.members)
+    members = chain_narrowing.narrow(playback, @calibration, chain.members)
     proof group_is_complete(members, playback, @calibration, all_chains, chain.members)
     proof group_is_beyond_doubt(
       members, playback, @calibration, all_chains, chain.members, safe_times,
@@ -219,7 +221,7 @@ fn Placed.add_clusters(edit self, playback: Playback, all_chains: [Chain], safe_
     }
 
     if playback.frames[recording[0]].position is none {
-      members = clusters.narrow(playback, @calibration, recording)
+      members = cluster_narrowing.narrow(playback, @calibration, recording)
       prove if (old self).is_ready(playback, all_chains) {
         every index in recording { not chains.is_set_aside(all_chains, index) }
       }
@@ -259,7 +261,7 @@ fn Placed.mark_strays(edit self, playback: Playback, all_chains: [Chain]) {
 // A frame that may be outside `safe_times` is doubted.
 fn Placed.add_recording(edit self, playback: Playback, members: [Narrowed], safe_times: Times) {
   claim @calibration == old @calibration
-  claim if (old self).is_sound(playback) and chains.are_sound(playback, @calibration, members) {
+  claim if (old self).is_sound(playback) and narrowing.are_sound(playback, @calibration, members) {
     @is_sound(playback)
   }
 

@@ -3,6 +3,7 @@
 // The frames on one side of the jump are solved with the phases that we have. The counters that
 // didn't reset then carry the time across.
 import ./calibration { Calibration }
+import ./chain_narrowing
 import ./chains { Chain, JumpId }
 import ./findings { Findings }
 import ./input { Frame, Playback }
@@ -83,13 +84,12 @@ fn Side.new(
   if pins[..pins.partition_point(pin => pin.at <= at)].last() is some(pin) {
     other = playback.frames[chain.members[pin.at]]
     reachable =
-      reachable.intersection(chains.reach_forward(playback, other, Times.of(pin.time), frame))
+      reachable.intersection(links.reach_forward(playback, other, Times.of(pin.time), frame))
   }
 
   if pins[pins.partition_point(pin => pin.at < at)..].first() is some(pin) {
     other = playback.frames[chain.members[pin.at]]
-    reachable =
-      reachable.intersection(chains.reach_back(playback, frame, other, Times.of(pin.time)))
+    reachable = reachable.intersection(links.reach_back(playback, frame, other, Times.of(pin.time)))
   }
 
   Side { members: chain.members[start..end], at: at - start, frame, reachable }
@@ -136,7 +136,7 @@ fn Side.solve(self, playback: Playback, calibration: Calibration) -> Times {
   alone = calibration.solve(@frame, @reachable)
   if alone.is_empty() { return alone }
 
-  member = chains.narrow(playback, calibration, @members)[@at]
+  member = chain_narrowing.narrow(playback, calibration, @members)[@at]
   if member.is_trusted { alone.intersection(member.times) } else { Times.empty() }
 }
 
@@ -194,13 +194,13 @@ fn Side.carry(self, calibration: Calibration, reset: [Size], times: Times) -> Ti
 fn Site.has_room(self, playback: Playback, found: Findings, spot: Spot) -> Bool {
   if spot.footing is :earlier {
     last = playback.frames[@later.members[@later.members.size - 1]]
-    end = chains.reach_forward(playback, spot.later.frame, Times.of(spot.later.time), last)
+    end = links.reach_forward(playback, spot.later.frame, Times.of(spot.later.time), last)
     found.have_room_for(playback, spot.later)
       and (end.only() is not some(time)
         or found.have_room_for(playback, Sighting { frame: last, time }))
   } else {
     first = playback.frames[@earlier.members[0]]
-    start = chains.reach_back(playback, first, spot.earlier.frame, Times.of(spot.earlier.time))
+    start = links.reach_back(playback, first, spot.earlier.frame, Times.of(spot.earlier.time))
     found.have_room_for(playback, spot.earlier)
       and (start.only() is not some(time)
         or found.have_room_for(playback, Sighting { frame: first, time }))

@@ -112,7 +112,7 @@ spec fn have_distinct_names(frames: [Frame], groups: [List<Size>]) -> Bool {
 }
 
 // In sorted frames, a recording that has ended never comes back.
-proof fn runs_differ(frames: [Frame], indexes: [Size], groups: [List<Size>]) {
+proof fn names_differ(frames: [Frame], indexes: [Size], groups: [List<Size>]) {
   require every index in indexes { index < frames.size }
   require every later in 0..indexes.size {
     every earlier in 0..later {
@@ -133,7 +133,7 @@ proof fn runs_differ(frames: [Frame], indexes: [Size], groups: [List<Size>]) {
 
   if groups.size > 0 {
     prove groups == [groups[0]] + groups[1..]
-    runs_differ(frames, indexes[groups[0].size..], groups[1..])
+    names_differ(frames, indexes[groups[0].size..], groups[1..])
   }
 }
 

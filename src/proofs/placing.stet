@@ -61,7 +61,7 @@ spec fn is_narrowing(
     and (every member in members { group.has(member.index) })
     and every timing: Timing {
       if group.size > 0 and timing.fits_all(playback, calibration, group) {
-        chains.agree_with(playback, members, timing)
+        narrowing.agree_with(playback, members, timing)
       }
     }
 }
@@ -120,7 +120,7 @@ proof fn group_is_beyond_doubt(
   safe_times: Times,
 ) {
   claim if is_narrowing(members, playback, calibration, group)
-      and chains.are_sound(playback, calibration, members)
+      and narrowing.are_sound(playback, calibration, members)
       and all_fit(playback, calibration, all_chains)
       and is_always_safe(playback, calibration, safe_times) {
     are_beyond_doubt(members, safe_times)

@@ -1,8 +1,8 @@
 // Narrows the frames of a recording that has no positions. All that's known of its frames is that
 // they lie within one stretch of time, which is no longer than the longest recording.
 import ./calibration { Calibration }
-import ./chains { Narrowed }
 import ./input { Playback }
+import ./narrowing { Narrowed }
 import ./times { Times, Window }
 import ./timings { Timing }
 
@@ -31,7 +31,7 @@ spec fn is_timing(
 // has no such time keeps all of its own. Then it isn't trusted, and the others are only trusted if
 // one of them is known.
 pub fn narrow(playback: Playback, calibration: Calibration, recording: [Size]) -> List<Narrowed> {
-  claim chains.are_sound(playback, calibration, result)
+  claim narrowing.are_sound(playback, calibration, result)
   claim every member in result { recording.has(member.index) }
   claim every index in recording {
     any member in result { member.index == index }
@@ -40,7 +40,7 @@ pub fn narrow(playback: Playback, calibration: Calibration, recording: [Size]) -
   // No timing that the counters and the longest recording allow is lost, so the true one isn't.
   claim every timing: Timing {
     if is_timing(playback, calibration, recording, timing) {
-      chains.agree_with(playback, result, timing)
+      narrowing.agree_with(playback, result, timing)
     }
   }
 
@@ -79,14 +79,10 @@ pub fn narrow(playback: Playback, calibration: Calibration, recording: [Size]) -
 
     found = calibration.solve(playback.frames[index], starts.after(offset).intersection(search))
     if found.is_empty() {
-      outliers.push(Narrowed {
-        index,
-        times: calibration.solve(playback.frames[index], search),
-        part: 0,
-      })
+      outliers.push(Narrowed { index, times: calibration.solve(playback.frames[index], search) })
     } else {
       starts = starts.intersection(found.after(offset.reversed()))
-      fitting.push(Narrowed { index, times: found, part: 0 })
+      fitting.push(Narrowed { index, times: found })
     }
   }
 

@@ -8,7 +8,7 @@ import ./exact/dials { Dial, Panel }
 import ./exact/phases
 import ./input { Frame, Playback }
 import ./sightings { Extent, Lifetime, Sighting, are_in_time_order, are_known }
-import ./times { Times, Window }
+import ./windows { Times, Window }
 
 // With exact rates each counter is followed by itself. A clock that drifts is followed as a whole.
 pub type Calibration = exact(Panel) | drifting(Course)

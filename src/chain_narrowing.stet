@@ -7,8 +7,8 @@ import ./chains { are_in_order }
 import ./input { Frame, Playback }
 import ./links { reach_back, reach_forward }
 import ./narrowing { Narrowed, agree_with, are_sound }
-import ./times { Times, Window }
 import ./timings { Timing }
+import ./windows { Times, Window }
 
 // True if the chain's frames may really have been recorded at these times.
 pub spec fn is_timing(

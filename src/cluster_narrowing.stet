@@ -3,8 +3,8 @@
 import ./calibration { Calibration }
 import ./input { Playback }
 import ./narrowing { Narrowed }
-import ./times { Times, Window }
 import ./timings { Timing }
+import ./windows { Times, Window }
 
 spec fn earliest(playback: Playback, timing: Timing, recording: [Size]) -> Int {
   require recording.size > 0, every index in recording { index < playback.frames.size }

@@ -3,13 +3,15 @@
 // A counter's ticks are evenly spaced from time zero. Its phase is the tick at which it reads zero,
 // so its true count at `time` is `ticks_at(time) - phase`, modulo its size. A reset changes the
 // phase, and doesn't move the ticks.
-import ./times { Times, Window }
+import ./windows { Times, Window, WindowSet }
 
 part proofs/counters
 
 pub type Units = Int where 1 <= it <= 1_000_000_000_000_000_000
 pub type CounterSize = Int where 2 <= it <= 1 << 48
 pub type Ticks = Int where 0 <= it < 1 << 48
+pub type TickCounts = WindowSet  // numbers of ticks that may have passed
+pub type Remainders = WindowSet  // modulo a counter's size
 
 pub data Counter {
   name: Text,
@@ -213,15 +215,15 @@ pub fn Counter.widened(self, core: Arc, others: [Arc]) -> Arc {
 }
 
 // Returns the arc's remainders as a set of numbers. Unlike arcs, these intersect exactly.
-pub fn Counter.remainders(self, arc: Arc) -> Times {
+pub fn Counter.remainders(self, arc: Arc) -> Remainders {
   claim every remainder: Int {
     result.has(remainder) == (0 <= remainder < @size and @is_on(arc, remainder))
   }
 
   first = arc.start.floor_mod(@size)
   last = first + arc.width
-  Times.of_all([Window { first, last }, Window { first: first - @size, last: last - @size }])
-    .intersection(Times.of(Window { first: 0, last: @size - 1 }))
+  Remainders.of_all([Window { first, last }, Window { first: first - @size, last: last - @size }])
+    .intersection(Remainders.of(Window { first: 0, last: @size - 1 }))
 }
 
 // Returns the fewest ticks after a reset at which the counter can show `reading`.
@@ -282,14 +284,14 @@ pub spec fn Counter.may_count(self, from: Int, to: Int, ticks: Int) -> Bool {
 }
 
 // Returns the numbers of ticks that may pass during these advances.
-pub fn Counter.ticks_over(self, advances: Times) -> Times {
+pub fn Counter.ticks_over(self, advances: Times) -> TickCounts {
   claim every advance: Int {
     if advances.has(advance) {
       result.has(@count(advance)) and result.has(@count_up(advance))
     }
   }
 
-  Times.of_all(advances.windows.map(window => @ticks_over_window(window)))
+  TickCounts.of_all(advances.windows.map(window => @ticks_over_window(window)))
 }
 
 fn Counter.ticks_over_window(self, advances: Window) -> Window {
@@ -306,7 +308,7 @@ fn Counter.ticks_over_window(self, advances: Window) -> Window {
 }
 
 // Returns the advances during which one of these numbers of ticks may pass.
-pub fn Counter.advances_for(self, counts: Times) -> Times {
+pub fn Counter.advances_for(self, counts: TickCounts) -> Times {
   claim every advance: Int {
     result.has(advance) == (counts.has(@count(advance)) or counts.has(@count_up(advance)))
   }
@@ -342,11 +344,12 @@ fn Counter.shortest_advance(self, ticks: Int) -> i128 {
 }
 
 // Keeps the numbers of ticks that take the counter from one reading to the other.
-pub fn Counter.steady_counts(self, from: Ticks, to: Ticks, counts: Times) -> Times {
+pub fn Counter.steady_counts(self, from: Ticks, to: Ticks, counts: TickCounts) -> TickCounts {
   claim every ticks: Int {
     result.has(ticks) == (counts.has(ticks) and @may_count(from, to, ticks))
   }
 
+  // To a counter that ticks once a microsecond, a number of ticks is a time.
   in_ticks = Counter { name: "", size: @size, jitter: @jitter, microsecond: 1, tick: 1 }
   in_ticks.sieve(counts, Arc { start: to - from - 2 * @jitter, width: 4 * @jitter })
 }

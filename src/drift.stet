@@ -2,7 +2,7 @@
 //
 // A step is a length of true time, and an advance is how far the clock moves during it. Both are in
 // microseconds, and both are negative when they're measured backward.
-import ./times { Times, Window }
+import ./windows { Times, Window }
 
 pub const trillion = 1_000_000_000_000
 

@@ -1,7 +1,7 @@
 // What the report says of one frame.
 import ./input { Frame }
 import ./placing { Concern }
-import ./times { Times }
+import ./windows { Times }
 
 pub type Status = known | solved | doubtful | ambiguous | unplaced
 

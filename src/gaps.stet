@@ -2,7 +2,7 @@
 import ./chains
 import ./entries { Entry }
 import ./input { Frame }
-import ./times { Window }
+import ./windows { Window }
 
 // A time between two frames of the timeline that's longer than a step, and in which none may be.
 pub data Gap {

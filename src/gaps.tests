@@ -1,6 +1,6 @@
 import random
-import ./times { Times, Window }
 import ./toy { frame }
+import ./windows { Times, Window }
 
 fn entry(id: Str, ends: [(Int, Int)]) -> Entry {
   times = Times.of_all(ends.map(((first, last)) => Window { first, last }))

@@ -3,7 +3,7 @@ import csv
 import json { Json }
 import ./counters { Counter, CounterSize, Ticks }
 import ./drift { Drift }
-import ./times { Window }
+import ./windows { Window }
 
 pub data BadInput { message: Text }
 

@@ -7,7 +7,7 @@ import ./input { Position, Seconds }
 import ./placing { Break, Concern }
 import ./report { Report }
 import ./resets { Reset }
-import ./times { Window }
+import ./windows { Window }
 
 data Document is Json {
   timeline: List<FrameRow> = [],

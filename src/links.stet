@@ -4,7 +4,7 @@ import ./counters { Ticks }
 import ./drifting/stamps
 import ./exact/steps
 import ./input { Frame, Playback }
-import ./times { Times, Window }
+import ./windows { Times, Window }
 
 // One way to get from a frame's readings to the next frame's.
 pub data Explanation {

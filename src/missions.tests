@@ -3,9 +3,9 @@ import random
 import ./counters { Counter, Ticks }
 import ./drift { Drift }
 import ./input { Frame, Playback }
-import ./times { Window }
 import ./toy
 import ./wander
+import ./windows { Window }
 
 pub const fine_tick = toy.second / 64
 

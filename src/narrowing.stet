@@ -2,8 +2,8 @@
 // chain_narrowing.stet if the recording has positions, and otherwise by cluster_narrowing.stet.
 import ./calibration { Calibration }
 import ./input { Playback }
-import ./times { Times }
 import ./timings { Timing }
+import ./windows { Times }
 
 pub data Narrowed {
   index: Size,  // in the playback's frames

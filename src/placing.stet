@@ -8,8 +8,8 @@ import ./input { Frame, Playback }
 import ./narrowing { Narrowed }
 import ./settling
 import ./sightings { known_sightings }
-import ./times { Times }
 import ./timings { Timing }
+import ./windows { Times }
 
 part proofs/placing
 

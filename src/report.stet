@@ -14,8 +14,8 @@ import ./links
 import ./placing { Break, Placement }
 import ./resets { Reset }
 import ./sightings { Sighting }
-import ./times { Window }
 import ./timings { Timing, Truth, Wander }
+import ./windows { Window }
 
 part proofs/report
 

@@ -1,7 +1,7 @@
 import random
 import ./counters { Counter, Ticks }
 import ./missions
-import ./times { Times }
+import ./windows { Times }
 
 // The search of a small world, whose every microsecond a model can try.
 const end_of_search = 150

@@ -8,7 +8,7 @@ import ./input { Playback }
 import ./links
 import ./placing { Placement }
 import ./sightings { Clash, Sighting, are_surely_ordered, known_sightings }
-import ./times { Times, Window }
+import ./windows { Times, Window }
 
 part proofs/resets
 

@@ -4,8 +4,8 @@ import ./input { Frame }
 import ./missions { fine_tick, mission, ten_days }
 import ./placing
 import ./report
-import ./times { Window }
 import ./toy { Zeroed, frame, known }
+import ./windows { Window }
 
 // Returns each frame's possible seconds, with a ? if they're in doubt.
 fn times_of(until: Int, take frames: List<Frame>) -> Text {

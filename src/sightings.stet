@@ -2,7 +2,7 @@
 // them.
 import ./counters { Counter }
 import ./input { BadInput, Frame, Playback }
-import ./times { Times, Window }
+import ./windows { Times, Window }
 
 // A frame that was recorded at some time in this window.
 pub data Sighting {

@@ -10,7 +10,7 @@ import ./input { Frame, Playback }
 import ./links { Explanation }
 import ./sightings { Sighting }
 import ./spots { Footing, Spot }
-import ./times { Times, Window }
+import ./windows { Times, Window }
 
 // A jump that's still open, and what its own recording says of it, whatever the phases are.
 pub type Site {

@@ -6,7 +6,7 @@ import ./gaps { Gap, Missing }
 import ./input { Seconds }
 import ./report { Report }
 import ./resets { Reset }
-import ./times { Window }
+import ./windows { Window }
 
 type Rows = List<List<Text>>
 
@@ -23,7 +23,7 @@ pub fn render(report: Report) -> Text {
     section(
       "Missing positions",
       "recording >first >last after before",
-      report.missing.map(run => missing_row(run)),
+      report.missing.map(missing => missing_row(missing)),
     ),
     section(
       "Resets",
@@ -141,8 +141,14 @@ fn gap_row(gap: Gap) -> List<Text> {
   row
 }
 
-fn missing_row(run: Missing) -> List<Text> {
-  [run.recording, "{run.first_position}", "{run.last_position}", run.after, run.before]
+fn missing_row(missing: Missing) -> List<Text> {
+  [
+    missing.recording,
+    "{missing.first_position}",
+    "{missing.last_position}",
+    missing.after,
+    missing.before,
+  ]
 }
 
 fn reset_row(reset: Reset) -> List<Text> {

@@ -7,7 +7,7 @@ import ./drifting/advances
 import ./drifting/stamps
 import ./input { Frame, Playback }
 import ./links
-import ./times { Window }
+import ./windows { Window }
 
 part proofs/timings
 

@@ -3,7 +3,7 @@
 import ./counters { Counter, Ticks }
 import ./drift { Drift }
 import ./input { Frame, Playback }
-import ./times { Times, Window }
+import ./windows { Times, Window }
 
 pub const second = 1_000_000
 

@@ -1,7 +1,7 @@
 // Finds how far a clock that drifts may have advanced between two stamps. One clock drives all of
 // the counters, so one advance has to suit them all.
-import ../counters { Counter, Ticks }
-import ../times { Times, Window }
+import ../counters { Counter, TickCounts, Ticks }
+import ../windows { Times, Window }
 
 // True if this many ticks take each counter that has this one's rate, and isn't ignored, from its
 // one reading to its other.
@@ -152,6 +152,9 @@ pub fn may_be_steady(
 // The amounts by which the clock may advance, if just these counters reset.
 pub data Split { reset: List<Size>, amounts: Times }
 
+// The same, in ticks of one rate.
+data TickSplit { reset: List<Size>, counts: TickCounts }
+
 // Splits the advances by which counters would have to reset over them. Those in which the first
 // counters run steadily come first.
 pub fn splits(
@@ -179,25 +182,27 @@ fn split_at_rate(
   counter: Counter,
   whole: Split,
 ) -> List<Split> {
-  var in_ticks: List<Split> = [Split { ..whole, amounts: counter.ticks_over(whole.amounts) }]
+  var in_ticks: List<TickSplit> = [
+    TickSplit { reset: whole.reset, counts: counter.ticks_over(whole.amounts) },
+  ]
   for index, other in all_counters {
     if not other.has_rate_of(counter) { continue }
 
-    var refined = List<Split>()
+    var refined = List<TickSplit>()
     for each in in_ticks {
-      counts = other.steady_counts(from[index], to[index], each.amounts)
-      refined.push(Split { reset: each.reset, amounts: counts })
-      refined.push(Split { reset: each.reset + [index], amounts: each.amounts.without(counts) })
+      counts = other.steady_counts(from[index], to[index], each.counts)
+      refined.push(TickSplit { reset: each.reset, counts })
+      refined.push(TickSplit { reset: each.reset + [index], counts: each.counts.without(counts) })
     }
 
-    in_ticks = refined.filter(each => not each.amounts.is_empty())
+    in_ticks = refined.filter(each => not each.counts.is_empty())
   }
 
   // An advance's ticks may round either way. If one way suits all of these counters, it blames
   // none.
   var found = List<Split>(), left = copy whole.amounts
   for each in in_ticks {
-    amounts = left.intersection(counter.advances_for(each.amounts))
+    amounts = left.intersection(counter.advances_for(each.counts))
     if each.reset == whole.reset { left = left.without(amounts) }
     if not amounts.is_empty() { found.push(Split { reset: each.reset, amounts }) }
   }

@@ -1,5 +1,5 @@
 import random
-import ../times { Window }
+import ../windows { Window }
 
 // Two stamps of a few small counters, which often share a rate.
 data Pair { all_counters: List<Counter>, from: List<Ticks>, to: List<Ticks> }

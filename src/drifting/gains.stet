@@ -1,7 +1,7 @@
 // Measures a clock that drifts against the known frames.
 import ../input { Playback }
 import ../sightings { known_sightings }
-import ../times { Window }
+import ../windows { Window }
 import ./stamps
 
 // What the clock gained between two known frames that are next to each other. A loss is negative.

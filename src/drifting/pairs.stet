@@ -2,7 +2,7 @@
 // one phase that suits them all.
 import ../input { Playback }
 import ../sightings { Clash, Sighting, disagreement, known_sightings, steps_between }
-import ../times { Times }
+import ../windows { Times }
 import ./advances
 import ./stamps
 

@@ -6,7 +6,7 @@
 import ../counters { Counter }
 import ../drift { Drift, trillion }
 import ../input { Playback }
-import ../times { Window }
+import ../windows { Window }
 
 // One stamp may have been made in any of these windows. Returns a span for each, from its own
 // start. A time up to `end` fits the stamp in some window just if it does so within that window's

@@ -1,6 +1,6 @@
 import random
 import ../counters { Ticks }
-import ../times { Times }
+import ../windows { Times }
 import ./advances
 
 // A world of a few thousand microseconds, in which the rounding of the drift matters.

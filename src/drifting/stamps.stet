@@ -1,7 +1,7 @@
 // Finds how much time may have passed between two frames' stamps, if the clock drifts.
 import ../input { Frame, Playback }
 import ../links { Explanation }
-import ../times { Times, Window }
+import ../windows { Times, Window }
 import ./advances
 
 // True if, over a step of this length, a clock that drifts can advance by an amount that takes

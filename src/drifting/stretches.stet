@@ -5,7 +5,7 @@ import ../drift { Drift }
 import ../input { Frame, Playback }
 import ../links
 import ../sightings { Extent, Lifetime, Sighting, are_in_time_order, are_known, steps_between }
-import ../times { Times, Window }
+import ../windows { Times, Window }
 import ./advances
 import ./pairs
 import ./spans

@@ -3,7 +3,7 @@
 import ../counters { Arc, Counter, Ticks }
 import ../input { Frame, Playback }
 import ../sightings { Extent, Lifetime, Sighting, are_known }
-import ../times { Times, Window }
+import ../windows { Times, Window }
 import ./phases { Streak, phases_of }
 
 part proofs/dials

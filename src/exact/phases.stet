@@ -1,10 +1,9 @@
 // Works out each counter's phase from sightings, if tick rates are exact.
-import ../counters { Arc, Counter }
+import ../counters { Arc, Counter, Remainders }
 import ../input { Playback }
 import ../sightings {
   Clash, Sighting, are_known, are_surely_ordered, disagreement, known_sightings,
 }
-import ../times { Times }
 
 part proofs/phases
 
@@ -61,7 +60,7 @@ pub fn phases_of(sighting: Sighting, counter: Counter, index: Size) -> Arc {
 }
 
 // The same phases, each taken modulo the counter's size.
-pub fn phase_set(sighting: Sighting, counter: Counter, index: Size) -> Times {
+pub fn phase_set(sighting: Sighting, counter: Counter, index: Size) -> Remainders {
   claim every phase: Int {
     if allows_phase(sighting, counter, index, phase) { result.has(phase.floor_mod(counter.size)) }
   } by {

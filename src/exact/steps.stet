@@ -1,7 +1,7 @@
 // Finds how much time may have passed between two frames' stamps, if tick rates are exact.
 import ../input { Frame, Playback }
 import ../links { Explanation }
-import ../times { Times, Window }
+import ../windows { Times, Window }
 
 // True if the counter at `index` may run steadily from one frame at `start` to the other at `end`.
 pub spec fn may_run(

@@ -4,16 +4,18 @@ fn window_of(ends: (Small, Small)) -> Window {
   Window { first: min(ends.0, ends.1), last: max(ends.0, ends.1) }
 }
 
-fn times_of(ends: [(Small, Small)]) -> Times { Times.of_all(ends.map(pair => window_of(pair))) }
+fn set_of(ends: [(Small, Small)]) -> WindowSet {
+  WindowSet.of_all(ends.map(pair => window_of(pair)))
+}
 
-fn holds(times: Times, time: Int) -> Bool {
+fn holds(times: WindowSet, time: Int) -> Bool {
   times.windows.any(window => window.first <= time <= window.last)
 }
 
 test "windows that touch are one possibility, and others stay apart" {
-  expect times_of([(7, 9), (0, 2), (3, 5)]).windows == [window_of((0, 5)), window_of((7, 9))]
-  expect times_of([(0, 9), (2, 3)]).only() == window_of((0, 9))
-  expect times_of([(0, 0), (2, 2)]).only() is none
+  expect set_of([(7, 9), (0, 2), (3, 5)]).windows == [window_of((0, 5)), window_of((7, 9))]
+  expect set_of([(0, 9), (2, 3)]).only() == window_of((0, 9))
+  expect set_of([(0, 0), (2, 2)]).only() is none
 }
 
 test "each operation agrees with trying every time" (
@@ -21,14 +23,14 @@ test "each operation agrees with trying every time" (
   right: List<(Small, Small)>,
   step: (Small, Small),
 ) {
-  a = times_of(left)
-  b = times_of(right)
+  a = set_of(left)
+  b = set_of(right)
   lengths = window_of(step)
   for time in -25..=25 {
     expect holds(a, time) == left.any(((x, y)) => min(x, y) <= time <= max(x, y))
     expect holds(a.union(b), time) == (holds(a, time) or holds(b, time))
     expect holds(a.intersection(b), time) == (holds(a, time) and holds(b, time))
-    expect holds(a.within(lengths), time) == (holds(a, time) and holds(Times.of(lengths), time))
+    expect holds(a.within(lengths), time) == (holds(a, time) and holds(WindowSet.of(lengths), time))
     expect holds(a.without(b), time) == (holds(a, time) and not holds(b, time))
     expect holds(a.reversed(), time) == holds(a, -time)
     expect holds(a.after(lengths), time)

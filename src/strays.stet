@@ -92,12 +92,22 @@ fn Lineup.unbridged(self, playback: Playback, beside: Standing) -> List<Stray> {
   }
 
   var found = List<Stray>()
-  for run in @rows_below(beside) {
+  rows = @rows_below(beside)
+  for at, run in rows {
+    invariant if beside is :twinned and found.is_empty() {
+      every done in rows[..at] {
+        not (@starts_alone(playback) and done.start == 0 and done.end == 1)
+          and not (@ends_alone(playback)
+            and done.start == @members.size - 1
+            and done.end == @members.size)
+      }
+    }
+
     if not @is_damage(playback, run) { continue }
 
-    for index in @members[run.start..run.end] {
-      found.push(Stray { index, may_be_reset: @may_be_reset(playback, run, index) })
-    }
+    found.append(@members[run.start..run.end].map(index => {
+      Stray { index, may_be_reset: @may_be_reset(playback, run, index) }
+    }))
   }
 
   found
@@ -244,6 +254,26 @@ fn Lineup.rows_below(self, least: Standing) -> List<Run> {
 
   var rows = List<Run>(), start = 0
   for end in 0..@standings.size + 1 {
+    invariant if least is :twinned and @standings is [:alone, :firm | :twinned, ..] {
+      if end <= 1 {
+        start == 0
+      } else {
+        any run in rows { run.start == 0 and run.end == 1 }
+      }
+    }
+
+    invariant if least is :twinned
+        and @standings is [.., :firm | :twinned, :alone]
+        and end >= @standings.size - 1 {
+      if end <= @standings.size {
+        start == @standings.size - 1
+      } else {
+        any run in rows {
+          run.start == @standings.size - 1 and run.end == @standings.size
+        }
+      }
+    }
+
     if end < @standings.size and not @standings[end].is_at_least(least) { continue }
     if start < end { rows.push(Run { start, end }) }
     start = end + 1

@@ -77,6 +77,7 @@ pub fn steady(
 
     if leads_its_rate(all_counters, ignored, index) {
       candidates = steady_at_rate(all_counters, ignored, from, to, counter, candidates)
+      if candidates.is_empty() { break }
     }
   }
 

@@ -65,6 +65,7 @@ pub fn steady(playback: Playback, earlier: Frame, later: Frame, step: Window) ->
     }
 
     lengths = counter.steady_steps(earlier.readings[index], later.readings[index], lengths)
+    if lengths.is_empty() { break }
   }
 
   lengths

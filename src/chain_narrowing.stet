@@ -189,8 +189,8 @@ fn solve_first(
 fn narrow_backward(playback: Playback, edit narrowed: [Narrowed]) {
   claim only_narrows(old narrowed, narrowed)
   claim every truth: List<Int> {
-    if are_steps(playback, old narrowed, truth) and holds(old narrowed, truth) {
-      holds(narrowed, truth)
+    if are_steps(playback, old narrowed, truth) and all_have(old narrowed, truth) {
+      all_have(narrowed, truth)
     }
   }
 
@@ -222,7 +222,7 @@ spec fn only_narrows(before: [Narrowed], after: [Narrowed]) -> Bool {
   }
 }
 
-spec fn holds(members: [Narrowed], truth: [Int]) -> Bool {
+spec fn all_have(members: [Narrowed], truth: [Int]) -> Bool {
   members.size == truth.size and every at, member in members { member.times.has(truth[at]) }
 }
 

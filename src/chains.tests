@@ -4,6 +4,7 @@ import ./entries { Entry }
 import ./missions
 import ./report { Report }
 import ./toy
+import ./true_times { keeps_its_time }
 
 fn entry_of(found: Report, frame: Frame) -> Entry {
   [entry] = found.entries.filter(each => each.frame == frame) else panic("it's listed once")
@@ -40,8 +41,7 @@ test "an end stamp that disagrees with its neighbor makes no reset, and costs no
       if index == end {
         expect entry.status() == :unplaced
       } else {
-        expect entry.concern is none
-        expect entry.times.windows.any(window => window.first <= truth[index] <= window.last)
+        expect keeps_its_time(entry, truth)
       }
     }
 
@@ -75,8 +75,7 @@ test "through a real reset or reboot beside an end frame, only that frame may lo
         expect entry.concern is some(:stray_or_reset)
         set_aside += 1
       } else {
-        expect entry.concern is none
-        expect entry.times.windows.any(window => window.first <= truth[index] <= window.last)
+        expect keeps_its_time(entry, truth)
       }
     }
   }
@@ -221,11 +220,6 @@ test "with an end frame set aside, the rest is as if it hadn't been played back"
 
 fn Entry.is_set_aside(self) -> Bool { @concern is some(:stray | :stray_or_reset) }
 
-fn Entry.keeps_its_time(self, truth: [Int]) -> Bool {
-  time = truth[@frame.id.to_int() else panic("ids are indexes")]
-  @concern is none and @times.windows.any(window => window.first <= time <= window.last)
-}
-
 // Expects the other frames to fare just as they would if these had not been played back.
 fn expect_as_if_absent(playback: Playback, found: Report, absent: [Frame]) {
   frames = playback.frames.filter(frame => not absent.has(frame))
@@ -304,7 +298,7 @@ test "a run of damaged stamps makes no reset, and costs no other frame its time"
         alone = entry_of(report.unwrap(Playback { ..playback, frames }), entry.frame)
         expect entry.is_set_aside() and entry == alone
       } else {
-        expect entry.keeps_its_time(truth)
+        expect keeps_its_time(entry, truth)
       }
     }
 
@@ -340,7 +334,7 @@ test "damaged stamps beside a reset or a reboot cost no other frame its time" {
       if damaged.has(entry.frame) {
         expect entry.concern is some(:stray_or_reset)
       } else {
-        expect entry.keeps_its_time(truth)
+        expect keeps_its_time(entry, truth)
       }
     }
 

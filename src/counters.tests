@@ -1,3 +1,5 @@
+import ./true_times { holds }
+
 type Few = Int where 1 <= it <= 4
 type Small = Int where -30 <= it <= 30
 type Width = Int where 0 <= it <= 12
@@ -25,10 +27,6 @@ fn may_show(counter: Counter, reading: Int, time: Int, phase: Int) -> Bool {
 
 fn is_on(counter: Counter, arc: Arc, phase: Int) -> Bool {
   (phase - arc.start).floor_mod(counter.size) <= arc.width
-}
-
-fn holds(times: Times, time: Int) -> Bool {
-  times.windows.any(window => window.first <= time <= window.last)
 }
 
 test "three counters that wrap at 3, 5 and 7 solve Sunzi's problem" {

@@ -1,6 +1,7 @@
 import random
 import ./counters { Counter, Ticks }
 import ./missions
+import ./true_times { keeps_its_time, true_time }
 import ./windows { Times }
 
 // The search of a small world, whose every microsecond a model can try.
@@ -117,7 +118,7 @@ test "each frame has just the times that trying them all leaves, the true one in
   for index, frame in playback.frames {
     entry = found.entries.first_where(entry => entry.frame == frame) else panic("a frame was lost")
     expect every_time(entry.times) == expected[index]
-    expect expected[index].has(truth[index]) and entry.concern is none
+    expect keeps_its_time(entry, truth)
     expect (entry.status() == :ambiguous)
       == any at in 1..expected[index].size { expected[index][at] > expected[index][at - 1] + 1 }
   }
@@ -246,7 +247,7 @@ test "one flipped bit only misleads within its own recording, a little, and seld
     for entry in found.entries {
       if entry.frame == damaged or entry.concern is not none { continue }
 
-      error = distance(entry.times, truth[entry.frame.id.to_int() else panic("ids are indexes")])
+      error = distance(entry.times, true_time(entry.frame, truth))
       if error == 0 { continue }
 
       expect entry.frame.recording == damaged.recording

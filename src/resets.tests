@@ -4,6 +4,7 @@ import ./input { Frame }
 import ./missions
 import ./report
 import ./toy { Zeroed, frame, known, second }
+import ./true_times { true_time }
 
 fn resets_in(playback: Playback) -> List<Text> {
   report.unwrap(playback).resets.map(reset => {
@@ -159,9 +160,7 @@ test "a reset has a time just if its frames are known or solved, and they really
       expect (reset.time is not none) == ends.all(entry => entry.status() is :known | :solved)
       span = reset.time else continue
       for entry in ends {
-        expect span.first
-          <= truth[entry.frame.id.to_int() else panic("ids are indexes")]
-          <= span.last
+        expect span.first <= true_time(entry.frame, truth) <= span.last
       }
     }
   }

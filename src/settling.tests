@@ -5,6 +5,7 @@ import ./missions { fine_tick, mission, ten_days }
 import ./placing
 import ./report
 import ./toy { Zeroed, frame, known }
+import ./true_times { count_doubts, keeps_true_times }
 import ./windows { Window }
 
 // Returns each frame's possible seconds, with a ? if they're in doubt.
@@ -119,10 +120,7 @@ test "through two resets of the finest counter, every frame keeps its true time"
     (playback, truth) = mission(edit rng, [1, 3])
     all_chains = chains.link_all(playback)
     expect all_chains.map(chain => chain.jumps.size) == [0, 1, 0, 1, 0, 0]
-    for index, placement in placing.place(playback, all_chains).placements {
-      expect placement.concern is none
-      expect placement.times.windows.any(window => window.first <= truth[index] <= window.last)
-    }
+    expect keeps_true_times(report.unwrap(playback), truth)
   }
 }
 
@@ -144,13 +142,7 @@ test "through three resets, a frame keeps its true time or is doubted, and few a
   for seed in 0..200 {
     var rng = random.new(seed)
     (playback, truth) = mission(edit rng, [1, 2, 3])
-    for index, placement in placing.place(playback, chains.link_all(playback)).placements {
-      if placement.concern is none {
-        expect placement.times.windows.any(window => window.first <= truth[index] <= window.last)
-      } else {
-        doubted += 1
-      }
-    }
+    doubted += count_doubts(report.unwrap(playback), truth)
   }
 
   expect doubted < 200 * 60 / 10
@@ -187,13 +179,6 @@ test "a counter that's zeroed in a reboot doesn't carry the time across it" {
   ])
   times = placing.place(playback, chains.link_all(playback)).placements[1].times
   expect times.only() is some(window) and window.first <= 1_025_750_000 <= window.last
-}
-
-fn keeps_true_times(found: report.Report, truth: [Int]) -> Bool {
-  found.entries.all(entry => {
-    time = truth[entry.frame.id.to_int() else panic("ids are indexes")]
-    entry.concern is none and entry.times.windows.any(window => window.first <= time <= window.last)
-  })
 }
 
 test "through a reboot, every frame keeps its true time, and no reset is listed anywhere else" {
@@ -380,17 +365,6 @@ fn restless(edit rng: random.Rng, ppm: Int) -> (Playback, List<Int>) {
   (playback, truth)
 }
 
-// Expects each frame that isn't doubted to keep its true time, and returns how many are doubted.
-fn count_doubts(found: report.Report, truth: [Int]) -> Int {
-  for entry in found.entries {
-    time = truth[entry.frame.id.to_int() else panic("ids are indexes")]
-    expect entry.concern is not none
-      or entry.times.windows.any(window => window.first <= time <= window.last)
-  }
-
-  found.entries.count(entry => entry.concern is not none)
-}
-
 test "through several reboots, a frame keeps its true time or is doubted, and most aren't doubted" {
   ppm = each(0, 1)
   var doubted = 0
@@ -435,8 +409,8 @@ test "two recordings saw the same reboot only if they fit together on both sides
   for uptime in [6000, 20_000] + List.filled_by(60, at => 5010 + at) {
     if (uptime - 5040).abs() <= 4 { continue }  // The step and the jitter allow this much.
 
-    (found, true_times) = two_witnesses(rebooted: 1015, uptime)
-    expect keeps_true_times(found, true_times)
+    (found, truth) = two_witnesses(rebooted: 1015, uptime)
+    expect keeps_true_times(found, truth)
     expect found.entries.all(entry => entry.status() is :known | :solved)
   }
 }

@@ -1,3 +1,5 @@
+import ./true_times { holds }
+
 type Small = Int where -12 <= it <= 12
 
 fn window_of(ends: (Small, Small)) -> Window {
@@ -6,10 +8,6 @@ fn window_of(ends: (Small, Small)) -> Window {
 
 fn set_of(ends: [(Small, Small)]) -> WindowSet {
   WindowSet.of_all(ends.map(pair => window_of(pair)))
-}
-
-fn holds(times: WindowSet, time: Int) -> Bool {
-  times.windows.any(window => window.first <= time <= window.last)
 }
 
 test "windows that touch are one possibility, and others stay apart" {

@@ -1,4 +1,5 @@
 import random
+import ../true_times { holds }
 import ../windows { Window }
 
 // Two stamps of a few small counters, which often share a rate.
@@ -30,10 +31,6 @@ fn Pair.model_is_steady(self, ignored: [Size], advance: Int) -> Bool {
         }
     }
   })
-}
-
-fn holds(times: Times, time: Int) -> Bool {
-  times.windows.any(window => window.first <= time <= window.last)
 }
 
 const searched = Window { first: -40, last: 40 }

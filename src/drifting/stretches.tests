@@ -1,9 +1,10 @@
 import random
 import ../calibration { Calibration }
 import ../missions
-import ../report { Report }
+import ../report
 import ../sightings { known_sightings }
 import ../toy { Zeroed, known, second }
+import ../true_times { count_doubts, holds, keeps_true_times }
 import ../wander
 
 // The search of a small world, whose every microsecond a model can try.
@@ -79,10 +80,6 @@ fn model_allows(playback: Playback, frame: Frame, time: Int) -> Bool {
   }
 }
 
-fn holds(times: Times, time: Int) -> Bool {
-  times.windows.any(window => window.first <= time <= window.last)
-}
-
 test "a frame has just the times that fit the nearest known frames on each side" {
   for seed in 0..300 {
     var rng = random.new(seed)
@@ -108,21 +105,8 @@ test "however the clock wanders, each frame keeps its true time and nothing is s
 
     found = report.unwrap(playback)
     expect found.resets.is_empty() and found.breaks.is_empty()
-    for entry in found.entries {
-      expect entry.concern is none
-      expect holds(entry.times, truth[entry.frame.id.to_int() else panic("ids are indexes")])
-    }
+    expect keeps_true_times(found, truth)
   }
-}
-
-// Counts the frames that are doubted or unplaced, and expects each of the others to have its time.
-fn count_doubts(found: Report, truth: [Int]) -> Int {
-  for entry in found.entries {
-    time = truth[entry.frame.id.to_int() else panic("ids are indexes")]
-    expect entry.concern is not none or holds(entry.times, time)
-  }
-
-  found.entries.count(entry => entry.concern is not none)
 }
 
 // After two resets, the fine counter often fits the known frames again, as drift would explain it.
@@ -134,7 +118,7 @@ test "through one or two resets that neighbors show, every frame keeps its true 
     var (playback, clock) = missions.mission(edit rng, resetting)
     truth = missions.let_drift(edit rng, edit playback, clock, ppm)
     found = report.unwrap(playback)
-    expect count_doubts(found, truth) == 0
+    expect keeps_true_times(found, truth)
     expect found.resets.size >= resetting.size
     expect found.resets.all(reset => reset.counters.has(["fine"]))
   }
@@ -165,7 +149,7 @@ test "through a reboot, every frame keeps its true time, and no reset is listed 
 
     truth = missions.let_drift(edit rng, edit playback, clock, ppm)
     found = report.unwrap(playback)
-    expect count_doubts(found, truth) == 0 and not found.resets.is_empty()
+    expect keeps_true_times(found, truth) and not found.resets.is_empty()
     expect found.resets.all(reset => {
       reset.time is not some(span) or (span.first <= truth[later - 1] and truth[later] <= span.last)
     })
@@ -186,7 +170,7 @@ test "if known frames show a reset between recordings, every frame keeps its tru
     found = report.unwrap(playback)
     if found.clock?.size == 1 { continue }
 
-    expect count_doubts(found, truth) == 0 and not found.resets.is_empty()
+    expect keeps_true_times(found, truth) and not found.resets.is_empty()
     shown += 1
   }
 

@@ -1,6 +1,8 @@
 // Which frames are set aside as damaged, and what becomes of the others.
 import random
+import ./chains { link_all, recordings }
 import ./entries { Entry }
+import ./input { Frame }
 import ./missions
 import ./report { Report }
 import ./toy
@@ -30,7 +32,7 @@ test "an end stamp that disagrees with its neighbor makes no reset, and costs no
     first = 10 * rng.below(6)
     (end, earlier) = if rng.chance(0.5) { (first, first) } else { (first + 9, first + 8) }
     damage(edit rng, edit playback.frames[end])
-    if playback.frames[end].known_time is not none or strays.agree(playback, earlier, earlier + 1) {
+    if playback.frames[end].known_time is not none or agree(playback, earlier, earlier + 1) {
       continue
     }
 
@@ -61,7 +63,7 @@ test "through a real reset or reboot beside an end frame, only that frame may lo
     time = rng.between(truth[later - 1] + 1, truth[later])
     zeroed: List<Size> = if rng.chance(0.5) { [0, 1, 2] } else { [rng.below(3)] }
     for index in zeroed { missions.zero(edit rng, edit playback, truth, index, time) }
-    if strays.agree(playback, later - 1, later) { continue }
+    if agree(playback, later - 1, later) { continue }
     if rng.chance(0.3) { playback.frames[end].known_time = truth[end] }
 
     found = report.unwrap(playback)
@@ -229,7 +231,8 @@ fn expect_as_if_absent(playback: Playback, found: Report, absent: [Frame]) {
   expect found.breaks == without.breaks
 }
 
-// The ticket's words for a run, which is from `start` up to `end` among one recording's frames.
+// True if README.md would call these a run: those from `start` up to `end` among one recording's
+// frames.
 fn is_run(playback: Playback, frames: [Frame], start: Int, end: Int) -> Bool {
   every at in start..end {
     frames[at].known_time is none
@@ -323,7 +326,7 @@ test "damaged stamps beside a reset or a reboot cost no other frame its time" {
       truth = missions.let_drift(edit rng, edit playback, truth, ppm)
     }
 
-    if strays.agree(playback, start - 1, start + length) { continue }
+    if agree(playback, start - 1, start + length) { continue }
 
     damaged = damage_run(edit rng, edit playback, start, start + length)
     if not are_a_run(playback, damaged) or have_a_pair(playback, damaged) { continue }
@@ -364,8 +367,8 @@ test "whatever is set aside, the rest is as if it hadn't been played back" {
     var rng = random.new(seed)
     playback = battered(edit rng)
     found = report.unwrap(playback)
-    strays = found.entries.filter(entry => entry.is_set_aside()).map(entry => entry.frame)
-    expect_as_if_absent(playback, found, strays)
+    set_aside = found.entries.filter(entry => entry.is_set_aside()).map(entry => entry.frame)
+    expect_as_if_absent(playback, found, set_aside)
   }
 }
 

@@ -1,32 +1,40 @@
 // These tests run the real main on a simulated machine.
 import random
 import server/scenarios { CommandResult, run_command, start_command, write_file }
+import ./cases/setups { CounterSetup, Setup }
 import ./input { Playback, Seconds }
 import ./missions
+import ./toy
 
 // The counters repeat together every 60 seconds, and always agree on whether a second is even.
-const setup = """
-  \{
-    "search": \{"from": 0, "to": 79},
-    "frame_step": \{"min": 1, "max": 3},
-    "counters": [
-      \{"name": "x", "size": 12, "rate": 1, "jitter": 0},
-      \{"name": "y", "size": 10, "rate": 1, "jitter": 0}
-    ],
-    "known": [\{"frame": "start", "time": 0}]
-  }
-  """
+const small = Setup {
+  search: (0, 79),
+  step: (1, 3),
+  counters: [CounterSetup { name: "x", size: 12 }, CounterSetup { name: "y", size: 10 }],
+  known: [("start", 0)],
+}
 
-const frames = """
-  frame,recording,position,x,y
+const small_rows = """
   late,c,0,11,7
   twice,b,0,1,3
   odd,d,0,1,2
   start,a,0,0,0
   """
 
-fn with_tool(scene: fn()) {
-  scenarios.run(main, autostart: false, files: [("setup", setup), ("frames", frames)], scene)
+fn with_tool(setup_json: Str, frames_csv: Str, scene: fn()) {
+  scenarios.run(
+    main,
+    autostart: false,
+    files: [("setup", setup_json), ("frames", frames_csv)],
+    scene,
+  )
+}
+
+// The files are named setup and frames.
+pub fn run_with(arguments: Str, setup_json: Str, frames_csv: Str) -> CommandResult {
+  var result = CommandResult {}
+  with_tool(setup_json, frames_csv, () => { result = run_command(arguments) })
+  result
 }
 
 test "prints each frame once, under what became of it" with scenarios {
@@ -58,9 +66,7 @@ test "prints each frame once, under what became of it" with scenarios {
     Breaks: none
 
     """
-  with_tool(() => {
-    expect run_command("setup frames") == CommandResult { stdout }
-  })
+  expect small.run_text(small_rows) == CommandResult { stdout }
 }
 
 test "--json gives the same report, with each time's whole window" with scenarios {
@@ -78,9 +84,7 @@ test "--json gives the same report, with each time's whole window" with scenario
     `"ambiguous_frames":1}],"missing":[],"resets":[],"breaks":[]}`,
     "\n",
   ].join("")
-  with_tool(() => {
-    expect run_command("--json setup frames") == CommandResult { stdout }
-  })
+  expect small.run_json(small_rows) == CommandResult { stdout }
 }
 
 const demo_setup: [u8] = embed "../demo/setup.json"
@@ -88,19 +92,16 @@ const demo_frames: [u8] = embed "../demo/frames.csv"
 const demo_report: [u8] = embed "../demo/report.txt"
 
 test "the demo gives the report that's saved beside it" with scenarios {
-  with_tool(() => {
-    write_file("setup", demo_setup)
-    write_file("frames", demo_frames)
-    expect run_command("setup frames") == CommandResult { stdout: demo_report.utf8_lossy() }
-  })
+  expect run_with("setup frames", demo_setup.utf8_lossy(), demo_frames.utf8_lossy())
+    == CommandResult { stdout: demo_report.utf8_lossy() }
 }
 
 test "input that can't be read or used gives no report" with scenarios {
-  with_tool(() => {
+  with_tool(small.json(), small.csv(small_rows), () => {
     expect run_command("setup x")
       == CommandResult { exit_code: 2, stderr: "unwrap: \"x\": no such file or folder\n" }
 
-    write_file("bad", frames.replace("11,7", "12,7"))
+    write_file("bad", small.csv(small_rows.replace("11,7", "12,7")))
     expect run_command("setup bad") == CommandResult {
       exit_code: 2,
       stderr: "unwrap: frames: line 2: x must be a whole number from 0 to 11\n",
@@ -112,53 +113,15 @@ test "input that can't be read or used gives no report" with scenarios {
 }
 
 test "a reader that goes away ends the tool with 141" with scenarios {
-  with_tool(() => {
+  with_tool(small.json(), small.csv(small_rows), () => {
     process = start_command("setup frames")
     process.close_output()
     expect process.wait_for_exit(1m) == 141
   })
 }
 
-fn run_with(arguments: Str, setup_json: Str, rows: Str) -> CommandResult {
-  var result = CommandResult {}
-  with_tool(() => {
-    write_file("setup", setup_json)
-    write_file("frames", "{rows}\n")
-    result = run_command(arguments)
-  })
-
-  result
-}
-
-// A setup in which `known` gives some frames' ids and their seconds.
-fn orbiter(known: [(Str, Int)], until: Int = 15_000) -> Text {
-  known_frames = known.map(((id, time)) => "\{\"frame\": \"{id}\", \"time\": {time}}").join(", ")
-  """
-    \{
-      "search": \{"from": 0, "to": {until}},
-      "frame_step": \{"min": 9, "max": 11},
-      "counters": [
-        \{"name": "coarse", "size": 256, "rate": 1, "per_seconds": 60, "jitter": 0},
-        \{"name": "medium", "size": 1024, "rate": 1, "jitter": 1},
-        \{"name": "fine", "size": 1024, "rate": 16, "jitter": 1}
-      ],
-      "known": [{known_frames}]
-    }
-    """
-}
-
-fn with_field(setup_json: Str, field: Str) -> Text {
-  setup_json.replace(`"counters"`, "{field}, \"counters\"")
-}
-
-const orbiter_header = "frame,recording,position,coarse,medium,fine\n"
-
-fn expect_report(arguments: Str, known: [(Str, Int)], rows: Str, stdout: Str, until: Int = 15_000) {
-  expect run_with(arguments, orbiter(known, until), orbiter_header + rows)
-    == CommandResult { stdout }
-}
-
 test "a recording that ends in a frame of zeros makes no reset" with scenarios {
+  setup = Setup { known: [("a0", 1200)] }
   rows = """
     a0,a,0,20,176,768
     a1,a,1,20,186,928
@@ -197,10 +160,11 @@ test "a recording that ends in a frame of zeros makes no reset" with scenarios {
     Breaks: none
 
     """
-  expect_report("setup frames", [("a0", 1200)], rows, stdout)
+  expect setup.run_text(rows) == CommandResult { stdout }
 }
 
 test "the JSON says that an end frame may be damaged or beside a reset" with scenarios {
+  setup = Setup { known: [("a0", 1200)] }
   rows = """
     a0,a,0,20,176,768
     a1,a,1,20,186,928
@@ -229,10 +193,11 @@ test "the JSON says that an end frame may be damaged or beside a reset" with sce
     `"missing":[],"resets":[],"breaks":[]}`,
     "\n",
   ].join("")
-  expect_report("--json setup frames", [("a0", 1200)], rows, stdout)
+  expect setup.run_json(rows) == CommandResult { stdout }
 }
 
 test "a first frame is set aside even if a reset would explain it" with scenarios {
+  setup = Setup { known: [("a2", 2063)] }
   rows = """
     b0,b,0,8,500,832
     b1,b,1,8,510,992
@@ -271,10 +236,11 @@ test "a first frame is set aside even if a reset would explain it" with scenario
     Breaks: none
 
     """
-  expect_report("setup frames", [("a2", 2063)], rows, stdout)
+  expect setup.run_text(rows) == CommandResult { stdout }
 }
 
 test "a real reset beside an end frame is listed where the timeline shows it" with scenarios {
+  setup = Setup { known: [("a0", 1200), ("b2", 5020)] }
   rows = """
     a0,a,0,20,176,768
     a1,a,1,20,186,928
@@ -315,10 +281,11 @@ test "a real reset beside an end frame is listed where the timeline shows it" wi
     Breaks: none
 
     """
-  expect_report("setup frames", [("a0", 1200), ("b2", 5020)], rows, stdout)
+  expect setup.run_text(rows) == CommandResult { stdout }
 }
 
 test "a reset with two agreeing frames on each side sets nothing aside" with scenarios {
+  setup = Setup { known: [("a0", 1200)] }
   rows = """
     a0,a,0,20,176,768
     a1,a,1,20,186,928
@@ -360,10 +327,11 @@ test "a reset with two agreeing frames on each side sets nothing aside" with sce
     Breaks: none
 
     """
-  expect_report("setup frames", [("a0", 1200)], rows, stdout)
+  expect setup.run_text(rows) == CommandResult { stdout }
 }
 
 test "a known end frame is believed, and shows a reset" with scenarios {
+  setup = Setup { known: [("a0", 1200), ("a3", 1230)] }
   rows = """
     a0,a,0,20,176,768
     a1,a,1,20,186,928
@@ -403,10 +371,11 @@ test "a known end frame is believed, and shows a reset" with scenarios {
     Breaks: none
 
     """
-  expect_report("setup frames", [("a0", 1200), ("a3", 1230)], rows, stdout)
+  expect setup.run_text(rows) == CommandResult { stdout }
 }
 
 test "an end frame that no reset explains is just said to disagree" with scenarios {
+  setup = Setup { known: [("a0", 1200)] }
   rows = """
     a0,a,0,20,176,768
     a1,a,1,20,186,928
@@ -445,56 +414,33 @@ test "an end frame that no reset explains is just said to disagree" with scenari
     Breaks: none
 
     """
-  expect_report("setup frames", [("a0", 1200)], rows, stdout)
+  expect setup.run_text(rows) == CommandResult { stdout }
 }
 
 test "only a setup with drift gives a Clock section or key, even with nothing in it"
     with scenarios {
-  with_tool(() => {
-    write_file("zero", setup.replace(`"counters"`, `"drift_ppm": 0, "counters"`))
-    write_file("drift", setup.replace(`"counters"`, `"drift_ppm": 0.000001, "counters"`))
-    expect run_command("zero frames") == run_command("setup frames")
-    expect run_command("--json zero frames") == run_command("--json setup frames")
-    expect run_command("drift frames").stdout.ends_with("\n\nBreaks: none\n\nClock: none\n")
-    expect run_command("--json drift frames").stdout.ends_with(`"breaks":[],"clock":[]}` + "\n")
-  })
+  zero = Setup { ..small, drift_ppm: "0" }
+  expect zero.run_text(small_rows) == small.run_text(small_rows)
+  expect zero.run_json(small_rows) == small.run_json(small_rows)
+
+  least = Setup { ..small, drift_ppm: "0.000001" }
+  expect least.run_text(small_rows).stdout.ends_with("\n\nBreaks: none\n\nClock: none\n")
+  expect least.run_json(small_rows).stdout.ends_with(`"breaks":[],"clock":[]}` + "\n")
 }
 
-const seconds = `{"name": "seconds", "size": 10000, "rate": 1, "jitter": 0}`
-const micros = `{"name": "micros", "size": 10000000, "rate": 1000000, "jitter": 0}`
-
-// A setup whose clock drifts. Its times are in seconds.
-data Drifting {
-  search: (Int, Int),
-  step: (Int, Int) = (9, 11),
-  drift_ppm: Text = "1000",
-  counters: List<Text> = [seconds, micros],
-  known: List<(Text, Int)>,
-}
-
-fn Drifting.run(self, arguments: Str, rows: Str) -> CommandResult {
-  known_frames = @known.map(((id, time)) => "\{\"frame\": \"{id}\", \"time\": {time}}").join(", ")
-  setup_json = """
-    \{
-      "search": \{"from": {@search.0}, "to": {@search.1}},
-      "frame_step": \{"min": {@step.0}, "max": {@step.1}},
-      "drift_ppm": {@drift_ppm},
-      "counters": [{@counters.join(", ")}],
-      "known": [{known_frames}]
-    }
-    """
-  run_with(arguments, setup_json, rows)
-}
+const seconds = CounterSetup { name: "seconds", size: 10_000 }
+const micros = CounterSetup { name: "micros", size: 10_000_000, rate: 1_000_000 }
+const drifting = Setup { drift_ppm: "1000", counters: [seconds, micros], known: [] }
 
 test "too much drift is refused" with scenarios {
-  mission = Drifting {
+  setup = Setup {
+    ..drifting,
     search: (0, 6000),
     drift_ppm: "1000.000001",
     known: [("a0", 0), ("e0", 4000)],
   }
 
   rows = """
-    frame,recording,position,seconds,micros
     d0,d,0,3979,9200000
     a0,a,0,77,7250000
     f0,f,0,5079,9750000
@@ -502,19 +448,19 @@ test "too much drift is refused" with scenarios {
     e0,e,0,4079,9250000
     b0,b,0,177,7300000
     """
-  result = mission.run("setup frames", rows)
+  result = setup.run_text(rows)
   expect result.exit_code == 2 and result.stdout == "" and result.stderr.contains("drift_ppm")
 }
 
 test "the JSON gives the least and the most that the clock can have gained" with scenarios {
-  mission = Drifting {
+  setup = Setup {
+    ..drifting,
     search: (0, 6000),
     counters: [seconds],
     known: [("c0", 6000), ("a0", 0), ("b0", 5000)],
   }
 
   rows = """
-    frame,recording,position,seconds
     a0,a,0,7
     b0,b,0,5005
     c0,c,0,6006
@@ -533,14 +479,13 @@ test "the JSON gives the least and the most that the clock can have gained" with
     `"from":5000.000000,"to":6000.000000,"least_gain":0.000001,"most_gain":1.000000}]}`,
     "\n",
   ].join("")
-  expect mission.run("--json setup frames", rows) == CommandResult { stdout }
+  expect setup.run_json(rows) == CommandResult { stdout }
 }
 
 test "known frames that drift can't explain show a reset, and have no row under Clock"
     with scenarios {
-  mission = Drifting { search: (0, 4000), known: [("a0", 0), ("b0", 2000), ("c0", 4000)] }
+  setup = Setup { ..drifting, search: (0, 4000), known: [("a0", 0), ("b0", 2000), ("c0", 4000)] }
   rows = """
-    frame,recording,position,seconds,micros
     a0,a,0,3,3250000
     b0,b,0,2002,2250000
     c0,c,0,600,1250000
@@ -576,13 +521,12 @@ test "known frames that drift can't explain show a reset, and have no row under 
     0.000000  2000.000000  -1.000000  0.000000  a0     b0
 
     """
-  expect mission.run("setup frames", rows) == CommandResult { stdout }
+  expect setup.run_text(rows) == CommandResult { stdout }
 }
 
 test "a margin grows with the distance from a known frame, and not from time zero" with scenarios {
-  mission = Drifting { search: (799998000, 800006000), known: [("k0", 800000000)] }
+  setup = Setup { ..drifting, search: (799998000, 800006000), known: [("k0", 800000000)] }
   rows = """
-    frame,recording,position,seconds,micros
     far,far,0,8335,5750000
     k1,k,1,3343,3255000
     early,early,0,2332,2750000
@@ -616,13 +560,12 @@ test "a margin grows with the distance from a known frame, and not from time zer
     Clock: none
 
     """
-  expect mission.run("setup frames", rows) == CommandResult { stdout }
+  expect setup.run_text(rows) == CommandResult { stdout }
 }
 
 test "a frame between known frames has to fit them both" with scenarios {
-  mission = Drifting { search: (0, 6000), known: [("a0", 0), ("e0", 4000)] }
+  setup = Setup { ..drifting, search: (0, 6000), known: [("a0", 0), ("e0", 4000)] }
   rows = """
-    frame,recording,position,seconds,micros
     d0,d,0,3979,9200000
     a0,a,0,77,7250000
     f0,f,0,5079,9750000
@@ -665,22 +608,19 @@ test "a frame between known frames has to fit them both" with scenarios {
     0.000000  4000.000000  2.000000  0.000000  a0     e0
 
     """
-  expect mission.run("setup frames", rows) == CommandResult { stdout }
+  expect setup.run_text(rows) == CommandResult { stdout }
 }
 
 test "counters of one rate tick together, and a second time that drift allows is kept"
     with scenarios {
-  mission = Drifting {
+  setup = Setup {
+    ..drifting,
     search: (0, 10100),
-    counters: [
-      `{"name": "a", "size": 100, "rate": 1, "jitter": 0}`,
-      `{"name": "b", "size": 101, "rate": 1, "jitter": 0}`,
-    ],
+    counters: [CounterSetup { name: "a", size: 100 }, CounterSetup { name: "b", size: 101 }],
     known: [("k0", 0)],
   }
 
   rows = """
-    frame,recording,position,a,b
     k0,k,0,0,0
     x0,x,0,0,51
     y0,y,0,5,5
@@ -713,13 +653,12 @@ test "counters of one rate tick together, and a second time that drift allows is
     Clock: none
 
     """
-  expect mission.run("setup frames", rows) == CommandResult { stdout }
+  expect setup.run_text(rows) == CommandResult { stdout }
 }
 
 test "neighbors narrow the times that drift allows, and damage is still set aside" with scenarios {
-  mission = Drifting { search: (0, 6000), step: (100, 100), known: [("a0", 1000)] }
+  setup = Setup { ..drifting, search: (0, 6000), step: (100, 100), known: [("a0", 1000)] }
   rows = """
-    frame,recording,position,seconds,micros
     a0,a,0,42,2500000
     a1,a,1,142,2550000
     a2,a,2,243,3100000
@@ -755,13 +694,12 @@ test "neighbors narrow the times that drift allows, and damage is still set asid
     Clock: none
 
     """
-  expect mission.run("setup frames", rows) == CommandResult { stdout }
+  expect setup.run_text(rows) == CommandResult { stdout }
 }
 
 test "with drift, the other counters still carry the time across a reset" with scenarios {
-  mission = Drifting { search: (0, 4000), known: [("a0", 0)] }
+  setup = Setup { ..drifting, search: (0, 4000), known: [("a0", 0)] }
   rows = """
-    frame,recording,position,seconds,micros
     a0,a,0,5007,7250000
     a1,a,1,5017,7255000
     a2,a,2,2,7260000
@@ -800,10 +738,11 @@ test "with drift, the other counters still carry the time across a reset" with s
     Clock: none
 
     """
-  expect mission.run("setup frames", rows) == CommandResult { stdout }
+  expect setup.run_text(rows) == CommandResult { stdout }
 }
 
 test "a frame that came down twice is reported once" with scenarios {
+  setup = Setup { known: [("a0", 1200)] }
   rows = """
     a0,a,0,20,176,768
     a1,a,1,20,186,928
@@ -832,10 +771,11 @@ test "a frame that came down twice is reported once" with scenarios {
     Breaks: none
 
     """
-  expect_report("setup frames", [("a0", 1200)], rows, stdout)
+  expect setup.run_text(rows) == CommandResult { stdout }
 }
 
 test "a file that's joined to itself still has its damaged end frame set aside" with scenarios {
+  setup = Setup { known: [("a0", 1200)] }
   rows = """
     a0,a,0,20,176,768
     a1,a,1,20,186,928
@@ -881,10 +821,11 @@ test "a file that's joined to itself still has its damaged end frame set aside" 
     Breaks: none
 
     """
-  expect_report("setup frames", [("a0", 1200)], rows, stdout)
+  expect setup.run_text(rows) == CommandResult { stdout }
 }
 
 test "a repeat may differ in spaces and in ignored columns" with scenarios {
+  setup = Setup { known: [("a0", 1200)] }
   rows = """
     frame,recording,position,coarse,medium,fine,station
     a1,a,1,20,186,928,north
@@ -900,13 +841,12 @@ test "a repeat may differ in spaces and in ignored columns" with scenarios {
     `"missing":[],"resets":[],"breaks":[],"repeated_rows":2}`,
     "\n",
   ].join("")
-  result = run_with("--json setup frames", orbiter([("a0", 1200)]), rows)
-  expect result == CommandResult { stdout }
+  expect run_with("--json setup frames", setup.json(), "{rows}\n") == CommandResult { stdout }
 }
 
 test "the JSON counts skipped rows between the breaks and the clock" with scenarios {
+  setup = Setup { drift_ppm: "20", known: [("a0", 1200), ("b0", 5000)] }
   rows = """
-    frame,recording,position,coarse,medium,fine
     b0,b,0,83,904,128
     a0,a,0,20,176,768
     a1,a,1,20,186,928
@@ -924,13 +864,12 @@ test "the JSON counts skipped rows between the breaks and the clock" with scenar
     `"to":5000.000000,"least_gain":-0.076000,"most_gain":0.076000}]}`,
     "\n",
   ].join("")
-  drifting = with_field(orbiter([("a0", 1200), ("b0", 5000)]), `"drift_ppm": 20`)
-  expect run_with("--json setup frames", drifting, rows) == CommandResult { stdout }
+  expect setup.run_json(rows) == CommandResult { stdout }
 }
 
 test "an ambiguous frame counts once, and its three rows add two" with scenarios {
+  setup = Setup { search: (0, 21_600), longest_recording: 60, known: [("a0", 1200)] }
   rows = """
-    frame,recording,position,coarse,medium,fine
     x,loose,,83,904,128
     a0,a,0,20,176,768
     y,loose,,83,934,608
@@ -963,12 +902,11 @@ test "an ambiguous frame counts once, and its three rows add two" with scenarios
     Breaks: none
 
     """
-  longer = orbiter([("a0", 1200)]).replace("15000", "21600")
-  result = run_with("setup frames", with_field(longer, `"longest_recording": 60`), rows)
-  expect result == CommandResult { stdout }
+  expect setup.run_text(rows) == CommandResult { stdout }
 }
 
 test "ids that differ in a capital are different frames, even at one position" with scenarios {
+  setup = Setup { known: [("a0", 1200)] }
   rows = """
     a0,a,0,20,176,768
     a1,a,1,20,186,928
@@ -998,79 +936,74 @@ test "ids that differ in a capital are different frames, even at one position" w
     Breaks: none
 
     """
-  expect_report("setup frames", [("a0", 1200)], rows, stdout)
+  expect setup.run_text(rows) == CommandResult { stdout }
 }
 
 test "a frame that's listed twice as known is refused, though it came down twice" with scenarios {
+  setup = Setup { known: [("a0", 1200), ("a0", 1200)] }
   rows = """
-    frame,recording,position,coarse,medium,fine
     a0,a,0,20,176,768
     a1,a,1,20,186,928
     a0,a,0,20,176,768
     """
-  expect run_with("setup frames", orbiter([("a0", 1200), ("a0", 1200)]), rows)
+  expect setup.run_text(rows)
     == CommandResult { exit_code: 2, stderr: "unwrap: setup: known frame a0 is listed twice\n" }
 }
 
 test "a large count of skipped rows has commas in the text, but not in the JSON" with scenarios {
-  rows = frames + "\nodd,d,0,1,2".repeat(1200)
-  expect run_with("setup frames", setup, rows).stdout
+  rows = small_rows + "\nodd,d,0,1,2".repeat(1200)
+  expect small.run_text(rows).stdout
     .contains("1 unplaced. Skipped 1,200 repeated rows. Times are in seconds.\n")
-  expect run_with("--json setup frames", setup, rows).stdout
-    .ends_with(`"breaks":[],"repeated_rows":1200}` + "\n")
+  expect small.run_json(rows).stdout.ends_with(`"breaks":[],"repeated_rows":1200}` + "\n")
 }
 
-// Writes a simulated mission out as a setup, and as a header and rows of frames.
-fn files_of(playback: Playback, drift_ppm: Int) -> (Text, List<Text>) {
-  known = playback.frames.filter_map(frame => frame.known_time.map(time => {
-    "\{\"frame\": \"{frame.id}\", \"time\": {Seconds.units(time).text()}}"
-  }))
-
-  setup_json = """
-    \{
-      "search": \{"from": 0, "to": {Seconds.units(playback.search.last).text()}},
-      "frame_step": \{"min": 9, "max": 11},
-      "longest_recording": 100,
-      "drift_ppm": {drift_ppm},
-      "counters": [
-        \{"name": "coarse", "size": 65536, "rate": 1, "per_seconds": 60, "jitter": 0},
-        \{"name": "medium", "size": 4096, "rate": 1, "jitter": 1},
-        \{"name": "fine", "size": 4096, "rate": 64, "jitter": 1}
-      ],
-      "known": [{known.join(", ")}]
-    }
-    """
-  var lines: List<Text> = ["frame,recording,position,coarse,medium,fine"]
-  for frame in playback.frames {
-    position = frame.position.map(number => "{number}") else ""
-    readings = frame.readings.map(reading => "{reading}").join(",")
-    lines.push("{frame.id},{frame.recording},{position},{readings}")
+// Returns a simulated mission's setup, and a row for each of its frames.
+fn written_out(playback: Playback, drift_ppm: Int) -> (Setup, List<Text>) {
+  setup = Setup {
+    search: (0, playback.search.last / toy.second),
+    longest_recording: 100,
+    drift_ppm: "{drift_ppm}",
+    counters: [
+      CounterSetup { name: "coarse", size: 65_536, per_seconds: 60 },
+      CounterSetup { name: "medium", size: 4096, jitter: 1 },
+      CounterSetup { name: "fine", size: 4096, rate: 64, jitter: 1 },
+    ],
+    known: playback.frames.filter_map(frame => {
+      frame.known_time.map(time => (frame.id, Seconds.units(time)))
+    }),
   }
 
-  (setup_json, lines)
+  rows = playback.frames.map(frame => {
+    position = frame.position.map(number => "{number}") else ""
+    readings = frame.readings.map(reading => "{reading}").join(",")
+    "{frame.id},{frame.recording},{position},{readings}"
+  })
+
+  (setup, rows)
 }
 
 test "copying rows to anywhere below the header changes only the count" (seed: u64) with scenarios {
   var rng = random.new(seed)
-  var (setup_json, lines) = files_of(missions.troubled(edit rng), drift_ppm: rng.below(2))
-  once = lines.join("\n")
+  var (setup, rows) = written_out(missions.troubled(edit rng), drift_ppm: rng.below(2))
+  once = rows.join("\n")
   copies = rng.between(2, 100)
   for _ in 0..copies {
-    row = copy lines[rng.between(1, lines.size - 1)]
-    lines.insert(rng.between(1, lines.size), row)
+    row = copy rows[rng.below(rows.size)]
+    rows.insert(rng.between(0, rows.size), row)
   }
 
-  for (arguments, count) in [
-    ("setup frames", " Skipped {copies} repeated rows."),
-    ("--json setup frames", ",\"repeated_rows\":{copies}"),
+  copied = rows.join("\n")
+  for (result, original, count) in [
+    (setup.run_text(copied), setup.run_text(once), " Skipped {copies} repeated rows."),
+    (setup.run_json(copied), setup.run_json(once), ",\"repeated_rows\":{copies}"),
   ] {
-    result = run_with(arguments, setup_json, lines.join("\n"))
     expect result.exit_code == 0 and result.stdout.count(count) == 1
-    expect result.stdout.replace(count, "") == run_with(arguments, setup_json, once).stdout
+    expect result.stdout.replace(count, "") == original.stdout
   }
 }
 
 test "two blank stamps in a row are set aside, and make no reset" with scenarios {
+  setup = Setup { search: (0, 10_000), known: [("p0", 1000)] }
   rows = """
     p0,p,0,16,1000,640
     p1,p,1,16,1010,800
@@ -1114,10 +1047,11 @@ test "two blank stamps in a row are set aside, and make no reset" with scenarios
     Breaks: none
 
     """
-  expect_report("setup frames", [("p0", 1000)], rows, stdout, until: 10_000)
+  expect setup.run_text(rows) == CommandResult { stdout }
 }
 
 test "with drift, blank stamps at the end of a recording are set aside" with scenarios {
+  setup = Setup { search: (0, 10_000), drift_ppm: "50", known: [("p0", 1000)] }
   rows = """
     p0,p,0,16,1000,640
     p1,p,1,16,1010,800
@@ -1146,12 +1080,11 @@ test "with drift, blank stamps at the end of a recording are set aside" with sce
     `"breaks":[],"clock":[]}`,
     "\n",
   ].join("")
-  drifting = with_field(orbiter([("p0", 1000)], until: 10_000), `"drift_ppm": 50`)
-  expect run_with("--json setup frames", drifting, orbiter_header + rows)
-    == CommandResult { stdout }
+  expect setup.run_json(rows) == CommandResult { stdout }
 }
 
 test "a blank stamp that came down under two ids is set aside" with scenarios {
+  setup = Setup { search: (0, 10_000), known: [("p0", 1000)] }
   rows = """
     p0,p,0,16,1000,640
     p1,p,1,16,1010,800
@@ -1193,10 +1126,11 @@ test "a blank stamp that came down under two ids is set aside" with scenarios {
     Breaks: none
 
     """
-  expect_report("setup frames", [("p0", 1000)], rows, stdout, until: 10_000)
+  expect setup.run_text(rows) == CommandResult { stdout }
 }
 
 test "a sound frame between damaged ones is kept" with scenarios {
+  setup = Setup { search: (0, 10_000), known: [("p0", 1000)] }
   rows = """
     p0,p,0,16,1000,640
     p1,p,1,16,1010,800
@@ -1252,10 +1186,11 @@ test "a sound frame between damaged ones is kept" with scenarios {
     Breaks: none
 
     """
-  expect_report("setup frames", [("p0", 1000)], rows, stdout, until: 10_000)
+  expect setup.run_text(rows) == CommandResult { stdout }
 }
 
 test "a damaged stamp just before a reboot is set aside" with scenarios {
+  setup = Setup { search: (0, 10_000), known: [("q4", 3015)] }
   rows = """
     p0,p,0,16,1000,640
     p1,p,1,16,1010,800
@@ -1299,10 +1234,11 @@ test "a damaged stamp just before a reboot is set aside" with scenarios {
     Breaks: none
 
     """
-  expect_report("setup frames", [("q4", 3015)], rows, stdout, until: 10_000)
+  expect setup.run_text(rows) == CommandResult { stdout }
 }
 
 test "a sound frame between two resets is set aside too" with scenarios {
+  setup = Setup { search: (0, 10_000), known: [("p0", 1500)] }
   rows = """
     p0,p,0,25,476,448
     p1,p,1,25,486,608
@@ -1348,10 +1284,22 @@ test "a sound frame between two resets is set aside too" with scenarios {
     Breaks: none
 
     """
-  expect_report("setup frames", [("p0", 1500)], rows, stdout, until: 10_000)
+  expect setup.run_text(rows) == CommandResult { stdout }
+}
+
+// Its steps never vary, and one counter ticks every microsecond.
+const precise = Setup {
+  step: (10, 10),
+  counters: [
+    CounterSetup { name: "a", size: 65_521 },
+    CounterSetup { name: "b", size: 1 << 32, rate: 1_000_000 },
+    CounterSetup { name: "c", size: 65_536, rate: 64 },
+  ],
+  known: [],
 }
 
 test "one reboot isn't taken for another" with scenarios {
+  setup = Setup { ..precise, search: (0, 8100), known: [("r0", 8000), ("r3", 8030)] }
   rows = """
     p0,p,0,900,700000000,63700
     p1,p,1,910,710000000,64340
@@ -1404,23 +1352,11 @@ test "one reboot isn't taken for another" with scenarios {
     Breaks: none
 
     """
-  exact = """
-    \{
-      "search": \{"from": 0, "to": 8100},
-      "frame_step": \{"min": 10, "max": 10},
-      "counters": [
-        \{"name": "a", "size": 65521, "rate": 1, "jitter": 0},
-        \{"name": "b", "size": 4294967296, "rate": 1000000, "jitter": 0},
-        \{"name": "c", "size": 65536, "rate": 64, "jitter": 0}
-      ],
-      "known": [\{"frame": "r0", "time": 8000}, \{"frame": "r3", "time": 8030}]
-    }
-    """
-  expect run_with("setup frames", exact, "frame,recording,position,a,b,c\n" + rows)
-    == CommandResult { stdout }
+  expect setup.run_text(rows) == CommandResult { stdout }
 }
 
 test "two files that are joined with both headers are refused, naming the second" with scenarios {
+  setup = Setup { search: (0, 10_000), known: [("p0", 1000)] }
   rows = """
     p0,p,0,16,1000,640
     p1,p,1,16,1010,800
@@ -1428,14 +1364,14 @@ test "two files that are joined with both headers are refused, naming the second
     q0,q,0,50,952,896
     q1,q,1,50,962,32
     """
-  expect run_with("setup frames", orbiter([("p0", 1000)], until: 10_000), orbiter_header + rows)
-    == CommandResult {
-      exit_code: 2,
-      stderr: "unwrap: frames: line 4: this row repeats the header\n",
-    }
+  expect setup.run_text(rows) == CommandResult {
+    exit_code: 2,
+    stderr: "unwrap: frames: line 4: this row repeats the header\n",
+  }
 }
 
 test "a pause is a break, and the frames beyond it are doubtful" with scenarios {
+  setup = Setup { known: [("a0", 1200)] }
   rows = """
     a0,a,0,20,176,768
     a1,a,1,20,186,928
@@ -1477,10 +1413,11 @@ test "a pause is a break, and the frames beyond it are doubtful" with scenarios 
     a4     a5
 
     """
-  expect_report("setup frames", [("a0", 1200)], rows, stdout)
+  expect setup.run_text(rows) == CommandResult { stdout }
 }
 
 test "the JSON has breaks, missing positions and a reset with no time" with scenarios {
+  setup = Setup { search: (0, 21_600), known: [("a0", 1200)] }
   rows = """
     a0,a,0,20,176,768
     a3,a,3,20,206,224
@@ -1517,10 +1454,11 @@ test "the JSON has breaks, missing positions and a reset with no time" with scen
     `"breaks":[{"after":"a3","before":"a4"}]}`,
     "\n",
   ].join("")
-  expect_report("--json setup frames", [("a0", 1200)], rows, stdout, until: 21_600)
+  expect setup.run_json(rows) == CommandResult { stdout }
 }
 
 test "a reset that can't be placed puts frames beyond the known ones in doubt" with scenarios {
+  setup = Setup { known: [("a0", 1200), ("c0", 3000)] }
   rows = """
     a0,a,0,20,176,768
     b0,b,0,33,976,256
@@ -1565,21 +1503,18 @@ test "a reset that can't be placed puts frames beyond the known ones in doubt" w
     Breaks: none
 
     """
-  expect_report("setup frames", [("a0", 1200), ("c0", 3000)], rows, stdout)
+  expect setup.run_text(rows) == CommandResult { stdout }
 }
 
 test "with drift, a reset lists each counter that could be to blame" with scenarios {
-  mission = Drifting {
+  setup = Setup {
+    ..drifting,
     search: (0, 3000),
-    counters: [
-      `{"name": "long", "size": 100, "rate": 1, "jitter": 0}`,
-      `{"name": "short", "size": 50, "rate": 1, "jitter": 0}`,
-    ],
+    counters: [CounterSetup { name: "long", size: 100 }, CounterSetup { name: "short", size: 50 }],
     known: [("a0", 0), ("b0", 3000)],
   }
 
   rows = """
-    frame,recording,position,long,short
     a0,a,0,0,0
     b0,b,0,2,48
     """
@@ -1610,10 +1545,11 @@ test "with drift, a reset lists each counter that could be to blame" with scenar
     Clock: none
 
     """
-  expect mission.run("setup frames", rows) == CommandResult { stdout }
+  expect setup.run_text(rows) == CommandResult { stdout }
 }
 
 test "a recording that fits two reboots keeps both times" with scenarios {
+  setup = Setup { ..precise, search: (0, 6100), known: [("p0", 6040), ("p3", 6070)] }
   rows = """
     p0,p,0,5025,730032704,59456
     p1,p,1,5035,740032704,60096
@@ -1659,23 +1595,11 @@ test "a recording that fits two reboots keeps both times" with scenarios {
     Breaks: none
 
     """
-  exact = """
-    \{
-      "search": \{"from": 0, "to": 6100},
-      "frame_step": \{"min": 10, "max": 10},
-      "counters": [
-        \{"name": "a", "size": 65521, "rate": 1, "jitter": 0},
-        \{"name": "b", "size": 4294967296, "rate": 1000000, "jitter": 0},
-        \{"name": "c", "size": 65536, "rate": 64, "jitter": 0}
-      ],
-      "known": [\{"frame": "p0", "time": 6040}, \{"frame": "p3", "time": 6070}]
-    }
-    """
-  expect run_with("setup frames", exact, "frame,recording,position,a,b,c\n" + rows)
-    == CommandResult { stdout }
+  expect setup.run_text(rows) == CommandResult { stdout }
 }
 
 test "blanks at the start of a recording and beside a reset are set aside" with scenarios {
+  setup = Setup { known: [("p2", 1220)] }
   rows = """
     p0,p,0,0,0,0
     p1,p,1,0,0,0
@@ -1718,26 +1642,27 @@ test "blanks at the start of a recording and beside a reset are set aside" with 
     Breaks: none
 
     """
-  expect_report("setup frames", [("p2", 1220)], rows, stdout)
+  expect setup.run_text(rows) == CommandResult { stdout }
 }
 
 test "two rows with one id and different readings are refused" with scenarios {
+  setup = Setup { known: [("a0", 1200)] }
   rows = """
     a0,a,0,20,176,768
     a1,a,1,20,186,928
     a1,a,1,20,187,928
     """
   reason = "frame a1 is already on line 3, with a different recording, position or reading"
-  expect run_with("setup frames", orbiter([("a0", 1200)]), orbiter_header + rows)
+  expect setup.run_text(rows)
     == CommandResult { exit_code: 2, stderr: "unwrap: frames: line 4: {reason}\n" }
 }
 
 test "known frames that no reset can reconcile are refused" with scenarios {
+  setup = Setup { known: [("a0", 1200), ("b0", 1300)] }
   rows = """
     a0,a,0,20,176,768
     b0,b,0,23,376,896
     """
   reason = "known frames a0 and b0 disagree about coarse, and no reset explains it"
-  expect run_with("setup frames", orbiter([("a0", 1200), ("b0", 1300)]), orbiter_header + rows)
-    == CommandResult { exit_code: 2, stderr: "unwrap: {reason}\n" }
+  expect setup.run_text(rows) == CommandResult { exit_code: 2, stderr: "unwrap: {reason}\n" }
 }

@@ -1,9 +1,6 @@
 #!/usr/bin/env python3
-# Plays long runs of damaged stamps back through the built program, $PROGRAM. Each run has to be set
-# aside whole, and quickly.
-import json
-import os
-import subprocess
+# Plays back long runs of damaged stamps. Each run has to be set aside whole, and quickly.
+import program
 
 COUNTERS = [
     {"name": "a", "size": 2**24, "rate": 1, "jitter": 1},
@@ -17,24 +14,10 @@ def stamp(time):
 
 # The stamps are of one recording. A known frame in another was recorded at 1,000 s.
 def report_of(stamps, drift_ppm):
-    with open("setup.json", "w") as file:
-        json.dump({
-            "search": {"from": 0, "to": 2_000_000},
-            "frame_step": {"min": 9, "max": 11},
-            "drift_ppm": drift_ppm,
-            "counters": COUNTERS,
-            "known": [{"frame": "known", "time": 1000}],
-        }, file)
-
-    rows = [["known", "k", 0, *stamp(1000)]]
-    rows += [[position, "r", position, *readings] for position, readings in enumerate(stamps)]
-    with open("frames.csv", "w") as file:
-        file.write("frame,recording,position,a,b\n")
-        file.writelines(",".join(map(str, row)) + "\n" for row in rows)
-
-    command = [os.environ["PROGRAM"], "--json", "setup.json", "frames.csv"]
-    output = subprocess.run(command, stdout=subprocess.PIPE, check=True, timeout=60).stdout
-    return json.loads(output)
+    program.write_setup((0, 2_000_000), COUNTERS, {"known": 1000}, drift_ppm=drift_ppm)
+    rows = [[position, "r", position, *readings] for position, readings in enumerate(stamps)]
+    program.write_frames(COUNTERS, [["known", "k", 0, *stamp(1000)], *rows])
+    return program.json_report()[0]
 
 
 for before, blanks, after, drift_ppm in [
@@ -51,9 +34,8 @@ for before, blanks, after, drift_ppm in [
     assert report["resets"] == report["breaks"] == report["ambiguous"] == []
     assert [entry["position"] for entry in report["unplaced"]] == list(run)
     for entry in report["timeline"][1:]:
-        [window] = entry["times"]
         assert entry["status"] == "solved", entry
-        assert window["earliest"] <= truth[entry["position"]] <= window["latest"], entry
+        assert program.keeps_its_time(entry, truth[entry["position"]]), entry
 
 # With a wrong rate no two frames agree, and comparing them all would take an hour.
 stamps = [[10 * position, 10 * position * 32] for position in range(1, 200_000)]

@@ -1,62 +1,36 @@
 #!/usr/bin/env python3
-# Times the built program, $PROGRAM, on a few frames and a search of years. One recording has a
-# reset and no known frame, so it fits at every repeat of the counters.
+# Times a few frames with a search of years. One recording has a reset and no known frame, so it
+# fits at every repeat of the counters.
+import csv
 import json
-import os
-import resource
-import subprocess
+from pathlib import Path
+
+import program
 
 YEAR = 365 * 86_400
-COUNTERS = [
-    {"name": "coarse", "size": 256, "rate": 1, "per_seconds": 60, "jitter": 0},
-    {"name": "medium", "size": 1024, "rate": 1, "jitter": 1},
-    {"name": "fine", "size": 1024, "rate": 16, "jitter": 1},
-]
-
-DEMO_KNOWN = {"crater-1": 1210.25, "pole-2": 12020.5}
-DEMO_ROWS = """storm-3,storm,3,171,16,99
-pole-2,pole,2,21,32,317
-limb-0,limb,0,160,179,628
-storm-1,storm,1,171,829,798
-crater-4,crater,4,97,516,898
-storm-0,storm,0,171,820,639
-crater-1,crater,1,97,485,409
-storm-2,storm,2,171,6,962
-pole-1,pole,1,21,421,158
-crater-0,crater,0,97,475,250
-pole-0,pole,0,21,11,1014
-"""
+DEMO = Path(__file__).resolve().parent.parent / "demo"
+DEMO_SETUP = json.loads((DEMO / "setup.json").read_text())
+DEMO_KNOWN = {each["frame"]: each["time"] for each in DEMO_SETUP["known"]}
+DEMO_ROWS = list(csv.reader((DEMO / "frames.csv").read_text().splitlines()))[1:]
+COUNTERS = DEMO_SETUP["counters"]
 
 
-# Returns the report, and the seconds of processor time that it took.
-def run(rows, known, counters, drift_ppm, search):
-    with open("setup.json", "w") as file:
-        json.dump({
-            "search": {"from": search[0], "to": search[1]},
-            "frame_step": {"min": 9, "max": 11},
-            "drift_ppm": drift_ppm,
-            "counters": counters,
-            "known": [{"frame": frame, "time": time} for frame, time in known.items()],
-        }, file)
-
-    with open("frames.csv", "w") as file:
-        file.write("frame,recording,position,coarse,medium,fine\n" + rows)
-
-    command = [os.environ["PROGRAM"], "--json", "setup.json", "frames.csv"]
-    before = resource.getrusage(resource.RUSAGE_CHILDREN).ru_utime
-    output = subprocess.run(command, stdout=subprocess.PIPE, check=True, timeout=60).stdout
-    return json.loads(output), resource.getrusage(resource.RUSAGE_CHILDREN).ru_utime - before
+# The rows have a reading for each of the demo's counters, though the setup may leave some out.
+def timed_report(rows, known, counters, drift_ppm, search):
+    program.write_setup(search, counters, known, drift_ppm=drift_ppm)
+    program.write_frames(COUNTERS, rows)
+    return program.json_report()
 
 
 for counters, drift_ppm in [(COUNTERS, 50), (COUNTERS[1:], 0)]:
-    report, seconds = run(DEMO_ROWS, DEMO_KNOWN, counters, drift_ppm, (0, 4 * YEAR))
+    report, seconds = timed_report(DEMO_ROWS, DEMO_KNOWN, counters, drift_ppm, (0, 4 * YEAR))
     assert len(report["ambiguous"]) == 5 and len(report["resets"]) == 1
     assert seconds < 10, seconds
 
 
 # The recordings at 1,200 s and 5,000 s come before the reset, and the one at 30,000 s after it.
 def rows_with_reset(names):
-    rows = ""
+    rows = []
     for recording, start in [("a", 1200), ("b", 5000), ("c", 21_000), ("d", 30_000)]:
         for position in range(4):
             time = start + 10 * position
@@ -65,9 +39,9 @@ def rows_with_reset(names):
                 zeroed = 21_015 if counter["name"] in names and time > 21_015 else -7777
                 rate, per_seconds = counter["rate"], counter.get("per_seconds", 1)
                 ticks = time * rate // per_seconds - zeroed * rate // per_seconds
-                readings.append(str(ticks % counter["size"]))
+                readings.append(ticks % counter["size"])
 
-            rows += f"{recording}{position},{recording},{position},{','.join(readings)}\n"
+            rows.append([f"{recording}{position}", recording, position, *readings])
 
     return rows
 
@@ -75,12 +49,13 @@ def rows_with_reset(names):
 # Eight times the search would take 64 times as long if time grew with its square. This allows 24.
 for counters, years in [(COUNTERS, 8), (COUNTERS[1:], 0.5)]:
     for names in [["medium"], ["fine"], ["coarse", "medium", "fine"]]:
+        rows = rows_with_reset(names)
         for drift_ppm in [0, 1, 50]:
             for known, is_ahead in [({"a1": 1210}, True), ({"d1": 30_010}, False)]:
                 seconds = []
                 for length in [int(years * YEAR / 8), int(years * YEAR)]:
                     search = (0, length) if is_ahead else (-length, 40_000)
-                    report, taken = run(rows_with_reset(names), known, counters, drift_ppm, search)
+                    report, taken = timed_report(rows, known, counters, drift_ppm, search)
                     assert len(report["ambiguous"]) == 12
                     seconds.append(taken)
 

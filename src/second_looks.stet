@@ -2,7 +2,7 @@
 // known. The frames after any reboot read alike, so those phases can give it more spots.
 import ./calibration { Calibration }
 import ./chains { JumpId }
-import ./findings { Findings, SettledJump }
+import ./findings { Findings, SettledJump, Support }
 import ./input { Playback }
 import ./sightings { Sighting }
 import ./sites { Site }
@@ -42,7 +42,7 @@ pub fn take_all(
   looks
 }
 
-table needs_look(support: findings.Support, is_shared: Bool) -> Bool {
+table needs_look(support: Support, is_shared: Bool) -> Bool {
   :anchor     | _ => false
   :both_sides | _ => is_shared
   :guess      | _ => true
@@ -62,15 +62,17 @@ pub fn SecondLook.denies_sharing(self) -> Bool {
   @is_shared and not @spots.any(spot => spot.footing is :both and spot.is_same_reset(@jump.spot))
 }
 
-// Returns the guesses for which another spot has turned up. A spot doesn't count if it's only there
-// because the guess was right: one at a reset of its own recording, or further out from the same
-// known frame.
+// A spot doesn't count against a guess if it's only there because the guess was right. That's one
+// at a reset of its own recording, or further out from the same known frame.
+fn SecondLook.has_alternative(self, known: [Sighting], found: Findings) -> Bool {
+  @spots.any(spot => {
+    not found.have_reset_in(@jump.id.chain, spot) and not spot.rivals(@jump.spot, known)
+  })
+}
+
+// Returns the guesses for which another spot has turned up.
 pub fn failed_guesses(looks: [SecondLook], known: [Sighting], found: Findings) -> List<JumpId> {
   looks
-    .filter(
-      look => look.jump.support is :guess and look.spots.any(spot => {
-        not found.have_reset_in(look.jump.id.chain, spot) and not spot.rivals(look.jump.spot, known)
-      })
-    )
+    .filter(look => look.jump.support is :guess and look.has_alternative(known, found))
     .map(look => look.jump.id)
 }

@@ -30,10 +30,14 @@ those fail.
 
 ## Other rules
 ### Input
-- Known frames that disagree in a way that no reset explains are refused, and so is an unknown field
-  in the setup.
+- A mistake is refused even in a row that would be skipped. So are known frames that disagree in a
+  way that no reset explains, a frame that's listed twice as known, and an unknown field in the
+  setup.
 - The setup's decimals may be written in quotes.
-- Rows are compared as they're read, so `020` repeats `20`.
+- Rows are compared as they're read, so `020` repeats `20`. Spaces around an id don't count, and
+  capitals do.
+- A frame that has three rows adds two to the count of skipped rows. The JSON has that count as
+  `repeated_rows`, after `breaks`.
 - A row is taken for a second header if it isn't a frame, and names every column that's needed.
 
 ### Times
@@ -41,7 +45,7 @@ those fail.
   each missing position allows one more `frame_step`. Without positions, they're all of the
   recording's other frames.
 - Two frames with different ids at one position of a recording are the same moment played back
-  twice.
+  twice, and each is reported.
 - A known frame's time is exact, but its readings are as jittery as any other's. So with exact
   rates, known frames only fix a counter's phase within a range, and a time reproduces a reading if
   some phase in that range does. A reset doesn't move the ticks, which stay evenly spaced from time
@@ -52,6 +56,14 @@ those fail.
 - An ambiguous frame doesn't close a gap.
 
 ### Damage
+- A run, as README.md defines it, is set aside in three cases. A sound frame between two is kept.
+  - The two frames around it agree. The reason is "its stamp disagrees with its neighbors, which
+    agree with each other", or `stray` in the JSON.
+  - A reset explains the two frames around it, and each of those is known or agrees with the next
+    frame out. The reason is "its stamp is damaged, or a counter reset beside it", or
+    `stray_or_reset`.
+  - It's at an end of its recording, and its neighbor agrees with the next frame in. A frame that a
+    reset would explain gets the second reason, and any other gets the first.
 - Runs are set aside until none is left, so a frame that was set aside is nobody's neighbor or "next
   frame in".
 - A frame is *firm* if it's known or agrees with a neighbor at another position, or if it agrees
@@ -88,10 +100,14 @@ those fail.
   frames that fit no time.
 
 ### With drift
-- The clock reads whole microseconds. Two rates are the same however they're written, and nothing is
+- Over any stretch of true time the clock gains or loses at most `drift_ppm` millionths of the
+  stretch, rounded up to a microsecond. Readings that this can explain make no reset, break, damaged
+  stamp or refusal.
+- The clock reads whole microseconds. Ticks are evenly spaced on it, and needn't line up with time
+  zero. Counters of one rate tick at the same instants, however that rate is written. Nothing is
   assumed of how the ticks of different rates line up.
-- A frame's time is fitted to the nearest known frame on each side separately. Where several known
-  frames share that time, it has to fit them all.
+- A frame's time is fitted to the nearest known frame on each side separately, within the jitter.
+  Where several known frames share that time, it has to fit them all.
 - Neighbors agree if the clock can advance, over some allowed step, by an amount that takes every
   counter from the one's reading to the other's.
 - Known frames that don't fit each other are explained as neighbors are. If several choices tie, one
@@ -105,4 +121,5 @@ those fail.
 - Once a reset between neighbors is placed, frames are fitted to the neighbor on their side of it,
   and to the nearest known frames by the counters that haven't reset since. So a counter's phase is
   learned once, and isn't blurred by other counters' resets.
+- In the JSON, the Clock section is the list `clock`, whose rows have `least_gain` and `most_gain`.
 - A million frames, 2,000 of them known, take at most twice as long as without drift.

@@ -93,6 +93,13 @@ test "the demo gives the report that's saved beside it" with scenarios {
     == CommandResult { stdout: demo_report.utf8_lossy() }
 }
 
+const readme: [u8] = embed "../README.md"
+
+test "README.md shows the demo's files as they are" {
+  expect readme.contains(demo_setup) and readme.contains(demo_frames)
+  expect readme.contains(demo_report)
+}
+
 test "only a setup with drift gives a Clock section or key, even with nothing in it"
     with scenarios {
   zero = Setup { ..small, drift_ppm: "0" }

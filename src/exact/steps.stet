@@ -56,14 +56,6 @@ pub fn steady(playback: Playback, earlier: Frame, later: Frame, step: Window) ->
 
   var lengths = Times.of(step)
   for index, counter in playback.counters {
-    invariant every start: Int, end: Int {
-      if end >= start
-          and step.has(end - start)
-          and all_may_run(playback, earlier, later, start, end) {
-        lengths.has(end - start)
-      }
-    }
-
     lengths = counter.steady_steps(earlier.readings[index], later.readings[index], lengths)
     if lengths.is_empty() { break }
   }

@@ -97,8 +97,10 @@ proof fn excusing_more(
   }
 
   if undecided.is_empty() {
-    // Each side's marks fit with still more counters excused.
+    // The earlier marks still fit with more counters excused.
     marks_excusing_more(stretch.earlier, all_counters, drift, before, more_before, frame)
+
+    // So do the later ones.
     marks_excusing_more(stretch.later, all_counters, drift, after, more_after, frame)
   } else {
     excusing_more(

@@ -151,7 +151,15 @@ pub fn Course.new(playback: Playback, sightings: [Sighting], leeway: Leeway) -> 
     Passage(playback, sightings[at], sightings[at + 1], leeway)
   })
 
-  prove if are_smooth(playback, sightings) and leeway is :at_reboots { are_plain(passages) }
+  prove if are_smooth(playback, sightings) and leeway is :at_reboots { are_plain(passages) } by {
+    // The known frames fit each other at their given times. Saying so spares a long search.
+    prove every at in 0..passages.size {
+      pairs.may_fit(playback, sightings[at], sightings[at + 1])
+    } by {
+      (earlier, later) = (sightings[at].time, sightings[at + 1].time)
+      prove earlier.has(earlier.first) and later.has(later.first)
+    }
+  }
 
   var stretches = stretches_of(playback, sightings, passages)
   stretches.sort_by(stretch => stretch.span.first)
